@@ -1,0 +1,139 @@
+// Rounds a day of minutes to ten-minute slots, and counts what that does to each activity.
+import ./day { Doing, Rank, day_minutes, day_slots, slot_minutes }
+
+pub fn minutes_of(minutes: [Doing], slot: Int) -> [Doing] {
+  minutes[slot * slot_minutes..(slot + 1) * slot_minutes]
+}
+
+// How many of these minutes have this main activity, where none counts the unknown ones.
+pub fn minutes_held(minutes: [Doing], activity: Rank?) -> Int {
+  minutes.count(doing => doing.main == activity)
+}
+
+// The position of the first minute of whatever holds the most. Giving a tie to the earlier one
+// rounds every half up, so 7:05 to 7:25 is still twenty minutes long.
+fn majority(minutes: [Doing]) -> Int {
+  require minutes.size > 0
+  claim 0 <= result < minutes.size
+  spec most = minutes_held(minutes, minutes[result].main)
+  claim every at in 0..minutes.size { minutes_held(minutes, minutes[at].main) <= most }
+  claim every at in 0..result { minutes_held(minutes, minutes[at].main) < most }
+
+  var best = 0
+  for at in 1..minutes.size {
+    if minutes_held(minutes, minutes[at].main) > minutes_held(minutes, minutes[best].main) {
+      best = at
+    }
+  }
+
+  best
+}
+
+// Whether this activity and another were going on together in this minute, or it was an aside.
+pub fn is_overlapped(doing: Doing, activity: Rank) -> Bool {
+  doing.secondary.has(activity) or (doing.main == activity and not doing.secondary.is_empty())
+}
+
+// Everything that was part of an overlap, however briefly, apart from the slot's main activity.
+fn overlapped(minutes: [Doing], main: Rank?) -> List<Rank> {
+  claim every activity: Rank {
+    result.has(activity)
+      == (main != activity and any doing in minutes { is_overlapped(doing, activity) })
+  }
+
+  var found = List<Rank>()
+  for at, doing in minutes {
+    invariant every activity: Rank {
+      found.has(activity) == any done in 0..at { is_overlapped(minutes[done], activity) }
+    }
+
+    if doing.secondary.is_empty() { continue }
+    if doing.main is some(activity) { found.push(activity) }
+    found.extend(doing.secondary)
+  }
+
+  each_once(found.filter(activity => main != activity))
+}
+
+fn each_once(activities: [Rank]) -> List<Rank> {
+  claim every activity: Rank { result.has(activity) == activities.has(activity) }
+
+  var distinct = List<Rank>()
+  for activity in activities {
+    if not distinct.has(activity) { distinct.push(activity) }
+  }
+
+  distinct.sorted()
+}
+
+// A slot that reaches into a long gap is unknown, since rounding mustn't fill any of that either.
+pub fn round_slot(minutes: [Doing], touches_long_gap: Bool) -> Doing {
+  require minutes.size == slot_minutes
+  claim if touches_long_gap { result.main is none }
+  claim if not touches_long_gap {
+    every doing in minutes {
+      minutes_held(minutes, doing.main) <= minutes_held(minutes, result.main)
+    }
+  }
+
+  claim result.main is none or any doing in minutes { doing.main == result.main }
+  claim every activity: Rank {
+    result.secondary.has(activity)
+      == (result.main != activity and any doing in minutes { is_overlapped(doing, activity) })
+  }
+
+  main = if touches_long_gap { none } else { minutes[majority(minutes)].main }
+  Doing { main, secondary: overlapped(minutes, main) }
+}
+
+// What rounding did to one activity's minutes. `gained` are those that it took from something else,
+// and `lost` are those that it gave up.
+pub data Tally {
+  exact: Int = 0,
+  gained: Int = 0,
+  lost: Int = 0,
+  secondary_exact: Int = 0,
+  secondary_rounded: Int = 0,
+}
+
+pub fn Tally.change(self) -> Int { @gained - @lost }
+
+pub fn Tally.rounded(self) -> Int { @exact + @change() }
+
+pub fn Tally.plus(self, other: Tally) -> Tally {
+  Tally {
+    exact: @exact + other.exact,
+    gained: @gained + other.gained,
+    lost: @lost + other.lost,
+    secondary_exact: @secondary_exact + other.secondary_exact,
+    secondary_rounded: @secondary_rounded + other.secondary_rounded,
+  }
+}
+
+pub fn tally(minutes: [Doing], slots: [Doing], activity: Rank?) -> Tally {
+  require minutes.size == day_minutes and slots.size == day_slots
+  claim result.exact == minutes.count(doing => doing.main == activity)
+  claim result.exact + result.gained - result.lost
+    == slot_minutes * slots.count(doing => doing.main == activity)
+  claim 0 <= result.gained and 0 <= result.lost <= result.exact
+
+  var exact = 0, gained = 0, lost = 0
+  for at, slot in slots {
+    held = minutes_held(minutes_of(minutes, at), activity)
+    exact += held
+    if slot.main == activity { gained += slot_minutes - held } else { lost += held }
+  }
+
+  Tally {
+    exact,
+    gained,
+    lost,
+    secondary_exact: count_secondary(minutes, activity),
+    secondary_rounded: slot_minutes * count_secondary(slots, activity),
+  }
+}
+
+fn count_secondary(times: [Doing], activity: Rank?) -> Int {
+  rank = activity else return 0
+  times.count(doing => doing.secondary.has(rank))
+}
