@@ -17,6 +17,8 @@ pub fn Placement.span(self) -> Span? {
   }
 }
 
+pub fn Placement.covers(self, minute: Int) -> Bool { @span() is some(span) and span.has(minute) }
+
 pub fn place(timings: [Timing], index: Int, gap_limit: Int) -> Placement {
   require 0 <= index < timings.size
   spec own = timings[index]

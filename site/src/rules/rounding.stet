@@ -29,27 +29,30 @@ fn majority(minutes: [Doing]) -> Int {
   best
 }
 
-// Whether this activity and another were going on together in this minute, or it was an aside.
-pub fn is_overlapped(doing: Doing, activity: Rank) -> Bool {
-  doing.secondary.has(activity) or (doing.main == activity and not doing.secondary.is_empty())
+// Whether a minute earns this activity a place as secondary in a slot whose main activity is
+// `main`. It does if it was secondary, or if it interrupted that main activity too briefly to take
+// the slot.
+pub spec fn is_alongside(doing: Doing, activity: Rank, main: Rank?) -> Bool {
+  doing.secondary.has(activity)
+    or (doing.main == activity and main is some(winner) and doing.secondary.has(winner))
 }
 
-// Everything that was part of an overlap, however briefly, apart from the slot's main activity.
-fn overlapped(minutes: [Doing], main: Rank?) -> List<Rank> {
+fn alongside(minutes: [Doing], main: Rank?) -> List<Rank> {
   claim every activity: Rank {
     result.has(activity)
-      == (main != activity and any doing in minutes { is_overlapped(doing, activity) })
+      == (main != activity and any doing in minutes { is_alongside(doing, activity, main) })
   }
 
   var found = List<Rank>()
   for at, doing in minutes {
     invariant every activity: Rank {
-      found.has(activity) == any done in 0..at { is_overlapped(minutes[done], activity) }
+      found.has(activity) == any done in 0..at { is_alongside(minutes[done], activity, main) }
     }
 
-    if doing.secondary.is_empty() { continue }
-    if doing.main is some(activity) { found.push(activity) }
     found.extend(doing.secondary)
+    if main is some(winner) and doing.secondary.has(winner) and doing.main is some(interruption) {
+      found.push(interruption)
+    }
   }
 
   each_once(found.filter(activity => main != activity))
@@ -79,11 +82,12 @@ pub fn round_slot(minutes: [Doing], touches_long_gap: Bool) -> Doing {
   claim result.main is none or any doing in minutes { doing.main == result.main }
   claim every activity: Rank {
     result.secondary.has(activity)
-      == (result.main != activity and any doing in minutes { is_overlapped(doing, activity) })
+      == (result.main != activity
+        and any doing in minutes { is_alongside(doing, activity, result.main) })
   }
 
   main = if touches_long_gap { none } else { minutes[majority(minutes)].main }
-  Doing { main, secondary: overlapped(minutes, main) }
+  Doing { main, secondary: alongside(minutes, main) }
 }
 
 // What rounding did to one activity's minutes. `gained` are those that it took from something else,

@@ -1,0 +1,119 @@
+// Runs a diary's entries through all the stages, and states the rules that hold of the outcome.
+import ./activities { Activities, empty_unless_covered, is_resolved, minutes_from }
+import ./day { Doing, Minute, Span, day_minutes, day_slots, slot_minutes }
+import ./ends { Placement, place }
+import ./rounding { minutes_of, round_slot }
+import ./timing { Timing, gap_around, is_gap }
+
+// What each stage made of a diary. There's a placement for each entry.
+pub type Conversion {
+  pub readonly placements: List<Placement>,
+  pub readonly minutes: List<Doing>,
+  pub readonly slots: List<Doing>,
+}
+  // Every diary covers exactly 1,440 minutes, and a Doing has one main activity or an unknown.
+  claim @minutes.size == 1440 and @slots.size * slot_minutes == 1440
+
+pub fn convert(timings: [Timing], activities: [Activities], gap_limit: Int) -> Conversion {
+  require activities.size == timings.size
+
+  // Each stage works on what the one before it gave.
+  claim result.placements.size == timings.size
+  claim every entry in 0..timings.size {
+    result.placements[entry] == place(timings, entry, gap_limit)
+  }
+
+  claim every minute in 0..day_minutes {
+    is_resolved(result.minutes[minute], result.placements, activities, minute)
+  }
+
+  claim every slot in 0..day_slots {
+    result.slots[slot]
+      == round_slot(minutes_of(result.minutes, slot), touches_long_gap(timings, slot, gap_limit))
+  }
+
+  // No minute of a gap that's longer than the limit is filled in, not even by rounding.
+  claim every from in 0..day_minutes {
+    every to in 0..=day_minutes {
+      if is_gap(timings, from, to) and to - from > gap_limit {
+        every minute in from..to {
+          result.minutes[minute].main is none
+            and result.minutes[minute].secondary.is_empty()
+            and result.slots[minute / slot_minutes].main is none
+        }
+      }
+    }
+  }
+
+  // An activity that's overlapped for even a minute is kept in that minute's slot.
+  claim every minute in 0..day_minutes {
+    slot = result.slots[minute / slot_minutes]
+    every activity in result.minutes[minute].secondary {
+      slot.main == activity or slot.secondary.has(activity)
+    }
+  }
+
+  placements = List.filled_by(timings.size, entry => place(timings, entry, gap_limit))
+  minutes = minutes_from(placements, activities)
+  slots = slots_from(minutes, timings, gap_limit)
+
+  // A long gap is one that the code finds, and each one that it finds is left empty.
+  prove every from in 0..day_minutes {
+    every to in 0..=day_minutes {
+      if is_gap(timings, from, to) and to - from > gap_limit {
+        every minute in from..to { long_gap_at(timings, minute, gap_limit) is not none }
+      }
+    }
+  }
+
+  prove every minute in 0..day_minutes {
+    if long_gap_at(timings, minute, gap_limit) is not none {
+      minutes[minute].main is none and minutes[minute].secondary.is_empty()
+    }
+  } by {
+    empty_unless_covered(minutes[minute], placements, activities, minute)
+  }
+
+  Conversion { placements, minutes, slots }
+}
+
+fn slots_from(minutes: [Doing], timings: [Timing], gap_limit: Int) -> List<Doing> {
+  require minutes.size == day_minutes
+  claim result.size == day_slots
+  claim every slot in 0..day_slots {
+    result[slot]
+      == round_slot(minutes_of(minutes, slot), touches_long_gap(timings, slot, gap_limit))
+  }
+
+  claim every minute in 0..day_minutes {
+    slot = result[minute / slot_minutes]
+    (long_gap_at(timings, minute, gap_limit) is none or slot.main is none)
+      and every activity in minutes[minute].secondary {
+        slot.main == activity or slot.secondary.has(activity)
+      }
+  }
+
+  List.filled_by(day_slots, slot => {
+    round_slot(minutes_of(minutes, slot), touches_long_gap(timings, slot, gap_limit))
+  })
+}
+
+pub fn long_gap_at(timings: [Timing], minute: Minute, gap_limit: Int) -> Span? {
+  require minute < day_minutes
+
+  gap = try gap_around(timings, minute)
+  if gap.length() > gap_limit { gap } else { none }
+}
+
+pub fn touches_long_gap(timings: [Timing], slot: Int, gap_limit: Int) -> Bool {
+  require 0 <= slot < day_slots
+  claim result == any minute in slot * slot_minutes..(slot + 1) * slot_minutes {
+    long_gap_at(timings, minute, gap_limit) is not none
+  }
+
+  for minute in slot * slot_minutes..(slot + 1) * slot_minutes {
+    if long_gap_at(timings, minute, gap_limit) is not none { return true }
+  }
+
+  false
+}
