@@ -1,0 +1,65 @@
+// Finds the codebook's phrases in a respondent's words.
+import ../reading/tokens { tokens }
+import ../rules/day { Rank }
+
+const little_words: List<Text> = [
+  "a", "an", "the", "my", "our", "his", "her", "their", "some", "i", "we",
+]
+
+// The parts of a phrase that are compared, so that "walked the dogs" matches "walking dog".
+pub fn stems(phrase: Str) -> List<Text> {
+  tokens(phrase)
+    .filter(
+      token => (token.kind != :mark or token.text == "and") and not little_words.has(token.text)
+    )
+    .map(token => stem(token.text))
+}
+
+fn stem(word: Str) -> Text {
+  var root = without(without(word, "'s"), "s")
+  root = if root.ends_with("ing") { without(root, "ing") } else { without(root, "ed") }
+  root = without(root, "e")
+
+  // "Shopping" doubles the last letter of "shop", and "studied" changes that of "study".
+  if root.bytes is [_, _, .., a, b] and a == b and a is 'a'..='z' {
+    return root.first_bytes(root.size - 1)
+  }
+
+  if root.ends_with("y") { "{root.trim_suffix("y")}i" } else { root }
+}
+
+// A short word such as "bed", "bus" or "sing" only looks as if it had an ending.
+fn without(word: Str, ending: Str) -> Str {
+  if word.size - ending.size >= 3 { word.trim_suffix(ending) } else { word }
+}
+
+pub data Match { activity: Rank, phrase: Text }
+
+pub type Phrasebook { matches: Map<Text, Match>, most_words: Int }
+
+// Takes each activity's phrases, in order of priority.
+pub fn Phrasebook.new(phrases: [List<Text>]) -> Phrasebook {
+  var matches = Map<Text, Match>(), most_words = 0
+  for activity, listed in phrases {
+    for phrase in listed {
+      words = stems(phrase)
+      _ = matches.get_or_insert(words.join(" "), Match { activity, phrase })
+      most_words = max(most_words, words.size)
+    }
+  }
+
+  Phrasebook { matches, most_words }
+}
+
+// The first phrase decides, so "bus to work" is travel. Of two that begin at the same word the
+// longer one does, so "walked the dog" isn't just a walk.
+pub fn Phrasebook.find(self, text: Str) -> Match? {
+  words = stems(text)
+  for from in 0..words.size {
+    for to in reverse from + 1..=min(from + @most_words, words.size) {
+      if @matches.get(words[from..to].join(" ")) is some(found) { return found }
+    }
+  }
+
+  none
+}
