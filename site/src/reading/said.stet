@@ -1,0 +1,109 @@
+// Reads the phrases that say when something happened, such as "from 9 to 5" or "for an hour".
+import ./clock { Clock, Read, half_day, read_clock }
+import ./lengths { read_length, unit_minutes }
+
+// The times as the respondent put them, before they're fitted to the diary day.
+pub data Said {
+  start: Clock? = none,
+  end: Clock? = none,
+  length: Int? = none,
+  is_overnight: Bool = false,
+}
+
+pub fn Said.is_empty(self) -> Bool { self == Said {} }
+
+// Both sets of times together, or none if they can't belong to one entry.
+pub fn Said.joined(self, other: Said) -> Said? {
+  if @start is not none and other.start is not none { return none }
+  if @end is not none and other.end is not none { return none }
+  if @length is not none and other.length is not none { return none }
+  Said {
+    start: @start else other.start,
+    end: @end else other.end,
+    length: @length else other.length,
+    is_overnight: @is_overnight or other.is_overnight,
+  }
+}
+
+pub fn read_said(words: [Text]) -> Read<Said>? {
+  if overnight_size(words) is some(used) {
+    return Read { value: Said { is_overnight: true }, used }
+  }
+
+  lead = try words.first()
+  is_lead = lead is "for" | "spent" | "took" | "until" | "till" | "til" | "to" | "from" | "between"
+    | "at" | "by" | "since" | "after"
+  var at = if is_lead { 1 } else { 0 }
+  while words.get(at)
+      is some("about" | "around" | "roughly" | "approx" | "maybe" | "just" | "after") {
+    at += 1
+  }
+
+  rest = words[at..]
+  found = try match lead {
+    "for" | "spent" | "took" => read_duration(rest)
+    "until" | "till" | "til" => read_end(rest, allows_plain: true)
+    "to" => read_end(rest, allows_plain: false)
+    "from" => read_start(rest, may_be_range: true, allows_plain: true)
+    "between" => read_between(rest)
+    "at" | "by" | "since" | "after" => read_start(rest, may_be_range: false, allows_plain: true)
+    else => read_duration(rest) else read_start(rest, may_be_range: at == 0, allows_plain: at > 0)
+  }
+
+  Read { value: found.value, used: at + found.used }
+}
+
+fn overnight_size(words: [Text]) -> Int? {
+  match words {
+    ["overnight", ..] => 1
+    ["all", "night", ..] | ["until" | "till" | "til", "morning", ..] => 2
+    ["for" | "through", "the", "night", ..] | ["until" | "till" | "til", "the", "morning", ..] => 3
+    ["for", "the", "rest", "of", "the", "night" | "day", ..] => 6
+    else => none
+  }
+}
+
+fn read_duration(words: [Text]) -> Read<Said>? {
+  length = try read_length(words)
+  Read { value: Said { length: length.value }, used: length.used }
+}
+
+fn read_end(words: [Text], allows_plain: Bool) -> Read<Said>? {
+  end = try read_time(words, may_be_range: false)
+  if end.value.is_plain and not allows_plain { return none }
+  Read { value: Said { end: end.value }, used: end.used }
+}
+
+// A start, or a range that begins with one.
+fn read_start(words: [Text], may_be_range: Bool, allows_plain: Bool) -> Read<Said>? {
+  start = try read_time(words, may_be_range)
+  if words.get(start.used) is some("-" | "to" | "until" | "till" | "til") {
+    after_link = start.used + 1
+    if read_time(words[after_link..], may_be_range: false) is some(end) {
+      said = Said { start: sharing_half_of_day(start.value, end.value), end: end.value }
+      return Read { value: said, used: after_link + end.used }
+    }
+  }
+
+  if start.value.is_plain and not allows_plain { return none }
+  Read { value: Said { start: start.value }, used: start.used }
+}
+
+fn read_between(words: [Text]) -> Read<Said>? {
+  linked: List<Text> = words.map(word => if word == "and" { "-" } else { word })
+  read_start(linked, may_be_range: true, allows_plain: false)
+}
+
+// A number that a unit follows, as in "2-3 hours", is an amount and not a time of day.
+fn read_time(words: [Text], may_be_range: Bool) -> Read<Clock>? {
+  clock = try read_clock(words, may_be_range)
+  is_amount = words.get(clock.used) is some(word) and unit_minutes(word) is not none
+  if is_amount { none } else { clock }
+}
+
+// In "7-8pm" the start is the seven o'clock that comes last before 8 pm.
+fn sharing_half_of_day(start: Clock, end: Clock) -> Clock {
+  if start.is_exact or not end.is_exact { return start }
+  length = (end.minutes - start.minutes - 1).floor_mod(half_day) + 1
+  Clock { minutes: (end.minutes - length).floor_mod(2 * half_day), is_exact: true }
+}

@@ -1,0 +1,38 @@
+import ./tokens { tokens }
+
+fn said_in(text: Str) -> Said? {
+  words = tokens(text).map(token => token.text)
+  found = try read_said(words)
+  if found.used == words.size { found.value } else { none }
+}
+
+fn ends_of(text: Str) -> (Int?, Int?) {
+  (said_in(text)?.start?.minutes, said_in(text)?.end?.minutes)
+}
+
+test "starts, ends and ranges" {
+  expect ends_of(each("at seven", "around 7", "by about 7", "7:00", "from 7", "0700"))
+    == (420, none)
+  expect ends_of(each("until 8", "till about eight", "to 8am")) == (none, 480)
+  expect ends_of(each("7-8", "from seven to eight", "between 7 and 8", "7 until 8")) == (420, 480)
+  expect ends_of("at ten to six") == (350, none)
+  expect ends_of("from ten to six") == (600, 360)
+}
+
+test "a range's start takes its half of the day from its end" {
+  expect ends_of("7-8pm") == (19 * 60, 20 * 60)
+  expect ends_of("11-1pm") == (11 * 60, 13 * 60)
+  expect ends_of("11 to 7am") == (23 * 60, 7 * 60)
+}
+
+test "lengths" {
+  expect said_in(each("for 90 mins", "1.5 hours", "1h30", "1 hr and 30 min"))?.length == 90
+  expect said_in(each("for an hour and a half", "about one and a half hours"))?.length == 90
+  expect said_in("for half an hour")?.length == 30
+  expect said_in("took twenty-five minutes")?.length == 25
+  expect said_in("for a couple of hours")?.length == 120
+}
+
+test "numbers that aren't times are left as words" {
+  expect said_in(each("2", "two", "to 2", "for 2", "2-3 hours", "ten minutes later", "at")) is none
+}
