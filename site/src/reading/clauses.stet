@@ -1,0 +1,132 @@
+// Groups a diary's words into clauses, each with one main thing, its asides and its times.
+import ./fragments { Break, Fragment, fragments }
+import ./said { Said, read_said }
+import ./tokens { Token, tokens }
+
+// `from` and `to` are the clause's place in the diary, in bytes.
+pub data Clause {
+  main: Text = "",
+  asides: List<Text> = [],
+  said: Said = Said {},
+  after: Break = :stop,
+  from: Int,
+  to: Int,
+}
+
+pub fn clauses(diary: Str) -> List<Clause> {
+  parts = fragments(tokens(diary)).flat_map(fragment => clauses_in(diary, fragment))
+  joined(
+    parts.filter(part => part.main != "" or not part.asides.is_empty() or not part.said.is_empty())
+  )
+}
+
+fn clauses_in(diary: Str, fragment: Fragment) -> List<Clause> {
+  var found = List<Clause>(), at = 0
+  while at < fragment.tokens.size {
+    cut = cut_first(fragment.tokens[at..])
+    (main, asides) = split_aside(diary, without_filler(cut.words), fragment.is_aside)
+    (first, last) = (fragment.tokens[at], fragment.tokens[at + cut.used - 1])
+    after = if at == 0 { fragment.after } else { Break.stop }
+    found.push(Clause { main, asides, said: cut.said, after, from: first.from, to: last.to })
+    at += cut.used
+  }
+
+  found
+}
+
+data Cut { words: List<Token> = [], said: Said = Said {}, used: Int = 0 }
+
+// Separates the first clause's times from its words. A fragment has several clauses if it gives
+// times that clash, as in "7:00 tea 8:00 bus", or goes on with "and" after a time.
+fn cut_first(tokens: [Token]) -> Cut {
+  texts = tokens.map(token => token.text)
+  var cut = Cut {}, to_trailing_time: Cut? = none
+  while cut.used < tokens.size {
+    time = read_said(texts[cut.used..]) else {
+      if texts[cut.used] == "and" and to_trailing_time?.used == cut.used { break }
+      cut.words.push(tokens[cut.used])
+      cut.used += 1
+      continue
+    }
+
+    cut.said = cut.said.joined(time.value) else return to_trailing_time else cut
+    cut.used += time.used
+    if not cut.words.is_empty() { to_trailing_time = cut }
+  }
+
+  cut
+}
+
+// Drops the words that only link one entry to the last, as in "and after lunch I walked".
+fn without_filler(words: [Token]) -> List<Token> {
+  var rest = words
+  loop {
+    rest = match rest.map(word => word.text)[..] {
+      ["after" | "before", _, _, ..] | ["after", "that"] => rest[2..]
+      ["and" | "i" | "we" | "also" | "so" | "later" | "next" | "-", ..] => rest[1..]
+      [.., "and" | "i" | "we" | "-"] => rest[..rest.size - 1]
+      else => return rest.list()
+    }
+  }
+}
+
+// Finds the asides that have no "while", as in "ironed with the radio on".
+fn split_aside(diary: Str, words: [Token], is_aside: Bool) -> (Text, List<Text>) {
+  if words.is_empty() { return ("", []) }
+  texts = words.map(word => word.text)
+  tail = match texts[..] {
+    [_, .., "in", "the", "background"] => 3
+    [_, .., "at", "the", "same", "time"] => 4
+    else => 0
+  }
+
+  kept = words[..words.size - tail]
+  link =
+    texts[..kept.size - 1].find_last_where(word => word == "with" or (tail > 0 and word == "and"))
+  if link is some(at) and not is_aside and (tail > 0 or texts.last() == "on") {
+    return (spelled(diary, kept[..at]), [spelled(diary, kept[at + 1..])])
+  }
+
+  if is_aside or tail > 0 { ("", [spelled(diary, kept)]) } else { (spelled(diary, kept), []) }
+}
+
+fn spelled(diary: Str, words: [Token]) -> Text {
+  words
+    .filter(word => word.text != "-")
+    .map(word => "{diary.slice(word.from, word.to) else word.text}")
+    .join(" ")
+}
+
+// A clause with no main words, such as "while minding the baby" or "at seven,", joins a neighbor
+// if their times agree. It prefers the neighbor in its own sentence.
+fn joined(parts: [Clause]) -> List<Clause> {
+  var whole = List<Clause>()
+  for at, part in parts {
+    if edit whole.last() is some(last) and belongs_with(last, part, parts.get(at + 1)?.after) {
+      if last.said.joined(part.said) is some(said) {
+        last = Clause {
+          ..last,
+          main: last.main + part.main,
+          asides: last.asides + part.asides,
+          said,
+          to: part.to,
+        }
+
+        continue
+      }
+    }
+
+    whole.push(part)
+  }
+
+  whole
+}
+
+fn belongs_with(last: Clause, part: Clause, next_break: Break?) -> Bool {
+  if part.main != "" {
+    opens_sentence = last.after == :stop and part.after == :comma
+    return last.main == "" and (last.asides.is_empty() or opens_sentence)
+  }
+
+  part.after == :comma or (not part.asides.is_empty() and next_break != :comma)
+}

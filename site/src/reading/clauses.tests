@@ -1,0 +1,58 @@
+// Each clause as "main + aside @ start-end", with its times in whole hours.
+fn outline(diary: Str) -> List<Text> {
+  clauses(diary).map(clause => {
+    words = ([clause.main] + clause.asides).join(" + ")
+    start = clause.said.start.map(clock => "{clock.minutes / 60}") else ""
+    end = clause.said.end.map(clock => "-{clock.minutes / 60}") else ""
+    if clause.said.is_empty() { words } else { "{words} @ {start}{end}" }
+  })
+}
+
+test "the brief's example" {
+  expect outline("up at seven, cooked while minding the baby, then bus to work")
+    == ["up @ 7", "cooked + minding the baby", "bus to work"]
+}
+
+test "the ways of saying that two things went on together" {
+  expect outline(
+    each(
+      "ironed while radio",
+      "ironed, whilst radio",
+      "ironed\nwhile radio",
+      "While radio, I ironed",
+      "while radio I ironed",
+      "ironed. Meanwhile, radio",
+      "ironed, radio in the background",
+      "ironed and radio at the same time",
+    )
+  ) == ["ironed + radio"]
+  expect outline("ironed with the radio on until 9") == ["ironed + the radio on @ -9"]
+}
+
+test "company and vague lengths aren't asides" {
+  expect outline("lunch with Jo, read for a while") == ["lunch with Jo", "read for a while"]
+}
+
+test "an aside with its own times stands alone" {
+  expect outline("work 9-5 while minding Tom from 2 to 3") == ["work @ 9-5", " + minding Tom @ 2-3"]
+  expect outline("cooked while minding Tom from 2 to 3") == ["cooked + minding Tom @ 2-3"]
+}
+
+test "a time that's set off by punctuation finds its words" {
+  expect outline("At 7, I ate. Worked, until 5") == ["ate @ 7", "Worked @ -5"]
+  expect outline("7:00, tea, 8:00, bus") == ["tea @ 7", "bus @ 8"]
+  expect outline("7:00\ntea\n8:00\nbus") == ["tea @ 7", "bus @ 8"]
+  expect outline("- 07:00: tea\n- 08:00 - bus") == ["tea @ 7", "bus @ 8"]
+}
+
+test "entries that are run together come apart at their times" {
+  expect outline("7:00 tea 8:00 bus") == ["tea @ 7", "bus @ 8"]
+  expect outline("tea at 7 bus at 8") == ["tea @ 7", "bus @ 8"]
+  expect outline("up at 7 and showered") == ["up @ 7", "showered"]
+  expect outline("fish and chips at 7") == ["fish and chips @ 7"]
+}
+
+test "linking words are dropped" {
+  expect outline("and then after work I swam; after that, we ate") == ["swam", "ate"]
+  expect outline(" , . then\n\n") == []
+}
