@@ -1,0 +1,120 @@
+// Fits the times that were said to the diary day, choosing between a.m. and p.m. by their order.
+// An offset counts minutes from the day's start. Unlike a Minute, it can be outside the day.
+import ../rules/day { Minute, day_minutes }
+import ../rules/timing { Timing }
+import ./clock { Clock, half_day }
+import ./said { Said }
+
+// People recall things a little out of order, so a step back this small isn't read as a leap
+// of twelve hours.
+const slack = 30
+
+pub data Fitted { timing: Timing, is_clipped: Bool }
+
+data Offsets { start: Int? = none, end: Int? = none, length: Int? = none }
+
+// `day_start` counts from midnight. A diary that `opens_asleep` may begin on the night before.
+pub fn fit(saids: [Said], day_start: Int, opens_asleep: Bool) -> List<Fitted> {
+  var story = Story { day_start }, all = List<Offsets>()
+  for at, said in saids {
+    offsets = if at == 0 {
+      story.opening(said, opens_asleep, saids.size > 1)
+    } else {
+      story.next(said)
+    }
+
+    story.advance(offsets)
+    all.push(offsets)
+  }
+
+  List.filled_by(all.size, at => clipped(all[at], all.get(at + 1)?.start))
+}
+
+// How far the account has got. `begun` is when the last entry began, and `reached` is the last
+// time that was mentioned.
+data Story { day_start: Int, begun: Int = 0, reached: Int = 0 }
+
+fn Story.advance(edit self, offsets: Offsets) {
+  @begun = offsets.start else offsets.end else @begun
+  @reached = offsets.end else offsets.start else (@reached + (offsets.length else 0))
+}
+
+// The first offset after `time` at which a clock shows this.
+fn Story.after(self, time: Int, clock: Clock) -> Int {
+  period = if clock.is_exact { day_minutes } else { half_day }
+  time + 1 + (clock.minutes - @day_start - time - 1).floor_mod(period)
+}
+
+// After "work 9 to 5", a start at 12:30 is lunchtime, and one at 8 is in the evening.
+fn Story.likeliest_start(self, clock: Clock) -> Int {
+  var readings = List<Int>(), offset = @after(min(@reached, 0) - 1, clock)
+  while offset < max(day_minutes, @reached + 2 * slack) {
+    readings.push(offset)
+    offset = @after(offset, clock)
+  }
+
+  best = readings.min_by(it => (it < @begun - slack, (it - @reached).abs(), -it))
+  best else panic("a clock shows each time at least once a day")
+}
+
+fn Story.next(self, said: Said) -> Offsets {
+  @finish(said, said.start.map(clock => @likeliest_start(clock)))
+}
+
+fn Story.finish(self, said: Said, start: Int?) -> Offsets {
+  end = if said.end is some(clock) {
+    @after(start else @reached, clock)
+  } else if said.length is some(length) {
+    start.map(offset => offset + length)
+  } else if said.is_overnight {
+    max(day_minutes, start else 0)
+  } else {
+    none
+  }
+
+  Offsets { start, end, length: said.length }
+}
+
+// A first entry such as "slept 11pm to 7am" is about the night that ends as the diary day begins.
+fn Story.opening(self, said: Said, is_asleep: Bool, has_more: Bool) -> Offsets {
+  clock = said.start else return @opening_without_start(said, is_asleep)
+  is_bedtime = is_asleep and not clock.is_exact and (clock.minutes + 3 * 60) % half_day < 6 * 60
+  start = if is_bedtime { @after(20 * 60 - @day_start, clock) } else { @after(-1, clock) }
+  offsets = @finish(said, start)
+
+  evening = (if is_asleep { 20 * 60 } else { 24 * 60 }) - @day_start
+  is_night_before = (offsets.end else 0) > day_minutes or (has_more and start >= evening)
+  if not is_night_before { return offsets }
+  @finish(Said { ..said, is_overnight: false }, start - day_minutes)
+}
+
+fn Story.opening_without_start(self, said: Said, is_asleep: Bool) -> Offsets {
+  if said.is_overnight { return @finish(Said { ..said, is_overnight: false }, 0) }
+
+  // "Up at 3:30" is before a day that starts at four, though "up at 1" is in the afternoon.
+  earliest = if said.end?.is_exact == true { 0 } else { 2 * 60 + 30 }
+  reached = if is_asleep { min(earliest - @day_start, 0) } else { 0 }
+  Story { ..self, reached }.finish(said, none)
+}
+
+fn clipped(offsets: Offsets, next_start: Int?) -> Fitted {
+  var start = offsets.start, end = offsets.end
+  if start is none and end is some(to) and offsets.length is some(length) { start = to - length }
+
+  // What's over before the day begins, or begins after it, takes up none of it.
+  if start is some(from) and end is none {
+    if from >= day_minutes or (from < 0 and next_start is some(next) and next <= 0) { end = from }
+  }
+
+  if start is none and end is some(to) and to <= 0 { start = to }
+
+  timing = Timing {
+    start: start.map(inside),
+    end: end.map(inside),
+    length: offsets.length.map(inside),
+  }
+
+  Fitted { timing, is_clipped: (start else 0) < 0 or (end else 0) > day_minutes }
+}
+
+fn inside(offset: Int) -> Minute { offset.clamp(0, day_minutes) }
