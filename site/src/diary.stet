@@ -1,0 +1,24 @@
+// One diary, from its text to its slots.
+import json { Json }
+import ./coding/phrases { Phrasebook }
+import ./reading/entries { Entry, read_entries }
+import ./rules/convert { Conversion, convert }
+import ./rules/day { Minute }
+import ./rules/timing { Timing, count_lengths }
+
+pub type Hour = Int where 0 <= it <= 6
+
+// Time-use surveys usually start the day at four in the morning, when nearly everyone is asleep.
+pub data Settings is Json { gap_limit: Minute = 240, start_hour: Hour = 4 }
+
+pub fn Settings.day_start(self) -> Int { @start_hour * 60 }
+
+// `entries`, `timings` and the day's placements are in the same order.
+pub data Coded { entries: List<Entry>, timings: List<Timing>, day: Conversion, settings: Settings }
+
+pub fn code_diary(text: Str, phrases: Phrasebook, settings: Settings) -> Coded {
+  entries = read_entries(text, phrases, settings.day_start())
+  timings = count_lengths(entries.map(entry => entry.timing))
+  day = convert(timings, entries.map(entry => entry.activities()), settings.gap_limit)
+  Coded { entries, timings, day, settings }
+}

@@ -1,0 +1,91 @@
+import ./coding/starter { starter_codebook }
+import ./wording { clock_text }
+
+const codebook = starter_codebook()
+const phrasebook = codebook.phrasebook()
+
+// The slots, with each run of equal ones written once at its start.
+fn day_of(text: Str, gap_limit: Minute = 240) -> List<Text> {
+  slots = code_diary(text, phrasebook, Settings { gap_limit }).day.slots
+  var runs = List<Text>()
+  for at, slot in slots {
+    if slots.get(at - 1) == slot { continue }
+    names = [codebook.name_of(slot.main)].list() + slot.secondary.map(it => codebook.name_of(it))
+    runs.push("{clock_text(at * 10, 240)} {names.join(" + ")}")
+  }
+
+  runs
+}
+
+test "the brief's example, once a later time closes it" {
+  expect day_of("up at seven, cooked while minding the baby, then bus to work. Worked 9 to 5.") == [
+    "04:00 Sleep",
+    "07:00 Cooking + Childcare",
+    "08:00 Travel",
+    "09:00 Paid work",
+    "17:00 Unknown",
+  ]
+}
+
+test "the brief's example alone leaves a gap that's too long to fill" {
+  expect day_of("up at seven, cooked while minding the baby, then bus to work")
+    == ["04:00 Sleep", "07:00 Unknown"]
+}
+
+test "the night is a gap like any other, unless both of its ends are given" {
+  expect day_of("up at 7", gap_limit: 170) == ["04:00 Unknown"]
+  expect day_of("bed at 11, up at 7", gap_limit: 0) == ["04:00 Sleep", "07:00 Unknown"]
+  expect day_of("tv 9-11pm, bed") == ["04:00 Unknown", "21:00 TV & screens", "23:00 Unknown"]
+  expect day_of("tv 9-11pm, bed, up at 7").last() == "23:00 Unknown"
+  expect day_of("tv 9-11pm, bed at 11, up at 7").last() == "23:00 Sleep"
+}
+
+test "the time between waking and the next thing is spent getting up" {
+  expected: List<Text> = [
+    "04:00 Sleep",
+    "07:00 Washing & dressing",
+    "07:30 Eating",
+    "08:00 Unknown",
+  ]
+  expect day_of("07:00 wake up\n07:30-08:00 breakfast") == expected
+  expect day_of("23:00-07:00 sleep\n07:00 got up\n07:30-08:00 breakfast") == expected
+  expect day_of("up at 7, breakfast 7-8") == ["04:00 Sleep", "07:00 Eating", "08:00 Unknown"]
+}
+
+test "finishing and getting home are ends" {
+  expect day_of("started work at 9, left work at 5, home at 5:40")
+    == ["04:00 Unknown", "09:00 Paid work", "17:00 Travel", "17:40 Unknown"]
+  expect day_of("bus at 8, home at 6pm") == ["04:00 Unknown"]
+}
+
+test "a second activity after and is kept" {
+  expect day_of("cooked and ate 6-7pm")[1] == "18:00 Cooking + Eating"
+  expect day_of("ate fish and chips 6-7pm")[1] == "18:00 Eating"
+  expect day_of("worked 9-5 while minding the baby & listening to music")[1]
+    == "09:00 Paid work + Childcare + Radio & music"
+}
+
+test "dinner is in the evening" {
+  expect day_of("breakfast 7:30-8, dinner 8 to 9")[3] == "20:00 Eating"
+}
+
+test "a time that can't be read is noticed" {
+  entries = read_entries("tea at 7:75, bus at 25, watched 2 films at 8", phrasebook, 240)
+  expect entries.map(entry => entry.has_unread_time()) == [true, true, false]
+}
+
+const vocabulary: List<Text> = [
+  "up", "slept", "bed", "home", "finished", "work", "dinner", "é", "at", "until", "from", "to", "-",
+  "for", "7", "11", "3:30", "04:00", "24:00", "0", "9999", "am", "pm", "half", "past", "ten",
+  "hours", "min", "all night", "while", "and", "with", "on", "in the background", "after", "then",
+  ",", ".", "\n",
+]
+
+test "any jumble of a diary's words makes a whole day" (picks: List<u8>, settings: Settings) {
+  text = picks.map(pick => vocabulary[Int(pick) % vocabulary.size]).join(" ")
+  expect code_diary(text, phrasebook, settings).day.slots.size == 144
+}
+
+test "any text at all makes a whole day" (text: Text) {
+  expect code_diary(text, phrasebook, Settings {}).day.slots.size == 144
+}

@@ -1,0 +1,105 @@
+// Turns a diary's text into entries, each with its times and its coded phrases.
+import ../coding/phrases { Match, Phrasebook }
+import ../rules/activities { Activities }
+import ../rules/timing { Timing }
+import ./clauses { Clause, clauses }
+import ./clock { Clock, half_day }
+import ./milestones { with_milestones_read }
+import ./said { Said }
+import ./timeline { fit }
+import ./tokens { tokens }
+
+// Some of the respondent's words, and what the codebook makes of them.
+pub data Mention { words: Text, found: Match? }
+
+pub data Entry {
+  written: Text,
+  main: Mention?,
+  asides: List<Mention>,
+  timing: Timing,
+  // It reaches outside the diary day, and was cut to fit.
+  is_clipped: Bool,
+}
+
+pub fn Entry.mentions(self) -> List<Mention> {
+  if @main is some(main) { [main].list() + @asides } else { @asides }
+}
+
+pub fn Entry.activities(self) -> Activities {
+  Activities {
+    main: @main?.found?.activity,
+    asides: @asides.filter_map(aside => aside.found?.activity),
+  }
+}
+
+// Whether something that looks like a time, such as "7:75" or "at 25", was left among the words.
+pub fn Entry.has_unread_time(self) -> Bool {
+  @mentions().any(mention => {
+    words = tokens(mention.words)
+    for at, word in words {
+      is_led = words.get(at - 1)?.text is some("at" | "until" | "till" | "from")
+      if word.kind == :number and (is_led or word.text.has(':')) { return true }
+    }
+
+    false
+  })
+}
+
+pub fn read_entries(diary: Str, phrases: Phrasebook, day_start: Int) -> List<Entry> {
+  parts = with_milestones_read(clauses(diary), phrases)
+  opens_asleep = parts.first() is some(first)
+    and has_word(first, ["slept", "sleep", "sleeping", "asleep", "bed"])
+  fitted = fit(parts.map(with_evening_hint), day_start, opens_asleep)
+
+  List.filled_by(parts.size, at => {
+    clause = parts[at]
+    main = if clause.main == "" {
+      none
+    } else {
+      Mention { words: clause.main, found: phrases.find(clause.main) }
+    }
+
+    Entry {
+      written: diary.slice(clause.from, clause.to) else panic("tokens end between characters"),
+      main,
+      asides: also_in(clause.main, phrases)
+        + clause.asides.flat_map(words => mentions_in(words, phrases)),
+      timing: fitted[at].timing,
+      is_clipped: fitted[at].is_clipped,
+    }
+  })
+}
+
+fn has_word(clause: Clause, words: [Str]) -> Bool {
+  tokens(clause.main).any(token => words.has(token.text))
+}
+
+// "Dinner at 8" is in the evening, even if breakfast at 7:30 was the last thing mentioned.
+fn with_evening_hint(clause: Clause) -> Said {
+  start = clause.said.start else return clause.said
+  is_late = has_word(clause, ["dinner", "supper", "afternoon", "evening", "tonight"])
+  if start.is_exact or not is_late { return clause.said }
+  Said {
+    ..clause.said,
+    start: Clock { minutes: start.minutes % half_day + half_day, is_exact: true },
+  }
+}
+
+fn mentions_in(words: Str, phrases: Phrasebook) -> List<Mention> {
+  [Mention { words, found: phrases.find(words) }].list() + also_in(words, phrases)
+}
+
+// "Cooked and ate" names a second activity, which is kept as an aside. "Fish and chips" doesn't.
+fn also_in(words: Str, phrases: Phrasebook) -> List<Mention> {
+  first = phrases.find(words) else return []
+  if parts_of(first.phrase).size > 1 { return [] }
+  parts_of(words)
+    .map(part => Mention { words: part, found: phrases.find(part) })
+    .filter(part => part.found is some(found) and found.activity != first.activity)
+}
+
+fn parts_of(words: Str) -> List<Text> {
+  tokens(words).split_where(token => token.text == "and").filter_map(part => {
+    "{try words.slice((try part.first()).from, (try part.last()).to)}"
+  })
+}
