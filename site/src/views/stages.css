@@ -1,0 +1,19 @@
+.stages { display: grid; gap: 0.6rem }
+.stage header { display: flex; flex-wrap: wrap; align-items: center; gap: 0 0.6rem; margin-bottom: 0.3rem }
+h3 { display: flex; align-items: center; gap: 0.45rem; margin: 0; font-size: 0.9rem }
+.effect { margin: 0; color: var(--muted-foreground); font-size: 0.8rem }
+
+.step {
+  display: grid;
+  place-items: center;
+  width: 1.2rem;
+  height: 1.2rem;
+  border-radius: 50%;
+  background: var(--foreground);
+  color: var(--background);
+  font: 700 0.7rem var(--font-sans);
+}
+
+/* Each tick is in the color that its minutes had before they were rounded. */
+.changes { position: relative; height: 0.45rem; margin-bottom: 2px }
+.changes span { position: absolute; inset-block: 0; min-width: 2px; border-radius: 1px }

@@ -1,0 +1,80 @@
+// The four stages, one above another, so that each one's effect shows against the last.
+import ../coding/codebook { Codebook }
+import ../diary { Coded }
+import ../figures/bands {
+  as_written, by_minute, by_slot, changed_by_rounding, long_gaps, with_ends,
+}
+import ../wording { length_text }
+import ./strips { DayStrip, HourAxis, fill_of, percent_of_day }
+
+pub view Stages(coded: Coded, codebook: Codebook) {
+  live day_start = coded.settings.day_start()
+  live gaps = long_gaps(coded)
+  live changes = changed_by_rounding(coded)
+
+  <section class="stages panel" aria-label="Stages">
+    <HourAxis day_start={@day_start}/>
+    <Stage number={1} title="As written" effect={written_effect(coded)}>
+      <DayStrip id="written" strip={as_written(coded)} codebook={codebook} day_start={@day_start}/>
+    </Stage>
+    <Stage number={2} title="Ends inferred" effect={ends_effect(coded, @gaps.size)}>
+      <DayStrip
+        id="ends"
+        strip={with_ends(coded)}
+        gaps={@gaps}
+        codebook={codebook}
+        day_start={@day_start}
+      />
+    </Stage>
+    <Stage number={3} title="Overlaps resolved" effect={overlaps_effect(coded)}>
+      <DayStrip id="minutes" strip={by_minute(coded)} codebook={codebook} day_start={@day_start}/>
+    </Stage>
+    <Stage
+      number={4}
+      title="Rounded to slots"
+      effect="{@changes.sum(it => it.span.length())} min changed activity"
+    >
+      <div class="changes">
+        for change in @changes key change.span.from {
+          <span
+            style.left="{percent_of_day(change.span.from)}%"
+            style.width="{percent_of_day(change.span.length())}%"
+            style.background-color={fill_of(codebook, change.activity)}
+          ></span>
+        }
+      </div>
+      <DayStrip
+        id="slots"
+        class="slotted"
+        strip={by_slot(coded)}
+        codebook={codebook}
+        day_start={@day_start}
+      />
+    </Stage>
+  </section>
+}
+
+view Stage(number: Int, title: Str, effect: Str, children: view()) {
+  <div class="stage">
+    <header>
+      <h3><span class="step">{number}</span>{title}</h3>
+      <p class="effect">{effect}</p>
+    </header>
+    children()
+  </div>
+}
+
+fn written_effect(coded: Coded) -> Text {
+  complete = coded.timings.count(timing => timing.span() is not none)
+  "{coded.entries.size.with_noun("entry", "entries")}, {complete} with a start and an end"
+}
+
+fn ends_effect(coded: Coded, long_gap_count: Int) -> Text {
+  inferred = coded.day.placements.count(placement => placement is :inferred(_, _))
+  "{inferred} inferred, {long_gap_count.with_noun("gap", "gaps")} too long"
+}
+
+fn overlaps_effect(coded: Coded) -> Text {
+  overlapped = coded.day.minutes.count(doing => not doing.secondary.is_empty())
+  "{length_text(overlapped)} with a secondary activity, shown as a thin bar"
+}

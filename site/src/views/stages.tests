@@ -1,0 +1,42 @@
+import test_tabs { css, open_tab }
+import ../page_helpers { bands }
+
+with test_tabs
+
+const account =
+  "up at seven, cooked while minding the baby, then bus to work. Worked 8:44 to 5, lunch 12:33-1:10"
+
+test "each strip shows what its stage did" {
+  tab = open_tab("/")
+  tab.type("Diary", account)
+  expect bands(tab, "written")
+    == ["Sleep until 07:00", "Paid work 08:44–17:00", "Eating 12:33–13:10"]
+  expect bands(tab, "ends") == [
+    "Too long to fill 17:00–04:00", "Sleep 04:00–07:00, inferred", "Cooking 07:00–07:52, inferred",
+    "Travel 07:52–08:44, inferred", "Paid work 08:44–17:00", "Eating 12:33–13:10",
+  ]
+  expect bands(tab, "minutes") == [
+    "Sleep 04:00–07:00", "Cooking 07:00–07:52", "Travel 07:52–08:44", "Paid work 08:44–12:33",
+    "Eating 12:33–13:10", "Paid work 13:10–17:00",
+  ]
+  expect bands(tab, "minutes", "secondary") == ["Childcare 07:00–07:52", "Paid work 12:33–13:10"]
+  expect bands(tab, "slots") == [
+    "Sleep 04:00–07:00", "Cooking 07:00–07:50", "Travel 07:50–08:40", "Paid work 08:40–12:30",
+    "Eating 12:30–13:10", "Paid work 13:10–17:00",
+  ]
+  expect bands(tab, "slots", "secondary") == ["Childcare 07:00–08:00", "Paid work 12:30–13:10"]
+  expect tab.texts(css(".effect")) == [
+    "5 entries, 2 with a start and an end",
+    "3 inferred, 1 gap too long",
+    "1 h 29 min with a secondary activity, shown as a thin bar",
+    "9 min changed activity",
+  ]
+}
+
+test "a band is drawn at its time of day" {
+  tab = open_tab("/")
+  tab.type("Diary", "worked 10am to 10pm")
+  (strip, band) = (tab.bounding_box(css("#slots")), tab.bounding_box(css("#slots .band")))
+  expect (band.x - strip.x - strip.width / 4.0).abs() < 1.0
+  expect (band.width - strip.width / 2.0).abs() < 1.0
+}

@@ -1,0 +1,81 @@
+// Draws a day as a strip of colored bands.
+import ../coding/codebook { Codebook }
+import ../figures/bands { Band, Strip }
+import ../rules/day { Rank, Span, day_minutes }
+import ../wording { clock_text, length_text, span_text }
+
+pub fn percent_of_day(minutes: Int) -> F64 { F64(minutes) * 100.0 / F64(day_minutes) }
+
+pub fn fill_of(codebook: Codebook, activity: Rank?) -> Literal {
+  if activity is some(rank) { codebook.activities[rank].color.fill } else { "var(--unknown)" }
+}
+
+pub fn ink_of(codebook: Codebook, activity: Rank?) -> Literal {
+  if activity is some(rank) { codebook.activities[rank].color.ink } else { "var(--foreground)" }
+}
+
+pub view Swatch(codebook: Codebook, activity: Rank?) {
+  <span class="swatch" style.background-color={fill_of(codebook, activity)}></span>
+}
+
+pub view HourAxis(day_start: Int) {
+  <div class="axis" aria-hidden="true">
+    for hour in 0..=24 by 2 {
+      <span style.left="{percent_of_day(hour * 60)}%">{clock_text(hour * 60, day_start)}</span>
+    }
+  </div>
+}
+
+pub view DayStrip(strip: Strip, codebook: Codebook, day_start: Int, gaps: [Span] = [], ...div) {
+  <div class="strip" ...>
+    for at, lane in strip.main key at {
+      <div class="lane main">
+        if at == 0 {
+          for gap in gaps key gap.from { <LongGap gap={gap} day_start={day_start}/> }
+        }
+        <Bands lane={lane} codebook={codebook} day_start={day_start}/>
+      </div>
+    }
+    for at, lane in strip.secondary key at {
+      <div class="lane secondary">
+        <Bands lane={lane} codebook={codebook} day_start={day_start}/>
+      </div>
+    }
+  </div>
+}
+
+view Bands(lane: [Band], codebook: Codebook, day_start: Int) {
+  for at, band in lane key at {
+    name: Text = if band.activity is none { "No code yet" } else { codebook.name_of(band.activity) }
+    <div
+      class="band {band.look.name}"
+      style.left="{percent_of_day(band.span.from)}%"
+      style.width="{percent_of_day(band.span.length())}%"
+      style.--fill={fill_of(codebook, band.activity)}
+      style.color={ink_of(codebook, band.activity)}
+      data-tip="{name} {when_text(band, day_start)}"
+    >
+      <span>{name}</span>
+    </div>
+  }
+}
+
+fn when_text(band: Band, day_start: Int) -> Text {
+  match band.look {
+    :solid => span_text(band.span, day_start)
+    :inferred => "{span_text(band.span, day_start)}, inferred"
+    :opening => "from {clock_text(band.span.from, day_start)}"
+    :closing => "until {clock_text(band.span.to, day_start)}"
+  }
+}
+
+view LongGap(gap: Span, day_start: Int) {
+  <div
+    class="band long-gap"
+    style.left="{percent_of_day(gap.from)}%"
+    style.width="{percent_of_day(gap.length())}%"
+    data-tip="Too long to fill {span_text(gap, day_start)}"
+  >
+    <span>"{length_text(gap.length())} gap"</span>
+  </div>
+}
