@@ -1,20 +1,46 @@
+import icons { Icon }
 import widgets/tooltips
-import ./coding/starter { starter_codebook }
-import ./diary { Settings, code_diary }
-import ./views/stages { Stages }
-
-const codebook = starter_codebook()
-
-var text =
-  "up at seven, cooked while minding the baby, then bus to work. Worked 8:45 to 5, lunch 12:35-1:10"
+import ./state
+import ./views/workbench { Workbench }
 
 view Page() {
-  live coded = code_diary(@text, codebook.phrasebook(), Settings {})
-
-  <main class="flow">
-    <h1>"Diaries to Time Slots"</h1>
-    <textarea aria-label="Diary" value={edit @text}></textarea>
-    <Stages coded={@coded} codebook={codebook}/>
-  </main>
+  <div class="page">
+    <header class="masthead">
+      <hgroup>
+        <h1>"Diaries to Time Slots"</h1>
+        <p>"A loosely told day, coded into 144 ten-minute slots"</p>
+      </hgroup>
+      <Toolbar/>
+    </header>
+    if state.is_unreadable {
+      <p class="alert warning" role="alert">
+        "The work saved in this browser couldn’t be read, so the samples are shown in its place."
+      </p>
+    }
+    <main><Workbench/></main>
+  </div>
   <tooltips.Tooltips/>
+}
+
+view Toolbar() {
+  <div class="row">
+    <button
+      class="ghost icon"
+      aria-label="Undo"
+      data-tip="Undo"
+      disabled={not state.can_undo}
+      on.click={state.undo_step()}
+    >
+      <Icon name={icons.undo_2}/>
+    </button>
+    <button
+      class="ghost icon"
+      aria-label="Redo"
+      data-tip="Redo"
+      disabled={not state.can_redo}
+      on.click={state.redo_step()}
+    >
+      <Icon name={icons.redo_2}/>
+    </button>
+  </div>
 }

@@ -1,7 +1,7 @@
 .stages { display: grid; gap: 0.6rem }
 .stage header { display: flex; flex-wrap: wrap; align-items: center; gap: 0 0.6rem; margin-bottom: 0.3rem }
 h3 { display: flex; align-items: center; gap: 0.45rem; margin: 0; font-size: 0.9rem }
-.effect { margin: 0; color: var(--muted-foreground); font-size: 0.8rem }
+.effect { flex: 1 1 12rem; margin: 0; color: var(--muted-foreground); font-size: 0.8rem }
 
 .step {
   display: grid;

@@ -5,6 +5,7 @@ import ../figures/bands {
   as_written, by_minute, by_slot, changed_by_rounding, long_gaps, with_ends,
 }
 import ../wording { length_text }
+import ./settings { DayStart, GapLimit }
 import ./strips { DayStrip, HourAxis, fill_of, percent_of_day }
 
 pub view Stages(coded: Coded, codebook: Codebook) {
@@ -15,9 +16,11 @@ pub view Stages(coded: Coded, codebook: Codebook) {
   <section class="stages panel" aria-label="Stages">
     <HourAxis day_start={@day_start}/>
     <Stage number={1} title="As written" effect={written_effect(coded)}>
+      view control() { <DayStart/> }
       <DayStrip id="written" strip={as_written(coded)} codebook={codebook} day_start={@day_start}/>
     </Stage>
     <Stage number={2} title="Ends inferred" effect={ends_effect(coded, @gaps.size)}>
+      view control() { <GapLimit/> }
       <DayStrip
         id="ends"
         strip={with_ends(coded)}
@@ -54,11 +57,12 @@ pub view Stages(coded: Coded, codebook: Codebook) {
   </section>
 }
 
-view Stage(number: Int, title: Str, effect: Str, children: view()) {
+view Stage(number: Int, title: Str, effect: Str, control: view(), children: view()) {
   <div class="stage">
     <header>
       <h3><span class="step">{number}</span>{title}</h3>
       <p class="effect">{effect}</p>
+      control()
     </header>
     children()
   </div>

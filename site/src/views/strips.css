@@ -83,3 +83,5 @@
   background: linear-gradient(to right, var(--card) 1px, transparent 0) 0 / calc(100% / 144);
   pointer-events: none;
 }
+
+.thumbnail { width: 100%; height: 0.7rem; border-radius: 3px; background: var(--border); shape-rendering: crispEdges }

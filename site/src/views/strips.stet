@@ -79,3 +79,22 @@ view LongGap(gap: Span, day_start: Int) {
     <span>"{length_text(gap.length())} gap"</span>
   </div>
 }
+
+// A strip that's too small for labels or tips.
+pub view Thumbnail(lane: [Band], codebook: Codebook) {
+  <svg
+    class="thumbnail"
+    viewBox="0 0 {day_minutes} 1"
+    preserveAspectRatio="none"
+    aria-hidden="true"
+  >
+    for band in lane key band.span.from {
+      <rect
+        x={band.span.from}
+        width={band.span.length()}
+        height="1"
+        fill={fill_of(codebook, band.activity)}
+      />
+    }
+  </svg>
+}

@@ -1,0 +1,82 @@
+import test_tabs { BrowserTab, css, open_tab }
+import ./page_helpers { bands }
+
+with test_tabs
+
+fn titles(tab: BrowserTab) -> List<Text> { tab.texts(css(".diary .title")) }
+
+test "a new diary is coded as it's typed, and is there after a reload" {
+  tab = open_tab("/")
+  tab.click("New diary")
+  expect tab.is_focused("Diary") and bands(tab, "slots") == []
+  tab.type("Diary", "swam 9-10")
+  tab.type("Diary name", "Gus")
+  tab.reload()
+  tab.click("Gus")
+  expect bands(tab, "slots") == ["Exercise 09:00–10:00"]
+}
+
+test "the gap limit decides what's filled" {
+  tab = open_tab("/")
+  tab.type("Diary", "swam at 9, lunch 12-1")
+  tab.type("Gap limit", "180")
+  expect bands(tab, "slots") == ["Exercise 09:00–12:00", "Eating 12:00–13:00"]
+  tab.type("Gap limit", "170")
+  expect bands(tab, "slots") == ["Eating 12:00–13:00"]
+  expect tab.texts(css("output")) == ["2 h 50 min"]
+}
+
+test "the day's start moves the axis and the cut" {
+  tab = open_tab("/")
+  tab.type("Diary", "slept 11pm to 7am")
+  tab.type("Days start at", "00:00")
+  expect bands(tab, "slots") == ["Sleep 00:00–07:00"]
+  expect tab.texts(css(".stages .axis span")).first() == "00:00"
+}
+
+test "a burst of typing is undone as one step, in the diary where it happened" {
+  tab = open_tab("/")
+  original = tab.value("Diary")
+  tab.type("Diary", "swam")
+  tab.type("Diary", "swam at 9")
+  tab.click("Ben, Tuesday")
+  tab.click("Undo")
+  expect tab.value("Diary") == original and tab.is_disabled("Undo")
+  tab.click("Redo")
+  expect tab.value("Diary") == "swam at 9"
+}
+
+test "removed diaries can be brought back" {
+  tab = open_tab("/")
+  tab.click("Ben, Tuesday")
+  tab.click("Remove this diary")
+  expect titles(tab).size == 5 and not titles(tab).has("Ben, Tuesday")
+  tab.click("Remove all diaries")
+  expect tab.is_visible("No diaries yet")
+  tab.click("Undo")
+  tab.click("Undo")
+  expect titles(tab).size == 6 and tab.value("Diary name") == "Ben, Tuesday"
+}
+
+test "Undo can't erase what another tab did" {
+  (one, other) = (open_tab("/"), open_tab("/"))
+  one.type("Diary name", "First")
+  other.click("New diary")
+  expect titles(one) == titles(other) and titles(one).has("First") and titles(one).size == 7
+  expect one.is_disabled("Undo")
+}
+
+test "the page says so when what was saved can't be read" {
+  tab = open_tab("/")
+  expect tab.count(css(".alert")) == 0
+  tab.store(:local, "project", "\{ not json")
+  tab.reload()
+  expect tab.has_text(css(".alert"), "couldn’t be read") and titles(tab).size == 6
+}
+
+test "typing carries on when the browser's storage is full" {
+  tab = open_tab("/")
+  tab.set_storage_full(true)
+  tab.type("Diary", "swam 9-10")
+  expect bands(tab, "slots") == ["Exercise 09:00–10:00"]
+}

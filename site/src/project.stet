@@ -1,0 +1,63 @@
+// All that the page keeps, and the changes that can be made to it.
+import json { Json }
+import ./coding/codebook { Codebook }
+import ./coding/starter { starter_codebook }
+import ./diary { Hour, Settings }
+import ./rules/day { Minute }
+import ./samples { Account, samples }
+
+pub data Diary is Json { key id: Int, name: Text, text: Text }
+
+pub fn Diary.title(self) -> Text {
+  if @name.is_blank() { "Diary {@id}" } else { @name.trim() }
+}
+
+pub data Project is Json {
+  diaries: List<Diary> = [],
+  codebook: Codebook,
+  settings: Settings = Settings {},
+  next_id: Int = 1,
+}
+
+pub fn sample_project() -> Project {
+  var project = Project { codebook: starter_codebook() }
+  project.apply(:add(samples))
+  project
+}
+
+pub type Change =
+  | add(List<Account>)
+  | rename(id: Int, name: Text)
+  | rewrite(id: Int, text: Text)
+  | remove(id: Int)
+  | remove_all
+  | set_gap_limit(Minute)
+  | set_start_hour(Hour)
+
+// Whether this carries on from the last change, as typing does, and so is undone along with it.
+pub fn Change.continues(self, last: Change) -> Bool {
+  match (self, last) {
+    (:rename(id, _), :rename(last_id, _)) | (:rewrite(id, _), :rewrite(last_id, _)) => id == last_id
+    (:set_gap_limit(_), :set_gap_limit(_)) => true
+    else => false
+  }
+}
+
+pub fn Project.apply(edit self, change: Change) {
+  match change {
+    :add(accounts) => for account in accounts { @add(account) }
+    :rename(id, name) => if edit @diary(id) is some(found) { found.name = name }
+    :rewrite(id, text) => if edit @diary(id) is some(found) { found.text = text }
+    :remove(id) => @diaries.retain(it => it.id != id)
+    :remove_all => @diaries.clear()
+    :set_gap_limit(minutes) => @settings.gap_limit = minutes
+    :set_start_hour(hour) => @settings.start_hour = hour
+  }
+}
+
+pub fn Project.diary(self, id: Int) -> edit Diary? { @diaries.first_where(it => it.id == id) }
+
+fn Project.add(edit self, account: Account) {
+  @diaries.push(Diary { id: @next_id, name: account.name, text: account.text })
+  @next_id += 1
+}

@@ -1,0 +1,45 @@
+// The list of diaries, each with a small strip of its slots.
+import icons { Icon }
+import ../diary { code_diary }
+import ../figures/bands { by_slot }
+import ../samples { Account }
+import ../state
+import ./strips { Thumbnail }
+
+pub view DiaryList() {
+  <nav class="diaries" aria-label="Diaries">
+    <header>
+      <h2>"Diaries " <span class="muted">{state.diaries.size}</span></h2>
+      <button class="ghost small" on.click={start_diary()}>
+        <Icon name={icons.plus}/>"New diary"
+      </button>
+    </header>
+    <ul>
+      for listed in state.diaries {
+        <li><DiaryButton id={listed.id} title={listed.title()} text={listed.text}/></li>
+      }
+    </ul>
+    if not state.diaries.is_empty() {
+      <button class="link small" on.click={state.make(:remove_all)}>"Remove all diaries"</button>
+    }
+  </nav>
+}
+
+pub fn start_diary() {
+  state.add([Account { name: "", text: "" }])
+  Window.focus("account")
+}
+
+view DiaryButton(id: Int, title: Str, text: Str) {
+  live coded = code_diary(text, state.phrasebook, state.settings)
+
+  <button
+    class="plain diary"
+    aria-label={title}
+    aria-current={state.open_diary?.id == id}
+    on.click={state.open(id)}
+  >
+    <span class="title">{title}</span>
+    <Thumbnail lane={by_slot(@coded).main[0]} codebook={state.codebook}/>
+  </button>
+}

@@ -1,0 +1,35 @@
+// The choices that apply to every diary.
+import ../diary { Hour }
+import ../state
+import ../wording { clock_text, length_text }
+
+pub view GapLimit() {
+  <label class="setting">
+    "Fill gaps up to"
+    <input
+      type="range"
+      aria-label="Gap limit"
+      aria-valuetext={length_text(state.settings.gap_limit)}
+      min="0"
+      max="720"
+      step="10"
+      value={state.settings.gap_limit}
+      on.input={state.make(:set_gap_limit(value))}
+      on.change={state.end_step()}
+    />
+    <output>{length_text(state.settings.gap_limit)}</output>
+  </label>
+}
+
+pub view DayStart() {
+  <label class="setting">
+    "Days start at"
+    <select
+      aria-label="Days start at"
+      value={state.settings.start_hour}
+      on.change={state.make(:set_start_hour(value))}
+    >
+      for hour in 0..=6 { <option value="{hour}">{clock_text(hour * 60, 0)}</option> }
+    </select>
+  </label>
+}
