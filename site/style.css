@@ -9,7 +9,7 @@
   --unknown: light-dark(#c9c5bc, #55535c);
 }
 
-body { background: var(--paper) }
+html, body { background: var(--paper) }
 
 .panel {
   min-width: 0;

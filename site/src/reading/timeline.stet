@@ -9,6 +9,9 @@ import ./said { Said }
 // of twelve hours.
 const slack = 30
 
+// How many of the entries that follow a time have a say in whether it is a.m. or p.m.
+const lookahead = 5
+
 pub data Fitted { timing: Timing, is_clipped: Bool }
 
 data Offsets { start: Int? = none, end: Int? = none, length: Int? = none }
@@ -20,7 +23,7 @@ pub fn fit(saids: [Said], day_start: Int, opens_asleep: Bool) -> List<Fitted> {
     offsets = if at == 0 {
       story.opening(said, opens_asleep, saids.size > 1)
     } else {
-      story.next(said)
+      story.next(said, saids[at + 1..])
     }
 
     story.advance(offsets)
@@ -45,20 +48,39 @@ fn Story.after(self, time: Int, clock: Clock) -> Int {
   time + 1 + (clock.minutes - @day_start - time - 1).floor_mod(period)
 }
 
-// After "work 9 to 5", a start at 12:30 is lunchtime, and one at 8 is in the evening.
-fn Story.likeliest_start(self, clock: Clock) -> Int {
+// The offsets that a start could mean, earliest first.
+fn Story.readings(self, clock: Clock) -> List<Int> {
   var readings = List<Int>(), offset = @after(min(@reached, 0) - 1, clock)
   while offset < max(day_minutes, @reached + 2 * slack) {
     readings.push(offset)
     offset = @after(offset, clock)
   }
 
-  best = readings.min_by(it => (it < @begun - slack, (it - @reached).abs(), -it))
-  best else panic("a clock shows each time at least once a day")
+  readings
 }
 
-fn Story.next(self, said: Said) -> Offsets {
-  @finish(said, said.start.map(clock => @likeliest_start(clock)))
+fn Story.is_step_back(self, start: Int) -> Bool { start < @begun - slack }
+
+// Takes the reading that keeps the story in order, and of two that do, the nearer to where it has
+// got. So after "work 9 to 5", a start at 12:30 is lunchtime, and one at 8 is in the evening.
+fn Story.next(self, said: Said, later: [Said]) -> Offsets {
+  clock = said.start else return @finish(said, none)
+  start = @readings(clock).min_by(it => (@steps_back(said, it, later), (it - @reached).abs(), -it))
+  @finish(said, start)
+}
+
+// How often the story would have to go back in time, if this entry began at `start`.
+fn Story.steps_back(self, said: Said, start: Int, later: [Said]) -> Int {
+  var story = copy self, count = if @is_step_back(start) { 1 } else { 0 }
+  story.advance(story.finish(said, start))
+  for following in later.first_items(lookahead) {
+    readings = following.start.map(clock => story.readings(clock)) else []
+    in_order = readings.first_where(it => not story.is_step_back(it))
+    if in_order is none and not readings.is_empty() { count += 1 }
+    story.advance(story.finish(following, in_order else readings.last()))
+  }
+
+  count
 }
 
 fn Story.finish(self, said: Said, start: Int?) -> Offsets {

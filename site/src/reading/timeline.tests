@@ -52,3 +52,11 @@ test "a day can start at midnight" {
   expect times("slept 11 to 7, bed 23:00-24:00", day_start: 0)
     == ["00:00-07:00 clipped", "23:00-00:00"]
 }
+
+test "what comes next settles a time that could go either way" {
+  expect times("work 9 to 5, coffee at 10:30, tea at 3, bus at 5")
+    == ["09:00-17:00", "10:30", "15:00", "17:00"]
+  expect times("work 9 to 5, bed at 10:30") == ["09:00-17:00", "22:30"]
+  expect times("work 8 to 5, call 3 to 4, lunch at 1, run at 5")
+    == ["08:00-17:00", "15:00-16:00", "13:00", "17:00"]
+}
