@@ -1,6 +1,7 @@
 import icons { Icon }
 import widgets/tooltips
 import ./state
+import ./views/paste_dialog { PasteDialog, open_paste_dialog }
 import ./views/workbench { Workbench }
 
 view Page() {
@@ -19,6 +20,7 @@ view Page() {
     }
     <main><Workbench/></main>
   </div>
+  <PasteDialog/>
   <tooltips.Tooltips/>
 }
 
@@ -41,6 +43,9 @@ view Toolbar() {
       on.click={state.redo_step()}
     >
       <Icon name={icons.redo_2}/>
+    </button>
+    <button class="primary" on.click={open_paste_dialog()}>
+      <Icon name={icons.clipboard_paste}/>"Paste diaries"
     </button>
   </div>
 }

@@ -1,9 +1,7 @@
-import test_tabs { BrowserTab, css, open_tab }
-import ./page_helpers { bands }
+import test_tabs { css, open_tab }
+import ./page_helpers { bands, titles }
 
 with test_tabs
-
-fn titles(tab: BrowserTab) -> List<Text> { tab.texts(css(".diary .title")) }
 
 test "a new diary is coded as it's typed, and is there after a reload" {
   tab = open_tab("/")

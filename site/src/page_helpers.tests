@@ -1,4 +1,4 @@
-import test_tabs { BrowserTab, css }
+import test_tabs { BrowserTab, css, open_tab }
 
 // What the bands of one strip say when they're pointed at. `lane` is "main" or "secondary".
 pub fn bands(tab: BrowserTab, strip: Str, lane: Str = "main") -> List<Text> {
@@ -11,4 +11,15 @@ pub fn bands(tab: BrowserTab, strip: Str, lane: Str = "main") -> List<Text> {
   }
 
   tips
+}
+
+pub fn titles(tab: BrowserTab) -> List<Text> { tab.texts(css(".diary .title")) }
+
+// Opens the page with just these diaries in it.
+pub fn open_with(pasted: Str) -> BrowserTab {
+  tab = open_tab("/")
+  tab.click("Paste diaries")
+  tab.type("Diaries to add", pasted)
+  tab.click(css("dialog .primary"))
+  tab
 }

@@ -12,6 +12,9 @@ pub fn Diary.title(self) -> Text {
   if @name.is_blank() { "Diary {@id}" } else { @name.trim() }
 }
 
+// A sample that has been edited is someone's work, and no longer counts as one.
+pub fn Diary.is_sample(self) -> Bool { samples.has(Account { name: @name, text: @text }) }
+
 pub data Project is Json {
   diaries: List<Diary> = [],
   codebook: Codebook,
@@ -21,12 +24,12 @@ pub data Project is Json {
 
 pub fn sample_project() -> Project {
   var project = Project { codebook: starter_codebook() }
-  project.apply(:add(samples))
+  project.apply(:add(samples, false))
   project
 }
 
 pub type Change =
-  | add(List<Account>)
+  | add(accounts: List<Account>, replaces_samples: Bool)
   | rename(id: Int, name: Text)
   | rewrite(id: Int, text: Text)
   | remove(id: Int)
@@ -45,7 +48,10 @@ pub fn Change.continues(self, last: Change) -> Bool {
 
 pub fn Project.apply(edit self, change: Change) {
   match change {
-    :add(accounts) => for account in accounts { @add(account) }
+    :add(accounts, replaces_samples) => {
+      if replaces_samples { @diaries.retain(it => not it.is_sample()) }
+      for account in accounts { @add(account) }
+    }
     :rename(id, name) => if edit @diary(id) is some(found) { found.name = name }
     :rewrite(id, text) => if edit @diary(id) is some(found) { found.text = text }
     :remove(id) => @diaries.retain(it => it.id != id)

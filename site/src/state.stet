@@ -38,9 +38,9 @@ pub fn make(change: Change) {
 pub fn end_step() { @last_change = none }
 
 // Adds diaries, and opens the first of them.
-pub fn add(accounts: List<Account>) {
+pub fn add(accounts: List<Account>, replaces_samples: Bool = false) {
   @chosen_id = @saved.value.next_id
-  make(:add(accounts))
+  make(:add(accounts, replaces_samples))
 }
 
 pub fn undo_step() {

@@ -1,0 +1,49 @@
+import test_tabs { css, open_tab, role }
+import ../page_helpers { bands, open_with, titles }
+
+with test_tabs
+
+test "pasted diaries take the samples' place, and Undo brings those back" {
+  tab = open_with("Ana: swam 9-10\nBo: ran 7-8")
+  expect titles(tab) == ["Ana", "Bo"] and bands(tab, "slots") == ["Exercise 09:00–10:00"]
+  tab.click("Undo")
+  expect titles(tab).size == 6
+}
+
+test "an edited sample is kept, and so are the others if the box is cleared" {
+  tab = open_tab("/")
+  tab.type("Diary name", "Mine")
+  tab.click("Paste diaries")
+  tab.type("Diaries to add", "swam 9-10, ate")
+  expect tab.texts(css(".preview strong")) == ["No name"]
+    and tab.texts(css(".preview small")) == ["2 entries"]
+  tab.click("Remove the 5 samples")
+  tab.click("Add 1 diary")
+  expect titles(tab).size == 7 and tab.value("Diary") == "swam 9-10, ate"
+
+  tab.click("Paste diaries")
+  expect tab.is_disabled("Add 0 diaries")
+  tab.type("Diaries to add", "Cy: ran")
+  tab.click("Add 1 diary")
+  expect titles(tab) == ["Mine", "Diary 7", "Cy"]
+}
+
+test "closing the dialog adds nothing and loses nothing" {
+  tab = open_tab("/")
+  tab.click("Paste diaries")
+  tab.type("Diaries to add", "swam 9-10")
+  tab.press("escape")
+  expect titles(tab).size == 6
+  tab.click("Paste diaries")
+  expect tab.value("Diaries to add") == "swam 9-10"
+}
+
+test "text files are read in, and others are refused" {
+  tab = open_tab("/")
+  tab.click("Paste diaries")
+  tab.add_file("ana.txt", "text/plain", "\u{feff}# Ana\nswam".bytes)
+  tab.add_file("photo.jpg", "image/jpeg", [255, 216, 255])
+  tab.drop_files("Diaries to add", ["ana.txt", "photo.jpg"])
+  expect tab.value("Diaries to add") == "# Ana\nswam"
+  expect tab.has_text(css("dialog .alert"), "photo.jpg isn’t a plain text file.")
+}
