@@ -2,6 +2,7 @@ import icons { Icon }
 import widgets/tooltips
 import ./state
 import ./views/paste_dialog { PasteDialog, open_paste_dialog }
+import ./views/priorities { Priorities }
 import ./views/workbench { Workbench }
 
 view Page() {
@@ -18,7 +19,10 @@ view Page() {
         "The work saved in this browser couldn’t be read, so the samples are shown in its place."
       </p>
     }
-    <main><Workbench/></main>
+    <div class="desk">
+      <main><Workbench/></main>
+      <Priorities/>
+    </div>
   </div>
   <PasteDialog/>
   <tooltips.Tooltips/>

@@ -1,6 +1,6 @@
 // All that the page keeps, and the changes that can be made to it.
 import json { Json }
-import ./coding/codebook { Codebook }
+import ./coding/codebook { Activity, Codebook }
 import ./coding/starter { starter_codebook }
 import ./diary { Hour, Settings }
 import ./rules/day { Minute }
@@ -36,6 +36,9 @@ pub type Change =
   | remove_all
   | set_gap_limit(Minute)
   | set_start_hour(Hour)
+  | save_activity(activity: Activity, replacing: Text?)
+  | move_activity(code: Text, before: Text?)
+  | remove_activity(code: Text)
 
 // Whether this carries on from the last change, as typing does, and so is undone along with it.
 pub fn Change.continues(self, last: Change) -> Bool {
@@ -58,6 +61,9 @@ pub fn Project.apply(edit self, change: Change) {
     :remove_all => @diaries.clear()
     :set_gap_limit(minutes) => @settings.gap_limit = minutes
     :set_start_hour(hour) => @settings.start_hour = hour
+    :save_activity(activity, replacing) => _ = @codebook.save(activity, replacing)
+    :move_activity(code, before) => @codebook.move(code, before)
+    :remove_activity(code) => @codebook.remove(code)
   }
 }
 
