@@ -2,6 +2,7 @@ import icons { Icon }
 import widgets/tooltips
 import ./state
 import ./views/paste_dialog { PasteDialog, open_paste_dialog }
+import ./views/phrase_dialog { PhraseDialog }
 import ./views/priorities { Priorities }
 import ./views/workbench { Workbench }
 
@@ -25,6 +26,7 @@ view Page() {
     </div>
   </div>
   <PasteDialog/>
+  <PhraseDialog/>
   <tooltips.Tooltips/>
 }
 

@@ -3,13 +3,15 @@ import json { Json }
 import ./coding/phrases { Phrasebook }
 import ./reading/entries { Entry, read_entries }
 import ./rules/convert { Conversion, convert }
-import ./rules/day { Minute }
 import ./rules/timing { Timing, count_lengths }
 
+pub const max_gap_limit = 720
+
+pub type GapLimit = Int where 0 <= it <= max_gap_limit
 pub type Hour = Int where 0 <= it <= 6
 
 // Time-use surveys usually start the day at four in the morning, when nearly everyone is asleep.
-pub data Settings is Json { gap_limit: Minute = 240, start_hour: Hour = 4 }
+pub data Settings is Json { gap_limit: GapLimit = 240, start_hour: Hour = 4 }
 
 pub fn Settings.day_start(self) -> Int { @start_hour * 60 }
 

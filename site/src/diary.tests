@@ -5,7 +5,7 @@ const codebook = starter_codebook()
 const phrasebook = codebook.phrasebook()
 
 // The slots, with each run of equal ones written once at its start.
-fn day_of(text: Str, gap_limit: Minute = 240) -> List<Text> {
+fn day_of(text: Str, gap_limit: GapLimit = 240) -> List<Text> {
   slots = code_diary(text, phrasebook, Settings { gap_limit }).day.slots
   var runs = List<Text>()
   for at, slot in slots {

@@ -2,8 +2,7 @@
 import json { Json }
 import ./coding/codebook { Activity, Codebook }
 import ./coding/starter { starter_codebook }
-import ./diary { Hour, Settings }
-import ./rules/day { Minute }
+import ./diary { GapLimit, Hour, Settings }
 import ./samples { Account, samples }
 
 pub data Diary is Json { key id: Int, name: Text, text: Text }
@@ -34,11 +33,12 @@ pub type Change =
   | rewrite(id: Int, text: Text)
   | remove(id: Int)
   | remove_all
-  | set_gap_limit(Minute)
+  | set_gap_limit(GapLimit)
   | set_start_hour(Hour)
   | save_activity(activity: Activity, replacing: Text?)
   | move_activity(code: Text, before: Text?)
   | remove_activity(code: Text)
+  | map_phrase(phrase: Text, code: Text)
 
 // Whether this carries on from the last change, as typing does, and so is undone along with it.
 pub fn Change.continues(self, last: Change) -> Bool {
@@ -64,6 +64,7 @@ pub fn Project.apply(edit self, change: Change) {
     :save_activity(activity, replacing) => _ = @codebook.save(activity, replacing)
     :move_activity(code, before) => @codebook.move(code, before)
     :remove_activity(code) => @codebook.remove(code)
+    :map_phrase(phrase, code) => @codebook.map_phrase(phrase, code)
   }
 }
 

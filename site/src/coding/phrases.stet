@@ -15,6 +15,11 @@ pub fn stems(phrase: Str) -> List<Text> {
     .map(token => stem(token.text))
 }
 
+// Whether a phrase would be found in these words.
+pub fn is_part_of(phrase: Str, words: Str) -> Bool {
+  Phrasebook([[phrase]]).find(words) is not none
+}
+
 fn stem(word: Str) -> Text {
   var root = without(without(word, "'s"), "s")
   root = if root.ends_with("ing") { without(root, "ing") } else { without(root, "ed") }

@@ -2,6 +2,7 @@
 import icons { Icon }
 import ../diary { code_diary }
 import ../figures/bands { by_slot }
+import ../figures/doubts { doubts }
 import ../samples { Account }
 import ../state
 import ./strips { Thumbnail }
@@ -32,6 +33,7 @@ pub fn start_diary() {
 
 view DiaryButton(id: Int, title: Str, text: Str) {
   live coded = code_diary(text, state.phrasebook, state.settings)
+  live doubt_count = doubts(@coded).size
 
   <button
     class="plain diary"
@@ -40,6 +42,9 @@ view DiaryButton(id: Int, title: Str, text: Str) {
     on.click={state.open(id)}
   >
     <span class="title">{title}</span>
+    if @doubt_count > 0 {
+      <span class="badge warning" data-tip="{@doubt_count} to check">{@doubt_count}</span>
+    }
     <Thumbnail lane={by_slot(@coded).main[0]} codebook={state.codebook}/>
   </button>
 }

@@ -1,9 +1,9 @@
 // The choices that apply to every diary.
-import ../diary { Hour }
+import ../diary { max_gap_limit }
 import ../state
 import ../wording { clock_text, length_text }
 
-pub view GapLimit() {
+pub view GapSlider() {
   <label class="setting">
     "Fill gaps up to"
     <input
@@ -11,7 +11,7 @@ pub view GapLimit() {
       aria-label="Gap limit"
       aria-valuetext={length_text(state.settings.gap_limit)}
       min="0"
-      max="720"
+      max={max_gap_limit}
       step="10"
       value={state.settings.gap_limit}
       on.input={state.make(:set_gap_limit(value))}

@@ -5,7 +5,7 @@ import ../figures/bands {
   as_written, by_minute, by_slot, changed_by_rounding, long_gaps, with_ends,
 }
 import ../wording { length_text }
-import ./settings { DayStart, GapLimit }
+import ./settings { DayStart, GapSlider }
 import ./strips { DayStrip, HourAxis, fill_of, percent_of_day }
 
 pub view Stages(coded: Coded, codebook: Codebook) {
@@ -20,7 +20,7 @@ pub view Stages(coded: Coded, codebook: Codebook) {
       <DayStrip id="written" strip={as_written(coded)} codebook={codebook} day_start={@day_start}/>
     </Stage>
     <Stage number={2} title="Ends inferred" effect={ends_effect(coded, @gaps.size)}>
-      view control() { <GapLimit/> }
+      view control() { <GapSlider/> }
       <DayStrip
         id="ends"
         strip={with_ends(coded)}

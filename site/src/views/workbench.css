@@ -1,8 +1,9 @@
 .workbench { display: grid; grid-template-columns: 12.5rem minmax(0, 1fr); align-items: start; gap: 1rem }
 .workbench > :global(.diaries) { position: sticky; top: 1rem; max-height: calc(100dvh - 6rem) }
 .sheets { display: grid; gap: 0.75rem; min-width: 0 }
-.editor { padding-top: 0.5rem }
-.editor header { display: flex; align-items: center; gap: 0.5rem; margin-bottom: 0.3rem }
+.editor { display: grid; grid-template-columns: minmax(0, 1fr) minmax(0, 30%); column-gap: 0.9rem; padding-top: 0.5rem }
+.editor > :global(.doubts) { height: 0; min-height: 100% }
+.editor header { grid-column: 1 / -1; display: flex; align-items: center; gap: 0.5rem; margin-bottom: 0.3rem }
 
 .editor input {
   flex: 1;
@@ -19,13 +20,19 @@
 
 textarea {
   width: 100%;
-  min-height: 6rem;
-  max-height: 11.5rem;
+  height: 10.5rem;
+  field-sizing: fixed;
   background: var(--paper);
-  font: 1rem / 1.5 var(--font-heading);
+  font: 0.98rem / 1.4 var(--font-heading);
 }
 
 @media (width < 70rem) {
   .workbench { grid-template-columns: minmax(0, 1fr) }
   .workbench > :global(.diaries) { position: static }
+}
+
+@media (width < 40rem) {
+  .editor { grid-template-columns: minmax(0, 1fr); row-gap: 0.5rem }
+  .editor > :global(.doubts) { height: auto; min-height: 0 }
+  textarea { height: 14rem }
 }

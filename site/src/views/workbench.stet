@@ -1,10 +1,11 @@
 // The screen on which one diary is written and coded.
 import icons { Icon }
-import ../diary { code_diary }
+import ../diary { Coded, code_diary }
 import ../project { Diary }
 import ../samples { samples }
 import ../state
 import ./diary_list { DiaryList, start_diary }
+import ./doubt_list { DoubtList }
 import ./stages { Stages }
 
 pub view Workbench() {
@@ -22,12 +23,12 @@ view OpenDiary(open: Diary) {
   live coded = code_diary(open.text, state.phrasebook, state.settings)
 
   <div class="sheets">
-    <Editor open={open}/>
+    <Editor open={open} coded={@coded}/>
     <Stages coded={@coded} codebook={state.codebook}/>
   </div>
 }
 
-view Editor(open: Diary) {
+view Editor(open: Diary, coded: Coded) {
   <section class="editor panel">
     <header>
       <input
@@ -55,6 +56,7 @@ view Editor(open: Diary) {
       on.input={state.make(:rewrite(open.id, value))}
       on.blur={state.end_step()}
     ></textarea>
+    <DoubtList coded={coded}/>
   </section>
 }
 

@@ -1,0 +1,63 @@
+// What a coder should look at in a diary before trusting its slots.
+import ../coding/phrases { stems }
+import ../diary { Coded }
+import ../rules/day { Span, day_minutes }
+import ./bands { long_gaps }
+
+// The texts are the respondent's own words.
+pub type Doubt =
+  | uncoded(Text)
+  | unread_time(Text)
+  | unplaced(gap: Span, written: List<Text>)
+  | silence(Span)
+  | no_room(Text)
+  | outside_day(Text)
+
+pub fn doubts(coded: Coded) -> List<Doubt> {
+  if coded.entries.is_empty() { return [] }
+  var found = uncoded_phrases(coded).map(words => Doubt.uncoded(words))
+  for at, entry in coded.entries {
+    if entry.has_unread_time() { found.push(:unread_time(entry.written)) }
+    match coded.day.placements[at] {
+      :too_long(gap) => add_unplaced(edit found, gap, entry.written)
+      :no_room => found.push(:no_room(entry.written))
+      :stated(span) if span.length() == 0 => found.push(
+        if span.to == 0 or span.from == day_minutes {
+          :outside_day(entry.written)
+        } else {
+          :no_room(entry.written)
+        }
+      )
+      :stated(_) | :inferred(_, _) => {}
+    }
+  }
+
+  for gap in long_gaps(coded) {
+    is_mentioned = found.any(doubt => doubt is :unplaced(other, _) and other.has(gap.from))
+    if not is_mentioned { found.push(:silence(gap)) }
+  }
+
+  found
+}
+
+// Entries that wait on the same gap make one doubt, since one more time may settle them all.
+fn add_unplaced(edit found: List<Doubt>, gap: Span, written: Str) {
+  for edit doubt in found {
+    if edit doubt is :unplaced(other, waiting) and other == gap { return waiting.push(written) }
+  }
+
+  found.push(:unplaced(gap, [written]))
+}
+
+// Each phrase that the codebook lacks, once.
+pub fn uncoded_phrases(coded: Coded) -> List<Text> {
+  var phrases = Map<List<Text>, Text>()
+  for mention in coded.entries.flat_map(entry => entry.mentions()) {
+    key = stems(mention.words)
+    if mention.found is none and not key.is_empty() {
+      _ = phrases.get_or_insert(key, mention.words)
+    }
+  }
+
+  phrases.values()
+}

@@ -1,0 +1,76 @@
+// Lists what needs checking in the open diary, with a way to mend each thing.
+import icons { Icon }
+import ../diary { Coded, max_gap_limit }
+import ../figures/doubts { Doubt, doubts }
+import ../rules/day { Span, day_minutes, slot_minutes }
+import ../state
+import ../wording { length_text, span_text }
+import ./phrase_dialog { ask_about_phrase }
+
+pub view DoubtList(coded: Coded) {
+  live found = doubts(coded)
+
+  <div class="doubts" tabindex="-1">
+    if coded.entries.is_empty() {
+      <p class="muted">
+        "Write the day as it was told. Times can be “at seven”, “9 to 5”, “until 18:30” or "
+        "“for 20 minutes”, and “while” marks something done at the same time."
+      </p>
+    } else if @found.is_empty() {
+      <p class="clear"><Icon name={icons.circle_check}/>"Every entry has a code and a place."</p>
+    } else {
+      <h3>"{@found.size} to check"</h3>
+      <ul>
+        for at, doubt in @found key at {
+          <li><DoubtText doubt={doubt} day_start={coded.settings.day_start()}/></li>
+        }
+      </ul>
+    }
+  </div>
+}
+
+view DoubtText(doubt: Doubt, day_start: Int) {
+  match doubt {
+    :uncoded(words) => {
+      <p>"“{words}” has no code."</p>
+      <button class="small" aria-label="Code {words}" on.click={ask_about_phrase(words)}>
+        "Code it"
+      </button>
+    }
+    :unplaced(gap, written) => {
+      <p>
+        "“{written.join(", ")}” is in a gap of {gap_text(gap, day_start)}, which is over the limit. {advice(gap)}"
+      </p>
+      limit = gap.length().ceil_div(slot_minutes) * slot_minutes
+      if limit <= max_gap_limit {
+        <button class="small" on.click={raise_limit(limit)}>
+          "Raise the limit to {length_text(limit)}"
+        </button>
+      }
+    }
+    :silence(gap) => <p>"Nothing was written for {gap_text(gap, day_start)}."</p>
+    :unread_time(written) => <p>"The time in “{written}” couldn’t be read."</p>
+    :no_room(written) => <p>"The entries around “{written}” leave it no time."</p>
+    :outside_day(written) => <p>"“{written}” is outside the diary day. Try adding am or pm."</p>
+  }
+}
+
+fn gap_text(gap: Span, day_start: Int) -> Text {
+  "{length_text(gap.length())} ({span_text(gap, day_start)})"
+}
+
+fn advice(gap: Span) -> Str {
+  if gap.to == day_minutes {
+    "Add a later time, or “for the night”."
+  } else if gap.from == 0 {
+    "Add when it began."
+  } else {
+    "Add when it ended."
+  }
+}
+
+fn raise_limit(minutes: Int) {
+  state.end_step()
+  state.make(:set_gap_limit(minutes))
+  state.end_step()
+}

@@ -1,0 +1,48 @@
+import test_tabs { BrowserTab, css }
+import ../page_helpers { bands, open_with }
+
+with test_tabs
+
+fn listed(tab: BrowserTab) -> List<Text> { tab.texts(css(".doubts li p")) }
+
+test "a phrase that's coded once is coded in every diary" {
+  tab = open_with("Ana: pottered about from 4am-4am\nBo: pottering in the shed 4am-4am")
+  expect listed(tab) == ["“pottered about” has no code."]
+  expect tab.texts(css(".diary .badge")) == ["1", "1"]
+
+  tab.click("Code pottered about")
+  tab.type(css("dialog input"), "juggling")
+  expect tab.is_disabled("Housework")
+  tab.type(css("dialog input"), "pottered")
+  tab.click("Housework")
+  expect tab.is_visible("Every entry has a code and a place.")
+    and tab.count(css(".diary .badge")) == 0
+  tab.click("Bo")
+  expect bands(tab, "slots") == ["Housework 04:00–04:00"]
+}
+
+test "a gap that's too long is explained, and the limit can be raised to fit it" {
+  tab = open_with("slept 4am-9, swam at 9, showered, read 1:35pm-4am")
+  expect listed(tab) == [
+    "“swam at 9, showered” is in a gap of 4 h 35 min (09:00–13:35), which is over the limit. Add when it ended.",
+  ]
+  tab.click("Raise the limit to 4 h 40 min")
+  expect listed(tab) == [] and tab.texts(css("output")) == ["4 h 40 min"]
+}
+
+test "doing as the advice says fills the night" {
+  tab = open_with("worked 4am-10pm, bed at 10")
+  expect tab.has_text(css(".doubts"), "Add a later time, or “for the night”.")
+  tab.type("Diary", "worked 4am-10pm, bed at 10 for the night")
+  expect listed(tab) == [] and bands(tab, "slots").last() == "Sleep 22:00–04:00"
+}
+
+test "entries that couldn't be placed are all listed" {
+  tab = open_with("slept until 3:30, ate 7-8, washed, bus 8-9, tea at 9:75, worked 10-5")
+  expect listed(tab) == [
+    "“slept until 3:30” is outside the diary day. Try adding am or pm.",
+    "The entries around “washed” leave it no time.",
+    "The time in “tea at 9:75” couldn’t be read.",
+    "Nothing was written for 11 h (17:00–04:00).",
+  ]
+}
