@@ -18,3 +18,5 @@ html, body { background: var(--paper) }
   border-radius: 0.75rem;
   background: var(--card);
 }
+
+.panel > h2 { margin: 0 0 0.5rem; font: 700 1.15rem var(--font-heading) }

@@ -6,6 +6,7 @@ import ../samples { samples }
 import ../state
 import ./diary_list { DiaryList, start_diary }
 import ./doubt_list { DoubtList }
+import ./entry_table { EntryTable }
 import ./stages { Stages }
 
 pub view Workbench() {
@@ -25,6 +26,7 @@ view OpenDiary(open: Diary) {
   <div class="sheets">
     <Editor open={open} coded={@coded}/>
     <Stages coded={@coded} codebook={state.codebook}/>
+    <EntryTable coded={@coded}/>
   </div>
 }
 

@@ -1,0 +1,19 @@
+.written { font-family: var(--font-heading); font-size: 0.95rem; white-space: normal; overflow-wrap: anywhere }
+.time { font-variant-numeric: tabular-nums; white-space: nowrap }
+.basis { margin-inline-start: 0.5rem; color: var(--muted-foreground) }
+.entries :global(td) { padding-block: 0.25rem }
+
+.chip {
+  display: inline-flex;
+  align-items: center;
+  gap: 0.35rem;
+  margin: 1px;
+  padding: 0.1rem 0.5rem;
+  border: 1px solid var(--border);
+  border-radius: 1rem;
+  font-size: 0.8rem;
+  white-space: nowrap;
+}
+
+.chip:hover { border-color: var(--primary) }
+.uncoded { border: 1px dashed var(--muted-foreground) }
