@@ -20,3 +20,4 @@ html, body { background: var(--paper) }
 }
 
 .panel > h2 { margin: 0 0 0.5rem; font: 700 1.15rem var(--font-heading) }
+.panel tr, .panel th { --row-background: var(--card); --background: var(--card) }

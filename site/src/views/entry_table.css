@@ -1,6 +1,6 @@
 .written { font-family: var(--font-heading); font-size: 0.95rem; white-space: normal; overflow-wrap: anywhere }
 .time { font-variant-numeric: tabular-nums; white-space: nowrap }
-.basis { margin-inline-start: 0.5rem; color: var(--muted-foreground) }
+.basis { display: block; line-height: 1.2; color: var(--muted-foreground) }
 .entries :global(td) { padding-block: 0.25rem }
 
 .chip {

@@ -1,5 +1,5 @@
-.stages { display: grid; gap: 0.6rem }
-.stage header { display: flex; flex-wrap: wrap; align-items: center; gap: 0 0.6rem; margin-bottom: 0.3rem }
+.stages { display: grid; grid-template-columns: minmax(0, 1fr); gap: 0.3rem; padding-block: 0.6rem 0.8rem }
+header { display: flex; flex-wrap: wrap; align-items: center; gap: 0.15rem 0.6rem; margin-top: 0.2rem }
 h3 { display: flex; align-items: center; gap: 0.45rem; margin: 0; font-size: 0.9rem }
 .effect { flex: 1 1 12rem; margin: 0; color: var(--muted-foreground); font-size: 0.8rem }
 
@@ -14,6 +14,5 @@ h3 { display: flex; align-items: center; gap: 0.45rem; margin: 0; font-size: 0.9
   font: 700 0.7rem var(--font-sans);
 }
 
-/* Each tick is in the color that its minutes had before they were rounded. */
 .changes { position: relative; height: 0.45rem; margin-bottom: 2px }
 .changes span { position: absolute; inset-block: 0; min-width: 2px; border-radius: 1px }

@@ -2,25 +2,31 @@
 import ../coding/codebook { Codebook }
 import ../diary { Coded }
 import ../figures/bands {
-  as_written, by_minute, by_slot, changed_by_rounding, long_gaps, with_ends,
+  Band, as_written, by_minute, by_slot, changed_by_rounding, long_gaps, with_ends,
 }
+import ../figures/slot_story { rounded_slots }
 import ../wording { length_text }
+import ./magnifier { Magnifier, Scrubber }
 import ./settings { DayStart, GapSlider }
 import ./strips { DayStrip, HourAxis, fill_of, percent_of_day }
 
 pub view Stages(coded: Coded, codebook: Codebook) {
+  var slot = rounded_slots(coded).first() else 0
   live day_start = coded.settings.day_start()
   live gaps = long_gaps(coded)
   live changes = changed_by_rounding(coded)
 
   <section class="stages panel" aria-label="Stages">
     <HourAxis day_start={@day_start}/>
-    <Stage number={1} title="As written" effect={written_effect(coded)}>
-      view control() { <DayStart/> }
+    <Heading number={1} title="As written" effect={written_effect(coded)}><DayStart/></Heading>
+    <Scrubber slot={edit @slot}>
       <DayStrip id="written" strip={as_written(coded)} codebook={codebook} day_start={@day_start}/>
-    </Stage>
-    <Stage number={2} title="Ends inferred" effect={ends_effect(coded, @gaps.size)}>
-      view control() { <GapSlider/> }
+    </Scrubber>
+
+    <Heading number={2} title="Ends inferred" effect={ends_effect(coded, @gaps.size)}>
+      <GapSlider/>
+    </Heading>
+    <Scrubber slot={edit @slot}>
       <DayStrip
         id="ends"
         strip={with_ends(coded)}
@@ -28,24 +34,16 @@ pub view Stages(coded: Coded, codebook: Codebook) {
         codebook={codebook}
         day_start={@day_start}
       />
-    </Stage>
-    <Stage number={3} title="Overlaps resolved" effect={overlaps_effect(coded)}>
+    </Scrubber>
+
+    <Heading number={3} title="Overlaps resolved" effect={overlaps_effect(coded)}/>
+    <Scrubber slot={edit @slot}>
       <DayStrip id="minutes" strip={by_minute(coded)} codebook={codebook} day_start={@day_start}/>
-    </Stage>
-    <Stage
-      number={4}
-      title="Rounded to slots"
-      effect="{@changes.sum(it => it.span.length())} min changed activity"
-    >
-      <div class="changes">
-        for change in @changes key change.span.from {
-          <span
-            style.left="{percent_of_day(change.span.from)}%"
-            style.width="{percent_of_day(change.span.length())}%"
-            style.background-color={fill_of(codebook, change.activity)}
-          ></span>
-        }
-      </div>
+    </Scrubber>
+
+    <Heading number={4} title="Rounded to slots" effect={rounding_effect(@changes)}/>
+    <Scrubber slot={edit @slot}>
+      <Ticks changes={@changes} codebook={codebook}/>
       <DayStrip
         id="slots"
         class="slotted"
@@ -53,18 +51,29 @@ pub view Stages(coded: Coded, codebook: Codebook) {
         codebook={codebook}
         day_start={@day_start}
       />
-    </Stage>
+    </Scrubber>
+    <Magnifier coded={coded} codebook={codebook} slot={edit @slot}/>
   </section>
 }
 
-view Stage(number: Int, title: Str, effect: Str, control: view(), children: view()) {
-  <div class="stage">
-    <header>
-      <h3><span class="step">{number}</span>{title}</h3>
-      <p class="effect">{effect}</p>
-      control()
-    </header>
+view Heading(number: Int, title: Str, effect: Str, children: view()) {
+  <header>
+    <h3><span class="step">{number}</span>{title}</h3>
+    <p class="effect">{effect}</p>
     children()
+  </header>
+}
+
+// Each tick is in the color that its minutes had before they were rounded.
+view Ticks(changes: [Band], codebook: Codebook) {
+  <div class="changes">
+    for change in changes key change.span.from {
+      <span
+        style.left="{percent_of_day(change.span.from)}%"
+        style.width="{percent_of_day(change.span.length())}%"
+        style.background-color={fill_of(codebook, change.activity)}
+      ></span>
+    }
   </div>
 }
 
@@ -81,4 +90,8 @@ fn ends_effect(coded: Coded, long_gap_count: Int) -> Text {
 fn overlaps_effect(coded: Coded) -> Text {
   overlapped = coded.day.minutes.count(doing => not doing.secondary.is_empty())
   "{length_text(overlapped)} with a secondary activity, shown as a thin bar"
+}
+
+fn rounding_effect(changes: [Band]) -> Text {
+  "{changes.sum(change => change.span.length())} min moved, at the ticks. Click a strip to zoom in."
 }

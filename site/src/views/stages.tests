@@ -29,7 +29,7 @@ test "each strip shows what its stage did" {
     "5 entries, 2 with a start and an end",
     "3 inferred, 1 gap too long",
     "1 h 29 min with a secondary activity, shown as a thin bar",
-    "9 min changed activity",
+    "9 min moved, at the ticks. Click a strip to zoom in.",
   ]
 }
 
