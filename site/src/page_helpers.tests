@@ -23,3 +23,8 @@ pub fn open_with(pasted: Str) -> BrowserTab {
   tab.click(css("dialog .primary"))
   tab
 }
+
+// The rounding table's rows, with a bar between cells.
+pub fn rounding_rows(tab: BrowserTab) -> List<Text> {
+  tab.texts(css(".rounding tbody td")).chunks(7).list().map(cells => cells.join("|"))
+}

@@ -21,3 +21,15 @@ pub fn length_text(minutes: Int) -> Text {
 
 expect clock_text(0, 240) == "04:00" and clock_text(1205, 240) == "00:05"
 expect length_text(0) == "0 min" and length_text(120) == "2 h" and length_text(61) == "1 h 1 min"
+
+pub fn signed_text(minutes: Int) -> Text {
+  if minutes > 0 {
+    "+{minutes.with_commas()}"
+  } else if minutes < 0 {
+    "−{(-minutes).with_commas()}"
+  } else {
+    "0"
+  }
+}
+
+expect signed_text(1200) == "+1,200" and signed_text(-3) == "−3" and signed_text(0) == "0"

@@ -39,7 +39,7 @@ pub fn with_milestones_read(clauses: [Clause], phrases: Phrasebook) -> List<Clau
 
     add_ending(
       edit rewritten,
-      Clause { ..clause, main, said: Said { end: time } },
+      Clause { ..copy clause, main, said: Said { end: time } },
       milestone,
       phrases,
     )

@@ -1,12 +1,14 @@
 // The screen on which one diary is written and coded.
 import icons { Icon }
 import ../diary { Coded, code_diary }
+import ../figures/report { rounding_report }
 import ../project { Diary }
 import ../samples { samples }
 import ../state
 import ./diary_list { DiaryList, start_diary }
 import ./doubt_list { DoubtList }
 import ./entry_table { EntryTable }
+import ./rounding_table { RoundingTable }
 import ./stages { Stages }
 
 pub view Workbench() {
@@ -22,11 +24,13 @@ pub view Workbench() {
 
 view OpenDiary(open: Diary) {
   live coded = code_diary(open.text, state.phrasebook, state.settings)
+  live lines = rounding_report([@coded.day], state.codebook.activities.size)
 
   <div class="sheets">
     <Editor open={open} coded={@coded}/>
     <Stages coded={@coded} codebook={state.codebook}/>
     <EntryTable coded={@coded}/>
+    <RoundingTable lines={@lines} codebook={state.codebook}/>
   </div>
 }
 
