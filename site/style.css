@@ -6,6 +6,7 @@
   --font-heading: "Iowan Old Style", "Palatino Linotype", Palatino, Charter, "Bitstream Charter", Georgia, serif;
   --paper: light-dark(#f6f3ec, #15141a);
   --track: light-dark(#f1eee7, #26252c);
+  --attention: light-dark(#fdefc8, #3a3120);
   --unknown: light-dark(#c9c5bc, #55535c);
 }
 

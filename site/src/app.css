@@ -7,3 +7,4 @@ hgroup p { margin: 0; color: var(--muted-foreground); font-size: 0.8rem }
 @media (width < 52rem) {
   .desk { grid-template-columns: minmax(0, 1fr) }
 }
+main :global([role="tabpanel"]) { margin: 0; padding: 0 }

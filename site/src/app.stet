@@ -1,10 +1,12 @@
 import icons { Icon }
+import widgets/tabs
 import widgets/tooltips
-import ./state
+import ./state { Screen }
 import ./views/paste_dialog { PasteDialog, open_paste_dialog }
 import ./views/phrase_dialog { PhraseDialog }
 import ./views/priorities { Priorities }
-import ./views/workbench { Workbench }
+import ./views/results { Results }
+import ./views/workbench { NoDiaries, Workbench }
 
 view Page() {
   <div class="page">
@@ -13,6 +15,15 @@ view Page() {
         <h1>"Diaries to Time Slots"</h1>
         <p>"A loosely told day, coded into 144 ten-minute slots"</p>
       </hgroup>
+      <tabs.Tabs
+        id="screens"
+        aria-label="Screens"
+        items={Screen.all}
+        selected={state.screen}
+        on.select={state.show(value)}
+      >
+        view label(screen) { {screen.title} }
+      </tabs.Tabs>
       <Toolbar/>
     </header>
     if state.is_unreadable {
@@ -21,7 +32,14 @@ view Page() {
       </p>
     }
     <div class="desk">
-      <main><Workbench/></main>
+      <main>
+        <tabs.Panel id="screens">
+          match state.screen {
+            :workbench => <Workbench/>
+            :results => if state.diaries.is_empty() { <NoDiaries/> } else { <Results/> }
+          }
+        </tabs.Panel>
+      </main>
       <Priorities/>
     </div>
   </div>

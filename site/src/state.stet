@@ -1,14 +1,20 @@
-// The page's state: the saved project, its undo history and the diary that's open.
+// The page's state: the saved project, its undo history and what's on screen.
 import storage
 import extra/undo
 import ./project { Change, Project, sample_project }
 import ./samples { Account }
+
+pub table Screen | title: Str {
+  workbench      | "Code diaries"
+  results        | "Report & export"
+}
 
 const first_project = sample_project()
 
 var history = undo.History<Project>.new(max_steps: 100)
 var last_change: Change? = none
 var chosen_id = 0
+pub var screen = Screen.workbench
 
 // Undoing after another tab has saved would erase that tab's work.
 live saved = storage.slot("project", first_project, on.outside_change: forget_history())
@@ -22,7 +28,12 @@ pub live is_unreadable = @saved.is_unreadable
 pub live can_undo = @history.can_undo()
 pub live can_redo = @history.can_redo()
 
-pub fn open(id: Int) { @chosen_id = id }
+pub fn show(chosen: Screen) { @screen = chosen }
+
+pub fn open(id: Int) {
+  @chosen_id = id
+  show(:workbench)
+}
 
 pub fn make(change: Change) {
   before = copy @saved.value
@@ -39,7 +50,7 @@ pub fn end_step() { @last_change = none }
 
 // Adds diaries, and opens the first of them.
 pub fn add(accounts: List<Account>, replaces_samples: Bool = false) {
-  @chosen_id = @saved.value.next_id
+  open(@saved.value.next_id)
   make(:add(accounts, replaces_samples))
 }
 

@@ -28,9 +28,9 @@ pub fn with_ends(coded: Coded) -> Strip {
   })
 }
 
-pub fn by_minute(coded: Coded) -> Strip { of_times(coded.day.minutes, 1) }
+pub fn of_minutes(minutes: [Doing]) -> Strip { of_times(minutes, 1) }
 
-pub fn by_slot(coded: Coded) -> Strip { of_times(coded.day.slots, slot_minutes) }
+pub fn of_slots(slots: [Doing]) -> Strip { of_times(slots, slot_minutes) }
 
 fn of_entries(coded: Coded, spans_of: fn(Int) -> List<(Span, Look)>) -> Strip {
   var main = List<Band>(), secondary = List<Band>()

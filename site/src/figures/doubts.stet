@@ -1,6 +1,7 @@
 // What a coder should look at in a diary before trusting its slots.
 import ../coding/phrases { stems }
 import ../diary { Coded }
+import ../reading/entries { Entry }
 import ../rules/day { Span, day_minutes }
 import ./bands { long_gaps }
 
@@ -15,7 +16,7 @@ pub type Doubt =
 
 pub fn doubts(coded: Coded) -> List<Doubt> {
   if coded.entries.is_empty() { return [] }
-  var found = uncoded_phrases(coded).map(words => Doubt.uncoded(words))
+  var found = uncoded_phrases(coded.entries).map(words => Doubt.uncoded(words))
   for at, entry in coded.entries {
     if entry.has_unread_time() { found.push(:unread_time(entry.written)) }
     match coded.day.placements[at] {
@@ -50,9 +51,9 @@ fn add_unplaced(edit found: List<Doubt>, gap: Span, written: Str) {
 }
 
 // Each phrase that the codebook lacks, once.
-pub fn uncoded_phrases(coded: Coded) -> List<Text> {
+pub fn uncoded_phrases(entries: [Entry]) -> List<Text> {
   var phrases = Map<List<Text>, Text>()
-  for mention in coded.entries.flat_map(entry => entry.mentions()) {
+  for mention in entries.flat_map(entry => entry.mentions()) {
     key = stems(mention.words)
     if mention.found is none and not key.is_empty() {
       _ = phrases.get_or_insert(key, mention.words)

@@ -1,7 +1,7 @@
 // The list of diaries, each with a small strip of its slots.
 import icons { Icon }
 import ../diary { code_diary }
-import ../figures/bands { by_slot }
+import ../figures/bands { of_slots }
 import ../figures/doubts { doubts }
 import ../samples { Account }
 import ../state
@@ -45,6 +45,6 @@ view DiaryButton(id: Int, title: Str, text: Str) {
     if @doubt_count > 0 {
       <span class="badge warning" data-tip="{@doubt_count} to check">{@doubt_count}</span>
     }
-    <Thumbnail lane={by_slot(@coded).main[0]} codebook={state.codebook}/>
+    <Thumbnail lane={of_slots(@coded.day.slots).main[0]} codebook={state.codebook}/>
   </button>
 }

@@ -12,7 +12,8 @@ li {
   margin: 0;
   padding: 0.45rem 0.55rem;
   border-radius: 0.4rem;
-  background: light-dark(#fdf3d8, #3a3120);
+  background: var(--attention);
 }
 
+li button { background: var(--card) }
 li p { flex: 1 1 9rem }

@@ -3,7 +3,7 @@ import icons { Icon }
 import uploads
 import widgets/dialog
 import ../diary { code_diary }
-import ../figures/bands { by_slot }
+import ../figures/bands { of_slots }
 import ../reading/pasted { split_diaries }
 import ../state
 import ./strips { Thumbnail }
@@ -101,6 +101,6 @@ view Preview(name: Str, text: Str) {
   <strong>
     if name == "" { "No name" } else { {name} }
   </strong>
-  <Thumbnail lane={by_slot(@coded).main[0]} codebook={state.codebook}/>
+  <Thumbnail lane={of_slots(@coded.day.slots).main[0]} codebook={state.codebook}/>
   <small class="muted">{@coded.entries.size.with_noun("entry", "entries")}</small>
 }

@@ -2,7 +2,7 @@
 import ../coding/codebook { Codebook }
 import ../diary { Coded }
 import ../figures/bands {
-  Band, as_written, by_minute, by_slot, changed_by_rounding, long_gaps, with_ends,
+  Band, as_written, of_minutes, of_slots, changed_by_rounding, long_gaps, with_ends,
 }
 import ../figures/slot_story { rounded_slots }
 import ../wording { length_text }
@@ -38,7 +38,12 @@ pub view Stages(coded: Coded, codebook: Codebook) {
 
     <Heading number={3} title="Overlaps resolved" effect={overlaps_effect(coded)}/>
     <Scrubber slot={edit @slot}>
-      <DayStrip id="minutes" strip={by_minute(coded)} codebook={codebook} day_start={@day_start}/>
+      <DayStrip
+        id="minutes"
+        strip={of_minutes(coded.day.minutes)}
+        codebook={codebook}
+        day_start={@day_start}
+      />
     </Scrubber>
 
     <Heading number={4} title="Rounded to slots" effect={rounding_effect(@changes)}/>
@@ -47,7 +52,7 @@ pub view Stages(coded: Coded, codebook: Codebook) {
       <DayStrip
         id="slots"
         class="slotted"
-        strip={by_slot(coded)}
+        strip={of_slots(coded.day.slots)}
         codebook={codebook}
         day_start={@day_start}
       />

@@ -66,7 +66,7 @@ view Editor(open: Diary, coded: Coded) {
   </section>
 }
 
-view NoDiaries() {
+pub view NoDiaries() {
   <section class="panel empty">
     <h2>"No diaries yet"</h2>
     <p>"Paste your respondents’ diaries, write one yourself, or look at the samples."</p>
