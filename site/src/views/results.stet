@@ -4,6 +4,7 @@ import ../figures/doubts { uncoded_phrases }
 import ../figures/report { Line, rounding_report, total_of }
 import ../rules/day { day_slots, slot_minutes }
 import ../state
+import ./downloads { Downloads }
 import ./overview { Overview }
 import ./phrase_dialog { ask_about_phrase }
 import ./rounding_table { RoundingTable }
@@ -18,6 +19,7 @@ pub view Results() {
   <div class="results">
     <Totals diary_count={@days.size} lines={@lines}/>
     <UncodedPhrases coded={@coded}/>
+    <Downloads days={@days}/>
     <Overview days={@days}/>
     <RoundingTable lines={@lines} codebook={state.codebook}/>
   </div>
