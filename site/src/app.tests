@@ -78,3 +78,13 @@ test "typing carries on when the browser's storage is full" {
   tab.type("Diary", "swam 9-10")
   expect bands(tab, "slots") == ["Exercise 09:00–10:00"]
 }
+
+test "a gap after a stated end is filled only on request, and within the limit" {
+  tab = open_tab("/")
+  tab.type("Diary", "swam 9-10, lunch 12-1")
+  expect bands(tab, "slots") == ["Exercise 09:00–10:00", "Eating 12:00–13:00"]
+  tab.click("Stretch stated ends")
+  expect bands(tab, "slots") == ["Exercise 09:00–12:00", "Eating 12:00–13:00"]
+  expect bands(tab, "ends").has("Exercise 10:00–12:00, inferred")
+  expect tab.texts(css(".entries .basis")) == ["stretched by 2 h", "as stated"]
+}

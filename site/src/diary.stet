@@ -11,7 +11,11 @@ pub type GapLimit = Int where 0 <= it <= max_gap_limit
 pub type Hour = Int where 0 <= it <= 6
 
 // Time-use surveys usually start the day at four in the morning, when nearly everyone is asleep.
-pub data Settings is Json { gap_limit: GapLimit = 240, start_hour: Hour = 4 }
+pub data Settings is Json {
+  gap_limit: GapLimit = 240,
+  stretches_ends: Bool = false,
+  start_hour: Hour = 4,
+}
 
 pub fn Settings.day_start(self) -> Int { @start_hour * 60 }
 
@@ -21,6 +25,11 @@ pub data Coded { entries: List<Entry>, timings: List<Timing>, day: Conversion, s
 pub fn code_diary(text: Str, phrases: Phrasebook, settings: Settings) -> Coded {
   entries = read_entries(text, phrases, settings.day_start())
   timings = count_lengths(entries.map(entry => entry.timing))
-  day = convert(timings, entries.map(entry => entry.activities()), settings.gap_limit)
+  day = convert(
+    timings,
+    entries.map(entry => entry.activities()),
+    settings.gap_limit,
+    settings.stretches_ends,
+  )
   Coded { entries, timings, day, settings }
 }

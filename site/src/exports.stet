@@ -7,11 +7,11 @@ import ./rules/convert { Conversion }
 import ./rules/day { Doing, day_slots, slot_minutes }
 import ./wording { clock_text }
 
-pub table Sheet | title: Str | detail: Str {
-  sequences | "Sequences" | "A row for each diary: 144 main codes, then 144 secondary"
-  slots | "Slots" | "A row for each ten-minute slot"
-  episodes | "Episodes" | "A row for each run of slots that are alike"
-  rounding | "Rounding report" | "Gains and losses, in all and for each diary"
+pub table Sheet | title: Str        | detail: Str {
+  sequences     | "Sequences"       | "A row for each diary: 144 main codes, then 144 secondary"
+  slots         | "Slots"           | "A row for each ten-minute slot"
+  episodes      | "Episodes"        | "A row for each run of slots that are alike"
+  rounding      | "Rounding report" | "Gains and losses, in all and for each diary"
 }
 
 // `days` has the conversion of each of `diaries`, in the same order.
@@ -49,7 +49,9 @@ fn Survey.sequence_rows(self) -> List<List<Text>> {
 }
 
 fn Survey.slot_rows(self) -> List<List<Text>> {
-  var rows: List<List<Text>> = [["diary", "name", "slot", "start", "main", "main_name", "secondary"]]
+  var rows: List<List<Text>> = [
+    ["diary", "name", "slot", "start", "main", "main_name", "secondary"],
+  ]
   for at, day in @days {
     for slot, doing in day.slots {
       rows.push(@labels(at) + ["{slot + 1}", @time_of(slot)] + @activity_cells(doing))
@@ -60,7 +62,9 @@ fn Survey.slot_rows(self) -> List<List<Text>> {
 }
 
 fn Survey.episode_rows(self) -> List<List<Text>> {
-  var rows: List<List<Text>> = [["diary", "name", "start", "end", "minutes", "main", "main_name", "secondary"]]
+  var rows: List<List<Text>> = [
+    ["diary", "name", "start", "end", "minutes", "main", "main_name", "secondary"],
+  ]
   for at, day in @days {
     var from = 0
     for run in day.slots.chunks_by(doing => doing) {
@@ -75,16 +79,20 @@ fn Survey.episode_rows(self) -> List<List<Text>> {
 }
 
 fn Survey.rounding_rows(self) -> List<List<Text>> {
-  var rows: List<List<Text>> = [[
-    "diary", "name", "code", "activity", "before", "gained", "lost", "in_slots", "net_change",
-    "secondary_before", "secondary_in_slots",
-  ]]
+  var rows: List<List<Text>> = [
+    [
+      "diary", "name", "code", "activity", "before", "gained", "lost", "in_slots", "net_change",
+      "secondary_before", "secondary_in_slots",
+    ],
+  ]
 
   count = @codebook.activities.size
   totals: List<Text> = ["all", "All diaries"]
   for line in rounding_report(@days, count) { rows.push(totals + @line_cells(line)) }
   for at in 0..@days.size {
-    for line in rounding_report(@days[at..=at], count) { rows.push(@labels(at) + @line_cells(line)) }
+    for line in rounding_report(@days[at..=at], count) {
+      rows.push(@labels(at) + @line_cells(line))
+    }
   }
 
   rows

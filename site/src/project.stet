@@ -34,6 +34,7 @@ pub type Change =
   | remove(id: Int)
   | remove_all
   | set_gap_limit(GapLimit)
+  | set_stretching(Bool)
   | set_start_hour(Hour)
   | save_activity(activity: Activity, replacing: Text?)
   | move_activity(code: Text, before: Text?)
@@ -60,6 +61,7 @@ pub fn Project.apply(edit self, change: Change) {
     :remove(id) => @diaries.retain(it => it.id != id)
     :remove_all => @diaries.clear()
     :set_gap_limit(minutes) => @settings.gap_limit = minutes
+    :set_stretching(is_on) => @settings.stretches_ends = is_on
     :set_start_hour(hour) => @settings.start_hour = hour
     :save_activity(activity, replacing) => _ = @codebook.save(activity, replacing)
     :move_activity(code, before) => @codebook.move(code, before)

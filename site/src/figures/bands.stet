@@ -24,6 +24,10 @@ pub fn with_ends(coded: Coded) -> Strip {
   of_entries(coded, entry => match coded.day.placements[entry] {
     :stated(span) => [(span, Look.solid)]
     :inferred(share, _) => [(share, Look.inferred)]
+    :stretched(whole, gap) => {
+      look = if coded.timings[entry].start is none { Look.inferred } else { Look.solid }
+      [(Span { from: whole.from, to: gap.from }, look), (gap, Look.inferred)]
+    }
     :too_long(_) | :no_room => []
   })
 }

@@ -29,7 +29,7 @@ pub fn doubts(coded: Coded) -> List<Doubt> {
           :no_room(entry.written)
         }
       )
-      :stated(_) | :inferred(_, _) => {}
+      :stated(_) | :inferred(_, _) | :stretched(_, _) => {}
     }
   }
 

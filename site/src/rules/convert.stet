@@ -1,8 +1,9 @@
 // Runs a diary's entries through all the stages, and states the rules that hold of the outcome.
 import ./activities { Activities, empty_unless_covered, is_resolved, minutes_from }
 import ./day { Doing, Minute, Span, day_minutes, day_slots, slot_minutes }
-import ./ends { Placement, place }
+import ./ends { Placement }
 import ./rounding { minutes_of, round_slot }
+import ./stretching { place_all }
 import ./timing { Timing, gap_around, is_gap }
 
 // What each stage made of a diary. There's a placement for each entry.
@@ -14,15 +15,17 @@ pub type Conversion {
   // Every diary covers exactly 1,440 minutes, and a Doing has one main activity or an unknown.
   claim @minutes.size == 1440 and @slots.size * slot_minutes == 1440
 
-pub fn convert(timings: [Timing], activities: [Activities], gap_limit: Int) -> Conversion {
+pub fn convert(
+  timings: [Timing],
+  activities: [Activities],
+  gap_limit: Int,
+  stretches_ends: Bool = false,
+) -> Conversion {
   require activities.size == timings.size
 
   // Each stage works on what the one before it gave.
   claim result.placements.size == timings.size
-  claim every entry in 0..timings.size {
-    result.placements[entry] == place(timings, entry, gap_limit)
-  }
-
+  claim result.placements == place_all(timings, gap_limit, stretches_ends)
   claim every minute in 0..day_minutes {
     is_resolved(result.minutes[minute], result.placements, activities, minute)
   }
@@ -53,7 +56,7 @@ pub fn convert(timings: [Timing], activities: [Activities], gap_limit: Int) -> C
     }
   }
 
-  placements = List.filled_by(timings.size, entry => place(timings, entry, gap_limit))
+  placements = place_all(timings, gap_limit, stretches_ends)
   minutes = minutes_from(placements, activities)
   slots = slots_from(minutes, timings, gap_limit)
 

@@ -6,13 +6,15 @@ pub type Placement =
   | stated(Span)
   // The entry takes all of a gap, or its share of one that several entries were written in.
   | inferred(share: Span, gap: Span)
+  // The entry had both of its ends, and was lengthened to cover the gap after it.
+  | stretched(whole: Span, gap: Span)
   | too_long(gap: Span)
   // The entries on either side leave it no time.
   | no_room
 
 pub fn Placement.span(self) -> Span? {
   match self {
-    :stated(span) | :inferred(span, _) => span
+    :stated(span) | :inferred(span, _) | :stretched(span, _) => span
     :too_long(_) | :no_room => none
   }
 }
@@ -35,6 +37,7 @@ pub fn place(timings: [Timing], index: Int, gap_limit: Int) -> Placement {
       and is_stated_time(timings, gap.to)
   }
 
+  claim result is not :stretched(_, _)
   claim if result is :too_long(gap) { gap.length() > gap_limit }
 
   // A start with no end runs to the following start, whenever the limit allows it.

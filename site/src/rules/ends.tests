@@ -1,7 +1,7 @@
 fn placed(timings: [Timing], gap_limit: Int) -> List<Text> {
   List.filled_by(timings.size, index => match place(timings, index, gap_limit) {
     :stated(span) => "stated {span.from}-{span.to}"
-    :inferred(share, _) => "{share.from}-{share.to}"
+    :inferred(span, _) | :stretched(span, _) => "{span.from}-{span.to}"
     :too_long(gap) => "too long {gap.from}-{gap.to}"
     :no_room => "no room"
   })

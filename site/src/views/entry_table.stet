@@ -81,6 +81,7 @@ fn basis_of(coded: Coded, entry: Int) -> Text {
     :inferred(_, _) if given.start is not none => "end inferred"
     :inferred(_, _) if given.end is not none => "start inferred"
     :inferred(_, _) => "start and end inferred"
+    :stretched(_, gap) => "stretched by {length_text(gap.length())}"
     :too_long(_) => "its gap is too long"
     :no_room => "no time is left for it"
   }

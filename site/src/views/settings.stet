@@ -21,6 +21,17 @@ pub view GapSlider() {
   </label>
 }
 
+pub view Stretching() {
+  <label class="setting" data-tip="Also fill a short gap after an entry that gave its own end">
+    <input
+      type="checkbox"
+      checked={state.settings.stretches_ends}
+      on.change={state.make(:set_stretching(checked))}
+    />
+    "Stretch stated ends"
+  </label>
+}
+
 pub view DayStart() {
   <label class="setting">
     "Days start at"

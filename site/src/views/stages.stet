@@ -7,7 +7,7 @@ import ../figures/bands {
 import ../figures/slot_story { rounded_slots }
 import ../wording { length_text }
 import ./magnifier { Magnifier, Scrubber }
-import ./settings { DayStart, GapSlider }
+import ./settings { DayStart, GapSlider, Stretching }
 import ./strips { DayStrip, HourAxis, fill_of, percent_of_day }
 
 pub view Stages(coded: Coded, codebook: Codebook) {
@@ -25,6 +25,7 @@ pub view Stages(coded: Coded, codebook: Codebook) {
 
     <Heading number={2} title="Ends inferred" effect={ends_effect(coded, @gaps.size)}>
       <GapSlider/>
+      <Stretching/>
     </Heading>
     <Scrubber slot={edit @slot}>
       <DayStrip
@@ -88,7 +89,8 @@ fn written_effect(coded: Coded) -> Text {
 }
 
 fn ends_effect(coded: Coded, long_gap_count: Int) -> Text {
-  inferred = coded.day.placements.count(placement => placement is :inferred(_, _))
+  inferred =
+    coded.day.placements.count(placement => placement is :inferred(_, _) | :stretched(_, _))
   "{inferred} inferred, {long_gap_count.with_noun("gap", "gaps")} too long"
 }
 
