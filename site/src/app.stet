@@ -1,5 +1,6 @@
 import icons { Icon }
 import widgets/tabs
+import widgets/toasts
 import widgets/tooltips
 import ./state { Screen }
 import ./views/paste_dialog { PasteDialog, open_paste_dialog }
@@ -45,6 +46,7 @@ view Page() {
   </div>
   <PasteDialog/>
   <PhraseDialog/>
+  <toasts.ToastList/>
   <tooltips.Tooltips/>
 }
 

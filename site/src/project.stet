@@ -40,6 +40,7 @@ pub type Change =
   | move_activity(code: Text, before: Text?)
   | remove_activity(code: Text)
   | map_phrase(phrase: Text, code: Text)
+  | load_codebook(Codebook)
 
 // Whether this carries on from the last change, as typing does, and so is undone along with it.
 pub fn Change.continues(self, last: Change) -> Bool {
@@ -67,6 +68,7 @@ pub fn Project.apply(edit self, change: Change) {
     :move_activity(code, before) => @codebook.move(code, before)
     :remove_activity(code) => @codebook.remove(code)
     :map_phrase(phrase, code) => @codebook.map_phrase(phrase, code)
+    :load_codebook(loaded) => @codebook = loaded
   }
 }
 

@@ -6,6 +6,7 @@ p { margin: 0; color: var(--muted-foreground); font-size: 0.78rem; line-height: 
 .ranks :global(li) { min-height: 0; margin: 0; padding: 0; gap: 0.1rem; border: 0; background: none; box-shadow: none }
 .activity { display: flex; align-items: center; justify-content: start; gap: 0.45rem; width: 100%; min-width: 0; padding: 0.25rem; border-radius: 0.4rem; font-size: 0.82rem }
 .activity:hover { background: var(--card) }
+.file { display: grid; justify-items: start; padding-top: 0.3rem; border-top: 1px solid var(--border) }
 .name { overflow: hidden; text-overflow: ellipsis; white-space: nowrap }
 .code { flex: none; min-width: 2.1rem; padding: 0.05rem 0.3rem; border-radius: 0.3rem; font-size: 0.72rem; font-weight: 700; text-align: center }
 

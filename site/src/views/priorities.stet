@@ -1,7 +1,11 @@
 // The activities in order of priority. The list is also the key to the strips' colors.
+import browser
 import icons { Icon }
+import uploads
 import extra/sortable { Sortable }
+import widgets/toasts
 import ../coding/codebook { Activity }
+import ../coding/codebook_file { read_codebook, write_codebook }
 import ../state
 import ./activity_dialog { ActivityDialog }
 
@@ -45,6 +49,7 @@ pub view Priorities() {
         </button>
       }
     </Sortable>
+    <CodebookFile/>
   </aside>
   match @editing {
     :nothing => {}
@@ -55,4 +60,39 @@ pub view Priorities() {
       on.close={@editing = :nothing}
     />
   }
+}
+
+view CodebookFile() {
+  <div class="file">
+    <button
+      class="ghost small"
+      on.click={Files.download(File([write_codebook(state.codebook)], "codebook.csv"))}
+    >
+      <Icon name={icons.download}/>"Download codebook"
+    </button>
+    <uploads.FileButton
+      class="ghost small"
+      accept=".csv,text/csv"
+      multiple={false}
+      on.files={for file in value { load(file) }}
+    >
+      <Icon name={icons.upload}/>"Load a codebook"
+    </uploads.FileButton>
+  </div>
+}
+
+action load(file: File) {
+  queue if running
+
+  text = await Files.read_text(file) else return refuse("Save it as CSV in UTF-8.")
+  loaded = read_codebook(text) catch e { return refuse(e.reason) }
+  state.make(:load_codebook(loaded))
+  toasts.show(
+    "Loaded {loaded.activities.size.with_noun("activity", "activities")}.",
+    kind: :success,
+  )
+}
+
+fn refuse(reason: Str) {
+  toasts.show("The codebook wasn’t loaded. {reason}", kind: :error, duration: 15s)
 }

@@ -1,3 +1,4 @@
+import csv
 import test_tabs { BrowserTab, css }
 import ../page_helpers { bands, open_with }
 
@@ -55,4 +56,19 @@ test "deleting an activity leaves its time unknown, and the others as they were"
   expect bands(tab, "slots") == ["Exercise 13:00–14:00"]
   tab.click("Undo")
   expect bands(tab, "slots") == ["Eating 12:00–13:00", "Exercise 13:00–14:00"]
+}
+
+test "a loaded codebook takes over, and a bad one changes nothing" {
+  tab = open_with("swam 9-10")
+  tab.add_file("bad.csv", "text/csv", "code,name\n1,a\n1,b".bytes)
+  tab.type(css(".file input"), "bad.csv")
+  expect tab.is_visible("The codebook wasn’t loaded. The code 1 is used twice.")
+  expect bands(tab, "slots") == ["Exercise 09:00–10:00"]
+
+  tab.add_file("ours.csv", "text/csv", "code,name,phrases\n06,Water sports,swam;rowed".bytes)
+  tab.type(css(".file input"), "ours.csv")
+  expect bands(tab, "slots") == ["Water sports 09:00–10:00"]
+  tab.click("Download codebook")
+  expect csv.rows(tab.downloads()[0].text(), ',')[1]
+    == ["06", "Water sports", "midnight", "swam; rowed"]
 }

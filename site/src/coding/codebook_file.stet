@@ -1,0 +1,61 @@
+// A codebook as a CSV file, so that a team can share one or bring its own survey's scheme.
+import csv
+import ../exports { as_csv }
+import ./codebook { Activity, Code, Codebook, unknown_code }
+import ./colors { Color }
+
+pub data Unreadable { reason: Text }
+
+// The rows are in order of priority.
+pub fn write_codebook(codebook: Codebook) -> Text {
+  var rows: List<List<Text>> = [["code", "name", "color", "phrases"]]
+  for activity in codebook.activities {
+    rows.push([activity.code, activity.name, activity.color.name, activity.phrases.join("; ")])
+  }
+
+  as_csv(rows)
+}
+
+// Only the columns code and name are needed.
+pub fn read_codebook(text: Str) -> Codebook fails Unreadable {
+  rows = csv.rows(text, csv.guess_separator(text)) catch e {
+    fail Unreadable { reason: "Line {e.line} isn’t valid CSV." }
+  }
+
+  header = rows.first()?.map(name => name.trim().lower_ascii()) else []
+  if not header.has("code") or not header.has("name") or rows.size < 2 {
+    fail Unreadable { reason: "It needs the columns code and name, and a row for each activity." }
+  }
+
+  var codebook = Codebook()
+  for at, row in rows[1..] {
+    if row.all(cell => cell.is_blank()) { continue }
+    activity = activity_in(row, header, Color.all[at % Color.all.size])
+    if not codebook.save(activity) {
+      fail Unreadable { reason: "The code {activity.code} is used twice." }
+    }
+  }
+
+  codebook
+}
+
+fn activity_in(row: [Text], header: [Text], spare_color: Color) -> Activity {
+  written = cell(row, header, "code") else ""
+  code = Code.of(written) else fail Unreadable {
+    reason: "“{written}” can’t be a code. Use one to eight digits, letters or points, but not {unknown_code}.",
+  }
+
+  phrases =
+    (cell(row, header, "phrases") else "").split(';').list().map(phrase => "{phrase.trim()}")
+  Activity {
+    code,
+    name: cell(row, header, "name") else code,
+    color: Color.from_name(cell(row, header, "color") else "") else spare_color,
+    phrases: Set.of(phrases.filter(phrase => phrase != "")).keys(),
+  }
+}
+
+fn cell(row: [Text], header: [Text], column: Str) -> Text? {
+  text = csv.unescape_formula((try row.get(try header.find(column))).trim())
+  if text == "" { none } else { text }
+}
