@@ -60,6 +60,7 @@ test "finishing and getting home are ends" {
 
 test "a second activity after and is kept" {
   expect day_of("cooked and ate 6-7pm")[1] == "18:00 Cooking + Eating"
+  expect day_of("ate watching TV 6-7pm")[1] == "18:00 Eating + TV & screens"
   expect day_of("ate fish and chips 6-7pm")[1] == "18:00 Eating"
   expect day_of("worked 9-5 while minding the baby & listening to music")[1]
     == "09:00 Paid work + Childcare + Radio & music"

@@ -30,7 +30,7 @@ const activities: List<Activity> = [
   activity("900", "Travel", :yellow, """
     bus, train, tram, tube, metro, subway, taxi, car, drive, drove, commute, travel, cycle,
     bike, rode, walk to, walk home, walk back, went home, came home, head home, left,
-    set off, school run, drop off, drop kids, pick up
+    set off, school run, drop, pick up
     """),
   activity("310", "Cooking", :red, """
     cook, bake, made breakfast, made lunch, made dinner, made supper, made tea,

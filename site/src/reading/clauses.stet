@@ -14,10 +14,26 @@ pub data Clause {
 }
 
 pub fn clauses(diary: Str) -> List<Clause> {
-  parts = fragments(tokens(diary)).flat_map(fragment => clauses_in(diary, fragment))
+  parts =
+    with_hours_marked(fragments(tokens(diary))).flat_map(fragment => clauses_in(diary, fragment))
   joined(
     parts.filter(part => part.main != "" or not part.asides.is_empty() or not part.said.is_empty())
   )
+}
+
+// "2 coffees" isn't a time, but in a diary that runs "7 tea, 8 bus, 9 work" such numbers are.
+fn with_hours_marked(take parts: List<Fragment>) -> List<Fragment> {
+  if parts.count(opens_with_hour) < 3 { return parts }
+  for edit part in parts {
+    if opens_with_hour(part) { part.tokens[0].text.add(":00") }
+  }
+
+  parts
+}
+
+fn opens_with_hour(fragment: Fragment) -> Bool {
+  texts = fragment.tokens.map(token => token.text)
+  texts.size > 1 and texts[0].to_int() is some(0..=24) and read_said(texts) is none
 }
 
 fn clauses_in(diary: Str, fragment: Fragment) -> List<Clause> {

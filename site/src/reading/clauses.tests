@@ -56,3 +56,10 @@ test "linking words are dropped" {
   expect outline("and then after work I swam; after that, we ate") == ["swam", "ate"]
   expect outline(" , . then\n\n") == []
 }
+
+test "a number that opens an entry is an hour only in a diary that's written that way" {
+  expect outline("7 tea\n8 bus\n9 work\n10 min break")
+    == ["tea @ 7", "bus @ 8", "work @ 9", "break @ "]
+  expect outline("2 coffees, bus at 8") == ["2 coffees", "bus @ 8"]
+  expect outline("1. tea\n2) bus\n10) Dr. Patel at 9") == ["tea", "bus", "Dr. Patel @ 9"]
+}

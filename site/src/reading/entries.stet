@@ -89,7 +89,8 @@ fn mentions_in(words: Str, phrases: Phrasebook) -> List<Mention> {
   [Mention { words, found: phrases.find(words) }].list() + also_in(words, phrases)
 }
 
-// "Cooked and ate" names a second activity, which is kept as an aside. "Fish and chips" doesn't.
+// "Cooked and ate" and "ate watching TV" name a second activity, which is kept as an aside. "Fish
+// and chips" doesn't.
 fn also_in(words: Str, phrases: Phrasebook) -> List<Mention> {
   first = phrases.find(words) else return []
   if parts_of(first.phrase).size > 1 { return [] }
@@ -99,7 +100,13 @@ fn also_in(words: Str, phrases: Phrasebook) -> List<Mention> {
 }
 
 fn parts_of(words: Str) -> List<Text> {
-  tokens(words).split_where(token => token.text == "and").filter_map(part => {
-    "{try words.slice((try part.first()).from, (try part.last()).to)}"
-  })
+  var parts = List<Text>(), from = 0
+  for token in tokens(words) {
+    if token.text is not "and" | "watching" | "listening" | "minding" | "chatting" { continue }
+    parts.push(words.slice(from, token.from)?.trim() else "")
+    from = if token.text == "and" { token.to } else { token.from }
+  }
+
+  parts.push(words.slice(from, words.size)?.trim() else "")
+  parts.filter(part => part != "")
 }

@@ -42,6 +42,7 @@ fn read_count(words: [Text]) -> Read<F64>? {
   match words {
     ["a", "couple", "of", ..] => return Read { value: 2.0, used: 3 }
     ["a" | "an", ..] => return Read { value: 1.0, used: 1 }
+    [word, "h" | "hrs" | "hours", ..] if word.size == 4 and word.to_int() is not none => return none
     [word, ..] if word.has('.') => return Read { value: try word.to_float(), used: 1 }
     else => {}
   }

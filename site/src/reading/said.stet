@@ -94,11 +94,12 @@ fn read_between(words: [Text]) -> Read<Said>? {
   read_start(linked, may_be_range: true, allows_plain: false)
 }
 
-// A number that a unit follows, as in "2-3 hours", is an amount and not a time of day.
+// A number that a unit follows, as in "2-3 hours", is an amount. But "0730 hrs" is a time.
 fn read_time(words: [Text], may_be_range: Bool) -> Read<Clock>? {
   clock = try read_clock(words, may_be_range)
-  is_amount = words.get(clock.used) is some(word) and unit_minutes(word) is not none
-  if is_amount { none } else { clock }
+  unit = words.get(clock.used).map(word => unit_minutes(word) else 0) else 0
+  if unit == 60 and not clock.value.is_plain { return Read { ..clock, used: clock.used + 1 } }
+  if unit == 0 { clock } else { none }
 }
 
 // In "7-8pm" the start is the seven o'clock that comes last before 8 pm.

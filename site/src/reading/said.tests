@@ -11,8 +11,9 @@ fn ends_of(text: Str) -> (Int?, Int?) {
 }
 
 test "starts, ends and ranges" {
-  expect ends_of(each("at seven", "around 7", "by about 7", "7:00", "from 7", "0700"))
-    == (420, none)
+  expect ends_of(
+    each("at seven", "around 7", "by about 7", "7:00", "from 7", "0700", "0700 hrs", "7:00h")
+  ) == (420, none)
   expect ends_of(each("until 8", "till about eight", "to 8am")) == (none, 480)
   expect ends_of(each("7-8", "from seven to eight", "between 7 and 8", "7 until 8")) == (420, 480)
   expect ends_of("at ten to six") == (350, none)

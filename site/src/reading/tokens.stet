@@ -27,6 +27,8 @@ pub fn tokens(text: Str) -> List<Token> {
 fn scan(letters: [Char], at: Int) -> (Kind?, Int) {
   letter = letters[at]
   if dotted_meridiem_end(letters, at) is some(next) { return (:word, next) }
+  if list_number_end(letters, at) is some(next) { return (none, next) }
+  if title_end(letters, at) is some(next) { return (:word, next) }
   if letter.is_digit() { return (:number, number_end(letters, at)) }
   if is_letter(letter) { return (:word, word_end(letters, at)) }
   is_mark =
@@ -59,6 +61,25 @@ fn number_end(letters: [Char], from: Int) -> Int {
   }
 
   at
+}
+
+// The "1." or "12)" that numbers a line isn't part of the diary.
+fn list_number_end(letters: [Char], at: Int) -> Int? {
+  if at > 0 and letters[at - 1] != '\n' { return none }
+  match letters[at..] {
+    ['0'..='9', '.' | ')', ' ', ..] => at + 2
+    ['0'..='9', '0'..='9', '.' | ')', ' ', ..] => at + 3
+    else => none
+  }
+}
+
+// The point in "Dr. Patel" doesn't end a sentence.
+fn title_end(letters: [Char], at: Int) -> Int? {
+  match letters[at..] {
+    ['D' | 'M', 'r', '.', ..] | ['M', 's', '.', ..] | ['S', 't', '.', ..] => at + 3
+    ['M', 'r', 's', '.', ..] => at + 4
+    else => none
+  }
 }
 
 // Reads "a.m." or "p.m." as one word. Its last point also ends the sentence if a capital follows.
