@@ -1,5 +1,5 @@
 import test_tabs { css, open_tab }
-import ./page_helpers { bands, titles }
+import ./page_helpers { bands, open_with, titles }
 
 with test_tabs
 
@@ -87,4 +87,30 @@ test "a gap after a stated end is filled only on request, and within the limit" 
   expect bands(tab, "slots") == ["Exercise 09:00–12:00", "Eating 12:00–13:00"]
   expect bands(tab, "ends").has("Exercise 10:00–12:00, inferred")
   expect tab.texts(css(".entries .basis")) == ["stretched by 2 h", "as stated"]
+}
+
+test "a survey of three hundred diaries is coded and added up" {
+  set_time_limit(2m)
+  day = "slept 4am to 7:03, worked 7:03am-5pm, juggled 5-6, read 6pm-4am"
+  tab = open_with(List.filled_by(300, at => "R{at}: {day}").join("\n"))
+  tab.click("New diary")
+  expect titles(tab).last() == "Diary 307" and titles(tab).size < 100
+  tab.click("Report & export")
+  expect tab.texts(css(".stats dd")) == ["301", "43,344", "1,944", "900"]
+}
+
+test "nothing spills sideways on a phone" {
+  tab = open_with(
+    "A respondent with a very long name indeed: up at 7, cooked while minding the baby, {"z".repeat(90)}"
+  )
+  tab.resize(360, 740)
+  expect not tab.overflows_horizontally(css("html"))
+  tab.click("Report & export")
+  expect not tab.overflows_horizontally(css("html"))
+}
+
+test "clicking and typing at random breaks nothing" {
+  set_time_limit(2m)
+  open_with("Ana: up at 7, juggled, work 9-5 while listening to music\nBo: swam 9:03-10")
+    .run_random_steps(120)
 }

@@ -19,7 +19,7 @@ pub fn titles(tab: BrowserTab) -> List<Text> { tab.texts(css(".diary .title")) }
 pub fn open_with(pasted: Str) -> BrowserTab {
   tab = open_tab("/")
   tab.click("Paste diaries")
-  tab.type("Diaries to add", pasted)
+  tab.paste("Diaries to add", pasted)
   tab.click(css("dialog .primary"))
   tab
 }

@@ -22,6 +22,5 @@ ul { min-height: 0; margin: 0; padding: 2px; overflow: auto; list-style: none }
 .title { overflow: hidden; font-size: 0.85rem; font-weight: 600; text-overflow: ellipsis; white-space: nowrap }
 
 @media (width < 70rem) {
-  ul { display: flex; gap: 0.25rem }
-  li { flex: 0 0 11rem }
+  ul { max-height: 9.5rem }
 }

@@ -8,6 +8,14 @@ import ../state
 import ./strips { Thumbnail }
 
 pub view DiaryList() {
+  // A new diary goes at the end of the list, which may be out of sight.
+  task reveal_open_diary {
+    restart on state.diaries.size
+
+    open = state.open_diary else return
+    Window.scroll_to_row("diary-list", "{open.id}", -120.0)
+  }
+
   <nav class="diaries" aria-label="Diaries">
     <header>
       <h2>"Diaries " <span class="muted">{state.diaries.size}</span></h2>
@@ -15,8 +23,8 @@ pub view DiaryList() {
         <Icon name={icons.plus}/>"New diary"
       </button>
     </header>
-    <ul>
-      for listed in state.diaries {
+    <ul id="diary-list">
+      for listed in state.diaries key listed.id row_height 60 {
         <li><DiaryButton id={listed.id} title={listed.title()} text={listed.text}/></li>
       }
     </ul>
