@@ -15,11 +15,6 @@ pub fn stems(phrase: Str) -> List<Text> {
     .map(token => stem(token.text))
 }
 
-// Whether a phrase would be found in these words.
-pub fn is_part_of(phrase: Str, words: Str) -> Bool {
-  Phrasebook([[phrase]]).find(words) is not none
-}
-
 fn stem(word: Str) -> Text {
   var root = without(without(word, "'s"), "s")
   root = if root.ends_with("ing") { without(root, "ing") } else { without(root, "ed") }
@@ -67,4 +62,10 @@ pub fn Phrasebook.find(self, text: Str) -> Match? {
   }
 
   none
+}
+
+// Whether a phrase, once it was added, would be the one that's found in these words.
+pub fn Phrasebook.would_find(self, phrase: Str, words: Str) -> Bool {
+  rival: Text = @find(words)?.phrase else ""
+  Phrasebook([[phrase], [rival]]).find(words)?.activity == 0
 }

@@ -25,6 +25,9 @@ test "a phrase that was coded wrongly can be recoded, without disturbing its nei
   tab = open_with("watched the oven 9-10, watched a film 10-11")
   tab.click("TV & screens: recode watched the oven")
   expect tab.is_visible("It’s TV & screens now, because of “watch”.")
+  tab.type(css("dialog input"), "oven")
+  expect tab.is_disabled("Cooking")
+  tab.type(css("dialog input"), "watch oven")
   tab.click("Cooking")
   expect bands(tab, "slots") == ["Cooking 09:00–10:00", "TV & screens 10:00–11:00"]
 }

@@ -1,6 +1,5 @@
 // Maps a phrase to an activity, for every diary that uses it.
 import widgets/dialog
-import ../coding/phrases { is_part_of }
 import ../state
 import ./strips { Swatch }
 
@@ -19,7 +18,7 @@ pub view PhraseDialog() {
 view PhraseForm(words: Str) {
   var phrase: Text = words
   live current = state.phrasebook.find(words)
-  live is_usable = is_part_of(@phrase, words)
+  live is_usable = state.phrasebook.would_find(@phrase, words)
 
   fn choose(code: Str) {
     state.make(:map_phrase(@phrase.trim(), code))
@@ -32,7 +31,9 @@ view PhraseForm(words: Str) {
       "Phrase"
       <input value={edit @phrase}/>
       <small>
-        if not @is_usable {
+        if not @is_usable and @current is some(found) {
+          "That wouldn’t change this entry. Use its words, and include “{found.phrase}”."
+        } else if not @is_usable {
           "Use some or all of the words “{words}”, in order."
         } else if @current is some(found) {
           "It’s {state.codebook.name_of(found.activity)} now, because of “{found.phrase}”."
