@@ -4,10 +4,10 @@
 
 :root {
   --font-heading: "Iowan Old Style", "Palatino Linotype", Palatino, Charter, "Bitstream Charter", Georgia, serif;
-  --paper: light-dark(#f6f3ec, #15141a);
-  --track: light-dark(#f1eee7, #26252c);
+  --paper: light-dark(#f6f3ec, #12100d);
+  --track: light-dark(#f1eee7, #2a2722);
   --attention: light-dark(#fdefc8, #3a3120);
-  --unknown: light-dark(#c9c5bc, #55535c);
+  --unknown: light-dark(#c9c5bc, #5c5850);
 }
 
 html, body { background: var(--paper) }

@@ -1,4 +1,5 @@
 import icons { Icon }
+import widgets/shortcuts
 import widgets/tabs
 import widgets/toasts
 import widgets/tooltips
@@ -9,8 +10,24 @@ import ./views/priorities { Priorities }
 import ./views/results { Results }
 import ./views/workbench { NoDiaries, Workbench }
 
+type Shortcut = undo | redo
+
+const commands: List<shortcuts.Command<Shortcut>> = [
+  shortcuts.Command { id: :undo, label: "Undo", keys: "mod+z" },
+  shortcuts.Command { id: :redo, label: "Redo", keys: "mod+shift+z" },
+]
+
 view Page() {
-  <div class="page">
+  var listener = shortcuts.Listener()
+
+  <div
+    class="page"
+    on.keydown={match @listener.press(event, commands) {
+      some(:undo) => state.undo_step()
+      some(:redo) => state.redo_step()
+      none => {}
+    }}
+  >
     <header class="masthead">
       <hgroup>
         <h1>"Diaries to Time Slots"</h1>

@@ -12,6 +12,7 @@ test "a new diary is coded as it's typed, and is there after a reload" {
   tab.reload()
   tab.click("Gus")
   expect bands(tab, "slots") == ["Exercise 09:00–10:00"]
+  expect tab.is_visible("6 of 144 slots coded")
 }
 
 test "the gap limit decides what's filled" {
@@ -52,8 +53,10 @@ test "removed diaries can be brought back" {
   tab.click("Remove all diaries")
   expect tab.is_visible("No diaries yet")
   tab.click("Undo")
-  tab.click("Undo")
+  tab.press("ctrl+z")
   expect titles(tab).size == 6 and tab.value("Diary name") == "Ben, Tuesday"
+  tab.press("ctrl+shift+z")
+  expect titles(tab).size == 5
 }
 
 test "Undo can't erase what another tab did" {

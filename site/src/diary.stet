@@ -5,6 +5,9 @@ import ./reading/entries { Entry, read_entries }
 import ./rules/convert { Conversion, convert }
 import ./rules/timing { Timing, count_lengths }
 
+// A diary that isn't in the project yet, and so has no id.
+pub data Account { name: Text, text: Text }
+
 pub const max_gap_limit = 720
 
 pub type GapLimit = Int where 0 <= it <= max_gap_limit

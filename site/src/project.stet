@@ -2,8 +2,8 @@
 import json { Json }
 import ./coding/codebook { Activity, Codebook }
 import ./coding/starter { starter_codebook }
-import ./diary { GapLimit, Hour, Settings }
-import ./samples { Account, samples }
+import ./diary { Account, GapLimit, Hour, Settings }
+import ./samples { samples }
 
 pub data Diary is Json { key id: Int, name: Text, text: Text }
 

@@ -1,7 +1,5 @@
 // Made-up diaries, which show the different ways that people write.
-
-// A diary that isn't in the project yet, and so has no id.
-pub data Account { name: Text, text: Text }
+import ./diary { Account }
 
 pub const samples: List<Account> = [
   sample(

@@ -2,7 +2,7 @@
 import storage
 import extra/undo
 import ./project { Change, Project, sample_project }
-import ./samples { Account }
+import ./diary { Account }
 
 pub table Screen | title: Str {
   workbench      | "Code diaries"

@@ -1,7 +1,7 @@
 // Splits pasted text into separate diaries, and finds their names.
 import csv
 import ../coding/phrases { Phrasebook }
-import ../samples { Account }
+import ../diary { Account }
 import ./clauses { clauses }
 
 pub fn split_diaries(pasted: Str, phrases: Phrasebook) -> List<Account> {

@@ -4,5 +4,16 @@ h2 { margin: 0 }
 .phrases { display: grid; gap: 0.35rem }
 .remove { margin-inline-end: auto }
 .colors { display: flex; flex-flow: row wrap; gap: 0.3rem }
-.colors input { appearance: none; width: 1.4rem; height: 1.4rem; margin: 0; border: 0; border-radius: 0.35rem; background-image: none; cursor: pointer }
+
+.colors input {
+  appearance: none;
+  width: 1.4rem;
+  height: 1.4rem;
+  margin: 0;
+  border: 0;
+  border-radius: 0.35rem;
+  background-image: none;
+  cursor: pointer;
+}
+
 .colors input:checked { outline: 2px solid var(--foreground); outline-offset: 2px }

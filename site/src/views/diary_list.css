@@ -19,7 +19,14 @@ ul { min-height: 0; margin: 0; padding: 2px; overflow: auto; list-style: none }
 .diary:hover { background: var(--card) }
 .diary[aria-current="true"] { border-color: var(--primary); background: var(--card) }
 .diary > :global(.thumbnail) { grid-column: 1 / -1 }
-.title { overflow: hidden; font-size: 0.85rem; font-weight: 600; text-overflow: ellipsis; white-space: nowrap }
+
+.title {
+  overflow: hidden;
+  font-size: 0.85rem;
+  font-weight: 600;
+  text-overflow: ellipsis;
+  white-space: nowrap;
+}
 
 @media (width < 70rem) {
   ul { max-height: 9.5rem }

@@ -1,9 +1,8 @@
 // The list of diaries, each with a small strip of its slots.
 import icons { Icon }
-import ../diary { code_diary }
+import ../diary { Account, code_diary }
 import ../figures/bands { of_slots }
 import ../figures/doubts { doubts }
-import ../samples { Account }
 import ../state
 import ./strips { Thumbnail }
 

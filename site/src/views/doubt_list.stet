@@ -63,7 +63,7 @@ fn advice(gap: Span) -> Str {
   if gap.to == day_minutes {
     "Add a later time, or “for the night”."
   } else if gap.from == 0 {
-    "Add when it began."
+    "Add when it began, as in “slept 11 to 7”."
   } else {
     "Add when it ended."
   }

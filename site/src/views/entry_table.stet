@@ -13,8 +13,8 @@ Row is fields.Fields
 
 const columns: List<data_table.Column> = [
   data_table.column("written", "As written", sortable: false),
-  data_table.column("main", "Main", sortable: false, width: 170, has_data: false),
-  data_table.column("asides", "At the same time", sortable: false, width: 170, has_data: false),
+  data_table.column("main", "Main", sortable: false, width: 185, has_data: false),
+  data_table.column("asides", "At the same time", sortable: false, width: 185, has_data: false),
   data_table.column("time", "Time", sortable: false, width: 150, also_shows: ["basis"]),
 ]
 

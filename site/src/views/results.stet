@@ -32,7 +32,7 @@ view Totals(diary_count: Int, lines: [Line]) {
     <div><dt>"Diaries"</dt><dd>{diary_count.with_commas()}</dd></div>
     <div><dt>"Slots"</dt><dd>{(diary_count * day_slots).with_commas()}</dd></div>
     <div><dt>"Unknown slots"</dt><dd>{(unknown / slot_minutes).with_commas()}</dd></div>
-    <div><dt>"Minutes moved by rounding"</dt><dd>{total_of(lines).gained.with_commas()}</dd></div>
+    <div><dt>"Minutes rounded"</dt><dd>{total_of(lines).gained.with_commas()}</dd></div>
   </dl>
 }
 

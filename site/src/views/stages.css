@@ -1,7 +1,20 @@
-.stages { display: grid; grid-template-columns: minmax(0, 1fr); gap: 0.3rem; padding-block: 0.6rem 0.8rem }
-header { display: flex; flex-wrap: wrap; align-items: center; gap: 0.15rem 0.6rem; margin-top: 0.2rem }
+.stages {
+  display: grid;
+  grid-template-columns: minmax(0, 1fr);
+  gap: 0.3rem;
+  padding-block: 0.6rem 0.8rem;
+}
+
+header {
+  display: flex;
+  flex-wrap: wrap;
+  align-items: center;
+  gap: 0.15rem 0.6rem;
+  margin-top: 0.2rem;
+}
+
 h3 { display: flex; align-items: center; gap: 0.45rem; margin: 0; font-size: 0.9rem }
-.effect { flex: 1 1 9rem; margin: 0; color: var(--muted-foreground); font-size: 0.8rem }
+.effect { flex: 1 1 11rem; margin: 0; color: var(--muted-foreground); font-size: 0.8rem }
 
 .step {
   display: grid;

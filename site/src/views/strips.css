@@ -49,7 +49,13 @@
 }
 
 .secondary .band { border-radius: 2px }
-.band span { overflow: hidden; padding-inline: 0.35rem; text-overflow: ellipsis; white-space: nowrap }
+
+.band span {
+  overflow: hidden;
+  padding-inline: 0.35rem;
+  text-overflow: ellipsis;
+  white-space: nowrap;
+}
 
 @container (width < 2.9rem) {
   .band span { display: none }
@@ -62,8 +68,15 @@
 
 /* A lone start or end is a pin that fades toward the side that isn't known. */
 .opening, .closing { min-width: 1.5% }
-.opening { background: linear-gradient(to right, var(--fill) 3px, color-mix(in srgb, var(--fill) 45%, transparent) 0, transparent) }
-.closing { background: linear-gradient(to left, var(--fill) 3px, color-mix(in srgb, var(--fill) 45%, transparent) 0, transparent); translate: -100% }
+
+.opening {
+  background: linear-gradient(to right, var(--fill) 3px, color-mix(in srgb, var(--fill) 45%, transparent) 0, transparent);
+}
+
+.closing {
+  background: linear-gradient(to left, var(--fill) 3px, color-mix(in srgb, var(--fill) 45%, transparent) 0, transparent);
+  translate: -100%;
+}
 
 .long-gap {
   justify-content: center;
@@ -84,4 +97,10 @@
   pointer-events: none;
 }
 
-.thumbnail { width: 100%; height: 0.7rem; border-radius: 3px; background: var(--border); shape-rendering: crispEdges }
+.thumbnail {
+  width: 100%;
+  height: 0.7rem;
+  border-radius: 3px;
+  background: var(--border);
+  shape-rendering: crispEdges;
+}

@@ -1,9 +1,30 @@
-.workbench { display: grid; grid-template-columns: 12.5rem minmax(0, 1fr); align-items: start; gap: 1rem }
+.workbench {
+  display: grid;
+  grid-template-columns: 12.5rem minmax(0, 1fr);
+  align-items: start;
+  gap: 1rem;
+}
+
 .workbench > :global(.diaries) { position: sticky; top: 1rem; max-height: calc(100dvh - 6rem) }
+.empty { gap: 0.75rem; padding-block: 4rem }
 .sheets { display: grid; gap: 0.75rem; min-width: 0 }
-.editor { display: grid; grid-template-columns: minmax(0, 1fr) minmax(0, 30%); column-gap: 0.9rem; padding-top: 0.5rem }
+
+.editor {
+  display: grid;
+  grid-template-columns: minmax(0, 1fr) minmax(0, 30%);
+  column-gap: 0.9rem;
+  padding-top: 0.5rem;
+}
+
 .editor > :global(.doubts) { height: 0; min-height: 100% }
-.editor header { grid-column: 1 / -1; display: flex; align-items: center; gap: 0.5rem; margin-bottom: 0.3rem }
+
+.editor header {
+  grid-column: 1 / -1;
+  display: flex;
+  align-items: center;
+  gap: 0.5rem;
+  margin-bottom: 0.3rem;
+}
 
 .editor input {
   flex: 1;

@@ -3,11 +3,13 @@ import icons { Icon }
 import ../diary { Coded, code_diary }
 import ../figures/report { rounding_report }
 import ../project { Diary }
+import ../rules/day { day_slots }
 import ../samples { samples }
 import ../state
 import ./diary_list { DiaryList, start_diary }
 import ./doubt_list { DoubtList }
 import ./entry_table { EntryTable }
+import ./paste_dialog { open_paste_dialog }
 import ./rounding_table { RoundingTable }
 import ./stages { Stages }
 
@@ -44,6 +46,9 @@ view Editor(open: Diary, coded: Coded) {
         on.input={state.make(:rename(open.id, value))}
         on.blur={state.end_step()}
       />
+      <small class="muted">
+        "{coded.day.slots.count(slot => slot.main is not none)} of {day_slots} slots coded"
+      </small>
       <button
         class="ghost icon"
         aria-label="Remove this diary"
@@ -71,7 +76,8 @@ pub view NoDiaries() {
     <h2>"No diaries yet"</h2>
     <p>"Paste your respondents’ diaries, write one yourself, or look at the samples."</p>
     <div class="row">
-      <button on.click={start_diary()}>"Write a diary"</button>
+      <button on.click={open_paste_dialog()}>"Paste some"</button>
+      <button on.click={start_diary()}>"Write one"</button>
       <button on.click={state.add(samples)}>"Load the samples"</button>
     </div>
   </section>
