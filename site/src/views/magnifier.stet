@@ -10,7 +10,7 @@ import ./strips { fill_of, ink_of, percent_of_day }
 
 const slots_shown = 7
 
-// Lets a slot be picked by pressing or dragging on a strip, and marks the one that's picked.
+// Lets a slot be picked by pressing, dragging or the arrow keys, and marks the one that's picked.
 pub view Scrubber(edit slot: Int, children: view()) {
   fn pick(x: F64, width: F64) {
     @slot = (x / width * F64(day_slots)).floor().to_int_clamped(0, day_slots - 1)
@@ -18,6 +18,14 @@ pub view Scrubber(edit slot: Int, children: view()) {
 
   <div
     class="scrubber"
+    role="slider"
+    tabindex="0"
+    aria-label="Slot"
+    aria-valuemin="1"
+    aria-valuemax={day_slots}
+    aria-valuenow={@slot + 1}
+    on.keydown.left.prevent={@slot = max(@slot - 1, 0)}
+    on.keydown.right.prevent={@slot = min(@slot + 1, day_slots - 1)}
     on.pointerdown={pick(event.x, event.width)}
     on.pointermove={if event.pressure > 0.0 { pick(event.x, event.width) }}
   >

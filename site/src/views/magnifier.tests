@@ -44,4 +44,8 @@ test "a slot is picked by pressing on a strip, even if the drag runs off its end
   tab.pointer_up()
   tab.point_at(css("#minutes"), 5.0, 5.0)
   expect told(tab) == ["Slot 144, 03:50–04:00", "Unknown for all ten minutes."]
+
+  tab.press("right")
+  tab.press("left")
+  expect told(tab)[0] == "Slot 143, 03:40–03:50"
 }

@@ -1,5 +1,5 @@
-import test_tabs { css, open_tab }
-import ../page_helpers { bands }
+import test_tabs { BrowserTab, browser_only, css, open_tab }
+import ../page_helpers { bands, open_with }
 
 with test_tabs
 
@@ -39,4 +39,29 @@ test "a band is drawn at its time of day" {
   (strip, band) = (tab.bounding_box(css("#slots")), tab.bounding_box(css("#slots .band")))
   expect (band.x - strip.x - strip.width / 4.0).abs() < 1.0
   expect (band.width - strip.width / 2.0).abs() < 1.0
+}
+
+// Whether an element's inline style has all of these parts.
+fn is_styled(tab: BrowserTab, selector: Str, parts: [Str]) -> Bool {
+  style = tab.attribute(css(selector), "style") else ""
+  parts.all(part => style.contains(part))
+}
+
+test "the bands, ticks, minutes and thumbnail have their activity's color and place" {
+  // The browser rewrites a background color in decimal, and leaves the others as they were given.
+  browser_only()
+  (work, eating) = ("rgb(53, 115, 201)", "rgb(242, 153, 58)")
+  tab = open_with("worked 4am to 11:12, ate 11:12am to 4am")
+  expect is_styled(tab, "#slots .band:last-child", ["#f2993a"])
+
+  // Two minutes of work, from 11:10, were given to eating.
+  expect tab.count(css(".changes span")) == 1
+  expect is_styled(tab, ".changes span", [work, "left: 29.86", "width: 0.138"])
+  expect is_styled(tab, ".scrubber:has(#slots) .cursor", ["left: 29.86"])
+  expect is_styled(tab, ".slot:nth-child(4) .minutes span:nth-child(2)", [work])
+  expect is_styled(tab, ".slot:nth-child(4) .minutes span:nth-child(3)", [eating])
+
+  last = css(".diary rect:last-child")
+  expect ["x", "width", "fill"].map(name => tab.attribute(last, name) else "")
+    == ["430", "1010", "#f2993a"]
 }
