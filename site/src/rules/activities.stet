@@ -53,8 +53,6 @@ pub proof fn empty_unless_covered(
   if doing.main is some(main) {
     prove is_going_on(placements, activities, main, minute, false)
   }
-
-  if doing.secondary.first() is some(activity) { prove doing.secondary.has(activity) }
 }
 
 pub fn minutes_from(placements: [Placement], activities: [Activities]) -> List<Doing> {
