@@ -1,4 +1,4 @@
-import test_tabs { BrowserTab, browser_only, css, open_tab }
+import test_tabs { BrowserTab, css, open_tab }
 import ../page_helpers { bands, open_with }
 
 with test_tabs
@@ -49,7 +49,6 @@ fn is_styled(tab: BrowserTab, selector: Str, parts: [Str]) -> Bool {
 
 test "the bands, ticks, minutes and thumbnail have their activity's color and place" {
   // The browser rewrites a background color in decimal, and leaves the others as they were given.
-  browser_only()
   (work, eating) = ("rgb(53, 115, 201)", "rgb(242, 153, 58)")
   tab = open_with("worked 4am to 11:12, ate 11:12am to 4am")
   expect is_styled(tab, "#slots .band:last-child", ["#f2993a"])
