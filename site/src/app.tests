@@ -45,6 +45,17 @@ test "a burst of typing is undone as one step, in the diary where it happened" {
   expect tab.value("Diary") == "swam at 9"
 }
 
+test "leaving a field ends its burst of typing" {
+  tab = open_tab("/")
+  for field in ["Diary name", "Diary"] {
+    tab.type(field, "first")
+    tab.focus("New diary")
+    tab.type(field, "second")
+    tab.click("Undo")
+    expect tab.value(field) == "first"
+  }
+}
+
 test "removed diaries can be brought back" {
   tab = open_tab("/")
   tab.click("Ben, Tuesday")

@@ -1,4 +1,7 @@
+import random
 import ./coding/starter { starter_codebook }
+import ./figures/bands { as_written, with_ends }
+import ./figures/doubts { doubts }
 import ./wording { clock_text }
 
 const codebook = starter_codebook()
@@ -85,6 +88,22 @@ const vocabulary: List<Text> = [
 test "any jumble of a diary's words makes a whole day" (picks: List<u8>, settings: Settings) {
   text = picks.map(pick => vocabulary[Int(pick) % vocabulary.size]).join(" ")
   expect code_diary(text, phrasebook, settings).day.slots.size == 144
+}
+
+test "long jumbles can be coded and drawn too" {
+  set_time_limit(2m)
+  var rng = random.new(1)
+  for _ in 0..500 {
+    text = List.filled_by(rng.below(40), _ => vocabulary[rng.below(vocabulary.size)]).join(" ")
+    coded =
+      code_diary(text, phrasebook, Settings { stretches_ends: true, start_hour: rng.below(7) })
+    expect not as_written(coded).main.is_empty() and not with_ends(coded).main.is_empty()
+
+    // An entry that got no time is never dropped in silence.
+    is_all_placed = coded.day.placements.all(it => it.span() is some(span) and span.length() > 0)
+    expect is_all_placed
+      or doubts(coded).any(doubt => doubt is :unplaced(_, _) | :no_room(_) | :outside_day(_))
+  }
 }
 
 test "any text at all makes a whole day" (text: Text) {

@@ -59,3 +59,12 @@ test "the rounding report has the totals, and then each diary" {
   ]
   expect rows.last() == "8;'=Bo;999;Unknown;1420;0;0;1420;0;0;0"
 }
+
+test "an export's times follow the day's start" {
+  tab = open_with("swam 9-10")
+  tab.type("Days start at", "00:00")
+  tab.click("Report & export")
+  tab.click("Download Slots")
+  rows = joined(csv.rows(tab.downloads()[0].text(), ','))
+  expect rows[55] == "7;Diary 7;55;09:00;610;Exercise;"
+}

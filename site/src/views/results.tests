@@ -25,6 +25,7 @@ test "the tempogram stacks the diaries, and counts them at the chosen time" {
   expect tab.attribute(css(".tempogram path:nth-child(1)"), "d")
     == "M18 3H20v-1H18zM20 3H78v-2H20zM78 3H144v-1H78z"
   expect tab.attribute(css(".tempogram path:nth-child(2)"), "d") == "M0 3H18v-2H0zM18 2H20v-1H18z"
+  expect tab.attribute(css(".tempogram path:nth-child(1)"), "fill") == "#3573c9"
   expect tab.texts(css(".census h3, .census li")) == ["At 16:00", "2 Paid work", "1 Unknown"]
 
   tab.point_at(css(".scrubber"), 1.0, 5.0)

@@ -17,6 +17,7 @@ test "the open diary's gains and losses balance" {
     "1,440 minutes before rounding, and 1,440 after. Of those, 15 changed",
   )
   expect tab.count(css(".bar.loss")) == 3
+  expect tab.attribute(css("tr:has(.muted) ~ tr .bar.loss"), "style")?.contains("18%") == true
 
   tab.click("Net change")
   expect rounding_rows(tab).map(row => "{row.cut('|').0}")

@@ -64,3 +64,9 @@ test "the bands, ticks, minutes and thumbnail have their activity's color and pl
   expect ["x", "width", "fill"].map(name => tab.attribute(last, name) else "")
     == ["430", "1010", "#f2993a"]
 }
+
+test "entries that overlap are drawn in lanes of their own, until they're resolved" {
+  tab = open_with("worked 9-5, lunch 12-1, tv 5-6")
+  expect tab.attribute(css("#ends .main:nth-child(2) .band"), "data-tip") == "Eating 12:00–13:00"
+  expect ["written", "ends", "minutes"].map(id => tab.count(css("#{id} .lane.main"))) == [2, 2, 1]
+}
