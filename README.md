@@ -31,7 +31,7 @@ The proofs start from entries whose times and codes have been read, and hold for
 
 - **Every diary covers exactly 1,440 minutes,** in 144 slots that each have one main activity or an unknown.
 - **An overlapped activity is kept as secondary.** In each minute the main activity is the highest in priority, leaving aside what came after "while", and every other coded activity is secondary. One that's secondary for even a minute is in that minute's slot, as secondary or as main.
-- **A gap longer than the limit is never filled in.** Its minutes have no activity, and every slot that it touches has an unknown main activity. A gap is a stretch that no entry spans, and inside which the diary gives no time, either outright or by a length.
+- **A gap longer than the limit is never filled in.** Its minutes have no activity, and every slot that it touches has an unknown main activity. A gap is a stretch that no entry with both a start and an end covers, and inside which the diary gives no time, either outright or by a length.
 - **Stated times stand.** An entry with both ends keeps them, unless you tick "Stretch stated ends", and then its end may move later by no more than the limit. An entry with only a start, and no untimed entry after it, runs to the following start whenever the limit allows.
 - **Any other slot goes to whatever holds the most of its minutes,** which may be unknown.
 - **The report balances.** For each main activity, the minutes before rounding, plus those gained, less those lost, are the minutes in its slots.

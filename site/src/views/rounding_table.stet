@@ -63,7 +63,7 @@ pub view RoundingTable(lines: [Line], codebook: Codebook) {
     <p class="balance">
       "{@total.exact.with_commas()} minutes before rounding, and {@total.rounded().with_commas()} after. "
       "Of those, {@total.gained.with_commas()} changed activity. The last column has the secondary "
-      "minutes in slots, and what rounding added to them."
+      "minutes in slots, and how rounding changed them."
     </p>
   </section>
 }
