@@ -1,5 +1,6 @@
 import ./coding/starter { starter_codebook }
-import ./diary { GapLimit, Settings, code_diary }
+import ./diary { Coded, GapLimit, Settings, code_diary }
+import ./rules/day { Doing }
 import ./wording { clock_text }
 
 const codebook = starter_codebook()
@@ -11,9 +12,30 @@ pub fn day_of(text: Str, gap_limit: GapLimit = 240) -> List<Text> {
   var runs = List<Text>()
   for at, slot in slots {
     if slots.get(at - 1) == slot { continue }
-    names = [codebook.name_of(slot.main)].list() + slot.secondary.map(it => codebook.name_of(it))
-    runs.push("{clock_text(at * 10, 240)} {names.join(" + ")}")
+    runs.push("{clock_text(at * 10, 240)} {names_in(slot)}")
   }
 
   runs
+}
+
+// A time that can only be read one way. `time` counts from midnight, and may pass the next one.
+pub fn exactly(time: Int) -> Text {
+  hour = time / 60 % 24
+  "{(hour + 11) % 12 + 1}:{(time % 60).zero_pad(2)}{if hour < 12 { "am" } else { "pm" }}"
+}
+
+// The different things that were done, before rounding, in the part of this time that's inside the
+// diary day. `from` and `to` count from midnight.
+pub fn done_between(coded: Coded, from: Int, to: Int) -> List<Text> {
+  var found = List<Text>()
+  for minute, doing in coded.day.minutes {
+    if not (from <= minute + coded.settings.day_start() < to) { continue }
+    if found.last() != names_in(doing) { found.push(names_in(doing)) }
+  }
+
+  found
+}
+
+fn names_in(doing: Doing) -> Text {
+  ([codebook.name_of(doing.main)].list() + doing.secondary.map(it => codebook.name_of(it))).join(" + ")
 }

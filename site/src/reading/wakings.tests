@@ -1,4 +1,10 @@
-import ../diary_helpers { day_of }
+import random
+import ../diary { Settings, code_diary }
+import ../diary_helpers { day_of, done_between, exactly, phrasebook }
+
+// From 6 a.m., the latest that a day can start, to 10 a.m.
+type Morning = Int where 360 <= it <= 600
+type Pause = Int where 1 <= it <= 300
 
 test "getting up fills the time to the next start only if that's 30 minutes or less" {
   expect day_of("Up at 7, lunch 11-12")
@@ -7,4 +13,57 @@ test "getting up fills the time to the next start only if that's 30 minutes or l
     == ["04:00 Sleep", "07:00 Unknown", "07:40 Eating", "08:00 Unknown"]
   expect day_of("Up at 7, breakfast 7:30-8")
     == ["04:00 Sleep", "07:00 Washing & dressing", "07:30 Eating", "08:00 Unknown"]
+}
+
+test "the time after a waking is getting up if it's short, and else a gap like any other" (
+  woke: Morning,
+  drawn: Pause,
+  settings: Settings,
+) {
+  pause = each(drawn, 30, 31)
+  night = each("Up", "Bed at 11pm, got up", "Slept 11pm-{exactly(woke)}, woke")
+  next = woke + pause
+  coded = code_diary("{night} at {exactly(woke)}, bus {exactly(next)}-6pm", phrasebook, settings)
+
+  // Only a sleep that has a place in the day can be stretched.
+  has_slept = done_between(coded, woke - 1, woke) == ["Sleep"]
+  expected = if pause > settings.gap_limit {
+    "Unknown"
+  } else if pause <= 30 {
+    "Washing & dressing"
+  } else if settings.stretches_ends and has_slept {
+    "Sleep"
+  } else {
+    "Unknown"
+  }
+
+  expect done_between(coded, woke, next) == [expected]
+}
+
+test "no diary gets over 30 minutes of washing and dressing at a time without telling of any" (
+  seed: u32,
+  settings: Settings,
+) {
+  things = ["up", "woke", "woke", "bed", "read", "home", "finished work"]
+  var rng = random.new(seed), time = rng.below(600), told = List<Text>()
+  for _ in 0..8 {
+    time += rng.below(if rng.below(2) == 0 { 45 } else { 400 }) - 5
+    clock = exactly(time + 1440)
+    times = [
+      "at {clock}",
+      "at {clock}",
+      "at {clock.trim_suffix("pm")}",
+      "until {clock}",
+      "for 20 min",
+      "",
+    ]
+    told.push("{things[rng.below(things.size)]} {times[rng.below(times.size)]}")
+  }
+
+  coded = code_diary(told.join(", "), phrasebook, settings)
+  washing = phrasebook.find("got up")?.activity
+  for at, entry in coded.entries {
+    if entry.activities().main != washing { continue }
+    expect (coded.day.placements[at].span()?.length() else 0) <= 30
+  }
 }
