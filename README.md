@@ -25,6 +25,10 @@ It reads English. A line break, a comma, a full stop or "then" ends an entry.
 | Both, or a length | `9 to 5`, `between 7 and 8`, `for an hour and a half` |
 | At the same time | `while …`, `meanwhile …`, `with the radio on`, `cooked and ate` |
 
+### Wakings
+
+- **Getting up** fills the time from a waking to the next start only if that's 30 minutes or less, and within the gap limit. It's coded as "got up" is. A longer time is like any other gap after a stated end, so "up at 7, lunch 11-12" leaves four hours unknown. If the next entry has no start of its own, it begins at the waking, and no getting up is added.
+
 ## The rules, and what's proved
 
 The proofs start from entries whose times and codes have been read, and hold for any such entries.

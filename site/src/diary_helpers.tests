@@ -37,5 +37,7 @@ pub fn done_between(coded: Coded, from: Int, to: Int) -> List<Text> {
 }
 
 fn names_in(doing: Doing) -> Text {
-  ([codebook.name_of(doing.main)].list() + doing.secondary.map(it => codebook.name_of(it))).join(" + ")
+  ([codebook.name_of(doing.main)].list() + doing.secondary.map(it => codebook.name_of(it))).join(
+    " + "
+  )
 }

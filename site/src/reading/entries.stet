@@ -6,8 +6,9 @@ import ./clauses { Clause, clauses }
 import ./clock { Clock, half_day }
 import ./milestones { with_milestones_read }
 import ./said { Said }
-import ./timeline { fit }
+import ./timeline { Fitted, fit }
 import ./tokens { tokens }
+import ./wakings { getting_up_after }
 
 // Some of the respondent's words, and what the codebook makes of them.
 pub data Mention { words: Text, found: Match? }
@@ -48,26 +49,35 @@ pub fn Entry.has_unread_time(self) -> Bool {
 pub fn read_entries(diary: Str, phrases: Phrasebook, day_start: Int) -> List<Entry> {
   parts = with_milestones_read(clauses(diary), phrases)
   opens_asleep = parts.first() is some(first)
-    and has_word(first, ["slept", "sleep", "sleeping", "asleep", "bed"])
-  fitted = fit(parts.map(with_evening_hint), day_start, opens_asleep)
+    and has_word(first.clause, ["slept", "sleep", "sleeping", "asleep", "bed"])
+  fitted = fit(parts.map(part => with_evening_hint(part.clause)), day_start, opens_asleep)
 
-  List.filled_by(parts.size, at => {
-    clause = parts[at]
-    main = if clause.main == "" {
-      none
-    } else {
-      Mention { words: clause.main, found: phrases.find(clause.main) }
+  var entries = List<Entry>()
+  for at, part in parts {
+    entries.push(entry_for(part.clause, fitted[at], diary, phrases))
+    if part.waking is some(waking) and getting_up_after(fitted, at) is some(time) {
+      entries.push(entry_for(Clause { ..waking, main: "got up", asides: [] }, time, diary, phrases))
     }
+  }
 
-    Entry {
-      written: diary.slice(clause.from, clause.to) else panic("tokens end between characters"),
-      main,
-      asides: also_in(clause.main, phrases)
-        + clause.asides.flat_map(words => mentions_in(words, phrases)),
-      timing: fitted[at].timing,
-      is_clipped: fitted[at].is_clipped,
-    }
-  })
+  entries
+}
+
+fn entry_for(clause: Clause, fitted: Fitted, diary: Str, phrases: Phrasebook) -> Entry {
+  main = if clause.main == "" {
+    none
+  } else {
+    Mention { words: clause.main, found: phrases.find(clause.main) }
+  }
+
+  Entry {
+    written: diary.slice(clause.from, clause.to) else panic("tokens end between characters"),
+    main,
+    asides: also_in(clause.main, phrases)
+      + clause.asides.flat_map(words => mentions_in(words, phrases)),
+    timing: fitted.timing,
+    is_clipped: fitted.is_clipped,
+  }
 }
 
 fn has_word(clause: Clause, words: [Str]) -> Bool {

@@ -22,47 +22,40 @@ fn milestone_in(clause: Clause) -> Milestone? {
   }
 }
 
-pub fn with_milestones_read(clauses: [Clause], phrases: Phrasebook) -> List<Clause> {
-  var rewritten = List<Clause>()
-  for at, clause in clauses {
+// A clause as it was rewritten. If it ends in a waking, `waking` is the clause that told of that.
+pub data Part { clause: Clause, waking: Clause? = none }
+
+pub fn with_milestones_read(clauses: [Clause], phrases: Phrasebook) -> List<Part> {
+  var parts = List<Part>()
+  for clause in clauses {
     milestone = milestone_in(clause) else {
-      rewritten.push(clause)
+      parts.push(Part { clause })
       continue
     }
 
-    time = clause.said.start
     main: Text = match milestone {
       :waking => "slept"
       :homecoming => "went home"
       :finishing => clause.main.cut(' ').1 else ""
     }
 
-    add_ending(
-      edit rewritten,
-      Clause { ..copy clause, main, said: Said { end: time } },
-      milestone,
-      phrases,
-    )
-
-    // In "up at 7, breakfast at 7:30", the half hour between is spent getting up.
-    next_start = clauses.get(at + 1)?.said.start
-    if milestone == :waking and next_start is not none and not is_same_time(next_start, time) {
-      rewritten.push(Clause { ..clause, main: "got up", asides: [] })
+    ending = Clause { ..copy clause, main, said: Said { end: clause.said.start } }
+    add_ending(edit parts, ending, milestone, phrases)
+    if milestone == :waking {
+      edit ended = parts[parts.size - 1]
+      ended.clause.said.ends_in_waking = true
+      ended.waking = clause
     }
   }
 
-  rewritten
+  parts
 }
 
 // "Bed at 11, up at 7" is one night's sleep with both of its ends stated. A journey isn't joined
 // like that, since "bus at 8, home at 6" wasn't one ride.
-fn add_ending(
-  edit rewritten: List<Clause>,
-  ending: Clause,
-  milestone: Milestone,
-  phrases: Phrasebook,
-) {
-  if edit rewritten.last() is some(last) {
+fn add_ending(edit parts: List<Part>, ending: Clause, milestone: Milestone, phrases: Phrasebook) {
+  if edit parts.last() is some(part) {
+    edit last = part.clause
     if is_same_time(last.said.end, ending.said.end) { return }
     is_same_activity = phrases.find(last.main)?.activity == phrases.find(ending.main)?.activity
       and phrases.find(ending.main) is not none
@@ -74,7 +67,7 @@ fn add_ending(
     }
   }
 
-  rewritten.push(ending)
+  parts.push(Part { clause: ending })
 }
 
 fn is_same_time(one: Clock?, other: Clock?) -> Bool {

@@ -8,6 +8,7 @@ pub data Said {
   end: Clock? = none,
   length: Int? = none,
   is_overnight: Bool = false,
+  ends_in_waking: Bool = false,
 }
 
 pub fn Said.is_empty(self) -> Bool { self == Said {} }

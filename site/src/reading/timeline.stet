@@ -12,9 +12,10 @@ const slack = 30
 // How many of the entries that follow a time have a say in whether it is a.m. or p.m.
 const lookahead = 5
 
-pub data Fitted { timing: Timing, is_clipped: Bool }
+// `offsets` are the times before they were cut to the day.
+pub data Fitted { timing: Timing, is_clipped: Bool, offsets: Offsets }
 
-data Offsets { start: Int? = none, end: Int? = none, length: Int? = none }
+pub data Offsets { start: Int? = none, end: Int? = none, length: Int? = none }
 
 // `day_start` counts from midnight. A diary that `opens_asleep` may begin on the night before.
 pub fn fit(saids: [Said], day_start: Int, opens_asleep: Bool) -> List<Fitted> {
@@ -26,19 +27,20 @@ pub fn fit(saids: [Said], day_start: Int, opens_asleep: Bool) -> List<Fitted> {
       story.next(said, saids[at + 1..])
     }
 
-    story.advance(offsets)
+    story.advance(said, offsets)
     all.push(offsets)
   }
 
   List.filled_by(all.size, at => clipped(all[at], all.get(at + 1)?.start))
 }
 
-// How far the account has got. `begun` is when the last entry began, and `reached` is the last
-// time that was mentioned.
+// How far the account has got. `begun` is when the last entry began or the respondent woke, and
+// `reached` is the last time that was mentioned.
 data Story { day_start: Int, begun: Int = 0, reached: Int = 0 }
 
-fn Story.advance(edit self, offsets: Offsets) {
-  @begun = offsets.start else offsets.end else @begun
+fn Story.advance(edit self, said: Said, offsets: Offsets) {
+  woke = if said.ends_in_waking { offsets.end } else { none }
+  @begun = woke else offsets.start else offsets.end else @begun
   @reached = offsets.end else offsets.start else (@reached + (offsets.length else 0))
 }
 
@@ -72,12 +74,12 @@ fn Story.next(self, said: Said, later: [Said]) -> Offsets {
 // How often the story would have to go back in time, if this entry began at `start`.
 fn Story.steps_back(self, said: Said, start: Int, later: [Said]) -> Int {
   var story = copy self, count = if @is_step_back(start) { 1 } else { 0 }
-  story.advance(story.finish(said, start))
+  story.advance(said, story.finish(said, start))
   for following in later.first_items(lookahead) {
     readings = following.start.map(clock => story.readings(clock)) else []
     in_order = readings.first_where(it => not story.is_step_back(it))
     if in_order is none and not readings.is_empty() { count += 1 }
-    story.advance(story.finish(following, in_order else readings.last()))
+    story.advance(following, story.finish(following, in_order else readings.last()))
   }
 
   count
@@ -136,7 +138,7 @@ fn clipped(offsets: Offsets, next_start: Int?) -> Fitted {
     length: offsets.length.map(inside),
   }
 
-  Fitted { timing, is_clipped: (start else 0) < 0 or (end else 0) > day_minutes }
+  Fitted { timing, is_clipped: (start else 0) < 0 or (end else 0) > day_minutes, offsets }
 }
 
 fn inside(offset: Int) -> Minute { offset.clamp(0, day_minutes) }

@@ -67,3 +67,22 @@ test "no diary gets over 30 minutes of washing and dressing at a time without te
     expect (coded.day.placements[at].span()?.length() else 0) <= 30
   }
 }
+
+test "the next start is the next in the day, and an end isn't one" {
+  expect day_of("up at 7, work 9-5, breakfast 7:20am-8am")[1..3]
+    == ["07:00 Washing & dressing", "07:20 Eating"]
+  expect day_of("up at 7, finished breakfast at 8")
+    == ["04:00 Sleep", "07:00 Eating", "08:00 Unknown"]
+}
+
+test "the 30 minutes count from the waking, even across the edge of the day" {
+  expect day_of("up at 3:50, tea 4:20-5")[0] == "04:00 Washing & dressing"
+  expect day_of("up at 3:40, tea 4:20-5")[0] == "04:00 Unknown"
+  expect day_of("tv 9-11pm, bed at 11, up at 3:40, tea at 4:10").last()
+    == "03:40 Washing & dressing"
+  expect day_of("tv 9-11pm, bed at 11, up at 3:40, tea at 4:20").last() == "03:40 Unknown"
+}
+
+test "a bare hour after a waking is later than the waking" {
+  expect day_of("bed at 11, up at 7, tea 5-6")[2] == "17:00 Eating"
+}
