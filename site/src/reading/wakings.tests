@@ -86,3 +86,11 @@ test "the 30 minutes count from the waking, even across the edge of the day" {
 test "a bare hour after a waking is later than the waking" {
   expect day_of("bed at 11, up at 7, tea 5-6")[2] == "17:00 Eating"
 }
+
+test "a second waking soon after the first ends no sleep" {
+  after: List<Text> = ["07:00 Washing & dressing", "07:30 Eating", "08:00 Unknown"]
+  expect day_of("Woke at 6, got up at 7, breakfast 7:30-8")
+    == ["04:00 Sleep", "06:00 Unknown"] + after
+  expect day_of("Woke at 6, read in bed, got up at 7, breakfast 7:30-8")
+    == ["04:00 Sleep", "06:00 Reading & hobbies"] + after
+}
