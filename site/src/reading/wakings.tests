@@ -94,3 +94,45 @@ test "a second waking soon after the first ends no sleep" {
   expect day_of("Woke at 6, read in bed, got up at 7, breakfast 7:30-8")
     == ["04:00 Sleep", "06:00 Reading & hobbies"] + after
 }
+
+test "the time between two wakings goes to what was written there, and is sleep only if it's long" (
+  woke: Morning,
+  drawn: Pause,
+  stretches_ends: Bool,
+) {
+  pause = each(drawn + 1, 120, 121)
+  again = woke + pause
+  (nothing, reading) = (if pause <= 120 { "Unknown" } else { "Sleep" }, "Reading & hobbies")
+  (between, expected): (Text, List<Text>) = each(
+    ("", [nothing]),
+    ("went back to sleep", ["Sleep"]),
+    ("read", if pause <= 120 { [reading] } else { [reading, "Sleep"] }),
+    ("read for {pause} minutes", [reading]),
+    ("read until {exactly(again)}", [reading]),
+  )
+
+  told = "woke at {exactly(woke)}, {between}, got up at {exactly(again)}"
+  (next, then) = each((30, "Washing & dressing"), (31, "Unknown"))
+  settings = Settings { gap_limit: 720, stretches_ends }
+  coded = code_diary("{told}, bus {exactly(again + next)}-6pm", phrasebook, settings)
+  expect done_between(coded, 0, woke) == ["Sleep"]
+  expect done_between(coded, woke, again) == expected
+  if not stretches_ends { expect done_between(coded, again, again + next) == [then] }
+}
+
+test "only the last of several wakings is followed by getting up" (
+  woke: Morning,
+  drawn: Pause,
+  stretches_ends: Bool,
+) {
+  (second, third) = (woke + drawn % 100 + 21, woke + drawn % 100 + 21 + each(drawn % 120 + 1, 120))
+  reading = each("read at {exactly(woke + 20)}", "read {exactly(woke + 20)}-{exactly(second)}")
+  told = "alarm at {exactly(woke)}, {reading}, woke at {exactly(second)}, up at {exactly(third)}"
+  coded = code_diary("{told}, bus {exactly(third + 10)}-6pm", phrasebook, Settings {
+    gap_limit: 720,
+    stretches_ends,
+  })
+
+  expect done_between(coded, woke, third + 10)
+    == ["Unknown", "Reading & hobbies", "Unknown", "Washing & dressing"]
+}
