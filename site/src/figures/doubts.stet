@@ -22,7 +22,7 @@ pub fn doubts(coded: Coded) -> List<Doubt> {
     match coded.day.placements[at] {
       :too_long(gap) => add_unplaced(edit found, gap, entry.written)
       :no_room => found.push(:no_room(entry.written))
-      :stated(span) if span.length() == 0 => found.push(
+      :stated(span) if span.length() == 0 and not entry.is_bare_waking => found.push(
         if span.to == 0 or span.from == day_minutes {
           :outside_day(entry.written)
         } else {

@@ -8,7 +8,7 @@ import ./milestones { with_milestones_read }
 import ./said { Said }
 import ./timeline { Fitted, fit }
 import ./tokens { tokens }
-import ./wakings { getting_up_after }
+import ./wakings { ends_no_sleep, getting_up_after, is_repeated }
 
 // Some of the respondent's words, and what the codebook makes of them.
 pub data Mention { words: Text, found: Match? }
@@ -20,6 +20,8 @@ pub data Entry {
   timing: Timing,
   // It reaches outside the diary day, and was cut to fit.
   is_clipped: Bool,
+  // It's a waking that ends no sleep. It takes no time, and only parts the entries on either side.
+  is_bare_waking: Bool = false,
 }
 
 pub fn Entry.mentions(self) -> List<Mention> {
@@ -54,9 +56,17 @@ pub fn read_entries(diary: Str, phrases: Phrasebook, day_start: Int) -> List<Ent
 
   var entries = List<Entry>()
   for at, part in parts {
-    entries.push(entry_for(part.clause, fitted[at], diary, phrases))
-    if part.waking is some(waking) and getting_up_after(fitted, at) is some(time) {
-      entries.push(entry_for(Clause { ..waking, main: "got up", asides: [] }, time, diary, phrases))
+    var entry = entry_for(part.clause, fitted[at], diary, phrases)
+    if is_repeated(parts, fitted, at) { entry.timing.may_stretch = false }
+    getting_up = getting_up_after(parts, fitted, at).map(((clause, time)) => entry_for(clause, time, diary, phrases))
+
+    if not ends_no_sleep(part, fitted[at]) {
+      entries.push(entry)
+      if getting_up is some(added) { entries.push(added) }
+    } else if getting_up is some(added) {
+      entries.push(Entry { ..added, asides: entry.asides })
+    } else {
+      entries.push(Entry { ..copy entry, main: none, is_bare_waking: entry.asides.is_empty() })
     }
   }
 

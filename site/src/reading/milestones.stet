@@ -3,7 +3,7 @@
 import ../coding/phrases { Phrasebook }
 import ./clauses { Clause }
 import ./clock { Clock, half_day }
-import ./said { Said }
+import ./said { Said, Waking }
 
 type Milestone = waking | homecoming | finishing
 
@@ -40,10 +40,12 @@ pub fn with_milestones_read(clauses: [Clause], phrases: Phrasebook) -> List<Part
     }
 
     ending = Clause { ..copy clause, main, said: Said { end: clause.said.start } }
-    add_ending(edit parts, ending, milestone, phrases)
+    is_alone = not end_last(edit parts, ending, milestone, phrases)
+    waking = Waking { is_alone, follows_waking: milestone == :waking and is_awake(parts, phrases) }
+    if is_alone { parts.push(Part { clause: ending }) }
     if milestone == :waking {
       edit ended = parts[parts.size - 1]
-      ended.clause.said.ends_in_waking = true
+      ended.clause.said.waking = ended.clause.said.waking else waking
       ended.waking = clause
     }
   }
@@ -51,23 +53,37 @@ pub fn with_milestones_read(clauses: [Clause], phrases: Phrasebook) -> List<Part
   parts
 }
 
-// "Bed at 11, up at 7" is one night's sleep with both of its ends stated. A journey isn't joined
-// like that, since "bus at 8, home at 6" wasn't one ride.
-fn add_ending(edit parts: List<Part>, ending: Clause, milestone: Milestone, phrases: Phrasebook) {
-  if edit parts.last() is some(part) {
-    edit last = part.clause
-    if is_same_time(last.said.end, ending.said.end) { return }
-    is_same_activity = phrases.find(last.main)?.activity == phrases.find(ending.main)?.activity
-      and phrases.find(ending.main) is not none
-    if last.said.end is none and is_same_activity and milestone != :homecoming {
-      last.said.end = ending.said.end
-      last.asides.extend(ending.asides)
-      last.to = ending.to
-      return
-    }
-  }
+// Whether there's been a waking, and no sleep has been written since.
+fn is_awake(parts: [Part], phrases: Phrasebook) -> Bool {
+  latest = parts.last_where(
+    part => part.waking is not none or have_same_code(part.clause.main, "slept", phrases)
+  )
+  latest?.waking is not none
+}
 
-  parts.push(Part { clause: ending })
+fn have_same_code(one: Str, other: Str, phrases: Phrasebook) -> Bool {
+  phrases.find(one) is some(found) and phrases.find(other)?.activity == found.activity
+}
+
+// "Bed at 11, up at 7" is one night's sleep with both of its ends stated. A journey isn't joined
+// like that, since "bus at 8, home at 6" wasn't one ride. Returns whether the last part now has
+// this ending.
+fn end_last(
+  edit parts: List<Part>,
+  ending: Clause,
+  milestone: Milestone,
+  phrases: Phrasebook,
+) -> Bool {
+  edit part = parts.last() else return false
+  edit last = part.clause
+  if is_same_time(last.said.end, ending.said.end) { return true }
+  if last.said.end is not none or milestone == :homecoming { return false }
+  if not have_same_code(last.main, ending.main, phrases) { return false }
+
+  last.said.end = ending.said.end
+  last.asides.extend(ending.asides)
+  last.to = ending.to
+  true
 }
 
 fn is_same_time(one: Clock?, other: Clock?) -> Bool {

@@ -8,7 +8,15 @@ pub data Said {
   end: Clock? = none,
   length: Int? = none,
   is_overnight: Bool = false,
-  ends_in_waking: Bool = false,
+  waking: Waking? = none,
+}
+
+// What's known of an end that is a waking.
+pub data Waking {
+  // No entry leads up to it, so the sleep that it would end is only implied.
+  is_alone: Bool,
+  // There was an earlier waking, and no sleep has been written since.
+  follows_waking: Bool,
 }
 
 pub fn Said.is_empty(self) -> Bool { self == Said {} }

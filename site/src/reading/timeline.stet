@@ -12,10 +12,18 @@ const slack = 30
 // How many of the entries that follow a time have a say in whether it is a.m. or p.m.
 const lookahead = 5
 
+// A waking this soon after the last one, with no sleep written between them, ends no sleep.
+const longest_time_awake = 120
+
 // `offsets` are the times before they were cut to the day.
 pub data Fitted { timing: Timing, is_clipped: Bool, offsets: Offsets }
 
-pub data Offsets { start: Int? = none, end: Int? = none, length: Int? = none }
+pub data Offsets {
+  start: Int? = none,
+  end: Int? = none,
+  length: Int? = none,
+  repeats_waking: Bool = false,
+}
 
 // `day_start` counts from midnight. A diary that `opens_asleep` may begin on the night before.
 pub fn fit(saids: [Said], day_start: Int, opens_asleep: Bool) -> List<Fitted> {
@@ -35,13 +43,15 @@ pub fn fit(saids: [Said], day_start: Int, opens_asleep: Bool) -> List<Fitted> {
 }
 
 // How far the account has got. `begun` is when the last entry began or the respondent woke, and
-// `reached` is the last time that was mentioned.
-data Story { day_start: Int, begun: Int = 0, reached: Int = 0 }
+// `reached` is the last time that was mentioned, which `is_counted` if it came from a length.
+data Story { day_start: Int, begun: Int = 0, reached: Int = 0, is_counted: Bool = false, woke: Int? = none }
 
 fn Story.advance(edit self, said: Said, offsets: Offsets) {
-  woke = if said.ends_in_waking { offsets.end } else { none }
-  @begun = woke else offsets.start else offsets.end else @begun
+  waking = if said.waking is none { none } else { offsets.end }
+  @woke = waking else @woke
+  @begun = waking else offsets.start else offsets.end else @begun
   @reached = offsets.end else offsets.start else (@reached + (offsets.length else 0))
+  @is_counted = said.length is not none and said.end is none
 }
 
 // The first offset after `time` at which a clock shows this.
@@ -86,6 +96,12 @@ fn Story.steps_back(self, said: Said, start: Int, later: [Said]) -> Int {
 }
 
 fn Story.finish(self, said: Said, start: Int?) -> Offsets {
+  repeat = @repeated_waking(said)
+  if said.waking?.is_alone == true and (repeat else @end_of_length(said)) is some(time) {
+    // It ends no sleep, and so takes no time.
+    return Offsets { start: time, end: time, repeats_waking: repeat is not none }
+  }
+
   end = if said.end is some(clock) {
     @after(start else @reached, clock)
   } else if said.length is some(length) {
@@ -96,7 +112,20 @@ fn Story.finish(self, said: Said, start: Int?) -> Offsets {
     none
   }
 
-  Offsets { start, end, length: said.length }
+  Offsets { start, end, length: said.length, repeats_waking: repeat is not none and end == repeat }
+}
+
+// The time of a waking such as the second in "woke at 6, got up at 7".
+fn Story.repeated_waking(self, said: Said) -> Int? {
+  if said.waking?.follows_waking != true { return none }
+  last = try @woke
+  time = @after(last - 1, try said.end)
+  if time - last <= longest_time_awake and time >= @reached - slack { time } else { none }
+}
+
+// In "read at 5 for 3 hours, got up at 8", the waking comes as the reading ends.
+fn Story.end_of_length(self, said: Said) -> Int? {
+  if @is_counted and @after(@reached - 1, try said.end) == @reached { @reached } else { none }
 }
 
 // A first entry such as "slept 11pm to 7am" is about the night that ends as the diary day begins.

@@ -1,22 +1,40 @@
 // Works out what follows a waking, once the diary's times have been fitted to the day.
 import ../rules/day { day_minutes }
 import ../rules/timing { Timing }
+import ./clauses { Clause }
+import ./milestones { Part }
 import ./timeline { Fitted, Offsets }
 
 const longest_getting_up = 30
 
+// Whether this part ends in a waking that the next one repeats, as in "woke at 6, got up at 7".
+pub fn is_repeated(parts: [Part], fitted: [Fitted], at: Int) -> Bool {
+  if parts[at].waking is none { return false }
+  between = parts[at + 1..].find_where(part => part.waking is not none) else return false
+  fitted[at + 1 + between].offsets.repeats_waking
+}
+
+// The sleep that a waking implies has no start, unless it was found to take no time.
+pub fn ends_no_sleep(part: Part, fitted: Fitted) -> Bool {
+  part.clause.said.waking?.is_alone == true and fitted.offsets.start is not none
+}
+
 // In "up at 7, breakfast at 7:30", the half hour between is spent getting up. That's only a guess,
-// so it's given no end, and the gap limit applies to it. `at` is the entry that a waking ends.
-pub fn getting_up_after(fitted: [Fitted], at: Int) -> Fitted? {
-  woke = try fitted[at].offsets.end
-  if (try fitted.get(at + 1)?.offsets.start) == woke { return none }
+// so it's given no end, and the gap limit applies to it.
+pub fn getting_up_after(parts: [Part], fitted: [Fitted], at: Int) -> (Clause, Fitted)? {
+  (waking, woke) = (try parts[at].waking, try fitted[at].offsets.end)
+  if (try fitted.get(at + 1)?.offsets.start) == woke or is_repeated(parts, fitted, at) {
+    return none
+  }
 
   next_start = try fitted.filter_map(it => it.offsets.start).filter(start => start > woke).min()
   is_in_day = next_start > 0 and woke < day_minutes
   if next_start - woke > longest_getting_up or not is_in_day { return none }
-  Fitted {
+  time = Fitted {
     timing: Timing { start: max(woke, 0) },
     is_clipped: woke < 0,
     offsets: Offsets { start: woke },
   }
+
+  (Clause { ..waking, main: "got up", asides: [] }, time)
 }

@@ -136,3 +136,42 @@ test "only the last of several wakings is followed by getting up" (
   expect done_between(coded, woke, third + 10)
     == ["Unknown", "Reading & hobbies", "Unknown", "Washing & dressing"]
 }
+
+test "a second waking parts what came before it from what came after" {
+  expect day_of("woke at 6, read, got up at 7, cooked, work 9-5")[1..4]
+    == ["06:00 Reading & hobbies", "07:00 Cooking", "09:00 Paid work"]
+  expect day_of("woke at 6, got up at 7, cooked, work 9-5")[1..3]
+    == ["06:00 Unknown", "07:00 Cooking"]
+  expect day_of(
+    each(
+      "woke at 6, read at 6, got up at 7, lunch 11-12",
+      "woke at 6, read for an hour, got up at 7, lunch 11-12",
+    )
+  )[1..4] == ["06:00 Reading & hobbies", "07:00 Unknown", "11:00 Eating"]
+}
+
+test "what was written between two wakings is still held to the gap limit" {
+  expect day_of("slept 4-6, woke at 6, read, got up at 7", gap_limit: 50)
+    == ["04:00 Sleep", "06:00 Unknown"]
+}
+
+test "the two hours count from waking to waking, even outside the day" {
+  expect day_of("woke at 3am, got up at 5, tea 5-6")[0] == "04:00 Unknown"
+  expect day_of("woke at 1am, got up at 5, tea 5-6")[0] == "04:00 Sleep"
+  expect day_of("tv 9-10pm, bed at 10, woke at 3, got up at 5").last() == "03:00 Unknown"
+  expect day_of("tv 9-10pm, bed at 10, woke at 3, got up at 6").last() == "22:00 Sleep"
+}
+
+test "the next morning's waking doesn't repeat this morning's" {
+  expect day_of("up at 7, tv 9pm-1am, up at 8").last() == "01:00 Sleep"
+}
+
+test "an aside of a second waking goes with the getting up" {
+  expect day_of("woke at 6, got up at 7 while listening to the radio, tea 7:30-8")[1..3]
+    == ["06:00 Unknown", "07:00 Washing & dressing + Radio & music"]
+}
+
+test "a waking just as a stated length runs out isn't half a day later" {
+  expect day_of("woke at 5, read for 3 hours, got up at 8, tea 8:30-9")[1..4]
+    == ["05:00 Reading & hobbies", "08:00 Washing & dressing", "08:30 Eating"]
+}

@@ -36,6 +36,7 @@ pub spec fn is_fair_stretch(
 }
 
 fn stretch(entry: Int, all: [Placement], timings: [Timing], gap_limit: Int) -> Placement? {
+  if not timings[entry].may_stretch { return none }
   span = try all[entry].span()
   if timings[entry].end is none or span.length() == 0 or span.to == day_minutes { return none }
   gap = try gap_around(timings, span.to)

@@ -1,9 +1,14 @@
 // What a diary says about when things happened, and the gaps that it leaves.
 import ./day { Minute, Span, day_minutes }
 
-// The times that one entry gives. Any of them may be missing.
-pub data Timing { start: Minute? = none, end: Minute? = none, length: Minute? = none }
-  where (start else 0) <= (end else day_minutes)
+// The times that one entry gives. Any of them may be missing. An end may not be stretched if the
+// diary says that the activity didn't go on, as "woke at 6, got up at 7" does of the sleep.
+pub data Timing {
+  start: Minute? = none,
+  end: Minute? = none,
+  length: Minute? = none,
+  may_stretch: Bool = true,
+} where (start else 0) <= (end else day_minutes)
 
 // The entry's span, if the respondent gave both of its ends.
 pub fn Timing.span(self) -> Span? { Span { from: try @start, to: try @end } }

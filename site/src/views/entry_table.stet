@@ -4,7 +4,7 @@ import extra/data_table
 import ../diary { Coded }
 import ../reading/entries { Mention }
 import ../state
-import ../wording { length_text, span_text }
+import ../wording { clock_text, length_text, span_text }
 import ./phrase_dialog { ask_about_phrase }
 import ./strips { Swatch }
 
@@ -64,6 +64,8 @@ view Chip(mention: Mention) {
 fn row_for(coded: Coded, entry: Int) -> Row {
   time: Text = match coded.day.placements[entry].span() {
     some(span) if span.length() > 0 => span_text(span, coded.settings.day_start())
+    some(span) if coded.entries[entry].is_bare_waking and not coded.entries[entry].is_clipped =>
+      clock_text(span.from, coded.settings.day_start())
     else => "Not placed"
   }
 
@@ -74,6 +76,7 @@ fn row_for(coded: Coded, entry: Int) -> Row {
 fn basis_of(coded: Coded, entry: Int) -> Text {
   given = coded.entries[entry].timing
   match coded.day.placements[entry] {
+    :stated(_) if coded.entries[entry].is_bare_waking => "already awake"
     :stated(_) if coded.entries[entry].is_clipped => "cut to the diary day"
     :stated(_) if given.start is none and given.end is none => "length stated"
     :stated(_) => "as stated"

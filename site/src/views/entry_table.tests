@@ -31,3 +31,11 @@ test "a phrase that was coded wrongly can be recoded, without disturbing its nei
   tab.click("Cooking")
   expect bands(tab, "slots") == ["Cooking 09:00–10:00", "TV & screens 10:00–11:00"]
 }
+
+test "a waking that ends no sleep shows its time, and is nothing to check" {
+  tab = open_with("woke at 6, got up at 7, worked 8am-4am")
+  expect tab.texts(css(".entries .chip")) == ["Sleep", "Paid work"]
+  expect tab.texts(css(".entries .time")) == ["04:00–06:00", "07:00", "08:00–04:00"]
+  expect tab.texts(css(".entries .basis")) == ["start inferred", "already awake", "as stated"]
+  expect tab.is_visible("Every entry has a code and a place.")
+}
