@@ -1,4 +1,33 @@
-import ../diary_helpers { day_of }
+import ../diary { Settings, code_diary }
+import ../diary_helpers { day_of, done_between, exactly, phrasebook }
+
+// From 4:10 a.m. to 11:50 a.m.
+type Morning = Int where 250 <= it <= 710
+
+const wakings: List<Text> = [
+  "up", "was up", "got up", "Get up", "woke", "I woke up", "wake", "wake up", "was awake", "alarm",
+  "got out of bed", "Out of bed", "get out of bed",
+]
+
+const riders: List<Text> = [
+  "", "again", "early", "late", "the next morning", "next day", "early the next day",
+  "again next morning",
+]
+
+fn pick(choices: [Text], number: u8) -> Text { choices[Int(number) % choices.size] }
+
+// A time with no a.m. or p.m.
+fn loosely(time: Int) -> Text { exactly(time).trim_suffix("am").trim_suffix("pm") }
+
+// The waking, with its time in one of the places where people put it.
+fn told(form: u8, rider: u8, order: u8, time: Str, activity: Str = "") -> Text {
+  (waking, more) = (pick(wakings, form), pick(riders, rider))
+  match order % 3 {
+    0 => "{waking} {more} {activity} at {time}"
+    1 => "{waking} at {time} {more} {activity}"
+    else => "{time} {waking} {more} {activity}"
+  }
+}
 
 test "getting out of bed is a waking, and so is one that goes on with an activity" {
   expect day_of("Got out of bed at 7, breakfast 7:30-8")
@@ -19,4 +48,59 @@ test "a waking on the next morning ends the night" {
 test "waking someone else isn't a waking" {
   expect day_of("Woke the kids at 7, breakfast 7:30-8")
     == ["04:00 Unknown", "07:00 Childcare", "07:30 Eating", "08:00 Unknown"]
+}
+
+test "every form of waking ends the morning's sleep, and what it goes on with starts then" (
+  form: u8,
+  rider: u8,
+  order: u8,
+  woke: Morning,
+) {
+  (activity, expected) = each(
+    ("", "Washing & dressing"),
+    ("and cooked", "Cooking"),
+    ("& I read while listening to music", "Reading & hobbies + Radio & music"),
+    ("and juggled", "Unknown"),
+  )
+
+  night = each("", "bed at 10,")
+  waking = told(form, rider, order, each(exactly(woke), loosely(woke)), activity)
+  text = "{night} {waking}, bus {exactly(woke + 20)}-1pm"
+  coded = code_diary(text, phrasebook, Settings { gap_limit: 720 })
+
+  // Only "next" can tell that 10:30 isn't half an hour after going to bed.
+  if night != "" and woke > 600 and not waking.contains("next") and not waking.contains("am") {
+    return
+  }
+
+  expect done_between(coded, 0, woke) == ["Sleep"]
+  expect done_between(coded, woke, woke + 20) == [expected]
+}
+
+test "every form of waking ends the last night, whatever the gap limit" (
+  form: u8,
+  rider: u8,
+  order: u8,
+  woke: Morning,
+  settings: Settings,
+) {
+  waking = told(form, rider, order, exactly(woke + 110))
+  coded = code_diary("tv 8pm-10pm, went to bed at 10, {waking}", phrasebook, Settings {
+    ..settings,
+    stretches_ends: false,
+  })
+
+  expect done_between(coded, 0, 2880) == ["Unknown", "TV & screens", "Sleep"]
+}
+
+test "no form of waking someone else puts the respondent to sleep" (rider: u8, order: u8) {
+  form = each(
+    "woke the kids",
+    "woke up the kids",
+    "got the kids up",
+    "got the kids out of bed",
+    "the baby woke",
+  )
+  text = "{form} {pick(riders, rider)} {pick(["", "and cooked"], order)} at 7, bus 8-9"
+  expect day_of(text)[0] == "04:00 Unknown" and day_of(text)[1].starts_with("07:00 Childcare")
 }
