@@ -1,4 +1,5 @@
 // Groups a diary's words into clauses, each with one main thing, its asides and its times.
+import ./clock { half_day }
 import ./fragments { Break, Fragment, fragments }
 import ./said { Said, read_said }
 import ./tokens { Token, tokens }
@@ -11,6 +12,16 @@ pub data Clause {
   after: Break = :stop,
   from: Int,
   to: Int,
+}
+
+pub fn Clause.has_word(self, words: [Str]) -> Bool {
+  tokens(@main).any(token => words.has(token.text))
+}
+
+// "Dinner at 8" is in the evening, even if breakfast at 7:30 was the last thing mentioned.
+pub fn Clause.said_with_evening_hint(self) -> Said {
+  if not @has_word(["dinner", "supper", "afternoon", "evening", "tonight"]) { return @said }
+  Said { ..@said, start: @said.start.map(clock => clock.settled_from(half_day)) }
 }
 
 pub fn clauses(diary: Str) -> List<Clause> {

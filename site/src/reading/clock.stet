@@ -9,6 +9,13 @@ pub data Read<T> { value: T, used: Int }
 
 pub const half_day = 720
 
+// The exact time, taking a bare hour to be in the twelve hours that begin at `earliest`.
+pub fn Clock.settled_from(self, earliest: Int) -> Clock {
+  if @is_exact { return self }
+  minutes = earliest + (@minutes - earliest).floor_mod(half_day)
+  Clock { minutes: minutes % (2 * half_day), is_exact: true }
+}
+
 const number_words: List<Text> = [
   "zero", "one", "two", "three", "four", "five", "six", "seven", "eight", "nine", "ten", "eleven",
   "twelve", "thirteen", "fourteen", "fifteen", "sixteen", "seventeen", "eighteen", "nineteen",

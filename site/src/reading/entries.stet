@@ -3,9 +3,7 @@ import ../coding/phrases { Match, Phrasebook }
 import ../rules/activities { Activities }
 import ../rules/timing { Timing }
 import ./clauses { Clause, clauses }
-import ./clock { Clock, half_day }
 import ./milestones { with_milestones_read }
-import ./said { Said }
 import ./timeline { Fitted, fit }
 import ./tokens { tokens }
 import ./wakings { ends_no_sleep, getting_up_after, is_repeated }
@@ -51,14 +49,15 @@ pub fn Entry.has_unread_time(self) -> Bool {
 pub fn read_entries(diary: Str, phrases: Phrasebook, day_start: Int) -> List<Entry> {
   parts = with_milestones_read(clauses(diary), phrases)
   opens_asleep = parts.first() is some(first)
-    and has_word(first.clause, ["slept", "sleep", "sleeping", "asleep", "bed"])
-  fitted = fit(parts.map(part => with_evening_hint(part.clause)), day_start, opens_asleep)
+    and first.clause.has_word(["slept", "sleep", "sleeping", "asleep", "bed"])
+  fitted = fit(parts.map(part => part.clause.said_with_evening_hint()), day_start, opens_asleep)
 
   var entries = List<Entry>()
   for at, part in parts {
     var entry = entry_for(part.clause, fitted[at], diary, phrases)
     if is_repeated(parts, fitted, at) { entry.timing.may_stretch = false }
-    getting_up = getting_up_after(parts, fitted, at).map(((clause, time)) => entry_for(clause, time, diary, phrases))
+    getting_up = getting_up_after(parts, fitted, at)
+      .map(((clause, time)) => entry_for(clause, time, diary, phrases))
 
     if not ends_no_sleep(part, fitted[at]) {
       entries.push(entry)
@@ -87,21 +86,6 @@ fn entry_for(clause: Clause, fitted: Fitted, diary: Str, phrases: Phrasebook) ->
       + clause.asides.flat_map(words => mentions_in(words, phrases)),
     timing: fitted.timing,
     is_clipped: fitted.is_clipped,
-  }
-}
-
-fn has_word(clause: Clause, words: [Str]) -> Bool {
-  tokens(clause.main).any(token => words.has(token.text))
-}
-
-// "Dinner at 8" is in the evening, even if breakfast at 7:30 was the last thing mentioned.
-fn with_evening_hint(clause: Clause) -> Said {
-  start = clause.said.start else return clause.said
-  is_late = has_word(clause, ["dinner", "supper", "afternoon", "evening", "tonight"])
-  if start.is_exact or not is_late { return clause.said }
-  Said {
-    ..clause.said,
-    start: Clock { minutes: start.minutes % half_day + half_day, is_exact: true },
   }
 }
 

@@ -4,23 +4,9 @@ import ../coding/phrases { Phrasebook }
 import ./clauses { Clause }
 import ./clock { Clock, half_day }
 import ./said { Said, Waking }
+import ./waking_words { Day, WakingWords, read_waking }
 
 type Milestone = waking | homecoming | finishing
-
-fn milestone_in(clause: Clause) -> Milestone? {
-  if clause.said.start is none or clause.said.end is not none or clause.said.length is not none {
-    return none
-  }
-
-  match clause.main.lower_ascii().trim_prefix("was ") {
-    "up" | "got up" | "get up" | "woke" | "woke up" | "wake" | "wake up" | "awake" | "alarm" =>
-      :waking
-    "home" | "got home" | "back home" | "arrived home" | "got back" | "got in" => :homecoming
-    "left work" | "left school" => :finishing
-    words if words.starts_with("finished ") => :finishing
-    else => none
-  }
-}
 
 // A clause as it was rewritten. If it ends in a waking, `waking` is the clause that told of that.
 pub data Part { clause: Clause, waking: Clause? = none }
@@ -28,37 +14,98 @@ pub data Part { clause: Clause, waking: Clause? = none }
 pub fn with_milestones_read(clauses: [Clause], phrases: Phrasebook) -> List<Part> {
   var parts = List<Part>()
   for clause in clauses {
-    milestone = milestone_in(clause) else {
+    if read_waking(clause.main) is some(words) {
+      add_waking(edit parts, clause, words, phrases)
+    } else if milestone_in(clause) is some((milestone, main)) {
+      ending = Clause { ..copy clause, main, said: Said { end: clause.said.start } }
+      if not end_last(edit parts, ending, milestone, phrases) {
+        parts.push(Part { clause: ending })
+      }
+    } else {
       parts.push(Part { clause })
-      continue
-    }
-
-    main: Text = match milestone {
-      :waking => "slept"
-      :homecoming => "went home"
-      :finishing => clause.main.cut(' ').1 else ""
-    }
-
-    ending = Clause { ..copy clause, main, said: Said { end: clause.said.start } }
-    is_alone = not end_last(edit parts, ending, milestone, phrases)
-    waking = Waking { is_alone, follows_waking: milestone == :waking and is_awake(parts, phrases) }
-    if is_alone { parts.push(Part { clause: ending }) }
-    if milestone == :waking {
-      edit ended = parts[parts.size - 1]
-      ended.clause.said.waking = ended.clause.said.waking else waking
-      ended.waking = clause
     }
   }
 
   parts
 }
 
+// Any milestone but a waking, with words for what it ended.
+fn milestone_in(clause: Clause) -> (Milestone, Text)? {
+  if not is_moment(clause.said) { return none }
+  match clause.main.lower_ascii().trim_prefix("was ") {
+    "home" | "got home" | "back home" | "arrived home" | "got back" | "got in" =>
+      (:homecoming, "went home")
+    words if words is "left work" | "left school" or words.starts_with("finished ") =>
+      (:finishing, clause.main.cut(' ').1 else "")
+    else => none
+  }
+}
+
+fn is_moment(said: Said) -> Bool {
+  said.start is not none and said.end is none and said.length is none
+}
+
+fn add_waking(edit parts: List<Part>, clause: Clause, words: WakingWords, phrases: Phrasebook) {
+  if words.activity is some(main) and clause.said.start is not none {
+    said = on_day(clause.said_with_evening_hint(), words.day)
+    end_sleep(edit parts, Clause { ..copy clause, asides: [], said }, words.day, phrases)
+    parts.push(Part { clause: Clause { ..clause, main, said } })
+  } else if is_moment(clause.said) {
+    end_sleep(
+      edit parts,
+      Clause { ..clause, said: on_day(clause.said, words.day) },
+      words.day,
+      phrases,
+    )
+  } else {
+    // With no one time it's an entry like any other, but "bed" mustn't get it coded as sleep.
+    lower = clause.main.lower_ascii()
+    main = if lower.contains("out of bed") {
+      lower.replace("out of bed", "up")
+    } else {
+      clause.main
+    }
+
+    parts.push(Part { clause: Clause { ..clause, main } })
+  }
+}
+
+// A bare hour on the next morning is from 1 a.m. to noon. On the next day, "up at 1" is 1 p.m.
+fn on_day(said: Said, day: Day) -> Said {
+  earliest = match day {
+    :unsaid => return said
+    :next_morning => 60
+    :next_day => 2 * 60 + 30
+  }
+
+  Said { ..said, start: said.start.map(clock => clock.settled_from(earliest)) }
+}
+
+fn end_sleep(edit parts: List<Part>, waking: Clause, day: Day, phrases: Phrasebook) {
+  sleep = Clause { ..copy waking, main: "slept", said: Said { end: waking.said.start } }
+  is_alone = not end_last(edit parts, sleep, :waking, phrases)
+  follows_waking = is_awake(parts, phrases)
+  if is_alone { parts.push(Part { clause: sleep }) }
+
+  edit ended = parts[parts.size - 1]
+  ended.waking = waking
+  edit said = ended.clause.said
+  said.waking = said.waking else Waking { is_alone, follows_waking, is_next_day: day != :unsaid }
+
+  // A sleep that lasts until the next day began at night, even if breakfast was the last entry.
+  if day != :unsaid and have_same_code(ended.clause.main, "slept", phrases) {
+    said.start = said.start.map(clock => clock.settled_from(18 * 60))
+  }
+}
+
 // Whether there's been a waking, and no sleep has been written since.
 fn is_awake(parts: [Part], phrases: Phrasebook) -> Bool {
-  latest = parts.last_where(
-    part => part.waking is not none or have_same_code(part.clause.main, "slept", phrases)
-  )
-  latest?.waking is not none
+  for part in reverse parts {
+    if part.waking is not none { return true }
+    if have_same_code(part.clause.main, "slept", phrases) { return false }
+  }
+
+  false
 }
 
 fn have_same_code(one: Str, other: Str, phrases: Phrasebook) -> Bool {

@@ -104,3 +104,48 @@ test "no form of waking someone else puts the respondent to sleep" (rider: u8, o
   text = "{form} {pick(riders, rider)} {pick(["", "and cooked"], order)} at 7, bus 8-9"
   expect day_of(text)[0] == "04:00 Unknown" and day_of(text)[1].starts_with("07:00 Childcare")
 }
+
+test "the next morning settles which half of the day the night's ends are in" {
+  expect day_of("breakfast 7-8, went to bed at 10, got up at 11 the next morning").last()
+    == "22:00 Sleep"
+  expect day_of("went to bed at 10, got up at 7 the next morning")
+    == ["04:00 Sleep", "07:00 Unknown"]
+  expect day_of("bed at 3, got up at 1 next day") == ["04:00 Sleep", "13:00 Unknown"]
+  expect day_of("bed at 9, got up at 12 the next morning") == ["04:00 Sleep", "12:00 Unknown"]
+}
+
+test "the next morning isn't this one, unless the diary opened on the night before" {
+  expect day_of(
+    each("up at 7, worked, got up at 8 the next morning", "up at 7, worked, bed, up at 8 next day")
+  ) == ["04:00 Sleep", "07:00 Unknown"]
+  expect day_of("bed at 10, woke at 6, read, got up at 7 the next morning")
+    == ["04:00 Sleep", "06:00 Reading & hobbies", "07:00 Unknown"]
+}
+
+test "what a waking goes on with keeps its own end" {
+  expect day_of(
+    each(
+      "woke up and cooked 7-8",
+      "7am woke up and cooked for an hour",
+      "woke and got up and cooked 7-8",
+    )
+  ) == ["04:00 Sleep", "07:00 Cooking", "08:00 Unknown"]
+}
+
+test "what a waking goes on with starts at the waking, whatever its words" {
+  expect day_of("7am woke up and finished my essay, bus 8-9")[1] == "07:00 Study"
+  expect day_of("7am woke up and woke the kids, bus 8-9")[..2] == ["04:00 Sleep", "07:00 Childcare"]
+  expect day_of("slept at 9am, woke up and made dinner at 5, bus 6-7")[1..3]
+    == ["09:00 Sleep", "17:00 Cooking"]
+}
+
+test "waking and getting out of bed together are one waking" {
+  expect day_of("7am woke up and got out of bed, lunch 11-12")[..2]
+    == ["04:00 Sleep", "07:00 Unknown"]
+}
+
+test "getting up that the respondent described is an entry like any other" {
+  expect day_of(each("got up 7-8", "got out of bed 7-8", "Got out of bed at 7 for an hour"))
+    == ["04:00 Unknown", "07:00 Washing & dressing", "08:00 Unknown"]
+  expect day_of("woke at 6, got out of bed, bus 7-8")[1] == "06:00 Washing & dressing"
+}

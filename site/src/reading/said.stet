@@ -17,6 +17,7 @@ pub data Waking {
   is_alone: Bool,
   // There was an earlier waking, and no sleep has been written since.
   follows_waking: Bool,
+  is_next_day: Bool,
 }
 
 pub fn Said.is_empty(self) -> Bool { self == Said {} }

@@ -35,6 +35,7 @@ pub fn fit(saids: [Said], day_start: Int, opens_asleep: Bool) -> List<Fitted> {
       story.next(said, saids[at + 1..])
     }
 
+    if at == 0 and (offsets.start else 0) >= 0 { story.tomorrow = day_minutes - day_start }
     story.advance(said, offsets)
     all.push(offsets)
   }
@@ -44,7 +45,15 @@ pub fn fit(saids: [Said], day_start: Int, opens_asleep: Bool) -> List<Fitted> {
 
 // How far the account has got. `begun` is when the last entry began or the respondent woke, and
 // `reached` is the last time that was mentioned, which `is_counted` if it came from a length.
-data Story { day_start: Int, begun: Int = 0, reached: Int = 0, is_counted: Bool = false, woke: Int? = none }
+data Story {
+  day_start: Int,
+  begun: Int = 0,
+  reached: Int = 0,
+  is_counted: Bool = false,
+  woke: Int? = none,
+  // When "the next day" begins. That's left open if the account began on the night before.
+  tomorrow: Int? = none,
+}
 
 fn Story.advance(edit self, said: Said, offsets: Offsets) {
   waking = if said.waking is none { none } else { offsets.end }
@@ -103,7 +112,7 @@ fn Story.finish(self, said: Said, start: Int?) -> Offsets {
   }
 
   end = if said.end is some(clock) {
-    @after(start else @reached, clock)
+    @after(start else @not_before_its_day(said, @reached), clock)
   } else if said.length is some(length) {
     start.map(offset => offset + length)
   } else if said.is_overnight {
@@ -115,11 +124,15 @@ fn Story.finish(self, said: Said, start: Int?) -> Offsets {
   Offsets { start, end, length: said.length, repeats_waking: repeat is not none and end == repeat }
 }
 
+fn Story.not_before_its_day(self, said: Said, time: Int) -> Int {
+  if said.waking?.is_next_day == true { max(time, @tomorrow else time) } else { time }
+}
+
 // The time of a waking such as the second in "woke at 6, got up at 7".
 fn Story.repeated_waking(self, said: Said) -> Int? {
   if said.waking?.follows_waking != true { return none }
   last = try @woke
-  time = @after(last - 1, try said.end)
+  time = @after(@not_before_its_day(said, last - 1), try said.end)
   if time - last <= longest_time_awake and time >= @reached - slack { time } else { none }
 }
 
