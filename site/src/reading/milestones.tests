@@ -1,5 +1,6 @@
 import ../diary { Settings, code_diary }
 import ../diary_helpers { day_of, done_between, exactly, phrasebook }
+import ../figures/doubts { uncoded_phrases }
 
 // From 4:10 a.m. to 11:50 a.m.
 type Morning = Int where 250 <= it <= 710
@@ -148,4 +149,21 @@ test "getting up that the respondent described is an entry like any other" {
   expect day_of(each("got up 7-8", "got out of bed 7-8", "Got out of bed at 7 for an hour"))
     == ["04:00 Unknown", "07:00 Washing & dressing", "08:00 Unknown"]
   expect day_of("woke at 6, got out of bed, bus 7-8")[1] == "06:00 Washing & dressing"
+}
+
+test "a start and an end that are told in two entries make one" {
+  expect day_of(
+    "Breakfast 7-8, TV 8pm-10pm, went to bed at 10{each(" and slept until 6:30", ", slept all night")}"
+  ) == day_with_night
+
+  text = "Breakfast 7-8, started work at 9{each(", worked until 5", " and finished at 5")}"
+  expect day_of(text, gap_limit: each(240, 0))
+    == ["04:00 Unknown", "07:00 Eating", "08:00 Unknown", "09:00 Paid work", "17:00 Unknown"]
+  expect uncoded_phrases(code_diary(text, phrasebook, Settings {}).entries) == []
+}
+
+test "getting home joins nothing, and finishing only joins what was started" {
+  expect day_of(
+    "Breakfast 7-8, {each("bus at 8, home at 6pm", "drove to work at 8, finished at 5")}"
+  ) == ["04:00 Unknown", "07:00 Eating", "08:00 Unknown"]
 }
