@@ -167,3 +167,58 @@ test "getting home joins nothing, and finishing only joins what was started" {
     "Breakfast 7-8, {each("bus at 8, home at 6pm", "drove to work at 8, finished at 5")}"
   ) == ["04:00 Unknown", "07:00 Eating", "08:00 Unknown"]
 }
+
+// Up to 16 hours.
+type Length = Int where 1 <= it <= 960
+
+test "an activity keeps a start and an end that were told apart, whatever the gap limit" (
+  start: Morning,
+  length: Length,
+  link: u8,
+  settings: Settings,
+) {
+  (begun, ended, name) = each(
+    ("started work", "worked until", "Paid work"),
+    ("got to the office", "I was in meetings till", "Paid work"),
+    ("bus", "train until", "Travel"),
+    ("went to bed", "slept until", "Sleep"),
+    ("began the ironing", "finished ironing at", "Housework"),
+    ("began the ironing", "finished at", "Housework"),
+    ("my lecture started", "I finished by", "Study"),
+  )
+
+  (from, to) = (start + 120, start + 120 + min(length, 1320 - start))
+  opening = each("{begun} at {exactly(from)}", "at {exactly(from)} {begun}")
+  joint = pick([",", " and", ".", "\n", ", then"], link)
+  text = "tea 6am-6:05am, {opening}{joint} {ended} {exactly(to)}"
+  coded = code_diary(text, phrasebook, Settings { ..settings, stretches_ends: false })
+  expect done_between(coded, 365, from) == ["Unknown"] and done_between(coded, from, to) == [name]
+  expect done_between(coded, to, 2880).all(it => it == "Unknown")
+}
+
+test "the night is an end too, whatever the gap limit" (
+  bedtime: Morning,
+  link: u8,
+  settings: Settings,
+) {
+  from = bedtime + 720
+  ending = pick([" and slept", ", slept", ". Asleep"], link) + each(" all night", " for the night")
+  coded = code_diary("tea 6am-6:05am, went to bed at {exactly(from)}{ending}", phrasebook, settings)
+  expect done_between(coded, from, 2880) == ["Sleep"]
+}
+
+test "no other two entries are joined over a long gap" (start: Morning, length: Length, link: u8) {
+  (from, to) = (exactly(start), exactly(start + length))
+  (first, second) = each(
+    ("worked at {from}", "read until {to}"),
+    ("juggled at {from}", "pottered until {to}"),
+    ("worked at {from}", "read, worked until {to}"),
+    ("worked at {from}", "finished at {to}"),
+    ("started work at {from}", "read, finished at {to}"),
+    ("started driving at {from}", "home at {to}"),
+    ("worked at {from}", "worked at {to}"),
+  )
+
+  text = "{first}{pick([",", " and", "."], link)} {second}"
+  expect day_of(text, gap_limit: 0) == ["04:00 Unknown"]
+}
