@@ -33,6 +33,12 @@ It reads English. A line break, a comma, a full stop or "then" ends an entry.
 - **A second waking** up to two hours after the last one, with no sleep written between them, ends no sleep. The time between them goes to whatever was written there, or is unknown, and "Stretch stated ends" doesn't stretch the sleep over it. Getting up follows only the last. An entry counts as sleep if its main activity has the code of "slept". After more than two hours, a waking ends another sleep.
 - **Getting up** fills the time from a waking to the next start only if that's 30 minutes or less, and within the gap limit. It's coded as "got up" is. A longer time is like any other gap after a stated end, so "up at 7, lunch 11-12" leaves four hours unknown. If the next entry has no start of its own, it begins at the waking, and no getting up is added.
 
+### A start and an end in two entries
+
+- An entry with only a start, directly followed by one with the same code and only an end, is one entry with both, whatever the gap limit. So it is with "started work at 9, worked until 5" and "bed at 10, up at 7". "All night" and "for the night" count as ends.
+- A bare "finished at 5" ends the entry just before it, but only if that one says "started" or "began" and has no end. Otherwise "finished" is a phrase to code.
+- "Home at 6" joins nothing, since "bus at 8, home at 6" wasn't one ride.
+
 ## The rules, and what's proved
 
 The proofs start from entries whose times and codes have been read, and hold for any such entries.

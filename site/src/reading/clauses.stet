@@ -67,16 +67,27 @@ data Cut { words: List<Token> = [], said: Said = Said {}, used: Int = 0 }
 // times that clash, as in "7:00 tea 8:00 bus", or goes on with "and" after a time.
 fn cut_first(tokens: [Token]) -> Cut {
   texts = tokens.map(token => token.text)
-  var cut = Cut {}, to_trailing_time: Cut? = none
+  var cut = Cut {}, to_trailing_time: Cut? = none, to_and: Cut? = none
   while cut.used < tokens.size {
     time = read_said(texts[cut.used..]) else {
-      if texts[cut.used] == "and" and to_trailing_time?.used == cut.used { break }
+      if texts[cut.used] == "and" {
+        if to_trailing_time?.used == cut.used { break }
+        to_and = cut
+      }
+
       cut.words.push(tokens[cut.used])
       cut.used += 1
       continue
     }
 
-    cut.said = cut.said.joined(time.value) else return to_trailing_time else cut
+    cut.said = cut.said.joined(time.value) else {
+      // In "at 9 started work and finished at 5", the last time has no words but those after "and".
+      is_last = texts[cut.used] is "at" | "by" and cut.used + time.used == tokens.size
+      return to_trailing_time
+        else (if is_last and to_and?.said.start is not none { to_and } else { none })
+        else cut
+    }
+
     cut.used += time.used
     if not cut.words.is_empty() { to_trailing_time = cut }
   }

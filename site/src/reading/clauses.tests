@@ -50,6 +50,8 @@ test "entries that are run together come apart at their times" {
   expect outline("tea at 7 bus at 8") == ["tea @ 7", "bus @ 8"]
   expect outline("up at 7 and showered") == ["up @ 7", "showered"]
   expect outline("fish and chips at 7") == ["fish and chips @ 7"]
+  expect outline("at 9 began work and finished at 5") == ["began work @ 9", "finished @ 5"]
+  expect outline("at 7 tea and toast at 8 bus") == ["tea and toast @ 7", "bus @ 8"]
 }
 
 test "linking words are dropped" {

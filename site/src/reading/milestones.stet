@@ -1,5 +1,5 @@
 // Some clauses give the time at which something stopped: "up at seven" is when sleep ended. This
-// rewrites them as clauses about what was going on before.
+// rewrites them as clauses about what was going on before, and joins an end to its start.
 import ../coding/phrases { Phrasebook }
 import ./clauses { Clause }
 import ./clock { Clock, half_day }
@@ -21,6 +21,9 @@ pub fn with_milestones_read(clauses: [Clause], phrases: Phrasebook) -> List<Part
       if not end_last(edit parts, ending, milestone, phrases) {
         parts.push(Part { clause: ending })
       }
+    } else if edit parts.last() is some(last)
+        and joined(last.clause, clause, phrases) is some(whole) {
+      last.clause = whole
     } else {
       parts.push(Part { clause })
     }
@@ -43,6 +46,24 @@ fn milestone_in(clause: Clause) -> (Milestone, Text)? {
 
 fn is_moment(said: Said) -> Bool {
   said.start is not none and said.end is none and said.length is none
+}
+
+// "Started work at 9, worked until 5" is one entry, and so is "started work at 9, finished at 5".
+fn joined(last: Clause, next: Clause, phrases: Phrasebook) -> Clause? {
+  if last.said.has_end() { return none }
+  whole = Clause { ..copy last, asides: last.asides + next.asides, to: next.to }
+  if next.main.lower_ascii() == "finished" and is_moment(next.said) {
+    if not last.has_word(["started", "began"]) { return none }
+    return Clause { ..whole, said: Said { ..last.said, end: next.said.start } }
+  }
+
+  is_only_end = next.said.has_end() and next.said.start is none and next.said.length is none
+  if not (is_moment(last.said) and is_only_end and have_same_code(last.main, next.main, phrases)) {
+    return none
+  }
+
+  // The second entry's words are kept, since they may name something else that went on.
+  Clause { ..whole, main: "{last.main} and {next.main}", said: try last.said.joined(next.said) }
 }
 
 fn add_waking(edit parts: List<Part>, clause: Clause, words: WakingWords, phrases: Phrasebook) {

@@ -222,3 +222,16 @@ test "no other two entries are joined over a long gap" (start: Morning, length: 
   text = "{first}{pick([",", " and", "."], link)} {second}"
   expect day_of(text, gap_limit: 0) == ["04:00 Unknown"]
 }
+
+test "an entry that already has an end isn't given another" {
+  first = each("started work 9-11", "started work at 9 for 2 hours")
+  expect day_of("{first}, {each("finished at 5", "worked until 5")}")
+    == ["04:00 Unknown", "09:00 Paid work", "11:00 Unknown"]
+}
+
+test "a joined entry keeps what went on in either half" {
+  expect day_of("started work at 9 while minding the baby, worked and listened to music until 5")[1]
+    == "09:00 Paid work + Childcare + Radio & music"
+  expect day_of("started work at 9, finished at 5 with the radio on")[1]
+    == "09:00 Paid work + Radio & music"
+}
