@@ -1,4 +1,5 @@
-import ../diary_helpers { day_of }
+import ../diary { Settings, code_diary }
+import ../diary_helpers { day_of, done_between, exactly, phrasebook }
 
 test "what follows \"while X I\" is the main activity, after a comma too" {
   expect day_of("Breakfast 7-8, while minding the baby I cooked 8-9")
@@ -10,4 +11,38 @@ test "what follows \"while X I\" is the main activity, after a comma too" {
 test "an \"I\" that's part of the aside doesn't end it" {
   expect day_of("Cooked 8-9 while my wife and I chatted")
     == ["04:00 Unknown", "08:00 Cooking + Social life", "09:00 Unknown"]
+}
+
+const asides: List<(Text, Text)> = [
+  ("minding the baby", "Childcare"),
+  ("I was listening to the radio", "Radio & music"),
+  ("my wife and I chatted", "Social life"),
+  ("watching a film that we rented", "TV & screens"),
+]
+
+test "\"while X I did Y\" means the same wherever an entry can begin" (aside: u8, length: u8) {
+  (words, name) = asides[Int(aside) % 3]
+  (from, to) = (480, 481 + Int(length))
+  (before, earlier) =
+    each(("breakfast 7-8", "Eating"), ("up at 8", "Sleep"), ("slept until 8", "Sleep"))
+  joint = each(". ", "\n", ", then ", ", ", " ", " and ", ", and ", ". And ", " - ")
+  both = "{each("while", "whilst")} {words} {each("I", "we")} cooked"
+  times = "{exactly(from)}-{exactly(to)}"
+  told = each(
+    "{joint}{both} {times}",
+    "{joint}{both}, bus at {exactly(to)}",
+    ", {times} {both}",
+    "\n{times}\n{both}",
+  )
+
+  coded = code_diary(before + told, phrasebook, Settings { gap_limit: 720 })
+  expect done_between(coded, 420, from) == [earlier]
+  expect done_between(coded, from, to) == ["Cooking + {name}"]
+}
+
+test "an aside with nothing after it stays with the entry before" {
+  (words, name) = asides[each(0..asides.size)]
+  told = "cooked{each(" 8-9 while {words}", " 8-9, while {words}", " while {words} 8-9", ", 8-9 while {words}")}"
+  expect day_of("{told}{each(". I ate 9-10", ", ate 9-10", ", then I ate 9-10")}")
+    == ["04:00 Unknown", "08:00 Cooking + {name}", "09:00 Eating", "10:00 Unknown"]
 }
