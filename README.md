@@ -39,6 +39,11 @@ It reads English. A line break, a comma, a full stop or "then" ends an entry.
 - A bare "finished at 5" ends the entry just before it, but only if that one says "started" or "began" and has no end. Otherwise "finished" is a phrase to code.
 - "Home at 6" joins nothing, since "bus at 8, home at 6" wasn't one ride.
 
+### "While X I did Y"
+
+- Y is the main activity and X is secondary, at the start of a sentence and after a comma, a time or "and". "Whilst" and "we" work too. "While X, I did Y" means the same, except straight after another entry's words and time: "cooked 8-9 while minding the baby, I ate at 9" keeps the baby with the cooking.
+- An "I" that follows a word such as "and" or "which" is part of X, so "cooked 8-9 while my wife and I chatted" is one entry. With no such word, "cooked 8-9 while watching a film I like" is misread as two, so write "that I like".
+
 ## The rules, and what's proved
 
 The proofs start from entries whose times and codes have been read, and hold for any such entries.

@@ -41,3 +41,5 @@ fn names_in(doing: Doing) -> Text {
     " + "
   )
 }
+
+pub fn pick(choices: [Text], number: u8) -> Text { choices[Int(number) % choices.size] }

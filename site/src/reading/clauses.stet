@@ -147,6 +147,7 @@ fn joined(parts: [Clause]) -> List<Clause> {
           main: last.main + part.main,
           asides: last.asides + part.asides,
           said,
+          after: if part.after == :stop { :stop } else { last.after },
           to: part.to,
         }
 
@@ -161,10 +162,10 @@ fn joined(parts: [Clause]) -> List<Clause> {
 }
 
 fn belongs_with(last: Clause, part: Clause, next_break: Break?) -> Bool {
+  is_only_time = last.main == "" and last.asides.is_empty()
   if part.main != "" {
-    opens_sentence = last.after == :stop and part.after == :comma
-    return last.main == "" and (last.asides.is_empty() or opens_sentence)
+    return is_only_time or (last.main == "" and last.after == :stop and part.after == :comma)
   }
 
-  part.after == :comma or (not part.asides.is_empty() and next_break != :comma)
+  part.after == :comma or (not part.asides.is_empty() and (is_only_time or next_break != :comma))
 }

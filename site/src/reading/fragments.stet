@@ -1,10 +1,19 @@
 // Breaks a diary at its punctuation, and at words such as "then" and "while".
+import ./said { read_said }
 import ./tokens { Token }
 
 // What came before a fragment. A `stop` is the end of a sentence or a line, or a word like "then".
 pub type Break = stop | comma
 
-pub data Fragment { after: Break, is_aside: Bool = false, tokens: List<Token> = [] }
+// Where the "while" of an aside stands.
+pub type While = after_pause | after_word
+
+pub data Fragment {
+  after: Break,
+  is_aside: Bool = false,
+  while_at: While? = none,
+  tokens: List<Token> = [],
+}
 
 pub fn fragments(tokens: [Token]) -> List<Fragment> {
   var found = List<Fragment>(), current = Fragment { after: :stop }
@@ -19,7 +28,7 @@ pub fn fragments(tokens: [Token]) -> List<Fragment> {
   }
 
   if not current.tokens.is_empty() { found.push(current) }
-  found
+  with_leading_asides(found)
 }
 
 // The fragment that this word begins, if it begins one.
@@ -32,11 +41,82 @@ fn break_at(word: Str, current: Fragment) -> Fragment? {
     "meanwhile" => Fragment { after: :comma, is_aside: true }
     // "For a while" is only a vague length.
     "while" if current.tokens.last()?.text == "a" => none
-    "while" | "whilst" | "during" => Fragment { after: pause, is_aside: true }
-    // "While the kettle boiled I read" has no comma to end its aside.
-    "i" | "we" if current.is_aside and current.after == :stop and not is_fresh => Fragment {
-      after: :comma,
+    "while" | "whilst" => Fragment {
+      after: pause,
+      is_aside: true,
+      while_at: if is_fresh { :after_pause } else { :after_word },
     }
+    "during" => Fragment { after: pause, is_aside: true }
     else => none
   }
+}
+
+// In "while the kettle boiled I read", the aside comes before its main activity. Wherever that can
+// begin an entry, it's made a sentence of its own, with a comma between its halves.
+fn with_leading_asides(parts: [Fragment]) -> List<Fragment> {
+  var found = List<Fragment>()
+  for at, part in parts {
+    lead_in = lead_in_to(part, parts.get(at - 1))
+    subject = subject_in(part)
+    is_leading = if subject is none {
+      lead_in is :pause | :only_time
+        and parts.get(at + 1) is some(next)
+        and next.after == :comma
+        and is_subject(next.tokens[0])
+    } else {
+      lead_in != :other
+    }
+
+    if not is_leading {
+      found.push(part)
+      continue
+    }
+
+    // The time in "at 8 while it boiled I read" belongs to the new sentence.
+    if lead_in == :only_time { found[found.size - 1].after = :stop }
+    end = subject else part.tokens.size
+    found.push(Fragment { after: :stop, is_aside: true, tokens: part.tokens[..end] })
+    if subject is not none {
+      found.push(Fragment { after: :comma, tokens: part.tokens[end..] })
+    }
+  }
+
+  found
+}
+
+// What an aside comes straight after.
+type LeadIn = pause | only_time | timed_words | other
+
+fn lead_in_to(part: Fragment, previous: Fragment?) -> LeadIn {
+  if part.while_at == :after_pause or (part.is_aside and part.after == :stop) { return :pause }
+  if part.while_at is none { return :other }
+
+  all = previous?.tokens.map(token => token.text) else panic("a word came before it")
+  words = all[..(all.find_last_where(word => not is_filler(word)) else -1) + 1]
+  for from in 0..words.size {
+    if read_said(words[from..])?.used != words.size - from { continue }
+    return if words[..from].all(word => is_filler(word)) { :only_time } else { :timed_words }
+  }
+
+  if words.size < all.size { :pause } else { :other }
+}
+
+fn is_filler(word: Str) -> Bool { word is "and" | "but" | "so" | "also" | "later" | "-" }
+
+fn is_subject(token: Token) -> Bool { token.text is "i" | "we" }
+
+// Where an "I" or a "we" ends an aside. It doesn't in "my wife and I" or "a film that we rented".
+fn subject_in(aside: Fragment) -> Int? {
+  for at in 1..aside.tokens.size {
+    is_linked = match aside.tokens[at - 1].text {
+      "and" | "or" | "but" | "which" | "where" | "when" | "as" | "because" => true
+      // A sentence may well open with "while doing that I".
+      "that" => aside.after == :comma
+      else => false
+    }
+
+    if is_subject(aside.tokens[at]) and not is_linked { return at }
+  }
+
+  none
 }

@@ -1,5 +1,5 @@
 import ../diary { Settings, code_diary }
-import ../diary_helpers { day_of, done_between, exactly, phrasebook }
+import ../diary_helpers { day_of, done_between, exactly, phrasebook, pick }
 
 test "what follows \"while X I\" is the main activity, after a comma too" {
   expect day_of("Breakfast 7-8, while minding the baby I cooked 8-9")
@@ -20,13 +20,17 @@ const asides: List<(Text, Text)> = [
   ("watching a film that we rented", "TV & screens"),
 ]
 
-test "\"while X I did Y\" means the same wherever an entry can begin" (aside: u8, length: u8) {
+test "\"while X I did Y\" means the same wherever an entry can begin" (
+  aside: u8,
+  link: u8,
+  length: u8,
+) {
   (words, name) = asides[Int(aside) % 3]
   (from, to) = (480, 481 + Int(length))
   (before, earlier) =
     each(("breakfast 7-8", "Eating"), ("up at 8", "Sleep"), ("slept until 8", "Sleep"))
-  joint = each(". ", "\n", ", then ", ", ", " ", " and ", ", and ", ". And ", " - ")
-  both = "{each("while", "whilst")} {words} {each("I", "we")} cooked"
+  joint = pick([". ", "\n", ", then ", ", ", " ", " and ", ", and ", ". And ", " - "], link)
+  both = "{pick(["while", "whilst"], aside / 3)} {words} {pick(["I", "we"], aside / 6)} cooked"
   times = "{exactly(from)}-{exactly(to)}"
   told = each(
     "{joint}{both} {times}",
@@ -45,4 +49,21 @@ test "an aside with nothing after it stays with the entry before" {
   told = "cooked{each(" 8-9 while {words}", " 8-9, while {words}", " while {words} 8-9", ", 8-9 while {words}")}"
   expect day_of("{told}{each(". I ate 9-10", ", ate 9-10", ", then I ate 9-10")}")
     == ["04:00 Unknown", "08:00 Cooking + {name}", "09:00 Eating", "10:00 Unknown"]
+}
+
+test "an aside that's set off by commas goes with the \"I\" after it" {
+  expect day_of("up at 7, while cooking, I listened to the radio, work 9-5")[..2]
+    == ["04:00 Sleep", "07:00 Radio & music + Cooking"]
+  expect day_of("cooked 8-9 while minding the baby, I ate 9-10")[1..3]
+    == ["08:00 Cooking + Childcare", "09:00 Eating"]
+}
+
+test "an \"I\" doesn't end an aside that follows plain words, or begins with \"during\"" {
+  expect day_of(
+    each(
+      "cooked while listening to music I like 8-9",
+      "cooked 8-9, during that time I listened to music",
+      "cooked 8-9, meanwhile I listened to music",
+    )
+  ) == ["04:00 Unknown", "08:00 Cooking + Radio & music", "09:00 Unknown"]
 }

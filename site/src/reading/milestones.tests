@@ -1,5 +1,5 @@
 import ../diary { Settings, code_diary }
-import ../diary_helpers { day_of, done_between, exactly, phrasebook }
+import ../diary_helpers { day_of, done_between, exactly, phrasebook, pick }
 import ../figures/doubts { uncoded_phrases }
 
 // From 4:10 a.m. to 11:50 a.m.
@@ -14,8 +14,6 @@ const riders: List<Text> = [
   "", "again", "early", "late", "the next morning", "next day", "early the next day",
   "again next morning",
 ]
-
-fn pick(choices: [Text], number: u8) -> Text { choices[Int(number) % choices.size] }
 
 // A time with no a.m. or p.m.
 fn loosely(time: Int) -> Text { exactly(time).trim_suffix("am").trim_suffix("pm") }
