@@ -46,3 +46,11 @@ test "entries that couldn't be placed are all listed" {
     "Nothing was written for 11 h (17:00–04:00).",
   ]
 }
+
+test "the list says when there's more to check than is in sight" {
+  tab = open_with("juggled 7-8, swam at 9, showered, read 3pm-5pm")
+  tab.resize(1280, 800)
+  expect tab.is_visible("3 to check") and tab.is_visible("1 more below")
+  tab.click("1 more below")
+  expect not tab.is_visible("1 more below")
+}
