@@ -1,4 +1,4 @@
-import test_tabs { BrowserTab, css }
+import test_tabs { BrowserTab, css, wait }
 import ../page_helpers { bands, open_with }
 
 with test_tabs
@@ -53,4 +53,48 @@ test "the list says when there's more to check than is in sight" {
   expect tab.is_visible("3 to check") and tab.is_visible("1 more below")
   tab.click("1 more below")
   expect not tab.is_visible("1 more below")
+}
+
+// How many of the things to check are cut off at the bottom, or wholly below the list's box.
+fn out_of_sight(tab: BrowserTab) -> Int {
+  box = tab.bounding_box(css(".doubts"))
+  List
+    .filled_by(
+      tab.count(css(".doubts li")),
+      at => tab.bounding_box(css(".doubts li:nth-child({at + 1})")),
+    )
+    .count(item => item.y + item.height > box.y + box.height + 1.0)
+}
+
+fn expect_true_count(tab: BrowserTab) {
+  wait(100ms)
+  hidden = out_of_sight(tab)
+  expected: List<Text> = if hidden == 0 { [] } else { ["{hidden} more below"] }
+  expect tab.texts(css(".doubts .more")) == expected
+}
+
+test "whatever is out of sight is counted, as the diary, the window and the scrolling change" {
+  set_time_limit(2m)
+  tab = open_with("worked 4am-4am")
+  for width in [1280, 800, 390] {
+    tab.resize(width, 800)
+    expect_true_count(tab)
+    for count in [1, 2, 9, 4, 12] {
+      words = List.filled_by(count, at => "zo{"x".repeat(at * at / 3)}{at}q")
+      tab.type("Diary", "worked 4am-4am while {words.join(" while ")}")
+      expect tab.is_visible("{count} to check")
+      expect_true_count(tab)
+    }
+
+    // Each press brings more into sight, until nothing is left.
+    for _ in 0..12 {
+      if out_of_sight(tab) == 0 { break }
+      tab.click(css(".doubts .more"))
+      expect_true_count(tab)
+    }
+
+    expect out_of_sight(tab) == 0
+    tab.scroll_by(css(".doubts ul"), 0.0, -60.0)
+    expect_true_count(tab)
+  }
 }
