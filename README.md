@@ -12,7 +12,7 @@ It's written in Stet, whose pages are experimental. It has been tried only in Ch
 ## Using it
 
 1. **Paste diaries,** or edit one of the six samples. Separate them by blank lines, `# Name` or `Name:`, or paste spreadsheet rows.
-2. **Map phrases to codes.** Whatever needs a look is listed beside the diary, and any phrase under "How it was read" can be recoded. A mapping applies to every diary. The starter's codes are made up, and you can load your own scheme from CSV.
+2. **Map phrases to codes.** Whatever needs a look is listed beside the diary, with a button such as "2 more below" if some of it is out of sight. Any phrase under "How it was read" can be recoded. A mapping applies to every diary. The starter's codes are made up, and you can load your own scheme from CSV.
 3. **Watch the four strips:** as written, ends inferred, overlaps resolved and rounded to slots. Slide the gap limit, or drag the priority list, to see the effect. Click a strip to see why a slot was coded as it was.
 4. **Report & export** shows the minutes that each activity gained or lost through rounding, and downloads sequences, slots, episodes or that report as CSV. An unknown slot is 999.
 

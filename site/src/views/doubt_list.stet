@@ -1,5 +1,6 @@
 // Lists what needs checking in the open diary, with a way to mend each thing.
 import icons { Icon }
+import page { Window }
 import ../diary { Coded, max_gap_limit }
 import ../figures/doubts { Doubt, doubts }
 import ../rules/day { Span, day_minutes, slot_minutes }
@@ -19,14 +20,49 @@ pub view DoubtList(coded: Coded) {
     } else if @found.is_empty() {
       <p class="clear"><Icon name={icons.circle_check}/>"Every entry has a code and a place."</p>
     } else {
-      <h3>"{@found.size} to check"</h3>
-      <ul>
+      <div class="heading"><h3>"{@found.size} to check"</h3><MoreBelow count={@found.size}/></div>
+      <ul id="to-check">
         for at, doubt in @found key at {
           <li><DoubtText doubt={doubt} day_start={coded.settings.day_start()}/></li>
         }
       </ul>
     }
   </div>
+}
+
+// The list has the height of the diary's field, and a browser may show no scroll bar on it.
+view MoreBelow(count: Int) {
+  var hidden = 0
+
+  // Scrolling, or any change to the items, moves the last of them.
+  task follow_items {
+    await page.watch_rect("#to-check > :last-child", _ => @hidden = items_below(count))
+  }
+
+  task follow_box {
+    await page.watch_rect("#to-check", _ => @hidden = items_below(count))
+  }
+
+  if @hidden > 0 {
+    <button class="plain more" on.click={scroll_on()}>
+      "{@hidden} more below" <Icon name={icons.arrow_down}/>
+    </button>
+  }
+}
+
+// How many items aren't wholly above the bottom of the list's box, give or take a pixel.
+fn items_below(count: Int) -> Int {
+  box = page.rect("#to-check") else return 0
+  List
+    .filled_by(count, at => page.rect("#to-check > :nth-child({at + 1})"))
+    .count(found => found is some(item) and item.y + item.height > box.y + box.height + 1.0)
+}
+
+// Scrolls by most of the box's height, so that nothing goes by unseen.
+fn scroll_on() {
+  (some(box), some(first)) =
+    (page.rect("#to-check"), page.rect("#to-check > :first-child")) else return
+  Window.scroll("to-check", 0, (box.y - first.y + box.height * 0.8).to_int() else return)
 }
 
 view DoubtText(doubt: Doubt, day_start: Int) {

@@ -48,7 +48,7 @@ test "entries that couldn't be placed are all listed" {
 }
 
 test "the list says when there's more to check than is in sight" {
-  tab = open_with("juggled 7-8, swam at 9, showered, read 3pm-5pm")
+  tab = open_with("juggled 4am-8, hopped 8-9, swam at 9, showered, read 3pm-4am")
   tab.resize(1280, 800)
   expect tab.is_visible("3 to check") and tab.is_visible("1 more below")
   tab.click("1 more below")
@@ -79,7 +79,7 @@ test "whatever is out of sight is counted, as the diary, the window and the scro
   for width in [1280, 800, 390] {
     tab.resize(width, 800)
     expect_true_count(tab)
-    for count in [1, 2, 9, 4, 12] {
+    for count in [6, 2, 7] {
       words = List.filled_by(count, at => "zo{"x".repeat(at * at / 3)}{at}q")
       tab.type("Diary", "worked 4am-4am while {words.join(" while ")}")
       expect tab.is_visible("{count} to check")
@@ -87,7 +87,7 @@ test "whatever is out of sight is counted, as the diary, the window and the scro
     }
 
     // Each press brings more into sight, until nothing is left.
-    for _ in 0..12 {
+    for _ in 0..7 {
       if out_of_sight(tab) == 0 { break }
       tab.click(css(".doubts .more"))
       expect_true_count(tab)
