@@ -21,16 +21,16 @@ It reads English. A line break, a comma, a full stop or "then" ends an entry.
 | To say | Write |
 |-|-|
 | A start | `at seven`, `7.30`, `0730`, `quarter to eight`, `around 6pm` |
-| An end | `until 9`, `up at 7`, `home at 6`, `finished work at 5`, `for the night` |
+| An end | `until 9`, `up at 7`, `got out of bed at 7`, `home at 6`, `finished work at 5`, `for the night` |
 | Both, or a length | `9 to 5`, `between 7 and 8`, `for an hour and a half` |
 | At the same time | `while …`, `meanwhile …`, `with the radio on`, `cooked and ate` |
 
 ### Wakings
 
-- **A waking** ends a sleep. Its forms are `up`, `got up`, `get up`, `woke`, `woke up`, `wake`, `wake up`, `awake`, `alarm`, `got out of bed`, `get out of bed` and `out of bed`, with or without "I" or "was". Any of `again`, `early`, `late`, `(the) next morning` and `(the) next day` may follow, and so may `and` with another activity, which starts at that time. With any other word it isn't a waking, so "woke the kids" is childcare.
+- **A waking** ends a sleep. Its forms are `up`, `got up`, `get up`, `woke`, `woke up`, `wake`, `wake up`, `awake`, `alarm`, `got out of bed`, `get out of bed` and `out of bed`, with or without "I" or "was". Any of `again`, `early`, `late`, `(the) next morning` and `(the) next day` may follow, and so may `and` with another activity, which starts at that time. With any other word it isn't a waking, so "woke the kids" is childcare, and "got up as usual at 7" starts Washing & dressing.
 - **A waking needs a time.** Without one, or with a range or a length of its own, as in "got up 7-7:45", it's an entry like any other.
 - **"The next morning" and "next day"** put the waking after midnight, and a bare bedtime just before it between 6 p.m. and 6 a.m.
-- **A second waking** up to two hours after the last one, with no sleep written between them, ends no sleep. The time between them goes to whatever was written there, or is unknown, and "Stretch stated ends" doesn't stretch the sleep over it. Getting up follows only the last. An entry counts as sleep if its main activity has the code of "slept". After more than two hours, a waking ends another sleep.
+- **A second waking** up to two hours after the last one, with no sleep written between them, ends no sleep. The time between them goes to whatever was written there, or is unknown, and "Stretch stated ends" doesn't stretch the sleep over it. Getting up follows only the last. An entry counts as sleep if its main activity has the code of "slept". After more than two hours, a waking ends another sleep. So does one that follows only a stated end of sleep, as in "slept until 6, got up at 7".
 - **Getting up** fills the time from a waking to the next start only if that's 30 minutes or less, and within the gap limit. It's coded as "got up" is. A longer time is like any other gap after a stated end, so "up at 7, lunch 11-12" leaves four hours unknown. If the next entry has no start of its own, it begins at the waking, and no getting up is added.
 
 ### A start and an end in two entries
@@ -56,14 +56,14 @@ The proofs start from entries whose times and codes have been read, and hold for
 - **The report balances.** For each main activity, the minutes before rounding, plus those gained, less those lost, are the minutes in its slots.
 - **No two activities share a code.**
 
-These are only tested: reading the text, choosing a.m. or p.m., counting out lengths, finding phrases, sharing a gap evenly, ties in rounding, the report's secondary minutes and its split between gained and lost, the exports, saving, Undo and all that's drawn. The reader can misread loose prose, so look over "How it was read".
+These are only tested: reading the text (which includes all the rules above on wakings, the 30 minutes of getting up, joining two entries and "while"), choosing a.m. or p.m., counting out lengths, finding phrases, sharing a gap evenly, ties in rounding, the report's secondary minutes and its split between gained and lost, the exports, saving, Undo and all that's drawn. The reader can misread loose prose, so look over "How it was read".
 
 ## Choices where the brief is silent
 
 - The day runs from 04:00 to 04:00, and can start at any hour from 00:00 to 06:00. A first entry such as "slept 11 to 7" is the night before.
 - The gap limit starts at four hours, and the night gets no exception. "Bed at 11" leaves five hours unknown, while "bed at 11 for the night" and "bed at 11, up at 7" state an end.
 - Entries with no time between them share their gap evenly, and the limit applies to the whole gap. So the example at the top needs one later time before its cooking and its bus are placed.
-- A gap after a stated end stays unknown unless you tick "Stretch stated ends".
+- A gap after a stated end stays unknown unless you tick "Stretch stated ends", apart from the half hour of getting up.
 - What follows "while" stays secondary, whatever its priority, because the respondent said so.
 - A slot that reaches even a minute into a long gap is unknown. The report counts that as a loss. The slot still keeps any secondary activity from its other minutes.
 - A tie in a slot goes to what came first. A slot can have several secondary activities, so rounding never loses secondary time, except to the same activity as main.

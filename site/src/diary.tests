@@ -65,7 +65,7 @@ const vocabulary: List<Text> = [
   "up", "slept", "bed", "home", "finished", "work", "dinner", "é", "at", "until", "from", "to", "-",
   "for", "7", "11", "3:30", "04:00", "24:00", "0", "9999", "am", "pm", "half", "past", "ten",
   "hours", "min", "all night", "while", "and", "with", "on", "in the background", "after", "then",
-  ",", ".", "\n",
+  ",", ".", "\n", ", woke at 6,", ", up at 7,", "again", "next day", "out of bed", "started", "I",
 ]
 
 test "any jumble of a diary's words makes a whole day" (picks: List<u8>, settings: Settings) {
@@ -82,8 +82,10 @@ test "long jumbles can be coded and drawn too" {
       code_diary(text, phrasebook, Settings { stretches_ends: true, start_hour: rng.below(7) })
     expect not as_written(coded).main.is_empty() and not with_ends(coded).main.is_empty()
 
-    // An entry that got no time is never dropped in silence.
-    is_all_placed = coded.day.placements.all(it => it.span() is some(span) and span.length() > 0)
+    // An entry that got no time is never dropped in silence, unless it's a waking and nothing more.
+    timeless = coded.day.placements.count(it => (it.span()?.length() else 0) == 0)
+    is_all_placed =
+      timeless == coded.entries.count(it => it.is_bare_waking and it.mentions().is_empty())
     expect is_all_placed
       or doubts(coded).any(doubt => doubt is :unplaced(_, _) | :no_room(_) | :outside_day(_))
   }
