@@ -55,6 +55,7 @@ pub fn read_entries(diary: Str, phrases: Phrasebook, day_start: Int) -> List<Ent
   var entries = List<Entry>()
   for at, part in parts {
     var entry = entry_for(part.clause, fitted[at], diary, phrases)
+    entry.asides.append(also_in(part.sequel, phrases))
     if is_repeated(parts, fitted, at) { entry.timing.may_stretch = false }
     getting_up = getting_up_after(parts, fitted, at)
       .map(((clause, time)) => entry_for(clause, time, diary, phrases))

@@ -9,7 +9,8 @@ import ./waking_words { Day, WakingWords, read_waking }
 type Milestone = waking | homecoming | finishing
 
 // A clause as it was rewritten. If it ends in a waking, `waking` is the clause that told of that.
-pub data Part { clause: Clause, waking: Clause? = none }
+// `sequel` has the words of an entry that was joined to it, which may name a second activity.
+pub data Part { clause: Clause, waking: Clause? = none, sequel: Text = "" }
 
 pub fn with_milestones_read(clauses: [Clause], phrases: Phrasebook) -> List<Part> {
   var parts = List<Part>()
@@ -23,7 +24,7 @@ pub fn with_milestones_read(clauses: [Clause], phrases: Phrasebook) -> List<Part
       }
     } else if edit parts.last() is some(last)
         and joined(last.clause, clause, phrases) is some(whole) {
-      last.clause = whole
+      last = Part { clause: whole, sequel: clause.main }
     } else {
       parts.push(Part { clause })
     }
@@ -62,8 +63,7 @@ fn joined(last: Clause, next: Clause, phrases: Phrasebook) -> Clause? {
     return none
   }
 
-  // The second entry's words are kept, since they may name something else that went on.
-  Clause { ..whole, main: "{last.main} and {next.main}", said: try last.said.joined(next.said) }
+  Clause { ..whole, said: try last.said.joined(next.said) }
 }
 
 fn add_waking(edit parts: List<Part>, clause: Clause, words: WakingWords, phrases: Phrasebook) {

@@ -233,3 +233,8 @@ test "a joined entry keeps what went on in either half" {
   expect day_of("started work at 9, finished at 5 with the radio on")[1]
     == "09:00 Paid work + Radio & music"
 }
+
+test "the words of the second half don't move the start to the evening" {
+  expect day_of("started work at 9, worked into the evening until 7")
+    == ["04:00 Unknown", "09:00 Paid work", "19:00 Unknown"]
+}
