@@ -67,12 +67,12 @@ data Cut { words: List<Token> = [], said: Said = Said {}, used: Int = 0 }
 // times that clash, as in "7:00 tea 8:00 bus", or goes on with "and" after a time.
 fn cut_first(tokens: [Token]) -> Cut {
   texts = tokens.map(token => token.text)
-  var cut = Cut {}, to_trailing_time: Cut? = none, to_and: Cut? = none
+  var cut = Cut {}, to_trailing_time: Cut? = none, last_and: Int? = none
   while cut.used < tokens.size {
     time = read_said(texts[cut.used..]) else {
       if texts[cut.used] == "and" {
         if to_trailing_time?.used == cut.used { break }
-        to_and = cut
+        if cut.said.start is not none { last_and = cut.used }
       }
 
       cut.words.push(tokens[cut.used])
@@ -83,9 +83,11 @@ fn cut_first(tokens: [Token]) -> Cut {
     cut.said = cut.said.joined(time.value) else {
       // In "at 9 started work and finished at 5", the last time has no words but those after "and".
       is_last = texts[cut.used] is "at" | "by" and cut.used + time.used == tokens.size
-      return to_trailing_time
-        else (if is_last and to_and?.said.start is not none { to_and } else { none })
-        else cut
+      if is_last and to_trailing_time is none and last_and is some(at) {
+        return cut_first(tokens[..at])
+      }
+
+      return to_trailing_time else cut
     }
 
     cut.used += time.used
