@@ -87,7 +87,7 @@ fn with_leading_asides(parts: [Fragment]) -> List<Fragment> {
 // What an aside comes straight after.
 type LeadIn = pause | only_time | timed_words | other
 
-fn lead_in_to(part: Fragment, previous: Fragment?) -> LeadIn {
+fn lead_in_to(part: Fragment, previous: read Fragment?) -> LeadIn {
   if part.while_at == :after_pause or (part.is_aside and part.after == :stop) { return :pause }
   if part.while_at is none { return :other }
 
