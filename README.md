@@ -28,7 +28,7 @@ It reads English. A line break, a comma, a full stop or "then" ends an entry.
 ### Wakings
 
 - **A waking** ends a sleep. Its forms are `up`, `got up`, `get up`, `woke`, `woke up`, `wake`, `wake up`, `awake`, `alarm`, `got out of bed`, `get out of bed` and `out of bed`, with or without "I" or "was". Any of `again`, `early`, `late`, `(the) next morning` and `(the) next day` may follow, and so may `and` with another activity, which starts at that time. With any other word it isn't a waking, so "woke the kids" is childcare, and "got up as usual at 7" starts Washing & dressing.
-- **A waking needs a time.** Without one, or with a range or a length of its own, as in "got up 7-7:45", it's an entry like any other.
+- **A waking needs a time.** Without one, or with a range or a length of its own, as in "got up 7-7:45", it's an entry like any other, unless "and" gives those times to another activity. Where "got out of bed" isn't a waking, it's coded as "got up" is.
 - **"The next morning" and "next day"** put the waking after midnight, and a bare bedtime just before it between 6 p.m. and 6 a.m.
 - **A second waking** up to two hours after the last one, with no sleep written between them, ends no sleep. The time between them goes to whatever was written there, or is unknown, and "Stretch stated ends" doesn't stretch the sleep over it. Getting up follows only the last. An entry counts as sleep if its main activity has the code of "slept". After more than two hours, a waking ends another sleep. So does one that follows only a stated end of sleep, as in "slept until 6, got up at 7".
 - **Getting up** fills the time from a waking to the next start only if that's 30 minutes or less, and within the gap limit. It's coded as "got up" is. A longer time is like any other gap after a stated end, so "up at 7, lunch 11-12" leaves four hours unknown. If the next entry has no start of its own, it begins at the waking, and no getting up is added.

@@ -26,7 +26,7 @@ pub fn with_milestones_read(clauses: [Clause], phrases: Phrasebook) -> List<Part
         and joined(last.clause, clause, phrases) is some(whole) {
       last = Part { clause: whole, sequel: clause.main }
     } else {
-      parts.push(Part { clause })
+      parts.push(Part { clause: with_bed_left(clause) })
     }
   }
 
@@ -79,16 +79,18 @@ fn add_waking(edit parts: List<Part>, clause: Clause, words: WakingWords, phrase
       phrases,
     )
   } else {
-    // With no one time it's an entry like any other, but "bed" mustn't get it coded as sleep.
-    lower = clause.main.lower_ascii()
-    main = if lower.contains("out of bed") {
-      lower.replace("out of bed", "up")
-    } else {
-      clause.main
-    }
-
-    parts.push(Part { clause: Clause { ..clause, main } })
+    parts.push(Part { clause: with_bed_left(clause) })
   }
+}
+
+// Where getting out of bed isn't a waking, it's read as getting up, so that "bed" doesn't make it
+// sleep.
+fn with_bed_left(clause: Clause) -> Clause {
+  words = clause.main.lower_ascii()
+  is_left = words.starts_with("out of bed")
+    or words.contains("got out of bed")
+    or words.contains("get out of bed")
+  if is_left { Clause { ..clause, main: words.replace("out of bed", "up") } } else { clause }
 }
 
 // A bare hour on the next morning is from 1 a.m. to noon. On the next day, "up at 1" is 1 p.m.

@@ -238,3 +238,8 @@ test "the words of the second half don't move the start to the evening" {
   expect day_of("started work at 9, worked into the evening until 7")
     == ["04:00 Unknown", "09:00 Paid work", "19:00 Unknown"]
 }
+
+test "getting out of bed never starts a sleep, even in words that aren't a waking" {
+  expect day_of("{each("Finally got out of bed", "got out of bed as usual")} at 7, bus 7:20-8")[..2]
+    == ["04:00 Unknown", "07:00 Washing & dressing"]
+}
