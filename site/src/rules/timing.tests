@@ -24,6 +24,17 @@ test "a length stops at the edges of the day" {
   expect spans([Timing { end: 180, length: 480 }]) == [(0, 180)]
 }
 
+test "an end that may not be stretched stays so when a length is counted out" {
+  given = each(Timing { start: 0, length: 3 }, Timing { end: 3, length: 3 })
+  expect count_lengths([Timing { ..given, may_stretch: false }])
+    == [Timing { start: 0, end: 3, length: 3, may_stretch: false }]
+}
+
+test "lengths with no time beside them get none" {
+  given = [Timing { start: 0 }, Timing { length: 10 }, Timing { length: 5 }, Timing { end: 900 }]
+  expect count_lengths(given) == given
+}
+
 test "what follows lunch at work begins when work is over" {
   work = Timing { start: 300, end: 780 }
   expect free_after([work, Timing { start: 480, end: 510 }]) == 780
