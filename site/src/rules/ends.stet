@@ -1,6 +1,11 @@
 // Infers missing ends from following starts.
 import ./day { Minute, Span }
+import ./runs {
+  closing_of, has_room, is_fair_share, is_run, opening_of, sharer_count, spare_minutes,
+}
 import ./timing { Timing, following_start, free_after, is_stated_time }
+
+part proofs/ends
 
 pub type Placement =
   | stated(Span)
@@ -31,6 +36,7 @@ pub fn place(timings: [Timing], index: Int, gap_limit: Int) -> Placement {
   // Anything else lies between two stated times that are no further apart than the limit.
   claim if result is :inferred(share, gap) {
     gap.from <= share.from
+      and share.from < share.to
       and share.to <= gap.to
       and gap.length() <= gap_limit
       and is_stated_time(timings, gap.from)
@@ -50,6 +56,22 @@ pub fn place(timings: [Timing], index: Int, gap_limit: Int) -> Placement {
     }
   }
 
+  // An end with no start runs from the end before it, or from the start of the day.
+  spec previous_end = if index == 0 { some(0) } else { timings[index - 1].end }
+  claim if own.start is none and own.end is some(to) and previous_end is some(from) and from < to {
+    gap = Span { from, to }
+    result == if to - from <= gap_limit { :inferred(gap, gap) } else { :too_long(gap) }
+  }
+
+  // Each entry of a run gets its share of the run's gap, if the limit allows and there's room.
+  claim every first in 0..=index {
+    every last in index..timings.size {
+      if is_run(timings, first, last) and own.span() is none {
+        is_placed_in_run(result, timings, first, last, index, gap_limit)
+      }
+    }
+  }
+
   if timings[index].span() is some(span) { return :stated(span) }
   (first, last) = run_around(timings, index)
   gap = gap_of_run(timings, first, last) else return :no_room
@@ -59,11 +81,51 @@ pub fn place(timings: [Timing], index: Int, gap_limit: Int) -> Placement {
   :inferred(share, gap)
 }
 
-// A run is a series of entries with no time given between one and the next, as in "cooked at six,
-// ate, washed up". This returns the positions of its first and last entries.
+pub spec fn is_placed_in_run(
+  placed: Placement,
+  timings: [Timing],
+  first: Int,
+  last: Int,
+  index: Int,
+  gap_limit: Int,
+) -> Bool {
+  require is_run(timings, first, last) and first <= index <= last
+
+  (from, to) = (opening_of(timings, first, last), closing_of(timings, first, last))
+  if to <= from { return placed == :no_room }
+  (gap, run) = (Span { from, to }, timings[first..=last])
+  if to - from > gap_limit { return placed == :too_long(gap) }
+  if first == last { return placed == :inferred(gap, gap) }
+  match placed {
+    :inferred(share, its_gap) => its_gap == gap and is_fair_share(share, gap, run, index - first)
+    :no_room => not has_room(gap, run) or timings[index].length == 0
+    else => false
+  }
+}
+
+// The shares of a gap keep the order in which they were written, and never overlap. Each begins
+// just as the one before it ends.
+pub proof fn shares_keep_order(timings: [Timing], earlier: Int, later: Int, gap_limit: Int) {
+  require 0 <= earlier < later < timings.size
+  require every at in earlier..later { timings[at].end is none and timings[at + 1].start is none }
+  claim if place(timings, earlier, gap_limit).span() is some(one)
+      and place(timings, later, gap_limit).span() is some(other) {
+    one.to <= other.from and (later > earlier + 1 or one.to == other.from)
+  }
+
+  (first, last) = run_around(timings, earlier)
+  prove run_around(timings, later) == (first, last)
+  if gap_of_run(timings, first, last) is some(gap)
+      and spare_minutes(gap, timings[first..=last]) >= 0 {
+    offsets_rise(gap, timings[first..=last], earlier + 1 - first, later - first)
+  }
+}
+
+// The positions of the first and last entries of the run that this one is in.
 fn run_around(timings: [Timing], index: Int) -> (Int, Int) {
   require 0 <= index < timings.size
   claim 0 <= result.0 <= index <= result.1 < timings.size
+  claim is_run(timings, result.0, result.1)
 
   var first = index, last = index
   while first > 0 and are_joined(timings[first - 1], timings[first]) { first -= 1 }
@@ -78,6 +140,10 @@ fn are_joined(earlier: Timing, later: Timing) -> Bool {
 // The time that a run has to fill, or none if its neighbors leave it none.
 fn gap_of_run(timings: [Timing], first: Int, last: Int) -> Span? {
   require 0 <= first <= last < timings.size
+  claim if is_run(timings, first, last) {
+    (from, to) = (opening_of(timings, first, last), closing_of(timings, first, last))
+    result == if from < to { some(Span { from, to }) } else { none }
+  }
 
   own_start = timings[first].start
 
@@ -99,6 +165,18 @@ fn gap_of_run(timings: [Timing], first: Int, last: Int) -> Span? {
 fn share_of(gap: Span, run: [Timing], position: Int) -> Span? {
   require 0 <= position < run.size
   claim if result is some(share) { gap.from <= share.from < share.to <= gap.to }
+  claim if result is some(share) { is_fair_share(share, gap, run, position) }
+  claim if has_room(gap, run) and run[position].length != 0 { result is not none }
+  claim if result is some(share) {
+    spare_minutes(gap, run) >= 0
+      and share.from == gap.from + exact_offset(gap, run, position)
+      and share.to == gap.from + exact_offset(gap, run, position + 1)
+  }
+
+  proof if spare_minutes(gap, run) >= 0 {
+    offsets_rise(gap, run, position, position + 1)
+    offsets_are_fair(gap, run, position)
+  }
 
   from = gap.from + offset_in(gap, run, position)
   to = gap.from + offset_in(gap, run, position + 1)
@@ -108,6 +186,9 @@ fn share_of(gap: Span, run: [Timing], position: Int) -> Span? {
 
 // How far into the gap the entry at this position begins.
 fn offset_in(gap: Span, run: [Timing], position: Int) -> Int {
+  require 0 <= position <= run.size
+  claim result == exact_offset(gap, run, position)
+
   spare = gap.length() - stated_minutes(run)
   sharers = max(run.count(timing => timing.length is none), 1)
   before = run[..position]

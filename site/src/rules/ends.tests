@@ -62,3 +62,13 @@ test "the shares of a gap follow each other and use all of it" (extra: u8, end: 
 
   expect reached == end
 }
+
+test "an entry with only an end runs from the end before it, if that's earlier" {
+  timings = [Timing { end: 60 }, Timing { end: 121 }, Timing { end: 150 }, Timing { end: 150 }]
+  expect placed(timings, 60) == ["0-60", "too long 60-121", "121-150", "no room"]
+}
+
+test "with fewer minutes than entries, those that get one still keep their order" {
+  timings = [Timing { start: 10 }, Timing {}, Timing {}, Timing { end: 12 }]
+  expect placed(timings, 60) == ["no room", "10-11", "no room", "11-12"]
+}
