@@ -1,7 +1,7 @@
 // Closes the short gaps that follow stated ends, if the coder asks for that.
 import ./day { Span, day_minutes }
 import ./ends { Placement, place }
-import ./timing { Timing, gap_around, is_stated_time }
+import ./timing { Timing, gap_around, is_gap, is_stated_time }
 
 pub fn place_all(timings: [Timing], gap_limit: Int, stretches_ends: Bool) -> List<Placement> {
   claim result.size == timings.size
@@ -11,12 +11,57 @@ pub fn place_all(timings: [Timing], gap_limit: Int, stretches_ends: Bool) -> Lis
       or (stretches_ends and is_fair_stretch(placed, result[entry], timings, gap_limit))
   }
 
+  // Only a stated end is stretched, and never one that the diary says didn't go on.
+  claim every entry, timing in timings {
+    if timing.end is none or not timing.may_stretch {
+      result[entry] == place(timings, entry, gap_limit)
+    }
+  }
+
+  // Any other end is stretched over the whole gap after it, if the limit allows and nothing was
+  // written there.
+  claim every entry, timing in timings {
+    if stretches_ends
+        and timing.may_stretch
+        and place(timings, entry, gap_limit).span() is some(span)
+        and span.from < span.to
+        and timing.end == span.to
+        and not is_written_over(timings, span.to, gap_limit) {
+      every to in span.to + 1..=day_minutes {
+        if is_gap(timings, span.to, to)
+            and is_stated_time(timings, to)
+            and to - span.to <= gap_limit {
+          result[entry] == :stretched(Span { from: span.from, to }, Span { from: span.to, to })
+        }
+      }
+    }
+  }
+
+  // A stretch never reaches a minute that any entry would have had without it.
+  claim every placed in result {
+    if placed is :stretched(_, gap) {
+      every other in 0..timings.size {
+        if place(timings, other, gap_limit).span() is some(span) {
+          every minute in gap.from..gap.to { not span.has(minute) }
+        }
+      }
+    }
+  }
+
   placements = List.filled_by(timings.size, entry => place(timings, entry, gap_limit))
   if not stretches_ends { return placements }
   List.filled_by(
     timings.size,
     entry => stretch(entry, placements, timings, gap_limit) else placements[entry],
   )
+}
+
+// Whether this minute is in a gap that some entry was written in, even one that's too long to fill.
+pub spec fn is_written_over(timings: [Timing], minute: Int, gap_limit: Int) -> Bool {
+  any entry in 0..timings.size {
+    place(timings, entry, gap_limit) is :inferred(_, gap) | :too_long(gap)
+      and gap.from <= minute < gap.to
+  }
 }
 
 // A stretch only moves an end, to a stated time that's no further off than the limit.

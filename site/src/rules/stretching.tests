@@ -21,3 +21,12 @@ test "it isn't stretched over another entry" {
   expect ends_of([Timing { start: 0, end: 1440 }, Timing { start: 10, end: 20 }], 1440)
     == [1440, 20]
 }
+
+test "an end that may not be stretched is left alone, though another at the same time isn't" {
+  timings = [
+    Timing { start: 0, end: 10, may_stretch: false },
+    Timing { start: 5, end: 10 },
+    Timing { start: 40, end: 1440 },
+  ]
+  expect ends_of(timings, 30) == [10, 40, 1440]
+}
