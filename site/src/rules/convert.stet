@@ -56,6 +56,15 @@ pub fn convert(
     }
   }
 
+  // Whatever was given a start and an end is there for all of that time, with any settings.
+  claim every entry, timing in timings {
+    every minute in 0..day_minutes {
+      if timing.covers(minute) and activities[entry].main is some(activity) {
+        result.minutes[minute].main == activity or result.minutes[minute].secondary.has(activity)
+      }
+    }
+  }
+
   placements = place_all(timings, gap_limit, stretches_ends)
   minutes = minutes_from(placements, activities)
   slots = slots_from(minutes, timings, gap_limit)
@@ -103,6 +112,13 @@ fn slots_from(minutes: [Doing], timings: [Timing], gap_limit: Int) -> List<Doing
 
 pub fn long_gap_at(timings: [Timing], minute: Minute, gap_limit: Int) -> Span? {
   require minute < day_minutes
+
+  // It finds no gap but a long one, since a slot is left unknown for whatever it finds.
+  claim if result is some(gap) {
+    gap.from <= minute < gap.to
+      and is_gap(timings, gap.from, gap.to)
+      and gap.to - gap.from > gap_limit
+  }
 
   gap = try gap_around(timings, minute)
   if gap.length() > gap_limit { gap } else { none }

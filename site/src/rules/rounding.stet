@@ -1,12 +1,19 @@
 // Rounds a day of minutes to ten-minute slots, and counts what that does to each activity.
-import ./day { Doing, Rank, day_minutes, day_slots, slot_minutes }
+import ./day { Doing, Rank, day_minutes, day_slots, is_in_priority_order, slot_minutes }
+
+part proofs/rounding
 
 pub fn minutes_of(minutes: [Doing], slot: Int) -> [Doing] {
+  require 0 <= slot < day_slots and minutes.size == day_minutes
+  claim result.size == 10 and every at in 0..10 { result[at] == minutes[10 * slot + at] }
+
   minutes[slot * slot_minutes..(slot + 1) * slot_minutes]
 }
 
 // How many of these minutes have this main activity, where none counts the unknown ones.
 pub fn minutes_held(minutes: [Doing], activity: Rank?) -> Int {
+  claim result == minutes.filter(doing => doing.main == activity).size
+
   minutes.count(doing => doing.main == activity)
 }
 
@@ -38,6 +45,7 @@ pub spec fn is_alongside(doing: Doing, activity: Rank, main: Rank?) -> Bool {
 }
 
 fn alongside(minutes: [Doing], main: Rank?) -> List<Rank> {
+  claim is_in_priority_order(result)
   claim every activity: Rank {
     result.has(activity)
       == (main != activity and any doing in minutes { is_alongside(doing, activity, main) })
@@ -59,13 +67,17 @@ fn alongside(minutes: [Doing], main: Rank?) -> List<Rank> {
 }
 
 fn each_once(activities: [Rank]) -> List<Rank> {
+  claim is_in_priority_order(result)
   claim every activity: Rank { result.has(activity) == activities.has(activity) }
 
   var distinct = List<Rank>()
   for activity in activities {
+    invariant distinct.all_distinct(it => it)
+
     if not distinct.has(activity) { distinct.push(activity) }
   }
 
+  proof permutation_distinct(distinct, distinct.sorted(), it => it)
   distinct.sorted()
 }
 
@@ -79,6 +91,16 @@ pub fn round_slot(minutes: [Doing], touches_long_gap: Bool) -> Doing {
     }
   }
 
+  // A tie goes to what came first.
+  claim if not touches_long_gap {
+    any won in 0..slot_minutes {
+      minutes[won].main == result.main and every at in 0..won {
+        minutes_held(minutes, minutes[at].main) < minutes_held(minutes, result.main)
+      }
+    }
+  }
+
+  claim is_in_priority_order(result.secondary)
   claim result.main is none or any doing in minutes { doing.main == result.main }
   claim every activity: Rank {
     result.secondary.has(activity)
@@ -114,15 +136,46 @@ pub fn Tally.plus(self, other: Tally) -> Tally {
   }
 }
 
+// How many of the minutes before `until` rounding gave to this activity, or else took from it.
+pub spec fn minutes_moved(
+  minutes: [Doing],
+  slots: [Doing],
+  activity: Rank?,
+  until: Int,
+  is_gain: Bool,
+) -> Int {
+  range_list(0, until).count(minute => {
+    is_main_at(slots, minute / slot_minutes, activity) == is_gain
+      and is_main_at(minutes, minute, activity) != is_gain
+  })
+}
+
+pub spec fn is_main_at(times: [Doing], at: Int, activity: Rank?) -> Bool {
+  0 <= at < times.size and times[at].main == activity
+}
+
+pub spec fn times_secondary(times: [Doing], activity: Rank?) -> Int {
+  if activity is some(rank) { times.count(doing => doing.secondary.has(rank)) } else { 0 }
+}
+
 pub fn tally(minutes: [Doing], slots: [Doing], activity: Rank?) -> Tally {
   require minutes.size == day_minutes and slots.size == day_slots
   claim result.exact == minutes.count(doing => doing.main == activity)
   claim result.exact + result.gained - result.lost
     == slot_minutes * slots.count(doing => doing.main == activity)
   claim 0 <= result.gained and 0 <= result.lost <= result.exact
+  claim result.gained == minutes_moved(minutes, slots, activity, day_minutes, true)
+  claim result.lost == minutes_moved(minutes, slots, activity, day_minutes, false)
+  claim result.secondary_exact == times_secondary(minutes, activity)
+  claim result.secondary_rounded == slot_minutes * times_secondary(slots, activity)
 
   var exact = 0, gained = 0, lost = 0
   for at, slot in slots {
+    invariant gained == minutes_moved(minutes, slots, activity, at * slot_minutes, true)
+    invariant lost == minutes_moved(minutes, slots, activity, at * slot_minutes, false)
+    invariant exact == minutes[..at * slot_minutes].count(doing => doing.main == activity)
+
+    proof moved_in_slot(minutes, slots, activity, at, slot_minutes)
     held = minutes_held(minutes_of(minutes, at), activity)
     exact += held
     if slot.main == activity { gained += slot_minutes - held } else { lost += held }

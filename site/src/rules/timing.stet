@@ -13,9 +13,16 @@ pub data Timing {
 } where (start else 0) <= (end else day_minutes)
 
 // The entry's span, if the respondent gave both of its ends.
-pub fn Timing.span(self) -> Span? { Span { from: try @start, to: try @end } }
+pub fn Timing.span(self) -> Span? {
+  claim (result is none) == (@start is none or @end is none)
+  claim if result is some(span) { @start == span.from and @end == span.to }
+
+  Span { from: try @start, to: try @end }
+}
 
 pub fn Timing.covers(self, minute: Int) -> Bool {
+  claim result == (@span() is some(span) and span.has(minute))
+
   @start is some(start) and @end is some(end) and start <= minute < end
 }
 
