@@ -124,7 +124,11 @@ pub data Tally {
 
 pub fn Tally.change(self) -> Int { @gained - @lost }
 
-pub fn Tally.rounded(self) -> Int { @exact + @change() }
+pub fn Tally.rounded(self) -> Int {
+  claim result == @exact + @gained - @lost
+
+  @exact + @change()
+}
 
 pub fn Tally.plus(self, other: Tally) -> Tally {
   Tally {
