@@ -150,10 +150,19 @@ fn end_last(
   if last.said.end is not none or milestone == :homecoming { return false }
   if not have_same_code(last.main, ending.main, phrases) { return false }
 
-  last.said.end = ending.said.end
+  last.said = ended_at(last.said, ending.said.end else return false) else return false
   last.asides.extend(ending.asides)
   last.to = ending.to
   true
+}
+
+// A start and a length already give an entry its end. A later milestone can cut it short, but
+// mustn't lengthen it, or "nap at 1 for 20 minutes, up at 7" would fill a gap of any size.
+fn ended_at(said: Said, end: Clock) -> Said? {
+  (some(start), some(length)) = (said.start, said.length) else return Said { ..said, end }
+  period = if start.is_exact and end.is_exact { 2 * half_day } else { half_day }
+  early = (start.minutes + length - end.minutes).floor_mod(period)
+  if early < min(length, period / 2) { Said { ..said, length: length - early } } else { none }
 }
 
 fn is_same_time(one: Clock?, other: Clock?) -> Bool {

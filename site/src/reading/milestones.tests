@@ -223,8 +223,30 @@ test "no other two entries are joined over a long gap" (start: Morning, length: 
 
 test "an entry that already has an end isn't given another" {
   first = each("started work 9-11", "started work at 9 for 2 hours")
-  expect day_of("{first}, {each("finished at 5", "worked until 5")}")
+  expect day_of("{first}, {each("finished at 5", "worked until 5", "finished work at 5")}")
     == ["04:00 Unknown", "09:00 Paid work", "11:00 Unknown"]
+}
+
+test "a waking doesn't lengthen a sleep whose start and length were told" {
+  expect day_of("tea 7-8, nap at 1pm for 20 minutes, got up at 7pm")[3..]
+    == ["13:00 Sleep", "13:20 Unknown"]
+  expect day_of("bus at 5:06pm for 191 minutes, finished bus at 8:18pm", gap_limit: 0)
+    == ["04:00 Unknown", "17:10 Travel", "20:10 Unknown"]
+}
+
+test "an end that comes by the time that a stated length runs out is that entry's end" {
+  (start, pm) = (each("9", "9am"), each("", "pm"))
+  (end, expected) = each(("5", "17:00"), ("4:50", "16:50"), ("5:10", "17:10"))
+  expect day_of("worked at {start} for 8 hours, finished work at {end}{pm}", gap_limit: 720)[1..]
+    == ["09:00 Paid work", "{expected} Unknown"]
+  expect day_of("slept at 11pm for {each(7, 8, 9)} hours, up at 7, tea 7:20-8")[..2]
+    == ["04:00 Sleep", "07:00 Washing & dressing"]
+  expect day_of("slept at 9 for 13 hours, up at 10am")[..2] == ["04:00 Sleep", "10:00 Unknown"]
+}
+
+test "a length with no start is counted back from the end that follows it" {
+  expect day_of("tea 7-8, worked for 2 hours, finished work at 5", gap_limit: 0)[2..]
+    == ["08:00 Unknown", "15:00 Paid work", "17:00 Unknown"]
 }
 
 test "a joined entry keeps what went on in either half" {

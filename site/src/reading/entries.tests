@@ -1,0 +1,154 @@
+// The proofs of the gap rule start from the entries that the reader gives them. These tests start
+// from the text, and work out from README.md alone which times the respondent told.
+import random
+import ../diary { Settings, code_diary }
+import ../diary_helpers { exactly, phrasebook }
+import ../rules/day { Doing }
+
+type Form =
+  | range
+  | start
+  | started
+  | until
+  | start_and_length
+  | length
+  | untimed
+  | finished_it
+  | finished
+  | waking
+  | home
+
+// `from` and `to` count from midnight, and the form decides which of them are told.
+data Telling { form: Form, words: Text, from: Int, to: Int }
+
+fn Telling.text(self) -> Text {
+  (from, to, minutes) = (exactly(@from), exactly(@to), @to - @from)
+  match @form {
+    :range => "{@words} {from}-{to}"
+    :start => "{@words} at {from}"
+    :started => "started {@words} at {from}"
+    :until => "{@words} until {to}"
+    :start_and_length => "{@words} at {from} for {minutes} minutes"
+    :length => "{@words} for {minutes} minutes"
+    :untimed => @words
+    :finished_it => "finished {@words} at {to}"
+    :finished => "finished at {to}"
+    :waking => "up at {to}"
+    :home => "home at {to}"
+  }
+}
+
+fn Telling.has_end(self) -> Bool { @form is not :start | :started | :untimed }
+
+// Breakfast and lunch have the same code.
+const doings: List<Text> = ["work", "sleep", "breakfast", "lunch", "bus"]
+
+// A day's entries in order. Many of their lengths and pauses are on either side of the limit.
+fn drawn_day(edit rng: random.Rng, settings: Settings) -> List<Telling> {
+  steps = [
+    max(settings.gap_limit, 1),
+    settings.gap_limit + 1,
+    1 + rng.below(40),
+    1 + rng.below(300),
+  ]
+  var day = List<Telling>(), time = 360 + rng.below(120)
+  for _ in 0..8 {
+    var form = Form.all[rng.below(Form.all.size)], words = copy doings[rng.below(doings.size)]
+    previous = day.last()
+    if previous is some(it) and rng.below(2) == 0 { words = it.words }
+    if form == :waking { words = "sleep" }
+
+    // A length alone has a time only after an end, and "finished" alone only after "started".
+    if form == :length and previous?.has_end() != true { form = :untimed }
+    if form == :finished and previous?.form != Form.started { form = :until }
+
+    from = if form == :length or rng.below(2) == 0 { time } else { time + steps[rng.below(4)] }
+    time = from + steps[rng.below(4)]
+
+    // A diary whose first time was at night would be about the night before.
+    is_first_time = day.all(it => it.form == :untimed)
+    if time >= if is_first_time { 20 * 60 } else { settings.day_start() + 1440 } { break }
+    day.push(Telling { form, words, from, to: time })
+  }
+
+  day
+}
+
+fn code_of(words: Str) -> Int? { phrasebook.find(words)?.activity }
+
+// In "slept for 8 hours, up at 7", the length is counted back from the end that follows it.
+fn with_lengths_moved(take day: List<Telling>) -> List<Telling> {
+  for at in 1..day.size {
+    closing = copy day[at]
+    edit it = day[at - 1]
+    is_same = code_of(closing.words) == code_of(it.words)
+    if it.form == :length and closing.form is :finished_it | :waking and is_same {
+      (it.from, it.to) = (closing.to - (it.to - it.from), closing.to)
+    }
+  }
+
+  day
+}
+
+// What the respondent gave both ends of, in one entry or in two that are joined.
+fn spanned(day: [Telling]) -> List<Telling> {
+  var spans = day.filter(it => it.form is :range | :start_and_length | :length)
+  for at in 1..day.size {
+    (opening, closing) = (day[at - 1], day[at])
+    is_same = closing.form is :until | :finished_it | :waking
+      and code_of(closing.words) == code_of(opening.words)
+    if opening.form is :start | :started and (is_same or closing.form == :finished) {
+      spans.push(Telling { ..opening, to: closing.to })
+    }
+  }
+
+  spans
+}
+
+// The edges of the day, and every time that was told, in order.
+fn told_times(day: [Telling], day_start: Int) -> List<Int> {
+  starts = day.filter(it => it.form is :range | :start | :started | :start_and_length | :length)
+  (
+    starts.map(it => it.from)
+      + day.filter(it => it.has_end()).map(it => it.to)
+      + [day_start, day_start + 1440]
+  ).sorted()
+}
+
+// Each fault names the diary, so that a failure shows it.
+fn faults_in(told: [Telling], settings: Settings) -> List<Text> {
+  text = told.map(it => it.text()).join(", ")
+  day = with_lengths_moved(told.list())
+  coded = code_diary(text, phrasebook, settings).day
+  (spans, start) = (spanned(day), settings.day_start())
+  var faults = List<Text>()
+  for span in spans {
+    minutes = coded.minutes[span.from - start..span.to - start]
+    if minutes.any(doing => doing.main != code_of(span.words)) {
+      faults.push("{span.words} at {exactly(span.from)} is lost in: {text}")
+    }
+  }
+
+  times = told_times(day, start)
+  for at in 1..times.size {
+    (from, to) = (times[at - 1], times[at])
+    if to - from <= settings.gap_limit or spans.any(it => it.from <= from < it.to) { continue }
+    minutes = coded.minutes[from - start..to - start]
+    slots = coded.slots[(from - start) / 10..(to - start).ceil_div(10)]
+    if minutes.any(doing => doing != Doing {}) or slots.any(slot => slot.main is not none) {
+      faults.push("the gap at {exactly(from)} is filled in: {text}")
+    }
+  }
+
+  faults
+}
+
+test "from the text on, what was told stands and no long gap is filled" (
+  seed: u32,
+  settings: Settings,
+) {
+  var rng = random.new(seed)
+  for _ in 0..5 {
+    expect faults_in(drawn_day(edit rng, settings), settings) == []
+  }
+}
