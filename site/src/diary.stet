@@ -26,6 +26,16 @@ pub fn Settings.day_start(self) -> Int { @start_hour * 60 }
 pub data Coded { entries: List<Entry>, timings: List<Timing>, day: Conversion, settings: Settings }
 
 pub fn code_diary(text: Str, phrases: Phrasebook, settings: Settings) -> Coded {
+  // The stages get the entries as they were read, and the coder's own settings.
+  spec read_timings = result.entries.map(entry => entry.timing)
+  claim result.settings == settings and result.timings == count_lengths(read_timings)
+  claim result.day == convert(
+    result.timings,
+    result.entries.map(entry => entry.activities()),
+    settings.gap_limit,
+    settings.stretches_ends,
+  )
+
   entries = read_entries(text, phrases, settings.day_start())
   timings = count_lengths(entries.map(entry => entry.timing))
   day = convert(

@@ -51,6 +51,22 @@ fn is_moment(said: Said) -> Bool {
 
 // "Started work at 9, worked until 5" is one entry, and so is "started work at 9, finished at 5".
 fn joined(last: Clause, next: Clause, phrases: Phrasebook) -> Clause? {
+  // A joined entry spans whatever lies between its halves, out of the gap rule's sight. So only an
+  // open entry is joined, to the end of the same activity or to a bare "finished".
+  claim if result is some(whole) {
+    not last.said.has_end()
+      and whole.main == last.main
+      and whole.said.start == last.said.start
+      and if next.main.lower_ascii() == "finished" and next.said.start is not none {
+        last.has_word(["started", "began"]) and whole.said.end == next.said.start
+      } else {
+        have_same_code(last.main, next.main, phrases)
+          and last.said.start is not none
+          and next.said.start is none
+          and whole.said.end == next.said.end
+      }
+  }
+
   if last.said.has_end() { return none }
   whole = Clause { ..copy last, asides: last.asides + next.asides, to: next.to }
   if next.main.lower_ascii() == "finished" and is_moment(next.said) {
@@ -132,6 +148,11 @@ fn is_awake(parts: [Part], phrases: Phrasebook) -> Bool {
 }
 
 fn have_same_code(one: Str, other: Str, phrases: Phrasebook) -> Bool {
+  claim result
+    == (phrases.find(one) is some(first)
+      and phrases.find(other) is some(second)
+      and first.activity == second.activity)
+
   phrases.find(one) is some(found) and phrases.find(other)?.activity == found.activity
 }
 
@@ -144,6 +165,19 @@ fn end_last(
   milestone: Milestone,
   phrases: Phrasebook,
 ) -> Bool {
+  // Only the last entry can change, and only if it has the same code and no clock time for its end.
+  // Getting home changes nothing.
+  claim parts.size == old parts.size
+  claim every at, before in old parts {
+    parts[at].clause.said == before.clause.said
+      or (at + 1 == parts.size
+        and milestone != :homecoming
+        and have_same_code(before.clause.main, ending.main, phrases)
+        and before.clause.said.end is none
+        and ending.said.end is some(end)
+        and is_ended_at(before.clause.said, parts[at].clause.said, end))
+  }
+
   edit part = parts.last() else return false
   edit last = part.clause
   if is_same_time(last.said.end, ending.said.end) { return true }
@@ -154,6 +188,16 @@ fn end_last(
   last.asides.extend(ending.asides)
   last.to = ending.to
   true
+}
+
+// Whether an entry got this end, or else had a start and a length and is no longer than it was.
+spec fn is_ended_at(before: Said, after: Said, end: Clock) -> Bool {
+  after.start == before.start
+    and if before.start is not none and before.length is some(length) {
+      after.end is none and after.length is some(shorter) and 0 < shorter <= length
+    } else {
+      after.end == end
+    }
 }
 
 // A start and a length already give an entry its end. A later milestone can cut it short, but

@@ -27,8 +27,15 @@ pub data Offsets {
 
 // `day_start` counts from midnight. A diary that `opens_asleep` may begin on the night before.
 pub fn fit(saids: [Said], day_start: Int, opens_asleep: Bool) -> List<Fitted> {
+  claim result.size == saids.size
+  claim every at, said in saids { is_as_said(result[at].offsets, said, day_start) }
+  claim every fitted in result { is_cut_from(fitted.timing, fitted.offsets) }
+
   var story = Story { day_start }, all = List<Offsets>()
   for at, said in saids {
+    invariant story.day_start == day_start and all.size == at
+    invariant every done in 0..at { is_as_said(all[done], saids[done], day_start) }
+
     offsets = if at == 0 {
       story.opening(said, opens_asleep, saids.size > 1)
     } else {
@@ -41,6 +48,57 @@ pub fn fit(saids: [Said], day_start: Int, opens_asleep: Bool) -> List<Fitted> {
   }
 
   List.filled_by(all.size, at => clipped(all[at], all.get(at + 1)?.start))
+}
+
+// Whether a clock shows this time at an offset, or may do if it doesn't say a.m. or p.m.
+pub spec fn shows(clock: Clock, offset: Int, day_start: Int) -> Bool {
+  apart = day_start + offset - clock.minutes
+  if clock.is_exact { apart % 1440 == 0 } else { apart % 720 == 0 }
+}
+
+// Whether these times are all ones that were said, whichever half of the day they were put in. A
+// waking that ends no sleep starts as it ends, and a first entry "all night" starts with the day.
+pub spec fn is_as_said(offsets: Offsets, said: Said, day_start: Int) -> Bool {
+  is_start_said = if offsets.start is some(start) {
+    (said.start is some(clock) and shows(clock, start, day_start))
+      or (said.waking is not none and offsets.end == start)
+      or (said.is_overnight and start == 0)
+  } else {
+    said.start is none
+  }
+
+  is_end_said = if said.end is some(clock) {
+    offsets.end is some(end) and shows(clock, end, day_start)
+  } else if offsets.end is some(end) {
+    (offsets.start is some(start) and said.length == end - start)
+      or (said.is_overnight and end >= 1440)
+  } else {
+    true
+  }
+
+  is_start_said and is_end_said and (offsets.length is none or offsets.length == said.length)
+}
+
+// Whether a timing has these offsets, cut to the day. It may gain a start by its length, or its
+// other end if it's outside the day, where it takes no time.
+pub spec fn is_cut_from(timing: Timing, offsets: Offsets) -> Bool {
+  is_outside = timing.start == timing.end and (timing.start == 0 or timing.start == 1440)
+  start = if offsets.start is none and offsets.end is some(end) and offsets.length is some(length) {
+    some(end - length)
+  } else {
+    offsets.start
+  }
+
+  (if start is some(from) {
+    timing.start == min(max(from, 0), 1440)
+  } else {
+    timing.start is none or is_outside
+  })
+    and (if offsets.end is some(to) {
+      timing.end == min(max(to, 0), 1440)
+    } else {
+      timing.end is none or is_outside
+    })
 }
 
 // How far the account has got. `begun` is when the last entry began or the respondent woke, and
@@ -65,12 +123,16 @@ fn Story.advance(edit self, said: Said, offsets: Offsets) {
 
 // The first offset after `time` at which a clock shows this.
 fn Story.after(self, time: Int, clock: Clock) -> Int {
+  claim shows(clock, result, @day_start) and time < result <= time + day_minutes
+
   period = if clock.is_exact { day_minutes } else { half_day }
   time + 1 + (clock.minutes - @day_start - time - 1).floor_mod(period)
 }
 
 // The offsets that a start could mean, earliest first.
 fn Story.readings(self, clock: Clock) -> List<Int> {
+  claim not result.is_empty() and every offset in result { shows(clock, offset, @day_start) }
+
   var readings = List<Int>(), offset = @after(min(@reached, 0) - 1, clock)
   while offset < max(day_minutes, @reached + 2 * slack) {
     readings.push(offset)
@@ -85,6 +147,8 @@ fn Story.is_step_back(self, start: Int) -> Bool { start < @begun - slack }
 // Takes the reading that keeps the story in order, and of two that do, the nearer to where it has
 // got. So after "work 9 to 5", a start at 12:30 is lunchtime, and one at 8 is in the evening.
 fn Story.next(self, said: Said, later: [Said]) -> Offsets {
+  claim is_as_said(result, said, @day_start)
+
   clock = said.start else return @finish(said, none)
   start = @readings(clock).min_by(it => (@steps_back(said, it, later), (it - @reached).abs(), -it))
   @finish(said, start)
@@ -143,6 +207,8 @@ fn Story.end_of_length(self, said: Said) -> Int? {
 
 // A first entry such as "slept 11pm to 7am" is about the night that ends as the diary day begins.
 fn Story.opening(self, said: Said, is_asleep: Bool, has_more: Bool) -> Offsets {
+  claim is_as_said(result, said, @day_start)
+
   clock = said.start else return @opening_without_start(said, is_asleep)
   is_bedtime = is_asleep and not clock.is_exact and (clock.minutes + 3 * 60) % half_day < 6 * 60
   start = if is_bedtime { @after(20 * 60 - @day_start, clock) } else { @after(-1, clock) }

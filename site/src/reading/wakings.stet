@@ -22,6 +22,22 @@ pub fn ends_no_sleep(part: Part, fitted: Fitted) -> Bool {
 // In "up at 7, breakfast at 7:30", the half hour between is spent getting up. That's only a guess,
 // so it's given no end, and the gap limit applies to it.
 pub fn getting_up_after(parts: [Part], fitted: [Fitted], at: Int) -> (Clause, Fitted)? {
+  // It starts at a waking and has no end, so it can't hide a long gap from the gap rule.
+  claim if result is some((_, time)) {
+    parts[at].waking is not none
+      and fitted[at].offsets.end is some(woke)
+      and time.timing.start == max(woke, 0)
+      and time.timing.end is none
+      and time.timing.length is none
+  }
+
+  // The entry after it has a start of its own, and something starts within 30 minutes.
+  claim if result is not none and fitted[at].offsets.end is some(woke) {
+    at + 1 < fitted.size and fitted[at + 1].offsets.start is not none and any other in fitted {
+      other.offsets.start is some(start) and woke < start <= woke + 30
+    }
+  }
+
   (waking, woke) = (try parts[at].waking, try fitted[at].offsets.end)
   if (try fitted.get(at + 1)?.offsets.start) == woke or is_repeated(parts, fitted, at) {
     return none
