@@ -1,5 +1,9 @@
+import csv
+import random
 import test_tabs { BrowserTab, css }
+import ../diary { Settings }
 import ../page_helpers { open_with, rounding_rows }
+import ../survey_model { Figures, drawn_day, figures_of, known, name_of, time_of, unknown }
 
 with test_tabs
 
@@ -55,4 +59,65 @@ test "with no diaries there's nothing to report" {
   tab.click("Remove all diaries")
   tab.click("Report & export")
   expect tab.is_visible("No diaries yet")
+}
+
+fn signed(number: Int) -> Text {
+  if number > 0 { "+{number.with_commas()}" } else { number.with_commas().replace("-", "−") }
+}
+
+fn table_row(line: Figures) -> Text {
+  main = [line.before, line.gained, line.lost, line.in_slots].map(it => it.with_commas()).join("|")
+  change = signed(line.secondary_in_slots - line.secondary_before)
+  secondary = if line.secondary_before + line.secondary_in_slots == 0 {
+    ""
+  } else {
+    "{line.secondary_in_slots.with_commas()} ({change})"
+  }
+
+  "{name_of(line.code)}|{main}|{signed(line.in_slots - line.before)}|{secondary}"
+}
+
+// A page is slow to open, so this draws a few surveys. exports.tests and figures/ draw many more.
+test "the page's totals and its download agree with a slow model, on drawn surveys" {
+  set_time_limit(2m)
+  seed = each(0..6)
+  var rng = random.new(seed)
+  settings = Settings {
+    gap_limit: 10 * rng.below(40),
+    stretches_ends: seed % 2 == 1,
+    start_hour: seed,
+  }
+
+  priority = known.map(it => it.code)
+  days = List.filled_by(2 + seed, at => drawn_day(edit rng, "R{at}", priority, settings))
+
+  tab = open_with(days.map(day => "# {day.account.name}\n{day.account.text}").join("\n"))
+  tab.type("Gap limit", "{settings.gap_limit}")
+  tab.type("Days start at", time_of(0, settings))
+  if settings.stretches_ends { tab.click("Stretch stated ends") }
+  expect tab.is_visible("{days[0].slots.count(it => it.main != unknown)} of 144 slots coded")
+  expect rounding_rows(tab) == figures_of(days[..1], priority).map(table_row)
+
+  tab.click("Report & export")
+  lines = figures_of(days, priority)
+  unknown_slots = days.sum(day => day.slots.count(it => it.main == unknown))
+  moved = lines.sum(line => line.lost)
+  expect tab.texts(css(".stats dd"))
+    == [days.size, 144 * days.size, unknown_slots, moved].map(it => it.with_commas())
+  expect rounding_rows(tab) == lines.map(table_row)
+  total = (1440 * days.size).with_commas()
+  expect tab.has_text(
+    css(".balance"),
+    "{total} minutes before rounding, and {total} after. Of those, {moved} changed",
+  )
+
+  halfway = days.map(day => name_of(day.slots[72].main))
+  expect tab.texts(css(".census h3")) == ["At {time_of(72, settings)}"]
+  expect tab.texts(css(".census li")).sorted()
+    == Set.of(halfway.map(name => "{halfway.count(it => it == name)} {name}")).keys().sorted()
+
+  tab.click("Download Sequences")
+  rows = csv.rows(tab.downloads()[0].text(), ',')
+  expect rows[1..].map(row => row[1..146].list())
+    == days.map(day => [day.account.name].list() + day.slots.map(it => it.main))
 }
