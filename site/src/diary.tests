@@ -1,7 +1,7 @@
 import random
 import ./diary_helpers { day_of, phrasebook }
 import ./figures/bands { as_written, with_ends }
-import ./figures/doubts { doubts }
+import ./figures/doubts { Doubt, doubts }
 
 test "the brief's example, once a later time closes it" {
   expect day_of("up at seven, cooked while minding the baby, then bus to work. Worked 9 to 5.") == [
@@ -73,6 +73,14 @@ test "any jumble of a diary's words makes a whole day" (picks: List<u8>, setting
   expect code_diary(text, phrasebook, settings).day.slots.size == 144
 }
 
+fn names(doubt: Doubt, written: Str) -> Bool {
+  match doubt {
+    :unplaced(_, waiting) => waiting.has(written)
+    :no_room(words) | :outside_day(words) => words == written
+    else => false
+  }
+}
+
 test "long jumbles can be coded and drawn too" {
   set_time_limit(2m)
   var rng = random.new(1)
@@ -88,6 +96,10 @@ test "long jumbles can be coded and drawn too" {
       timeless == coded.entries.count(it => it.is_bare_waking and it.mentions().is_empty())
     expect is_all_placed
       or doubts(coded).any(doubt => doubt is :unplaced(_, _) | :no_room(_) | :outside_day(_))
+    for at, entry in coded.entries {
+      has_time = (coded.day.placements[at].span()?.length() else 0) > 0
+      expect has_time or entry.is_bare_waking or doubts(coded).any(it => names(it, entry.written))
+    }
   }
 }
 

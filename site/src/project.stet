@@ -21,7 +21,13 @@ pub data Project is Json {
   next_id: Int = 1,
 }
 
+pub spec fn Project.has_own_ids(self) -> Bool {
+  @diaries.all_distinct(it => it.id) and every it in @diaries { it.id < @next_id }
+}
+
 pub fn sample_project() -> Project {
+  claim result.has_own_ids()
+
   var project = Project { codebook: starter_codebook() }
   project.apply(:add(samples, false))
   project
@@ -52,6 +58,9 @@ pub fn Change.continues(self, last: Change) -> Bool {
 }
 
 pub fn Project.apply(edit self, change: Change) {
+  // The exports tell diaries apart by their ids, so no change may repeat one or reuse an old one.
+  claim if (old self).has_own_ids() { @has_own_ids() and @next_id >= old @next_id }
+
   match change {
     :add(accounts, replaces_samples) => {
       if replaces_samples { @diaries.retain(it => not it.is_sample()) }

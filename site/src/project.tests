@@ -1,0 +1,11 @@
+test "a project reads back as it was saved, after any changes" (changes: List<Change>) {
+  var project = sample_project()
+  for change in changes { project.apply(change) }
+  expect json.decode<Project>(json.encode(project)) == project
+}
+
+test "a saved project in which two activities share a code is refused" {
+  saved = json.encode(sample_project())
+  expect json.try_decode<Project>(saved.replace(`"310"`, `"311"`)) is not none
+  expect json.try_decode<Project>(saved.replace(`"310"`, `"120"`)) is none
+}
