@@ -19,7 +19,9 @@ pub const known: List<Known> = [
 
 const uncoded = Known { words: "juggled", code: unknown, name: "Unknown" }
 
-pub fn name_of(code: Str) -> Text { known.first_where(it => it.code == code)?.name else "Unknown" }
+pub fn name_of(code: Str) -> Text {
+  known.first_where(it => it.code == code)?.name else "Unknown"
+}
 
 // One entry with a start and an end, which count from the day's start.
 data Stint { main: Known, asides: List<Known>, from: Int, to: Int }
@@ -58,7 +60,9 @@ fn drawn_stints(edit rng: random.Rng) -> List<Stint> {
   stints
 }
 
-fn drawn_step(edit rng: random.Rng) -> Int { rng.below(if rng.below(2) == 0 { 12 } else { 500 }) }
+fn drawn_step(edit rng: random.Rng) -> Int {
+  rng.below(if rng.below(2) == 0 { 12 } else { 500 })
+}
 
 fn told(stint: Stint, day_start: Int) -> Text {
   times = "{exactly(day_start + stint.from)}-{exactly(day_start + stint.to)}"
@@ -83,7 +87,8 @@ fn time_at(minute: Int, stints: [Stint], priority: [Text]) -> Time {
   now = stints.filter(it => it.from <= minute < it.to)
   main: Text = priority.first_where(code => now.any(it => it.main.code == code)) else unknown
   secondary = priority.filter(code => {
-    code != main and now.any(it => it.main.code == code or it.asides.any(aside => aside.code == code))
+    code != main
+      and now.any(it => it.main.code == code or it.asides.any(aside => aside.code == code))
   })
 
   Time { main, secondary }

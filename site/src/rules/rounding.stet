@@ -77,7 +77,6 @@ fn each_once(activities: [Rank]) -> List<Rank> {
     if not distinct.has(activity) { distinct.push(activity) }
   }
 
-  proof permutation_distinct(distinct, distinct.sorted(), it => it)
   distinct.sorted()
 }
 

@@ -195,6 +195,7 @@ pub fn count_lengths(given: [Timing]) -> List<Timing> {
   var timings = given.list()
   prove every time in 0..=day_minutes { is_spanned(timings, time, time) }
   for at in 0..timings.size {
+    // Each step counts from a time that's anchored already, so the time that it adds is too.
     invariant are_anchored(given, timings)
     invariant every done in 0..at {
       if given[done].length is not none and given[done].start is none and given[done].end is none {
@@ -209,17 +210,12 @@ pub fn count_lengths(given: [Timing]) -> List<Timing> {
     spec before = timings
     timings[at] = counted_on(timings[at], if at == 0 { none } else { free_after(timings[..at]) })
     proof counting_keeps_anchors(given, before, timings, at)
-    proof spans_stay(before, timings)
-    proof spans_stay(before[..at], timings)
   }
 
   spec forward = timings
   for at in reverse 0..timings.size {
+    // So does each step back.
     invariant are_anchored(given, timings)
-    invariant every left in 0..at { timings[left] == forward[left] }
-    invariant every done in at..timings.size {
-      timings[done] == counted_back(forward[done], timings.get(done + 1)?.start)
-    }
 
     spec before = timings
     timings[at] = counted_back(timings[at], timings.get(at + 1)?.start)

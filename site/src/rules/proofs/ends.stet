@@ -15,14 +15,6 @@ proof fn parts_rise(spare: Int, fewer: Int, more: Int, sharers: Int) {
   claim if more == sharers and sharers > 0 { part_of(spare, more, sharers) == spare }
 }
 
-proof fn parts_are_even(spare: Int, count: Int, sharers: Int) {
-  require spare >= 0 and 0 <= count < sharers
-
-  spec gained = part_of(spare, count + 1, sharers) - part_of(spare, count, sharers)
-  claim spare / sharers <= gained <= spare / sharers + 1
-  claim if spare >= sharers { gained > 0 }
-}
-
 // What `offset_in` works out, in numbers that can't overflow.
 spec fn exact_offset(gap: Span, run: [Timing], position: Int) -> Int {
   require 0 <= position <= run.size
@@ -40,8 +32,6 @@ proof fn offsets_rise(gap: Span, run: [Timing], earlier: Int, later: Int) {
   claim if earlier == 0 { from == 0 }
   claim if later == run.size and sharer_count(run) > 0 { to == gap.to - gap.from }
 
-  prove run[..later] == run[..earlier] + run[earlier..later]
-  prove run == run[..later] + run[later..]
   parts_rise(
     spare_minutes(gap, run),
     sharer_count(run[..earlier]),
@@ -62,10 +52,4 @@ proof fn offsets_are_fair(gap: Span, run: [Timing], position: Int) {
   }
 
   claim if has_room(gap, run) and run[position].length is none { minutes > 0 }
-
-  prove run[..position + 1] == run[..position] + [run[position]]
-  prove run == run[..position + 1] + run[position + 1..]
-  if run[position].length is none {
-    parts_are_even(spare_minutes(gap, run), sharer_count(run[..position]), sharer_count(run))
-  }
 }

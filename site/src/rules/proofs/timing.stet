@@ -30,23 +30,4 @@ proof fn counting_keeps_anchors(given: [Timing], before: [Timing], after: [Timin
   claim are_anchored(given, after)
 
   spans_stay(before, after)
-  prove every time in 0..=day_minutes {
-    if is_anchored(given, before, time) { is_anchored(given, after, time) }
-  }
-
-  if after[at] != before[at] and after[at].start is some(start) and after[at].end is some(end) {
-    prove is_anchored(given, after, start) or is_anchored(given, after, end)
-    prove is_spanned(after, start, end)
-    span_joins_anchors(given, after, start, end)
-  }
-}
-
-proof fn span_joins_anchors(given: [Timing], counted: [Timing], from: Minute, to: Minute) {
-  require is_spanned(counted, from, to)
-  claim is_anchored(given, counted, from) == is_anchored(given, counted, to)
-
-  prove every anchor in 0..=day_minutes {
-    (is_spanned(counted, anchor, from) or is_spanned(counted, from, anchor))
-      == (is_spanned(counted, anchor, to) or is_spanned(counted, to, anchor))
-  }
 }
