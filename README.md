@@ -9,6 +9,10 @@ It's written in Stet, whose pages are experimental. It has been tried only in Ch
     stet prove          # proves the claims
     stet release        # writes the site to site/dist
 
+## Open question
+
+Should a start and an end that are told in two entries be joined only if their words agree, or be listed to check when they're further apart than the limit? Today the same code is enough, so "breakfast at 7:30, lunch until 1" is one meal (see [Where the proofs stop](#where-the-proofs-stop)).
+
 ## Using it
 
 1. **Paste diaries,** or edit one of the six samples. Separate them by blank lines, `# Name` or `Name:`, or paste spreadsheet rows.
@@ -37,6 +41,7 @@ It reads English. A line break, a comma, a full stop or "then" ends an entry.
 
 - An entry with only a start, directly followed by one with the same code and only an end, is one entry with both, whatever the gap limit. So it is with "started work at 9, worked until 5" and "bed at 10, up at 7". "All night" and "for the night" count as ends.
 - A bare "finished at 5" ends the entry just before it, but only if that one says "started" or "began" and has no end. Otherwise "finished" is a phrase to code.
+- A start and a length already make an end, which a waking or "finished work at 5" can bring forward but not put off. So "nap at 1pm for 20 minutes, up at 7pm" leaves a gap from 1:20. A length with no start is counted back from such an end, as in "slept for 8 hours, up at 7".
 - "Home at 6" joins nothing, since "bus at 8, home at 6" wasn't one ride.
 
 ### "While X I did Y"
@@ -46,17 +51,37 @@ It reads English. A line break, a comma, a full stop or "then" ends an entry.
 
 ## The rules, and what's proved
 
-The proofs start from entries whose times and codes have been read, and hold for any such entries.
+These proofs start from entries whose times and codes have been read, and hold for any such entries and any settings.
 
 - **Every diary covers exactly 1,440 minutes,** in 144 slots that each have one main activity or an unknown.
-- **An overlapped activity is kept as secondary.** In each minute the main activity is the highest in priority, leaving aside what came after "while", and every other coded activity is secondary. One that's secondary for even a minute is in that minute's slot, as secondary or as main.
-- **A gap longer than the limit is never filled in.** Its minutes have no activity, and every slot that it touches has an unknown main activity. A gap is a stretch that no entry with both a start and an end covers, and inside which the diary gives no time, either outright or by a length.
-- **Stated times stand.** An entry with both ends keeps them, unless you tick "Stretch stated ends", and then its end may move later by no more than the limit. An entry with only a start, and no untimed entry after it, runs to the following start whenever the limit allows.
-- **Any other slot goes to whatever holds the most of its minutes,** which may be unknown.
-- **The report balances.** For each main activity, the minutes before rounding, plus those gained, less those lost, are the minutes in its slots.
-- **No two activities share a code.**
+- **An overlapped activity is kept as secondary.** In each minute the main activity is the highest in priority, leaving aside what came after "while", and every other coded activity is secondary. One that's secondary for even a minute is in that minute's slot, as secondary or as main. A slot lists its secondary activities once each, in order of priority.
+- **A gap longer than the limit is never filled in.** Its minutes have no activity, and every slot that it touches has an unknown main activity. A gap is a stretch that no entry with both a start and an end covers, and inside which the diary gives no time, either outright or by a length. This proof [stops at the reader](#where-the-proofs-stop).
+- **Counting out lengths makes up no time.** A time is added only to make an entry as long as it said, or to reach the day's edge. It's counted from the entry's own time, or else from a neighbor's, or from the end of whatever was still going on then. So it can shorten a gap from either end, but never splits one.
+- **Stated times stand.** An entry with both ends keeps them, apart from stretching, and its activity is main or secondary in every minute between them.
+- **Missing times are inferred whenever the limit allows.** An entry with only a start, and no entry without a start directly after it, runs to the following start. One with only an end runs from the end of the entry before it, if that has an earlier one, or from the day's start if it's the first.
+- **Entries with no time between them share their gap.** If it's within the limit, and holds their stated lengths and a minute for each of the others, each gets its length or an even part of the rest, to within a minute. The shares keep the written order, never overlap, and leave nothing between neighbors.
+- **"Stretch stated ends" stretches an end over the whole gap after it,** if the entry has some time, the gap is within the limit, and no other entry was to be placed there. It moves only a stated end, by no more than the limit, and into no minute that an entry would have had without it. It leaves alone an end that the reader marked as not going on, as it does the sleep before a second waking.
+- **A slot that touches no long gap goes to whatever holds the most of its minutes,** which may be unknown. A tie goes to what came first.
+- **The report's lines are right.** Each has its activity's minutes before rounding, gained, lost and in slots, and its secondary minutes before and after, summed over the diaries. Those before, plus those gained, less those lost, are those in its slots. No activity of the codebook is listed twice, or left out unless all its figures are zero.
+- **No two activities share a code,** and no change gives two diaries the same id. A saved project's codes are checked as it's loaded, and its ids aren't.
 
-These are only tested: reading the text (which includes all the rules above on wakings, the 30 minutes of getting up, joining two entries and "while"), choosing a.m. or p.m., counting out lengths, finding phrases, sharing a gap evenly, ties in rounding, the report's secondary minutes and its split between gained and lost, the exports, saving, Undo and all that's drawn. The reader can misread loose prose, so look over "How it was read".
+### Where the proofs stop
+
+**The gap rule is proved only after the reader has joined entries and added getting up.** Whatever the reader takes for one entry's start and end is never seen as a gap, however long it is. "Breakfast at 7:30, lunch until 1" is joined into five and a half hours of Eating at any limit, since both have the same code. "Breakfast at 7:30 while listening to the radio until 1" and "at 7:30 had breakfast and worked until 1" are one entry each, and fill that time too. None of these is listed to check, so look over "How it was read".
+
+Three of the reader's steps have proofs of their own. Finding the words and times that they're given, and putting their results together, is only tested.
+
+- Choosing a.m. or p.m. makes up no time. Each is one that a clock in the entry shows, follows from its length, or is an edge of the day. That the right half of the day is chosen is only tested.
+- Once the text is cut into entries, one gets its end from the next only if it has no clock time for an end, and they have the same code or say "started" and "finished". A join never lengthens an entry with a start and a length. That entries are joined whenever they should be is only tested.
+- Getting up is added only at a waking that some start follows within 30 minutes, and is given no end, so the gap rule applies to it. That it then takes no more than 30 minutes is only tested.
+
+The proofs are about calls that return. That no text makes the page panic is only tested.
+
+### What's only tested
+
+- **On drawn diaries, from the text on:** that told times stand and long gaps stay unknown, with starts, ends, lengths, wakings and joins mixed at random (`reading/entries.tests`), the rules on wakings, and that each entry which gets no time, other than a bare waking, is listed to check.
+- **On drawn surveys, against a slow model** (`survey_model.tests`): all four exports, the tempogram's counts, the last two strips and their ticks. The model's entries all have both ends. Six such surveys are also pasted into the page, whose totals, tables and download are read back.
+- **On examples:** the rest of reading, including "while", finding phrases, splitting pasted text, the codebook's file, the browser's storage, Undo and the rest of what's drawn.
 
 ## Choices where the brief is silent
 
@@ -66,11 +91,11 @@ These are only tested: reading the text (which includes all the rules above on w
 - A gap after a stated end stays unknown unless you tick "Stretch stated ends", apart from the half hour of getting up.
 - What follows "while" stays secondary, whatever its priority, because the respondent said so.
 - A slot that reaches even a minute into a long gap is unknown. The report counts that as a loss. The slot still keeps any secondary activity from its other minutes.
-- A tie in a slot goes to what came first. A slot can have several secondary activities, so rounding never loses secondary time, except to the same activity as main.
+- A tie in a slot goes to what came first. A slot can have several secondary activities, so rounding never loses secondary time, except to the same activity as main. Something that interrupts a slot's main activity too briefly to take the slot is secondary there too.
 - The first phrase in an entry decides its code, so "bus to work" is travel. An entry with no code holds its time as unknown, and gives way to any coded one that overlaps it.
 
 ## The code
 
-In site/src, `rules/` has the proved stages, which `rules/convert.stet` joins. `reading/` turns text into entries, `coding/` is the codebook, `figures/` works out what's shown and `views/` draws it. `project.stet` is what's saved, and `state.stet` holds it.
+In site/src, `rules/` has the proved stages, which `rules/convert.stet` joins, and `rules/proofs/` has their lemmas. `reading/` turns text into entries, `coding/` is the codebook, `figures/` works out what's shown and `views/` draws it. `project.stet` is what's saved, and `state.stet` holds it.
 
 Of Stet's parts it uses the look, data_table, sortable, undo, uploads, icons, dialog, tabs, toasts, tooltips, shortcuts and MultiSelect. It leaves out code_view's field, since that doesn't wrap lines and a diary is prose, and panes, since the page scrolls as a whole and its columns stack on a phone.

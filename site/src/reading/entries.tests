@@ -2,7 +2,7 @@
 // from the text, and work out from README.md alone which times the respondent told.
 import random
 import ../diary { Settings, code_diary }
-import ../diary_helpers { exactly, phrasebook }
+import ../diary_helpers { day_of, exactly, phrasebook }
 import ../rules/day { Doing }
 
 type Form =
@@ -151,4 +151,14 @@ test "from the text on, what was told stands and no long gap is filled" (
   for _ in 0..5 {
     expect faults_in(drawn_day(edit rng, settings), settings) == []
   }
+}
+
+// README.md gives these as the places where the proof of the gap rule stops.
+test "two times that are read as one entry's leave no gap between them, whatever the limit" {
+  expect day_of("Breakfast at 7:30, lunch until 1", gap_limit: 0)
+    == ["04:00 Unknown", "07:30 Eating", "13:00 Unknown"]
+  expect day_of("Breakfast at 7:30 while listening to the radio until 1", gap_limit: 0)
+    == ["04:00 Unknown", "07:30 Eating + Radio & music", "13:00 Unknown"]
+  expect day_of("At 7:30 had breakfast and worked until 1", gap_limit: 0)
+    == ["04:00 Unknown", "07:30 Eating + Paid work", "13:00 Unknown"]
 }

@@ -205,6 +205,8 @@ spec fn is_ended_at(before: Said, after: Said, end: Clock) -> Bool {
 fn ended_at(said: Said, end: Clock) -> Said? {
   (some(start), some(length)) = (said.start, said.length) else return Said { ..said, end }
   period = if start.is_exact and end.is_exact { 2 * half_day } else { half_day }
+
+  // A clock shows the same time once in each period, so this takes the nearer to the counted end.
   early = (start.minutes + length - end.minutes).floor_mod(period)
   if early < min(length, period / 2) { Said { ..said, length: length - early } } else { none }
 }

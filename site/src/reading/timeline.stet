@@ -89,11 +89,12 @@ pub spec fn is_cut_from(timing: Timing, offsets: Offsets) -> Bool {
     offsets.start
   }
 
-  (if start is some(from) {
-    timing.start == min(max(from, 0), 1440)
-  } else {
-    timing.start is none or is_outside
-  })
+  timing.length == offsets.length.map(length => min(max(length, 0), 1440))
+    and (if start is some(from) {
+      timing.start == min(max(from, 0), 1440)
+    } else {
+      timing.start is none or is_outside
+    })
     and (if offsets.end is some(to) {
       timing.end == min(max(to, 0), 1440)
     } else {
