@@ -197,6 +197,12 @@ pub fn count_lengths(given: [Timing]) -> List<Timing> {
   for at in 0..timings.size {
     // Each step counts from a time that's anchored already, so the time that it adds is too.
     invariant are_anchored(given, timings)
+
+    // A start with a length has its end by now. Saying so spares the prover a long search.
+    invariant every done in 0..at {
+      given[done].length is none or given[done].start is none or timings[done].end is not none
+    }
+
     invariant every done in 0..at {
       if given[done].length is not none and given[done].start is none and given[done].end is none {
         if done > 0 and timings[done - 1].end is not none {
@@ -216,6 +222,12 @@ pub fn count_lengths(given: [Timing]) -> List<Timing> {
   for at in reverse 0..timings.size {
     // So does each step back.
     invariant are_anchored(given, timings)
+
+    // What's still to do is as the first pass left it, and the rest is counted back from the next.
+    invariant every left in 0..at { timings[left] == forward[left] }
+    invariant every done in at..timings.size {
+      timings[done] == counted_back(forward[done], timings.get(done + 1)?.start)
+    }
 
     spec before = timings
     timings[at] = counted_back(timings[at], timings.get(at + 1)?.start)
