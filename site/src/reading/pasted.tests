@@ -31,3 +31,19 @@ test "a spreadsheet's rows are grouped by their first column" {
 test "blank text has no diaries" { expect split(each("", " \n\n", "\t")) == [] }
 
 test "any text can be split" (pasted: Text) { expect split(pasted).size <= pasted.size }
+
+test "an id with four digits in it isn't a time" {
+  expect split(each("R1001\tup at 7\nR1002\tswam", "R1001: up at 7\nR1002: swam"))
+    == ["R1001 = up at 7", "R1002 = swam"]
+}
+
+test "a quote or an empty first cell doesn't stop a spreadsheet from being one" {
+  expect split("Ana\twatched \"Up\" 8-9\nBo\tswam") == ["Ana = watched \"Up\" 8-9", "Bo = swam"]
+  expect split("Ana\tup at 7\n\tbus at 8\nBo\tswam") == ["Ana = up at 7\nbus at 8", "Bo = swam"]
+}
+
+test "a colon in one diary doesn't change where the others end" {
+  expect split("up at 7\n\nup at 6\nNote: felt ill\n\nswam 9-10")
+    == [" = up at 7", " = up at 6\nNote: felt ill", " = swam 9-10"]
+  expect split("Ana:\nUp: 7am\nChoir: 7-8pm") == ["Ana = Up: 7am\nChoir: 7-8pm"]
+}

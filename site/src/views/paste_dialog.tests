@@ -47,3 +47,12 @@ test "text files are read in, and others are refused" {
   expect tab.value("Diaries to add") == "# Ana\nswam"
   expect tab.has_text(css("dialog .alert"), "photo.jpg isn’t a plain text file.")
 }
+
+test "a file with no heading isn't added to the diary in the file before it" {
+  tab = open_tab("/")
+  tab.click("Paste diaries")
+  tab.add_file("ana.txt", "text/plain", "# Ana\nswam 9-10".bytes)
+  tab.add_file("bo.txt", "text/plain", "ran 7-8".bytes)
+  tab.drop_files("Diaries to add", ["ana.txt", "bo.txt"])
+  expect tab.texts(css(".preview strong")) == ["Ana", "No name"]
+}
