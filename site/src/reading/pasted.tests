@@ -1,3 +1,4 @@
+import random
 import ../coding/starter { starter_codebook }
 
 const phrasebook = starter_codebook().phrasebook()
@@ -46,4 +47,47 @@ test "a colon in one diary doesn't change where the others end" {
   expect split("up at 7\n\nup at 6\nNote: felt ill\n\nswam 9-10")
     == [" = up at 7", " = up at 6\nNote: felt ill", " = swam 9-10"]
   expect split("Ana:\nUp: 7am\nChoir: 7-8pm") == ["Ana = Up: 7am\nChoir: 7-8pm"]
+}
+
+type Layout = blank_lines | titles | hashes | colons | rows | rows_named_once
+
+const names: List<Text> = [
+  "Ana", "Bo Li", "Respondent 7", "Respondent 1042", "R1001", "P-0730", "HH01-02", "Cy 2027-01-08",
+  "Di, 8/1/2027",
+]
+
+// Lines that a diary may have after its first. The last two could be taken for "Name:".
+const later_lines: List<Text> = [
+  "bus at 8", "0900 work", "watched \"Up\" 8-9", "\"Cats\" on TV", "Lunch: 1pm", "Choir: 7-8pm",
+  "Note: felt ill", "At home: read",
+]
+
+fn drawn_survey(edit rng: random.Rng, layout: Layout) -> List<Account> {
+  choices = later_lines.size - if layout == :colons { 2 } else { 0 }
+  first = rng.below(names.size)
+  List.filled_by(1 + rng.below(4), at => {
+    lines = List.filled_by(rng.below(4), _ => "\n{later_lines[rng.below(choices)]}")
+    name: Text = if layout == :blank_lines { "" } else { names[(first + at) % names.size] }
+    Account { name, text: "up at {5 + at}{lines.join("")}" }
+  })
+}
+
+fn written(survey: [Account], layout: Layout) -> Text {
+  survey
+    .map(it => match layout {
+      :blank_lines => "{it.text}\n"
+      :titles => "{it.name}\n{it.text}\n"
+      :hashes => "# {it.name}\n{it.text}"
+      :colons => "{it.name}:\n{it.text}"
+      :rows => it.text.lines().map(line => "{it.name}\t{line}").join("\n")
+      :rows_named_once => "{it.name}\t{it.text.replace("\n", "\n\t")}"
+    })
+    .join("\n")
+}
+
+test "a survey comes back as it was, in each layout" (seed: u32) {
+  layout = each(Layout.all)
+  var rng = random.new(seed)
+  survey = drawn_survey(edit rng, layout)
+  expect split_diaries(written(survey, layout), phrasebook) == survey
 }
