@@ -29,6 +29,13 @@ It reads English. A line break, a comma, a full stop or "then" ends an entry.
 | Both, or a length | `9 to 5`, `between 7 and 8`, `for an hour and a half` |
 | At the same time | `while …`, `meanwhile …`, `with the radio on`, `cooked and ate` |
 
+### Pasting
+
+- `# Name` always begins a diary, and a blank line ends one that has no heading. Each file that's opened keeps its own diaries.
+- `Name:` begins a diary too, but not in the middle of a day that began some other way, where it may be "Note: felt ill". Nor does it with only a time after it, as in "Choir: 7-8pm".
+- A name before a colon has at most four words, and no time or phrase of the codebook. So write `# Mrs Cook` and `# 1001`. Ids such as R1001, and dates, aren't times.
+- A spreadsheet's first column names the respondent. A row that leaves it empty goes with the row above.
+
 ### Wakings
 
 - **A waking** ends a sleep. Its forms are `up`, `got up`, `get up`, `woke`, `woke up`, `wake`, `wake up`, `awake`, `alarm`, `got out of bed`, `get out of bed` and `out of bed`, with or without "I" or "was". Any of `again`, `early`, `late`, `(the) next morning` and `(the) next day` may follow, and so may `and` with another activity, which starts at that time. With any other word it isn't a waking, so "woke the kids" is childcare, and "got up as usual at 7" starts Washing & dressing.

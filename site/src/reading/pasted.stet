@@ -1,5 +1,6 @@
 // Splits pasted text into separate diaries, and finds their names.
 import csv
+import unicode
 import ../coding/phrases { Phrasebook }
 import ../diary { Account }
 import ./clauses { clauses }
@@ -9,21 +10,40 @@ pub fn split_diaries(pasted: Str, phrases: Phrasebook) -> List<Account> {
   accounts.map(account => Account { name: account.name.trim(), text: account.text.trim() })
 }
 
-// Cells from a spreadsheet have the respondent in the first column. One diary may take many rows.
+// One text with the diaries of both. Where their layouts would run together, each diary is given a
+// heading.
+pub fn pasted_together(first: Str, second: Str, phrases: Phrasebook) -> Text {
+  if first.is_blank() { return second }
+  accounts = split_diaries(first, phrases) + split_diaries(second, phrases)
+  plain = "{first}\n\n{second}"
+  if split_diaries(plain, phrases) == accounts { return plain }
+  accounts.map(account => "# {account.name}\n{account.text}").join("\n\n")
+}
+
+// Cells from a spreadsheet have the respondent in the first column. One diary may take many rows,
+// and only the first of them has to name it.
 fn from_spreadsheet(pasted: Str) -> List<Account>? {
-  rows = csv.rows(pasted, '\t') catch _ { return none }
-  var texts = Map<Text, Text>()
+  // A spreadsheet leaves a cell's own quotation marks as they are, even one that's never closed.
+  rows = rows_in(pasted, :allow_stray) else try rows_in(pasted, :off)
+  var texts = Map<Text, Text>(), respondent: Text? = none
   for row in rows {
     if row.all(cell => cell.is_blank()) { continue }
-    if row.size < 2 or row[0].is_blank() or is_time_column(row[0]) { return none }
-    texts.get_or_insert(row[0].trim(), "").add("{cells_as_words(row[1..])}\n")
+    if row.size < 2 or is_time_column(row[0]) { return none }
+    if not row[0].is_blank() { respondent = row[0].trim() }
+    texts.get_or_insert(try respondent, "").add("{cells_as_words(row[1..])}\n")
   }
 
   texts.map((name, text) => Account { name, text })
 }
 
+fn rows_in(pasted: Str, quotes: csv.QuoteMode) -> List<List<Text>>? {
+  csv.rows(csv.repair(pasted, '\t', csv.Leniency { quotes }), '\t') catch _ { return none }
+}
+
 // A plain number is more likely a respondent's id than a time.
-fn is_time_column(cell: Str) -> Bool { cell.trim().to_int() is none and has_time(cell) }
+fn is_time_column(cell: Str) -> Bool {
+  cell.trim().to_int() is none and has_time(without_ids(cell))
+}
 
 // A start and an end in columns of their own become a range.
 fn cells_as_words(cells: [Text]) -> Text {
@@ -33,53 +53,72 @@ fn cells_as_words(cells: [Text]) -> Text {
   }
 }
 
-// Headings separate the diaries if there are any, and otherwise blank lines do.
+// What began the diary that's being read, which decides what ends it.
+type Opening = hash | colon | no_heading
+
+// A blank line ends a diary that has no heading. "Name:" begins one, unless it's in the middle of a
+// day that didn't begin that way itself, as "Note: felt ill" may be.
 fn from_lines(lines: [Str], phrases: Phrasebook) -> List<Account> {
-  has_headings = lines.any(line => heading_in(line, phrases) is not none)
-  var accounts = List<Account>(), is_between = true
+  var accounts = List<Account>(), opening = Opening.no_heading, follows_blank = true
   for at, line in lines {
-    if heading_in(line, phrases) is some(account) {
+    if line.is_blank() {
+      follows_blank = true
+      continue
+    }
+
+    if line.trim().starts_with("#") {
+      accounts.push(Account { name: line.trim().trim_start_chars(ascii_set("#")), text: "" })
+      opening = :hash
+    } else if colon_heading_in(line, phrases) is some(account)
+        and (follows_blank or opening == :colon or not has_time(accounts[accounts.size - 1].text)) {
       accounts.push(account)
-      is_between = false
-    } else if line.is_blank() {
-      is_between = is_between or not has_headings
-    } else if is_between {
+      opening = :colon
+    } else if follows_blank and opening == :no_heading {
       is_title = lines.get(at + 1) is some(next) and not next.is_blank() and is_name(line, phrases)
       accounts.push(
         if is_title { Account { name: line, text: "" } } else { Account { name: "", text: line } }
       )
-      is_between = false
-    } else if edit accounts.last() is some(account) {
-      account.text.add("\n{line}")
+    } else {
+      accounts[accounts.size - 1].text.add("\n{line}")
     }
+
+    follows_blank = false
   }
 
   accounts
 }
 
-// "# Ana", "Ana:" or "Ana: up at seven".
-fn heading_in(line: Str, phrases: Phrasebook) -> Account? {
-  if line.trim().starts_with("#") {
-    return Account { name: line.trim().trim_start_chars(ascii_set("#")), text: "" }
-  }
-
+// "Ana:" or "Ana: up at seven". With only a time after it, as in "Choir: 7-8pm", it's an entry.
+fn colon_heading_in(line: Str, phrases: Phrasebook) -> Account? {
   spaced = "{line} "
   (name, some(text)) = spaced.cut_text(": ") else return none
-  if is_name(name, phrases) { Account { name, text } } else { none }
+  if is_name(name, phrases) and not is_only_time(text) { Account { name, text } } else { none }
 }
 
 fn is_name(text: Str, phrases: Phrasebook) -> Bool {
-  words = text.words().list()
-  if not (1 <= words.size <= 4) or phrases.find(text) is not none { return false }
+  if not (1 <= text.words().list().size <= 4) or phrases.find(text) is not none { return false }
   if text.trim().lower_ascii() is "morning" | "afternoon" | "evening" | "night" | "later" {
     return false
   }
 
-  // The number in "Respondent 1042" isn't a time.
-  has_id = words.size > 1
-    and words[words.size - 1].size == 4
-    and words[words.size - 1].to_int() is not none
-  not has_time(if has_id { text.trim().cut_last(' ').0 } else { text })
+  not has_time(without_ids(text))
+}
+
+// The digits in "R1001", "Respondent 1042" and "Ana 8/1/2027" aren't times.
+fn without_ids(label: Str) -> Text {
+  var kept = List<Text>()
+  for at, word in label.words().list() {
+    is_code = unicode.is_letter(word.char_list()[0]) and word.bytes.any(byte => byte.is_digit())
+    is_number = at > 0 and word.size == 4 and word.to_int() is not none
+    is_date = word[0].is_digit() and word.bytes.count(byte => byte is '/' | '-') == 2
+    if not (is_code or is_number or is_date) { kept.push(word) }
+  }
+
+  kept.join(" ")
 }
 
 fn has_time(text: Str) -> Bool { clauses(text).any(clause => not clause.said.is_empty()) }
+
+fn is_only_time(text: Str) -> Bool {
+  clauses(text)[..] is [only] and only.main == "" and only.asides.is_empty()
+}

@@ -20,6 +20,7 @@ test "under headings, a diary can have paragraphs" {
 
 test "times and activities before a colon aren't names" {
   expect split("07:00: tea\nLunch: 1pm\n3pm: nap") == [" = 07:00: tea\nLunch: 1pm\n3pm: nap"]
+  expect split(each("~7:30: tea", "~7:30\ttea"))[0].starts_with(" = ~7:30")
 }
 
 test "a spreadsheet's rows are grouped by their first column" {
@@ -40,6 +41,7 @@ test "an id with four digits in it isn't a time" {
 
 test "a quote or an empty first cell doesn't stop a spreadsheet from being one" {
   expect split("Ana\twatched \"Up\" 8-9\nBo\tswam") == ["Ana = watched \"Up\" 8-9", "Bo = swam"]
+  expect split("Ana\t\"Up 8-9\nBo\tswam") == ["Ana = \"Up 8-9", "Bo = swam"]
   expect split("Ana\tup at 7\n\tbus at 8\nBo\tswam") == ["Ana = up at 7\nbus at 8", "Bo = swam"]
 }
 
@@ -90,4 +92,20 @@ test "a survey comes back as it was, in each layout" (seed: u32) {
   var rng = random.new(seed)
   survey = drawn_survey(edit rng, layout)
   expect split_diaries(written(survey, layout), phrasebook) == survey
+}
+
+test "two files keep their diaries apart, whatever their layouts" (
+  seed: u32,
+  one: Layout,
+  other: Layout,
+) {
+  var rng = random.new(seed)
+  (first, second) = (drawn_survey(edit rng, one), drawn_survey(edit rng, other))
+  both = pasted_together(written(first, one), written(second, other), phrasebook)
+  expect split_diaries(both, phrasebook) == first + second
+}
+
+test "a line before the first name doesn't hide the names" {
+  expect split("{each("Wave 3", "# Wave 3")}\nAna: up at 7\nBo: swam")[1..]
+    == ["Ana = up at 7", "Bo = swam"]
 }

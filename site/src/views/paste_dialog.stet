@@ -4,7 +4,7 @@ import uploads
 import widgets/dialog
 import ../diary { code_diary }
 import ../figures/bands { of_slots }
-import ../reading/pasted { split_diaries }
+import ../reading/pasted { pasted_together, split_diaries }
 import ../state
 import ./strips { Thumbnail }
 
@@ -26,7 +26,7 @@ action read_files(files: List<File>) {
   @problem = ""
   for file in files {
     if await Files.read_text(file) is some(text) {
-      @draft = if @draft.is_blank() { text } else { "{@draft}\n\n{text}" }
+      @draft = pasted_together(@draft, text, state.phrasebook)
     } else {
       @problem = "{Files.name(file)} isn’t a plain text file."
     }
