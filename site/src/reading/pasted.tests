@@ -1,7 +1,5 @@
 import random
-import ../coding/starter { starter_codebook }
-
-const phrasebook = starter_codebook().phrasebook()
+import ../diary_helpers { day_of, phrasebook }
 
 fn split(pasted: Str) -> List<Text> {
   split_diaries(pasted, phrasebook).map(account => "{account.name} = {account.text}")
@@ -108,4 +106,9 @@ test "two files keep their diaries apart, whatever their layouts" (
 test "a line before the first name doesn't hide the names" {
   expect split("{each("Wave 3", "# Wave 3")}\nAna: up at 7\nBo: swam")[1..]
     == ["Ana = up at 7", "Bo = swam"]
+}
+
+test "a start and an end in columns of their own are one entry's, however they're written" {
+  expect day_of(split_diaries("Ana\t7am\t8am\tbreakfast", phrasebook)[0].text)
+    == ["04:00 Unknown", "07:00 Eating", "08:00 Unknown"]
 }
