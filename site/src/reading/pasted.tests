@@ -1,5 +1,6 @@
 import random
-import ../diary_helpers { day_of, phrasebook }
+import ../diary { Settings, code_diary }
+import ../diary_helpers { day_of, done_between, exactly, phrasebook }
 
 fn split(pasted: Str) -> List<Text> {
   split_diaries(pasted, phrasebook).map(account => "{account.name} = {account.text}")
@@ -111,4 +112,31 @@ test "a line before the first name doesn't hide the names" {
 test "a start and an end in columns of their own are one entry's, however they're written" {
   expect day_of(split_diaries("Ana\t7am\t8am\tbreakfast", phrasebook)[0].text)
     == ["04:00 Unknown", "07:00 Eating", "08:00 Unknown"]
+}
+
+// From 5 a.m. to 4 p.m.
+type Daytime = Int where 300 <= it <= 960
+
+test "a row's start and end are its activity's, in any notation and any columns" (
+  from: Daytime,
+  length: u8,
+) {
+  to = from + 1 + Int(length)
+  mark = each("am or pm", ":", ".", "")
+  times = [from, to].map(time => {
+    if mark == "am or pm" {
+      exactly(time)
+    } else {
+      "{(time / 60).zero_pad(2)}{mark}{(time % 60).zero_pad(2)}"
+    }
+  })
+
+  row = each(
+    "{times.join("\t")}\tswam",
+    "swam\t{times.join("\t")}",
+    "Tuesday\t{times.join("\t")}\tswam\t",
+  )
+  coded = code_diary(split_diaries("Ana\t{row}", phrasebook)[0].text, phrasebook, Settings {})
+  expect done_between(coded, from - 1, to + 1) == ["Unknown", "Exercise", "Unknown"]
+  expect done_between(coded, from, to) == ["Exercise"]
 }
