@@ -34,7 +34,7 @@ It reads English. A line break, a comma, a full stop or "then" ends an entry.
 - `# Name` always begins a diary, and a blank line ends one that has no heading. Each file that's opened keeps its own diaries.
 - `Name:` begins a diary too, but not in the middle of a day that began some other way, where it may be "Note: felt ill". Nor does it with only a time after it, as in "Choir: 7-8pm".
 - A name before a colon has at most four words, and no time or phrase of the codebook. So write `# Mrs Cook` and `# 1001`. Ids such as R1001, and dates, aren't times.
-- A spreadsheet's first column names the respondent. A row that leaves it empty goes with the row above.
+- A spreadsheet's first column names the respondent. A row that leaves it empty goes with the row above. Two times in neighboring columns are a start and an end, unless they're bare numbers.
 
 ### Wakings
 

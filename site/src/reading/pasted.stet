@@ -4,6 +4,8 @@ import unicode
 import ../coding/phrases { Phrasebook }
 import ../diary { Account }
 import ./clauses { clauses }
+import ./clock { read_clock }
+import ./tokens { tokens }
 
 pub fn split_diaries(pasted: Str, phrases: Phrasebook) -> List<Account> {
   accounts = from_spreadsheet(pasted) else from_lines(pasted.lines(), phrases)
@@ -47,10 +49,26 @@ fn is_time_column(cell: Str) -> Bool {
 
 // A start and an end in columns of their own become a range.
 fn cells_as_words(cells: [Text]) -> Text {
-  match cells {
-    [start, end, _, ..] if start.has(':') and end.has(':') => "{start}-{cells[1..].join(" ")}"
-    else => cells.join(" ")
+  var words = List<Text>(), at = 0
+  while at < cells.size {
+    if cells[at..] is [start, end, ..] and is_clock(start) and is_clock(end) {
+      words.push("{start}-{end}")
+      at += 2
+    } else {
+      words.push(cells[at])
+      at += 1
+    }
   }
+
+  words.join(" ")
+}
+
+// A column of bare numbers could as well hold ages.
+fn is_clock(cell: Str) -> Bool {
+  words = tokens(cell).map(token => token.text)
+  read_clock(words, may_be_range: true) is some(clock)
+    and clock.used == words.size
+    and not clock.value.is_plain
 }
 
 // What began the diary that's being read, which decides what ends it.
