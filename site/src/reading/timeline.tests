@@ -60,3 +60,13 @@ test "what comes next settles a time that could go either way" {
   expect times("work 8 to 5, call 3 to 4, lunch at 1, run at 5")
     == ["08:00-17:00", "15:00-16:00", "13:00", "17:00"]
 }
+
+test "ten to twelve o'clock on a 24-hour clock are in the daytime" {
+  expect times("08:00-17:00 work, 10:30-10:45 coffee, 23:00 bed")[1] == "10:30-10:45"
+  expect times("07:00 tea, 10:00-23:00 work")[1] == "10:00-23:00"
+  expect times("23:00-11:30 sleep, 12:00 lunch")[0] == "04:00-11:30 clipped"
+}
+
+test "a range that ends on the 24-hour clock can be over twelve hours long" {
+  expect times("tea at 7, work 9:00-22:00")[1] == "09:00-22:00"
+}
