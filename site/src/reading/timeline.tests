@@ -1,3 +1,4 @@
+import random
 import ../wording { clock_text }
 import ./clauses { clauses }
 
@@ -69,4 +70,19 @@ test "ten to twelve o'clock on a 24-hour clock are in the daytime" {
 
 test "a range that ends on the 24-hour clock can be over twelve hours long" {
   expect times("tea at 7, work 9:00-22:00")[1] == "09:00-22:00"
+}
+
+test "a diary on the 24-hour clock keeps its times, in whatever order they're told" (seed: u32) {
+  var rng = random.new(seed), told: List<Text> = ["04:00-04:10", "13:00-13:10"]
+  for _ in 0..6 {
+    // A start in the day's first hour, told after its last, is rightly the next day's.
+    from = 60 + rng.below(1379)
+    to = from + 1 + rng.below(1439 - from)
+    told.push("{clock_text(from, 240)}-{clock_text(to, 240)}")
+  }
+
+  rng.shuffle(edit told[1..])
+  mark = each(":", ".", "")
+  diary = told.map(range => "{range.replace(":", mark)} work").join("\n")
+  expect times(diary) == told
 }
