@@ -29,6 +29,8 @@ It reads English. A line break, a comma, a full stop or "then" ends an entry.
 | Both, or a length | `9 to 5`, `between 7 and 8`, `for an hour and a half` |
 | At the same time | `while …`, `meanwhile …`, `with the radio on`, `cooked and ate` |
 
+A time with no am or pm is put in the half of the day that keeps the story in order. But a diary is on the 24-hour clock if all its times are written like `09:00` or `1030`, and one is 13:00 or later.
+
 ### Pasting
 
 - `# Name` always begins a diary, and a blank line ends one that has no heading. Each file that's opened keeps its own diaries.

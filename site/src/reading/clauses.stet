@@ -1,5 +1,5 @@
 // Groups a diary's words into clauses, each with one main thing, its asides and its times.
-import ./clock { half_day }
+import ./clock { Clock, half_day }
 import ./fragments { Break, Fragment, fragments }
 import ./said { Said, read_said }
 import ./tokens { Token, tokens }
@@ -27,9 +27,30 @@ pub fn Clause.said_with_evening_hint(self) -> Said {
 pub fn clauses(diary: Str) -> List<Clause> {
   parts =
     with_hours_marked(fragments(tokens(diary))).flat_map(fragment => clauses_in(diary, fragment))
-  joined(
+  told =
     parts.filter(part => part.main != "" or not part.asides.is_empty() or not part.said.is_empty())
-  )
+  with_24_hours_settled(joined(told))
+}
+
+// Where every time is written like 09:00 or 17:30, the hours from ten to twelve are exact too.
+fn with_24_hours_settled(take all: List<Clause>) -> List<Clause> {
+  times = all
+    .flat_map(it => [it.said.start, it.said.end].filter_map(clock => clock))
+    .map(clock => clock.on_24_hours)
+  if times.has(none) or not times.any(time => time is some(minutes) and minutes >= 13 * 60) {
+    return all
+  }
+
+  for edit clause in all {
+    clause.said.start = clause.said.start.map(on_24_hour_clock)
+    clause.said.end = clause.said.end.map(on_24_hour_clock)
+  }
+
+  all
+}
+
+fn on_24_hour_clock(clock: Clock) -> Clock {
+  Clock { minutes: clock.on_24_hours else panic("every time is written that way"), is_exact: true }
 }
 
 // "2 coffees" isn't a time, but in a diary that runs "7 tea, 8 bus, 9 work" such numbers are.

@@ -2,7 +2,14 @@
 
 // `minutes` counts from midnight. If `is_exact` is false, it could as well be twelve hours later.
 // `is_plain` is true of a bare number, which is only a time if the words around it say so.
-pub data Clock { minutes: Int, is_exact: Bool = false, is_plain: Bool = false }
+// `on_24_hours` is the time if the diary is on the 24-hour clock, or none if it isn't written that
+// way.
+pub data Clock {
+  minutes: Int,
+  is_exact: Bool = false,
+  is_plain: Bool = false,
+  on_24_hours: Int? = none,
+}
 
 // A value that was read from the front of a list of words, and how many of them it took.
 pub data Read<T> { value: T, used: Int }
@@ -119,10 +126,14 @@ fn read_digits(word: Str) -> Read<Clock>? {
 
   has_zero = hour_text.starts_with("0")
   is_plain = not dotted.has(':') and word.size < 4
-  Read {
-    value: Clock { minutes: (hour % 24) * 60 + minute, is_exact: has_zero or hour > 12, is_plain },
-    used: 1,
+  minutes = (hour % 24) * 60 + minute
+  on_24_hours = if hour > 12 or (hour_text.size == 2 and not is_plain) {
+    some(minutes)
+  } else {
+    none
   }
+
+  Read { value: Clock { minutes, is_exact: has_zero or hour > 12, is_plain, on_24_hours }, used: 1 }
 }
 
 // "Seven", "seven thirty" or "seven oh five".

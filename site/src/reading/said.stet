@@ -119,6 +119,9 @@ fn read_time(words: [Text], may_be_range: Bool) -> Read<Clock>? {
 // In "7-8pm" the start is the seven o'clock that comes last before 8 pm.
 fn sharing_half_of_day(start: Clock, end: Clock) -> Clock {
   if start.is_exact or not end.is_exact { return start }
+
+  // The start of "9:00-22:00" could be either, so the entries around it decide.
+  if end.on_24_hours is not none and start.minutes + half_day < end.minutes { return start }
   length = (end.minutes - start.minutes - 1).floor_mod(half_day) + 1
-  Clock { minutes: (end.minutes - length).floor_mod(2 * half_day), is_exact: true }
+  Clock { ..start, minutes: (end.minutes - length).floor_mod(2 * half_day), is_exact: true }
 }
