@@ -1,6 +1,6 @@
 import ../diary { Settings, code_diary }
 import ../diary_helpers { day_of, done_between, exactly, phrasebook, pick }
-import ../figures/doubts { uncoded_phrases }
+import ../figures/doubts { doubts, uncoded_phrases }
 
 // From 4:10 a.m. to 11:50 a.m.
 type Morning = Int where 250 <= it <= 710
@@ -264,4 +264,16 @@ test "the words of the second half don't move the start to the evening" {
 test "getting out of bed never starts a sleep, even in words that aren't a waking" {
   expect day_of("{each("Finally got out of bed", "got out of bed as usual")} at 7, bus 7:20-8")[..2]
     == ["04:00 Unknown", "07:00 Washing & dressing"]
+}
+
+test "an end that's told again, a little earlier, isn't half a day later" {
+  expect day_of("worked 9-5, finished work at 4:50", gap_limit: 720)
+    == ["04:00 Unknown", "09:00 Paid work", "17:00 Unknown"]
+  expect day_of("slept 11-7, woke at 6:50, breakfast 7:30-8, work 9-5")[1..]
+    == ["07:00 Unknown", "07:30 Eating", "08:00 Unknown", "09:00 Paid work", "17:00 Unknown"]
+}
+
+test "finishing something else at the same time isn't dropped in silence" {
+  coded = code_diary("breakfast 6:30-7, finished work at 7", phrasebook, Settings {})
+  expect doubts(coded).has(:no_room("finished work at 7"))
 }
