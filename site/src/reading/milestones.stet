@@ -178,6 +178,12 @@ fn end_last(
         and is_ended_at(before.clause.said, parts[at].clause.said, end))
   }
 
+  // The caller drops an ending that was taken, so only the same activity may take one. A waking is
+  // kept apart from that.
+  claim if result and milestone != :waking {
+    (old parts).last() is some(before) and have_same_code(before.clause.main, ending.main, phrases)
+  }
+
   edit part = parts.last() else return false
   edit last = part.clause
   if is_same_time(last.said.end, ending.said.end) { return true }

@@ -1,4 +1,4 @@
-import ../diary { Settings, code_diary }
+import ../diary { GapLimit, Settings, code_diary }
 import ../diary_helpers { day_of, done_between, exactly, phrasebook, pick }
 import ../figures/doubts { doubts, uncoded_phrases }
 
@@ -276,4 +276,35 @@ test "an end that's told again, a little earlier, isn't half a day later" {
 test "finishing something else at the same time isn't dropped in silence" {
   coded = code_diary("breakfast 6:30-7, finished work at 7", phrasebook, Settings {})
   expect doubts(coded).has(:no_room("finished work at 7"))
+}
+
+type Earlier = Int where 0 <= it <= 120
+
+test "telling an end again, up to two hours earlier, moves nothing that comes after it" (
+  start: Morning,
+  earlier: Earlier,
+  is_exact: Bool,
+  gap_limit: GapLimit,
+) {
+  end = start + 300
+  (words, again, name) = each(
+    ("worked", "finished work at", "Paid work"),
+    ("worked", "worked until", "Paid work"),
+    ("meeting", "left work at", "Paid work"),
+    ("bus", "home at", "Travel"),
+    ("napped", "woke at", "Sleep"),
+  )
+
+  times = [end, end - earlier, end + 60, end + 120].map(time => if is_exact {
+    exactly(time)
+  } else {
+    loosely(time)
+  })
+
+  first = each("{exactly(start)} until {times[0]}", "at {exactly(start)} for 5 hours")
+  text = "{words} {first}, {again} {times[1]}, swam {times[2]}-{times[3]}"
+  coded = code_diary(text, phrasebook, Settings { gap_limit })
+  expect done_between(coded, start, end - 120) == [name]
+  expect done_between(coded, end + 60, 2880) == ["Exercise", "Unknown"]
+  expect done_between(coded, end + 60, end + 120) == ["Exercise"]
 }
