@@ -20,17 +20,33 @@ pub fn with_milestones_read(clauses: [Clause], phrases: Phrasebook) -> List<Part
     } else if milestone_in(clause) is some((milestone, main)) {
       ending = Clause { ..copy clause, main, said: Said { end: clause.said.start } }
       if not end_last(edit parts, ending, milestone, phrases) {
-        parts.push(Part { clause: ending })
+        add(edit parts, ending, phrases, is_milestone: true)
       }
     } else if edit parts.last() is some(last)
         and joined(last.clause, clause, phrases) is some(whole) {
       last = Part { clause: whole, sequel: clause.main }
     } else {
-      parts.push(Part { clause: with_bed_left(clause) })
+      add(edit parts, with_bed_left(clause), phrases)
     }
   }
 
   parts
+}
+
+// An end alone may tell the last entry's end again, if it's of the same activity or is a milestone
+// at the same time.
+fn add(
+  edit parts: List<Part>,
+  take clause: Clause,
+  phrases: Phrasebook,
+  is_milestone: Bool = false,
+) {
+  if parts.last() is some(last) and last.clause.said.has_end() and clause.said.start is none {
+    clause.said.may_retell_end = have_same_code(last.clause.main, clause.main, phrases)
+      or (is_milestone and is_same_time(last.clause.said.end, clause.said.end))
+  }
+
+  parts.push(Part { clause })
 }
 
 // Any milestone but a waking, with words for what it ended.
@@ -124,7 +140,7 @@ fn end_sleep(edit parts: List<Part>, waking: Clause, day: Day, phrases: Phrasebo
   sleep = Clause { ..copy waking, main: "slept", said: Said { end: waking.said.start } }
   is_alone = not end_last(edit parts, sleep, :waking, phrases)
   follows_waking = is_awake(parts, phrases)
-  if is_alone { parts.push(Part { clause: sleep }) }
+  if is_alone { add(edit parts, sleep, phrases) }
 
   edit ended = parts[parts.size - 1]
   ended.waking = waking
@@ -186,9 +202,9 @@ fn end_last(
 
   edit part = parts.last() else return false
   edit last = part.clause
-  if is_same_time(last.said.end, ending.said.end) { return true }
-  if last.said.end is not none or milestone == :homecoming { return false }
-  if not have_same_code(last.main, ending.main, phrases) { return false }
+  is_same_code = have_same_code(last.main, ending.main, phrases)
+  if is_same_time(last.said.end, ending.said.end) { return is_same_code or milestone == :waking }
+  if last.said.end is not none or milestone == :homecoming or not is_same_code { return false }
 
   last.said = ended_at(last.said, ending.said.end else return false) else return false
   last.asides.extend(ending.asides)

@@ -9,6 +9,8 @@ pub data Said {
   length: Int? = none,
   is_overnight: Bool = false,
   waking: Waking? = none,
+  // It may only be telling the last entry's end again, as in "worked 9-5, finished work at 4:50".
+  may_retell_end: Bool = false,
 }
 
 // What's known of an end that is a waking.

@@ -9,6 +9,9 @@ import ./said { Said }
 // of twelve hours.
 const slack = 30
 
+// An end that's told again may be this much earlier than it was the first time.
+const retelling_slack = 120
+
 // How many of the entries that follow a time have a say in whether it is a.m. or p.m.
 const lookahead = 5
 
@@ -177,7 +180,8 @@ fn Story.finish(self, said: Said, start: Int?) -> Offsets {
   }
 
   end = if said.end is some(clock) {
-    @after(start else @not_before_its_day(said, @reached), clock)
+    earliest = if said.may_retell_end { @reached - retelling_slack - 1 } else { @reached }
+    @after(start else @not_before_its_day(said, earliest), clock)
   } else if said.length is some(length) {
     start.map(offset => offset + length)
   } else if said.is_overnight {
