@@ -308,3 +308,8 @@ test "telling an end again, up to two hours earlier, moves nothing that comes af
   expect done_between(coded, end + 60, 2880) == ["Exercise", "Unknown"]
   expect done_between(coded, end + 60, end + 120) == ["Exercise"]
 }
+
+test "a sleep that lasts all night doesn't end the same evening" {
+  expect day_of("dinner 5-6, bed at 6:30 for the night, up at 7").last() == "18:30 Sleep"
+  expect day_of("work 9-5, slept all night, up at 7", gap_limit: 720).last() == "17:00 Sleep"
+}
