@@ -313,3 +313,19 @@ test "a sleep that lasts all night doesn't end the same evening" {
   expect day_of("dinner 5-6, bed at 6:30 for the night, up at 7").last() == "18:30 Sleep"
   expect day_of("work 9-5, slept all night, up at 7", gap_limit: 720).last() == "17:00 Sleep"
 }
+
+test "what lasts all night goes on past midnight, whatever bare hour ends it" (
+  bedtime: Morning,
+  woke: Morning,
+  settings: Settings,
+) {
+  (from, to) = (bedtime + 720, woke + 1440)
+  night = each(
+    "bed at {exactly(from)} for the night, up at",
+    "bed at {exactly(from)}, slept all night, woke at",
+    "slept at {exactly(from)} overnight until",
+  )
+
+  coded = code_diary("tea 6am-6:05am, {night} {loosely(to)}", phrasebook, settings)
+  expect done_between(coded, from, to) == ["Sleep"]
+}
