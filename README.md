@@ -48,7 +48,7 @@ A time with no am or pm is put in the half of the day that keeps the story in or
 
 ### A start and an end in two entries
 
-- An entry with only a start, directly followed by one with the same code and only an end, is one entry with both, whatever the gap limit. So it is with "started work at 9, worked until 5" and "bed at 10, up at 7". "All night" and "for the night" count as ends.
+- An entry with only a start, directly followed by one with the same code and only an end, is one entry with both, whatever the gap limit. So it is with "started work at 9, worked until 5" and "bed at 10, up at 7". "All night" and "for the night" count as ends, and put a bare hour that ends the entry after midnight.
 - A bare "finished at 5" ends the entry just before it, but only if that one says "started" or "began" and has no end. Otherwise "finished" is a phrase to code.
 - A start and a length already make an end, which a waking or "finished work at 5" can bring forward but not put off. So "nap at 1pm for 20 minutes, up at 7pm" leaves a gap from 1:20. A length with no start is counted back from such an end, as in "slept for 8 hours, up at 7".
 - An end that's told again up to two hours earlier, as in "worked 9-5, finished work at 4:50", leaves the first as it is and is listed to check. So is "finished work at 7" straight after something else that ended at 7.

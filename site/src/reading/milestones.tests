@@ -312,6 +312,12 @@ test "telling an end again, up to two hours earlier, moves nothing that comes af
 test "a sleep that lasts all night doesn't end the same evening" {
   expect day_of("dinner 5-6, bed at 6:30 for the night, up at 7").last() == "18:30 Sleep"
   expect day_of("work 9-5, slept all night, up at 7", gap_limit: 720).last() == "17:00 Sleep"
+  expect day_of("bed at 6:30pm for the night, up at 7") == ["04:00 Sleep", "07:00 Unknown"]
+}
+
+test "the rest of the day, or a night that opens the diary, may end before midnight" {
+  expect day_of("worked at 9 for the rest of the day, finished work at 5").last() == "17:00 Unknown"
+  expect day_of("slept all night, up at 7") == ["04:00 Sleep", "07:00 Unknown"]
 }
 
 test "what lasts all night goes on past midnight, whatever bare hour ends it" (

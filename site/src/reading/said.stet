@@ -8,6 +8,8 @@ pub data Said {
   end: Clock? = none,
   length: Int? = none,
   is_overnight: Bool = false,
+  // "All night" says this, but "for the rest of the day" may still be given an end before midnight.
+  passes_midnight: Bool = false,
   waking: Waking? = none,
   // It may only be telling the last entry's end again, as in "worked 9-5, finished work at 4:50".
   may_retell_end: Bool = false,
@@ -38,12 +40,16 @@ pub fn Said.joined(self, other: Said) -> Said? {
     end: @end else other.end,
     length: @length else other.length,
     is_overnight: @is_overnight or other.is_overnight,
+    passes_midnight: @passes_midnight or other.passes_midnight,
   }
 }
 
 pub fn read_said(words: [Text]) -> Read<Said>? {
   if overnight_size(words) is some(used) {
-    return Read { value: Said { is_overnight: true }, used }
+    return Read {
+      value: Said { is_overnight: true, passes_midnight: words[used - 1] != "day" },
+      used,
+    }
   }
 
   lead = try words.first()

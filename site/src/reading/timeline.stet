@@ -181,7 +181,11 @@ fn Story.finish(self, said: Said, start: Int?) -> Offsets {
 
   end = if said.end is some(clock) {
     earliest = if said.may_retell_end { @reached - retelling_slack - 1 } else { @reached }
-    @after(start else @not_before_its_day(said, earliest), clock)
+    from = start else @not_before_its_day(said, earliest)
+    @after(
+      if said.passes_midnight and not clock.is_exact { @into_night(from) } else { from },
+      clock,
+    )
   } else if said.length is some(length) {
     start.map(offset => offset + length)
   } else if said.is_overnight {
@@ -191,6 +195,12 @@ fn Story.finish(self, said: Said, start: Int?) -> Offsets {
   }
 
   Offsets { start, end, length: said.length, repeats_waking: repeat is not none and end == repeat }
+}
+
+// The last minute before the next midnight, unless this time is in the small hours already.
+fn Story.into_night(self, time: Int) -> Int {
+  of_day = (@day_start + time).floor_mod(day_minutes)
+  if of_day < 6 * 60 { time } else { time + day_minutes - of_day - 1 }
 }
 
 fn Story.not_before_its_day(self, said: Said, time: Int) -> Int {
@@ -226,7 +236,9 @@ fn Story.opening(self, said: Said, is_asleep: Bool, has_more: Bool) -> Offsets {
 }
 
 fn Story.opening_without_start(self, said: Said, is_asleep: Bool) -> Offsets {
-  if said.is_overnight { return @finish(Said { ..said, is_overnight: false }, 0) }
+  if said.is_overnight {
+    return @finish(Said { ..said, is_overnight: false, passes_midnight: false }, 0)
+  }
 
   // "Up at 3:30" is before a day that starts at four, though "up at 1" is in the afternoon.
   earliest = if said.end?.is_exact == true { 0 } else { 2 * 60 + 30 }
