@@ -1,3 +1,5 @@
+import ../diary_helpers { day_of }
+
 // Each clause as "main + aside @ start-end", with its times in whole hours.
 fn outline(diary: Str) -> List<Text> {
   clauses(diary).map(clause => {
@@ -64,4 +66,8 @@ test "a number that opens an entry is an hour only in a diary that's written tha
     == ["tea @ 7", "bus @ 8", "work @ 9", "break @ "]
   expect outline("2 coffees, bus at 8") == ["2 coffees", "bus @ 8"]
   expect outline("1. tea\n2) bus\n10) Dr. Patel at 9") == ["tea", "bus", "Dr. Patel @ 9"]
+}
+
+test "what an entry came after isn't its activity" {
+  expect day_of("After my lunch I worked 1-5")[1] == "13:00 Paid work"
 }
