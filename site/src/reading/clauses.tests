@@ -71,3 +71,15 @@ test "a number that opens an entry is an hour only in a diary that's written tha
 test "what an entry came after isn't its activity" {
   expect day_of("After my lunch I worked 1-5")[1] == "13:00 Paid work"
 }
+
+test "saying what an entry came after, or before, doesn't change how it's coded" {
+  (short, long): (List<Text>, List<Text>) = (
+    ["lunch", "my lunch", "the gym", "a nap"],
+    ["eating dinner", "I had showered", "putting the kids to bed"],
+  )
+  lead_in = each("{each(short + long)} {each("I", "we")}", each(short))
+
+  entry = each("worked 1-5", "cooked at 1 while minding the baby, bus 2-3")
+  expect day_of("tea 7-8, {each("after", "and then before")} {lead_in} {entry}")
+    == day_of("tea 7-8, {entry}")
+}
