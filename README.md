@@ -102,7 +102,7 @@ The proofs are about calls that return. That no text makes the page panic is onl
 - What follows "while" stays secondary, whatever its priority, because the respondent said so.
 - A slot that reaches even a minute into a long gap is unknown. The report counts that as a loss. The slot still keeps any secondary activity from its other minutes.
 - A tie in a slot goes to what came first. A slot can have several secondary activities, so rounding never loses secondary time, except to the same activity as main. Something that interrupts a slot's main activity too briefly to take the slot is secondary there too.
-- The first phrase in an entry decides its code, so "bus to work" is travel. An entry with no code holds its time as unknown, and gives way to any coded one that overlaps it.
+- The first phrase in an entry decides its code, so "bus to work" is travel. An opening such as "after my lunch I" doesn't count. An entry with no code holds its time as unknown, and gives way to any coded one that overlaps it.
 
 ## The code
 

@@ -6,11 +6,13 @@ const little_words: List<Text> = [
   "a", "an", "the", "my", "our", "his", "her", "their", "some", "i", "we",
 ]
 
+pub fn is_little_word(word: Str) -> Bool { little_words.has(word) }
+
 // The parts of a phrase that are compared, so that "walked the dogs" matches "walking dog".
 pub fn stems(phrase: Str) -> List<Text> {
   tokens(phrase)
     .filter(
-      token => (token.kind != :mark or token.text == "and") and not little_words.has(token.text)
+      token => (token.kind != :mark or token.text == "and") and not is_little_word(token.text)
     )
     .map(token => stem(token.text))
 }

@@ -57,7 +57,7 @@ fn with_leading_asides(parts: [Fragment]) -> List<Fragment> {
   var found = List<Fragment>()
   for at, part in parts {
     lead_in = lead_in_to(part, parts.get(at - 1))
-    subject = subject_in(part)
+    subject = subject_in(part.tokens, opens_sentence: part.after == :stop)
     is_leading = if subject is none {
       lead_in is :pause | :only_time
         and parts.get(at + 1) is some(next)
@@ -105,17 +105,18 @@ fn is_filler(word: Str) -> Bool { word is "and" | "but" | "so" | "also" | "later
 
 fn is_subject(token: Token) -> Bool { token.text is "i" | "we" }
 
-// Where an "I" or a "we" ends an aside. It doesn't in "my wife and I" or "a film that we rented".
-fn subject_in(aside: Fragment) -> Int? {
-  for at in 1..aside.tokens.size {
-    is_linked = match aside.tokens[at - 1].text {
+// Where an "I" or a "we" ends the words that lead up to it. It doesn't in "my wife and I" or "a
+// film that we rented".
+pub fn subject_in(words: [Token], opens_sentence: Bool = false) -> Int? {
+  for at in 1..words.size {
+    is_linked = match words[at - 1].text {
       "and" | "or" | "but" | "which" | "where" | "when" | "as" | "because" => true
       // A sentence may well open with "while doing that I".
-      "that" => aside.after == :comma
+      "that" => not opens_sentence
       else => false
     }
 
-    if is_subject(aside.tokens[at]) and not is_linked { return at }
+    if is_subject(words[at]) and not is_linked { return at }
   }
 
   none
