@@ -67,3 +67,8 @@ test "an \"I\" doesn't end an aside that follows plain words, or begins with \"d
     )
   ) == ["04:00 Unknown", "08:00 Cooking + Radio & music", "09:00 Unknown"]
 }
+
+test "an aside that starts later doesn't end the activity that it goes with" {
+  expect day_of("worked at 9 while minding the kids from 10 to 12, lunch 12-1")[1..4]
+    == ["09:00 Paid work", "10:00 Paid work + Childcare", "12:00 Eating"]
+}
