@@ -72,3 +72,29 @@ test "an aside that starts later doesn't end the activity that it goes with" {
   expect day_of("worked at 9 while minding the kids from 10 to 12, lunch 12-1")[1..4]
     == ["09:00 Paid work", "10:00 Paid work + Childcare", "12:00 Eating"]
 }
+
+test "a main activity goes on for as long as an aside that starts during it" (
+  delay: u8,
+  length: u8,
+) {
+  (from, to) = (541 + Int(delay), 542 + Int(delay) + Int(length))
+  link = each(" while", ", whilst", ", meanwhile", ". Meanwhile,")
+  times = each(
+    "from {exactly(from)} to {exactly(to)}",
+    "at {exactly(from)}",
+    "at {exactly(from)} for {to - from} min",
+  )
+  main = each("worked at 9am", "worked 9am-{exactly(to)}")
+  coded = code_diary(
+    "{main}{link} minding the baby {times}, bus {exactly(to)}-11pm",
+    phrasebook,
+    Settings { gap_limit: 720 },
+  )
+  expect done_between(coded, 540, from) == ["Paid work"]
+  expect done_between(coded, from, to) == ["Paid work + Childcare"]
+}
+
+test "an aside that began first doesn't lengthen the main activity" {
+  expect day_of("lunch at 1pm while minding the baby 9am-5pm, work 2pm-5pm")[1..4]
+    == ["09:00 Unknown + Childcare", "13:00 Eating + Childcare", "14:00 Paid work + Childcare"]
+}
