@@ -57,6 +57,7 @@ A time with no am or pm is put in the half of the day that keeps the story in or
 ### "While X I did Y"
 
 - Y is the main activity and X is secondary, at the start of a sentence and after a comma, a time or "and". "Whilst" and "we" work too. "While X, I did Y" means the same, except straight after another entry's words and time: "cooked 8-9 while minding the baby, I ate at 9" keeps the baby with the cooking.
+- If X has a later start of its own and Y has no end, Y goes on through X. So "worked at 9 while minding Tom from 10 to 11" is work until 11.
 - An "I" that follows a word such as "and" or "which" is part of X, so "cooked 8-9 while my wife and I chatted" is one entry. With no such word, "cooked 8-9 while watching a film I like" is misread as two, so write "that I like".
 
 ## The rules, and what's proved

@@ -56,6 +56,10 @@ pub fn read_entries(diary: Str, phrases: Phrasebook, day_start: Int) -> List<Ent
   for at, part in parts {
     var entry = entry_for(part.clause, fitted[at], diary, phrases)
     entry.asides.append(also_in(part.sequel, phrases))
+    if entries.last() is some(last) and is_aside_during(entry, part.clause, last) {
+      entry.main = last.main
+    }
+
     if is_repeated(parts, fitted, at) { entry.timing.may_stretch = false }
     getting_up = getting_up_after(parts, fitted, at)
       .map(((clause, time)) => entry_for(clause, time, diary, phrases))
@@ -71,6 +75,18 @@ pub fn read_entries(diary: Str, phrases: Phrasebook, day_start: Int) -> List<Ent
   }
 
   entries
+}
+
+// In "worked at 9 while minding Tom from 10 to 11", the work has no end, so it would stop at the
+// aside's start. But "while" says that it went on.
+fn is_aside_during(entry: Entry, clause: Clause, last: Entry) -> Bool {
+  entry.main is none
+    and not entry.asides.is_empty()
+    and clause.after == :comma
+    and last.timing.end is none
+    and last.timing.start is some(begun)
+    and entry.timing.start is some(start)
+    and begun < start
 }
 
 fn entry_for(clause: Clause, fitted: Fitted, diary: Str, phrases: Phrasebook) -> Entry {
