@@ -106,3 +106,13 @@ test "long jumbles can be coded and drawn too" {
 test "any text at all makes a whole day" (text: Text) {
   expect code_diary(text, phrasebook, Settings {}).day.slots.size == 144
 }
+
+test "a second range after \"and\" is more of the same activity" {
+  expect day_of("worked 9-12 and 1-5, then read, dinner 7-8")[1..5]
+    == ["09:00 Paid work", "12:00 Unknown", "13:00 Paid work", "17:00 Reading & hobbies"]
+}
+
+test "a time with no words is listed to check" {
+  coded = code_diary("worked 4am-12pm. 12pm-4am", phrasebook, Settings {})
+  expect doubts(coded).size == 1
+}
