@@ -116,3 +116,16 @@ test "a time with no words is listed to check" {
   coded = code_diary("worked 4am-12pm. 12pm-4am", phrasebook, Settings {})
   expect doubts(coded).size == 1
 }
+
+test "an entry that has time but no activity is never passed in silence" (picks: List<u8>) {
+  pieces = [
+    "worked", "9-12", "at 1", "until 5", "for an hour", "and", "the", ",", ".", "while", "up",
+  ]
+  text = picks.map(pick => pieces[Int(pick) % pieces.size]).join(" ")
+  coded = code_diary(text, phrasebook, Settings { gap_limit: 720 })
+  for at, entry in coded.entries {
+    has_time = (coded.day.placements[at].span()?.length() else 0) > 0
+    if not has_time or entry.mentions().any(it => it.found is not none) { continue }
+    expect doubts(coded).any(doubt => doubt is :uncoded(_) or names(doubt, entry.written))
+  }
+}
