@@ -110,11 +110,12 @@ test "any text at all makes a whole day" (text: Text) {
 test "a second range after \"and\" is more of the same activity" {
   expect day_of("worked 9-12 and 1-5, then read, dinner 7-8")[1..5]
     == ["09:00 Paid work", "12:00 Unknown", "13:00 Paid work", "17:00 Reading & hobbies"]
+  expect day_of("worked 9-12 and from 1 to 5, I read")[3] == "13:00 Reading & hobbies"
 }
 
 test "a time with no words is listed to check" {
   coded = code_diary("worked 4am-12pm. 12pm-4am", phrasebook, Settings {})
-  expect doubts(coded).size == 1
+  expect doubts(coded) == [:wordless("12pm-4am")]
 }
 
 test "an entry that has time but no activity is never passed in silence" (picks: List<u8>) {
@@ -126,6 +127,6 @@ test "an entry that has time but no activity is never passed in silence" (picks:
   for at, entry in coded.entries {
     has_time = (coded.day.placements[at].span()?.length() else 0) > 0
     if not has_time or entry.mentions().any(it => it.found is not none) { continue }
-    expect doubts(coded).any(doubt => doubt is :uncoded(_) or names(doubt, entry.written))
+    expect doubts(coded).any(doubt => doubt is :uncoded(_) or doubt == :wordless(entry.written))
   }
 }

@@ -8,6 +8,7 @@ import ./bands { long_gaps }
 // The texts are the respondent's own words.
 pub type Doubt =
   | uncoded(Text)
+  | wordless(Text)
   | unread_time(Text)
   | unplaced(gap: Span, written: List<Text>)
   | silence(Span)
@@ -18,6 +19,7 @@ pub fn doubts(coded: Coded) -> List<Doubt> {
   if coded.entries.is_empty() { return [] }
   var found = uncoded_phrases(coded.entries).map(words => Doubt.uncoded(words))
   for at, entry in coded.entries {
+    if is_wordless(entry) { found.push(:wordless(entry.written)) }
     if entry.has_unread_time() { found.push(:unread_time(entry.written)) }
     match coded.day.placements[at] {
       :too_long(gap) => add_unplaced(edit found, gap, entry.written)
@@ -39,6 +41,11 @@ pub fn doubts(coded: Coded) -> List<Doubt> {
   }
 
   found
+}
+
+// It has no phrase that could be given a code, so `uncoded_phrases` doesn't list it.
+fn is_wordless(entry: Entry) -> Bool {
+  not entry.is_bare_waking and entry.mentions().all(mention => stems(mention.words).is_empty())
 }
 
 // Entries that wait on the same gap make one doubt, since one more time may settle them all.

@@ -26,8 +26,13 @@ pub fn Clause.said_with_evening_hint(self) -> Said {
 }
 
 pub fn clauses(diary: Str) -> List<Clause> {
-  parts =
-    with_hours_marked(fragments(tokens(diary))).flat_map(fragment => clauses_in(diary, fragment))
+  pieces = with_hours_marked(fragments(tokens(diary)))
+  var parts = List<Clause>()
+  for at, fragment in pieces {
+    leads_on = pieces.get(at + 1) is some(next) and next.goes_on_with_subject()
+    parts.append(clauses_in(diary, fragment, leads_on))
+  }
+
   told =
     parts.filter(part => part.main != "" or not part.asides.is_empty() or not part.said.is_empty())
   with_24_hours_settled(joined(told))
@@ -69,15 +74,26 @@ fn opens_with_hour(fragment: Fragment) -> Bool {
   texts.size > 1 and texts[0].to_int() is some(0..=24) and read_said(texts) is none
 }
 
-fn clauses_in(diary: Str, fragment: Fragment) -> List<Clause> {
+// A fragment `leads_on` if its last time may be the next one's, as in "and from 1 to 5, I read".
+fn clauses_in(diary: Str, fragment: Fragment, leads_on: Bool) -> List<Clause> {
   var found = List<Clause>(), at = 0
   while at < fragment.tokens.size {
     cut = cut_first(fragment.tokens[at..])
     (main, asides) = split_aside(diary, without_filler(cut.words), fragment.is_aside)
     (first, last) = (fragment.tokens[at], fragment.tokens[at + cut.used - 1])
     after = if at == 0 { fragment.after } else { Break.stop }
-    found.push(Clause { main, asides, said: cut.said, after, from: first.from, to: last.to })
+    var clause = Clause { main, asides, said: cut.said, after, from: first.from, to: last.to }
     at += cut.used
+
+    // In "worked 9-12 and 1-5", the second range is more of the same.
+    is_only_range = cut.words.size == 1 and first.text == "and" and cut.said.is_range()
+    if is_only_range
+        and not (leads_on and at == fragment.tokens.size)
+        and found.last() is some(before) {
+      (clause.main, clause.asides) = (before.main, before.asides)
+    }
+
+    found.push(clause)
   }
 
   found

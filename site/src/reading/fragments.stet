@@ -15,6 +15,8 @@ pub data Fragment {
   tokens: List<Token> = [],
 }
 
+pub fn Fragment.goes_on_with_subject(self) -> Bool { @after == :comma and is_subject(@tokens[0]) }
+
 pub fn fragments(tokens: [Token]) -> List<Fragment> {
   var found = List<Fragment>(), current = Fragment { after: :stop }
   for token in tokens {
@@ -61,8 +63,7 @@ fn with_leading_asides(parts: [Fragment]) -> List<Fragment> {
     is_leading = if subject is none {
       lead_in is :pause | :only_time
         and parts.get(at + 1) is some(next)
-        and next.after == :comma
-        and is_subject(next.tokens[0])
+        and next.goes_on_with_subject()
     } else {
       lead_in != :other
     }

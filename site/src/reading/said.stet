@@ -30,6 +30,8 @@ pub fn Said.has_end(self) -> Bool {
   @end is not none or @is_overnight or (@start is not none and @length is not none)
 }
 
+pub fn Said.is_range(self) -> Bool { @start is not none and @has_end() }
+
 // Both sets of times together, or none if they can't belong to one entry.
 pub fn Said.joined(self, other: Said) -> Said? {
   if @start is not none and other.start is not none { return none }

@@ -85,6 +85,7 @@ view DoubtText(doubt: Doubt, day_start: Int) {
       }
     }
     :silence(gap) => <p>"Nothing was written for {gap_text(gap, day_start)}."</p>
+    :wordless(written) => <p>"“{written}” doesn’t say what was done."</p>
     :unread_time(written) => <p>"The time in “{written}” couldn’t be read."</p>
     :no_room(written) => <p>"The entries around “{written}” leave it no time."</p>
     :outside_day(written) => <p>"“{written}” is outside the diary day. Try adding am or pm."</p>

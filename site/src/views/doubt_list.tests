@@ -47,6 +47,10 @@ test "entries that couldn't be placed are all listed" {
   ]
 }
 
+test "a time with no words is listed" {
+  expect listed(open_with("worked 4am-12pm. 12pm-4am")) == ["“12pm-4am” doesn’t say what was done."]
+}
+
 test "the list says when there's more to check than is in sight" {
   tab = open_with("juggled 4am-8, hopped 8-9, swam at 9, showered, read 3pm-4am")
   tab.resize(1280, 800)
