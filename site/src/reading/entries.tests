@@ -3,6 +3,7 @@
 import random
 import ../diary { Settings, code_diary }
 import ../diary_helpers { day_of, exactly, phrasebook }
+import ../figures/doubts { doubts }
 import ../rules/day { Doing }
 
 type Form =
@@ -161,4 +162,14 @@ test "two times that are read as one entry's leave no gap between them, whatever
     == ["04:00 Unknown", "07:30 Eating + Radio & music", "13:00 Unknown"]
   expect day_of("At 7:30 had breakfast and worked until 1", gap_limit: 0)
     == ["04:00 Unknown", "07:30 Eating + Paid work", "13:00 Unknown"]
+}
+
+test "a start and an end that were told of different things are listed to check, if over the limit" {
+  told = each(
+    "Breakfast at 7:30, lunch until 1",
+    "Breakfast at 7:30 while listening to the radio until 1",
+    "At 7:30 had breakfast and worked until 1",
+  )
+
+  expect doubts(code_diary(told, phrasebook, Settings {})).any(doubt => doubt is not :silence(_))
 }
