@@ -1,7 +1,7 @@
 // The proofs of the gap rule start from the entries that the reader gives them. These tests start
 // from the text, and work out from README.md alone which times the respondent told.
 import random
-import ../diary { Settings, code_diary }
+import ../diary { GapLimit, Settings, code_diary }
 import ../diary_helpers { day_of, exactly, phrasebook }
 import ../figures/doubts { doubts }
 import ../rules/day { Doing }
@@ -172,4 +172,38 @@ test "a start and an end that were told of different things are listed to check,
   )
 
   expect doubts(code_diary(told, phrasebook, Settings {})).any(doubt => doubt is not :silence(_))
+}
+
+type Minutes = Int where 1 <= it <= 800
+
+test "time over the limit is coded in silence only if one activity was said to fill it" (
+  drawn: Minutes,
+  gap_limit: GapLimit,
+) {
+  minutes = each(drawn, max(gap_limit, 1), gap_limit + 1)
+  (from, to) = (exactly(450), exactly(450 + minutes))
+  (told, is_one_thing) = each(
+    ("breakfast at {from}, lunch until {to}", false),
+    ("breakfast at {from}, finished lunch at {to}", false),
+    ("bus at {from} and train until {to}", false),
+    ("breakfast at {from} while listening to the radio until {to}", false),
+    ("breakfast at {from} while listening to the radio for {minutes} minutes", false),
+    ("while listening to the radio from {from}, I had lunch until {to}", false),
+    ("at {from} had breakfast and worked until {to}", false),
+    ("at {from} had breakfast and worked for {minutes} minutes", false),
+    ("cooked and ate {from}-{to}", true),
+    ("at {from}, worked, until {to}", true),
+    ("worked {from}-{to} while listening to the radio", true),
+    ("started work at {from}, worked until {to}", true),
+    ("started work at {from}, left work at {to}", true),
+    ("started work at {from} and finished at {to}", true),
+    ("at {from} woke up and worked until {to}", true),
+    ("bed at {from}, up at {to}", true),
+    ("at {from} went to bed and slept until {to}", true),
+  )
+
+  coded = code_diary("swam 4am-{from}. {told}", phrasebook, Settings { gap_limit })
+  expect coded.day.minutes[210..210 + minutes].all(doing => doing.main is not none)
+  is_listed = doubts(coded).any(doubt => doubt is not :silence(_))
+  expect is_listed == (minutes > gap_limit and not is_one_thing)
 }
