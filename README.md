@@ -78,7 +78,7 @@ These proofs start from entries whose times and codes have been read, and hold f
 
 ### Where the proofs stop
 
-**The gap rule is proved only after the reader has joined entries and added getting up.** Whatever the reader takes for one entry's start and end is never seen as a gap, however long it is. "Breakfast at 7:30, lunch until 1" is joined into five and a half hours of Eating at any limit, since both have the same code. "Breakfast at 7:30 while listening to the radio until 1" and "at 7:30 had breakfast and worked until 1" are one entry each, and fill that time too. None of these is listed to check, so look over "How it was read".
+**The gap rule is proved only after the reader has joined entries and added getting up.** Whatever the reader takes for one entry's start and end is never seen as a gap, however long it is. "Breakfast at 7:30, lunch until 1" is joined into five and a half hours of Eating at any limit, since both have the same code. "Breakfast at 7:30 while listening to the radio until 1" and "at 7:30 had breakfast and worked until 1" are one entry each, and fill that time too. These three are listed to check when they're over the limit, since the start and the end were told of different things. A sleep isn't.
 
 Three of the reader's steps have proofs of their own. Finding the words and times that they're given, and putting their results together, is only tested.
 

@@ -11,6 +11,7 @@ pub type Doubt =
   | wordless(Text)
   | unread_time(Text)
   | unplaced(gap: Span, written: List<Text>)
+  | pieced(span: Span, written: Text)
   | silence(Span)
   | no_room(Text)
   | outside_day(Text)
@@ -21,6 +22,10 @@ pub fn doubts(coded: Coded) -> List<Doubt> {
   for at, entry in coded.entries {
     if is_wordless(entry) { found.push(:wordless(entry.written)) }
     if entry.has_unread_time() { found.push(:unread_time(entry.written)) }
+    if entry.is_pieced and coded.timings[at].span() is some(span) and span.length() > coded.settings.gap_limit {
+      found.push(:pieced(span, entry.written))
+    }
+
     match coded.day.placements[at] {
       :too_long(gap) => add_unplaced(edit found, gap, entry.written)
       :no_room => found.push(:no_room(entry.written))

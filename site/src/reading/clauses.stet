@@ -11,9 +11,13 @@ pub data Clause {
   asides: List<Text> = [],
   said: Said = Said {},
   after: Break = :stop,
+  // Its start and its end were told of different things, as in "tea at 7 while reading until 1".
+  is_pieced: Bool = false,
   from: Int,
   to: Int,
 }
+
+pub fn Clause.has_words(self) -> Bool { @main != "" or not @asides.is_empty() }
 
 pub fn Clause.has_word(self, words: [Str]) -> Bool {
   tokens(@main).any(token => words.has(token.text))
@@ -33,8 +37,7 @@ pub fn clauses(diary: Str) -> List<Clause> {
     parts.append(clauses_in(diary, fragment, leads_on))
   }
 
-  told =
-    parts.filter(part => part.main != "" or not part.asides.is_empty() or not part.said.is_empty())
+  told = parts.filter(part => part.has_words() or not part.said.is_empty())
   with_24_hours_settled(joined(told))
 }
 
@@ -82,7 +85,16 @@ fn clauses_in(diary: Str, fragment: Fragment, leads_on: Bool) -> List<Clause> {
     (main, asides) = split_aside(diary, without_filler(cut.words), fragment.is_aside)
     (first, last) = (fragment.tokens[at], fragment.tokens[at + cut.used - 1])
     after = if at == 0 { fragment.after } else { Break.stop }
-    var clause = Clause { main, asides, said: cut.said, after, from: first.from, to: last.to }
+    var clause = Clause {
+      main,
+      asides,
+      said: cut.said,
+      after,
+      is_pieced: cut.is_pieced,
+      from: first.from,
+      to: last.to,
+    }
+
     at += cut.used
 
     // In "worked 9-12 and 1-5", the second range is more of the same.
@@ -99,7 +111,7 @@ fn clauses_in(diary: Str, fragment: Fragment, leads_on: Bool) -> List<Clause> {
   found
 }
 
-data Cut { words: List<Token> = [], said: Said = Said {}, used: Int = 0 }
+data Cut { words: List<Token> = [], said: Said = Said {}, used: Int = 0, is_pieced: Bool = false }
 
 // Separates the first clause's times from its words. A fragment has several clauses if it gives
 // times that clash, as in "7:00 tea 8:00 bus", or goes on with "and" after a time.
@@ -118,7 +130,7 @@ fn cut_first(tokens: [Token]) -> Cut {
       continue
     }
 
-    cut.said = cut.said.joined(time.value) else {
+    said = cut.said.joined(time.value) else {
       // In "at 9 started work and finished at 5", the last time has no words but those after "and".
       is_last = texts[cut.used] is "at" | "by" and cut.used + time.used == tokens.size
       if is_last and to_trailing_time is none and last_and is some(at) {
@@ -128,6 +140,8 @@ fn cut_first(tokens: [Token]) -> Cut {
       return to_trailing_time else cut
     }
 
+    if last_and is not none and said.is_range() and not cut.said.is_range() { cut.is_pieced = true }
+    cut.said = said
     cut.used += time.used
     if not cut.words.is_empty() { to_trailing_time = cut }
   }
@@ -188,12 +202,15 @@ fn joined(parts: [Clause]) -> List<Clause> {
   for at, part in parts {
     if edit whole.last() is some(last) and belongs_with(last, part, parts.get(at + 1)?.after) {
       if last.said.joined(part.said) is some(said) {
+        is_pieced =
+          said.is_range() and [last, part].all(it => it.has_words() and not it.said.is_range())
         last = Clause {
           ..last,
           main: last.main + part.main,
           asides: last.asides + part.asides,
           said,
           after: if part.after == :stop { :stop } else { last.after },
+          is_pieced: is_pieced or last.is_pieced or part.is_pieced,
           to: part.to,
         }
 
@@ -208,7 +225,7 @@ fn joined(parts: [Clause]) -> List<Clause> {
 }
 
 fn belongs_with(last: Clause, part: Clause, next_break: Break?) -> Bool {
-  is_only_time = last.main == "" and last.asides.is_empty()
+  is_only_time = not last.has_words()
   if part.main != "" {
     return is_only_time or (last.main == "" and last.after == :stop and part.after == :comma)
   }

@@ -3,7 +3,7 @@ import ../coding/phrases { Match, Phrasebook }
 import ../rules/activities { Activities }
 import ../rules/timing { Timing }
 import ./clauses { Clause, clauses }
-import ./milestones { with_milestones_read }
+import ./milestones { is_sleep, with_milestones_read }
 import ./timeline { Fitted, fit }
 import ./tokens { tokens }
 import ./wakings { ends_no_sleep, getting_up_after, is_repeated }
@@ -18,6 +18,8 @@ pub data Entry {
   timing: Timing,
   // It reaches outside the diary day, and was cut to fit.
   is_clipped: Bool,
+  // Its start and its end were told of different things, so the time between may really be a gap.
+  is_pieced: Bool,
   // It's a waking that ends no sleep. It takes no time, and only parts the entries on either side.
   is_bare_waking: Bool = false,
 }
@@ -103,6 +105,8 @@ fn entry_for(clause: Clause, fitted: Fitted, diary: Str, phrases: Phrasebook) ->
       + clause.asides.flat_map(words => mentions_in(words, phrases)),
     timing: fitted.timing,
     is_clipped: fitted.is_clipped,
+    // A night is nearly always told in different words, as in "bed at 10, up at 7".
+    is_pieced: clause.is_pieced and not is_sleep(clause.main, phrases),
   }
 }
 

@@ -95,14 +95,15 @@ fn joined(last: Clause, next: Clause, phrases: Phrasebook) -> Clause? {
     return none
   }
 
-  Clause { ..whole, said: try last.said.joined(next.said) }
+  is_pieced = not have_same_phrase(last.main, next.main, phrases)
+  Clause { ..whole, said: try last.said.joined(next.said), is_pieced }
 }
 
 fn add_waking(edit parts: List<Part>, clause: Clause, words: WakingWords, phrases: Phrasebook) {
   if words.activity is some(main) and clause.said.start is not none {
     said = on_day(clause.said_with_evening_hint(), words.day)
     end_sleep(edit parts, Clause { ..copy clause, asides: [], said }, words.day, phrases)
-    parts.push(Part { clause: Clause { ..clause, main, said } })
+    parts.push(Part { clause: Clause { ..clause, main, said, is_pieced: false } })
   } else if is_moment(clause.said) {
     end_sleep(
       edit parts,
@@ -148,7 +149,7 @@ fn end_sleep(edit parts: List<Part>, waking: Clause, day: Day, phrases: Phrasebo
   said.waking = said.waking else Waking { is_alone, follows_waking, is_next_day: day != :unsaid }
 
   // A sleep that lasts until the next day began at night, even if breakfast was the last entry.
-  if day != :unsaid and have_same_code(ended.clause.main, "slept", phrases) {
+  if day != :unsaid and is_sleep(ended.clause.main, phrases) {
     said.start = said.start.map(clock => clock.settled_from(18 * 60))
   }
 }
@@ -157,10 +158,16 @@ fn end_sleep(edit parts: List<Part>, waking: Clause, day: Day, phrases: Phrasebo
 fn is_awake(parts: [Part], phrases: Phrasebook) -> Bool {
   for part in reverse parts {
     if part.waking is not none { return true }
-    if have_same_code(part.clause.main, "slept", phrases) { return false }
+    if is_sleep(part.clause.main, phrases) { return false }
   }
 
   false
+}
+
+pub fn is_sleep(words: Str, phrases: Phrasebook) -> Bool { have_same_code(words, "slept", phrases) }
+
+fn have_same_phrase(one: Str, other: Str, phrases: Phrasebook) -> Bool {
+  phrases.find(one) == phrases.find(other)
 }
 
 fn have_same_code(one: Str, other: Str, phrases: Phrasebook) -> Bool {
@@ -205,6 +212,10 @@ fn end_last(
   is_same_code = have_same_code(last.main, ending.main, phrases)
   if is_same_time(last.said.end, ending.said.end) { return is_same_code or milestone == :waking }
   if last.said.end is not none or milestone == :homecoming or not is_same_code { return false }
+
+  if is_moment(last.said) {
+    last.is_pieced = not have_same_phrase(last.main, ending.main, phrases)
+  }
 
   last.said = ended_at(last.said, ending.said.end else return false) else return false
   last.asides.extend(ending.asides)

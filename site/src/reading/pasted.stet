@@ -137,6 +137,4 @@ fn without_ids(label: Str) -> Text {
 
 fn has_time(text: Str) -> Bool { clauses(text).any(clause => not clause.said.is_empty()) }
 
-fn is_only_time(text: Str) -> Bool {
-  clauses(text)[..] is [only] and only.main == "" and only.asides.is_empty()
-}
+fn is_only_time(text: Str) -> Bool { clauses(text)[..] is [only] and not only.has_words() }

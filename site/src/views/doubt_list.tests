@@ -51,6 +51,15 @@ test "a time with no words is listed" {
   expect listed(open_with("worked 4am-12pm. 12pm-4am")) == ["“12pm-4am” doesn’t say what was done."]
 }
 
+test "a long time that's pieced from two activities is listed, until the advice is taken" {
+  tab = open_with("swam 4am-7:30, breakfast at 7:30, lunch until 1, read 1pm-4am")
+  expect listed(tab) == [
+    "“breakfast at 7:30, lunch until 1” is read as one entry of 5 h 30 min (07:30–13:00), which is over the limit. If it was two things, add when the first ended.",
+  ]
+  tab.type("Diary", "swam 4am-7:30, breakfast 7:30-8, lunch until 1, read 1pm-4am")
+  expect bands(tab, "slots")[1] == "Eating 07:30–08:00"
+}
+
 test "the list says when there's more to check than is in sight" {
   tab = open_with("juggled 4am-8, hopped 8-9, swam at 9, showered, read 3pm-4am")
   tab.resize(1280, 800)
