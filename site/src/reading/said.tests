@@ -1,3 +1,4 @@
+import ../diary_helpers { day_of }
 import ./tokens { tokens }
 
 fn said_in(text: Str) -> Said? {
@@ -36,4 +37,8 @@ test "lengths" {
 
 test "numbers that aren't times are left as words" {
   expect said_in(each("2", "two", "to 2", "for 2", "2-3 hours", "ten minutes later", "at")) is none
+}
+
+test "half an hour in figures isn't two hours" {
+  expect day_of("swam at 9 for 1/2 hour") == ["04:00 Unknown", "09:00 Exercise", "09:30 Unknown"]
 }
