@@ -42,3 +42,12 @@ test "numbers that aren't times are left as words" {
 test "half an hour in figures isn't two hours" {
   expect day_of("swam at 9 for 1/2 hour") == ["04:00 Unknown", "09:00 Exercise", "09:30 Unknown"]
 }
+
+test "hours and a fraction, in each way of writing them" {
+  (fraction, minutes) = each(("1/4", 15), ("1/2", 30), ("3/4", 45), ("¼", 15), ("½", 30), ("¾", 45))
+  expect said_in("for {fraction} {each("hour", "hr", "an hour", "of an hour")}")?.length == minutes
+
+  hours = each(1..=12)
+  link = if fraction.has('/') { each(" ", " and ") } else { each("", " ", " and ") }
+  expect said_in("for {hours}{link}{fraction} hours")?.length == hours * 60 + minutes
+}
