@@ -26,7 +26,7 @@ It reads English. A line break, a comma, a full stop or "then" ends an entry.
 |-|-|
 | A start | `at seven`, `7.30`, `0730`, `quarter to eight`, `around 6pm` |
 | An end | `until 9`, `up at 7`, `got out of bed at 7`, `home at 6`, `finished work at 5`, `for the night` |
-| Both, or a length | `9 to 5`, `between 7 and 8`, `9-12 and 1-5`, `for an hour and a half` |
+| Both, or a length | `9 to 5`, `between 7 and 8`, `9-12 and 1-5`, `for an hour and a half`, `for 1 1/2 hours` |
 | At the same time | `while …`, `meanwhile …`, `with the radio on`, `cooked and ate` |
 
 A time with no am or pm is put in the half of the day that keeps the story in order. But a diary is on the 24-hour clock if all its times are written like `09:00` or `1030`, and one is 13:00 or later.

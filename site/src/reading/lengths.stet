@@ -17,6 +17,13 @@ pub table unit_minutes(word: Str) -> Int? {
   else                                      => none
 }
 
+table fraction_of_one(word: Str) -> F64? {
+  "1/4" or "¼" => 0.25
+  "1/2" or "½" => 0.5
+  "3/4" or "¾" => 0.75
+  else => none
+}
+
 fn read_idiom(words: [Text]) -> Read<Int>? {
   match words {
     ["half", "an", "hour", ..] | ["a", "half", "hour", ..] => Read { value: 30, used: 3 }
@@ -37,7 +44,7 @@ fn read_amount(words: [Text]) -> Read<Int>? {
   Read { value: minutes + extra.value, used: used + extra.used }
 }
 
-// How many hours or minutes, as in "2", "1.5", "two and a half" or "an".
+// How many hours or minutes, as in "2", "1.5", "1 1/2", "two and a half" or "an".
 fn read_count(words: [Text]) -> Read<F64>? {
   match words {
     ["a", "couple", "of", ..] => return Read { value: 2.0, used: 3 }
@@ -47,7 +54,16 @@ fn read_count(words: [Text]) -> Read<F64>? {
     else => {}
   }
 
+  if fraction_of_one(try words.first()) is some(value) {
+    return Read { value, used: match words[1..] { ["of", "an", ..] => 3; ["an", ..] => 2; else => 1 } }
+  }
+
   whole = try read_number(words)
+  after = whole.used + if words.get(whole.used) == "and" { 1 } else { 0 }
+  if words.get(after) is some(word) and fraction_of_one(word) is some(fraction) {
+    return Read { value: F64(whole.value) + fraction, used: after + 1 }
+  }
+
   if words[whole.used..] is ["and", "a", "half", ..] {
     return Read { value: F64(whole.value) + 0.5, used: whole.used + 3 }
   }

@@ -29,6 +29,7 @@ fn scan(letters: [Char], at: Int) -> (Kind?, Int) {
   if dotted_meridiem_end(letters, at) is some(next) { return (:word, next) }
   if list_number_end(letters, at) is some(next) { return (none, next) }
   if title_end(letters, at) is some(next) { return (:word, next) }
+  if fraction_end(letters, at) is some(next) { return (:number, next) }
   if letter.is_digit() { return (:number, number_end(letters, at)) }
   if is_letter(letter) { return (:word, word_end(letters, at)) }
   is_mark =
@@ -61,6 +62,16 @@ fn number_end(letters: [Char], from: Int) -> Int {
   }
 
   at
+}
+
+// A half or a quarter is one number, but the same digits may be part of a date.
+fn fraction_end(letters: [Char], at: Int) -> Int? {
+  match letters[at..] {
+    ['½' | '¼' | '¾', ..] => at + 1
+    [_, _, _, '0'..='9' | '/', ..] => none
+    ['1', '/', '2' | '4', ..] | ['3', '/', '4', ..] => at + 3
+    else => none
+  }
 }
 
 // The "1." or "12)" that numbers a line isn't part of the diary.
