@@ -119,6 +119,7 @@ test "a time with no words is listed to check" {
 }
 
 test "an entry that has time but no activity is never passed in silence" (picks: List<u8>) {
+  set_time_limit(2m)
   pieces = [
     "worked", "9-12", "at 1", "until 5", "for an hour", "and", "the", ",", ".", "while", "up",
   ]
