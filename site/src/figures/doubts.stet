@@ -22,7 +22,9 @@ pub fn doubts(coded: Coded) -> List<Doubt> {
   for at, entry in coded.entries {
     if is_wordless(entry) { found.push(:wordless(entry.written)) }
     if entry.has_unread_time() { found.push(:unread_time(entry.written)) }
-    if entry.is_pieced and coded.timings[at].span() is some(span) and span.length() > coded.settings.gap_limit {
+    if entry.is_pieced
+        and coded.timings[at].span() is some(span)
+        and span.length() > coded.settings.gap_limit {
       found.push(:pieced(span, entry.written))
     }
 

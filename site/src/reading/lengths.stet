@@ -21,7 +21,7 @@ table fraction_of_one(word: Str) -> F64? {
   "1/4" or "¼" => 0.25
   "1/2" or "½" => 0.5
   "3/4" or "¾" => 0.75
-  else => none
+  else         => none
 }
 
 fn read_idiom(words: [Text]) -> Read<Int>? {
@@ -55,7 +55,14 @@ fn read_count(words: [Text]) -> Read<F64>? {
   }
 
   if fraction_of_one(try words.first()) is some(value) {
-    return Read { value, used: match words[1..] { ["of", "an", ..] => 3; ["an", ..] => 2; else => 1 } }
+    return Read {
+      value,
+      used: match words[1..] {
+        ["of", "an", ..] => 3
+        ["an", ..] => 2
+        else => 1
+      },
+    }
   }
 
   whole = try read_number(words)
