@@ -9,9 +9,16 @@ It's written in Stet, whose pages are experimental. It has been tried only in Ch
     stet prove          # proves the claims
     stet release        # writes the site to site/dist
 
-## Open question
+## Open questions
 
-Should a start and an end that are told in two entries be joined only if their words agree, or be listed to check when they're further apart than the limit? Today the same code is enough, so "breakfast at 7:30, lunch until 1" is one meal (see [Where the proofs stop](#where-the-proofs-stop)).
+The first four can put wrong minutes into an export with nothing listed to check.
+
+1. **Should an inferred time give way to a stated one?** Today only priority decides. In "worked 9-5, lunch 1-2, home at 5:45" the journey runs from the end of lunch, so three hours of work become secondary to Travel. In "work 9-5, lunch at 1, bus 5-6" lunch lasts four hours. The journey could wait for work to end, as an entry with no times does, or both could be listed.
+2. **Should an aside's own end or length count from the start of its entry?** "Worked 9-5 while minding the kids for an hour" gives eight hours of Childcare as secondary, and "… until 6" gives only 5 to 6.
+3. **Should a doubtful half of the day be listed?** "Dinner" puts a bare hour after noon, so in "shopped for dinner 10-11, lunch 12-1" both move to the night. A range that ends as it starts, such as "08:00-08:00", goes right round the clock.
+4. **Which other wordings matter in your survey?** "At 10 to 8" is read as a range, "swam 400m" as 400 minutes, and "watched 1917" as 19:17. "Work 9-5, during lunch I read" loses the reading, and "put the kids to bed at 7pm for the night" is Childcare until the day ends.
+5. **Should two entries be joined only if their words agree?** Today the same code is enough, so "breakfast at 7:30, lunch until 1" is one meal, which is listed to check when it's over the gap limit.
+6. **Should pasting guess less?** "Mrs Cook:" and "1001:" don't begin a diary, so those days join the one before. A spreadsheet's header row becomes a diary, and so does each row whose first column is a time such as 0700. The dialog's preview and count are the only sign.
 
 ## Using it
 
@@ -69,7 +76,7 @@ These proofs start from entries whose times and codes have been read, and hold f
 - **A gap longer than the limit is never filled in.** Its minutes have no activity, and every slot that it touches has an unknown main activity. A gap is a stretch that no entry with both a start and an end covers, and inside which the diary gives no time, either outright or by a length. This proof [stops at the reader](#where-the-proofs-stop).
 - **Counting out lengths makes up no time.** A time is added only to make an entry as long as it said, or to reach the day's edge. It's counted from the entry's own time, or else from a neighbor's, or from the end of whatever was still going on then. So it can shorten a gap from either end, but never splits one.
 - **Stated times stand.** An entry with both ends keeps them, apart from stretching, and its activity is main or secondary in every minute between them.
-- **Missing times are inferred whenever the limit allows.** An entry with only a start, and no entry without a start directly after it, runs to the following start. One with only an end runs from the end of the entry before it, if that has an earlier one, or from the day's start if it's the first.
+- **Missing times are inferred whenever the limit allows.** An entry with only a start, and no entry without a start directly after it, runs to the following start. One with only an end runs from the end of the entry before it, if that has an earlier one, or from the day's start if it's the first. Either may overlap an entry that has both ends (see [Open questions](#open-questions)).
 - **Entries with no time between them share their gap.** If it's within the limit, and holds their stated lengths and a minute for each of the others, each gets its length or an even part of the rest, to within a minute. The shares keep the written order, never overlap, and leave nothing between neighbors.
 - **"Stretch stated ends" stretches an end over the whole gap after it,** if the entry has some time, the gap is within the limit, and no other entry was to be placed there. It moves only a stated end, by no more than the limit, and into no minute that an entry would have had without it. It leaves alone an end that the reader marked as not going on, as it does the sleep before a second waking.
 - **A slot that touches no long gap goes to whatever holds the most of its minutes,** which may be unknown. A tie goes to what came first.
@@ -78,21 +85,22 @@ These proofs start from entries whose times and codes have been read, and hold f
 
 ### Where the proofs stop
 
-**The gap rule is proved only after the reader has joined entries and added getting up.** Whatever the reader takes for one entry's start and end is never seen as a gap, however long it is. "Breakfast at 7:30, lunch until 1" is joined into five and a half hours of Eating at any limit, since both have the same code. "Breakfast at 7:30 while listening to the radio until 1" and "at 7:30 had breakfast and worked until 1" are one entry each, and fill that time too. These three are listed to check when they're over the limit, since the start and the end were told of different things. A sleep isn't.
+**The gap rule is proved only after the reader has joined entries, added getting up and carried an entry on through its aside.** Whatever the reader takes for one entry's start and end is never seen as a gap, however long it is. "Breakfast at 7:30, lunch until 1" is joined into five and a half hours of Eating at any limit, since both have the same code. "Breakfast at 7:30 while listening to the radio until 1" and "at 7:30 had breakfast and worked until 1" are one entry each, and fill that time too. These three are listed to check when they're over the limit, since the start and the end were told of different things. A sleep isn't.
 
 Three of the reader's steps have proofs of their own. Finding the words and times that they're given, and putting their results together, is only tested.
 
 - Choosing a.m. or p.m. makes up no time. Each is one that a clock in the entry shows, follows from its length, or is an edge of the day. That the right half of the day is chosen is only tested.
-- Once the text is cut into entries, one gets its end from the next only if it has no clock time for an end, and they have the same code or say "started" and "finished". A join never lengthens an entry with a start and a length. That entries are joined whenever they should be is only tested.
+- Once the text is cut into entries, one gets its end from the next only if it has no clock time for an end, and they have the same code or say "started" and "finished". A join never lengthens an entry with a start and a length, and never merges "finished work at 5" or "home at 5" into an entry with another code. That entries are joined whenever they should be is only tested.
 - Getting up is added only at a waking that some start follows within 30 minutes, and is given no end, so the gap rule applies to it. That it then takes no more than 30 minutes is only tested.
 
 The proofs are about calls that return. That no text makes the page panic is only tested.
 
 ### What's only tested
 
-- **On drawn diaries, from the text on:** that told times stand and long gaps stay unknown, with starts, ends, lengths, wakings and joins mixed at random (`reading/entries.tests`), the rules on wakings, and that each entry which gets no time, other than a bare waking, is listed to check.
+- **On drawn diaries, from the text on:** that told times stand and long gaps stay unknown, with starts, ends, lengths, wakings and joins mixed at random (`reading/entries.tests`), the rules on wakings, the 24-hour clock, ends that are told twice and asides with times of their own. Also what's listed to check: each entry that gets no time, other than a bare waking, each time with no words, and each long entry whose start and end were told of different things.
+- **On drawn surveys, in each layout:** that pasting gives back the same diaries.
 - **On drawn surveys, against a slow model** (`survey_model.tests`): all four exports, the tempogram's counts, the last two strips and their ticks. The model's entries all have both ends. Six such surveys are also pasted into the page, whose totals, tables and download are read back.
-- **On examples:** the rest of reading, including "while", finding phrases, splitting pasted text, the codebook's file, the browser's storage, Undo and the rest of what's drawn.
+- **On examples:** the rest of reading, including "while", finding phrases, the codebook's file, the browser's storage, Undo and the rest of what's drawn.
 
 ## Choices where the brief is silent
 
