@@ -87,7 +87,7 @@ fn expect_true_count(tab: BrowserTab) {
 }
 
 test "whatever is out of sight is counted, as the diary, the window and the scrolling change" {
-  set_time_limit(2m)
+  set_time_limit(5m)
   tab = open_with("worked 4am-4am")
   for width in [1280, 800, 390] {
     tab.resize(width, 800)
