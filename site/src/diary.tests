@@ -131,3 +131,12 @@ test "an entry that has time but no activity is never passed in silence" (picks:
     expect doubts(coded).any(doubt => doubt is :uncoded(_) or doubt == :wordless(entry.written))
   }
 }
+
+test "the journey home waits for work to end" {
+  expect day_of("Worked 9-5, lunch 1-2, home at 5:40") == [
+    "04:00 Unknown", "09:00 Paid work", "13:00 Eating + Paid work", "14:00 Paid work",
+    "17:00 Travel", "17:40 Unknown",
+  ]
+  expect day_of("Work 9-5, lunch 12-1, shopping until 3")[3..]
+    == ["13:00 Paid work + Shopping & errands", "15:00 Paid work", "17:00 Unknown"]
+}
