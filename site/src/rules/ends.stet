@@ -63,6 +63,17 @@ pub fn place(timings: [Timing], index: Int, gap_limit: Int) -> Placement {
     result == if to - from <= gap_limit { :inferred(gap, gap) } else { :too_long(gap) }
   }
 
+  // It never takes time from an earlier entry with both ends that finishes before it does.
+  claim if own.start is none and own.end is some(to) and previous_end is not none {
+    every earlier in 0..index {
+      if timings[earlier].span() is some(stated)
+          and stated.to < to
+          and result.span() is some(span) {
+        stated.to <= span.from
+      }
+    }
+  }
+
   // Each entry of a run gets its share of the run's gap, if the limit allows and there's room.
   claim every first in 0..=index {
     every last in index..timings.size {
