@@ -76,7 +76,7 @@ These proofs start from entries whose times and codes have been read, and hold f
 - **A gap longer than the limit is never filled in.** Its minutes have no activity, and every slot that it touches has an unknown main activity. A gap is a stretch that no entry with both a start and an end covers, and inside which the diary gives no time, either outright or by a length. This proof [stops at the reader](#where-the-proofs-stop).
 - **Counting out lengths makes up no time.** A time is added only to make an entry as long as it said, or to reach the day's edge. It's counted from the entry's own time, or else from a neighbor's, or from the end of whatever was still going on then. So it can shorten a gap from either end, but never splits one.
 - **Stated times stand.** An entry with both ends keeps them, apart from stretching, and its activity is main or secondary in every minute between them.
-- **Missing times are inferred whenever the limit allows.** An entry with only a start, and no entry without a start directly after it, runs to the following start. One with only an end runs from the end of the entry before it, if that has an earlier one, or from the day's start if it's the first. Either may overlap an entry that has both ends (see [Open questions](#open-questions)).
+- **Missing times are inferred whenever the limit allows.** An entry with only a start, and no entry without a start directly after it, runs to the following start. One with only an end runs from the end of the entry before it, if that has an earlier one, or from the day's start if it's the first. It also waits for any earlier entry with both ends that finishes before it does, so in "worked 9-5, lunch 1-2, home at 5:40" the journey starts at 5. Otherwise either may overlap an entry that has both ends.
 - **Entries with no time between them share their gap.** If it's within the limit, and holds their stated lengths and a minute for each of the others, each gets its length or an even part of the rest, to within a minute. The shares keep the written order, never overlap, and leave nothing between neighbors.
 - **"Stretch stated ends" stretches an end over the whole gap after it,** if the entry has some time, the gap is within the limit, and no other entry was to be placed there. It moves only a stated end, by no more than the limit, and into no minute that an entry would have had without it. It leaves alone an end that the reader marked as not going on, as it does the sleep before a second waking.
 - **A slot that touches no long gap goes to whatever holds the most of its minutes,** which may be unknown. A tie goes to what came first.

@@ -3,7 +3,7 @@ import ./day { Minute, Span }
 import ./runs {
   closing_of, has_room, is_fair_share, is_run, opening_of, sharer_count, spare_minutes,
 }
-import ./timing { Timing, following_start, free_after, is_stated_time }
+import ./timing { Timing, following_start, free_after, is_stated_time, last_finish_before }
 
 part proofs/ends
 
@@ -56,9 +56,11 @@ pub fn place(timings: [Timing], index: Int, gap_limit: Int) -> Placement {
     }
   }
 
-  // An end with no start runs from the end before it, or from the start of the day.
+  // An end with no start runs from the end before it, or from the start of the day. It waits for
+  // any earlier entry with both ends that finishes before it does.
   spec previous_end = if index == 0 { some(0) } else { timings[index - 1].end }
-  claim if own.start is none and own.end is some(to) and previous_end is some(from) and from < to {
+  claim if own.start is none and own.end is some(to) and previous_end is some(end) and end < to {
+    from = max(end, last_finish_before(timings[..index], to))
     gap = Span { from, to }
     result == if to - from <= gap_limit { :inferred(gap, gap) } else { :too_long(gap) }
   }
@@ -159,7 +161,13 @@ fn gap_of_run(timings: [Timing], first: Int, last: Int) -> Span? {
   own_start = timings[first].start
 
   if timings[last].end is some(to) {
-    from = own_start else (if first == 0 { 0 } else { try timings[first - 1].end })
+    from = own_start
+      else if first == 0 {
+        0
+      } else {
+        max(try timings[first - 1].end, last_finish_before(timings[..first], to))
+      }
+
     return if from < to { Span { from, to } } else { none }
   }
 

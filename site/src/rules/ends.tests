@@ -72,3 +72,10 @@ test "with fewer minutes than entries, those that get one still keep their order
   timings = [Timing { start: 10 }, Timing {}, Timing {}, Timing { end: 12 }]
   expect placed(timings, 60) == ["no room", "10-11", "no room", "11-12"]
 }
+
+test "entries that lead up to an end wait for what finishes before it, and for nothing else" {
+  day: List<Timing> = [Timing { start: 0, end: 300 }, Timing { start: 100, end: 120 }]
+  expect placed(day + [Timing {}, Timing { end: 340 }], 40)[2..] == ["300-320", "320-340"]
+  expect placed(day + [Timing { end: 300 }], 180)[2] == "120-300"
+  expect placed(day + [Timing { end: 340 }, Timing { start: 310, end: 320 }], 40)[2] == "300-340"
+}

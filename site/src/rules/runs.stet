@@ -1,6 +1,6 @@
 // Says what a run is, and what its entries are owed. The claims in ends.stet hold the code to this.
 import ./day { Minute, Span }
-import ./timing { Timing, following_start, free_after }
+import ./timing { Timing, following_start, free_after, last_finish_before }
 
 // A run is a series of entries with no time given between one and the next, as in "cooked at six,
 // ate, washed up". It goes on for as long as that's so, and may be a single entry.
@@ -14,13 +14,17 @@ pub spec fn is_run(timings: [Timing], first: Int, last: Int) -> Bool {
 }
 
 // A run's gap opens at its own start, or else where the entry before it ended. A run with no time
-// at all also waits for anything earlier that's still going on.
+// at all also waits for anything earlier that's still going on, and one with only an end waits for
+// what finishes before that.
 pub spec fn opening_of(timings: [Timing], first: Int, last: Int) -> Minute {
   require is_run(timings, first, last)
 
   if timings[first].start is some(start) { return start }
   if first == 0 { return 0 }
-  if timings[last].end is not none { return timings[first - 1].end else 0 }
+  if timings[last].end is some(end) {
+    return max(timings[first - 1].end else 0, last_finish_before(timings[..first], end))
+  }
+
   free_after(timings[..first]) else 0
 }
 

@@ -81,6 +81,23 @@ pub fn following_start(timings: [Timing], time: Minute) -> Minute {
   first
 }
 
+// The last time before this one at which an entry with both ends finishes, or else the day's start.
+pub fn last_finish_before(timings: [Timing], time: Minute) -> Minute {
+  claim result == 0
+    or (result < time
+      and any timing in timings { timing.start is not none and timing.end == result })
+  claim every timing in timings {
+    not (timing.span() is some(span) and result < span.to < time)
+  }
+
+  var last: Minute = 0
+  for timing in timings {
+    if timing.span() is some(span) and span.to < time { last = max(last, span.to) }
+  }
+
+  last
+}
+
 // Whether every minute from one time up to another is spanned by some entry.
 pub spec fn is_spanned(timings: [Timing], from: Int, to: Int) -> Bool {
   from <= to and every minute in from..to {
