@@ -1,5 +1,6 @@
 import ./coding/starter { starter_codebook }
 import ./diary { Coded, GapLimit, Settings, code_diary }
+import ./figures/doubts { Doubt, doubts }
 import ./rules/day { Doing }
 import ./wording { clock_text }
 
@@ -16,6 +17,11 @@ pub fn day_of(text: Str, gap_limit: GapLimit = 240) -> List<Text> {
   }
 
   runs
+}
+
+// What's listed to check, apart from the times for which nothing was written.
+pub fn to_check(text: Str, settings: Settings = Settings {}) -> List<Doubt> {
+  doubts(code_diary(text, phrasebook, settings)).filter(doubt => doubt is not :silence(_))
 }
 
 // A time that can only be read one way. `time` counts from midnight, and may pass the next one.
