@@ -1,8 +1,34 @@
-import ../diary_helpers { day_of, to_check }
+import ../diary { Settings }
+import ../diary_helpers { day_of, exactly, to_check }
 
 test "a lunch with no end that takes the afternoon from work is listed" {
   expect day_of("Work 9-5, lunch at 1, bus 5-6")[2..4]
     == ["13:00 Eating + Paid work", "17:00 Travel"]
   expect to_check("Work 9-5, lunch at 1, bus 5-6").size == 1
   expect to_check("Work 9-5, lunch at 1, meeting 2-3") == []
+}
+
+type Minutes = Int where 1 <= it <= 200
+
+test "inferred time is listed just when it takes over an hour from what was stated" (
+  drawn: Minutes,
+  stretches_ends: Bool,
+) {
+  minutes = each(drawn, 60, 61)
+  (time, half) = (exactly(780 + minutes), exactly(780 + minutes / 2))
+  (text, takes_it) = each(
+    ("work 9-5, lunch at 1pm, meeting {time}-5pm", true),
+    ("work 9-5, lunch 12pm-1pm, bus until {time}", true),
+    ("work 9am-{half}, study 9am-{time}, lunch at 1pm, tv 5pm-6pm", true),
+    ("lunch 12pm-1pm, bus, tv 5pm-6pm, work 9am-{time}", true),
+    ("lunch 12pm-1pm, home at 5pm, tv 6pm-7pm, work 9am-{time}", true),
+    ("juggled 9-5, lunch at 1pm, meeting {time}-5pm", true),
+    ("work 9-5, shopping at 1pm, meeting {time}-5pm", false),
+    ("work 9-5, emails at 1pm, meeting {time}-5pm", false),
+    ("work 9-5, tv 9am-5pm, emails at 1pm, meeting {time}-5pm", false),
+    ("lunch at 1pm while minding the baby 1pm-5pm, meeting {time}-5pm", false),
+  )
+
+  listed = to_check(text, Settings { stretches_ends }).filter(doubt => doubt is not :uncoded(_))
+  expect listed.size == if takes_it and minutes > 60 { 1 } else { 0 }
 }
