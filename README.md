@@ -13,7 +13,6 @@ It's written in Stet, whose pages are experimental. It has been tried only in Ch
 
 The first four can put wrong minutes into an export with nothing listed to check.
 
-1. **Should an inferred time give way to a stated one?** Today only priority decides. In "worked 9-5, lunch 1-2, home at 5:45" the journey runs from the end of lunch, so three hours of work become secondary to Travel. In "work 9-5, lunch at 1, bus 5-6" lunch lasts four hours. The journey could wait for work to end, as an entry with no times does, or both could be listed.
 2. **Should an aside's own end or length count from the start of its entry?** "Worked 9-5 while minding the kids for an hour" gives eight hours of Childcare as secondary, and "… until 6" gives only 5 to 6.
 3. **Should a doubtful half of the day be listed?** "Dinner" puts a bare hour after noon, so in "shopped for dinner 10-11, lunch 12-1" both move to the night. A range that ends as it starts, such as "08:00-08:00", goes right round the clock.
 4. **Which other wordings matter in your survey?** "At 10 to 8" is read as a range, "swam 400m" as 400 minutes, and "watched 1917" as 19:17. "Work 9-5, during lunch I read" loses the reading, and "put the kids to bed at 7pm for the night" is Childcare until the day ends.
@@ -67,6 +66,12 @@ A time with no am or pm is put in the half of the day that keeps the story in or
 - If X has a later start of its own and Y has no end, Y goes on through X. So "worked at 9 while minding Tom from 10 to 11" is work until 11.
 - An "I" that follows a word such as "and" or "which" is part of X, so "cooked 8-9 while my wife and I chatted" is one entry. With no such word, "cooked 8-9 while watching a film I like" is misread as two, so write "that I like".
 
+### What's listed to check
+
+Besides phrases with no code, times that couldn't be read or have no words, entries that get no time, and long gaps:
+
+- **An entry whose inferred time takes over 60 minutes, as main, from entries with both ends.** "Work 9-5, lunch at 1, bus 5-6" keeps its four-hour lunch, and lists it. An entry takes nothing from an aside, or in a minute that was stated to have its own code. A time that's counted from a length, or joined from two entries, counts as stated.
+
 ## The rules, and what's proved
 
 These proofs start from entries whose times and codes have been read, and hold for any such entries and any settings.
@@ -77,6 +82,7 @@ These proofs start from entries whose times and codes have been read, and hold f
 - **Counting out lengths makes up no time.** A time is added only to make an entry as long as it said, or to reach the day's edge. It's counted from the entry's own time, or else from a neighbor's, or from the end of whatever was still going on then. So it can shorten a gap from either end, but never splits one.
 - **Stated times stand.** An entry with both ends keeps them, apart from stretching, and its activity is main or secondary in every minute between them.
 - **Missing times are inferred whenever the limit allows.** An entry with only a start, and no entry without a start directly after it, runs to the following start. One with only an end runs from the end of the entry before it, if that has an earlier one, or from the day's start if it's the first. It also waits for any earlier entry with both ends that finishes before it does, so in "worked 9-5, lunch 1-2, home at 5:40" the journey starts at 5. Otherwise either may overlap an entry that has both ends.
+- **No entry's inferred time takes over an hour from stated activities without being listed** to check. Telling whether a given minute was taken is only tested.
 - **Entries with no time between them share their gap.** If it's within the limit, and holds their stated lengths and a minute for each of the others, each gets its length or an even part of the rest, to within a minute. The shares keep the written order, never overlap, and leave nothing between neighbors.
 - **"Stretch stated ends" stretches an end over the whole gap after it,** if the entry has some time, the gap is within the limit, and no other entry was to be placed there. It moves only a stated end, by no more than the limit, and into no minute that an entry would have had without it. It leaves alone an end that the reader marked as not going on, as it does the sleep before a second waking.
 - **A slot that touches no long gap goes to whatever holds the most of its minutes,** which may be unknown. A tie goes to what came first.

@@ -5,6 +5,8 @@ import ../reading/entries { Entry }
 import ../rules/day { Span, day_minutes }
 import ./bands { long_gaps }
 
+const most_taken_unlisted = 60
+
 // The texts are the respondent's own words.
 pub type Doubt =
   | uncoded(Text)
@@ -12,11 +14,18 @@ pub type Doubt =
   | unread_time(Text)
   | unplaced(gap: Span, written: List<Text>)
   | pieced(span: Span, written: Text)
+  | takes_stated_time(minutes: Int, written: Text)
   | silence(Span)
   | no_room(Text)
   | outside_day(Text)
 
 pub fn doubts(coded: Coded) -> List<Doubt> {
+  // No entry's inferred time takes over an hour from stated activities without being listed.
+  claim every at, entry in coded.entries {
+    taken = minutes_taken(coded, at)
+    if taken > 60 { result.has(:takes_stated_time(taken, entry.written)) }
+  }
+
   if coded.entries.is_empty() { return [] }
   var found = uncoded_phrases(coded.entries).map(words => Doubt.uncoded(words))
   for at, entry in coded.entries {
@@ -27,6 +36,9 @@ pub fn doubts(coded: Coded) -> List<Doubt> {
         and span.length() > coded.settings.gap_limit {
       found.push(:pieced(span, entry.written))
     }
+
+    taken = minutes_taken(coded, at)
+    if taken > most_taken_unlisted { found.push(:takes_stated_time(taken, entry.written)) }
 
     match coded.day.placements[at] {
       :too_long(gap) => add_unplaced(edit found, gap, entry.written)
@@ -50,6 +62,40 @@ pub fn doubts(coded: Coded) -> List<Doubt> {
   found
 }
 
+fn minutes_taken(coded: Coded, entry: Int) -> Int {
+  claim result == range_list(0, day_minutes).count(minute => is_taken(coded, entry, minute))
+
+  if coded.timings[entry].span() is not none { return 0 }
+  var taken = 0
+  for minute in 0..day_minutes {
+    invariant taken == range_list(0, minute).count(done => is_taken(coded, entry, done))
+
+    if is_taken(coded, entry, minute) { taken += 1 }
+  }
+
+  taken
+}
+
+// Whether an entry that lacks a start or an end gives this minute its main activity, where entries
+// with both ends would have given it another. An aside has no main activity to lose.
+fn is_taken(coded: Coded, entry: Int, minute: Int) -> Bool {
+  if not coded.day.placements[entry].covers(minute) or coded.timings[entry].span() is not none {
+    return false
+  }
+
+  activity = coded.entries[entry].main?.found?.activity else return false
+  if coded.day.minutes[minute].main != activity { return false }
+
+  var is_stated = false
+  for at, other in coded.entries {
+    if not coded.timings[at].covers(minute) or other.main is none { continue }
+    if other.main?.found?.activity == activity { return false }
+    is_stated = true
+  }
+
+  is_stated
+}
+
 // It has no phrase that could be given a code, so `uncoded_phrases` doesn't list it.
 fn is_wordless(entry: Entry) -> Bool {
   not entry.is_bare_waking and entry.mentions().all(mention => stems(mention.words).is_empty())
@@ -57,6 +103,8 @@ fn is_wordless(entry: Entry) -> Bool {
 
 // Entries that wait on the same gap make one doubt, since one more time may settle them all.
 fn add_unplaced(edit found: List<Doubt>, gap: Span, written: Str) {
+  claim every doubt in old found { doubt is :unplaced(_, _) or found.has(doubt) }
+
   for edit doubt in found {
     if edit doubt is :unplaced(other, waiting) and other == gap { return waiting.push(written) }
   }

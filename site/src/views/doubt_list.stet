@@ -88,6 +88,10 @@ view DoubtText(doubt: Doubt, day_start: Int) {
       "“{written}” is read as one entry of {gap_text(span, day_start)}, which is over the limit. "
       "If it was two things, add when the first ended."
     </p>
+    :takes_stated_time(minutes, written) => <p>
+      "The time inferred for “{written}” takes {length_text(minutes)} from entries with stated times. "
+      "Give it both a start and an end."
+    </p>
     :silence(gap) => <p>"Nothing was written for {gap_text(gap, day_start)}."</p>
     :wordless(written) => <p>"“{written}” doesn’t say what was done."</p>
     :unread_time(written) => <p>"The time in “{written}” couldn’t be read."</p>

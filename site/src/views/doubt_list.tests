@@ -60,6 +60,15 @@ test "a long time that's pieced from two activities is listed, until the advice 
   expect bands(tab, "slots")[1] == "Eating 07:30–08:00"
 }
 
+test "inferred time that takes over an hour from stated time is listed, until it's given an end" {
+  tab = open_with("work 4am-5pm, lunch at 1pm, bus 5pm-4am")
+  expect listed(tab) == [
+    "The time inferred for “lunch at 1pm” takes 4 h from entries with stated times. Give it both a start and an end.",
+  ]
+  tab.type("Diary", "work 4am-5pm, lunch 1pm-5pm, bus 5pm-4am")
+  expect listed(tab) == []
+}
+
 test "the list says when there's more to check than is in sight" {
   tab = open_with("juggled 4am-8, hopped 8-9, swam at 9, showered, read 3pm-4am")
   tab.resize(1280, 800)
