@@ -56,6 +56,20 @@ test "dinner is in the evening" {
   expect day_of("breakfast 7:30-8, dinner 8 to 9")[3] == "20:00 Eating"
 }
 
+test "lunch is in the daytime, even after shopping for dinner" {
+  expect day_of("Work 9-6, lunch 12-1") == [
+    "04:00 Unknown",
+    "09:00 Paid work",
+    "12:00 Eating + Paid work",
+    "13:00 Paid work",
+    "18:00 Unknown",
+  ]
+  expect day_of("Breakfast 7-8, shopped for dinner 10-11, lunch 12-1") == [
+    "04:00 Unknown", "07:00 Eating", "08:00 Unknown", "10:00 Shopping & errands", "11:00 Unknown",
+    "12:00 Eating", "13:00 Unknown",
+  ]
+}
+
 test "a time that can't be read is noticed" {
   entries = read_entries("tea at 7:75, bus at 25, watched 2 films at 8", phrasebook, 240)
   expect entries.map(entry => entry.has_unread_time()) == [true, true, false]
