@@ -1,5 +1,5 @@
 import random
-import ./diary_helpers { day_of, phrasebook }
+import ./diary_helpers { day_of, done_between, exactly, loosely, phrasebook }
 import ./figures/bands { as_written, with_ends }
 import ./figures/doubts { Doubt, doubts }
 
@@ -68,6 +68,38 @@ test "lunch is in the daytime, even after shopping for dinner" {
     "04:00 Unknown", "07:00 Eating", "08:00 Unknown", "10:00 Shopping & errands", "11:00 Unknown",
     "12:00 Eating", "13:00 Unknown",
   ]
+}
+
+// From 11:00 to 3:59 p.m.
+type Lunchtime = Int where 660 <= it < 960
+
+test "a lunch with bare hours is in the daytime, however late the entry before it ends" (
+  time: Lunchtime,
+  overtime: u8,
+  start_hour: Hour,
+) {
+  lunch = each("lunch", "ate my lunch", "had a sandwich for Lunch")
+  (told, from) = each(
+    ("{lunch} {loosely(time)}-{loosely(time + 30)}", time),
+    ("{lunch} at {loosely(time)} for 30 minutes", time),
+    ("{lunch} {loosely(time - 30)}-{loosely(time)}", time - 30),
+    ("{lunch} for 30 minutes until {loosely(time)}", time - 30),
+    ("coffee at {loosely(time - 30)}, {lunch} until {loosely(time)}", time - 30),
+  )
+
+  text = "work 7am-{exactly(1020 + Int(overtime))}, {told}"
+  coded = code_diary(text, phrasebook, Settings { start_hour })
+  expect done_between(coded, from, from + 30) == ["Eating + Paid work"]
+}
+
+test "naming a meal moves nothing that isn't eating or cooking" (start_hour: Hour, quarters: u8) {
+  from = 15 * Int(quarters)
+  times = "{loosely(from)}-{loosely(from + 30)}"
+  before = each("breakfast 7-8,", "work 9-6,", "woke up and")
+  (doing, meal) = (each("shopped", "juggled and drove out"), each("dinner", "supper", "lunch"))
+  settings = Settings { start_hour }
+  expect code_diary("{before} {doing} for {meal} {times}", phrasebook, settings).timings
+    == code_diary("{before} {doing} {times}", phrasebook, settings).timings
 }
 
 test "a time that can't be read is noticed" {

@@ -30,6 +30,9 @@ pub fn exactly(time: Int) -> Text {
   "{(hour + 11) % 12 + 1}:{(time % 60).zero_pad(2)}{if hour < 12 { "am" } else { "pm" }}"
 }
 
+// A time with no a.m. or p.m.
+pub fn loosely(time: Int) -> Text { exactly(time).trim_suffix("am").trim_suffix("pm") }
+
 // The different things that were done, before rounding, in the part of this time that's inside the
 // diary day. `from` and `to` count from midnight.
 pub fn done_between(coded: Coded, from: Int, to: Int) -> List<Text> {

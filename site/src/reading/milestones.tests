@@ -1,5 +1,5 @@
 import ../diary { GapLimit, Settings, code_diary }
-import ../diary_helpers { day_of, done_between, exactly, phrasebook, pick }
+import ../diary_helpers { day_of, done_between, exactly, loosely, phrasebook, pick }
 import ../figures/doubts { doubts, uncoded_phrases }
 
 // From 4:10 a.m. to 11:50 a.m.
@@ -14,9 +14,6 @@ const riders: List<Text> = [
   "", "again", "early", "late", "the next morning", "next day", "early the next day",
   "again next morning",
 ]
-
-// A time with no a.m. or p.m.
-fn loosely(time: Int) -> Text { exactly(time).trim_suffix("am").trim_suffix("pm") }
 
 // The waking, with its time in one of the places where people put it.
 fn told(form: u8, rider: u8, order: u8, time: Str, activity: Str = "") -> Text {
