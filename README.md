@@ -35,7 +35,10 @@ It reads English. A line break, a comma, a full stop or "then" ends an entry.
 | Both, or a length | `9 to 5`, `between 7 and 8`, `9-12 and 1-5`, `for an hour and a half`, `for 1 1/2 hours` |
 | At the same time | `while …`, `meanwhile …`, `with the radio on`, `cooked and ate` |
 
-A time with no am or pm is put in the half of the day that keeps the story in order. But a diary is on the 24-hour clock if all its times are written like `09:00` or `1030`, and one is 13:00 or later.
+A time with no am or pm is put in the half of the day that keeps the story in order. But a diary is on the 24-hour clock if all its times are written like `09:00` or `1030`, and one is 13:00 or later. Some words settle it too:
+
+- **"Lunch",** in an entry with the code of "ate", puts a bare hour from 11:00 to 3:59 in the daytime. That's its start, or else its end if no start says am or pm.
+- **"Dinner" and "supper"** put a bare start after noon, but only with the code of "ate" or "cooked". So "shopped for dinner 10-11" goes by the story's order. "Afternoon", "evening" and "tonight" do so with any code.
 
 ### Pasting
 

@@ -54,6 +54,17 @@ test "a second activity after and is kept" {
 
 test "dinner is in the evening" {
   expect day_of("breakfast 7:30-8, dinner 8 to 9")[3] == "20:00 Eating"
+  expect day_of("breakfast 7:30-8, made supper 8 to 9")[3] == "20:00 Cooking"
+}
+
+test "a lunch that's said to be at night stays there" {
+  expect day_of("tea 6pm-7pm, work 8pm-3am, lunch {each("11pm-12", "11-12am")}")[4]
+    == "23:00 Eating + Paid work"
+}
+
+test "a lunch that ends before the last entry did isn't run on into the night" {
+  expect day_of("work 9-5, lunch until 1, tv 8-10", gap_limit: 720)[2..]
+    == ["17:00 Unknown", "20:00 TV & screens", "22:00 Unknown"]
 }
 
 test "lunch is in the daytime, even after shopping for dinner" {

@@ -1,6 +1,6 @@
 // Groups a diary's words into clauses, each with one main thing, its asides and its times.
 import ../coding/phrases { is_little_word }
-import ./clock { Clock, half_day }
+import ./clock { Clock }
 import ./fragments { Break, Fragment, fragments, subject_in }
 import ./said { Said, read_said }
 import ./tokens { Token, tokens }
@@ -21,12 +21,6 @@ pub fn Clause.has_words(self) -> Bool { @main != "" or not @asides.is_empty() }
 
 pub fn Clause.has_word(self, words: [Str]) -> Bool {
   tokens(@main).any(token => words.has(token.text))
-}
-
-// "Dinner at 8" is in the evening, even if breakfast at 7:30 was the last thing mentioned.
-pub fn Clause.said_with_evening_hint(self) -> Said {
-  if not @has_word(["dinner", "supper", "afternoon", "evening", "tonight"]) { return @said }
-  Said { ..@said, start: @said.start.map(clock => clock.settled_from(half_day)) }
 }
 
 pub fn clauses(diary: Str) -> List<Clause> {

@@ -3,6 +3,7 @@ import ../coding/phrases { Match, Phrasebook }
 import ../rules/activities { Activities }
 import ../rules/timing { Timing }
 import ./clauses { Clause, clauses }
+import ./hints { said_with_hints }
 import ./milestones { is_sleep, with_milestones_read }
 import ./timeline { Fitted, fit }
 import ./tokens { tokens }
@@ -52,7 +53,8 @@ pub fn read_entries(diary: Str, phrases: Phrasebook, day_start: Int) -> List<Ent
   parts = with_milestones_read(clauses(diary), phrases)
   opens_asleep = parts.first() is some(first)
     and first.clause.has_word(["slept", "sleep", "sleeping", "asleep", "bed"])
-  fitted = fit(parts.map(part => part.clause.said_with_evening_hint()), day_start, opens_asleep)
+  saids = parts.map(part => said_with_hints(part.clause, phrases, part.sequel))
+  fitted = fit(saids, day_start, opens_asleep)
 
   var entries = List<Entry>()
   for at, part in parts {

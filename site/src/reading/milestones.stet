@@ -3,6 +3,7 @@
 import ../coding/phrases { Phrasebook }
 import ./clauses { Clause }
 import ./clock { Clock, half_day }
+import ./hints { said_with_hints }
 import ./said { Said, Waking }
 import ./waking_words { Day, WakingWords, read_waking }
 
@@ -101,7 +102,7 @@ fn joined(last: Clause, next: Clause, phrases: Phrasebook) -> Clause? {
 
 fn add_waking(edit parts: List<Part>, clause: Clause, words: WakingWords, phrases: Phrasebook) {
   if words.activity is some(main) and clause.said.start is not none {
-    said = on_day(clause.said_with_evening_hint(), words.day)
+    said = on_day(said_with_hints(Clause { ..copy clause, main }, phrases), words.day)
     end_sleep(edit parts, Clause { ..copy clause, asides: [], said }, words.day, phrases)
     parts.push(Part { clause: Clause { ..clause, main, said, is_pieced: false } })
   } else if is_moment(clause.said) {
@@ -170,7 +171,7 @@ fn have_same_phrase(one: Str, other: Str, phrases: Phrasebook) -> Bool {
   phrases.find(one) == phrases.find(other)
 }
 
-fn have_same_code(one: Str, other: Str, phrases: Phrasebook) -> Bool {
+pub fn have_same_code(one: Str, other: Str, phrases: Phrasebook) -> Bool {
   claim result
     == (phrases.find(one) is some(first)
       and phrases.find(other) is some(second)

@@ -13,6 +13,8 @@ pub data Said {
   waking: Waking? = none,
   // It may only be telling the last entry's end again, as in "worked 9-5, finished work at 4:50".
   may_retell_end: Bool = false,
+  // Its end was put in the daytime by "lunch", which may be before the last entry's end.
+  ends_lunch: Bool = false,
 }
 
 // What's known of an end that is a waking.
@@ -127,7 +129,7 @@ fn read_time(words: [Text], may_be_range: Bool) -> Read<Clock>? {
 }
 
 // In "7-8pm" the start is the seven o'clock that comes last before 8 pm.
-fn sharing_half_of_day(start: Clock, end: Clock) -> Clock {
+pub fn sharing_half_of_day(start: Clock, end: Clock) -> Clock {
   if start.is_exact or not end.is_exact { return start }
 
   // The start of "9:00-22:00" could be either, so the entries around it decide.

@@ -180,8 +180,7 @@ fn Story.finish(self, said: Said, start: Int?) -> Offsets {
   }
 
   end = if said.end is some(clock) {
-    earliest = if said.may_retell_end { @reached - retelling_slack - 1 } else { @reached }
-    from = start else @not_before_its_day(said, earliest)
+    from = start else @not_before_its_day(said, @before_end_of(said))
     @after(
       if said.passes_midnight and not clock.is_exact { @into_night(from) } else { from },
       clock,
@@ -195,6 +194,12 @@ fn Story.finish(self, said: Said, start: Int?) -> Offsets {
   }
 
   Offsets { start, end, length: said.length, repeats_waking: repeat is not none and end == repeat }
+}
+
+// The time after which an end with no start is looked for.
+fn Story.before_end_of(self, said: Said) -> Int {
+  if said.ends_lunch { return max(@reached - half_day, 0) }
+  if said.may_retell_end { @reached - retelling_slack - 1 } else { @reached }
 }
 
 // The last minute before the next midnight, unless this time is in the small hours already.

@@ -1,0 +1,44 @@
+// Settles the half of the day by an entry's words, such as "lunch" or "tonight".
+import ../coding/phrases { Phrasebook, stems }
+import ./clauses { Clause }
+import ./clock { Clock, half_day }
+import ./milestones { have_same_code }
+import ./said { Said, sharing_half_of_day }
+
+const earliest_lunch = 11 * 60
+const latest_lunch = 15 * 60 + 59
+
+// `sequel` has the words of an entry that gave this one its end.
+pub fn said_with_hints(clause: Clause, phrases: Phrasebook, sequel: Str = "") -> Said {
+  said = clause.said
+  says_lunch = is_lunch(clause.main, phrases)
+  if says_lunch and at_lunchtime(said.start) is some(start) { return Said { ..said, start } }
+  if (says_lunch or is_lunch(sequel, phrases))
+      and said.start?.is_exact != true
+      and at_lunchtime(said.end) is some(end) {
+    start = said.start.map(clock => sharing_half_of_day(clock, end))
+    return Said { ..said, start, end, ends_lunch: true }
+  }
+
+  if not is_after_noon(clause, phrases) { return said }
+  Said { ..said, start: said.start.map(clock => clock.settled_from(half_day)) }
+}
+
+fn is_lunch(words: Str, phrases: Phrasebook) -> Bool {
+  stems(words).has("lunch") and have_same_code(words, "ate", phrases)
+}
+
+// A bare hour from 11 to 3, put in the daytime.
+fn at_lunchtime(said: Clock?) -> Clock? {
+  clock = try said
+  settled = clock.settled_from(earliest_lunch)
+  if not clock.is_exact and settled.minutes <= latest_lunch { settled } else { none }
+}
+
+// "Dinner at 8" is in the evening, even if breakfast at 7:30 was the last thing mentioned. Shopping
+// for dinner can be at any time.
+fn is_after_noon(clause: Clause, phrases: Phrasebook) -> Bool {
+  clause.has_word(["afternoon", "evening", "tonight"])
+    or (clause.has_word(["dinner", "supper"])
+      and ["ate", "cooked"].any(verb => have_same_code(clause.main, verb, phrases)))
+}
