@@ -32,3 +32,11 @@ test "inferred time is listed just when it takes over an hour from what was stat
   listed = to_check(text, Settings { stretches_ends }).filter(doubt => doubt is not :uncoded(_))
   expect listed.size == if takes_it and minutes > 60 { 1 } else { 0 }
 }
+
+test "a bare start that's put in the small hours is listed, and so is a range that ends as it starts" {
+  expect day_of("Breakfast 7-8, TV 8pm-11pm, read 12-1")[5..]
+    == ["00:00 Reading & hobbies", "01:00 Unknown"]
+  expect to_check("Breakfast 7-8, TV 8pm-11pm, read 12-1").size == 1
+  expect to_check("Breakfast 7-8, TV 8pm-11pm, read 12am-1am") == []
+  expect to_check("tea 07:00-08:00, work 08:00-08:00").size == 1
+}
