@@ -1,5 +1,5 @@
-import ../diary { Settings }
-import ../diary_helpers { day_of, exactly, to_check }
+import ../diary { Hour, Settings }
+import ../diary_helpers { day_of, exactly, loosely, to_check }
 
 test "a lunch with no end that takes the afternoon from work is listed" {
   expect day_of("Work 9-5, lunch at 1, bus 5-6")[2..4]
@@ -39,4 +39,28 @@ test "a bare start that's put in the small hours is listed, and so is a range th
   expect to_check("Breakfast 7-8, TV 8pm-11pm, read 12-1").size == 1
   expect to_check("Breakfast 7-8, TV 8pm-11pm, read 12am-1am") == []
   expect to_check("tea 07:00-08:00, work 08:00-08:00").size == 1
+}
+
+// From 11 p.m. to 5:30 a.m.
+type Night = Int where 1380 <= it <= 1770
+
+test "a start in the night is listed just when it's bare, before four, and not of sleep" (
+  drawn: Night,
+) {
+  from = each(drawn, 1439, 1440, 1679, 1680)
+  (words, is_sleep) =
+    each(("read", false), ("worked while listening to music", false), ("napped", true))
+  is_bare = each(true, false)
+  start = if is_bare { loosely(from) } else { exactly(from) }
+  text = "tea 7-8, tv 8pm-11pm, {words} at {start} for 20 minutes"
+  is_listed = to_check(text, Settings { start_hour: 6 }) != []
+  expect is_listed == (is_bare and not is_sleep and 1440 <= from < 1680)
+}
+
+test "a range is listed just when it ends as it starts" (minutes: Minutes, start_hour: Hour) {
+  from = 420 + 4 * minutes
+  to = from + each(0, 1, 719)
+  range = each("{exactly(from)}-{exactly(to)}", "from {loosely(from)} to {loosely(to)}")
+  text = "tea 6am-{exactly(from)}, {each("worked", "slept")} {range}"
+  expect (to_check(text, Settings { start_hour }) != []) == (from == to)
 }
