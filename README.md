@@ -14,7 +14,6 @@ It's written in Stet, whose pages are experimental. It has been tried only in Ch
 The first four can put wrong minutes into an export with nothing listed to check.
 
 2. **Should an aside's own end or length count from the start of its entry?** "Worked 9-5 while minding the kids for an hour" gives eight hours of Childcare as secondary, and "… until 6" gives only 5 to 6.
-3. **Should a doubtful half of the day be listed?** "Dinner" puts a bare hour after noon, so in "shopped for dinner 10-11, lunch 12-1" both move to the night. A range that ends as it starts, such as "08:00-08:00", goes right round the clock.
 4. **Which other wordings matter in your survey?** "At 10 to 8" is read as a range, "swam 400m" as 400 minutes, and "watched 1917" as 19:17. "Work 9-5, during lunch I read" loses the reading, and "put the kids to bed at 7pm for the night" is Childcare until the day ends.
 5. **Should two entries be joined only if their words agree?** Today the same code is enough, so "breakfast at 7:30, lunch until 1" is one meal, which is listed to check when it's over the gap limit.
 6. **Should pasting guess less?** "Mrs Cook:" and "1001:" don't begin a diary, so those days join the one before. A spreadsheet's header row becomes a diary, and so does each row whose first column is a time such as 0700. The dialog's preview and count are the only sign.
@@ -74,6 +73,8 @@ A time with no am or pm is put in the half of the day that keeps the story in or
 Besides phrases with no code, times that couldn't be read or have no words, entries that get no time, and long gaps:
 
 - **An entry whose inferred time takes over 60 minutes, as main, from entries with both ends.** "Work 9-5, lunch at 1, bus 5-6" keeps its four-hour lunch, and lists it. An entry takes nothing from an aside, or in a minute that was stated to have its own code. A time that's counted from a length, or joined from two entries, counts as stated.
+- **Any entry but sleep whose bare start is put between midnight and 04:00,** as in "TV 8pm-11pm, read 12-1". A waking is an end, so it isn't listed.
+- **Any range that ends as it starts.** "08:00-08:00" is still read as 24 hours, and "8-8" as twelve. That includes one that's joined from two entries.
 
 ## The rules, and what's proved
 

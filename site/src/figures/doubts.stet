@@ -12,6 +12,8 @@ pub type Doubt =
   | uncoded(Text)
   | wordless(Text)
   | unread_time(Text)
+  | small_hours(Text)
+  | ends_as_it_starts(Text)
   | unplaced(gap: Span, written: List<Text>)
   | pieced(span: Span, written: Text)
   | takes_stated_time(minutes: Int, written: Text)
@@ -31,6 +33,8 @@ pub fn doubts(coded: Coded) -> List<Doubt> {
   for at, entry in coded.entries {
     if is_wordless(entry) { found.push(:wordless(entry.written)) }
     if entry.has_unread_time() { found.push(:unread_time(entry.written)) }
+    if entry.is_put_in_small_hours { found.push(:small_hours(entry.written)) }
+    if entry.ends_as_it_starts { found.push(:ends_as_it_starts(entry.written)) }
     if entry.is_pieced
         and coded.timings[at].span() is some(span)
         and span.length() > coded.settings.gap_limit {

@@ -36,9 +36,10 @@ test "inferred time is listed just when it takes over an hour from what was stat
 test "a bare start that's put in the small hours is listed, and so is a range that ends as it starts" {
   expect day_of("Breakfast 7-8, TV 8pm-11pm, read 12-1")[5..]
     == ["00:00 Reading & hobbies", "01:00 Unknown"]
-  expect to_check("Breakfast 7-8, TV 8pm-11pm, read 12-1").size == 1
+  expect to_check("Breakfast 7-8, TV 8pm-11pm, read 12-1") == [:small_hours("read 12-1")]
   expect to_check("Breakfast 7-8, TV 8pm-11pm, read 12am-1am") == []
-  expect to_check("tea 07:00-08:00, work 08:00-08:00").size == 1
+  expect to_check("tea 07:00-08:00, work 08:00-08:00") == [:ends_as_it_starts("work 08:00-08:00")]
+  expect to_check("tea 7-8, work {each("8am-8pm", "8-8pm", "10:00-22:00", "22:00-10:00")}") == []
 }
 
 // From 11 p.m. to 5:30 a.m.

@@ -23,6 +23,15 @@ pub fn Clock.settled_from(self, earliest: Int) -> Clock {
   Clock { minutes: minutes % (2 * half_day), is_exact: true }
 }
 
+pub fn is_same_time(one: Clock?, other: Clock?) -> Bool {
+  (some(a), some(b)) = (one, other) else return false
+  if a.is_exact and b.is_exact {
+    a.minutes == b.minutes
+  } else {
+    (a.minutes - b.minutes) % half_day == 0
+  }
+}
+
 const number_words: List<Text> = [
   "zero", "one", "two", "three", "four", "five", "six", "seven", "eight", "nine", "ten", "eleven",
   "twelve", "thirteen", "fourteen", "fifteen", "sixteen", "seventeen", "eighteen", "nineteen",

@@ -1,6 +1,7 @@
 // Turns a diary's text into entries, each with its times and its coded phrases.
 import ../coding/phrases { Match, Phrasebook }
 import ../rules/activities { Activities }
+import ../rules/day { day_minutes }
 import ../rules/timing { Timing }
 import ./clauses { Clause, clauses }
 import ./hints { said_with_hints }
@@ -8,6 +9,7 @@ import ./milestones { is_sleep, with_milestones_read }
 import ./timeline { Fitted, fit }
 import ./tokens { tokens }
 import ./wakings { ends_no_sleep, getting_up_after, is_repeated }
+import ./said { Said }
 
 // Some of the respondent's words, and what the codebook makes of them.
 pub data Mention { words: Text, found: Match? }
@@ -21,6 +23,9 @@ pub data Entry {
   is_clipped: Bool,
   // Its start and its end were told of different things, so the time between may really be a gap.
   is_pieced: Bool,
+  // Only the story's order says which half of the day it starts in, and that put it in the night.
+  is_put_in_small_hours: Bool = false,
+  ends_as_it_starts: Bool = false,
   // It's a waking that ends no sleep. It takes no time, and only parts the entries on either side.
   is_bare_waking: Bool = false,
 }
@@ -60,6 +65,9 @@ pub fn read_entries(diary: Str, phrases: Phrasebook, day_start: Int) -> List<Ent
   for at, part in parts {
     var entry = entry_for(part.clause, fitted[at], diary, phrases)
     entry.asides.append(also_in(part.sequel, phrases))
+    entry.is_put_in_small_hours = is_bare_in_small_hours(saids[at], fitted[at], day_start)
+      and not is_sleep(entry.mentions().first()?.words else "", phrases)
+    entry.ends_as_it_starts = part.clause.said.ends_as_it_starts()
     if entries.last() is some(last) and is_aside_during(entry, part.clause, last) {
       entry.main = last.main
     }
@@ -79,6 +87,12 @@ pub fn read_entries(diary: Str, phrases: Phrasebook, day_start: Int) -> List<Ent
   }
 
   entries
+}
+
+fn is_bare_in_small_hours(said: Said, fitted: Fitted, day_start: Int) -> Bool {
+  said.start?.is_exact == false
+    and fitted.offsets.start is some(start)
+    and (day_start + start).floor_mod(day_minutes) < 4 * 60
 }
 
 // In "worked at 9 while minding Tom from 10 to 11", the work has no end, so it would stop at the

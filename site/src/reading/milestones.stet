@@ -2,7 +2,7 @@
 // rewrites them as clauses about what was going on before, and joins an end to its start.
 import ../coding/phrases { Phrasebook }
 import ./clauses { Clause }
-import ./clock { Clock, half_day }
+import ./clock { Clock, half_day, is_same_time }
 import ./hints { said_with_hints }
 import ./said { Said, Waking }
 import ./waking_words { Day, WakingWords, read_waking }
@@ -243,13 +243,4 @@ fn ended_at(said: Said, end: Clock) -> Said? {
   // A clock shows the same time once in each period, so this takes the nearer to the counted end.
   early = (start.minutes + length - end.minutes).floor_mod(period)
   if early < min(length, period / 2) { Said { ..said, length: length - early } } else { none }
-}
-
-fn is_same_time(one: Clock?, other: Clock?) -> Bool {
-  (some(a), some(b)) = (one, other) else return false
-  if a.is_exact and b.is_exact {
-    a.minutes == b.minutes
-  } else {
-    (a.minutes - b.minutes) % half_day == 0
-  }
 }

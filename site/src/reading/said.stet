@@ -1,5 +1,5 @@
 // Reads the phrases that say when something happened, such as "from 9 to 5" or "for an hour".
-import ./clock { Clock, Read, half_day, read_clock }
+import ./clock { Clock, Read, half_day, is_same_time, read_clock }
 import ./lengths { read_length, unit_minutes }
 
 // The times as the respondent put them, before they're fitted to the diary day.
@@ -33,6 +33,11 @@ pub fn Said.has_end(self) -> Bool {
 }
 
 pub fn Said.is_range(self) -> Bool { @start is not none and @has_end() }
+
+// "8-8" and "08:00-08:00" do, but "22:00-10:00" doesn't.
+pub fn Said.ends_as_it_starts(self) -> Bool {
+  is_same_time(@start, @end) and (@start?.on_24_hours is none or @start?.minutes == @end?.minutes)
+}
 
 // Both sets of times together, or none if they can't belong to one entry.
 pub fn Said.joined(self, other: Said) -> Said? {

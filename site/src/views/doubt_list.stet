@@ -95,6 +95,12 @@ view DoubtText(doubt: Doubt, day_start: Int) {
     :silence(gap) => <p>"Nothing was written for {gap_text(gap, day_start)}."</p>
     :wordless(written) => <p>"“{written}” doesn’t say what was done."</p>
     :unread_time(written) => <p>"The time in “{written}” couldn’t be read."</p>
+    :small_hours(written) => <p>
+      "“{written}” is read as starting between midnight and 04:00. Add am or pm."
+    </p>
+    :ends_as_it_starts(written) => <p>
+      "“{written}” ends at the time that it starts. Check both times, and am or pm."
+    </p>
     :no_room(written) => <p>"The entries around “{written}” leave it no time."</p>
     :outside_day(written) => <p>"“{written}” is outside the diary day. Try adding am or pm."</p>
   }

@@ -6,7 +6,9 @@ with test_tabs
 fn listed(tab: BrowserTab) -> List<Text> { tab.texts(css(".doubts li p")) }
 
 test "a phrase that's coded once is coded in every diary" {
-  tab = open_with("Ana: pottered about from 4am-4am\nBo: pottering in the shed 4am-4am")
+  tab = open_with(
+    "Ana: pottered about from 4am for 24 hours\nBo: pottering in the shed from 4am for 24 hours"
+  )
   expect listed(tab) == ["“pottered about” has no code."]
   expect tab.texts(css(".diary .badge")) == ["1", "1"]
 
@@ -69,6 +71,16 @@ test "inferred time that takes over an hour from stated time is listed, until it
   expect listed(tab) == []
 }
 
+test "a doubtful half of the day is listed, until it's given" {
+  tab = open_with("worked 4-4, tv 4pm-11pm, read 12-1")
+  expect listed(tab) == [
+    "“worked 4-4” ends at the time that it starts. Check both times, and am or pm.",
+    "“read 12-1” is read as starting between midnight and 04:00. Add am or pm.",
+  ]
+  tab.type("Diary", "worked 4am-4pm, tv 4pm-11pm, read 12am-1am")
+  expect listed(tab) == []
+}
+
 test "the list says when there's more to check than is in sight" {
   tab = open_with("juggled 4am-8, hopped 8-9, swam at 9, showered, read 3pm-4am")
   tab.resize(1280, 800)
@@ -97,13 +109,13 @@ fn expect_true_count(tab: BrowserTab) {
 
 test "whatever is out of sight is counted, as the diary, the window and the scrolling change" {
   set_time_limit(5m)
-  tab = open_with("worked 4am-4am")
+  tab = open_with("worked from 4am for 24 hours")
   for width in [1280, 800, 390] {
     tab.resize(width, 800)
     expect_true_count(tab)
     for count in [6, 2, 7] {
       words = List.filled_by(count, at => "zo{"x".repeat(at * at / 3)}{at}q")
-      tab.type("Diary", "worked 4am-4am while {words.join(" while ")}")
+      tab.type("Diary", "worked from 4am for 24 hours while {words.join(" while ")}")
       expect tab.is_visible("{count} to check")
       expect_true_count(tab)
     }
