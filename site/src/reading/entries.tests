@@ -154,14 +154,23 @@ test "from the text on, what was told stands and no long gap is filled" (
   }
 }
 
-// README.md gives these as the places where the proof of the gap rule stops.
-test "two times that are read as one entry's leave no gap between them, whatever the limit" {
-  expect day_of("Breakfast at 7:30, lunch until 1", gap_limit: 0)
+test "a start and an end that were told of different things leave a long gap between them" {
+  expect day_of(
+    each(
+      "Breakfast at 7:30, lunch until 1",
+      "Breakfast at 7:30 while listening to the radio until 1",
+      "At 7:30 had breakfast and worked until 1",
+      "Nap at 2pm, slept all night",
+    )
+  ) == ["04:00 Unknown"]
+}
+
+test "they still go together within the limit, on arriving, and for a night's sleep" {
+  expect day_of("Breakfast at 7:30, lunch until 1", gap_limit: 360)
     == ["04:00 Unknown", "07:30 Eating", "13:00 Unknown"]
-  expect day_of("Breakfast at 7:30 while listening to the radio until 1", gap_limit: 0)
-    == ["04:00 Unknown", "07:30 Eating + Radio & music", "13:00 Unknown"]
-  expect day_of("At 7:30 had breakfast and worked until 1", gap_limit: 0)
-    == ["04:00 Unknown", "07:30 Eating + Paid work", "13:00 Unknown"]
+  expect day_of("Breakfast 7-8, arrived at the office at 8:40, worked until 5")[3..]
+    == ["08:40 Paid work", "17:00 Unknown"]
+  expect day_of("Breakfast 7-8, bed at 10pm, slept until 6:30")[3..] == ["22:00 Sleep"]
 }
 
 test "a start and an end that were told of different things are listed to check, if over the limit" {
