@@ -2,7 +2,7 @@
 // from the text, and work out from README.md alone which times the respondent told.
 import random
 import ../diary { GapLimit, Settings, code_diary }
-import ../diary_helpers { day_of, exactly, phrasebook }
+import ../diary_helpers { day_of, exactly, phrasebook, to_check }
 import ../figures/doubts { doubts }
 import ../rules/day { Doing }
 
@@ -41,8 +41,8 @@ fn Telling.text(self) -> Text {
 
 fn Telling.has_end(self) -> Bool { @form is not :start | :started | :untimed }
 
-// Breakfast and lunch have the same code.
-const doings: List<Text> = ["work", "sleep", "breakfast", "lunch", "bus"]
+// Breakfast and lunch have the same code, and so have sleep and a nap.
+const doings: List<Text> = ["work", "sleep", "nap", "breakfast", "lunch", "bus"]
 
 // A day's entries in order. Many of their lengths and pauses are on either side of the limit.
 fn drawn_day(edit rng: random.Rng, settings: Settings) -> List<Telling> {
@@ -92,10 +92,14 @@ fn with_lengths_moved(take day: List<Telling>) -> List<Telling> {
 }
 
 // What the respondent gave both ends of, in one entry or in two that are joined.
-fn spanned(day: [Telling]) -> List<Telling> {
+fn spanned(day: [Telling], gap_limit: Int) -> List<Telling> {
   var spans = day.filter(it => it.form is :range | :start_and_length | :length)
   for at in 1..day.size {
     (opening, closing) = (day[at - 1], day[at])
+    are_different =
+      opening.form == :start and closing.form == :until and opening.words != closing.words
+    if are_different and closing.to - opening.from > gap_limit { continue }
+
     is_same = closing.form is :until | :finished_it | :waking
       and code_of(closing.words) == code_of(opening.words)
     if opening.form is :start | :started and (is_same or closing.form == :finished) {
@@ -121,7 +125,7 @@ fn faults_in(told: [Telling], settings: Settings) -> List<Text> {
   text = told.map(it => it.text()).join(", ")
   day = with_lengths_moved(told.list())
   coded = code_diary(text, phrasebook, settings).day
-  (spans, start) = (spanned(day), settings.day_start())
+  (spans, start) = (spanned(day, settings.gap_limit), settings.day_start())
   var faults = List<Text>()
   for span in spans {
     minutes = coded.minutes[span.from - start..span.to - start]
@@ -185,34 +189,62 @@ test "a start and an end that were told of different things are listed to check,
 
 type Minutes = Int where 1 <= it <= 800
 
-test "time over the limit is coded in silence only if one activity was said to fill it" (
+// What becomes of the time between a start and an end, when it's over the limit.
+type Outcome = gap | listed | coded
+
+test "time over the limit is coded only if one activity was said to fill it" (
   drawn: Minutes,
   gap_limit: GapLimit,
 ) {
+  set_time_limit(2m)
   minutes = each(drawn, max(gap_limit, 1), gap_limit + 1)
   (from, to) = (exactly(450), exactly(450 + minutes))
-  (told, is_one_thing) = each(
-    ("breakfast at {from}, lunch until {to}", false),
-    ("breakfast at {from}, finished lunch at {to}", false),
-    ("bus at {from} and train until {to}", false),
-    ("breakfast at {from} while listening to the radio until {to}", false),
-    ("breakfast at {from} while listening to the radio for {minutes} minutes", false),
-    ("while listening to the radio from {from}, I had lunch until {to}", false),
-    ("at {from} had breakfast and worked until {to}", false),
-    ("at {from} had breakfast and worked for {minutes} minutes", false),
-    ("cooked and ate {from}-{to}", true),
-    ("at {from}, worked, until {to}", true),
-    ("worked {from}-{to} while listening to the radio", true),
-    ("started work at {from}, worked until {to}", true),
-    ("started work at {from}, left work at {to}", true),
-    ("started work at {from} and finished at {to}", true),
-    ("at {from} woke up and worked until {to}", true),
-    ("bed at {from}, up at {to}", true),
-    ("at {from} went to bed and slept until {to}", true),
+  (told, over_limit): (Text, Outcome) = each(
+    ("breakfast at {from}, lunch until {to}", :gap),
+    ("breakfast at {from}, started lunch until {to}", :gap),
+    ("bus at {from} and train until {to}", :gap),
+    ("nap at {from}, slept until {to}", :gap),
+    ("dozed at {from}, slept until {to}", :gap),
+    ("bed at {from}, napped until {to}", :gap),
+    ("breakfast at {from} while listening to the radio until {to}", :gap),
+    ("breakfast at {from} while listening to the radio for {minutes} minutes", :gap),
+    ("breakfast at {from} while reading until {to} while minding the baby", :gap),
+    ("while listening to the radio from {from}, I had lunch until {to}", :gap),
+    ("lunch until {to} while listening to the radio from {from}", :gap),
+    ("at {from} had breakfast and worked until {to}", :gap),
+    ("at {from}, had breakfast and worked until {to}", :gap),
+    ("at {from} had breakfast and worked for {minutes} minutes", :gap),
+    ("at {from} woke up and had breakfast and worked until {to}", :gap),
+    ("breakfast at {from}, finished lunch at {to}", :listed),
+    ("started breakfast at {from}, lunch until {to}", :listed),
+    ("began work at {from} while listening to the radio until {to}", :listed),
+    ("arrived at the office at {from}, worked until {to}", :listed),
+    ("at {from} got to the office and worked until {to}", :listed),
+    ("at {from} went to work and worked until {to}", :listed),
+    ("at {from} while minding the baby I worked until {to}", :listed),
+    ("cooked and ate {from}-{to}", :coded),
+    ("cooked and ate at {from} for {minutes} minutes", :coded),
+    ("at {from}, worked, until {to}", :coded),
+    ("worked {from}-{to} while listening to the radio", :coded),
+    ("started work at {from}, worked until {to}", :coded),
+    ("started work at {from}, left work at {to}", :coded),
+    ("started work at {from} and finished at {to}", :coded),
+    ("at {from} woke up and worked until {to}", :coded),
+    ("bed at {from}, up at {to}", :coded),
+    ("nap at {from}, up at {to}", :coded),
+    ("nap at {from}, napped until {to}", :coded),
+    ("dozed off at {from}, slept until {to}", :coded),
+    ("at {from} went to bed and slept until {to}", :coded),
   )
 
-  coded = code_diary("swam 4am-{from}. {told}", phrasebook, Settings { gap_limit })
-  expect coded.day.minutes[210..210 + minutes].all(doing => doing.main is not none)
-  is_listed = doubts(coded).any(doubt => doubt is not :silence(_))
-  expect is_listed == (minutes > gap_limit and not is_one_thing)
+  (text, settings) = ("swam 4am-{from}. {told}", Settings { gap_limit })
+  between = code_diary(text, phrasebook, settings).day.minutes[210..210 + minutes].list()
+  outcome = if minutes > gap_limit { over_limit } else { :coded }
+  expect between.all(doing => if outcome == :gap {
+    doing == Doing {}
+  } else {
+    doing.main is not none
+  })
+
+  expect (to_check(text, settings) == []) == (outcome == :coded)
 }
