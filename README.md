@@ -15,7 +15,6 @@ The first four can put wrong minutes into an export with nothing listed to check
 
 2. **Should an aside's own end or length count from the start of its entry?** "Worked 9-5 while minding the kids for an hour" gives eight hours of Childcare as secondary, and "… until 6" gives only 5 to 6.
 4. **Which other wordings matter in your survey?** "At 10 to 8" is read as a range, "swam 400m" as 400 minutes, and "watched 1917" as 19:17. "Work 9-5, during lunch I read" loses the reading, and "put the kids to bed at 7pm for the night" is Childcare until the day ends.
-5. **Should two entries be joined only if their words agree?** Today the same code is enough, so "breakfast at 7:30, lunch until 1" is one meal, which is listed to check when it's over the gap limit.
 6. **Should pasting guess less?** "Mrs Cook:" and "1001:" don't begin a diary, so those days join the one before. A spreadsheet's header row becomes a diary, and so does each row whose first column is a time such as 0700. The dialog's preview and count are the only sign.
 
 ## Using it
@@ -56,7 +55,9 @@ A time with no am or pm is put in the half of the day that keeps the story in or
 
 ### A start and an end in two entries
 
-- An entry with only a start, directly followed by one with the same code and only an end, is one entry with both, whatever the gap limit. So it is with "started work at 9, worked until 5" and "bed at 10, up at 7". "All night" and "for the night" count as ends, and put a bare hour that ends the entry after midnight.
+- An entry with only a start, directly followed by one with the same code and only an end, is one entry with both. So it is with "started work at 9, worked until 5" and "bed at 10, up at 7". "All night" and "for the night" count as ends, and put a bare hour that ends the entry after midnight.
+- **Over the gap limit, a start and an end told of different things leave a long gap,** and both are listed to check. Things are different unless the same phrase of the codebook codes both. That covers "breakfast at 7:30, lunch until 1", and an end or a length after "while" or "and", as in "at 7:30 had breakfast and worked until 1".
+- **They still go together** for sleep that isn't a nap, or where the one with the start says "started", "began", "arrived" or "got to". So does an end that's a waking, or is like "finished work at 5". A sleep is a nap if either half has a form of "nap" or "doze", other than "dozed off". What's joined from different things is listed to check when it's over the limit, unless it's sleep.
 - A bare "finished at 5" ends the entry just before it, but only if that one says "started" or "began" and has no end. Otherwise "finished" is a phrase to code.
 - A start and a length already make an end, which a waking or "finished work at 5" can bring forward but not put off. So "nap at 1pm for 20 minutes, up at 7pm" leaves a gap from 1:20. A length with no start is counted back from such an end, as in "slept for 8 hours, up at 7".
 - An end that's told again up to two hours earlier, as in "worked 9-5, finished work at 4:50", leaves the first as it is and is listed to check. So is "finished work at 7" straight after something else that ended at 7.
@@ -95,7 +96,7 @@ These proofs start from entries whose times and codes have been read, and hold f
 
 ### Where the proofs stop
 
-**The gap rule is proved only after the reader has joined entries, added getting up and carried an entry on through its aside.** Whatever the reader takes for one entry's start and end is never seen as a gap, however long it is. "Breakfast at 7:30, lunch until 1" is joined into five and a half hours of Eating at any limit, since both have the same code. "Breakfast at 7:30 while listening to the radio until 1" and "at 7:30 had breakfast and worked until 1" are one entry each, and fill that time too. These three are listed to check when they're over the limit, since the start and the end were told of different things. A sleep isn't.
+**The gap rule is proved only after the reader has joined entries, added getting up and carried an entry on through its aside.** Whatever the reader takes for one entry's start and end is never seen as a gap, however long it is. That it parts a start and an end told of different things is only tested. It takes an end for the whole entry's if a comma sets it off, or with no "while" or "and", as in "worked from 9 with the radio on until 5".
 
 Three of the reader's steps have proofs of their own. Finding the words and times that they're given, and putting their results together, is only tested.
 

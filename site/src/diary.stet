@@ -36,7 +36,7 @@ pub fn code_diary(text: Str, phrases: Phrasebook, settings: Settings) -> Coded {
     settings.stretches_ends,
   )
 
-  entries = read_entries(text, phrases, settings.day_start())
+  entries = read_entries(text, phrases, settings.day_start(), settings.gap_limit)
   timings = count_lengths(entries.map(entry => entry.timing))
   day = convert(
     timings,

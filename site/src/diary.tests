@@ -114,7 +114,7 @@ test "naming a meal moves nothing that isn't eating or cooking" (start_hour: Hou
 }
 
 test "a time that can't be read is noticed" {
-  entries = read_entries("tea at 7:75, bus at 25, watched 2 films at 8", phrasebook, 240)
+  entries = read_entries("tea at 7:75, bus at 25, watched 2 films at 8", phrasebook, 240, 240)
   expect entries.map(entry => entry.has_unread_time()) == [true, true, false]
 }
 

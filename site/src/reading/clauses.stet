@@ -13,6 +13,9 @@ pub data Clause {
   after: Break = :stop,
   // Its start and its end were told of different things, as in "tea at 7 while reading until 1".
   is_pieced: Bool = false,
+  // The two parts that it comes apart into if they prove to have a long gap between them, in their
+  // written order. Most clauses have none.
+  halves: List<Clause> = [],
   from: Int,
   to: Int,
 }
@@ -76,23 +79,21 @@ fn clauses_in(diary: Str, fragment: Fragment, leads_on: Bool) -> List<Clause> {
   var found = List<Clause>(), at = 0
   while at < fragment.tokens.size {
     cut = cut_first(fragment.tokens[at..])
-    (main, asides) = split_aside(diary, without_filler(cut.words), fragment.is_aside)
-    (first, last) = (fragment.tokens[at], fragment.tokens[at + cut.used - 1])
-    after = if at == 0 { fragment.after } else { Break.stop }
-    var clause = Clause {
-      main,
-      asides,
-      said: cut.said,
-      after,
-      is_pieced: cut.is_pieced,
-      from: first.from,
-      to: last.to,
+    told = fragment.tokens[at..at + cut.used]
+    var clause = clause_of(diary, told, cut, fragment.is_aside)
+    if at == 0 { clause.after = fragment.after }
+    if cut.seam is some(seam) and seam > 0 {
+      halves: List<Clause> = [told[..seam], told[seam..]].map(
+        half => clause_of(diary, half, cut_first(half), fragment.is_aside)
+      )
+      clause.is_pieced = cut.said.is_range()
+      if halves.all(half => half.has_words()) { clause.halves = halves }
     }
 
     at += cut.used
 
     // In "worked 9-12 and 1-5", the second range is more of the same.
-    is_only_range = cut.words.size == 1 and first.text == "and" and cut.said.is_range()
+    is_only_range = cut.words.size == 1 and told[0].text == "and" and cut.said.is_range()
     if is_only_range
         and not (leads_on and at == fragment.tokens.size)
         and found.last() is some(before) {
@@ -105,7 +106,13 @@ fn clauses_in(diary: Str, fragment: Fragment, leads_on: Bool) -> List<Clause> {
   found
 }
 
-data Cut { words: List<Token> = [], said: Said = Said {}, used: Int = 0, is_pieced: Bool = false }
+fn clause_of(diary: Str, told: [Token], cut: Cut, is_aside: Bool) -> Clause {
+  (main, asides) = split_aside(diary, without_filler(cut.words), is_aside)
+  Clause { main, asides, said: cut.said, from: told[0].from, to: told[told.size - 1].to }
+}
+
+// `seam` is the place of an "and" that an end or a length follows, but no start does.
+data Cut { words: List<Token> = [], said: Said = Said {}, used: Int = 0, seam: Int? = none }
 
 // Separates the first clause's times from its words. A fragment has several clauses if it gives
 // times that clash, as in "7:00 tea 8:00 bus", or goes on with "and" after a time.
@@ -116,7 +123,7 @@ fn cut_first(tokens: [Token]) -> Cut {
     time = read_said(texts[cut.used..]) else {
       if texts[cut.used] == "and" {
         if to_trailing_time?.used == cut.used { break }
-        if cut.said.start is not none { last_and = cut.used }
+        last_and = cut.used
       }
 
       cut.words.push(tokens[cut.used])
@@ -134,7 +141,8 @@ fn cut_first(tokens: [Token]) -> Cut {
       return to_trailing_time else cut
     }
 
-    if last_and is not none and said.is_range() and not cut.said.is_range() { cut.is_pieced = true }
+    if time.value.start is not none { last_and = none }
+    if not cut.said.is_range() { cut.seam = last_and }
     cut.said = said
     cut.used += time.used
     if not cut.words.is_empty() { to_trailing_time = cut }
@@ -198,6 +206,15 @@ fn joined(parts: [Clause]) -> List<Clause> {
       if last.said.joined(part.said) is some(said) {
         is_pieced =
           said.is_range() and [last, part].all(it => it.has_words() and not it.said.is_range())
+
+        // In "at 9 while it rained I worked until 5", the start is the main activity's too.
+        is_lead_in = last.main == "" and part.main != "" and parts[at - 1].said.is_empty()
+        if is_pieced and not is_lead_in {
+          last.halves = [copy last, part]
+        } else if last.halves.is_empty() or part.said.start is not none {
+          last.halves = part.halves
+        }
+
         last = Clause {
           ..last,
           main: last.main + part.main,

@@ -4,12 +4,13 @@ import ../rules/activities { Activities }
 import ../rules/day { day_minutes }
 import ../rules/timing { Timing }
 import ./clauses { Clause, clauses }
+import ./halves { separate_halves }
 import ./hints { said_with_hints }
 import ./milestones { is_sleep, with_milestones_read }
+import ./said { Said }
 import ./timeline { Fitted, fit }
 import ./tokens { tokens }
 import ./wakings { ends_no_sleep, getting_up_after, is_repeated }
-import ./said { Said }
 
 // Some of the respondent's words, and what the codebook makes of them.
 pub data Mention { words: Text, found: Match? }
@@ -54,7 +55,12 @@ pub fn Entry.has_unread_time(self) -> Bool {
   })
 }
 
-pub fn read_entries(diary: Str, phrases: Phrasebook, day_start: Int) -> List<Entry> {
+pub fn read_entries(
+  diary: Str,
+  phrases: Phrasebook,
+  day_start: Int,
+  gap_limit: Int,
+) -> List<Entry> {
   parts = with_milestones_read(clauses(diary), phrases)
   opens_asleep = parts.first() is some(first)
     and first.clause.has_word(["slept", "sleep", "sleeping", "asleep", "bed"])
@@ -77,7 +83,7 @@ pub fn read_entries(diary: Str, phrases: Phrasebook, day_start: Int) -> List<Ent
       .map(((clause, time)) => entry_for(clause, time, diary, phrases))
 
     if not ends_no_sleep(part, fitted[at]) {
-      entries.push(entry)
+      entries.append(parted_at_long_gap(entry, part.clause, diary, phrases, gap_limit))
       if getting_up is some(added) { entries.push(added) }
     } else if getting_up is some(added) {
       entries.push(Entry { ..added, asides: entry.asides })
@@ -87,6 +93,27 @@ pub fn read_entries(diary: Str, phrases: Phrasebook, day_start: Int) -> List<Ent
   }
 
   entries
+}
+
+// "Breakfast at 7:30, lunch until 1" is one meal only within the limit. Over it, one entry gets the
+// start and another the end, so that the gap rule sees the time between them.
+fn parted_at_long_gap(
+  take entry: Entry,
+  clause: Clause,
+  diary: Str,
+  phrases: Phrasebook,
+  gap_limit: Int,
+) -> List<Entry> {
+  span = entry.timing.span() else return [entry]
+  if span.length() <= gap_limit or not clause.said.is_range() { return [entry] }
+  (opening, closing) = separate_halves(clause, phrases) else return [entry]
+  [
+    Entry {
+      ..entry_for(opening, Fitted { timing: Timing { start: span.from } }, diary, phrases),
+      is_put_in_small_hours: entry.is_put_in_small_hours,
+    },
+    entry_for(closing, Fitted { timing: Timing { end: span.to } }, diary, phrases),
+  ]
 }
 
 fn is_bare_in_small_hours(said: Said, fitted: Fitted, day_start: Int) -> Bool {

@@ -3,8 +3,7 @@
 import random
 import ../diary { GapLimit, Settings, code_diary }
 import ../diary_helpers { day_of, exactly, phrasebook, to_check }
-import ../figures/doubts { doubts }
-import ../rules/day { Doing }
+import ../rules/day { Doing, Span }
 
 type Form =
   | range
@@ -178,13 +177,16 @@ test "they still go together within the limit, on arriving, and for a night's sl
 }
 
 test "a start and an end that were told of different things are listed to check, if over the limit" {
-  told = each(
-    "Breakfast at 7:30, lunch until 1",
-    "Breakfast at 7:30 while listening to the radio until 1",
-    "At 7:30 had breakfast and worked until 1",
+  (first, link, second) = each(
+    ("Breakfast at 7:30", ", ", "lunch until 1"),
+    ("Breakfast at 7:30", " while ", "listening to the radio until 1"),
+    ("At 7:30 had breakfast", " ", "and worked until 1"),
   )
 
-  expect doubts(code_diary(told, phrasebook, Settings {})).any(doubt => doubt is not :silence(_))
+  expect to_check("{first}{link}{second}")
+    == [:unplaced(Span { from: 210, to: 540 }, [first, second])]
+  expect to_check("Nap at 2pm, slept all night")
+    == [:unplaced(Span { from: 600, to: 1440 }, ["Nap at 2pm", "slept all night"])]
 }
 
 type Minutes = Int where 1 <= it <= 800
@@ -204,6 +206,7 @@ test "time over the limit is coded only if one activity was said to fill it" (
     ("breakfast at {from}, started lunch until {to}", :gap),
     ("bus at {from} and train until {to}", :gap),
     ("nap at {from}, slept until {to}", :gap),
+    ("nap at {from}, slept until {to}, up at {to}", :gap),
     ("dozed at {from}, slept until {to}", :gap),
     ("bed at {from}, napped until {to}", :gap),
     ("breakfast at {from} while listening to the radio until {to}", :gap),
@@ -216,6 +219,7 @@ test "time over the limit is coded only if one activity was said to fill it" (
     ("at {from} had breakfast and worked for {minutes} minutes", :gap),
     ("at {from} woke up and had breakfast and worked until {to}", :gap),
     ("breakfast at {from}, finished lunch at {to}", :listed),
+    ("worked at {from} while reading until {to}, finished work at {to}", :listed),
     ("started breakfast at {from}, lunch until {to}", :listed),
     ("began work at {from} while listening to the radio until {to}", :listed),
     ("arrived at the office at {from}, worked until {to}", :listed),

@@ -97,14 +97,20 @@ fn joined(last: Clause, next: Clause, phrases: Phrasebook) -> Clause? {
   }
 
   is_pieced = not have_same_phrase(last.main, next.main, phrases)
-  Clause { ..whole, said: try last.said.joined(next.said), is_pieced }
+  Clause { ..whole, said: try last.said.joined(next.said), is_pieced, halves: [last, next] }
 }
 
 fn add_waking(edit parts: List<Part>, clause: Clause, words: WakingWords, phrases: Phrasebook) {
   if words.activity is some(main) and clause.said.start is not none {
     said = on_day(said_with_hints(Clause { ..copy clause, main }, phrases), words.day)
     end_sleep(edit parts, Clause { ..copy clause, asides: [], said }, words.day, phrases)
-    parts.push(Part { clause: Clause { ..clause, main, said, is_pieced: false } })
+
+    // The start in "at 7 woke and worked until 1" is the work's own.
+    is_one_thing = clause.halves.first() is some(first)
+      and read_waking(first.main) is some(waking)
+      and waking.activity is none
+    halves: List<Clause> = if is_one_thing { [] } else { clause.halves }
+    parts.push(Part { clause: Clause { ..clause, main, said, is_pieced: false, halves } })
   } else if is_moment(clause.said) {
     end_sleep(
       edit parts,
@@ -211,7 +217,11 @@ fn end_last(
   edit part = parts.last() else return false
   edit last = part.clause
   is_same_code = have_same_code(last.main, ending.main, phrases)
-  if is_same_time(last.said.end, ending.said.end) { return is_same_code or milestone == :waking }
+  if is_same_time(last.said.end, ending.said.end) {
+    if is_same_code and milestone != :homecoming { keep_whole(edit last.halves, ending, phrases) }
+    return is_same_code or milestone == :waking
+  }
+
   if last.said.end is not none or milestone == :homecoming or not is_same_code { return false }
 
   if is_moment(last.said) {
@@ -221,7 +231,14 @@ fn end_last(
   last.said = ended_at(last.said, ending.said.end else return false) else return false
   last.asides.extend(ending.asides)
   last.to = ending.to
+  keep_whole(edit last.halves, ending, phrases)
   true
+}
+
+// In "worked at 9 while it rained until 5, finished work at 5", the end is now the work's own.
+// After "nap at 2, slept all night", a waking only ends the second half.
+fn keep_whole(edit halves: List<Clause>, ending: Clause, phrases: Phrasebook) {
+  if not halves.all(half => have_same_code(half.main, ending.main, phrases)) { halves.clear() }
 }
 
 // Whether an entry got this end, or else had a start and a length and is no longer than it was.

@@ -175,7 +175,7 @@ test "an activity keeps a start and an end that were told apart, whatever the ga
   (begun, ended, name) = each(
     ("started work", "worked until", "Paid work"),
     ("got to the office", "I was in meetings till", "Paid work"),
-    ("bus", "train until", "Travel"),
+    ("got to the bus", "train until", "Travel"),
     ("went to bed", "slept until", "Sleep"),
     ("began the ironing", "finished ironing at", "Housework"),
     ("began the ironing", "finished at", "Housework"),

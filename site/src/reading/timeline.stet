@@ -19,7 +19,7 @@ const lookahead = 5
 const longest_time_awake = 120
 
 // `offsets` are the times before they were cut to the day.
-pub data Fitted { timing: Timing, is_clipped: Bool, offsets: Offsets }
+pub data Fitted { timing: Timing, is_clipped: Bool = false, offsets: Offsets = Offsets {} }
 
 pub data Offsets {
   start: Int? = none,

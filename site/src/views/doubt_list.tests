@@ -53,13 +53,24 @@ test "a time with no words is listed" {
   expect listed(open_with("worked 4am-12pm. 12pm-4am")) == ["“12pm-4am” doesn’t say what was done."]
 }
 
-test "a long time that's pieced from two activities is listed, until the advice is taken" {
+test "a long time between two activities is a gap, until the limit is raised or an end is added" {
   tab = open_with("swam 4am-7:30, breakfast at 7:30, lunch until 1, read 1pm-4am")
   expect listed(tab) == [
-    "“breakfast at 7:30, lunch until 1” is read as one entry of 5 h 30 min (07:30–13:00), which is over the limit. If it was two things, add when the first ended.",
+    "“breakfast at 7:30, lunch until 1” is in a gap of 5 h 30 min (07:30–13:00), which is over the limit. Add when it ended.",
   ]
+  expect bands(tab, "slots") == ["Exercise 04:00–07:30", "Reading & hobbies 13:00–04:00"]
+  tab.click("Raise the limit to 5 h 30 min")
+  expect listed(tab) == [] and bands(tab, "slots")[1] == "Eating 07:30–13:00"
+  tab.click("Undo")
   tab.type("Diary", "swam 4am-7:30, breakfast 7:30-8, lunch until 1, read 1pm-4am")
   expect bands(tab, "slots")[1] == "Eating 07:30–08:00"
+}
+
+test "a long time that's still pieced from two activities is listed" {
+  expect listed(open_with("swam 4am-7:30, breakfast at 7:30, finished lunch at 1, read 1pm-4am"))
+    == [
+      "“breakfast at 7:30, finished lunch at 1” is read as one entry of 5 h 30 min (07:30–13:00), which is over the limit. If it was two things, add when the first ended.",
+    ]
 }
 
 test "inferred time that takes over an hour from stated time is listed, until it's given an end" {

@@ -1,0 +1,36 @@
+// Decides whether a start and an end that were told of different things are really one entry's.
+import ../coding/phrases { Phrasebook, stems }
+import ./clauses { Clause }
+import ./milestones { is_sleep }
+import ./tokens { tokens }
+
+// What the clause's start was told of and what its end was, unless those go together.
+pub fn separate_halves(clause: Clause, phrases: Phrasebook) -> (Clause, Clause)? {
+  [earlier, later] = clause.halves[..] else return none
+
+  // The clause may have grown at either side since its halves were put together.
+  first = Clause { ..copy earlier, from: clause.from }
+  asides = clause.asides.filter(aside => not first.asides.has(aside))
+  second = Clause { ..copy later, asides, to: clause.to }
+
+  (opening, closing) = if second.said.start is none { (first, second) } else { (second, first) }
+  (begun, ended) = (words_of(opening), words_of(closing))
+  is_same_thing = phrases.find(begun) is some(found) and phrases.find(ended) == found
+  is_night = is_sleep(clause.main, phrases) and not is_nap(begun) and not is_nap(ended)
+  if is_same_thing or is_night or tells_a_beginning(begun) { none } else { (opening, closing) }
+}
+
+fn words_of(half: Clause) -> Text {
+  if half.main == "" { half.asides.join(" ") } else { half.main }
+}
+
+// Dozing off may well begin a night's sleep.
+fn is_nap(words: Str) -> Bool {
+  roots = stems(words)
+  roots.has("nap") or (roots.has("doz") and not roots.has("off"))
+}
+
+fn tells_a_beginning(words: Str) -> Bool {
+  spaced = " {tokens(words).map(token => token.text).join(" ")} "
+  ["started", "began", "arrived", "got to"].any(phrase => spaced.contains(" {phrase} "))
+}
