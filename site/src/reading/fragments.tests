@@ -98,3 +98,15 @@ test "an aside that began first doesn't lengthen the main activity" {
   expect day_of("lunch at 1pm while minding the baby 9am-5pm, work 2pm-5pm")[1..4]
     == ["09:00 Unknown + Childcare", "13:00 Eating + Childcare", "14:00 Paid work + Childcare"]
 }
+
+test "an aside's own times are within its entry" {
+  expect day_of(
+    "Worked 9-5 while minding the kids {each("for an hour", "from 9 to 10", "until 10")}"
+  ) == ["04:00 Unknown", "09:00 Paid work + Childcare", "10:00 Paid work", "17:00 Unknown"]
+  expect day_of("Worked 9-5 while minding the kids until 6") == [
+    "04:00 Unknown",
+    "09:00 Paid work + Childcare",
+    "17:00 Unknown + Childcare",
+    "18:00 Unknown",
+  ]
+}
