@@ -1,5 +1,5 @@
 import ../diary { Settings, code_diary }
-import ../diary_helpers { day_of, done_between, exactly, phrasebook, pick }
+import ../diary_helpers { day_of, done_between, exactly, loosely, phrasebook, pick }
 
 test "what follows \"while X I\" is the main activity, after a comma too" {
   expect day_of("Breakfast 7-8, while minding the baby I cooked 8-9")
@@ -109,4 +109,70 @@ test "an aside's own times are within its entry" {
     "17:00 Unknown + Childcare",
     "18:00 Unknown",
   ]
+}
+
+test "an aside has just the minutes that it was given, however it and its entry are told" (
+  begun: u8,
+  delay: u8,
+  length: u8,
+) {
+  set_time_limit(2m)
+  (start, minutes) = (420 + Int(begun), 1 + Int(length))
+  (later, end) = (start + Int(delay), start + 520)
+  (times, from) = each(
+    ("for {minutes} minutes", start),
+    ("until {loosely(start + minutes)}", start),
+    ("until {exactly(start + minutes)}", start),
+    ("from {loosely(later)} until {loosely(later + minutes)}", later),
+    ("at {loosely(later)} for {minutes} minutes", later),
+  )
+
+  work =
+    each("worked {exactly(start)}-{exactly(end)}", "worked at {exactly(start)} for 520 minutes")
+  told = each(
+    "{work} while listening to music {times}",
+    "{work}. Meanwhile, music {times}",
+    "{work} with the radio on {times}",
+    "{work} while juggling for 5 minutes while listening to music {times}",
+    "while listening to music {times} I {work}",
+  )
+
+  coded = code_diary("tea 6-7, {told}, tv 11pm-12am", phrasebook, Settings {})
+  expect done_between(coded, start, from).all(it => it == "Paid work")
+  expect done_between(coded, from, from + minutes) == ["Paid work + Radio & music"]
+  expect done_between(coded, from + minutes, 1440) == ["Paid work", "Unknown", "TV & screens"]
+}
+
+// The main activity of each minute.
+fn mains_of(text: Str) -> List<Int?> {
+  code_diary(text, phrasebook, Settings { gap_limit: 720 }).day.minutes.map(doing => doing.main)
+}
+
+test "an aside that's put within its entry moves nothing else" {
+  (entry, rest) = each(
+    (
+      "worked 9-5",
+      each("home at 5:40", "finished work at 5", "tv until 11", "bed at 10:30", "read"),
+    ),
+    (
+      "slept 9pm-7am",
+      each("up at 7, tea 7:30-8", "up at 7, cooked, tea 7:30-8", "woke at 6:50, tea 8-9"),
+    ),
+  )
+
+  times = each("for an hour", "until 10", "from 9 to 10")
+  expect mains_of("{entry} while listening to music {times}, {rest}") == mains_of("{entry}, {rest}")
+}
+
+test "an aside that outlasts its entry leaves the next entry its time" {
+  rest = each("home at 5:40", "bus 5-6", "tv 8-10")
+  expect mains_of("worked 9-5 while minding the kids {each("until 6", "for 9 hours")}, {rest}")
+    == mains_of("worked 9-5, {rest}")
+  expect day_of("worked 9-5 while minding the kids until 8, read 11:30-12")[4]
+    == "23:30 Reading & hobbies"
+}
+
+test "an aside's start falls within an entry that was joined from two" {
+  expect day_of("started work at 9, worked until 5 while minding the kids from 9 to 10")[1..3]
+    == ["09:00 Paid work + Childcare", "10:00 Paid work"]
 }
