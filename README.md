@@ -13,7 +13,6 @@ It's written in Stet, whose pages are experimental. It has been tried only in Ch
 
 The first four can put wrong minutes into an export with nothing listed to check.
 
-2. **Should an aside's own end or length count from the start of its entry?** "Worked 9-5 while minding the kids for an hour" gives eight hours of Childcare as secondary, and "… until 6" gives only 5 to 6.
 4. **Which other wordings matter in your survey?** "At 10 to 8" is read as a range, "swam 400m" as 400 minutes, and "watched 1917" as 19:17. "Work 9-5, during lunch I read" loses the reading, and "put the kids to bed at 7pm for the night" is Childcare until the day ends.
 6. **Should pasting guess less?** "Mrs Cook:" and "1001:" don't begin a diary, so those days join the one before. A spreadsheet's header row becomes a diary, and so does each row whose first column is a time such as 0700. The dialog's preview and count are the only sign.
 
@@ -67,6 +66,7 @@ A time with no am or pm is put in the half of the day that keeps the story in or
 
 - Y is the main activity and X is secondary, at the start of a sentence and after a comma, a time or "and". "Whilst" and "we" work too. "While X, I did Y" means the same, except straight after another entry's words and time: "cooked 8-9 while minding the baby, I ate at 9" keeps the baby with the cooking.
 - If X has a later start of its own and Y has no end, Y goes on through X. So "worked at 9 while minding Tom from 10 to 11" is work until 11.
+- **Where the entry has both ends, X keeps any times of its own.** A bare start falls within the entry if it can, and otherwise goes by the story's order. With no start, X's end or length counts from the entry's start. So in "worked 9-5 while minding the kids", "for an hour", "from 9 to 10" and "until 10" all mean 09:00 to 10:00, and "until 6" outlasts the work. "With the radio on for an hour" is read the same way. But the times have to follow the words that they're for: in "worked 9-5 listening to the radio for an hour", or with a comma before "for", the radio lasts all day.
 - An "I" that follows a word such as "and" or "which" is part of X, so "cooked 8-9 while my wife and I chatted" is one entry. With no such word, "cooked 8-9 while watching a film I like" is misread as two, so write "that I like".
 
 ### What's listed to check
@@ -100,7 +100,7 @@ These proofs start from entries whose times and codes have been read, and hold f
 
 Three of the reader's steps have proofs of their own. Finding the words and times that they're given, and putting their results together, is only tested.
 
-- Choosing a.m. or p.m. makes up no time. Each is one that a clock in the entry shows, follows from its length, or is an edge of the day. That the right half of the day is chosen is only tested.
+- Choosing a.m. or p.m. makes up no time. Each is one that a clock in the entry shows, follows from its length, or is an edge of the day, unless it's the start that an aside takes from its entry. That start, and that the right half of the day is chosen, are only tested.
 - Once the text is cut into entries, one gets its end from the next only if it has no clock time for an end, and they have the same code or say "started" and "finished". A join never lengthens an entry with a start and a length, and never merges "finished work at 5" or "home at 5" into an entry with another code. That entries are joined whenever they should be is only tested.
 - Getting up is added only at a waking that some start follows within 30 minutes, and is given no end, so the gap rule applies to it. That it then takes no more than 30 minutes is only tested.
 

@@ -2,7 +2,7 @@
 import ../coding/phrases { is_little_word }
 import ./clock { Clock }
 import ./fragments { Break, Fragment, fragments, subject_in }
-import ./said { Said, read_said }
+import ./said { AsidePlace, Said, read_said }
 import ./tokens { Token, tokens }
 
 // `from` and `to` are the clause's place in the diary, in bytes.
@@ -21,6 +21,19 @@ pub data Clause {
 }
 
 pub fn Clause.has_words(self) -> Bool { @main != "" or not @asides.is_empty() }
+
+// Its main words, or else its asides'.
+pub fn Clause.words(self) -> Text {
+  if @main == "" { @asides.join(" ") } else { @main }
+}
+
+pub fn Clause.is_timed_aside(self) -> Bool {
+  @main == ""
+    and not @asides.is_empty()
+    and (@said.start is not none or @said.end is not none or @said.length is not none)
+}
+
+pub fn Clause.is_whole_entry(self) -> Bool { @main != "" and @said.has_both_ends() }
 
 pub fn Clause.has_word(self, words: [Str]) -> Bool {
   tokens(@main).any(token => words.has(token.text))
@@ -82,6 +95,7 @@ fn clauses_in(diary: Str, fragment: Fragment, leads_on: Bool) -> List<Clause> {
     told = fragment.tokens[at..at + cut.used]
     var clause = clause_of(diary, told, cut, fragment.is_aside)
     if at == 0 { clause.after = fragment.after }
+    if clause.is_timed_aside() and found.last()?.is_whole_entry() == true { clause.after = :comma }
     if cut.seam is some(seam) and seam > 0 {
       halves: List<Clause> = [told[..seam], told[seam..]].map(
         half => clause_of(diary, half, cut_first(half), fragment.is_aside)
@@ -118,7 +132,7 @@ data Cut { words: List<Token> = [], said: Said = Said {}, used: Int = 0, seam: I
 // times that clash, as in "7:00 tea 8:00 bus", or goes on with "and" after a time.
 fn cut_first(tokens: [Token]) -> Cut {
   texts = tokens.map(token => token.text)
-  var cut = Cut {}, to_trailing_time: Cut? = none, last_and: Int? = none
+  var cut = Cut {}, to_trailing_time: Cut? = none, last_and: Int? = none, last_with: Int? = none
   while cut.used < tokens.size {
     time = read_said(texts[cut.used..]) else {
       if texts[cut.used] == "and" {
@@ -126,9 +140,17 @@ fn cut_first(tokens: [Token]) -> Cut {
         last_and = cut.used
       }
 
+      if texts[cut.used] == "with" and cut.said.has_both_ends() { last_with = cut.used }
       cut.words.push(tokens[cut.used])
       cut.used += 1
       continue
+    }
+
+    // In "worked 9-5 with the radio on for an hour", the hour is the radio's.
+    if last_with is some(at)
+        and texts[cut.used - 1] is "on" | "background"
+        and time.value.start is none {
+      return cut_first(tokens[..at])
     }
 
     said = cut.said.joined(time.value) else {
@@ -198,12 +220,18 @@ fn spelled(diary: Str, words: [Token]) -> Text {
 }
 
 // A clause with no main words, such as "while minding the baby" or "at seven,", joins a neighbor
-// if their times agree. It prefers the neighbor in its own sentence.
+// if their times agree. It prefers the neighbor in its own sentence. An aside with times of its own
+// stays apart from an entry with both ends, and is marked as going with it.
 fn joined(parts: [Clause]) -> List<Clause> {
   var whole = List<Clause>()
   for at, part in parts {
+    var aside: AsidePlace? = none
     if edit whole.last() is some(last) and belongs_with(last, part, parts.get(at + 1)?.after) {
-      if last.said.joined(part.said) is some(said) {
+      if part.is_timed_aside() and (last.is_whole_entry() or last.said.aside is not none) {
+        aside = :after_entry
+      } else if last.is_timed_aside() and part.is_whole_entry() {
+        last.said.aside = :before_entry
+      } else if last.said.joined(part.said) is some(said) {
         is_pieced =
           said.is_range() and [last, part].all(it => it.has_words() and not it.said.is_range())
 
@@ -219,7 +247,7 @@ fn joined(parts: [Clause]) -> List<Clause> {
           ..last,
           main: last.main + part.main,
           asides: last.asides + part.asides,
-          said,
+          said: Said { ..said, aside: if part.main == "" { last.said.aside } else { none } },
           after: if part.after == :stop { :stop } else { last.after },
           is_pieced: is_pieced or last.is_pieced or part.is_pieced,
           to: part.to,
@@ -229,7 +257,7 @@ fn joined(parts: [Clause]) -> List<Clause> {
       }
     }
 
-    whole.push(part)
+    whole.push(Clause { ..part, said: Said { ..part.said, aside } })
   }
 
   whole

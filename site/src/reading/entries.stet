@@ -1,13 +1,11 @@
 // Turns a diary's text into entries, each with its times and its coded phrases.
 import ../coding/phrases { Match, Phrasebook }
 import ../rules/activities { Activities }
-import ../rules/day { day_minutes }
 import ../rules/timing { Timing }
 import ./clauses { Clause, clauses }
 import ./halves { separate_halves }
 import ./hints { said_with_hints }
-import ./milestones { is_sleep, with_milestones_read }
-import ./said { Said }
+import ./milestones { Part, is_sleep, with_milestones_read }
 import ./timeline { Fitted, fit }
 import ./tokens { tokens }
 import ./wakings { ends_no_sleep, getting_up_after, is_repeated }
@@ -25,8 +23,8 @@ pub data Entry {
   // Its start and its end were told of different things, so the time between may really be a gap.
   is_pieced: Bool,
   // Only the story's order says which half of the day it starts in, and that put it in the night.
-  is_put_in_small_hours: Bool = false,
-  ends_as_it_starts: Bool = false,
+  is_put_in_small_hours: Bool,
+  ends_as_it_starts: Bool,
   // It's a waking that ends no sleep. It takes no time, and only parts the entries on either side.
   is_bare_waking: Bool = false,
 }
@@ -62,18 +60,12 @@ pub fn read_entries(
   gap_limit: Int,
 ) -> List<Entry> {
   parts = with_milestones_read(clauses(diary), phrases)
-  opens_asleep = parts.first() is some(first)
-    and first.clause.has_word(["slept", "sleep", "sleeping", "asleep", "bed"])
-  saids = parts.map(part => said_with_hints(part.clause, phrases, part.sequel))
-  fitted = fit(saids, day_start, opens_asleep)
+  (fitted, fitted_asides) = fit_parts(parts, phrases, day_start)
 
   var entries = List<Entry>()
   for at, part in parts {
     var entry = entry_for(part.clause, fitted[at], diary, phrases)
     entry.asides.append(also_in(part.sequel, phrases))
-    entry.is_put_in_small_hours = is_bare_in_small_hours(saids[at], fitted[at], day_start)
-      and not is_sleep(entry.mentions().first()?.words else "", phrases)
-    entry.ends_as_it_starts = part.clause.said.ends_as_it_starts()
     if entries.last() is some(last) and is_aside_during(entry, part.clause, last) {
       entry.main = last.main
     }
@@ -83,7 +75,14 @@ pub fn read_entries(
       .map(((clause, time)) => entry_for(clause, time, diary, phrases))
 
     if not ends_no_sleep(part, fitted[at]) {
+      own_place = entries.size
       entries.append(parted_at_long_gap(entry, part.clause, diary, phrases, gap_limit))
+      for position, aside in part.timed_asides {
+        time = fitted_asides[at][position]
+        place = if goes_first(aside, time) { own_place } else { entries.size }
+        entries.insert(place, entry_for(aside, time, diary, phrases))
+      }
+
       if getting_up is some(added) { entries.push(added) }
     } else if getting_up is some(added) {
       entries.push(Entry { ..added, asides: entry.asides })
@@ -93,6 +92,39 @@ pub fn read_entries(
   }
 
   entries
+}
+
+// The times of each part, and those of its timed asides.
+fn fit_parts(
+  parts: [Part],
+  phrases: Phrasebook,
+  day_start: Int,
+) -> (List<Fitted>, List<List<Fitted>>) {
+  opens_asleep = parts.first() is some(first)
+    and first.clause.has_word(["slept", "sleep", "sleeping", "asleep", "bed"])
+  saids = parts.flat_map(part => {
+    [said_with_hints(part.clause, phrases, part.sequel)].list()
+      + part.timed_asides.map(it => it.said)
+  })
+
+  all = fit(saids, day_start, opens_asleep)
+
+  var own = List<Fitted>(), asides = List<List<Fitted>>(), at = 0
+  for part in parts {
+    next = at + 1 + part.timed_asides.size
+    own.push(all[at])
+    asides.push(all[at + 1..next].list())
+    at = next
+  }
+
+  (own, asides)
+}
+
+// What comes next should follow on from the entry, and not from its aside. But an aside with a
+// later start of its own keeps its written place, or what came before would be counted back from
+// it.
+fn goes_first(aside: Clause, fitted: Fitted) -> Bool {
+  fitted.offsets.is_put_in_entry and (aside.said.start is none or aside.said.aside == :before_entry)
 }
 
 // "Breakfast at 7:30, lunch until 1" is one meal only within the limit. Over it, one entry gets the
@@ -114,12 +146,6 @@ fn parted_at_long_gap(
     },
     entry_for(closing, Fitted { timing: Timing { end: span.to } }, diary, phrases),
   ]
-}
-
-fn is_bare_in_small_hours(said: Said, fitted: Fitted, day_start: Int) -> Bool {
-  said.start?.is_exact == false
-    and fitted.offsets.start is some(start)
-    and (day_start + start).floor_mod(day_minutes) < 4 * 60
 }
 
 // In "worked at 9 while minding Tom from 10 to 11", the work has no end, so it would stop at the
@@ -150,6 +176,9 @@ fn entry_for(clause: Clause, fitted: Fitted, diary: Str, phrases: Phrasebook) ->
     is_clipped: fitted.is_clipped,
     // A night is nearly always told in different words, as in "bed at 10, up at 7".
     is_pieced: clause.is_pieced and not is_sleep(clause.main, phrases),
+    is_put_in_small_hours: fitted.offsets.is_put_in_small_hours
+      and not is_sleep(clause.words(), phrases),
+    ends_as_it_starts: clause.said.ends_as_it_starts(),
   }
 }
 

@@ -14,14 +14,10 @@ pub fn separate_halves(clause: Clause, phrases: Phrasebook) -> (Clause, Clause)?
   second = Clause { ..copy later, asides, to: clause.to }
 
   (opening, closing) = if second.said.start is none { (first, second) } else { (second, first) }
-  (begun, ended) = (words_of(opening), words_of(closing))
+  (begun, ended) = (opening.words(), closing.words())
   is_same_thing = phrases.find(begun) is some(found) and phrases.find(ended) == found
   is_night = is_sleep(clause.main, phrases) and not is_nap(begun) and not is_nap(ended)
   if is_same_thing or is_night or tells_a_beginning(begun) { none } else { (opening, closing) }
-}
-
-fn words_of(half: Clause) -> Text {
-  if half.main == "" { half.asides.join(" ") } else { half.main }
 }
 
 // Dozing off may well begin a night's sleep.

@@ -3,6 +3,7 @@
 import ../coding/phrases { Phrasebook }
 import ./clauses { Clause }
 import ./clock { Clock, half_day, is_same_time }
+import ./halves { separate_halves }
 import ./hints { said_with_hints }
 import ./said { Said, Waking }
 import ./waking_words { Day, WakingWords, read_waking }
@@ -11,12 +12,21 @@ type Milestone = waking | homecoming | finishing
 
 // A clause as it was rewritten. If it ends in a waking, `waking` is the clause that told of that.
 // `sequel` has the words of an entry that was joined to it, which may name a second activity.
-pub data Part { clause: Clause, waking: Clause? = none, sequel: Text = "" }
+pub data Part {
+  clause: Clause,
+  waking: Clause? = none,
+  sequel: Text = "",
+  // Its asides that have times of their own, if it has both ends.
+  timed_asides: List<Clause> = [],
+}
 
 pub fn with_milestones_read(clauses: [Clause], phrases: Phrasebook) -> List<Part> {
   var parts = List<Part>()
-  for clause in clauses {
-    if read_waking(clause.main) is some(words) {
+  for at, clause in clauses {
+    if clause.said.aside == :before_entry { continue }
+    if edit parts.last() is some(last) and is_aside_to(clause, last, phrases) {
+      last.timed_asides.push(Clause { ..clause, said: Said { ..clause.said, aside: :after_entry } })
+    } else if read_waking(clause.main) is some(words) {
       add_waking(edit parts, clause, words, phrases)
     } else if milestone_in(clause) is some((milestone, main)) {
       ending = Clause { ..copy clause, main, said: Said { end: clause.said.start } }
@@ -29,9 +39,23 @@ pub fn with_milestones_read(clauses: [Clause], phrases: Phrasebook) -> List<Part
     } else {
       add(edit parts, with_bed_left(clause), phrases)
     }
+
+    if clauses.get(at - 1) is some(aside) and aside.said.aside == :before_entry {
+      parts[parts.size - 1].timed_asides.push(aside)
+    }
   }
 
   parts
+}
+
+// An aside is marked already, unless its entry only got both ends by being joined.
+fn is_aside_to(clause: Clause, last: Part, phrases: Phrasebook) -> Bool {
+  clause.said.aside == :after_entry
+    or (clause.is_timed_aside()
+      and clause.after == :comma
+      and last.clause.is_whole_entry()
+      and last.waking is none
+      and separate_halves(last.clause, phrases) is none)
 }
 
 // An end alone may tell the last entry's end again, if it's of the same activity or is a milestone

@@ -15,7 +15,11 @@ pub data Said {
   may_retell_end: Bool = false,
   // Its end was put in the daytime by "lunch", which may be before the last entry's end.
   ends_lunch: Bool = false,
+  // These are an aside's own times, and its entry has both ends.
+  aside: AsidePlace? = none,
 }
+
+pub type AsidePlace = before_entry | after_entry
 
 // What's known of an end that is a waking.
 pub data Waking {
@@ -33,6 +37,10 @@ pub fn Said.has_end(self) -> Bool {
 }
 
 pub fn Said.is_range(self) -> Bool { @start is not none and @has_end() }
+
+pub fn Said.has_both_ends(self) -> Bool {
+  @is_range() or (@end is not none and @length is not none)
+}
 
 // "8-8" and "08:00-08:00" do, but "22:00-10:00" doesn't.
 pub fn Said.ends_as_it_starts(self) -> Bool {

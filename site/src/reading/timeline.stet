@@ -26,6 +26,15 @@ pub data Offsets {
   end: Int? = none,
   length: Int? = none,
   repeats_waking: Bool = false,
+  // Its start said neither a.m. nor p.m., and is between midnight and four.
+  is_put_in_small_hours: Bool = false,
+  // It's an aside whose start was found from its entry, and not from the story's order.
+  is_put_in_entry: Bool = false,
+}
+
+fn Offsets.both_ends(self) -> (Int, Int)? {
+  end = try @end
+  (@start else (end - try @length), end)
 }
 
 // `day_start` counts from midnight. A diary that `opens_asleep` may begin on the night before.
@@ -40,7 +49,7 @@ pub fn fit(saids: [Said], day_start: Int, opens_asleep: Bool) -> List<Fitted> {
     invariant every done in 0..at { is_as_said(all[done], saids[done], day_start) }
 
     offsets = if at == 0 {
-      story.opening(said, opens_asleep, saids.size > 1)
+      story.opening(said, opens_asleep, saids[1..].any(later => later.aside is none))
     } else {
       story.next(said, saids[at + 1..])
     }
@@ -61,11 +70,13 @@ pub spec fn shows(clock: Clock, offset: Int, day_start: Int) -> Bool {
 
 // Whether these times are all ones that were said, whichever half of the day they were put in. A
 // waking that ends no sleep starts as it ends, and a first entry "all night" starts with the day.
+// An aside with no start takes its entry's.
 pub spec fn is_as_said(offsets: Offsets, said: Said, day_start: Int) -> Bool {
   is_start_said = if offsets.start is some(start) {
     (said.start is some(clock) and shows(clock, start, day_start))
       or (said.waking is not none and offsets.end == start)
       or (said.is_overnight and start == 0)
+      or (said.aside is not none and said.start is none)
   } else {
     said.start is none
   }
@@ -115,9 +126,18 @@ data Story {
   woke: Int? = none,
   // When "the next day" begins. That's left open if the account began on the night before.
   tomorrow: Int? = none,
+  // The start and end of the last entry that wasn't an aside, and how long its asides outlast it.
+  entry: (Int, Int)? = none,
+  overrun: Int = 0,
 }
 
 fn Story.advance(edit self, said: Said, offsets: Offsets) {
+  if said.aside is none { (@entry, @overrun) = (offsets.both_ends(), 0) }
+  if offsets.is_put_in_entry {
+    @overrun = max(@overrun, (offsets.end else @reached) - @reached)
+    return
+  }
+
   waking = if said.waking is none { none } else { offsets.end }
   @woke = waking else @woke
   @begun = waking else offsets.start else offsets.end else @begun
@@ -153,9 +173,31 @@ fn Story.is_step_back(self, start: Int) -> Bool { start < @begun - slack }
 fn Story.next(self, said: Said, later: [Said]) -> Offsets {
   claim is_as_said(result, said, @day_start)
 
-  clock = said.start else return @finish(said, none)
-  start = @readings(clock).min_by(it => (@steps_back(said, it, later), (it - @reached).abs(), -it))
-  @finish(said, start)
+  clock = said.start else return @finish_in_entry(said, none)
+  latest = @reached + @overrun
+  start = @readings(clock).min_by(it => (@steps_back(said, it, later), (it - latest).abs(), -it))
+  @finish_in_entry(said, start)
+}
+
+// `by_order` is the start that the story's order gives, which an aside's entry may overrule.
+fn Story.finish_in_entry(self, said: Said, by_order: Int?) -> Offsets {
+  start = @start_in_entry(said, by_order) else return @finish(said, by_order)
+  Offsets { ..@finish(said, start), is_put_in_entry: true }
+}
+
+fn Story.start_in_entry(self, said: Said, by_order: Int?) -> Int? {
+  place = try said.aside
+  (from, to) = try @entry
+  clock = said.start else return from
+  first = @after(from - 1, clock)
+
+  // One that was told before its entry has no place in the order, and may have begun a bit sooner.
+  if place == :before_entry {
+    return if first < to { first } else { @after(from - 6 * 60, clock) }
+  }
+
+  is_inside = by_order is some(start) and from <= start < to
+  if clock.is_exact or is_inside or first >= to { none } else { first }
 }
 
 // How often the story would have to go back in time, if this entry began at `start`.
@@ -166,7 +208,7 @@ fn Story.steps_back(self, said: Said, start: Int, later: [Said]) -> Int {
     readings = following.start.map(clock => story.readings(clock)) else []
     in_order = readings.first_where(it => not story.is_step_back(it))
     if in_order is none and not readings.is_empty() { count += 1 }
-    story.advance(following, story.finish(following, in_order else readings.last()))
+    story.advance(following, story.finish_in_entry(following, in_order else readings.last()))
   }
 
   count
@@ -193,7 +235,15 @@ fn Story.finish(self, said: Said, start: Int?) -> Offsets {
     none
   }
 
-  Offsets { start, end, length: said.length, repeats_waking: repeat is not none and end == repeat }
+  Offsets {
+    start,
+    end,
+    length: said.length,
+    repeats_waking: repeat is not none and end == repeat,
+    is_put_in_small_hours: said.start?.is_exact == false
+      and start is some(offset)
+      and (@day_start + offset).floor_mod(day_minutes) < 4 * 60,
+  }
 }
 
 // The time after which an end with no start is looked for.
