@@ -176,3 +176,8 @@ test "an aside's start falls within an entry that was joined from two" {
   expect day_of("started work at 9, worked until 5 while minding the kids from 9 to 10")[1..3]
     == ["09:00 Paid work + Childcare", "10:00 Paid work"]
 }
+
+test "what follows \"during X I\" is the main activity" {
+  expect day_of("Breakfast 7-8, during the film I cooked 8-9")
+    == ["04:00 Unknown", "07:00 Eating", "08:00 Cooking + TV & screens", "09:00 Unknown"]
+}
