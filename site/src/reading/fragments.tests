@@ -181,3 +181,15 @@ test "what follows \"during X I\" is the main activity" {
   expect day_of("Breakfast 7-8, during the film I cooked 8-9")
     == ["04:00 Unknown", "07:00 Eating", "08:00 Cooking + TV & screens", "09:00 Unknown"]
 }
+
+test "\"during\" reads as \"while\" does, wherever an entry can begin" {
+  before = each(
+    "",
+    "breakfast 7-8{each(", ", ". ", " ", " and ", ", then ")}",
+    "up at 7, ",
+    "tea 7-8, at 8 ",
+  )
+  rest =
+    "{each("the film", "my lunch")}{each(" I", ", I", " we")} cooked{each(" 8-9", "")}, bus 9-10"
+  expect day_of("{before}during {rest}") == day_of("{before}while {rest}")
+}
