@@ -64,7 +64,7 @@ A time with no am or pm is put in the half of the day that keeps the story in or
 
 ### "While X I did Y"
 
-- Y is the main activity and X is secondary, at the start of a sentence and after a comma, a time or "and". "Whilst" and "we" work too. "While X, I did Y" means the same, except straight after another entry's words and time: "cooked 8-9 while minding the baby, I ate at 9" keeps the baby with the cooking.
+- Y is the main activity and X is secondary, at the start of a sentence and after a comma, a time or "and". "Whilst", "during" and "we" work too, but what follows "during that time" or "during which" is an aside of the entry before. "While X, I did Y" means the same, except straight after another entry's words and time: "cooked 8-9 while minding the baby, I ate at 9" keeps the baby with the cooking.
 - If X has a later start of its own and Y has no end, Y goes on through X. So "worked at 9 while minding Tom from 10 to 11" is work until 11.
 - **Where the entry has both ends, X keeps any times of its own.** A bare start falls within the entry if it can, and otherwise goes by the story's order. With no start, X's end or length counts from the entry's start. So in "worked 9-5 while minding the kids", "for an hour", "from 9 to 10" and "until 10" all mean 09:00 to 10:00, and "until 6" outlasts the work. "With the radio on for an hour" is read the same way. But the times have to follow the words that they're for: in "worked 9-5 listening to the radio for an hour", or with a comma before "for", the radio lasts all day.
 - An "I" that follows a word such as "and" or "which" is part of X, so "cooked 8-9 while my wife and I chatted" is one entry. With no such word, "cooked 8-9 while watching a film I like" is misread as two, so write "that I like".

@@ -19,8 +19,8 @@ pub fn Fragment.goes_on_with_subject(self) -> Bool { @after == :comma and is_sub
 
 pub fn fragments(tokens: [Token]) -> List<Fragment> {
   var found = List<Fragment>(), current = Fragment { after: :stop }
-  for token in tokens {
-    next = break_at(token.text, current) else {
+  for at, token in tokens {
+    next = break_at(token.text, tokens[at + 1..], current) else {
       current.tokens.push(token)
       continue
     }
@@ -34,7 +34,7 @@ pub fn fragments(tokens: [Token]) -> List<Fragment> {
 }
 
 // The fragment that this word begins, if it begins one.
-fn break_at(word: Str, current: Fragment) -> Fragment? {
+fn break_at(word: Str, later: [Token], current: Fragment) -> Fragment? {
   is_fresh = current.tokens.is_empty()
   pause = if is_fresh { current.after } else { Break.comma }
   match word {
@@ -43,14 +43,19 @@ fn break_at(word: Str, current: Fragment) -> Fragment? {
     "meanwhile" => Fragment { after: :comma, is_aside: true }
     // "For a while" is only a vague length.
     "while" if current.tokens.last()?.text == "a" => none
-    "while" | "whilst" => Fragment {
+    "during" if points_back(later) => Fragment { after: pause, is_aside: true }
+    "while" | "whilst" | "during" => Fragment {
       after: pause,
       is_aside: true,
       while_at: if is_fresh { :after_pause } else { :after_word },
     }
-    "during" => Fragment { after: pause, is_aside: true }
     else => none
   }
+}
+
+// In "during that time I read" and "during which I read", the reading is the aside.
+fn points_back(words: [Token]) -> Bool {
+  words.first_items(2).map(word => word.text)[..] is ["that", "time"] | ["which", ..]
 }
 
 // In "while the kettle boiled I read", the aside comes before its main activity. Wherever that can

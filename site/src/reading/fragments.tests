@@ -58,11 +58,13 @@ test "an aside that's set off by commas goes with the \"I\" after it" {
     == ["08:00 Cooking + Childcare", "09:00 Eating"]
 }
 
-test "an \"I\" doesn't end an aside that follows plain words, or begins with \"during\"" {
+test "an \"I\" doesn't end an aside that follows plain words, or points back" {
   expect day_of(
     each(
       "cooked while listening to music I like 8-9",
       "cooked 8-9, during that time I listened to music",
+      "cooked 8-9, during which I listened to music",
+      "cooked 8-9, during which time I listened to music",
       "cooked 8-9, meanwhile I listened to music",
     )
   ) == ["04:00 Unknown", "08:00 Cooking + Radio & music", "09:00 Unknown"]
