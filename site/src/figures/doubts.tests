@@ -65,3 +65,8 @@ test "a range is listed just when it ends as it starts" (minutes: Minutes, start
   text = "tea 6am-{exactly(from)}, {each("worked", "slept")} {range}"
   expect (to_check(text, Settings { start_hour }) != []) == (from == to)
 }
+
+test "an aside that outlasts its entry is listed" {
+  expect to_check("Worked 9-5 while minding the kids until 6").size == 1
+  expect to_check("Worked 9-5 while minding the kids until 6, cooked 5-6") == []
+}
