@@ -1,5 +1,5 @@
-import ../diary { Hour, Settings }
-import ../diary_helpers { day_of, exactly, loosely, to_check }
+import ../diary { Hour, Settings, code_diary }
+import ../diary_helpers { day_of, exactly, loosely, phrasebook, to_check }
 
 test "a lunch with no end that takes the afternoon from work is listed" {
   expect day_of("Work 9-5, lunch at 1, bus 5-6")[2..4]
@@ -69,4 +69,14 @@ test "a range is listed just when it ends as it starts" (minutes: Minutes, start
 test "an aside that outlasts its entry is listed" {
   expect to_check("Worked 9-5 while minding the kids until 6").size == 1
   expect to_check("Worked 9-5 while minding the kids until 6, cooked 5-6") == []
+}
+
+test "a diary has something to check just when a secondary activity is left with no main one" {
+  main = each("worked 9-5", "worked 9-11", "worked at 9", "juggled 9-5", "worked 9-10.")
+  times = each("", "for 3 hours", "until 12", "until 6", "8am-10am", "from 10 to 12", "at 11")
+  text = "tea 7-8, {main} while minding the kids {times}. Bus 12pm-1pm"
+  settings = Settings { gap_limit: 720, stretches_ends: each(false, true) }
+  minutes = code_diary(text, phrasebook, settings).day.minutes
+  expect (to_check(text, settings) != [])
+    == minutes.any(doing => doing.main is none and not doing.secondary.is_empty())
 }
