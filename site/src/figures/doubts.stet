@@ -17,6 +17,7 @@ pub type Doubt =
   | unplaced(gap: Span, written: List<Text>)
   | pieced(span: Span, written: Text)
   | takes_stated_time(minutes: Int, written: Text)
+  | no_main(Text)
   | silence(Span)
   | no_room(Text)
   | outside_day(Text)
@@ -43,6 +44,7 @@ pub fn doubts(coded: Coded) -> List<Doubt> {
 
     taken = minutes_taken(coded, at)
     if taken > most_taken_unlisted { found.push(:takes_stated_time(taken, entry.written)) }
+    if leaves_no_main(coded, at) { found.push(:no_main(entry.written)) }
 
     match coded.day.placements[at] {
       :too_long(gap) => add_unplaced(edit found, gap, entry.written)
@@ -98,6 +100,26 @@ fn is_taken(coded: Coded, entry: Int, minute: Int) -> Bool {
   }
 
   is_stated
+}
+
+// Whether an entry's aside goes on in a minute that has no main activity, and wouldn't have one
+// even if the listed phrases were coded.
+fn leaves_no_main(coded: Coded, entry: Int) -> Bool {
+  span = coded.day.placements[entry].span() else return false
+  if coded.entries[entry].asides.all(aside => aside.found is none) { return false }
+  for minute in span.from..span.to {
+    if coded.day.minutes[minute].main is none and not has_main_words(coded, minute) { return true }
+  }
+
+  false
+}
+
+fn has_main_words(coded: Coded, minute: Int) -> Bool {
+  any at, entry in coded.entries {
+    coded.day.placements[at].covers(minute)
+      and entry.main is some(main)
+      and not stems(main.words).is_empty()
+  }
 }
 
 // It has no phrase that could be given a code, so `uncoded_phrases` doesn't list it.

@@ -67,7 +67,10 @@ test "a range is listed just when it ends as it starts" (minutes: Minutes, start
 }
 
 test "an aside that outlasts its entry is listed" {
-  expect to_check("Worked 9-5 while minding the kids until 6").size == 1
+  expect to_check("Worked 9-5 while minding the kids until 6")
+    == [:no_main("minding the kids until 6")]
+  expect to_check("Juggled 9-5 while minding the kids{each("", " for an hour")}")
+    == [:uncoded("Juggled")]
   expect to_check("Worked 9-5 while minding the kids until 6, cooked 5-6") == []
 }
 

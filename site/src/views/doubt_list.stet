@@ -92,6 +92,9 @@ view DoubtText(doubt: Doubt, day_start: Int) {
       "The time inferred for “{written}” takes {length_text(minutes)} from entries with stated times. "
       "Give it both a start and an end."
     </p>
+    :no_main(written) => <p>
+      "“{written}” leaves a secondary activity with no main one. Add what else was done."
+    </p>
     :silence(gap) => <p>"Nothing was written for {gap_text(gap, day_start)}."</p>
     :wordless(written) => <p>"“{written}” doesn’t say what was done."</p>
     :unread_time(written) => <p>"The time in “{written}” couldn’t be read."</p>

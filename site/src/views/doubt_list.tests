@@ -92,6 +92,14 @@ test "a doubtful half of the day is listed, until it's given" {
   expect listed(tab) == []
 }
 
+test "a secondary activity with no main one is listed" {
+  tab = open_with("worked 4am-5pm while minding the kids until 6pm, read 6pm-4am")
+  expect bands(tab, "slots", "secondary") == ["Childcare 04:00–18:00"]
+  expect listed(tab) == [
+    "“minding the kids until 6pm” leaves a secondary activity with no main one. Add what else was done.",
+  ]
+}
+
 test "the list says when there's more to check than is in sight" {
   tab = open_with("juggled 4am-8, hopped 8-9, swam at 9, showered, read 3pm-4am")
   tab.resize(1280, 800)
