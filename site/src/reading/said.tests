@@ -51,3 +51,9 @@ test "hours and a fraction, in each way of writing them" {
   link = if fraction.has('/') { each(" ", " and ") } else { each("", " ", " and ") }
   expect said_in("for {hours}{link}{fraction} hours")?.length == hours * 60 + minutes
 }
+
+test "\"at 10 to 8\" isn't a range" {
+  expect day_of("Breakfast 7-7:30, bus at 10 to 8, work 8:30-5")[1..]
+    == ["07:00 Eating", "07:30 Unknown", "07:50 Travel", "08:30 Paid work", "17:00 Unknown"]
+  expect day_of("Worked 10 to 8") == ["04:00 Unknown", "10:00 Paid work", "20:00 Unknown"]
+}
