@@ -57,3 +57,17 @@ test "\"at 10 to 8\" isn't a range" {
     == ["07:00 Eating", "07:30 Unknown", "07:50 Travel", "08:30 Paid work", "17:00 Unknown"]
   expect day_of("Worked 10 to 8") == ["04:00 Unknown", "10:00 Paid work", "20:00 Unknown"]
 }
+
+test "minutes to the hour are the same in figures as in words, where no range can stand" {
+  (figure, word) = each((5, "five"), (10, "ten"), (20, "twenty"), (25, "twenty-five"))
+  lead = each("at", "at about", "by", "until", "from 6 till")
+  hour = each("{each(1..=12)}{each("", "pm", " in the morning")}", "eight", "noon", "midnight")
+  expect said_in("{lead} {word} to {hour}") is some(said)
+    and said_in("{lead} {figure} to {hour}") == said
+}
+
+test "other figures around \"to\" are still a range" {
+  expect ends_of("{each("", "from", "about")} 10 to 8") == (600, 480)
+  expect ends_of("at 9 to 5") == (540, 300) and ends_of("at 20 to 22") == (1200, 1320)
+  expect ends_of("at 10 to 11:30") == (600, 690) and ends_of("at 10am to 8") == (600, 480)
+}
