@@ -37,6 +37,10 @@ A time with no am or pm is put in the half of the day that keeps the story in or
 - **"Lunch",** in an entry with the code of "ate", puts a bare hour from 11:00 to 3:59 in the daytime. That's its start, or else its end if no start says am or pm.
 - **"Dinner" and "supper"** put a bare start after noon, but only with the code of "ate" or "cooked". So "shopped for dinner 10-11" goes by the story's order. "Afternoon", "evening" and "tonight" do so with any code.
 
+Some wordings could be read in two ways:
+
+- **"At 10 to 8"** is 7:50, and likewise for 5, 20 or 25, and after "by" or "until". "Worked 10 to 8" is a range, and so is "at 10 to 11:30".
+
 ### Pasting
 
 - `# Name` always begins a diary, and a blank line ends one that has no heading. Each file that's opened keeps its own diaries.

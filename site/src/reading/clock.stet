@@ -63,8 +63,20 @@ pub fn read_number(words: [Text]) -> Read<Int>? {
 pub fn read_clock(words: [Text], may_be_range: Bool) -> Read<Clock>? {
   offset = read_offset(words, may_be_range) else return read_hour(words)
   hour = read_hour(words[offset.used..]) else return read_hour(words)
-  minutes = (hour.value.minutes + offset.value).floor_mod(2 * half_day)
-  Read { value: Clock { minutes, is_exact: hour.value.is_exact }, used: offset.used + hour.used }
+  Read { value: hour.value.moved_by(offset.value), used: offset.used + hour.used }
+}
+
+// "10 to 8" in figures, which is a range unless the words before it ask for one time.
+pub fn read_figures_to_hour(words: [Text]) -> Read<Clock>? {
+  [figure, "to", hour_word, ..] = words else return none
+  if figure is not "5" | "10" | "20" { return none }
+  if hour_word[0].is_digit() and hour_word.to_int() is not some(1..=12) { return none }
+  hour = try read_hour(words[2..])
+  Read { value: hour.value.moved_by(-try figure.to_int()), used: 2 + hour.used }
+}
+
+fn Clock.moved_by(self, minutes: Int) -> Clock {
+  Clock { minutes: (@minutes + minutes).floor_mod(2 * half_day), is_exact: @is_exact }
 }
 
 // The minutes before or after the hour, as in "quarter to" and "ten past".

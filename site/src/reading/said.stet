@@ -1,5 +1,5 @@
 // Reads the phrases that say when something happened, such as "from 9 to 5" or "for an hour".
-import ./clock { Clock, Read, half_day, is_same_time, read_clock }
+import ./clock { Clock, Read, half_day, is_same_time, read_clock, read_figures_to_hour }
 import ./lengths { read_length, unit_minutes }
 
 // The times as the respondent put them, before they're fitted to the diary day.
@@ -81,11 +81,12 @@ pub fn read_said(words: [Text]) -> Read<Said>? {
   rest = words[at..]
   found = try match lead {
     "for" | "spent" | "took" => read_duration(rest)
-    "until" | "till" | "til" => read_end(rest, allows_plain: true)
-    "to" => read_end(rest, allows_plain: false)
+    "until" | "till" | "til" => read_end(rest, follows_until: true)
+    "to" => read_end(rest, follows_until: false)
     "from" => read_start(rest, may_be_range: true, allows_plain: true)
     "between" => read_between(rest)
-    "at" | "by" | "since" | "after" => read_start(rest, may_be_range: false, allows_plain: true)
+    "at" | "by" => read_start(rest, may_be_range: false, allows_plain: true, is_one_time: true)
+    "since" | "after" => read_start(rest, may_be_range: false, allows_plain: true)
     else => read_duration(rest) else read_start(rest, may_be_range: at == 0, allows_plain: at > 0)
   }
 
@@ -107,18 +108,25 @@ fn read_duration(words: [Text]) -> Read<Said>? {
   Read { value: Said { length: length.value }, used: length.used }
 }
 
-fn read_end(words: [Text], allows_plain: Bool) -> Read<Said>? {
-  end = try read_time(words, may_be_range: false)
-  if end.value.is_plain and not allows_plain { return none }
+fn read_end(words: [Text], follows_until: Bool) -> Read<Said>? {
+  end = try read_time(words, may_be_range: false, is_one_time: follows_until)
+  if end.value.is_plain and not follows_until { return none }
   Read { value: Said { end: end.value }, used: end.used }
 }
 
 // A start, or a range that begins with one.
-fn read_start(words: [Text], may_be_range: Bool, allows_plain: Bool) -> Read<Said>? {
-  start = try read_time(words, may_be_range)
+fn read_start(
+  words: [Text],
+  may_be_range: Bool,
+  allows_plain: Bool,
+  is_one_time: Bool = false,
+) -> Read<Said>? {
+  start = try read_time(words, may_be_range, is_one_time)
   if words.get(start.used) is some("-" | "to" | "until" | "till" | "til") {
     after_link = start.used + 1
-    if read_time(words[after_link..], may_be_range: false) is some(end) {
+    follows_until = words[start.used] is not "-" | "to"
+    if read_time(words[after_link..], may_be_range: false, is_one_time: follows_until)
+        is some(end) {
       said = Said { start: sharing_half_of_day(start.value, end.value), end: end.value }
       return Read { value: said, used: after_link + end.used }
     }
@@ -134,8 +142,9 @@ fn read_between(words: [Text]) -> Read<Said>? {
 }
 
 // A number that a unit follows, as in "2-3 hours", is an amount. But "0730 hrs" is a time.
-fn read_time(words: [Text], may_be_range: Bool) -> Read<Clock>? {
-  clock = try read_clock(words, may_be_range)
+fn read_time(words: [Text], may_be_range: Bool, is_one_time: Bool) -> Read<Clock>? {
+  in_figures = if is_one_time { read_figures_to_hour(words) } else { none }
+  clock = in_figures else try read_clock(words, may_be_range)
   unit = words.get(clock.used).map(word => unit_minutes(word) else 0) else 0
   if unit == 60 and not clock.value.is_plain { return Read { ..clock, used: clock.used + 1 } }
   if unit == 0 { clock } else { none }
