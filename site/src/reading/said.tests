@@ -71,3 +71,10 @@ test "other figures around \"to\" are still a range" {
   expect ends_of("at 9 to 5") == (540, 300) and ends_of("at 20 to 22") == (1200, 1320)
   expect ends_of("at 10 to 11:30") == (600, 690) and ends_of("at 10am to 8") == (600, 480)
 }
+
+test "a distance in meters isn't a length of time" {
+  expect day_of("Breakfast 7-8, swam 400m at 9, lunch 12-1")[1..]
+    == ["07:00 Eating", "08:00 Unknown", "09:00 Exercise", "12:00 Eating", "13:00 Unknown"]
+  expect day_of("Breakfast 7-8, swam at 9 for 40m, lunch 12-1")[3..5]
+    == ["09:00 Exercise", "09:40 Unknown"]
+}
