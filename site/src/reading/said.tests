@@ -78,3 +78,16 @@ test "a distance in meters isn't a length of time" {
   expect day_of("Breakfast 7-8, swam at 9 for 40m, lunch 12-1")[3..5]
     == ["09:00 Exercise", "09:40 Unknown"]
 }
+
+type Meters = Int where 1 <= it <= 9999
+
+test "a distance leaves the day as it is without one" (drawn: Meters) {
+  distance = "{each(drawn, 20, 1500)}{each("m", " m")}"
+  entry = each("swam # at 9", "at 9 swam #", "swam about #", "# swim", "swam # for 20 minutes")
+  day = "2 coffees, tea 7-8, {entry}, 2 sandwiches 12pm-1pm"
+  expect day_of(day.replace("#", distance)) == day_of(day.replace("#", ""))
+}
+
+test "a bare m is minutes after \"for\" or after hours" {
+  expect said_in(each("for 90m", "for about 90 m", "1h30m", "took 1 hour and 30m"))?.length == 90
+}
