@@ -40,6 +40,7 @@ A time with no am or pm is put in the half of the day that keeps the story in or
 Some wordings could be read in two ways:
 
 - **"At 10 to 8"** is 7:50, and likewise for 5, 20 or 25, and after "by" or "until". "Worked 10 to 8" is a range, and so is "at 10 to 11:30".
+- **A number with a bare "m"** is a length only after "for" or after hours, as in "for 40m" and "1h 30m". So "swam 400m" and "took 40m" have none, but "swam for 400m" is 400 minutes.
 
 ### Pasting
 

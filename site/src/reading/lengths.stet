@@ -1,9 +1,9 @@
 // Reads a length of time as people write it, such as "20 mins" or "an hour and a half".
 import ./clock { Read, read_number }
 
-// The length is in minutes.
-pub fn read_length(words: [Text]) -> Read<Int>? {
-  length = read_idiom(words) else try read_amount(words)
+// The length is in minutes. Unless it `follows_for`, "400m" is taken for a distance.
+pub fn read_length(words: [Text], follows_for: Bool) -> Read<Int>? {
+  length = read_idiom(words) else try read_amount(words, follows_for)
 
   // "Ten minutes later" and "ten minutes past six" don't say how long anything took.
   is_offset =
@@ -34,9 +34,10 @@ fn read_idiom(words: [Text]) -> Read<Int>? {
   }
 }
 
-fn read_amount(words: [Text]) -> Read<Int>? {
+fn read_amount(words: [Text], follows_for: Bool) -> Read<Int>? {
   count = try read_count(words)
   unit = try unit_minutes(try words.get(count.used))
+  if words[count.used] == "m" and not follows_for { return none }
   used = count.used + 1
   minutes = (count.value * F64(unit)).round().to_int_clamped(0, 10_000)
   extra = (if unit == 60 { read_extra(words[used..], words[count.used]) } else { none })

@@ -80,7 +80,8 @@ pub fn read_said(words: [Text]) -> Read<Said>? {
 
   rest = words[at..]
   found = try match lead {
-    "for" | "spent" | "took" => read_duration(rest)
+    "for" => read_duration(rest, follows_for: true)
+    "spent" | "took" => read_duration(rest)
     "until" | "till" | "til" => read_end(rest, follows_until: true)
     "to" => read_end(rest, follows_until: false)
     "from" => read_start(rest, may_be_range: true, allows_plain: true)
@@ -103,8 +104,8 @@ fn overnight_size(words: [Text]) -> Int? {
   }
 }
 
-fn read_duration(words: [Text]) -> Read<Said>? {
-  length = try read_length(words)
+fn read_duration(words: [Text], follows_for: Bool = false) -> Read<Said>? {
+  length = try read_length(words, follows_for)
   Read { value: Said { length: length.value }, used: length.used }
 }
 
