@@ -332,3 +332,8 @@ test "what lasts all night goes on past midnight, whatever bare hour ends it" (
   coded = code_diary("tea 6am-6:05am, {night} {loosely(to)}", phrasebook, settings)
   expect done_between(coded, from, to) == ["Sleep"]
 }
+
+test "putting the kids to bed for the night doesn't take the night" {
+  expect day_of("Dinner 6pm-7pm, put the kids to bed at 7pm for the night, TV 8-10")[1..]
+    == ["18:00 Eating", "19:00 Childcare", "20:00 TV & screens", "22:00 Unknown"]
+}
