@@ -337,3 +337,24 @@ test "putting the kids to bed for the night doesn't take the night" {
   expect day_of("Dinner 6pm-7pm, put the kids to bed at 7pm for the night, TV 8-10")[1..]
     == ["18:00 Eating", "19:00 Childcare", "20:00 TV & screens", "22:00 Unknown"]
 }
+
+test "\"for the night\" leaves anything but a sleep as it is without those words" {
+  doing = each("put the kids to bed", "let the cat out", "locked up", "got home", "finished work")
+  told = each(
+    "{doing} at 7pm #",
+    "{doing} # at 7pm",
+    "{doing} at 7pm, #",
+    "{doing} #",
+    "{doing} # 7pm-7:30",
+    "{doing} at 7pm #, {doing} until 7:30",
+    "{doing} at 7pm while the baby slept #",
+  )
+
+  day = "dinner 6pm-6:30pm, {told}, tv 8-10"
+  expect day_of(day.replace("#", "for the night")) == day_of(day.replace("#", ""))
+}
+
+test "\"all night\" ends any activity" {
+  night = each("all night", "overnight", "for the night, all night")
+  expect day_of("tea 6pm-7pm, worked from 8pm {night}").last() == "20:00 Paid work"
+}
