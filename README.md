@@ -13,7 +13,6 @@ It's written in Stet, whose pages are experimental. It has been tried only in Ch
 
 The first four can put wrong minutes into an export with nothing listed to check.
 
-4. **Which other wordings matter in your survey?** "At 10 to 8" is read as a range, "swam 400m" as 400 minutes, and "watched 1917" as 19:17. "Work 9-5, during lunch I read" loses the reading, and "put the kids to bed at 7pm for the night" is Childcare until the day ends.
 6. **Should pasting guess less?** "Mrs Cook:" and "1001:" don't begin a diary, so those days join the one before. A spreadsheet's header row becomes a diary, and so does each row whose first column is a time such as 0700. The dialog's preview and count are the only sign.
 
 ## Using it
@@ -41,6 +40,8 @@ Some wordings could be read in two ways:
 
 - **"At 10 to 8"** is 7:50, and likewise for 5, 20 or 25, and after "by" or "until". "Worked 10 to 8" is a range, and so is "at 10 to 11:30".
 - **A number with a bare "m"** is a length only after "for" or after hours, as in "for 40m" and "1h 30m". So "swam 400m" and "took 40m" have none, but "swam for 400m" is 400 minutes.
+- **"For the night"** ends only a sleep, so "put the kids to bed at 7pm for the night" has no end. "All night", "overnight" and "through the night" end anything.
+- **A title that looks like a time** is read as one, so "watched 1917" starts at 19:17, and isn't listed. Reword it.
 
 ### Pasting
 

@@ -22,7 +22,8 @@ pub data Part {
 
 pub fn with_milestones_read(clauses: [Clause], phrases: Phrasebook) -> List<Part> {
   var parts = List<Part>()
-  for at, clause in clauses {
+  for at, written in clauses {
+    clause = with_night_checked(written, phrases)
     if clause.said.aside == :before_entry { continue }
     if edit parts.last() is some(last) and is_aside_to(clause, last, phrases) {
       last.timed_asides.push(Clause { ..clause, said: Said { ..clause.said, aside: :after_entry } })
@@ -46,6 +47,19 @@ pub fn with_milestones_read(clauses: [Clause], phrases: Phrasebook) -> List<Part
   }
 
   parts
+}
+
+// "Put the kids to bed for the night" doesn't say when that ended.
+fn with_night_checked(take clause: Clause, phrases: Phrasebook) -> Clause {
+  if not clause.said.needs_sleep or is_sleep(clause.words(), phrases) { return clause }
+  clause.said = Said {
+    ..clause.said,
+    is_overnight: false,
+    passes_midnight: false,
+    needs_sleep: false,
+  }
+
+  if clause.said.has_end() { clause } else { Clause { ..clause, is_pieced: false, halves: [] } }
 }
 
 // An aside is marked already, unless its entry only got both ends by being joined.

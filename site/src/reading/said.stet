@@ -10,6 +10,8 @@ pub data Said {
   is_overnight: Bool = false,
   // "All night" says this, but "for the rest of the day" may still be given an end before midnight.
   passes_midnight: Bool = false,
+  // Only "for the night" made it overnight, which holds of nothing but a sleep.
+  needs_sleep: Bool = false,
   waking: Waking? = none,
   // It may only be telling the last entry's end again, as in "worked 9-5, finished work at 4:50".
   may_retell_end: Bool = false,
@@ -58,13 +60,18 @@ pub fn Said.joined(self, other: Said) -> Said? {
     length: @length else other.length,
     is_overnight: @is_overnight or other.is_overnight,
     passes_midnight: @passes_midnight or other.passes_midnight,
+    needs_sleep: if @is_overnight and other.is_overnight {
+      @needs_sleep and other.needs_sleep
+    } else {
+      @needs_sleep or other.needs_sleep
+    },
   }
 }
 
 pub fn read_said(words: [Text]) -> Read<Said>? {
   if overnight_size(words) is some(used) {
     return Read {
-      value: Said { is_overnight: true, passes_midnight: words[used - 1] != "day" },
+      value: Said { is_overnight: true, passes_midnight: words[used - 1] != "day", needs_sleep: words is ["for", "the", "night", ..] },
       used,
     }
   }
