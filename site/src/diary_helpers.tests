@@ -8,8 +8,8 @@ const codebook = starter_codebook()
 pub const phrasebook = codebook.phrasebook()
 
 // The slots, with each run of equal ones written once at its start.
-pub fn day_of(text: Str, gap_limit: GapLimit = 240) -> List<Text> {
-  slots = code_diary(text, phrasebook, Settings { gap_limit }).day.slots
+pub fn day_of(text: Str, gap_limit: GapLimit = 240, stretches_ends: Bool = false) -> List<Text> {
+  slots = code_diary(text, phrasebook, Settings { gap_limit, stretches_ends }).day.slots
   var runs = List<Text>()
   for at, slot in slots {
     if slots.get(at - 1) == slot { continue }

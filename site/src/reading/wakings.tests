@@ -175,3 +175,10 @@ test "a waking just as a stated length runs out isn't half a day later" {
   expect day_of("woke at 5, read for 3 hours, got up at 8, tea 8:30-9")[1..4]
     == ["05:00 Reading & hobbies", "08:00 Washing & dressing", "08:30 Eating"]
 }
+
+test "sleep is stretched past a stated end, but not past a waking" {
+  expect day_of("Up at 7, breakfast 8-9", stretches_ends: true)
+    == ["04:00 Sleep", "07:00 Unknown", "08:00 Eating", "09:00 Unknown"]
+  expect day_of("Slept until 7, breakfast 8-9", stretches_ends: true)
+    == ["04:00 Sleep", "08:00 Eating", "09:00 Unknown"]
+}
