@@ -25,18 +25,7 @@ test "the time after a waking is getting up if it's short, and else a gap like a
   next = woke + pause
   coded = code_diary("{night} at {exactly(woke)}, bus {exactly(next)}-6pm", phrasebook, settings)
 
-  // Only a sleep that has a place in the day can be stretched.
-  has_slept = done_between(coded, woke - 1, woke) == ["Sleep"]
-  expected = if pause > settings.gap_limit {
-    "Unknown"
-  } else if pause <= 30 {
-    "Washing & dressing"
-  } else if settings.stretches_ends and has_slept {
-    "Sleep"
-  } else {
-    "Unknown"
-  }
-
+  expected = if pause <= min(30, settings.gap_limit) { "Washing & dressing" } else { "Unknown" }
   expect done_between(coded, woke, next) == [expected]
 }
 
@@ -181,4 +170,37 @@ test "sleep is stretched past a stated end, but not past a waking" {
     == ["04:00 Sleep", "07:00 Unknown", "08:00 Eating", "09:00 Unknown"]
   expect day_of("Slept until 7, breakfast 8-9", stretches_ends: true)
     == ["04:00 Sleep", "08:00 Eating", "09:00 Unknown"]
+}
+
+test "stretching adds nothing to a sleep once the respondent woke, however that's told" (
+  woke: Morning,
+  pause: Pause,
+) {
+  (time, earlier) = (exactly(woke), exactly(woke - 10))
+  night = each(
+    "up at {time}",
+    "bed at 11pm, woke at {time}",
+    "slept for 2 hours, up at {time}",
+    "slept until {earlier}, got up at {time}",
+    "slept 11pm-{time}, woke at {earlier}",
+    "slept until {time}, woke at {earlier}",
+    "slept 11pm-{time}, tea 5am-5:10am, up at {time}",
+    "slept 4am-{time} while listening to music until {time}, up at {time}",
+    "train 4am-{time} while dozing, woke at {time}",
+    "up at {time}, slept 4am-{time}",
+  )
+
+  next = woke + 30 + pause
+  settings = Settings { gap_limit: 720, stretches_ends: true }
+  coded = code_diary("{night}, bus {exactly(next)}-6pm", phrasebook, settings)
+  expect done_between(coded, woke, next) == ["Unknown"]
+}
+
+test "a waking doesn't stop a later sleep from being stretched, or anything else" {
+  expect day_of(
+    "woke at 5, slept until 7, tea 8-9, bed at 11pm, up at 7",
+    stretches_ends: true,
+  )[..2] == ["04:00 Sleep", "08:00 Eating"]
+  expect day_of("read 6-7, up at 7, tea 8-9", stretches_ends: true)[1..3]
+    == ["06:00 Reading & hobbies", "08:00 Eating"]
 }
