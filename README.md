@@ -55,8 +55,9 @@ Some wordings could be read in two ways:
 - **A waking** ends a sleep. Its forms are `up`, `got up`, `get up`, `woke`, `woke up`, `wake`, `wake up`, `awake`, `alarm`, `got out of bed`, `get out of bed` and `out of bed`, with or without "I" or "was". Any of `again`, `early`, `late`, `(the) next morning` and `(the) next day` may follow, and so may `and` with another activity, which starts at that time. With any other word it isn't a waking, so "woke the kids" is childcare, and "got up as usual at 7" starts Washing & dressing.
 - **A waking needs a time.** Without one, or with a range or a length of its own, as in "got up 7-7:45", it's an entry like any other, unless "and" gives those times to another activity. Where "got out of bed" isn't a waking, it's coded as "got up" is.
 - **"The next morning" and "next day"** put the waking after midnight, and a bare bedtime just before it between 6 p.m. and 6 a.m.
-- **A second waking** up to two hours after the last one, with no sleep written between them, ends no sleep. The time between them goes to whatever was written there, or is unknown, and "Stretch stated ends" doesn't stretch the sleep over it. Getting up follows only the last. An entry counts as sleep if its main activity has the code of "slept". After more than two hours, a waking ends another sleep. So does one that follows only a stated end of sleep, as in "slept until 6, got up at 7".
-- **Getting up** fills the time from a waking to the next start only if that's 30 minutes or less, and within the gap limit. It's coded as "got up" is. A longer time is like any other gap after a stated end, so "up at 7, lunch 11-12" leaves four hours unknown. If the next entry has no start of its own, it begins at the waking, and no getting up is added.
+- **A second waking** up to two hours after the last one, with no sleep written between them, ends no sleep. The time between them goes to whatever was written there, or is unknown. Getting up follows only the last. An entry counts as sleep if its main activity has the code of "slept". After more than two hours, a waking ends another sleep. So does one that follows only a stated end of sleep, as in "slept until 6, got up at 7".
+- **Getting up** fills the time from a waking to the next start only if that's 30 minutes or less, and within the gap limit. It's coded as "got up" is. A longer time stays a gap, so "up at 7, lunch 11-12" leaves four hours unknown. If the next entry has no start of its own, it begins at the waking, and no getting up is added.
+- **Sleep is never stretched past a waking.** With "Stretch stated ends", "up at 7, breakfast 8-9" leaves an hour unknown. "Slept until 7" is no waking, so that's stretched to 8.
 
 ### A start and an end in two entries
 
@@ -96,7 +97,7 @@ These proofs start from entries whose times and codes have been read, and hold f
 - **Missing times are inferred whenever the limit allows.** An entry with only a start, and no entry without a start directly after it, runs to the following start. One with only an end runs from the end of the entry before it, if that has an earlier one, or from the day's start if it's the first. It also waits for any earlier entry with both ends that finishes before it does, so in "worked 9-5, lunch 1-2, home at 5:40" the journey starts at 5. Otherwise either may overlap an entry that has both ends.
 - **No entry's inferred time takes over an hour from stated activities without being listed** to check. Telling whether a given minute was taken is only tested.
 - **Entries with no time between them share their gap.** If it's within the limit, and holds their stated lengths and a minute for each of the others, each gets its length or an even part of the rest, to within a minute. The shares keep the written order, never overlap, and leave nothing between neighbors.
-- **"Stretch stated ends" stretches an end over the whole gap after it,** if the entry has some time, the gap is within the limit, and no other entry was to be placed there. It moves only a stated end, by no more than the limit, and into no minute that an entry would have had without it. It leaves alone an end that the reader marked as not going on, as it does the sleep before a second waking.
+- **"Stretch stated ends" stretches an end over the whole gap after it,** if the entry has some time, the gap is within the limit, and no other entry was to be placed there. It moves only a stated end, by no more than the limit, and into no minute that an entry would have had without it. It leaves alone an end that the reader marked as not going on, as it does a sleep that a waking ends. That marking is only tested.
 - **A slot that touches no long gap goes to whatever holds the most of its minutes,** which may be unknown. A tie goes to what came first.
 - **The report's lines are right.** Each has its activity's minutes before rounding, gained, lost and in slots, and its secondary minutes before and after, summed over the diaries. Those before, plus those gained, less those lost, are those in its slots. No activity of the codebook is listed twice, or left out unless all its figures are zero.
 - **No two activities share a code,** and no change gives two diaries the same id. A saved project's codes are checked as it's loaded, and its ids aren't.

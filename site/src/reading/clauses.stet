@@ -84,7 +84,10 @@ fn with_hours_marked(take parts: List<Fragment>) -> List<Fragment> {
 
 fn opens_with_hour(fragment: Fragment) -> Bool {
   texts = fragment.tokens.map(token => token.text)
-  texts.size > 1 and texts[0].to_int() is some(0..=24) and texts[1] != "m" and read_said(texts) is none
+  texts.size > 1
+    and texts[0].to_int() is some(0..=24)
+    and texts[1] != "m"
+    and read_said(texts) is none
 }
 
 // A fragment `leads_on` if its last time may be the next one's, as in "and from 1 to 5, I read".

@@ -8,7 +8,7 @@ import ./hints { said_with_hints }
 import ./milestones { Part, is_sleep, with_milestones_read }
 import ./timeline { Fitted, fit }
 import ./tokens { tokens }
-import ./wakings { ends_no_sleep, getting_up_after, is_repeated }
+import ./wakings { ends_no_sleep, getting_up_after, has_waking_in, is_repeated }
 
 // Some of the respondent's words, and what the codebook makes of them.
 pub data Mention { words: Text, found: Match? }
@@ -38,6 +38,10 @@ pub fn Entry.activities(self) -> Activities {
     main: @main?.found?.activity,
     asides: @asides.filter_map(aside => aside.found?.activity),
   }
+}
+
+fn Entry.tells_of_sleep(self, phrases: Phrasebook) -> Bool {
+  @mentions().any(mention => is_sleep(mention.words, phrases))
 }
 
 // Whether something that looks like a time, such as "7:75" or "at 25", was left among the words.
@@ -81,6 +85,13 @@ pub fn read_entries(
         time = fitted_asides[at][position]
         place = if goes_first(aside, time) { own_place } else { entries.size }
         entries.insert(place, entry_for(aside, time, diary, phrases))
+      }
+
+      // Sleep is never stretched past a waking, and nor is what went on with it.
+      for edit told in entries[own_place..] {
+        if has_waking_in(told.timing, parts, fitted, at) and (is_sleep(part.clause.main, phrases) or told.tells_of_sleep(phrases)) {
+          told.timing.may_stretch = false
+        }
       }
 
       if getting_up is some(added) { entries.push(added) }

@@ -71,7 +71,11 @@ pub fn Said.joined(self, other: Said) -> Said? {
 pub fn read_said(words: [Text]) -> Read<Said>? {
   if overnight_size(words) is some(used) {
     return Read {
-      value: Said { is_overnight: true, passes_midnight: words[used - 1] != "day", needs_sleep: words is ["for", "the", "night", ..] },
+      value: Said {
+        is_overnight: true,
+        passes_midnight: words[used - 1] != "day",
+        needs_sleep: words is ["for", "the", "night", ..],
+      },
       used,
     }
   }

@@ -14,6 +14,18 @@ pub fn is_repeated(parts: [Part], fitted: [Fitted], at: Int) -> Bool {
   fitted[at + 1 + between].offsets.repeats_waking
 }
 
+// Whether a waking comes during this time or as it ends. If the time has no start, only a waking
+// that's told with or after the part `at` is known to be later than that.
+pub fn has_waking_in(timing: Timing, parts: [Part], fitted: [Fitted], at: Int) -> Bool {
+  end = timing.end else return false
+  any other, part in parts {
+    part.waking is not none
+      and fitted[other].offsets.end is some(woke)
+      and woke <= end
+      and if timing.start is some(start) { start < woke } else { at <= other }
+  }
+}
+
 // The sleep that a waking implies has no start, unless it was found to take no time.
 pub fn ends_no_sleep(part: Part, fitted: Fitted) -> Bool {
   part.clause.said.waking?.is_alone == true and fitted.offsets.start is not none

@@ -4,7 +4,7 @@ import ./day { Minute, Span, day_minutes }
 part proofs/timing
 
 // The times that one entry gives. Any of them may be missing. An end may not be stretched if the
-// diary says that the activity didn't go on, as "woke at 6, got up at 7" does of the sleep.
+// diary says that the activity didn't go on, as "up at 7" does of the sleep.
 pub data Timing {
   start: Minute? = none,
   end: Minute? = none,
