@@ -56,3 +56,24 @@ test "a file with no heading isn't added to the diary in the file before it" {
   tab.drop_files("Diaries to add", ["ana.txt", "bo.txt"])
   expect tab.texts(css(".preview strong")) == ["Ana", "No name"]
 }
+
+const labels_box = "Every label before a colon is a name"
+
+test "with the first box ticked, any label begins a diary" {
+  tab = open_tab("/")
+  tab.click("Paste diaries")
+  tab.paste(
+    "Diaries to add",
+    "1001: up at 7, breakfast 7:30-8\n1002: work 9-5\nMrs Cook: TV 8pm-10pm",
+  )
+  expect tab.is_visible("Add 1 diary")
+  tab.click(labels_box)
+  expect tab.texts(css(".preview strong")) == ["1001", "1002", "Mrs Cook"]
+  tab.click("Add 3 diaries")
+  expect bands(tab, "slots")
+    == ["Sleep 04:00–07:00", "Washing & dressing 07:00–07:30", "Eating 07:30–08:00"]
+  tab.click("1002")
+  expect bands(tab, "slots") == ["Paid work 09:00–17:00"]
+  tab.click("Mrs Cook")
+  expect bands(tab, "slots") == ["TV & screens 20:00–22:00"]
+}
