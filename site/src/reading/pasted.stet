@@ -7,7 +7,14 @@ import ./clauses { clauses }
 import ./clock { read_clock }
 import ./tokens { tokens }
 
-pub fn split_diaries(pasted: Str, phrases: Phrasebook) -> List<Account> {
+// What the coder has said about the text, so that it needn't be guessed.
+pub data Choices { labels_are_names: Bool = false }
+
+pub fn split_diaries(
+  pasted: Str,
+  phrases: Phrasebook,
+  choices: Choices = Choices {},
+) -> List<Account> {
   accounts = from_spreadsheet(pasted) else from_lines(pasted.lines(), phrases)
   accounts.map(account => Account { name: account.name.trim(), text: account.text.trim() })
 }

@@ -140,3 +140,35 @@ test "a row's start and end are its activity's, in any notation and any columns"
   expect done_between(coded, from - 1, to + 1) == ["Unknown", "Exercise", "Unknown"]
   expect done_between(coded, from, to) == ["Exercise"]
 }
+
+const by_labels = Choices { labels_are_names: true }
+
+// These could as well be times or activities.
+const doubtful_names: List<Text> = [
+  "1001", "7", "0730", "Mrs Cook", "Dr. Read", "Evening", "Mrs Ann Cook - 2", "HH1:P2",
+]
+
+test "when every label is a name, two labeled respondents never share a diary" (seed: u32) {
+  var rng = random.new(seed), survey = List<Account>(), pasted = ""
+  labels = names + doubtful_names
+  days: List<Text> = ["up at 7", "7-8pm", "", "work\t9-5", "swam at 7:30\n08:00: bus"]
+  for name in rng.sample(labels, 1 + rng.below(5)) {
+    text = days[rng.below(days.size)]
+    survey.push(Account { name, text })
+    pasted.add(
+      "{name}:{[" ", "\n", "\t", "\r\n"][rng.below(4)]}{text}{"\n".repeat(1 + rng.below(2))}"
+    )
+  }
+
+  found = split_diaries(pasted, phrasebook, by_labels)
+  expect found.map(it => it.name) == survey.map(it => it.name)
+  expect found.map(it => it.text.replace("\t", " ")) == survey.map(it => it.text.replace("\t", " "))
+}
+
+test "a label has at most four words, and isn't part of a clock time or in a later cell" {
+  line = each("we all sat down here: tea", "up at 7:30", "07:00: tea", ": tea", "Bo:swam")
+  expect split_diaries("Ana: ran\n{line}", phrasebook, by_labels)
+    == [Account { name: "Ana", text: "ran\n{line}" }]
+  rows = "R1\tNote: felt ill\n\tLunch: 1pm\nR2\tswam"
+  expect split_diaries(rows, phrasebook, by_labels) == split_diaries(rows, phrasebook)
+}
