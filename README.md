@@ -47,7 +47,8 @@ Some wordings could be read in two ways:
 
 - `# Name` always begins a diary, and a blank line ends one that has no heading. Each file that's opened keeps its own diaries.
 - `Name:` begins a diary too, but not in the middle of a day that began some other way, where it may be "Note: felt ill". Nor does it with only a time after it, as in "Choir: 7-8pm".
-- A name before a colon has at most four words, and no time or phrase of the codebook. So write `# Mrs Cook` and `# 1001`. Ids such as R1001, and dates, aren't times.
+- A name before a colon has at most four words, and no time or phrase of the codebook. So for `Mrs Cook:` and `1001:`, tick the first box. Ids such as R1001, and dates, aren't times.
+- **With "Every label before a colon is a name",** any line that opens with one to four words or numbers, then a colon and a space or the line's end, begins a diary with that name. That includes "Note:" and "Lunch:", but not a time such as "07:00:", or a label in a spreadsheet's later columns.
 - A spreadsheet's first column names the respondent. A row that leaves it empty goes with the row above. Two times in neighboring columns are a start and an end, unless they're bare numbers.
 
 ### Wakings

@@ -15,29 +15,40 @@ pub fn split_diaries(
   phrases: Phrasebook,
   choices: Choices = Choices {},
 ) -> List<Account> {
-  accounts = from_spreadsheet(pasted) else from_lines(pasted.lines(), phrases)
+  accounts = from_spreadsheet(pasted, choices) else from_lines(pasted.lines(), phrases, choices)
   accounts.map(account => Account { name: account.name.trim(), text: account.text.trim() })
 }
 
-// One text with the diaries of both. Where their layouts would run together, each diary is given a
-// heading.
-pub fn pasted_together(first: Str, second: Str, phrases: Phrasebook) -> Text {
-  if first.is_blank() { return second }
-  accounts = split_diaries(first, phrases) + split_diaries(second, phrases)
-  plain = "{first}\n\n{second}"
-  if split_diaries(plain, phrases) == accounts { return plain }
+// The diaries of several texts, such as files, each of which keeps its own.
+pub fn split_each(texts: [Text], phrases: Phrasebook, choices: Choices) -> List<Account> {
+  texts.flat_map(text => split_diaries(text, phrases, choices))
+}
+
+// One text with the diaries of them all. Where their layouts would run together, each diary is
+// given a heading.
+pub fn pasted_together(texts: [Text], phrases: Phrasebook, choices: Choices = Choices {}) -> Text {
+  plain = texts.join("\n\n")
+  if texts.size < 2 { return plain }
+  accounts = split_each(texts, phrases, choices)
+  if split_diaries(plain, phrases, choices) == accounts { return plain }
   accounts.map(account => "# {account.name}\n{account.text}").join("\n\n")
 }
 
 // Cells from a spreadsheet have the respondent in the first column. One diary may take many rows,
 // and only the first of them has to name it.
-fn from_spreadsheet(pasted: Str) -> List<Account>? {
+fn from_spreadsheet(pasted: Str, choices: Choices) -> List<Account>? {
   // A spreadsheet leaves a cell's own quotation marks as they are, even one that's never closed.
   rows = rows_in(pasted, :allow_stray) else try rows_in(pasted, :off)
   var texts = Map<Text, Text>(), respondent: Text? = none
-  for row in rows {
-    if row.all(cell => cell.is_blank()) { continue }
-    if row.size < 2 or is_time_column(row[0]) { return none }
+  for cells in rows {
+    if cells.all(cell => cell.is_blank()) { continue }
+    row = if label_in(cells[0], choices) is some(it) {
+      [it.name, it.text].list() + cells[1..].list()
+    } else {
+      cells
+    }
+
+    if cells.size < 2 or is_time_column(row[0]) { return none }
     if not row[0].is_blank() { respondent = row[0].trim() }
     texts.get_or_insert(try respondent, "").add("{cells_as_words(row[1..])}\n")
   }
@@ -83,7 +94,7 @@ type Opening = hash | colon | no_heading
 
 // A blank line ends a diary that has no heading. "Name:" begins one, unless it's in the middle of a
 // day that didn't begin that way itself, as "Note: felt ill" may be.
-fn from_lines(lines: [Str], phrases: Phrasebook) -> List<Account> {
+fn from_lines(lines: [Str], phrases: Phrasebook, choices: Choices) -> List<Account> {
   var accounts = List<Account>(), opening = Opening.no_heading, follows_blank = true
   for at, line in lines {
     if line.is_blank() {
@@ -94,6 +105,9 @@ fn from_lines(lines: [Str], phrases: Phrasebook) -> List<Account> {
     if line.trim().starts_with("#") {
       accounts.push(Account { name: line.trim().trim_start_chars(ascii_set("#")), text: "" })
       opening = :hash
+    } else if label_in(line, choices) is some(account) {
+      accounts.push(account)
+      opening = :colon
     } else if colon_heading_in(line, phrases) is some(account)
         and (follows_blank or opening == :colon or not has_time(accounts[accounts.size - 1].text)) {
       accounts.push(account)
@@ -118,6 +132,17 @@ fn colon_heading_in(line: Str, phrases: Phrasebook) -> Account? {
   spaced = "{line} "
   (name, some(text)) = spaced.cut_text(": ") else return none
   if is_name(name, phrases) and not is_only_time(text) { Account { name, text } } else { none }
+}
+
+// One to four words or numbers before a colon, if the coder has said that those are all names. A
+// time such as 07:00 is neither.
+fn label_in(line: Str, choices: Choices) -> Account? {
+  if not choices.labels_are_names { return none }
+  spaced = "{line} ".replace(":\t", ": ").replace(":\u{a0}", ": ")
+  (name, some(text)) = spaced.cut_text(": ") else return none
+  words = name.words().list().filter(word => tokens(word).any(token => token.kind != :mark))
+  has_clock = words.any(word => word.has(':') and has_time(without_ids(word)))
+  if 1 <= words.size <= 4 and not has_clock { Account { name, text: text.trim() } } else { none }
 }
 
 fn is_name(text: Str, phrases: Phrasebook) -> Bool {

@@ -100,7 +100,7 @@ test "two files keep their diaries apart, whatever their layouts" (
 ) {
   var rng = random.new(seed)
   (first, second) = (drawn_survey(edit rng, one), drawn_survey(edit rng, other))
-  both = pasted_together(written(first, one), written(second, other), phrasebook)
+  both = pasted_together([written(first, one), written(second, other)], phrasebook)
   expect split_diaries(both, phrasebook) == first + second
 }
 

@@ -4,14 +4,16 @@ import uploads
 import widgets/dialog
 import ../diary { code_diary }
 import ../figures/bands { of_slots }
-import ../reading/pasted { pasted_together, split_diaries }
+import ../reading/pasted { Choices, pasted_together, split_each }
 import ../state
 import ./strips { Thumbnail }
 
 const most_previewed = 5
 
 // These outlast the dialog, so that a stray click outside it doesn't lose what was pasted.
-var draft = ""
+// `texts` has what was typed and each file that's been opened since, so that a box which is ticked
+// later applies to each of them.
+var texts: List<Text> = []
 var problem = ""
 var is_open = false
 
@@ -24,13 +26,16 @@ action read_files(files: List<File>) {
   queue if running
 
   @problem = ""
+  var opened = List<Text>()
   for file in files {
     if await Files.read_text(file) is some(text) {
-      @draft = pasted_together(@draft, text, state.phrasebook)
+      opened.push(text)
     } else {
       @problem = "{Files.name(file)} isn’t a plain text file."
     }
   }
+
+  @texts = (@texts + opened).filter(text => not text.is_blank())
 }
 
 pub view PasteDialog() {
@@ -43,13 +48,15 @@ pub view PasteDialog() {
 
 view PasteForm() {
   var removes_samples = true
-  live accounts = split_diaries(@draft, state.phrasebook)
+  var choices = Choices {}
+  live draft = pasted_together(@texts, state.phrasebook, @choices)
+  live accounts = split_each(@texts, state.phrasebook, @choices)
   live sample_count = state.diaries.count(it => it.is_sample())
 
   fn add() {
     if @accounts.is_empty() { return }
     state.add(@accounts, replaces_samples: @removes_samples)
-    @draft = ""
+    @texts = []
     @is_open = false
   }
 
@@ -65,10 +72,15 @@ view PasteForm() {
         aria-label="Diaries to add"
         spellcheck="false"
         placeholder="# Gus\nUp at seven, cooked while minding the baby, then bus to work. Worked 9 to 5."
-        value={edit @draft}
+        value={@draft}
+        on.input={@texts = [value]}
       ></textarea>
     </uploads.DropZone>
     if @problem != "" { <p class="alert danger" role="alert">{@problem}</p> }
+    <label>
+      <input type="checkbox" checked={edit @choices.labels_are_names}/>
+      "Every label before a colon is a name"
+    </label>
     <ul class="preview">
       for at, account in @accounts.first_items(most_previewed) key at {
         <li><Preview name={account.name} text={account.text}/></li>
