@@ -58,6 +58,7 @@ test "a file with no heading isn't added to the diary in the file before it" {
 }
 
 const labels_box = "Every label before a colon is a name"
+const header_box = "Skip the header row"
 
 test "with the first box ticked, any label begins a diary" {
   tab = open_tab("/")
@@ -76,4 +77,15 @@ test "with the first box ticked, any label begins a diary" {
   expect bands(tab, "slots") == ["Paid work 09:00–17:00"]
   tab.click("Mrs Cook")
   expect bands(tab, "slots") == ["TV & screens 20:00–22:00"]
+}
+
+test "with the second box ticked, a header row isn't a diary" {
+  tab = open_tab("/")
+  tab.click("Paste diaries")
+  tab.paste("Diaries to add", "id\tdiary\nR1\twork 9-5\nR2\tTV 8pm-10pm")
+  expect tab.texts(css(".preview strong")) == ["id", "R1", "R2"]
+  tab.click(header_box)
+  expect tab.texts(css(".preview strong")) == ["R1", "R2"]
+  tab.click("Add 2 diaries")
+  expect titles(tab) == ["R1", "R2"] and bands(tab, "slots") == ["Paid work 09:00–17:00"]
 }
