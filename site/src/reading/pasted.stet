@@ -8,7 +8,7 @@ import ./clock { read_clock }
 import ./tokens { tokens }
 
 // What the coder has said about the text, so that it needn't be guessed.
-pub data Choices { labels_are_names: Bool = false }
+pub data Choices { labels_are_names: Bool = false, skips_header: Bool = false }
 
 pub fn split_diaries(
   pasted: Str,

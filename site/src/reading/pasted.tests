@@ -172,3 +172,18 @@ test "a label has at most four words, and isn't part of a clock time or in a lat
   rows = "R1\tNote: felt ill\n\tLunch: 1pm\nR2\tswam"
   expect split_diaries(rows, phrasebook, by_labels) == split_diaries(rows, phrasebook)
 }
+
+test "skipping headers gives back each file's diaries, and so does the text that's shown for them" (
+  seed: u32,
+  one: Layout,
+  other: Layout,
+) {
+  var rng = random.new(seed)
+  (first, second) = (drawn_survey(edit rng, one), drawn_survey(edit rng, other))
+  header = each("id\tdiary\n", "\n \t\nWave 3\r\n", "# Survey\n\n")
+  files: List<Text> = [header + written(first, one), header + written(second, other), header]
+  choices = Choices { skips_header: true }
+  expect split_each(files, phrasebook, choices) == first + second
+  expect split_diaries(pasted_together(files, phrasebook, choices), phrasebook, choices)
+    == first + second
+}
