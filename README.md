@@ -9,12 +9,6 @@ It's written in Stet, whose pages are experimental. It has been tried only in Ch
     stet prove          # proves the claims
     stet release        # writes the site to site/dist
 
-## Open questions
-
-The first four can put wrong minutes into an export with nothing listed to check.
-
-6. **Should pasting guess less?** "Mrs Cook:" and "1001:" don't begin a diary, so those days join the one before. A spreadsheet's header row becomes a diary, and so does each row whose first column is a time such as 0700. The dialog's preview and count are the only sign.
-
 ## Using it
 
 1. **Paste diaries,** or edit one of the six samples. Separate them by blank lines, `# Name` or `Name:`, or paste spreadsheet rows.
@@ -49,7 +43,9 @@ Some wordings could be read in two ways:
 - `Name:` begins a diary too, but not in the middle of a day that began some other way, where it may be "Note: felt ill". Nor does it with only a time after it, as in "Choir: 7-8pm".
 - A name before a colon has at most four words, and no time or phrase of the codebook. So for `Mrs Cook:` and `1001:`, tick the first box. Ids such as R1001, and dates, aren't times.
 - **With "Every label before a colon is a name",** any line that opens with one to four words or numbers, then a colon and a space or the line's end, begins a diary with that name. That includes "Note:" and "Lunch:", but not a time such as "07:00:", or a label in a spreadsheet's later columns.
-- A spreadsheet's first column names the respondent. A row that leaves it empty goes with the row above. Two times in neighboring columns are a start and an end, unless they're bare numbers.
+- A spreadsheet's first column names the respondent. A row that leaves it empty goes with the row above. Two times in neighboring columns are a start and an end, unless they're bare numbers. A first column such as 0700 is taken for an id, and not a time.
+- **With "Skip the header row",** the first line that isn't blank is left out, of what was pasted and of each file.
+- Both boxes are off each time the dialog opens. The preview, the count and opened files follow them, whenever they're ticked. But editing the text makes it one text with one header, so tick them before you edit several files.
 
 ### Wakings
 

@@ -15,7 +15,8 @@ pub fn split_diaries(
   phrases: Phrasebook,
   choices: Choices = Choices {},
 ) -> List<Account> {
-  accounts = from_spreadsheet(pasted, choices) else from_lines(pasted.lines(), phrases, choices)
+  (_, body) = cut_header(pasted, choices)
+  accounts = from_spreadsheet(body, choices) else from_lines(body.lines(), phrases, choices)
   accounts.map(account => Account { name: account.name.trim(), text: account.text.trim() })
 }
 
@@ -31,7 +32,15 @@ pub fn pasted_together(texts: [Text], phrases: Phrasebook, choices: Choices = Ch
   if texts.size < 2 { return plain }
   accounts = split_each(texts, phrases, choices)
   if split_diaries(plain, phrases, choices) == accounts { return plain }
-  accounts.map(account => "# {account.name}\n{account.text}").join("\n\n")
+  (header, _) = cut_header(plain, choices)
+  header + accounts.map(account => "# {account.name}\n{account.text}").join("\n\n")
+}
+
+// What's skipped, which runs to the end of the first line that isn't blank, and then the rest.
+fn cut_header(pasted: Str, choices: Choices) -> (Str, Str) {
+  if not choices.skips_header { return ("", pasted) }
+  body = pasted.trim_start().cut('\n').1 else ""
+  (pasted.first_bytes(pasted.size - body.size), body)
 }
 
 // Cells from a spreadsheet have the respondent in the first column. One diary may take many rows,

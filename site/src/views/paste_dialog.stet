@@ -81,6 +81,10 @@ view PasteForm() {
       <input type="checkbox" checked={edit @choices.labels_are_names}/>
       "Every label before a colon is a name"
     </label>
+    <label>
+      <input type="checkbox" checked={edit @choices.skips_header}/>
+      "Skip the header row"
+    </label>
     <ul class="preview">
       for at, account in @accounts.first_items(most_previewed) key at {
         <li><Preview name={account.name} text={account.text}/></li>

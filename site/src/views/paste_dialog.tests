@@ -89,3 +89,29 @@ test "with the second box ticked, a header row isn't a diary" {
   tab.click("Add 2 diaries")
   expect titles(tab) == ["R1", "R2"] and bands(tab, "slots") == ["Paid work 09:00–17:00"]
 }
+
+test "opened files follow the boxes, whether those are ticked before or after" {
+  tab = open_tab("/")
+  tab.click("Paste diaries")
+  tab.add_file("rows.tsv", "text/plain", "id\tdiary\nR1\twork 9-5".bytes)
+  tab.add_file("lines.txt", "text/plain", "\nWave 3\n1001: swam 9-10\n1002: ran 7-8".bytes)
+  (before, after) = each((labels_box, header_box), (header_box, labels_box))
+  tab.click(before)
+  tab.drop_files("Diaries to add", ["rows.tsv", "lines.txt"])
+  tab.click(after)
+  expect tab.texts(css(".preview strong")) == ["R1", "1001", "1002"]
+
+  tab.type("Diaries to add", tab.value("Diaries to add") + "\n1003: read 8-9")
+  tab.click("Add 4 diaries")
+  expect titles(tab) == ["R1", "1001", "1002", "1003"]
+}
+
+test "both boxes are off each time that the dialog opens" {
+  tab = open_tab("/")
+  tab.click("Paste diaries")
+  tab.type("Diaries to add", "Wave 3\n1001: swam 9-10")
+  for box in [labels_box, header_box] { tab.click(box) }
+  tab.click(each("Cancel", "Add 1 diary"))
+  tab.click("Paste diaries")
+  expect not tab.is_checked(labels_box) and not tab.is_checked(header_box)
+}
