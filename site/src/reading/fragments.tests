@@ -174,6 +174,16 @@ test "an aside that outlasts its entry leaves the next entry its time" {
     == "23:30 Reading & hobbies"
 }
 
+test "an aside keeps its length when the entry's times come first" {
+  expect day_of("9-5 while minding the kids for an hour I worked")[1..3]
+    == ["09:00 Paid work + Childcare", "10:00 Paid work"]
+}
+
+test "one aside's length doesn't shorten the next" {
+  expect day_of("worked 9-5 while minding the kids for an hour while listening to music")[1..3]
+    == ["09:00 Paid work + Childcare + Radio & music", "10:00 Paid work + Radio & music"]
+}
+
 test "an aside's start falls within an entry that was joined from two" {
   expect day_of("started work at 9, worked until 5 while minding the kids from 9 to 10")[1..3]
     == ["09:00 Paid work + Childcare", "10:00 Paid work"]
