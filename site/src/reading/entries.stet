@@ -89,7 +89,8 @@ pub fn read_entries(
 
       // Sleep is never stretched past a waking, and nor is what went on with it.
       for edit told in entries[own_place..] {
-        if has_waking_in(told.timing, parts, fitted, at) and (is_sleep(part.clause.main, phrases) or told.tells_of_sleep(phrases)) {
+        if has_waking_in(told.timing, parts, fitted, at)
+            and (is_sleep(part.clause.main, phrases) or told.tells_of_sleep(phrases)) {
           told.timing.may_stretch = false
         }
       }

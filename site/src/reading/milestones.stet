@@ -26,7 +26,7 @@ pub fn with_milestones_read(clauses: [Clause], phrases: Phrasebook) -> List<Part
     clause = with_night_checked(written, phrases)
     if clause.said.aside == :before_entry { continue }
     if edit parts.last() is some(last) and is_aside_to(clause, last, phrases) {
-      last.timed_asides.push(Clause { ..clause, said: Said { ..clause.said, aside: :after_entry } })
+      last.timed_asides.push(clause.marked(:after_entry))
     } else if read_waking(clause.main) is some(words) {
       add_waking(edit parts, clause, words, phrases)
     } else if milestone_in(clause) is some((milestone, main)) {
