@@ -22,6 +22,11 @@ test "inferred time is listed just when it takes over an hour from what was stat
     ("work 9am-{half}, study 9am-{time}, lunch at 1pm, tv 5pm-6pm", true),
     ("lunch 12pm-1pm, bus, tv 5pm-6pm, work 9am-{time}", true),
     ("lunch 12pm-1pm, home at 5pm, tv 6pm-7pm, work 9am-{time}", true),
+    ("work 9-5, coffee at 1pm, lunch until {time}", true),
+    ("work 9-5, emails at 1pm, cooked for {minutes} minutes, tv 5pm-6pm", true),
+    ("work 1pm-5pm, lunch at 12:30pm while listening to music 1pm-{time}", true),
+    ("work 9-5, lunch at 1pm, lunch until {time}", false),
+    ("work 9-5, lunch at 1pm for {minutes} minutes", false),
     ("juggled 9-5, lunch at 1pm, meeting {time}-5pm", true),
     ("work 9-5, shopping at 1pm, meeting {time}-5pm", false),
     ("work 9-5, emails at 1pm, meeting {time}-5pm", false),
