@@ -71,7 +71,7 @@ pub fn doubts(coded: Coded) -> List<Doubt> {
 fn minutes_taken(coded: Coded, entry: Int) -> Int {
   claim result == range_list(0, day_minutes).count(minute => is_taken(coded, entry, minute))
 
-  if coded.timings[entry].span() is not none { return 0 }
+  if not coded.entries[entry].has_inferred_time() { return 0 }
   var taken = 0
   for minute in 0..day_minutes {
     invariant taken == range_list(0, minute).count(done => is_taken(coded, entry, done))
@@ -82,10 +82,11 @@ fn minutes_taken(coded: Coded, entry: Int) -> Int {
   taken
 }
 
-// Whether an entry that lacks a start or an end gives this minute its main activity, where entries
+// Whether an entry's inferred time gives this minute its main activity, where the other entries
 // with both ends would have given it another. An aside has no main activity to lose.
 fn is_taken(coded: Coded, entry: Int, minute: Int) -> Bool {
-  if not coded.day.placements[entry].covers(minute) or coded.timings[entry].span() is not none {
+  if not coded.day.placements[entry].covers(minute)
+      or not coded.entries[entry].has_inferred_time() {
     return false
   }
 
@@ -94,7 +95,7 @@ fn is_taken(coded: Coded, entry: Int, minute: Int) -> Bool {
 
   var is_stated = false
   for at, other in coded.entries {
-    if not coded.timings[at].covers(minute) or other.main is none { continue }
+    if at == entry or not coded.timings[at].covers(minute) or other.main is none { continue }
     if other.main?.found?.activity == activity { return false }
     is_stated = true
   }

@@ -231,7 +231,7 @@ fn spelled(diary: Str, words: [Token]) -> Text {
 fn joined(parts: [Clause]) -> List<Clause> {
   var whole = List<Clause>()
   for at, part in parts {
-    next = parts.get(at + 1)
+    next: read Clause? = parts.get(at + 1)
     if whole.last() is some(last) and belongs_with(last, part, next?.after) {
       // In "at 9 while it rained I worked until 5", the start is the main activity's too.
       is_lead_in = last.main == "" and part.main != "" and parts[at - 1].said.is_empty()

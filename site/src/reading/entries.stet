@@ -22,6 +22,8 @@ pub data Entry {
   is_clipped: Bool,
   // Its start and its end were told of different things, so the time between may really be a gap.
   is_pieced: Bool,
+  // It has both ends, but the respondent didn't say that its main activity filled the time between.
+  is_bridged: Bool = false,
   // Only the story's order says which half of the day it starts in, and that put it in the night.
   is_put_in_small_hours: Bool,
   ends_as_it_starts: Bool,
@@ -39,6 +41,8 @@ pub fn Entry.activities(self) -> Activities {
     asides: @asides.filter_map(aside => aside.found?.activity),
   }
 }
+
+pub fn Entry.has_inferred_time(self) -> Bool { @timing.span() is none or @is_bridged }
 
 fn Entry.tells_of_sleep(self, phrases: Phrasebook) -> Bool {
   @mentions().any(mention => is_sleep(mention.words, phrases))
@@ -72,6 +76,7 @@ pub fn read_entries(
     entry.asides.append(also_in(part.sequel, phrases))
     if entries.last() is some(last) and is_aside_during(entry, part.clause, last) {
       entry.main = last.main
+      entry.is_bridged = true
     }
 
     if is_repeated(parts, fitted, at) { entry.timing.may_stretch = false }
@@ -149,8 +154,9 @@ fn parted_at_long_gap(
   gap_limit: Int,
 ) -> List<Entry> {
   span = entry.timing.span() else return [entry]
-  if span.length() <= gap_limit or not clause.said.is_range() { return [entry] }
+  if not clause.said.is_range() { return [entry] }
   (opening, closing) = separate_halves(clause, phrases) else return [entry]
+  if span.length() <= gap_limit { return [Entry { ..entry, is_bridged: true }] }
   [
     Entry {
       ..entry_for(opening, Fitted { timing: Timing { start: span.from } }, diary, phrases),
