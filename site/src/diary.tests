@@ -123,6 +123,7 @@ const vocabulary: List<Text> = [
   "for", "7", "11", "3:30", "04:00", "24:00", "0", "9999", "am", "pm", "half", "past", "ten",
   "hours", "min", "all night", "while", "and", "with", "on", "in the background", "after", "then",
   ",", ".", "\n", ", woke at 6,", ", up at 7,", "again", "next day", "out of bed", "started", "I",
+  "lunch", "nap", "during", "for the night", "10", "m", "worked 9-5 while", "for an hour",
 ]
 
 test "any jumble of a diary's words makes a whole day" (picks: List<u8>, settings: Settings) {
