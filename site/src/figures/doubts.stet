@@ -72,8 +72,9 @@ fn minutes_taken(coded: Coded, entry: Int) -> Int {
   claim result == range_list(0, day_minutes).count(minute => is_taken(coded, entry, minute))
 
   if not coded.entries[entry].has_inferred_time() { return 0 }
+  span = coded.day.placements[entry].span() else return 0
   var taken = 0
-  for minute in 0..day_minutes {
+  for minute in span.from..span.to {
     invariant taken == range_list(0, minute).count(done => is_taken(coded, entry, done))
 
     if is_taken(coded, entry, minute) { taken += 1 }
