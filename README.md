@@ -9,6 +9,10 @@ It's written in Stet, whose pages are experimental. It has been tried only in Ch
     stet prove          # proves the claims
     stet release        # writes the site to site/dist
 
+## One open question
+
+**Should an entry with only an end also wait when the one before it has only a start?** Today those two share their gap evenly, as the rules below promise. So "worked 9-5, tea at 4, home at 5:40" has Travel from 16:50, and not from 17:00. Either entry is listed if it takes over an hour from the work.
+
 ## Using it
 
 1. **Paste diaries,** or edit one of the six samples. Separate them by blank lines, `# Name` or `Name:`, or paste spreadsheet rows.
@@ -59,7 +63,7 @@ Some wordings could be read in two ways:
 ### A start and an end in two entries
 
 - An entry with only a start, directly followed by one with the same code and only an end, is one entry with both. So it is with "started work at 9, worked until 5" and "bed at 10, up at 7". "All night" and "for the night" count as ends, and put a bare hour that ends the entry after midnight.
-- **Over the gap limit, a start and an end told of different things leave a long gap,** and both are listed to check. Things are different unless the same phrase of the codebook codes both. That covers "breakfast at 7:30, lunch until 1", and an end or a length after "while" or "and", as in "at 7:30 had breakfast and worked until 1".
+- **Over the gap limit, a start and an end told of different things leave a long gap,** and both are listed to check. Things are different unless the same phrase of the codebook codes both. That covers "breakfast at 7:30, lunch until 1", and an end or a length after "while" or "and", as in "at 7:30 had breakfast and worked until 1". Any "and" between the two times counts, even in "from 9 worked with Tom and Ann until 5".
 - **They still go together** for sleep that isn't a nap, or where the one with the start says "started", "began", "arrived" or "got to". So does an end that's a waking, or is like "finished work at 5". A sleep is a nap if either half has a form of "nap" or "doze", other than "dozed off". What's joined from different things is listed to check when it's over the limit, unless it's sleep.
 - A bare "finished at 5" ends the entry just before it, but only if that one says "started" or "began" and has no end. Otherwise "finished" is a phrase to code.
 - A start and a length already make an end, which a waking or "finished work at 5" can bring forward but not put off. So "nap at 1pm for 20 minutes, up at 7pm" leaves a gap from 1:20. A length with no start is counted back from such an end, as in "slept for 8 hours, up at 7".
@@ -68,9 +72,9 @@ Some wordings could be read in two ways:
 
 ### "While X I did Y"
 
-- Y is the main activity and X is secondary, at the start of a sentence and after a comma, a time or "and". "Whilst", "during" and "we" work too, but what follows "during that time" or "during which" is an aside of the entry before. "While X, I did Y" means the same, except straight after another entry's words and time: "cooked 8-9 while minding the baby, I ate at 9" keeps the baby with the cooking.
+- Y is the main activity and X is secondary, at the start of a sentence and after a comma, a time or "and". "Whilst", "during" and "we" work too, but what follows "during that time" or "during which" is an aside of the entry before. That doesn't extend to "during this time". "While X, I did Y" means the same, except straight after another entry's words and time: "cooked 8-9 while minding the baby, I ate at 9" keeps the baby with the cooking.
 - If X has a later start of its own and Y has no end, Y goes on through X. So "worked at 9 while minding Tom from 10 to 11" is work until 11.
-- **Where the entry has both ends, X keeps any times of its own.** A bare start falls within the entry if it can, and otherwise goes by the story's order. With no start, X's end or length counts from the entry's start. So in "worked 9-5 while minding the kids", "for an hour", "from 9 to 10" and "until 10" all mean 09:00 to 10:00, and "until 6" outlasts the work. "With the radio on for an hour" is read the same way. But the times have to follow the words that they're for: in "worked 9-5 listening to the radio for an hour", or with a comma before "for", the radio lasts all day.
+- **Where the entry has both ends, X keeps any times of its own.** A bare start falls within the entry if it can, and otherwise goes by the story's order. With no start, X's end or length counts from the entry's start. So in "worked 9-5 while minding the kids", "for an hour", "from 9 to 10" and "until 10" all mean 09:00 to 10:00, and "until 6" outlasts the work. "With the radio on for an hour" is read the same way. But the times have to follow the words that they're for: in "worked 9-5 listening to the radio for an hour", or with a comma before "for", the radio lasts as long as the work. Where the entry lacks an end, X's end or length is the whole entry's, so "bed at 10 while reading for an hour" is an hour of sleep.
 - An "I" that follows a word such as "and" or "which" is part of X, so "cooked 8-9 while my wife and I chatted" is one entry. With no such word, "cooked 8-9 while watching a film I like" is misread as two, so write "that I like".
 
 ### What's listed to check
@@ -91,8 +95,8 @@ These proofs start from entries whose times and codes have been read, and hold f
 - **A gap longer than the limit is never filled in.** Its minutes have no activity, and every slot that it touches has an unknown main activity. A gap is a stretch that no entry with both a start and an end covers, and inside which the diary gives no time, either outright or by a length. This proof [stops at the reader](#where-the-proofs-stop).
 - **Counting out lengths makes up no time.** A time is added only to make an entry as long as it said, or to reach the day's edge. It's counted from the entry's own time, or else from a neighbor's, or from the end of whatever was still going on then. So it can shorten a gap from either end, but never splits one.
 - **Stated times stand.** An entry with both ends keeps them, apart from stretching, and its activity is main or secondary in every minute between them.
-- **Missing times are inferred whenever the limit allows.** An entry with only a start, and no entry without a start directly after it, runs to the following start. One with only an end runs from the end of the entry before it, if that has an earlier one, or from the day's start if it's the first. It also waits for any earlier entry with both ends that finishes before it does, so in "worked 9-5, lunch 1-2, home at 5:40" the journey starts at 5. Otherwise either may overlap an entry that has both ends.
-- **No entry's inferred time takes over an hour from stated activities without being listed** to check. Telling whether a given minute was taken is only tested.
+- **Missing times are inferred whenever the limit allows.** An entry with only a start, and no entry without a start directly after it, runs to the following start. One with only an end runs from the end of the entry before it, if that has an earlier one, or from the day's start if it's the first. It then also waits for any earlier entry with both ends that finishes before it does, so in "worked 9-5, lunch 1-2, home at 5:40" the journey starts at 5. Otherwise either may overlap an entry that has both ends.
+- **No entry's inferred time takes over an hour from stated activities without being listed** to check. Telling which time is inferred, and whether a given minute was taken, is only tested.
 - **Entries with no time between them share their gap.** If it's within the limit, and holds their stated lengths and a minute for each of the others, each gets its length or an even part of the rest, to within a minute. The shares keep the written order, never overlap, and leave nothing between neighbors.
 - **"Stretch stated ends" stretches an end over the whole gap after it,** if the entry has some time, the gap is within the limit, and no other entry was to be placed there. It moves only a stated end, by no more than the limit, and into no minute that an entry would have had without it. It leaves alone an end that the reader marked as not going on, as it does a sleep that a waking ends. That marking is only tested.
 - **A slot that touches no long gap goes to whatever holds the most of its minutes,** which may be unknown. A tie goes to what came first.
@@ -113,8 +117,8 @@ The proofs are about calls that return. That no text makes the page panic is onl
 
 ### What's only tested
 
-- **On drawn diaries, from the text on:** that told times stand and long gaps stay unknown, with starts, ends, lengths, wakings and joins mixed at random (`reading/entries.tests`), the rules on wakings, the 24-hour clock, ends that are told twice and asides with times of their own. Also what's listed to check: each entry that gets no time, other than a bare waking, each time with no words, and each long entry whose start and end were told of different things.
-- **On drawn surveys, in each layout:** that pasting gives back the same diaries.
+- **On drawn diaries, from the text on:** that told times stand and long gaps stay unknown, with starts, ends, lengths, wakings and joins mixed at random (`reading/entries.tests`), the rules on wakings, the 24-hour clock, ends that are told twice, asides with times of their own, lunches and distances. Also what's listed to check: each entry that gets no time, other than a bare waking, each time with no words, each long entry whose start and end were told of different things, starts in the small hours, ranges that end as they start, and secondary activities with no main one.
+- **On drawn surveys, in each layout:** that pasting gives back the same diaries, also with headers to skip. With the first box ticked, two labeled respondents never share a diary.
 - **On drawn surveys, against a slow model** (`survey_model.tests`): all four exports, the tempogram's counts, the last two strips and their ticks. The model's entries all have both ends. Six such surveys are also pasted into the page, whose totals, tables and download are read back.
 - **On examples:** the rest of reading, including "while", finding phrases, the codebook's file, the browser's storage, Undo and the rest of what's drawn.
 
