@@ -15,6 +15,8 @@ pub data Mention { words: Text, found: Match? }
 
 pub data Entry {
   written: Text,
+  // Where it begins in the diary, in bytes. The stages may get entries in another order.
+  from: Int,
   main: Mention?,
   asides: List<Mention>,
   timing: Timing,
@@ -187,6 +189,7 @@ fn entry_for(clause: Clause, fitted: Fitted, diary: Str, phrases: Phrasebook) ->
 
   Entry {
     written: diary.slice(clause.from, clause.to) else panic("tokens end between characters"),
+    from: clause.from,
     main,
     asides: also_in(clause.main, phrases)
       + clause.asides.flat_map(words => mentions_in(words, phrases)),

@@ -19,7 +19,9 @@ const columns: List<data_table.Column> = [
 ]
 
 pub view EntryTable(coded: Coded) {
-  live rows = List.filled_by(coded.entries.size, entry => row_for(coded, entry))
+  live rows = List
+    .filled_by(coded.entries.size, entry => row_for(coded, entry))
+    .sorted_by(row => coded.entries[row.entry].from)
   live table = data_table.table(@rows, row => "{row.entry}", columns, is_paged: false)
 
   <section class="panel entries">

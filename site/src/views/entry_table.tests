@@ -39,3 +39,10 @@ test "a waking that ends no sleep shows its time, and is nothing to check" {
   expect tab.texts(css(".entries .basis")) == ["start inferred", "already awake", "as stated"]
   expect tab.is_visible("Every entry has a code and a place.")
 }
+
+test "an aside with its own length has a row, in its written place" {
+  tab = open_with("worked 9-5 while minding the kids for an hour, home at 5:40")
+  expect tab.texts(css(".entries .written"))
+    == ["worked 9-5", "minding the kids for an hour", "home at 5:40"]
+  expect tab.texts(css(".entries .time")) == ["09:00–17:00", "09:00–10:00", "17:00–17:40"]
+}
