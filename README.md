@@ -9,16 +9,12 @@ It's written in Stet, whose pages are experimental. It has been tried only in Ch
     stet prove          # proves the claims
     stet release        # writes the site to site/dist
 
-## One open question
-
-**Should an entry with only an end also wait when the one before it has only a start?** Today those two share their gap evenly, as the rules below promise. So "worked 9-5, tea at 4, home at 5:40" has Travel from 16:50, and not from 17:00. Either entry is listed if it takes over an hour from the work.
-
 ## Using it
 
 1. **Paste diaries,** or edit one of the six samples. Separate them by blank lines, `# Name` or `Name:`, or paste spreadsheet rows.
 2. **Map phrases to codes.** Whatever needs a look is listed beside the diary, with a button such as "2 more below" if some of it is out of sight. Any phrase under "How it was read" can be recoded. A mapping applies to every diary. The starter's codes are made up, and you can load your own scheme from CSV.
-3. **Watch the four strips:** as written, ends inferred, overlaps resolved and rounded to slots. Slide the gap limit, or drag the priority list, to see the effect. Click a strip to see why a slot was coded as it was.
-4. **Report & export** shows the minutes that each activity gained or lost through rounding, and downloads sequences, slots, episodes or that report as CSV. An unknown slot is 999.
+3. **Watch the four strips:** as written, ends inferred, overlaps resolved and rounded to slots. Slide the gap limit, drag the priority list, or give activities [their own timings](#usual-lengths-and-own-limits), to see the effect. Click a strip to see why a slot was coded as it was.
+4. **Report & export** shows the minutes that each activity gained or lost through rounding, and downloads sequences, slots, episodes or that report as CSV. An unknown slot is 999. The last column of Slots says whether each was [stated or inferred](#what-was-assumed).
 
 It reads English. A line break, a comma, a full stop or "then" ends an entry.
 
@@ -51,6 +47,22 @@ Some wordings could be read in two ways:
 - **With "Skip the header row",** the first line that isn't blank is left out, of what was pasted and of each file.
 - Both boxes are off each time the dialog opens. The preview, the count and opened files follow them, whenever they're ticked. But editing the text makes it one text with one header, so tick them before you edit several files.
 
+### Usual lengths and own limits
+
+An activity's dialog has two optional whole numbers of minutes, "Usual length" (1–720) and "Own gap limit" (0–720), which the priority list shows. The codebook's file has them as usual_minutes and gap_limit, where missing or empty means none. A bad value is refused with a reason. The starter has none. "Use typical timings" fills these where they're empty, as one Undo step: usual lengths of 30 for the codes of "ate" and "shower" and 60 for "cooked", and limits of 600 for "slept" and "worked".
+
+- **An entry goes by its main activity.** Its limit is that activity's own, higher or lower, or else the slider's. A [nap](#a-start-and-an-end-in-two-entries) uses the slider's, though it still has any usual length of Sleep. An aside without times lasts as long as its entry, and one with times of its own has neither setting.
+- **A window** is the time that one entry lacking a start or an end would fill, or that several would share. Its limit is the lowest among its entries that have neither a stated nor a usual length, or among all if none is such. Over that, it gives no time, even for usual lengths.
+- **A gap's limit** is that of the window that it's in, or the highest where windows overlap. Other gaps use the slider's. Joining a start and an end uses the joined entry's limit. Stretching needs the gap within both the entry's limit and the slider's.
+- **No entry gets more of a window than its usual length.** What that frees is shared evenly among the others in the same way. If time is left over, an entry with its own end keeps that end, and the others follow one another from the window's start. The remainder goes to none of them. Entries with both ends or a stated length are never shortened, and an end that a usual length gave is never stretched.
+- **An interruption** is the exception. It has only a start and a usual length, begins inside an entry with both ends, and has a window that outlasts that entry or is over the limit. It takes its usual length, cut at the next time that the diary gives. What follows is placed as if that end were stated. So "worked 9-5, tea at 4, home at 5:40" has Travel from 17:00 if Eating has a usual length. Without one, the tea and the journey share their window, and Travel begins at 16:50.
+
+### What was assumed
+
+The second strip, "How it was read" and a slot's explanation say when a usual length or an own limit decided. A long gap's message names the limit that applied.
+
+A slot's source is "stated" if at least half of its main activity's minutes there were stated for it, otherwise "inferred", and empty if it's unknown. A minute is stated if an entry with that main activity gave both ends, or one end and a length. Stretched time and interruptions are inferred, as is all that the [list to check](#whats-listed-to-check) counts so.
+
 ### Wakings
 
 - **A waking** ends a sleep. Its forms are `up`, `got up`, `get up`, `woke`, `woke up`, `wake`, `wake up`, `awake`, `alarm`, `got out of bed`, `get out of bed` and `out of bed`, with or without "I" or "was". Any of `again`, `early`, `late`, `(the) next morning` and `(the) next day` may follow, and so may `and` with another activity, which starts at that time. With any other word it isn't a waking, so "woke the kids" is childcare, and "got up as usual at 7" starts Washing & dressing.
@@ -82,6 +94,7 @@ Some wordings could be read in two ways:
 Besides phrases with no code, times that couldn't be read or have no words, entries that get no time, and long gaps:
 
 - **An entry whose inferred time takes over 60 minutes, as main, from entries with both ends.** "Work 9-5, lunch at 1, bus 5-6" keeps its four-hour lunch, and lists it. An entry takes nothing from an aside, or in a minute that was stated to have its own code. Time also counts as inferred if it's placed by a length alone, lies between a start and an end told of different things that go together only within the limit, or is carried on through an aside.
+- **What usual lengths leave of a window,** if over 60 minutes of it is unknown.
 - **Any entry but sleep whose bare start is put between midnight and 04:00,** as in "TV 8pm-11pm, read 12-1". A waking is an end, so it isn't listed.
 - **Any range that ends as it starts.** "08:00-08:00" is still read as 24 hours, and "8-8" as twelve. That includes one that's joined from two entries.
 - **Any entry that leaves a secondary activity with no main one,** as "worked 9-5 while minding the kids until 6" does from 5. It isn't listed for minutes whose main phrase is already listed as having no code.
@@ -125,7 +138,7 @@ The proofs are about calls that return. That no text makes the page panic is onl
 ## Choices where the brief is silent
 
 - The day runs from 04:00 to 04:00, and can start at any hour from 00:00 to 06:00. A first entry such as "slept 11 to 7" is the night before.
-- The gap limit starts at four hours, and the night gets no exception. "Bed at 11" leaves five hours unknown, while "bed at 11 for the night" and "bed at 11, up at 7" state an end.
+- The gap limit starts at four hours, and the night gets no exception until Sleep has its own. "Bed at 11" leaves five hours unknown, while "bed at 11 for the night" and "bed at 11, up at 7" state an end.
 - Entries with no time between them share their gap evenly, and the limit applies to the whole gap. So the example at the top needs one later time before its cooking and its bus are placed.
 - A gap after a stated end stays unknown unless you tick "Stretch stated ends", apart from the half hour of getting up.
 - What follows "while" stays secondary, whatever its priority, because the respondent said so.
