@@ -122,7 +122,7 @@ These proofs start from entries whose times and codes have been read, and hold f
 
 Three of the reader's steps have proofs of their own. Finding the words and times that they're given, and putting their results together, is only tested.
 
-- Choosing a.m. or p.m. makes up no time. Each is one that a clock in the entry shows, follows from its length, or is an edge of the day, unless it's the start that an aside takes from its entry. That start, and that the right half of the day is chosen, are only tested.
+- Choosing a.m. or p.m. makes up no time. Each is one that a clock in the entry shows, follows from its length, or is an edge of the day. An aside with no start of its own gets its entry's, and no other. That the right half of the day is chosen is only tested.
 - Once the text is cut into entries, one gets its end from the next only if it has no clock time for an end, and they have the same code or say "started" and "finished". A join never lengthens an entry with a start and a length, and never merges "finished work at 5" or "home at 5" into an entry with another code. That entries are joined whenever they should be is only tested.
 - Getting up is added only at a waking that some start follows within 30 minutes, and is given no end, so the gap rule applies to it. That it then takes no more than 30 minutes is only tested.
 

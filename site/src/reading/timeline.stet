@@ -40,13 +40,20 @@ fn Offsets.both_ends(self) -> (Int, Int)? {
 // `day_start` counts from midnight. A diary that `opens_asleep` may begin on the night before.
 pub fn fit(saids: [Said], day_start: Int, opens_asleep: Bool) -> List<Fitted> {
   claim result.size == saids.size
-  claim every at, said in saids { is_as_said(result[at].offsets, said, day_start) }
+  spec fitted_offsets = result.map(fitted => fitted.offsets)
+  claim every at, said in saids {
+    is_as_said(result[at].offsets, said, day_start, last_entry(saids[..at], fitted_offsets))
+  }
+
   claim every fitted in result { is_cut_from(fitted.timing, fitted.offsets) }
 
   var story = Story { day_start }, all = List<Offsets>()
   for at, said in saids {
     invariant story.day_start == day_start and all.size == at
-    invariant every done in 0..at { is_as_said(all[done], saids[done], day_start) }
+    invariant story.entry == last_entry(saids[..at], all)
+    invariant every done in 0..at {
+      is_as_said(all[done], saids[done], day_start, last_entry(saids[..done], all))
+    }
 
     offsets = if at == 0 {
       story.opening(said, opens_asleep, saids[1..].any(later => later.aside is none))
@@ -68,15 +75,29 @@ pub spec fn shows(clock: Clock, offset: Int, day_start: Int) -> Bool {
   if clock.is_exact { apart % 1440 == 0 } else { apart % 720 == 0 }
 }
 
+// The start and end of the last of these that isn't an aside, if it has both.
+spec fn last_entry(saids: [Said], all: [Offsets]) -> (Int, Int)? {
+  at = try saids.find_last_where(said => said.aside is none)
+  (try all.get(at)).both_ends()
+}
+
 // Whether these times are all ones that were said, whichever half of the day they were put in. A
 // waking that ends no sleep starts as it ends, and a first entry "all night" starts with the day.
 // An aside with no start takes its entry's.
-pub spec fn is_as_said(offsets: Offsets, said: Said, day_start: Int) -> Bool {
-  is_start_said = if offsets.start is some(start) {
+pub spec fn is_as_said(offsets: Offsets, said: Said, day_start: Int, entry: (Int, Int)?) -> Bool {
+  is_start_said = if said.aside is not none
+      and said.start is none
+      and said.waking is none
+      and entry is some((from, _)) {
+    offsets.start == from
+  } else if offsets.start is some(start) {
     (said.start is some(clock) and shows(clock, start, day_start))
       or (said.waking is not none and offsets.end == start)
       or (said.is_overnight and start == 0)
-      or (said.aside is not none and said.start is none)
+      or (said.aside is not none
+        and said.start is none
+        and entry is some((from, _))
+        and start == from)
   } else {
     said.start is none
   }
@@ -171,7 +192,7 @@ fn Story.is_step_back(self, start: Int) -> Bool { start < @begun - slack }
 // Takes the reading that keeps the story in order, and of two that do, the nearer to where it has
 // got. So after "work 9 to 5", a start at 12:30 is lunchtime, and one at 8 is in the evening.
 fn Story.next(self, said: Said, later: [Said]) -> Offsets {
-  claim is_as_said(result, said, @day_start)
+  claim is_as_said(result, said, @day_start, @entry)
 
   clock = said.start else return @finish_in_entry(said, none)
   latest = @reached + @overrun
@@ -277,7 +298,7 @@ fn Story.end_of_length(self, said: Said) -> Int? {
 
 // A first entry such as "slept 11pm to 7am" is about the night that ends as the diary day begins.
 fn Story.opening(self, said: Said, is_asleep: Bool, has_more: Bool) -> Offsets {
-  claim is_as_said(result, said, @day_start)
+  claim is_as_said(result, said, @day_start, none)
 
   clock = said.start else return @opening_without_start(said, is_asleep)
   is_bedtime = is_asleep and not clock.is_exact and (clock.minutes + 3 * 60) % half_day < 6 * 60
