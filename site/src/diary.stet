@@ -3,14 +3,12 @@ import json { Json }
 import ./coding/phrases { Phrasebook }
 import ./reading/entries { Entry, read_entries }
 import ./rules/convert { Conversion, convert }
+import ./rules/habits { GapLimit }
 import ./rules/timing { Timing, count_lengths }
 
 // A diary that isn't in the project yet, and so has no id.
 pub data Account { name: Text, text: Text }
 
-pub const max_gap_limit = 720
-
-pub type GapLimit = Int where 0 <= it <= max_gap_limit
 pub type Hour = Int where 0 <= it <= 6
 
 // Time-use surveys usually start the day at four in the morning, when nearly everyone is asleep.

@@ -1,7 +1,8 @@
 import ./coding/starter { starter_codebook }
-import ./diary { Coded, GapLimit, Settings, code_diary }
+import ./diary { Coded, Settings, code_diary }
 import ./figures/doubts { Doubt, doubts }
 import ./rules/day { Doing }
+import ./rules/habits { GapLimit }
 import ./wording { clock_text }
 
 const codebook = starter_codebook()

@@ -2,7 +2,8 @@
 import json { Json }
 import ./coding/codebook { Activity, Codebook }
 import ./coding/starter { starter_codebook }
-import ./diary { Account, GapLimit, Hour, Settings }
+import ./diary { Account, Hour, Settings }
+import ./rules/habits { GapLimit }
 import ./samples { samples }
 
 pub data Diary is Json { key id: Int, name: Text, text: Text }

@@ -9,3 +9,9 @@ test "a saved project in which two activities share a code is refused" {
   expect json.try_decode<Project>(saved.replace(`"310"`, `"311"`)) is not none
   expect json.try_decode<Project>(saved.replace(`"310"`, `"120"`)) is none
 }
+
+test "a project that was saved before activities had timings opens with none" {
+  saved = `{"codebook":{"activities":[{"code":"120","name":"Eating","color":"red","phrases":[]}]}}`
+  expect json.decode<Project>(saved).codebook.activities
+    == [Activity { code: "120", name: "Eating", color: :red, usual_minutes: none, gap_limit: none }]
+}

@@ -1,6 +1,7 @@
 // The activities that diaries are coded with, in order of priority.
 import json { Json }
 import ../rules/day { Rank }
+import ../rules/habits { GapLimit, UsualLength }
 import ./colors { Color }
 import ./phrases { Phrasebook, stems }
 
@@ -14,7 +15,14 @@ pub fn is_well_formed(code: Str) -> Bool {
   1 <= code.size <= 8 and code.bytes.all(byte => byte is '0'..='9' | 'a'..='z' | 'A'..='Z' | '.')
 }
 
-pub data Activity is Json { key code: Code, name: Text, color: Color, phrases: List<Text> = [] }
+pub data Activity is Json {
+  key code: Code,
+  name: Text,
+  color: Color,
+  phrases: List<Text> = [],
+  usual_minutes: UsualLength? = none,
+  gap_limit: GapLimit? = none,
+}
 
 pub type Codebook { pub readonly activities: List<Activity> = [] }
   // No two activities share a code, so an exported code means just one thing.

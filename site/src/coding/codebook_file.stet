@@ -3,14 +3,22 @@ import csv
 import ../exports { as_csv }
 import ./codebook { Activity, Code, Codebook, unknown_code }
 import ./colors { Color }
+import ./minutes { minutes_text, read_gap_limit, read_usual_length }
 
 pub data Unreadable { reason: Text }
 
 // The rows are in order of priority.
 pub fn write_codebook(codebook: Codebook) -> Text {
-  var rows: List<List<Text>> = [["code", "name", "color", "phrases"]]
+  var rows: List<List<Text>> = [["code", "name", "color", "phrases", "usual_minutes", "gap_limit"]]
   for activity in codebook.activities {
-    rows.push([activity.code, activity.name, activity.color.name, activity.phrases.join("; ")])
+    rows.push([
+      activity.code,
+      activity.name,
+      activity.color.name,
+      activity.phrases.join("; "),
+      minutes_text(activity.usual_minutes),
+      minutes_text(activity.gap_limit),
+    ])
   }
 
   as_csv(rows)
@@ -45,6 +53,14 @@ fn activity_in(row: [Text], header: [Text], spare_color: Color) -> Activity {
     reason: "“{written}” can’t be a code. Use one to eight digits, letters or points, but not {unknown_code}.",
   }
 
+  usual_minutes = read_usual_length(cell(row, header, "usual_minutes") else "") catch e {
+    fail Unreadable { reason: "The usual_minutes of code {code} {e.rule}." }
+  }
+
+  gap_limit = read_gap_limit(cell(row, header, "gap_limit") else "") catch e {
+    fail Unreadable { reason: "The gap_limit of code {code} {e.rule}." }
+  }
+
   phrases =
     (cell(row, header, "phrases") else "").split(';').list().map(phrase => "{phrase.trim()}")
   Activity {
@@ -52,6 +68,8 @@ fn activity_in(row: [Text], header: [Text], spare_color: Color) -> Activity {
     name: cell(row, header, "name") else code,
     color: Color.from_name(cell(row, header, "color") else "") else spare_color,
     phrases: Set.of(phrases.filter(phrase => phrase != "")).keys(),
+    usual_minutes,
+    gap_limit,
   }
 }
 

@@ -1,9 +1,10 @@
 // The proofs of the gap rule start from the entries that the reader gives them. These tests start
 // from the text, and work out from README.md alone which times the respondent told.
 import random
-import ../diary { GapLimit, Settings, code_diary }
+import ../diary { Settings, code_diary }
 import ../diary_helpers { day_of, exactly, phrasebook, to_check }
 import ../rules/day { Doing, Span }
+import ../rules/habits { GapLimit }
 
 type Form =
   | range

@@ -1,6 +1,7 @@
-import ../diary { GapLimit, Settings, code_diary }
+import ../diary { Settings, code_diary }
 import ../diary_helpers { day_of, done_between, exactly, loosely, phrasebook, pick }
 import ../figures/doubts { doubts, uncoded_phrases }
+import ../rules/habits { GapLimit }
 
 // From 4:10 a.m. to 11:50 a.m.
 type Morning = Int where 250 <= it <= 710

@@ -1,9 +1,10 @@
 // Lists what needs checking in the open diary, with a way to mend each thing.
 import icons { Icon }
 import page { Window }
-import ../diary { Coded, max_gap_limit }
+import ../diary { Coded }
 import ../figures/doubts { Doubt, doubts }
 import ../rules/day { Span, day_minutes, slot_minutes }
+import ../rules/habits { max_gap_limit }
 import ../state
 import ../wording { length_text, span_text }
 import ./phrase_dialog { ask_about_phrase }

@@ -70,5 +70,5 @@ test "a loaded codebook takes over, and a bad one changes nothing" {
   expect bands(tab, "slots") == ["Water sports 09:00–10:00"]
   tab.click("Download codebook")
   expect csv.rows(tab.downloads()[0].text(), ',')[1]
-    == ["06", "Water sports", "midnight", "swam; rowed"]
+    == ["06", "Water sports", "midnight", "swam; rowed", "", ""]
 }

@@ -1,5 +1,5 @@
 // The choices that apply to every diary.
-import ../diary { max_gap_limit }
+import ../rules/habits { max_gap_limit }
 import ../state
 import ../wording { clock_text, length_text }
 
