@@ -48,6 +48,7 @@ pub type Change =
   | remove_activity(code: Text)
   | map_phrase(phrase: Text, code: Text)
   | load_codebook(Codebook)
+  | use_typical_timings
 
 // Whether this carries on from the last change, as typing does, and so is undone along with it.
 pub fn Change.continues(self, last: Change) -> Bool {
@@ -79,6 +80,7 @@ pub fn Project.apply(edit self, change: Change) {
     :remove_activity(code) => @codebook.remove(code)
     :map_phrase(phrase, code) => @codebook.map_phrase(phrase, code)
     :load_codebook(loaded) => @codebook = loaded
+    :use_typical_timings => @codebook.use_typical_timings()
   }
 }
 

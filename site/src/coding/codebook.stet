@@ -90,6 +90,21 @@ pub fn Codebook.map_phrase(edit self, phrase: Str, code: Str) {
   @activities[rank].phrases.push(phrase)
 }
 
+// Gives meals, showers and cooking a usual length, and sleep and work a gap limit, unless they have
+// one. Each is found by a phrase, since the codes may be any survey's.
+pub fn Codebook.use_typical_timings(edit self) {
+  phrases = @phrasebook()
+  for (words, minutes) in [("ate", 30), ("shower", 30), ("cooked", 60)] {
+    rank = phrases.find(words)?.activity else continue
+    @activities[rank].usual_minutes = @activities[rank].usual_minutes else minutes
+  }
+
+  for words in ["slept", "worked"] {
+    rank = phrases.find(words)?.activity else continue
+    @activities[rank].gap_limit = @activities[rank].gap_limit else 600
+  }
+}
+
 // A phrase has one meaning, so it's taken from wherever it was before it's given to an activity.
 fn Codebook.forget(edit self, phrases: [Text]) {
   claim @activities.size == old @activities.size

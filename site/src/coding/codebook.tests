@@ -43,3 +43,13 @@ test "the code for unknown can't be given to an activity" {
   expect Code.of("999") is none and Code.of("") is none and Code.of("1,2") is none
   expect Code.of("010101") is not none
 }
+
+test "typical timings go to whichever codes have their phrases, and replace nothing" {
+  var codebook = Codebook()
+  codebook.save(Activity { code: "1", name: "Food", color: :red, phrases: ["cook", "ate"] })
+  codebook.save(Activity { code: "2", name: "Job", color: :red, phrases: ["work"], gap_limit: 0 })
+  codebook.save(Activity { code: "110", name: "Sleep", color: :red, phrases: ["bed"] })
+  codebook.use_typical_timings()
+  expect codebook.activities.map(it => (it.usual_minutes, it.gap_limit))
+    == [(30, none), (none, 0), (none, none)]
+}

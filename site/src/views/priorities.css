@@ -43,6 +43,8 @@ p { margin: 0; color: var(--muted-foreground); font-size: 0.78rem; line-height: 
   border-top: 1px solid var(--border);
 }
 
+.words { display: grid; min-width: 0; text-align: start }
+.timings { color: var(--muted-foreground); font-size: 0.72rem; line-height: 1.2; white-space: normal }
 .name { overflow: hidden; text-overflow: ellipsis; white-space: nowrap }
 
 .code {

@@ -7,6 +7,7 @@ import widgets/toasts
 import ../coding/codebook { Activity }
 import ../coding/codebook_file { read_codebook, write_codebook }
 import ../state
+import ../wording { length_text }
 import ./activity_dialog { ActivityDialog }
 
 type Editing = nothing | new | existing(Activity)
@@ -22,7 +23,7 @@ pub view Priorities() {
       </button>
     </header>
     <p>
-      "Where two overlap, the higher is the main one. Drag to reorder, or click for its phrases."
+      "Where two overlap, the higher is the main one. Drag to reorder, or click for its phrases and timings."
     </p>
     <Sortable
       class="ranks"
@@ -45,11 +46,14 @@ pub view Priorities() {
           >
             {activity.code}
           </span>
-          <span class="name">{activity.name}</span>
+          <span class="words">
+            <span class="name">{activity.name}</span>
+            if timings_text(activity) is some(text) { <small class="timings">{text}</small> }
+          </span>
         </button>
       }
     </Sortable>
-    <CodebookFile/>
+    <CodebookButtons/>
   </aside>
   match @editing {
     :nothing => {}
@@ -62,8 +66,22 @@ pub view Priorities() {
   }
 }
 
-view CodebookFile() {
+fn timings_text(activity: Activity) -> Text? {
+  var parts = List<Text>()
+  if activity.usual_minutes is some(minutes) { parts.push("usually {length_text(minutes)}") }
+  if activity.gap_limit is some(minutes) { parts.push("gap limit {length_text(minutes)}") }
+  if parts.is_empty() { none } else { parts.join(", ") }
+}
+
+view CodebookButtons() {
   <div class="file">
+    <button
+      class="ghost small"
+      data-tip="Usual lengths for meals, showers and cooking, and longer limits for sleep and work"
+      on.click={state.make(:use_typical_timings)}
+    >
+      <Icon name={icons.timer}/>"Use typical timings"
+    </button>
     <button
       class="ghost small"
       on.click={Files.download(File([write_codebook(state.codebook)], "codebook.csv"))}

@@ -72,3 +72,82 @@ test "a loaded codebook takes over, and a bad one changes nothing" {
   expect csv.rows(tab.downloads()[0].text(), ',')[1]
     == ["06", "Water sports", "midnight", "swam; rowed", "", ""]
 }
+
+// The names and timings of the activities that have any.
+fn timings(tab: BrowserTab) -> List<Text> {
+  tab.texts(css(".ranks .words:has(.timings) > *")).chunks(2).list().map(it => it.join(": "))
+}
+
+const typical: List<Text> = [
+  "Eating: usually 30 min", "Washing & dressing: usually 30 min", "Cooking: usually 1 h",
+  "Paid work: gap limit 10 h", "Sleep: gap limit 10 h",
+]
+
+test "typical timings are filled in as one step" {
+  tab = open_with("swam 9-10")
+  expect timings(tab) == []
+  tab.click("Use typical timings")
+  tab.click("Use typical timings")
+  expect timings(tab) == typical
+  tab.click("Undo")
+  expect timings(tab) == [] and tab.value("Diary") == "swam 9-10"
+}
+
+test "typical timings leave what the coder set, and all are there after a reload" {
+  tab = open_with("swam 9-10")
+  tab.click("Edit Eating")
+  tab.type("Usual length", "45")
+  tab.click("Save")
+  tab.click("Use typical timings")
+  tab.reload()
+  expect timings(tab) == ["Eating: usually 45 min"] + typical[1..]
+}
+
+test "the dialog refuses a bad timing with its reason, and an empty one is none" {
+  tab = open_with("swam 9-10")
+  tab.click("Edit Exercise")
+  tab.type("Own gap limit", "0")
+  for bad in ["0", "721", "1.5", "half"] {
+    tab.type("Usual length", bad)
+    tab.click("Save")
+    expect problem(tab)
+      == ["The usual length must be a whole number of minutes from 1 to 720, or empty."]
+  }
+
+  tab.type("Usual length", "90")
+  for bad in ["-1", "721"] {
+    tab.type("Own gap limit", bad)
+    tab.click("Save")
+    expect problem(tab)
+      == ["The own gap limit must be a whole number of minutes from 0 to 720, or empty."]
+  }
+
+  expect timings(tab) == []
+  tab.type("Own gap limit", "0")
+  tab.click("Save")
+  expect timings(tab) == ["Exercise: usually 1 h 30 min, gap limit 0 min"]
+
+  tab.click("Edit Exercise")
+  expect tab.value("Usual length") == "90" and tab.value("Own gap limit") == "0"
+  tab.type("Usual length", "")
+  tab.click("Save")
+  expect timings(tab) == ["Exercise: gap limit 0 min"]
+}
+
+test "the codebook's file carries the timings, and one with a bad timing changes nothing" {
+  tab = open_with("swam 9-10")
+  tab.click("Use typical timings")
+  tab.click("Download codebook")
+  text = tab.downloads()[0].text()
+  rows = csv.rows(text, ',').map(row => "{row[0]}|{row[4]}|{row[5]}")
+  expect rows[0] == "code|usual_minutes|gap_limit" and rows.has("120|30|") and rows.has("110||600")
+
+  tab.click("Undo")
+  tab.add_file("ours.csv", "text/csv", text.bytes)
+  tab.type(css(".file input"), "ours.csv")
+  expect timings(tab) == typical
+
+  tab.add_file("bad.csv", "text/csv", "code,name,gap_limit\n120,Eating,721".bytes)
+  tab.type(css(".file input"), "bad.csv")
+  expect tab.screen().contains("The gap_limit of code 120 must be") and timings(tab) == typical
+}
