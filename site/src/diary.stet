@@ -25,7 +25,7 @@ pub data Coded { entries: List<Entry>, timings: List<Timing>, day: Conversion, s
 
 pub fn code_diary(text: Str, phrases: Phrasebook, settings: Settings) -> Coded {
   // The stages get the entries as they were read, and the coder's own settings.
-  spec read_timings = result.entries.map(entry => entry.timing)
+  spec read_timings = result.entries.map(entry => entry.timing_with_habit(phrases))
   claim result.settings == settings and result.timings == count_lengths(read_timings)
   claim result.day == convert(
     result.timings,
@@ -35,7 +35,7 @@ pub fn code_diary(text: Str, phrases: Phrasebook, settings: Settings) -> Coded {
   )
 
   entries = read_entries(text, phrases, settings.day_start(), settings.gap_limit)
-  timings = count_lengths(entries.map(entry => entry.timing))
+  timings = count_lengths(entries.map(entry => entry.timing_with_habit(phrases)))
   day = convert(
     timings,
     entries.map(entry => entry.activities()),

@@ -1,8 +1,9 @@
+import ./coding/phrases { Phrasebook }
 import ./coding/starter { starter_codebook }
 import ./diary { Coded, Settings, code_diary }
 import ./figures/doubts { Doubt, doubts }
 import ./rules/day { Doing }
-import ./rules/habits { GapLimit }
+import ./rules/habits { GapLimit, UsualLength }
 import ./wording { clock_text }
 
 const codebook = starter_codebook()
@@ -10,7 +11,10 @@ pub const phrasebook = codebook.phrasebook()
 
 // The slots, with each run of equal ones written once at its start.
 pub fn day_of(text: Str, gap_limit: GapLimit = 240, stretches_ends: Bool = false) -> List<Text> {
-  slots = code_diary(text, phrasebook, Settings { gap_limit, stretches_ends }).day.slots
+  runs_of(code_diary(text, phrasebook, Settings { gap_limit, stretches_ends }).day.slots)
+}
+
+fn runs_of(slots: [Doing]) -> List<Text> {
   var runs = List<Text>()
   for at, slot in slots {
     if slots.get(at - 1) == slot { continue }
@@ -20,9 +24,38 @@ pub fn day_of(text: Str, gap_limit: GapLimit = 240, stretches_ends: Bool = false
   runs
 }
 
+// The starter's phrases after "Use typical timings".
+pub const typical = typical_but("")
+
+// The same, except that the activity with this code has just these timings.
+pub fn typical_but(code: Str, usual: UsualLength? = none, limit: GapLimit? = none) -> Phrasebook {
+  var changed = copy codebook
+  changed.use_typical_timings()
+  if changed.rank_of(code) is some(rank) {
+    var activity = copy changed.activities[rank]
+    (activity.usual_minutes, activity.gap_limit) = (usual, limit)
+    changed.save(activity, replacing: code)
+  }
+
+  changed.phrasebook()
+}
+
+// As `day_of`, with timings.
+pub fn timed_day(
+  text: Str,
+  phrases: Phrasebook = typical,
+  stretches_ends: Bool = false,
+) -> List<Text> {
+  runs_of(code_diary(text, phrases, Settings { stretches_ends }).day.slots)
+}
+
 // What's listed to check, apart from the times for which nothing was written.
-pub fn to_check(text: Str, settings: Settings = Settings {}) -> List<Doubt> {
-  doubts(code_diary(text, phrasebook, settings)).filter(doubt => doubt is not :silence(_))
+pub fn to_check(
+  text: Str,
+  settings: Settings = Settings {},
+  phrases: Phrasebook = phrasebook,
+) -> List<Doubt> {
+  doubts(code_diary(text, phrases, settings)).filter(doubt => doubt is not :silence(_))
 }
 
 // A time that can only be read one way. `time` counts from midnight, and may pass the next one.

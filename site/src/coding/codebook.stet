@@ -1,7 +1,7 @@
 // The activities that diaries are coded with, in order of priority.
 import json { Json }
 import ../rules/day { Rank }
-import ../rules/habits { GapLimit, UsualLength }
+import ../rules/habits { GapLimit, Habit, UsualLength }
 import ./colors { Color }
 import ./phrases { Phrasebook, stems }
 
@@ -48,7 +48,10 @@ pub fn Codebook.name_of(self, activity: Rank?) -> Text {
 }
 
 pub fn Codebook.phrasebook(self) -> Phrasebook {
-  Phrasebook(@activities.map(activity => activity.phrases))
+  Phrasebook(@activities.map(activity => activity.phrases), habits: @activities.map(it => Habit {
+    usual: it.usual_minutes,
+    own_limit: it.gap_limit,
+  }))
 }
 
 // Saves an activity in place of the one with the code `replacing`, or else at the lowest priority.

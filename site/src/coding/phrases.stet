@@ -1,6 +1,7 @@
 // Finds the codebook's phrases in a respondent's words.
 import ../reading/tokens { tokens }
 import ../rules/day { Rank }
+import ../rules/habits { Habit }
 
 const little_words: List<Text> = [
   "a", "an", "the", "my", "our", "his", "her", "their", "some", "i", "we",
@@ -37,10 +38,10 @@ fn without(word: Str, ending: Str) -> Str {
 
 pub data Match { activity: Rank, phrase: Text }
 
-pub type Phrasebook { matches: Map<Text, Match>, most_words: Int }
+pub type Phrasebook { matches: Map<Text, Match>, most_words: Int, habits: List<Habit> }
 
-// Takes each activity's phrases, in order of priority.
-pub fn Phrasebook.new(phrases: [List<Text>]) -> Phrasebook {
+// Takes each activity's phrases and its habit, in order of priority.
+pub fn Phrasebook.new(phrases: [List<Text>], habits: [Habit] = []) -> Phrasebook {
   var matches = Map<Text, Match>(), most_words = 0
   for activity, listed in phrases {
     for phrase in listed {
@@ -50,8 +51,10 @@ pub fn Phrasebook.new(phrases: [List<Text>]) -> Phrasebook {
     }
   }
 
-  Phrasebook { matches, most_words }
+  Phrasebook { matches, most_words, habits }
 }
+
+pub fn Phrasebook.habit_of(self, activity: Rank) -> Habit { @habits.get(activity) else Habit {} }
 
 // The first phrase decides, so "bus to work" is travel. Of two that begin at the same word the
 // longer one does, so "walked the dog" isn't just a walk.

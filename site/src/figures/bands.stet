@@ -100,7 +100,7 @@ fn are_apart(one: Band, other: Band) -> Bool {
 pub fn long_gaps(coded: Coded) -> List<Span> {
   var gaps = List<Span>(), minute = 0
   while minute < day_minutes {
-    gap = long_gap_at(coded.timings, minute, coded.settings.gap_limit)
+    gap = long_gap_at(coded.timings, coded.day.windows, minute, coded.settings.gap_limit)
     if gap is some(span) { gaps.push(span) }
     minute = gap?.to else (minute + 1)
   }

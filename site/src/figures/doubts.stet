@@ -38,7 +38,7 @@ pub fn doubts(coded: Coded) -> List<Doubt> {
     if entry.ends_as_it_starts { found.push(:ends_as_it_starts(entry.written)) }
     if entry.is_pieced
         and coded.timings[at].span() is some(span)
-        and span.length() > coded.settings.gap_limit {
+        and span.length() > coded.timings[at].habit.limit(coded.settings.gap_limit) {
       found.push(:pieced(span, entry.written))
     }
 

@@ -21,7 +21,9 @@ fn main_story(coded: Coded, slot: Int, codebook: Codebook) -> Text {
   for doing in minutes { shares.get_or_insert(doing.main, 0) += 1 }
   listed = shares.map((activity, count) => "{codebook.name_of(activity)} {count} min").join(", ")
 
-  reason: Text = if touches_long_gap(coded.timings, slot, coded.settings.gap_limit) {
+  reason: Text = if touches_long_gap(
+    coded.timings, coded.day.windows, slot, coded.settings.gap_limit,
+  ) {
     "The slot reaches into a gap that’s over the limit, so it stays unknown."
   } else if shares.count((_, count) => count == held) > 1 {
     "{name} came first, so it wins the tie and gains {slot_minutes - held} min."

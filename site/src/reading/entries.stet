@@ -1,9 +1,10 @@
 // Turns a diary's text into entries, each with its times and its coded phrases.
 import ../coding/phrases { Match, Phrasebook }
 import ../rules/activities { Activities }
+import ../rules/habits { Habit }
 import ../rules/timing { Timing }
 import ./clauses { Clause, clauses }
-import ./halves { separate_halves }
+import ./halves { separate_halves, tells_of_nap }
 import ./hints { said_with_hints }
 import ./milestones { Part, is_sleep, with_milestones_read }
 import ./timeline { Fitted, fit }
@@ -20,6 +21,7 @@ pub data Entry {
   main: Mention?,
   asides: List<Mention>,
   timing: Timing,
+  is_nap: Bool,
   // It reaches outside the diary day, and was cut to fit.
   is_clipped: Bool,
   // Its start and its end were told of different things, so the time between may really be a gap.
@@ -42,6 +44,16 @@ pub fn Entry.activities(self) -> Activities {
     main: @main?.found?.activity,
     asides: @asides.filter_map(aside => aside.found?.activity),
   }
+}
+
+// An entry goes by its main activity, but a nap doesn't have the limit that's meant for the night.
+pub fn Entry.habit(self, phrases: Phrasebook) -> Habit {
+  habit = phrases.habit_of(@main?.found?.activity else return Habit {})
+  if @is_nap { Habit { ..habit, own_limit: none } } else { habit }
+}
+
+pub fn Entry.timing_with_habit(self, phrases: Phrasebook) -> Timing {
+  Timing { ..@timing, habit: @habit(phrases) }
 }
 
 pub fn Entry.has_inferred_time(self) -> Bool { @timing.span() is none or @is_bridged }
@@ -77,7 +89,7 @@ pub fn read_entries(
     var entry = entry_for(part.clause, fitted[at], diary, phrases)
     entry.asides.append(also_in(part.sequel, phrases))
     if entries.last() is some(last) and is_aside_during(entry, part.clause, last) {
-      entry.main = last.main
+      (entry.main, entry.is_nap) = (last.main, last.is_nap)
       entry.is_bridged = true
     }
 
@@ -146,7 +158,7 @@ fn goes_first(aside: Clause, fitted: Fitted) -> Bool {
   fitted.offsets.is_put_in_entry and (aside.said.start is none or aside.said.aside == :before_entry)
 }
 
-// "Breakfast at 7:30, lunch until 1" is one meal only within the limit. Over it, one entry gets the
+// "Breakfast at 7:30, lunch until 1" is one meal only within its limit. Over it, one entry gets the
 // start and another the end, so that the gap rule sees the time between them.
 fn parted_at_long_gap(
   take entry: Entry,
@@ -158,7 +170,10 @@ fn parted_at_long_gap(
   span = entry.timing.span() else return [entry]
   if not clause.said.is_range() { return [entry] }
   (opening, closing) = separate_halves(clause, phrases) else return [entry]
-  if span.length() <= gap_limit { return [Entry { ..entry, is_bridged: true }] }
+  if span.length() <= entry.habit(phrases).limit(gap_limit) {
+    return [Entry { ..entry, is_bridged: true }]
+  }
+
   [
     Entry {
       ..entry_for(opening, Fitted { timing: Timing { start: span.from } }, diary, phrases),
@@ -194,6 +209,7 @@ fn entry_for(clause: Clause, fitted: Fitted, diary: Str, phrases: Phrasebook) ->
     asides: also_in(clause.main, phrases)
       + clause.asides.flat_map(words => mentions_in(words, phrases)),
     timing: fitted.timing,
+    is_nap: tells_of_nap(clause, phrases),
     is_clipped: fitted.is_clipped,
     // A night is nearly always told in different words, as in "bed at 10, up at 7".
     is_pieced: clause.is_pieced and not is_sleep(clause.main, phrases),

@@ -20,6 +20,12 @@ pub fn separate_halves(clause: Clause, phrases: Phrasebook) -> (Clause, Clause)?
   if is_same_thing or is_night or tells_a_beginning(begun) { none } else { (opening, closing) }
 }
 
+// Whether the clause is of sleep, and either of its halves calls that a nap.
+pub fn tells_of_nap(clause: Clause, phrases: Phrasebook) -> Bool {
+  (is_nap(clause.main) or clause.halves.any(half => is_nap(half.words())))
+    and is_sleep(clause.main, phrases)
+}
+
 // Dozing off may well begin a night's sleep.
 fn is_nap(words: Str) -> Bool {
   roots = stems(words)

@@ -5,9 +5,11 @@ import ./ends { Placement }
 import ./rounding { minutes_of, round_slot }
 import ./stretching { place_all }
 import ./timing { Timing, gap_around, is_gap }
+import ./windows { Window, limit_at, windows_of }
 
-// What each stage made of a diary. There's a placement for each entry.
+// What each stage made of a diary. `windows` and `placements` have an item for each entry.
 pub type Conversion {
+  pub readonly windows: List<Window?>,
   pub readonly placements: List<Placement>,
   pub readonly minutes: List<Doing>,
   pub readonly slots: List<Doing>,
@@ -24,6 +26,7 @@ pub fn convert(
   require activities.size == timings.size
 
   // Each stage works on what the one before it gave.
+  claim result.windows == windows_of(timings, gap_limit)
   claim result.placements.size == timings.size
   claim result.placements == place_all(timings, gap_limit, stretches_ends)
   claim every minute in 0..day_minutes {
@@ -31,15 +34,17 @@ pub fn convert(
   }
 
   claim every slot in 0..day_slots {
-    result.slots[slot]
-      == round_slot(minutes_of(result.minutes, slot), touches_long_gap(timings, slot, gap_limit))
+    result.slots[slot] == round_slot(
+      minutes_of(result.minutes, slot),
+      touches_long_gap(timings, result.windows, slot, gap_limit),
+    )
   }
 
-  // No minute of a gap that's longer than the limit is filled in, not even by rounding.
+  // No minute of a gap that's longer than its limit is filled in, not even by rounding.
   claim every from in 0..day_minutes {
     every to in 0..=day_minutes {
-      if is_gap(timings, from, to) and to - from > gap_limit {
-        every minute in from..to {
+      every minute in from..to {
+        if is_gap(timings, from, to) and to - from > limit_at(result.windows, minute, gap_limit) {
           result.minutes[minute].main is none
             and result.minutes[minute].secondary.is_empty()
             and result.slots[minute / slot_minutes].main is none
@@ -65,73 +70,81 @@ pub fn convert(
     }
   }
 
+  windows = windows_of(timings, gap_limit)
   placements = place_all(timings, gap_limit, stretches_ends)
   minutes = minutes_from(placements, activities)
-  slots = slots_from(minutes, timings, gap_limit)
+  slots = slots_from(minutes, timings, windows, gap_limit)
 
   // A long gap is one that the code finds, and each one that it finds is left empty.
   prove every from in 0..day_minutes {
     every to in 0..=day_minutes {
-      if is_gap(timings, from, to) and to - from > gap_limit {
-        every minute in from..to { long_gap_at(timings, minute, gap_limit) is not none }
+      every minute in from..to {
+        if is_gap(timings, from, to) and to - from > limit_at(windows, minute, gap_limit) {
+          long_gap_at(timings, windows, minute, gap_limit) is not none
+        }
       }
     }
   }
 
   prove every minute in 0..day_minutes {
-    if long_gap_at(timings, minute, gap_limit) is not none {
+    if long_gap_at(timings, windows, minute, gap_limit) is not none {
       minutes[minute].main is none and minutes[minute].secondary.is_empty()
     }
   } by {
     empty_unless_covered(minutes[minute], placements, activities, minute)
   }
 
-  Conversion { placements, minutes, slots }
+  Conversion { windows, placements, minutes, slots }
 }
 
-fn slots_from(minutes: [Doing], timings: [Timing], gap_limit: Int) -> List<Doing> {
+fn slots_from(
+  minutes: [Doing],
+  timings: [Timing],
+  windows: [Window?],
+  gap_limit: Int,
+) -> List<Doing> {
   require minutes.size == day_minutes
   claim result.size == day_slots
   claim every slot in 0..day_slots {
     result[slot]
-      == round_slot(minutes_of(minutes, slot), touches_long_gap(timings, slot, gap_limit))
+      == round_slot(minutes_of(minutes, slot), touches_long_gap(timings, windows, slot, gap_limit))
   }
 
   claim every minute in 0..day_minutes {
     slot = result[minute / slot_minutes]
-    (long_gap_at(timings, minute, gap_limit) is none or slot.main is none)
+    (long_gap_at(timings, windows, minute, gap_limit) is none or slot.main is none)
       and every activity in minutes[minute].secondary {
         slot.main == activity or slot.secondary.has(activity)
       }
   }
 
   List.filled_by(day_slots, slot => {
-    round_slot(minutes_of(minutes, slot), touches_long_gap(timings, slot, gap_limit))
+    round_slot(minutes_of(minutes, slot), touches_long_gap(timings, windows, slot, gap_limit))
   })
 }
 
-pub fn long_gap_at(timings: [Timing], minute: Minute, gap_limit: Int) -> Span? {
+pub fn long_gap_at(timings: [Timing], windows: [Window?], minute: Minute, gap_limit: Int) -> Span? {
   require minute < day_minutes
 
   // It finds no gap but a long one, since a slot is left unknown for whatever it finds.
   claim if result is some(gap) {
     gap.from <= minute < gap.to
       and is_gap(timings, gap.from, gap.to)
-      and gap.to - gap.from > gap_limit
+      and gap.to - gap.from > limit_at(windows, minute, gap_limit)
   }
 
   gap = try gap_around(timings, minute)
-  if gap.length() > gap_limit { gap } else { none }
+  if gap.length() > limit_at(windows, minute, gap_limit) { gap } else { none }
 }
 
-pub fn touches_long_gap(timings: [Timing], slot: Int, gap_limit: Int) -> Bool {
+pub fn touches_long_gap(timings: [Timing], windows: [Window?], slot: Int, gap_limit: Int) -> Bool {
   require 0 <= slot < day_slots
   claim result == any minute in slot * slot_minutes..(slot + 1) * slot_minutes {
-    long_gap_at(timings, minute, gap_limit) is not none
+    long_gap_at(timings, windows, minute, gap_limit) is not none
   }
 
   for minute in slot * slot_minutes..(slot + 1) * slot_minutes {
-    if long_gap_at(timings, minute, gap_limit) is not none { return true }
+    if long_gap_at(timings, windows, minute, gap_limit) is not none { return true }
   }
 
   false

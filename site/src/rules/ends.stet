@@ -3,7 +3,8 @@ import ./day { Minute, Span }
 import ./runs {
   closing_of, has_room, is_fair_share, is_run, opening_of, sharer_count, spare_minutes,
 }
-import ./timing { Timing, following_start, free_after, is_stated_time, last_finish_before }
+import ./timing { Timing, following_start, is_stated_time, last_finish_before }
+import ./windows { limit_of, window_of }
 
 part proofs/ends
 
@@ -33,26 +34,34 @@ pub fn place(timings: [Timing], index: Int, gap_limit: Int) -> Placement {
   // What the respondent stated stands as it is.
   claim if own.span() is some(span) { result == :stated(span) } else { result is not :stated(_) }
 
-  // Anything else lies between two stated times that are no further apart than the limit.
+  // Anything else lies between two stated times that are no further apart than its window's limit.
+  spec its_window = window_of(timings, index, gap_limit)
   claim if result is :inferred(share, gap) {
     gap.from <= share.from
       and share.from < share.to
       and share.to <= gap.to
-      and gap.length() <= gap_limit
+      and its_window is some(window)
+      and window.span == gap
+      and gap.length() <= window.limit
       and is_stated_time(timings, gap.from)
       and is_stated_time(timings, gap.to)
   }
 
   claim result is not :stretched(_, _)
-  claim if result is :too_long(gap) { gap.length() > gap_limit }
+  claim if its_window is some(window) and window.span.length() > window.limit {
+    result == :too_long(window.span)
+  } else {
+    result is not :too_long(_)
+  }
 
-  // A start with no end runs to the following start, whenever the limit allows it.
+  // A start with no end runs to the following start, whenever its limit allows it.
+  spec own_limit = own.habit.limit(gap_limit)
   spec is_alone = index + 1 == timings.size or timings[index + 1].start is not none
   claim if own.start is some(from) and own.end is none and own.length is none and is_alone {
     to = following_start(timings, from)
     gap = Span { from, to }
     if from < to {
-      result == if to - from <= gap_limit { :inferred(gap, gap) } else { :too_long(gap) }
+      result == if to - from <= own_limit { :inferred(gap, gap) } else { :too_long(gap) }
     }
   }
 
@@ -62,7 +71,7 @@ pub fn place(timings: [Timing], index: Int, gap_limit: Int) -> Placement {
   claim if own.start is none and own.end is some(to) and previous_end is some(end) and end < to {
     from = max(end, last_finish_before(timings[..index], to))
     gap = Span { from, to }
-    result == if to - from <= gap_limit { :inferred(gap, gap) } else { :too_long(gap) }
+    result == if to - from <= own_limit { :inferred(gap, gap) } else { :too_long(gap) }
   }
 
   // It never takes time from an earlier entry with both ends that finishes before it does.
@@ -86,11 +95,11 @@ pub fn place(timings: [Timing], index: Int, gap_limit: Int) -> Placement {
   }
 
   if timings[index].span() is some(span) { return :stated(span) }
-  (first, last) = run_around(timings, index)
-  gap = gap_of_run(timings, first, last) else return :no_room
-  if gap.length() > gap_limit { return :too_long(gap) }
-  if first == last { return :inferred(gap, gap) }
-  share = share_of(gap, timings[first..=last], index - first) else return :no_room
+  window = window_of(timings, index, gap_limit) else return :no_room
+  gap = window.span
+  if window.is_over_limit() { return :too_long(gap) }
+  if window.first == window.last { return :inferred(gap, gap) }
+  share = share_of(gap, window.run(timings), index - window.first) else return :no_room
   :inferred(share, gap)
 }
 
@@ -107,7 +116,7 @@ pub spec fn is_placed_in_run(
   (from, to) = (opening_of(timings, first, last), closing_of(timings, first, last))
   if to <= from { return placed == :no_room }
   (gap, run) = (Span { from, to }, timings[first..=last])
-  if to - from > gap_limit { return placed == :too_long(gap) }
+  if to - from > limit_of(run, gap_limit) { return placed == :too_long(gap) }
   if first == last { return placed == :inferred(gap, gap) }
   match placed {
     :inferred(share, its_gap) => its_gap == gap and is_fair_share(share, gap, run, index - first)
@@ -126,58 +135,12 @@ pub proof fn shares_keep_order(timings: [Timing], earlier: Int, later: Int, gap_
     one.to <= other.from and (later > earlier + 1 or one.to == other.from)
   }
 
-  (first, last) = run_around(timings, earlier)
-  prove run_around(timings, later) == (first, last)
-  if gap_of_run(timings, first, last) is some(gap)
-      and spare_minutes(gap, timings[first..=last]) >= 0 {
-    offsets_rise(gap, timings[first..=last], earlier + 1 - first, later - first)
+  prove window_of(timings, later, gap_limit) == window_of(timings, earlier, gap_limit)
+
+  if window_of(timings, earlier, gap_limit) is some(window)
+      and spare_minutes(window.span, window.run(timings)) >= 0 {
+    offsets_rise(window.span, window.run(timings), earlier + 1 - window.first, later - window.first)
   }
-}
-
-// The positions of the first and last entries of the run that this one is in.
-fn run_around(timings: [Timing], index: Int) -> (Int, Int) {
-  require 0 <= index < timings.size
-  claim 0 <= result.0 <= index <= result.1 < timings.size
-  claim is_run(timings, result.0, result.1)
-
-  var first = index, last = index
-  while first > 0 and are_joined(timings[first - 1], timings[first]) { first -= 1 }
-  while last + 1 < timings.size and are_joined(timings[last], timings[last + 1]) { last += 1 }
-  (first, last)
-}
-
-fn are_joined(earlier: Timing, later: Timing) -> Bool {
-  earlier.end is none and later.start is none
-}
-
-// The time that a run has to fill, or none if its neighbors leave it none.
-fn gap_of_run(timings: [Timing], first: Int, last: Int) -> Span? {
-  require 0 <= first <= last < timings.size
-  claim if is_run(timings, first, last) {
-    (from, to) = (opening_of(timings, first, last), closing_of(timings, first, last))
-    result == if from < to { some(Span { from, to }) } else { none }
-  }
-
-  own_start = timings[first].start
-
-  if timings[last].end is some(to) {
-    from = own_start
-      else if first == 0 {
-        0
-      } else {
-        max(try timings[first - 1].end, last_finish_before(timings[..first], to))
-      }
-
-    return if from < to { Span { from, to } } else { none }
-  }
-
-  from = own_start else try free_after(timings[..first])
-  if own_start is none and timings.get(last + 1)?.start is some(next) and next <= from {
-    return none
-  }
-
-  to = following_start(timings, from)
-  if from < to { Span { from, to } } else { none }
 }
 
 // Entries with a stated length get that much of the gap, and the others split the rest evenly.

@@ -39,6 +39,22 @@ pub spec fn closing_of(timings: [Timing], first: Int, last: Int) -> Minute {
   min(following, timings[last + 1].start else following)
 }
 
+// A run's limit is the lowest among its entries that have neither a stated nor a usual length, or
+// among all if none is such.
+pub spec fn is_limit_of(limit: Int, run: [Timing], gap_limit: Int) -> Bool {
+  (every timing in run {
+    not sets_limit(timing, run) or limit <= timing.habit.limit(gap_limit)
+  })
+    and any timing in run {
+      sets_limit(timing, run) and limit == timing.habit.limit(gap_limit)
+    }
+}
+
+spec fn sets_limit(timing: Timing, run: [Timing]) -> Bool {
+  (timing.length is none and timing.habit.usual is none)
+    or every other in run { other.length is not none or other.habit.usual is not none }
+}
+
 // What's left of the gap once the run's stated lengths are taken out.
 pub spec fn spare_minutes(gap: Span, run: [Timing]) -> Int {
   gap.to - gap.from - run.sum(timing => Int(timing.length else 0))

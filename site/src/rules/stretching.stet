@@ -8,7 +8,7 @@ pub fn place_all(timings: [Timing], gap_limit: Int, stretches_ends: Bool) -> Lis
   claim every entry in 0..timings.size {
     placed = place(timings, entry, gap_limit)
     result[entry] == placed
-      or (stretches_ends and is_fair_stretch(placed, result[entry], timings, gap_limit))
+      or (stretches_ends and is_fair_stretch(placed, result[entry], timings, entry, gap_limit))
   }
 
   // Only a stated end is stretched, and never one that the diary says didn't go on.
@@ -18,8 +18,8 @@ pub fn place_all(timings: [Timing], gap_limit: Int, stretches_ends: Bool) -> Lis
     }
   }
 
-  // Any other end is stretched over the whole gap after it, if the limit allows and nothing was
-  // written there.
+  // Any other end is stretched over the whole gap after it, if both its own limit and the slider's
+  // allow, and nothing was written there.
   claim every entry, timing in timings {
     if stretches_ends
         and timing.may_stretch
@@ -30,7 +30,7 @@ pub fn place_all(timings: [Timing], gap_limit: Int, stretches_ends: Bool) -> Lis
       every to in span.to + 1..=day_minutes {
         if is_gap(timings, span.to, to)
             and is_stated_time(timings, to)
-            and to - span.to <= gap_limit {
+            and to - span.to <= min(gap_limit, timing.habit.limit(gap_limit)) {
           result[entry] == :stretched(Span { from: span.from, to }, Span { from: span.to, to })
         }
       }
@@ -64,19 +64,23 @@ pub spec fn is_written_over(timings: [Timing], minute: Int, gap_limit: Int) -> B
   }
 }
 
-// A stretch only moves an end, to a stated time that's no further off than the limit.
+// A stretch only moves an end, to a stated time that's no further off than either limit.
 pub spec fn is_fair_stretch(
   before: Placement,
   after: Placement,
   timings: [Timing],
+  entry: Int,
   gap_limit: Int,
 ) -> Bool {
+  require 0 <= entry < timings.size
+
   before.span() is some(span)
     and after is :stretched(whole, gap)
     and whole.from == span.from
     and gap.from == span.to
     and whole.to == gap.to
     and gap.length() <= gap_limit
+    and gap.length() <= timings[entry].habit.limit(gap_limit)
     and is_stated_time(timings, gap.to)
 }
 
@@ -88,6 +92,9 @@ fn stretch(entry: Int, all: [Placement], timings: [Timing], gap_limit: Int) -> P
 
   // A gap in which the respondent wrote something belongs to that, and not to what came before.
   is_taken = all.any(other => other is :inferred(_, its) | :too_long(its) and its.has(span.to))
-  if is_taken or gap.length() > gap_limit { return none }
+  if is_taken or gap.length() > min(gap_limit, timings[entry].habit.limit(gap_limit)) {
+    return none
+  }
+
   :stretched(Span { from: span.from, to: gap.to }, Span { from: span.to, to: gap.to })
 }

@@ -1,5 +1,6 @@
 // What a diary says about when things happened, and the gaps that it leaves.
 import ./day { Minute, Span, day_minutes }
+import ./habits { Habit }
 
 part proofs/timing
 
@@ -10,6 +11,8 @@ pub data Timing {
   end: Minute? = none,
   length: Minute? = none,
   may_stretch: Bool = true,
+  // That of its main activity.
+  habit: Habit = Habit {},
 } where (start else 0) <= (end else day_minutes)
 
 // The entry's span, if the respondent gave both of its ends.
@@ -25,6 +28,9 @@ pub fn Timing.covers(self, minute: Int) -> Bool {
 
   @start is some(start) and @end is some(end) and start <= minute < end
 }
+
+// Whether it has neither a stated nor a usual length.
+pub fn Timing.is_open_ended(self) -> Bool { @length is none and @habit.usual is none }
 
 // A gap is a stretch of the day that no entry spans, and inside which the diary names no time.
 pub spec fn is_gap(timings: [Timing], from: Int, to: Int) -> Bool {
@@ -175,6 +181,7 @@ pub fn count_lengths(given: [Timing]) -> List<Timing> {
       and (given[at].end is none or result[at].end == given[at].end)
       and result[at].length == given[at].length
       and result[at].may_stretch == given[at].may_stretch
+      and result[at].habit == given[at].habit
   }
 
   // A time is only ever added to make an entry as long as it said that it was.
