@@ -16,7 +16,13 @@ test "a window has the lowest limit of its entries, and an aside has no say" {
 }
 
 test "an entry with a usual or a stated length doesn't lower a window's limit" {
-  expect timed_day("Up at 7, shower, breakfast, work until 5")[3..] is [_, "17:00 Unknown"]
+  expect timed_day("Up at 7, shower, breakfast, work until 5") == [
+    "04:00 Sleep",
+    "07:00 Washing & dressing",
+    "07:30 Eating",
+    "08:00 Paid work",
+    "17:00 Unknown",
+  ]
   expect timed_day("Up at 7, shower, breakfast, work until 5:10")
     == ["04:00 Sleep", "07:00 Unknown"]
   expect timed_day("Work at 9, swam for an hour, work until 6")

@@ -3,9 +3,11 @@ import ../coding/phrases { stems }
 import ../diary { Coded }
 import ../reading/entries { Entry }
 import ../rules/day { Span, day_minutes }
+import ../rules/usual { left_over }
 import ./bands { long_gaps }
 
 const most_taken_unlisted = 60
+const most_left_unlisted = 60
 
 // The texts are the respondent's own words.
 pub type Doubt =
@@ -17,6 +19,7 @@ pub type Doubt =
   | unplaced(gap: Span, written: List<Text>)
   | pieced(span: Span, written: Text)
   | takes_stated_time(minutes: Int, written: Text)
+  | left_over(span: Span, unknown: Int, written: List<Text>)
   | no_main(Text)
   | silence(Span)
   | no_room(Text)
@@ -45,6 +48,7 @@ pub fn doubts(coded: Coded) -> List<Doubt> {
     taken = minutes_taken(coded, at)
     if taken > most_taken_unlisted { found.push(:takes_stated_time(taken, entry.written)) }
     if leaves_no_main(coded, at) { found.push(:no_main(entry.written)) }
+    if unknown_left_after(coded, at) is some(doubt) { found.push(doubt) }
 
     match coded.day.placements[at] {
       :too_long(gap) => add_unplaced(edit found, gap, entry.written)
@@ -66,6 +70,16 @@ pub fn doubts(coded: Coded) -> List<Doubt> {
   }
 
   found
+}
+
+// What usual lengths leave of the window that this entry is the last of, if much of it is unknown.
+fn unknown_left_after(coded: Coded, entry: Int) -> Doubt? {
+  window = try coded.day.windows[entry]
+  if window.last != entry or window.is_over_limit() { return none }
+  span = try left_over(window.span, window.run(coded.timings))
+  unknown = coded.day.minutes[span.from..span.to].count(doing => doing.main is none)
+  if unknown <= most_left_unlisted { return none }
+  :left_over(span, unknown, coded.entries[window.first..=window.last].map(it => it.written))
 }
 
 fn minutes_taken(coded: Coded, entry: Int) -> Int {

@@ -3,7 +3,8 @@ import ./day { Minute, Span }
 import ./runs {
   closing_of, has_room, is_fair_share, is_run, opening_of, sharer_count, spare_minutes,
 }
-import ./timing { Timing, following_start, is_stated_time, last_finish_before }
+import ./timing { Timing, following_start, is_stated_time, last_finish_before, stated_minutes }
+import ./usual { held_to_usual }
 import ./windows { limit_of, window_of }
 
 part proofs/ends
@@ -98,9 +99,14 @@ pub fn place(timings: [Timing], index: Int, gap_limit: Int) -> Placement {
   window = window_of(timings, index, gap_limit) else return :no_room
   gap = window.span
   if window.is_over_limit() { return :too_long(gap) }
-  if window.first == window.last { return :inferred(gap, gap) }
-  share = share_of(gap, window.run(timings), index - window.first) else return :no_room
-  :inferred(share, gap)
+  (held, position) = (held_to_usual(gap, window.run(timings)), index - window.first)
+  is_held = held[position].length != timings[index].length
+  if held.size == 1 and not is_held { return :inferred(gap, gap) }
+  share = share_of(gap, held, position) else return :no_room
+  if not is_held or timings[index].end is none { return :inferred(share, gap) }
+
+  // An entry keeps its own end, so any time that's left over comes before it.
+  :inferred(Span { from: gap.to - share.length(), to: gap.to }, gap)
 }
 
 pub spec fn is_placed_in_run(
@@ -176,5 +182,3 @@ fn offset_in(gap: Span, run: [Timing], position: Int) -> Int {
   before = run[..position]
   stated_minutes(before) + spare * before.count(timing => timing.length is none) / sharers
 }
-
-fn stated_minutes(run: [Timing]) -> Int { run.sum(timing => Int(timing.length else 0)) }

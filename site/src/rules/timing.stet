@@ -32,6 +32,8 @@ pub fn Timing.covers(self, minute: Int) -> Bool {
 // Whether it has neither a stated nor a usual length.
 pub fn Timing.is_open_ended(self) -> Bool { @length is none and @habit.usual is none }
 
+pub fn stated_minutes(run: [Timing]) -> Int { run.sum(timing => Int(timing.length else 0)) }
+
 // A gap is a stretch of the day that no entry spans, and inside which the diary names no time.
 pub spec fn is_gap(timings: [Timing], from: Int, to: Int) -> Bool {
   0 <= from < to <= day_minutes and every timing in timings {

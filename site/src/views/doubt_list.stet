@@ -93,6 +93,10 @@ view DoubtText(doubt: Doubt, day_start: Int) {
       "The time inferred for “{written}” takes {length_text(minutes)} from entries with stated times. "
       "Give it both a start and an end."
     </p>
+    :left_over(span, unknown, written) => <p>
+      "After usual lengths, “{written.join(", ")}” leaves {length_text(unknown)} unknown in {span_text(span, day_start)}. "
+      "Add what else was done."
+    </p>
     :no_main(written) => <p>
       "“{written}” leaves a secondary activity with no main one. Add what else was done."
     </p>

@@ -151,3 +151,14 @@ test "whatever is out of sight is counted, as the diary, the window and the scro
     expect_true_count(tab)
   }
 }
+
+test "what a usual length leaves is listed, and one Undo brings back the long meal" {
+  tab = open_with("swam 4am-9:30, breakfast at 9:30, read 12pm-4am")
+  tab.click("Use typical timings")
+  expect bands(tab, "slots")[1] == "Eating 09:30–10:00"
+  expect listed(tab) == [
+    "After usual lengths, “breakfast at 9:30” leaves 2 h unknown in 10:00–12:00. Add what else was done.",
+  ]
+  tab.click("Undo")
+  expect bands(tab, "slots")[1] == "Eating 09:30–12:00" and listed(tab) == []
+}
