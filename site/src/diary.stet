@@ -4,6 +4,7 @@ import ./coding/phrases { Phrasebook }
 import ./reading/entries { Entry, read_entries }
 import ./rules/convert { Conversion, convert }
 import ./rules/habits { GapLimit }
+import ./rules/interruptions { end_interruptions }
 import ./rules/timing { Timing, count_lengths }
 
 // A diary that isn't in the project yet, and so has no id.
@@ -26,7 +27,8 @@ pub data Coded { entries: List<Entry>, timings: List<Timing>, day: Conversion, s
 pub fn code_diary(text: Str, phrases: Phrasebook, settings: Settings) -> Coded {
   // The stages get the entries as they were read, and the coder's own settings.
   spec read_timings = result.entries.map(entry => entry.timing_with_habit(phrases))
-  claim result.settings == settings and result.timings == count_lengths(read_timings)
+  claim result.settings == settings
+  claim result.timings == count_lengths(end_interruptions(read_timings, settings.gap_limit))
   claim result.day == convert(
     result.timings,
     result.entries.map(entry => entry.activities()),
@@ -35,7 +37,8 @@ pub fn code_diary(text: Str, phrases: Phrasebook, settings: Settings) -> Coded {
   )
 
   entries = read_entries(text, phrases, settings.day_start(), settings.gap_limit)
-  timings = count_lengths(entries.map(entry => entry.timing_with_habit(phrases)))
+  given = entries.map(entry => entry.timing_with_habit(phrases))
+  timings = count_lengths(end_interruptions(given, settings.gap_limit))
   day = convert(
     timings,
     entries.map(entry => entry.activities()),

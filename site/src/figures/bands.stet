@@ -12,7 +12,7 @@ pub data Band { span: Span, activity: Rank?, look: Look = :solid }
 pub data Strip { main: List<List<Band>>, secondary: List<List<Band>> }
 
 pub fn as_written(coded: Coded) -> Strip {
-  of_entries(coded, entry => match (coded.timings[entry].start, coded.timings[entry].end) {
+  of_entries(coded, entry => match (coded.timings[entry].start, coded.timings[entry].given_end()) {
     (some(from), some(to)) => [(Span { from, to }, Look.solid)]
     (some(from), none) => [(Span { from, to: from }, Look.opening)]
     (none, some(to)) => [(Span { from: to, to }, Look.closing)]
@@ -22,6 +22,7 @@ pub fn as_written(coded: Coded) -> Strip {
 
 pub fn with_ends(coded: Coded) -> Strip {
   of_entries(coded, entry => match coded.day.placements[entry] {
+    :stated(span) if coded.timings[entry].is_interruption => [(span, Look.inferred)]
     :stated(span) => [(span, Look.solid)]
     :inferred(share, _) => [(share, Look.inferred)]
     :stretched(whole, gap) => {

@@ -111,6 +111,7 @@ fn is_taken(coded: Coded, entry: Int, minute: Int) -> Bool {
   var is_stated = false
   for at, other in coded.entries {
     if at == entry or not coded.timings[at].covers(minute) or other.main is none { continue }
+    if coded.timings[at].is_interruption { continue }
     if other.main?.found?.activity == activity { return false }
     is_stated = true
   }

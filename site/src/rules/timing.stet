@@ -13,6 +13,8 @@ pub data Timing {
   may_stretch: Bool = true,
   // That of its main activity.
   habit: Habit = Habit {},
+  // The diary gave no end, and this one comes from the usual length. It's placed as if stated.
+  is_interruption: Bool = false,
 } where (start else 0) <= (end else day_minutes)
 
 // The entry's span, if the respondent gave both of its ends.
@@ -22,6 +24,9 @@ pub fn Timing.span(self) -> Span? {
 
   Span { from: try @start, to: try @end }
 }
+
+// Its end, unless that came from a usual length.
+pub fn Timing.given_end(self) -> Minute? { if @is_interruption { none } else { @end } }
 
 pub fn Timing.covers(self, minute: Int) -> Bool {
   claim result == (@span() is some(span) and span.has(minute))
@@ -184,6 +189,7 @@ pub fn count_lengths(given: [Timing]) -> List<Timing> {
       and result[at].length == given[at].length
       and result[at].may_stretch == given[at].may_stretch
       and result[at].habit == given[at].habit
+      and result[at].is_interruption == given[at].is_interruption
   }
 
   // A time is only ever added to make an entry as long as it said that it was.

@@ -79,6 +79,7 @@ fn basis_of(coded: Coded, entry: Int) -> Text {
   given = coded.entries[entry].timing
   match coded.day.placements[entry] {
     :stated(_) if coded.entries[entry].is_bare_waking => "already awake"
+    :stated(_) if coded.timings[entry].is_interruption => "end inferred"
     :stated(_) if coded.entries[entry].is_clipped => "cut to the diary day"
     :stated(_) if given.start is none and given.end is none => "length stated"
     :stated(_) => "as stated"

@@ -84,13 +84,15 @@ view Ticks(changes: [Band], codebook: Codebook) {
 }
 
 fn written_effect(coded: Coded) -> Text {
-  complete = coded.timings.count(timing => timing.span() is not none)
+  complete =
+    coded.timings.count(timing => timing.start is not none and timing.given_end() is not none)
   "{coded.entries.size.with_noun("entry", "entries")}, {complete} with a start and an end"
 }
 
 fn ends_effect(coded: Coded, long_gap_count: Int) -> Text {
-  inferred =
-    coded.day.placements.count(placement => placement is :inferred(_, _) | :stretched(_, _))
+  inferred = coded.day.placements.count(
+    placement => placement is :inferred(_, _) | :stretched(_, _)
+  ) + coded.timings.count(timing => timing.is_interruption)
   "{inferred} inferred, {long_gap_count.with_noun("gap", "gaps")} too long"
 }
 

@@ -70,3 +70,13 @@ test "entries that overlap are drawn in lanes of their own, until they're resolv
   expect tab.attribute(css("#ends .main:nth-child(2) .band"), "data-tip") == "Eating 12:00–13:00"
   expect ["written", "ends", "minutes"].map(id => tab.count(css("#{id} .lane.main"))) == [2, 2, 1]
 }
+
+test "an interruption is drawn as a start alone, and then with an inferred end" {
+  tab = open_with("worked 4am-4am, lunch at 1pm")
+  tab.click("Use typical timings")
+  expect bands(tab, "written") == ["Paid work 04:00–04:00", "Eating from 13:00"]
+  expect bands(tab, "ends") == ["Paid work 04:00–04:00", "Eating 13:00–13:30, inferred"]
+  expect tab.texts(css(".effect"))[..2]
+    == ["2 entries, 1 with a start and an end", "1 inferred, 0 gaps too long"]
+  expect tab.texts(css(".entries .basis")) == ["as stated", "end inferred"]
+}
