@@ -42,8 +42,9 @@ test "an entry keeps its own end, and an hour that's left over isn't listed" {
 
 test "only the unknown part of what's left over counts" {
   expect listed("Work 9-5, coffee at 10:30am, meeting 1pm-2pm") == []
-  expect listed("Coffee at 9, read 12-1, bus 9am-10:30am")
-    == [:left_over(Span { from: 330, to: 480 }, 90, ["Coffee at 9"])]
+  expect listed("Coffee at 9, shower until 12, bus 10am-11am") == []
+  expect listed("Coffee at 9, shower until 12, bus 10am-10:50am")
+    == [:left_over(Span { from: 330, to: 450 }, 70, ["Coffee at 9", "shower until 12"])]
 }
 
 test "an aside lasts as long as its entry, and a usual length's end isn't stretched" {
