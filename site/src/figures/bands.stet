@@ -2,6 +2,8 @@
 import ../diary { Coded }
 import ../rules/convert { long_gap_at }
 import ../rules/day { Doing, Rank, Span, day_minutes, slot_minutes }
+import ../rules/habits { Limit }
+import ./limits { gap_limit_at }
 
 // An `opening` is a start with no end yet, and a `closing` is an end with no start.
 pub type Look = solid | inferred | opening | closing
@@ -97,12 +99,17 @@ fn are_apart(one: Band, other: Band) -> Bool {
     and (one.span, one.look) != (other.span, other.look)
 }
 
+pub data LongGap { span: Span, limit: Limit }
+
 // The gaps that were too long to fill, in order.
-pub fn long_gaps(coded: Coded) -> List<Span> {
-  var gaps = List<Span>(), minute = 0
+pub fn long_gaps(coded: Coded) -> List<LongGap> {
+  var gaps = List<LongGap>(), minute = 0
   while minute < day_minutes {
     gap = long_gap_at(coded.timings, coded.day.windows, minute, coded.settings.gap_limit)
-    if gap is some(span) { gaps.push(span) }
+    if gap is some(span) {
+      gaps.push(LongGap { span, limit: gap_limit_at(coded, minute) })
+    }
+
     minute = gap?.to else (minute + 1)
   }
 

@@ -3,11 +3,17 @@ import ../coding/phrases { stems }
 import ../diary { Coded }
 import ../reading/entries { Entry }
 import ../rules/day { Span, day_minutes }
+import ../rules/habits { Limit }
 import ../rules/usual { left_over }
+import ../rules/windows { limit_of }
 import ./bands { long_gaps }
+import ./limits { entry_limit, window_limit }
 
 const most_taken_unlisted = 60
 const most_left_unlisted = 60
+
+// A window that's over its limit. The slider can't help if that, or the next lowest, is an own one.
+pub data Overrun { gap: Span, limit: Limit, slider_helps: Bool }
 
 // The texts are the respondent's own words.
 pub type Doubt =
@@ -16,8 +22,8 @@ pub type Doubt =
   | unread_time(Text)
   | small_hours(Text)
   | ends_as_it_starts(Text)
-  | unplaced(gap: Span, written: List<Text>)
-  | pieced(span: Span, written: Text)
+  | unplaced(overrun: Overrun, written: List<Text>)
+  | pieced(span: Span, limit: Limit, written: Text)
   | takes_stated_time(minutes: Int, written: Text)
   | left_over(span: Span, unknown: Int, written: List<Text>)
   | no_main(Text)
@@ -41,8 +47,8 @@ pub fn doubts(coded: Coded) -> List<Doubt> {
     if entry.ends_as_it_starts { found.push(:ends_as_it_starts(entry.written)) }
     if entry.is_pieced
         and coded.timings[at].span() is some(span)
-        and span.length() > coded.timings[at].habit.limit(coded.settings.gap_limit) {
-      found.push(:pieced(span, entry.written))
+        and span.length() > entry_limit(coded, at).minutes {
+      found.push(:pieced(span, entry_limit(coded, at), entry.written))
     }
 
     taken = minutes_taken(coded, at)
@@ -51,7 +57,7 @@ pub fn doubts(coded: Coded) -> List<Doubt> {
     if unknown_left_after(coded, at) is some(doubt) { found.push(doubt) }
 
     match coded.day.placements[at] {
-      :too_long(gap) => add_unplaced(edit found, gap, entry.written)
+      :too_long(_) => add_unplaced(edit found, overrun_of(coded, at), entry.written)
       :no_room => found.push(:no_room(entry.written))
       :stated(span) if span.length() == 0 and not entry.is_bare_waking => found.push(
         if span.to == 0 or span.from == day_minutes {
@@ -65,11 +71,21 @@ pub fn doubts(coded: Coded) -> List<Doubt> {
   }
 
   for gap in long_gaps(coded) {
-    is_mentioned = found.any(doubt => doubt is :unplaced(other, _) and other.has(gap.from))
-    if not is_mentioned { found.push(:silence(gap)) }
+    is_mentioned = found.any(doubt => doubt is :unplaced(other, _) and other.gap.has(gap.span.from))
+    if not is_mentioned { found.push(:silence(gap.span)) }
   }
 
   found
+}
+
+fn overrun_of(coded: Coded, entry: Int) -> Overrun {
+  window = coded.day.windows[entry] else panic("only an entry with a window is too long")
+  length = window.span.length()
+  Overrun {
+    gap: window.span,
+    limit: window_limit(coded, window),
+    slider_helps: limit_of(window.run(coded.timings), length) >= length,
+  }
 }
 
 // What usual lengths leave of the window that this entry is the last of, if much of it is unknown.
@@ -145,14 +161,14 @@ fn is_wordless(entry: Entry) -> Bool {
 }
 
 // Entries that wait on the same gap make one doubt, since one more time may settle them all.
-fn add_unplaced(edit found: List<Doubt>, gap: Span, written: Str) {
+fn add_unplaced(edit found: List<Doubt>, overrun: Overrun, written: Str) {
   claim every doubt in old found { doubt is :unplaced(_, _) or found.has(doubt) }
 
   for edit doubt in found {
-    if edit doubt is :unplaced(other, waiting) and other == gap { return waiting.push(written) }
+    if edit doubt is :unplaced(other, waiting) and other == overrun { return waiting.push(written) }
   }
 
-  found.push(:unplaced(gap, [written]))
+  found.push(:unplaced(overrun, [written]))
 }
 
 // Each phrase that the codebook lacks, once.

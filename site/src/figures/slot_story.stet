@@ -1,9 +1,10 @@
 // Explains in words why a slot was coded as it was.
 import ../coding/codebook { Codebook }
 import ../diary { Coded }
-import ../rules/convert { touches_long_gap }
 import ../rules/day { Rank, day_slots, slot_minutes }
 import ../rules/rounding { minutes_held, minutes_of }
+import ./bands { LongGap, long_gaps }
+import ./limits { limit_text }
 
 pub fn slot_story(coded: Coded, slot: Int, codebook: Codebook) -> Text {
   secondary = coded.day.slots[slot].secondary.map(activity => codebook.name_of(activity))
@@ -21,10 +22,9 @@ fn main_story(coded: Coded, slot: Int, codebook: Codebook) -> Text {
   for doing in minutes { shares.get_or_insert(doing.main, 0) += 1 }
   listed = shares.map((activity, count) => "{codebook.name_of(activity)} {count} min").join(", ")
 
-  reason: Text = if touches_long_gap(
-    coded.timings, coded.day.windows, slot, coded.settings.gap_limit,
-  ) {
-    "The slot reaches into a gap that’s over the limit, so it stays unknown."
+  reason: Text = if long_gap_in(coded, slot) is some(gap) {
+    limit = limit_text(gap.limit, codebook)
+    "The slot reaches into a gap that’s over {limit}, so it stays unknown."
   } else if shares.count((_, count) => count == held) > 1 {
     "{name} came first, so it wins the tie and gains {slot_minutes - held} min."
   } else {
@@ -32,6 +32,12 @@ fn main_story(coded: Coded, slot: Int, codebook: Codebook) -> Text {
   }
 
   "{listed}. {reason}"
+}
+
+fn long_gap_in(coded: Coded, slot: Int) -> LongGap? {
+  long_gaps(coded).first_where(gap => {
+    gap.span.from < (slot + 1) * slot_minutes and slot * slot_minutes < gap.span.to
+  })
 }
 
 // The slots in which rounding changed the main activity of any minute.

@@ -3,8 +3,9 @@
 import random
 import ../diary { Settings, code_diary }
 import ../diary_helpers { day_of, exactly, phrasebook, to_check }
+import ../figures/doubts { Overrun }
 import ../rules/day { Doing, Span }
-import ../rules/habits { GapLimit }
+import ../rules/habits { GapLimit, Limit }
 
 type Form =
   | range
@@ -177,6 +178,10 @@ test "they still go together within the limit, on arriving, and for a night's sl
   expect day_of("Breakfast 7-8, bed at 10pm, slept until 6:30")[3..] == ["22:00 Sleep"]
 }
 
+fn over_slider(gap: Span) -> Overrun {
+  Overrun { gap, limit: Limit { minutes: 240 }, slider_helps: true }
+}
+
 test "a start and an end that were told of different things are listed to check, if over the limit" {
   (first, link, second) = each(
     ("Breakfast at 7:30", ", ", "lunch until 1"),
@@ -185,9 +190,9 @@ test "a start and an end that were told of different things are listed to check,
   )
 
   expect to_check("{first}{link}{second}")
-    == [:unplaced(Span { from: 210, to: 540 }, [first, second])]
+    == [:unplaced(over_slider(Span { from: 210, to: 540 }), [first, second])]
   expect to_check("Nap at 2pm, slept all night")
-    == [:unplaced(Span { from: 600, to: 1440 }, ["Nap at 2pm", "slept all night"])]
+    == [:unplaced(over_slider(Span { from: 600, to: 1440 }), ["Nap at 2pm", "slept all night"])]
 }
 
 type Minutes = Int where 1 <= it <= 800

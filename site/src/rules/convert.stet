@@ -137,7 +137,7 @@ pub fn long_gap_at(timings: [Timing], windows: [Window?], minute: Minute, gap_li
   if gap.length() > limit_at(windows, minute, gap_limit) { gap } else { none }
 }
 
-pub fn touches_long_gap(timings: [Timing], windows: [Window?], slot: Int, gap_limit: Int) -> Bool {
+fn touches_long_gap(timings: [Timing], windows: [Window?], slot: Int, gap_limit: Int) -> Bool {
   require 0 <= slot < day_slots
   claim result == any minute in slot * slot_minutes..(slot + 1) * slot_minutes {
     long_gap_at(timings, windows, minute, gap_limit) is not none

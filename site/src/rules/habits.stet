@@ -1,5 +1,6 @@
 // What the coder says of an activity's timing: how long it usually lasts, and how long a gap it
 // may fill.
+import ./day { Rank }
 
 pub const max_gap_limit = 720
 pub const max_usual_length = 720
@@ -15,3 +16,6 @@ pub fn Habit.limit(self, gap_limit: Int) -> Int {
 
   @own_limit else gap_limit
 }
+
+// A limit that applied. It's an activity's own, or else the slider's.
+pub data Limit { minutes: Int, owner: Rank? = none }

@@ -26,7 +26,9 @@ pub fn Timing.span(self) -> Span? {
 }
 
 // Its end, unless that came from a usual length.
-pub fn Timing.given_end(self) -> Minute? { if @is_interruption { none } else { @end } }
+pub fn Timing.given_end(self) -> Minute? {
+  if @is_interruption { none } else { @end }
+}
 
 pub fn Timing.covers(self, minute: Int) -> Bool {
   claim result == (@span() is some(span) and span.has(minute))

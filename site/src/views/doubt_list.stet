@@ -1,8 +1,9 @@
 // Lists what needs checking in the open diary, with a way to mend each thing.
 import icons { Icon }
 import page { Window }
-import ../diary { Coded }
-import ../figures/doubts { Doubt, doubts }
+import ../diary { Coded, Settings }
+import ../figures/doubts { Doubt, Overrun, doubts }
+import ../figures/limits { limit_text }
 import ../rules/day { Span, day_minutes, slot_minutes }
 import ../rules/habits { max_gap_limit }
 import ../state
@@ -24,7 +25,7 @@ pub view DoubtList(coded: Coded) {
       <div class="heading"><h3>"{@found.size} to check"</h3><MoreBelow count={@found.size}/></div>
       <ul id="to-check">
         for at, doubt in @found key at {
-          <li><DoubtText doubt={doubt} day_start={coded.settings.day_start()}/></li>
+          <li><DoubtText doubt={doubt} settings={coded.settings}/></li>
         }
       </ul>
     }
@@ -66,7 +67,9 @@ fn scroll_on() {
   Window.scroll("to-check", 0, (box.y - first.y + box.height * 0.8).to_int() else return)
 }
 
-view DoubtText(doubt: Doubt, day_start: Int) {
+view DoubtText(doubt: Doubt, settings: Settings) {
+  day_start = settings.day_start()
+
   match doubt {
     :uncoded(words) => {
       <p>"“{words}” has no code."</p>
@@ -74,19 +77,19 @@ view DoubtText(doubt: Doubt, day_start: Int) {
         "Code it"
       </button>
     }
-    :unplaced(gap, written) => {
+    :unplaced(Overrun { gap, limit, slider_helps }, written) => {
       <p>
-        "“{written.join(", ")}” is in a gap of {gap_text(gap, day_start)}, which is over the limit. {advice(gap)}"
+        "“{written.join(", ")}” is in a gap of {gap_text(gap, day_start)}, which is over {limit_text(limit, state.codebook)}. {advice(gap)}"
       </p>
-      limit = gap.length().ceil_div(slot_minutes) * slot_minutes
-      if limit <= max_gap_limit {
-        <button class="small" on.click={raise_limit(limit)}>
-          "Raise the limit to {length_text(limit)}"
+      raised = gap.length().ceil_div(slot_minutes) * slot_minutes
+      if slider_helps and raised <= max_gap_limit {
+        <button class="small" on.click={raise_limit(raised)}>
+          "Raise the limit to {length_text(raised)}"
         </button>
       }
     }
-    :pieced(span, written) => <p>
-      "“{written}” is read as one entry of {gap_text(span, day_start)}, which is over the limit. "
+    :pieced(span, limit, written) => <p>
+      "“{written}” is read as one entry of {gap_text(span, day_start)}, which is over {limit_text(limit, state.codebook)}. "
       "If it was two things, add when the first ended."
     </p>
     :takes_stated_time(minutes, written) => <p>
@@ -100,7 +103,9 @@ view DoubtText(doubt: Doubt, day_start: Int) {
     :no_main(written) => <p>
       "“{written}” leaves a secondary activity with no main one. Add what else was done."
     </p>
-    :silence(gap) => <p>"Nothing was written for {gap_text(gap, day_start)}."</p>
+    :silence(gap) => <p>
+      "Nothing was written for {gap_text(gap, day_start)}, which is over the limit of {length_text(settings.gap_limit)}."
+    </p>
     :wordless(written) => <p>"“{written}” doesn’t say what was done."</p>
     :unread_time(written) => <p>"The time in “{written}” couldn’t be read."</p>
     :small_hours(written) => <p>

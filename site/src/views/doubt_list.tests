@@ -26,7 +26,7 @@ test "a phrase that's coded once is coded in every diary" {
 test "a gap that's too long is explained, and the limit can be raised to fit it" {
   tab = open_with("slept 4am-9, swam at 9, showered, read 1:35pm-4am")
   expect listed(tab) == [
-    "“swam at 9, showered” is in a gap of 4 h 35 min (09:00–13:35), which is over the limit. Add when it ended.",
+    "“swam at 9, showered” is in a gap of 4 h 35 min (09:00–13:35), which is over the limit of 4 h. Add when it ended.",
   ]
   tab.click("Raise the limit to 4 h 40 min")
   expect listed(tab) == [] and tab.texts(css("output")) == ["4 h 40 min"]
@@ -45,7 +45,7 @@ test "entries that couldn't be placed are all listed" {
     "“slept until 3:30” is outside the diary day. Try adding am or pm.",
     "The entries around “washed” leave it no time.",
     "The time in “tea at 9:75” couldn’t be read.",
-    "Nothing was written for 11 h (17:00–04:00).",
+    "Nothing was written for 11 h (17:00–04:00), which is over the limit of 4 h.",
   ]
 }
 
@@ -56,7 +56,7 @@ test "a time with no words is listed" {
 test "a long time between two activities is a gap, until the limit is raised or an end is added" {
   tab = open_with("swam 4am-7:30, breakfast at 7:30, lunch until 1, read 1pm-4am")
   expect listed(tab) == [
-    "“breakfast at 7:30, lunch until 1” is in a gap of 5 h 30 min (07:30–13:00), which is over the limit. Add when it ended.",
+    "“breakfast at 7:30, lunch until 1” is in a gap of 5 h 30 min (07:30–13:00), which is over the limit of 4 h. Add when it ended.",
   ]
   expect bands(tab, "slots") == ["Exercise 04:00–07:30", "Reading & hobbies 13:00–04:00"]
   tab.click("Raise the limit to 5 h 30 min")
@@ -69,7 +69,7 @@ test "a long time between two activities is a gap, until the limit is raised or 
 test "a long time that's still pieced from two activities is listed" {
   expect listed(open_with("swam 4am-7:30, breakfast at 7:30, finished lunch at 1, read 1pm-4am"))
     == [
-      "“breakfast at 7:30, finished lunch at 1” is read as one entry of 5 h 30 min (07:30–13:00), which is over the limit. If it was two things, add when the first ended.",
+      "“breakfast at 7:30, finished lunch at 1” is read as one entry of 5 h 30 min (07:30–13:00), which is over the limit of 4 h. If it was two things, add when the first ended.",
     ]
 }
 
@@ -161,4 +161,32 @@ test "what a usual length leaves is listed, and one Undo brings back the long me
   ]
   tab.click("Undo")
   expect bands(tab, "slots")[1] == "Eating 09:30–12:00" and listed(tab) == []
+}
+
+test "a long gap's message names an own limit, and the slider is offered only if it would help" {
+  tab = open_with("Up at 7, shower, breakfast, work until 5:10, read 5:10pm-4am")
+  tab.click("Use typical timings")
+  expect listed(tab) == [
+    "“shower, breakfast, work until 5:10” is in a gap of 10 h 10 min (07:00–17:10), which is over Paid work’s own limit of 10 h. Add when it ended.",
+  ]
+  expect bands(tab, "ends")[0] == "Too long to fill 07:00–17:10, over Paid work’s own limit of 10 h"
+  expect tab.count(css(".doubts li button")) == 0
+
+  tab.type("Diary", "Up at 7, bus, work until 5:10, read 5:10pm-4am")
+  expect listed(tab)[0].contains("over the limit of 4 h.")
+    and tab.count(css(".doubts li button")) == 0
+
+  tab.type("Diary", "Up at 7, bus, work until 5, read 5pm-4am")
+  tab.click("Raise the limit to 10 h")
+  expect listed(tab) == []
+}
+
+test "entries that wait on the same gap are listed apart if their limits differ" {
+  tab = open_with("slept 4am-5am, worked at 5am, swam at 5am, read 4pm-4am")
+  tab.click("Use typical timings")
+  expect listed(tab).map(text => text.cut_text("which is ").1 else "") == [
+    "over Paid work’s own limit of 10 h. Add when it ended.",
+    "over the limit of 4 h. Add when it ended.",
+  ]
+  expect bands(tab, "ends")[0].ends_with("over Paid work’s own limit of 10 h")
 }

@@ -25,7 +25,7 @@ test "each rounded slot is explained in turn" {
   tab.click("Next rounded slot")
   expect told(tab) == [
     "Slot 23, 07:40–07:50",
-    "Eating 8 min, Unknown 2 min. The slot reaches into a gap that’s over the limit, so it stays unknown.",
+    "Eating 8 min, Unknown 2 min. The slot reaches into a gap that’s over the limit of 4 h, so it stays unknown.",
   ]
   expect tab.is_disabled("Next rounded slot")
 

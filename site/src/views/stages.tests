@@ -12,8 +12,12 @@ test "each strip shows what its stage did" {
   expect bands(tab, "written")
     == ["Sleep until 07:00", "Paid work 08:44–17:00", "Eating 12:33–13:10"]
   expect bands(tab, "ends") == [
-    "Too long to fill 17:00–04:00", "Sleep 04:00–07:00, inferred", "Cooking 07:00–07:52, inferred",
-    "Travel 07:52–08:44, inferred", "Paid work 08:44–17:00", "Eating 12:33–13:10",
+    "Too long to fill 17:00–04:00, over the limit of 4 h",
+    "Sleep 04:00–07:00, inferred",
+    "Cooking 07:00–07:52, inferred",
+    "Travel 07:52–08:44, inferred",
+    "Paid work 08:44–17:00",
+    "Eating 12:33–13:10",
   ]
   expect bands(tab, "minutes") == [
     "Sleep 04:00–07:00", "Cooking 07:00–07:52", "Travel 07:52–08:44", "Paid work 08:44–12:33",

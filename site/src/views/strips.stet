@@ -1,7 +1,8 @@
 // Draws a day as a strip of colored bands.
 import ../coding/codebook { Codebook }
-import ../figures/bands { Band, Strip }
-import ../rules/day { Rank, Span, day_minutes }
+import ../figures/bands { Band, LongGap, Strip }
+import ../figures/limits { limit_text }
+import ../rules/day { Rank, day_minutes }
 import ../wording { clock_text, length_text, span_text }
 
 pub fn percent_of_day(minutes: Int) -> F64 { F64(minutes) * 100.0 / F64(day_minutes) }
@@ -26,12 +27,14 @@ pub view HourAxis(day_start: Int) {
   </div>
 }
 
-pub view DayStrip(strip: Strip, codebook: Codebook, day_start: Int, gaps: [Span] = [], ...div) {
+pub view DayStrip(strip: Strip, codebook: Codebook, day_start: Int, gaps: [LongGap] = [], ...div) {
   <div class="strip" ...>
     for at, lane in strip.main key at {
       <div class="lane main">
         if at == 0 {
-          for gap in gaps key gap.from { <LongGap gap={gap} day_start={day_start}/> }
+          for gap in gaps key gap.span.from {
+            <GapBand gap={gap} codebook={codebook} day_start={day_start}/>
+          }
         }
         <Bands lane={lane} codebook={codebook} day_start={day_start}/>
       </div>
@@ -69,14 +72,16 @@ fn when_text(band: Band, day_start: Int) -> Text {
   }
 }
 
-view LongGap(gap: Span, day_start: Int) {
+view GapBand(gap: LongGap, codebook: Codebook, day_start: Int) {
+  LongGap { span, limit } = gap
+
   <div
     class="band long-gap"
-    style.left="{percent_of_day(gap.from)}%"
-    style.width="{percent_of_day(gap.length())}%"
-    data-tip="Too long to fill {span_text(gap, day_start)}"
+    style.left="{percent_of_day(span.from)}%"
+    style.width="{percent_of_day(span.length())}%"
+    data-tip="Too long to fill {span_text(span, day_start)}, over {limit_text(limit, codebook)}"
   >
-    <span>"{length_text(gap.length())} gap"</span>
+    <span>"{length_text(span.length())} gap"</span>
   </div>
 }
 
