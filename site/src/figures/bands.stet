@@ -3,12 +3,13 @@ import ../diary { Coded }
 import ../rules/convert { long_gap_at }
 import ../rules/day { Doing, Rank, Span, day_minutes, slot_minutes }
 import ../rules/habits { Limit }
+import ./assumptions { Reason, assumptions }
 import ./limits { gap_limit_at }
 
 // An `opening` is a start with no end yet, and a `closing` is an end with no start.
 pub type Look = solid | inferred | opening | closing
 
-pub data Band { span: Span, activity: Rank?, look: Look = :solid }
+pub data Band { span: Span, activity: Rank?, look: Look = :solid, reasons: List<Reason> = [] }
 
 // Bands that overlap go in separate lanes. There's always at least one main lane.
 pub data Strip { main: List<List<Band>>, secondary: List<List<Band>> }
@@ -23,33 +24,47 @@ pub fn as_written(coded: Coded) -> Strip {
 }
 
 pub fn with_ends(coded: Coded) -> Strip {
-  of_entries(coded, entry => match coded.day.placements[entry] {
-    :stated(span) if coded.timings[entry].is_interruption => [(span, Look.inferred)]
-    :stated(span) => [(span, Look.solid)]
-    :inferred(share, _) => [(share, Look.inferred)]
-    :stretched(whole, gap) => {
-      look = if coded.timings[entry].start is none { Look.inferred } else { Look.solid }
-      [(Span { from: whole.from, to: gap.from }, look), (gap, Look.inferred)]
-    }
-    :too_long(_) | :no_room => []
-  })
+  of_entries(
+    coded,
+    entry => match coded.day.placements[entry] {
+      :stated(span) if coded.timings[entry].is_interruption => [(span, Look.inferred)]
+      :stated(span) => [(span, Look.solid)]
+      :inferred(share, _) => [(share, Look.inferred)]
+      :stretched(whole, gap) => {
+        look = if coded.timings[entry].start is none { Look.inferred } else { Look.solid }
+        [(Span { from: whole.from, to: gap.from }, look), (gap, Look.inferred)]
+      }
+      :too_long(_) | :no_room => []
+    },
+    shows_reasons: true,
+  )
 }
 
 pub fn of_minutes(minutes: [Doing]) -> Strip { of_times(minutes, 1) }
 
 pub fn of_slots(slots: [Doing]) -> Strip { of_times(slots, slot_minutes) }
 
-fn of_entries(coded: Coded, spans_of: fn(Int) -> List<(Span, Look)>) -> Strip {
+fn of_entries(
+  coded: Coded,
+  spans_of: fn(Int) -> List<(Span, Look)>,
+  shows_reasons: Bool = false,
+) -> Strip {
   var main = List<Band>(), secondary = List<Band>()
   for at, entry in coded.entries {
+    reasons: List<Reason> = if shows_reasons {
+      assumptions(coded, at).map(it => it.reason)
+    } else {
+      []
+    }
+
     for (span, look) in spans_of(at) {
       if span.length() == 0 and look == :solid { continue }
       if entry.main is some(mention) {
-        main.push(Band { span, activity: mention.found?.activity, look })
+        main.push(Band { span, activity: mention.found?.activity, look, reasons })
       }
 
       for aside in entry.asides {
-        secondary.push(Band { span, activity: aside.found?.activity, look })
+        secondary.push(Band { span, activity: aside.found?.activity, look, reasons })
       }
     }
   }

@@ -91,8 +91,8 @@ fn overrun_of(coded: Coded, entry: Int) -> Overrun {
 // What usual lengths leave of the window that this entry is the last of, if much of it is unknown.
 fn unknown_left_after(coded: Coded, entry: Int) -> Doubt? {
   window = try coded.day.windows[entry]
-  if window.last != entry or window.is_over_limit() { return none }
-  span = try left_over(window.span, window.run(coded.timings))
+  if window.last != entry { return none }
+  span = try left_over(window, coded.timings)
   unknown = coded.day.minutes[span.from..span.to].count(doing => doing.main is none)
   if unknown <= most_left_unlisted { return none }
   :left_over(span, unknown, coded.entries[window.first..=window.last].map(it => it.written))

@@ -1,7 +1,7 @@
 // Turns a diary's text into entries, each with its times and its coded phrases.
 import ../coding/phrases { Match, Phrasebook }
 import ../rules/activities { Activities }
-import ../rules/habits { Habit }
+import ../rules/habits { Habit, Limit }
 import ../rules/timing { Timing }
 import ./clauses { Clause, clauses }
 import ./halves { separate_halves, tells_of_nap }
@@ -28,6 +28,8 @@ pub data Entry {
   is_pieced: Bool,
   // It has both ends, but the respondent didn't say that its main activity filled the time between.
   is_bridged: Bool = false,
+  // The own limit that joined or parted its start and an end, where the slider's wouldn't have.
+  joining_limit: Limit? = none,
   // Only the story's order says which half of the day it starts in, and that put it in the night.
   is_put_in_small_hours: Bool,
   ends_as_it_starts: Bool,
@@ -170,16 +172,25 @@ fn parted_at_long_gap(
   span = entry.timing.span() else return [entry]
   if not clause.said.is_range() { return [entry] }
   (opening, closing) = separate_halves(clause, phrases) else return [entry]
-  if span.length() <= entry.habit(phrases).limit(gap_limit) {
-    return [Entry { ..entry, is_bridged: true }]
+  limit = entry.habit(phrases).limit(gap_limit)
+  is_joined = span.length() <= limit
+  joining_limit: Limit? = if is_joined == (span.length() <= gap_limit) {
+    none
+  } else {
+    Limit { minutes: limit, owner: entry.main?.found?.activity }
   }
 
+  if is_joined { return [Entry { ..entry, is_bridged: true, joining_limit }] }
   [
     Entry {
       ..entry_for(opening, Fitted { timing: Timing { start: span.from } }, diary, phrases),
       is_put_in_small_hours: entry.is_put_in_small_hours,
+      joining_limit,
     },
-    entry_for(closing, Fitted { timing: Timing { end: span.to } }, diary, phrases),
+    Entry {
+      ..entry_for(closing, Fitted { timing: Timing { end: span.to } }, diary, phrases),
+      joining_limit,
+    },
   ]
 }
 

@@ -85,6 +85,13 @@ pub spec fn is_fair_stretch(
 }
 
 fn stretch(entry: Int, all: [Placement], timings: [Timing], gap_limit: Int) -> Placement? {
+  (span, gap) = (try all[entry].span(), try free_gap_after(entry, all, timings))
+  if gap.length() > min(gap_limit, timings[entry].habit.limit(gap_limit)) { return none }
+  :stretched(Span { from: span.from, to: gap.to }, Span { from: span.to, to: gap.to })
+}
+
+// The gap that this entry could be stretched over, if the limits allowed.
+pub fn free_gap_after(entry: Int, all: [Placement], timings: [Timing]) -> Span? {
   if not timings[entry].may_stretch { return none }
   span = try all[entry].span()
   if timings[entry].end is none or span.length() == 0 or span.to == day_minutes { return none }
@@ -92,9 +99,5 @@ fn stretch(entry: Int, all: [Placement], timings: [Timing], gap_limit: Int) -> P
 
   // A gap in which the respondent wrote something belongs to that, and not to what came before.
   is_taken = all.any(other => other is :inferred(_, its) | :too_long(its) and its.has(span.to))
-  if is_taken or gap.length() > min(gap_limit, timings[entry].habit.limit(gap_limit)) {
-    return none
-  }
-
-  :stretched(Span { from: span.from, to: gap.to }, Span { from: span.to, to: gap.to })
+  if is_taken { none } else { gap }
 }

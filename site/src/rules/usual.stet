@@ -1,6 +1,7 @@
 // Keeps the entries that share a window within their usual lengths.
 import ./day { Span }
 import ./timing { Timing, stated_minutes }
+import ./windows { Window }
 
 // The run as it's to be shared. An entry whose share would be over its usual length is held to
 // that, as if it had stated it, and so what it frees goes to the others.
@@ -24,8 +25,10 @@ fn first_over_usual(gap: Span, run: [Timing]) -> Int? {
   none
 }
 
-// The part of the gap that usual lengths leave to none of the run's entries.
-pub fn left_over(gap: Span, run: [Timing]) -> Span? {
+// The part of a window that usual lengths leave to none of its entries.
+pub fn left_over(window: Window, timings: [Timing]) -> Span? {
+  if window.is_over_limit() { return none }
+  (gap, run) = (window.span, window.run(timings))
   held = held_to_usual(gap, run)
   if held == run or held.any(timing => timing.length is none) { return none }
   last = held[held.size - 1]

@@ -2,6 +2,7 @@
 import fields
 import extra/data_table
 import ../diary { Coded }
+import ../figures/assumptions { assumptions }
 import ../reading/entries { Mention }
 import ../state
 import ../wording { clock_text, length_text, span_text }
@@ -71,19 +72,22 @@ fn row_for(coded: Coded, entry: Int) -> Row {
     else => "Not placed"
   }
 
-  Row { entry, written: coded.entries[entry].written, time, basis: basis_of(coded, entry) }
+  reasons = assumptions(coded, entry).map(it => ", {it.reason.words(state.codebook)}")
+  basis = basis_of(coded, entry) + reasons.join("")
+  Row { entry, written: coded.entries[entry].written, time, basis }
 }
 
 // Says where an entry's times came from.
 fn basis_of(coded: Coded, entry: Int) -> Text {
   given = coded.entries[entry].timing
+  is_shared = coded.day.windows[entry] is some(window) and window.first < window.last
   match coded.day.placements[entry] {
     :stated(_) if coded.entries[entry].is_bare_waking => "already awake"
     :stated(_) if coded.timings[entry].is_interruption => "end inferred"
     :stated(_) if coded.entries[entry].is_clipped => "cut to the diary day"
     :stated(_) if given.start is none and given.end is none => "length stated"
     :stated(_) => "as stated"
-    :inferred(share, gap) if share != gap => "a share of {length_text(gap.length())}"
+    :inferred(share, gap) if is_shared and share != gap => "a share of {length_text(gap.length())}"
     :inferred(_, _) if given.start is not none => "end inferred"
     :inferred(_, _) if given.end is not none => "start inferred"
     :inferred(_, _) => "start and end inferred"

@@ -1,6 +1,7 @@
 // The four stages, one above another, so that each one's effect shows against the last.
 import ../coding/codebook { Codebook }
 import ../diary { Coded }
+import ../figures/assumptions { assumptions }
 import ../figures/bands {
   Band, as_written, of_minutes, of_slots, changed_by_rounding, long_gaps, with_ends,
 }
@@ -93,7 +94,17 @@ fn ends_effect(coded: Coded, long_gap_count: Int) -> Text {
   inferred = coded.day.placements.count(
     placement => placement is :inferred(_, _) | :stretched(_, _)
   ) + coded.timings.count(timing => timing.is_interruption)
-  "{inferred} inferred, {long_gap_count.with_noun("gap", "gaps")} too long"
+  var parts: List<Text> = [
+    "{inferred} inferred",
+    "{long_gap_count.with_noun("gap", "gaps")} too long",
+  ]
+
+  assumed = List.filled_by(coded.entries.size, entry => assumptions(coded, entry))
+  by_usual = assumed.count(all => all.any(it => it.reason.is_usual_length()))
+  by_limit = assumed.count(all => all.any(it => not it.reason.is_usual_length()))
+  if by_usual > 0 { parts.push("{by_usual} decided by a usual length") }
+  if by_limit > 0 { parts.push("{by_limit} decided by an own limit") }
+  parts.join(", ")
 }
 
 fn overlaps_effect(coded: Coded) -> Text {

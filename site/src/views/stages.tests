@@ -79,8 +79,44 @@ test "an interruption is drawn as a start alone, and then with an inferred end" 
   tab = open_with("worked 4am-4am, lunch at 1pm")
   tab.click("Use typical timings")
   expect bands(tab, "written") == ["Paid work 04:00–04:00", "Eating from 13:00"]
-  expect bands(tab, "ends") == ["Paid work 04:00–04:00", "Eating 13:00–13:30, inferred"]
-  expect tab.texts(css(".effect"))[..2]
-    == ["2 entries, 1 with a start and an end", "1 inferred, 0 gaps too long"]
-  expect tab.texts(css(".entries .basis")) == ["as stated", "end inferred"]
+  expect bands(tab, "ends")
+    == ["Paid work 04:00–04:00", "Eating 13:00–13:30, inferred, given its usual length of 30 min"]
+  expect tab.texts(css(".effect"))[..2] == [
+    "2 entries, 1 with a start and an end",
+    "1 inferred, 0 gaps too long, 1 decided by a usual length",
+  ]
+  expect tab.texts(css(".entries .basis"))
+    == ["as stated", "end inferred, given its usual length of 30 min"]
+}
+
+test "the second strip, the table and a slot's story say what was assumed" {
+  tab = open_with("up at 9, breakfast at 9, read 12pm-4am")
+  tab.click("Use typical timings")
+  (night, meal) = ("allowed by Sleep’s own limit of 10 h", "given its usual length of 30 min")
+  expect bands(tab, "ends") == [
+    "Sleep 04:00–09:00, inferred, {night}",
+    "Eating 09:00–09:30, inferred, {meal}",
+    "Reading & hobbies 12:00–04:00",
+  ]
+  expect tab.count(css(".assumed")) == 2 and tab.count(css("#ends .assumed")) == 2
+  expect tab.texts(css(".effect"))[1]
+    == "2 inferred, 0 gaps too long, 1 decided by a usual length, 1 decided by an own limit"
+  expect tab.texts(css(".entries .basis"))
+    == ["start inferred, {night}", "end inferred, {meal}", "as stated"]
+
+  var stories = List<Text>()
+  width = tab.bounding_box(css("#minutes")).width
+  for slot in [29, 30, 33, 48] {
+    tab.point_at(css("#minutes"), width * (F64(slot) + 0.5) / 144.0, 5.0)
+    tab.pointer_down()
+    tab.pointer_up()
+    stories.append(tab.texts(css(".story")))
+  }
+
+  expect stories == [
+    "Sleep for all ten minutes. “up at 9” is {night}.",
+    "Eating for all ten minutes. “breakfast at 9” is {meal}.",
+    "Unknown for all ten minutes. Usual lengths leave 09:30–12:00 over.",
+    "Reading & hobbies for all ten minutes.",
+  ]
 }

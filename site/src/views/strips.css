@@ -66,6 +66,9 @@
   box-shadow: inset 1px 0 var(--card);
 }
 
+/* A dotted line marks what a usual length or an own limit decided. */
+.main .assumed { border-bottom: 3px dotted }
+
 /* A lone start or end is a pin that fades toward the side that isn't known. */
 .opening, .closing { min-width: 1.5% }
 

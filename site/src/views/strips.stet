@@ -50,13 +50,15 @@ pub view DayStrip(strip: Strip, codebook: Codebook, day_start: Int, gaps: [LongG
 view Bands(lane: [Band], codebook: Codebook, day_start: Int) {
   for at, band in lane key at {
     name: Text = if band.activity is none { "No code yet" } else { codebook.name_of(band.activity) }
+    reasons = band.reasons.map(reason => ", {reason.words(codebook)}")
     <div
       class="band {band.look.name}"
+      class.assumed={not band.reasons.is_empty()}
       style.left="{percent_of_day(band.span.from)}%"
       style.width="{percent_of_day(band.span.length())}%"
       style.--fill={fill_of(codebook, band.activity)}
       style.color={ink_of(codebook, band.activity)}
-      data-tip="{name} {when_text(band, day_start)}"
+      data-tip="{name} {when_text(band, day_start)}{reasons.join("")}"
     >
       <span>{name}</span>
     </div>
