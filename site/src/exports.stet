@@ -1,21 +1,22 @@
 // The CSV files that the page writes.
 import csv
 import ./coding/codebook { Codebook }
+import ./diary { Coded }
 import ./figures/report { Line, rounding_report }
+import ./figures/sources { source_of }
 import ./project { Diary }
-import ./rules/convert { Conversion }
 import ./rules/day { Doing, day_slots, slot_minutes }
 import ./wording { clock_text }
 
 pub table Sheet | title: Str        | detail: Str {
   sequences     | "Sequences"       | "A row for each diary: 144 main codes, then 144 secondary"
-  slots         | "Slots"           | "A row for each ten-minute slot"
+  slots         | "Slots"           | "A row for each ten-minute slot, stated or inferred"
   episodes      | "Episodes"        | "A row for each run of slots that are alike"
   rounding      | "Rounding report" | "Gains and losses, in all and for each diary"
 }
 
-// `days` has the conversion of each of `diaries`, in the same order.
-pub data Survey { diaries: [Diary], days: [Conversion], codebook: read Codebook, day_start: Int }
+// `coded` has the coding of each of `diaries`, in the same order.
+pub data Survey { diaries: [Diary], coded: [Coded], codebook: read Codebook, day_start: Int }
 
 pub fn Survey.write(self, sheet: Sheet) -> Text {
   as_csv(match sheet {
@@ -40,7 +41,8 @@ fn Survey.sequence_rows(self) -> List<List<Text>> {
   header.append(times.map(time => "secondary_{time}"))
 
   var rows: List<List<Text>> = [header]
-  for at, day in @days {
+  for at, coded in @coded {
+    day = coded.day
     main = day.slots.map(doing => @codebook.code_of(doing.main))
     rows.push(@labels(at) + main + day.slots.map(doing => @secondary_codes(doing)))
   }
@@ -50,11 +52,12 @@ fn Survey.sequence_rows(self) -> List<List<Text>> {
 
 fn Survey.slot_rows(self) -> List<List<Text>> {
   var rows: List<List<Text>> = [
-    ["diary", "name", "slot", "start", "main", "main_name", "secondary"],
+    ["diary", "name", "slot", "start", "main", "main_name", "secondary", "source"],
   ]
-  for at, day in @days {
-    for slot, doing in day.slots {
-      rows.push(@labels(at) + ["{slot + 1}", @time_of(slot)] + @activity_cells(doing))
+  for at, coded in @coded {
+    for slot, doing in coded.day.slots {
+      source: Text = source_of(coded, slot)?.name else ""
+      rows.push(@labels(at) + ["{slot + 1}", @time_of(slot)] + @activity_cells(doing) + [source])
     }
   }
 
@@ -65,9 +68,9 @@ fn Survey.episode_rows(self) -> List<List<Text>> {
   var rows: List<List<Text>> = [
     ["diary", "name", "start", "end", "minutes", "main", "main_name", "secondary"],
   ]
-  for at, day in @days {
+  for at, coded in @coded {
     var from = 0
-    for run in day.slots.chunks_by(doing => doing) {
+    for run in coded.day.slots.chunks_by(doing => doing) {
       to = from + run.size
       times: List<Text> = [@time_of(from), @time_of(to), "{run.size * slot_minutes}"]
       rows.push(@labels(at) + times + @activity_cells(run[0]))
@@ -86,13 +89,11 @@ fn Survey.rounding_rows(self) -> List<List<Text>> {
     ],
   ]
 
-  count = @codebook.activities.size
+  (days, count) = (@coded.map(it => it.day), @codebook.activities.size)
   totals: List<Text> = ["all", "All diaries"]
-  for line in rounding_report(@days, count) { rows.push(totals + @line_cells(line)) }
-  for at in 0..@days.size {
-    for line in rounding_report(@days[at..=at], count) {
-      rows.push(@labels(at) + @line_cells(line))
-    }
+  for line in rounding_report(days, count) { rows.push(totals + @line_cells(line)) }
+  for at in 0..days.size {
+    for line in rounding_report(days[at..=at], count) { rows.push(@labels(at) + @line_cells(line)) }
   }
 
   rows

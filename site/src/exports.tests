@@ -36,8 +36,8 @@ fn drawn_survey(seed: u32, settings: Settings) -> Drawn {
 fn Drawn.exported(self, sheet: Sheet) -> List<List<Text>> {
   Project { diaries, codebook, settings, .. } = @project
   phrases = codebook.phrasebook()
-  days = diaries.map(it => code_diary(it.text, phrases, settings).day)
-  text = Survey { diaries, days, codebook, day_start: settings.day_start() }.write(sheet)
+  coded = diaries.map(it => code_diary(it.text, phrases, settings))
+  text = Survey { diaries, coded, codebook, day_start: settings.day_start() }.write(sheet)
   rows = csv.rows(text, ',')
   expect text.starts_with("\u{feff}") and rows.all(row => row.size == rows[0].size)
   expect not rows.any(row => row[1].bytes.first() is some('=' | '@' | '-' | '+'))
@@ -73,6 +73,7 @@ test "the slots of any survey have a row each" (seed: u32, settings: Settings) {
       == drawn.labels[diary]
         + ["{slot + 1}", time_of(slot, settings)]
         + cells_of(drawn.days[diary].slots[slot])
+        + [drawn.days[diary].sources[slot]]
   }
 }
 

@@ -28,7 +28,7 @@ data Stint { main: Known, asides: List<Known>, from: Int, to: Int }
 
 pub data Time { main: Text, secondary: List<Text> }
 
-pub data Day { account: Account, minutes: List<Time>, slots: List<Time> }
+pub data Day { account: Account, minutes: List<Time>, slots: List<Time>, sources: List<Text> }
 
 // `priority` has the known codes, with the highest first.
 pub fn drawn_day(edit rng: random.Rng, name: Str, priority: [Text], settings: Settings) -> Day {
@@ -41,7 +41,16 @@ pub fn drawn_day(edit rng: random.Rng, name: Str, priority: [Text], settings: Se
     rounded(minutes[slot * 10..slot * 10 + 10], is_blanked, priority)
   })
 
-  Day { account: Account { name, text }, minutes, slots }
+  sources = List.filled_by(144, slot => source(slot, slots[slot].main, minutes, stints))
+  Day { account: Account { name, text }, minutes, slots, sources }
+}
+
+// `stints` are as they were told, before any stretching.
+fn source(slot: Int, code: Str, minutes: [Time], stints: [Stint]) -> Text {
+  if code == unknown { return "" }
+  its = List.filled_by(10, at => slot * 10 + at).filter(minute => minutes[minute].main == code)
+  told = its.count(minute => stints.any(it => it.main.code == code and it.from <= minute < it.to))
+  if told >= its.size - told { "stated" } else { "inferred" }
 }
 
 // Half of the steps are a few minutes long, so that several entries meet in one slot.

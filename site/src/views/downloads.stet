@@ -2,15 +2,15 @@
 import browser
 import icons { Icon }
 import ../coding/codebook { unknown_code }
+import ../diary { Coded }
 import ../exports { Sheet, Survey }
-import ../rules/convert { Conversion }
 import ../state
 
-pub view Downloads(days: [Conversion]) {
+pub view Downloads(coded: [Coded]) {
   fn download(sheet: Sheet) {
     survey = Survey {
       diaries: state.diaries,
-      days,
+      coded,
       codebook: state.codebook,
       day_start: state.settings.day_start(),
     }

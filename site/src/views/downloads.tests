@@ -31,9 +31,9 @@ test "a sequence has 144 main codes and 144 secondary ones" {
 
 test "there's a row for each slot" {
   rows = joined(exported("Slots"))
-  expect rows.size == 1 + 288 and rows[0] == "diary;name;slot;start;main;main_name;secondary"
-  expect rows[19] == `7;Ana, "Tue";19;07:00;310;Cooking;380|830`
-  expect rows[288] == "8;'=Bo;144;03:50;610;Exercise;"
+  expect rows.size == 1 + 288 and rows[0] == "diary;name;slot;start;main;main_name;secondary;source"
+  expect rows[19] == `7;Ana, "Tue";19;07:00;310;Cooking;380|830;stated`
+  expect rows[288] == "8;'=Bo;144;03:50;610;Exercise;;stated"
 }
 
 test "an episode ends when the main or the secondary activity changes" {
@@ -66,5 +66,17 @@ test "an export's times follow the day's start" {
   tab.click("Report & export")
   tab.click("Download Slots")
   rows = joined(csv.rows(tab.downloads()[0].text(), ','))
-  expect rows[55] == "7;Diary 7;55;09:00;610;Exercise;"
+  expect rows[55] == "7;Diary 7;55;09:00;610;Exercise;;stated"
+}
+
+test "a slot is stated if at least half of its main activity's minutes were" {
+  (end, stated) = each(("7:35", 4), ("7:34", 3))
+  tab = open_with("Breakfast 7-{end}, bus at 8, work 9-5")
+  tab.click("Use typical timings")
+  tab.click("Stretch stated ends")
+  tab.click("Report & export")
+  tab.click("Download Slots")
+  sources = csv.rows(tab.downloads()[0].text(), ',')[1..].map(row => row[7])
+  expect sources.chunks_by(it => it).list().map(run => "{run.size} {run[0]}")
+    == ["18 ", "{stated} stated", "{12 - stated} inferred", "48 stated", "66 "]
 }

@@ -19,7 +19,7 @@ pub view Results() {
   <div class="results">
     <Totals diary_count={@days.size} lines={@lines}/>
     <UncodedPhrases coded={@coded}/>
-    <Downloads days={@days}/>
+    <Downloads coded={@coded}/>
     <Overview days={@days}/>
     <RoundingTable lines={@lines} codebook={state.codebook}/>
   </div>
