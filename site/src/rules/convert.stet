@@ -1,11 +1,14 @@
 // Runs a diary's entries through all the stages, and states the rules that hold of the outcome.
 import ./activities { Activities, empty_unless_covered, is_resolved, minutes_from }
 import ./day { Doing, Minute, Span, day_minutes, day_slots, slot_minutes }
-import ./ends { Placement }
+import ./ends { Placement, place }
+import ./habits { Habit }
+import ./interruptions { end_interruptions }
 import ./rounding { minutes_of, round_slot }
 import ./stretching { place_all }
 import ./timing { Timing, gap_around, is_gap }
-import ./windows { Window, limit_at, windows_of }
+import ./usual { held_to_usual }
+import ./windows { Window, limit_at, window_of, windows_of }
 
 // What each stage made of a diary. `windows` and `placements` have an item for each entry.
 pub type Conversion {
@@ -53,6 +56,17 @@ pub fn convert(
     }
   }
 
+  // Stretching aside, no entry in a window outlasts its usual length, unless it stated a length.
+  claim every entry, timing in timings {
+    if timing.span() is none
+        and timing.length is none
+        and timing.habit.usual is some(usual)
+        and result.placements[entry].span() is some(span) {
+      stretched_by = if result.placements[entry] is :stretched(_, gap) { gap.length() } else { 0 }
+      span.length() - stretched_by <= usual
+    }
+  }
+
   // An activity that's overlapped for even a minute is kept in that minute's slot.
   claim every minute in 0..day_minutes {
     slot = result.slots[minute / slot_minutes]
@@ -91,10 +105,53 @@ pub fn convert(
       minutes[minute].main is none and minutes[minute].secondary.is_empty()
     }
   } by {
+    prove every entry in 0..timings.size { not placements[entry].covers(minute) } by {
+      long_gap_is_unplaced(timings, entry, minute, gap_limit, stretches_ends)
+    }
+
     empty_unless_covered(minutes[minute], placements, activities, minute)
   }
 
   Conversion { windows, placements, minutes, slots }
+}
+
+// A window that reaches into a gap holds all of it, and has no higher limit than the gap has.
+proof fn long_gap_is_unplaced(
+  timings: [Timing],
+  entry: Int,
+  minute: Minute,
+  gap_limit: Int,
+  stretches_ends: Bool,
+) {
+  require 0 <= entry < timings.size and minute < day_minutes
+  require long_gap_at(timings, windows_of(timings, gap_limit), minute, gap_limit) is not none
+  claim not place_all(timings, gap_limit, stretches_ends)[entry].covers(minute)
+
+  windows = windows_of(timings, gap_limit)
+  prove every other in 0..timings.size {
+    if windows[other] is some(window) and window.span.has(minute) {
+      place(timings, other, gap_limit) == :too_long(window.span)
+    }
+  }
+
+  prove not place(timings, entry, gap_limit).covers(minute)
+}
+
+// Where no activity has either setting, the slider's is the only limit, and nothing is held to a
+// length or ended by one. The stages' claims then say what they would without those settings.
+pub proof fn habits_are_optional(timings: [Timing], gap_limit: Int) {
+  require every timing in timings { timing.habit == Habit {} }
+  claim end_interruptions(timings, gap_limit) == timings
+  claim every minute: Int {
+    limit_at(windows_of(timings, gap_limit), minute, gap_limit) == gap_limit
+  }
+
+  claim every entry in 0..timings.size {
+    if window_of(timings, entry, gap_limit) is some(window) {
+      window.limit == gap_limit
+        and held_to_usual(window.span, window.run(timings)) == window.run(timings)
+    }
+  }
 }
 
 fn slots_from(

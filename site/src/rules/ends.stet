@@ -1,10 +1,10 @@
 // Infers missing ends from following starts.
 import ./day { Minute, Span }
 import ./runs {
-  closing_of, has_room, is_fair_share, is_run, opening_of, sharer_count, spare_minutes,
+  closing_of, even_share, has_room, is_fair_share, is_run, opening_of, sharer_count, spare_minutes,
 }
 import ./timing { Timing, following_start, is_stated_time, last_finish_before, stated_minutes }
-import ./usual { held_to_usual }
+import ./usual { held_to_usual, left_over }
 import ./windows { limit_of, window_of }
 
 part proofs/ends
@@ -55,14 +55,19 @@ pub fn place(timings: [Timing], index: Int, gap_limit: Int) -> Placement {
     result is not :too_long(_)
   }
 
-  // A start with no end runs to the following start, whenever its limit allows it.
+  // No entry in a window outlasts its usual length, unless it stated a length.
+  spec longest = if own.length is none and own.habit.usual is some(usual) { usual } else { 1440 }
+  claim if result is :inferred(share, _) { share.length() <= longest }
+
+  // A start with no end runs to the following start or for that long, whenever its limit allows it.
   spec own_limit = own.habit.limit(gap_limit)
   spec is_alone = index + 1 == timings.size or timings[index + 1].start is not none
   claim if own.start is some(from) and own.end is none and own.length is none and is_alone {
     to = following_start(timings, from)
     gap = Span { from, to }
     if from < to {
-      result == if to - from <= own_limit { :inferred(gap, gap) } else { :too_long(gap) }
+      share = Span { from, to: min(to, from + longest) }
+      result == if to - from <= own_limit { :inferred(share, gap) } else { :too_long(gap) }
     }
   }
 
@@ -72,7 +77,8 @@ pub fn place(timings: [Timing], index: Int, gap_limit: Int) -> Placement {
   claim if own.start is none and own.end is some(to) and previous_end is some(end) and end < to {
     from = max(end, last_finish_before(timings[..index], to))
     gap = Span { from, to }
-    result == if to - from <= own_limit { :inferred(gap, gap) } else { :too_long(gap) }
+    share = Span { from: max(from, to - longest), to }
+    result == if to - from <= own_limit { :inferred(share, gap) } else { :too_long(gap) }
   }
 
   // It never takes time from an earlier entry with both ends that finishes before it does.
@@ -123,29 +129,45 @@ pub spec fn is_placed_in_run(
   if to <= from { return placed == :no_room }
   (gap, run) = (Span { from, to }, timings[first..=last])
   if to - from > limit_of(run, gap_limit) { return placed == :too_long(gap) }
-  if first == last { return placed == :inferred(gap, gap) }
+  (held, own) = (held_to_usual(gap, run), timings[index])
+  if first == last and held[0] == own { return placed == :inferred(gap, gap) }
   match placed {
-    :inferred(share, its_gap) => its_gap == gap and is_fair_share(share, gap, run, index - first)
+    :inferred(share, its_gap) if own.end is not none and held[index - first] != own =>
+      its_gap == gap and share.to == to and own.habit.usual == share.to - share.from
+    :inferred(share, its_gap) => its_gap == gap and is_fair_share(share, gap, held, index - first)
     :no_room => not has_room(gap, run) or timings[index].length == 0
     else => false
   }
 }
 
 // The shares of a gap keep the order in which they were written, and never overlap. Each begins
-// just as the one before it ends.
+// just as the one before it ends, unless it keeps its own end and time is left over.
 pub proof fn shares_keep_order(timings: [Timing], earlier: Int, later: Int, gap_limit: Int) {
   require 0 <= earlier < later < timings.size
   require every at in earlier..later { timings[at].end is none and timings[at + 1].start is none }
   claim if place(timings, earlier, gap_limit).span() is some(one)
       and place(timings, later, gap_limit).span() is some(other) {
-    one.to <= other.from and (later > earlier + 1 or one.to == other.from)
+    one.to <= other.from
+      and (later > earlier + 1
+        or one.to == other.from
+        or (timings[later].end is not none
+          and window_of(timings, later, gap_limit) is some(window)
+          and left_over(window, timings) == Span { from: one.to, to: other.from }))
   }
 
   prove window_of(timings, later, gap_limit) == window_of(timings, earlier, gap_limit)
 
-  if window_of(timings, earlier, gap_limit) is some(window)
-      and spare_minutes(window.span, window.run(timings)) >= 0 {
-    offsets_rise(window.span, window.run(timings), earlier + 1 - window.first, later - window.first)
+  if window_of(timings, earlier, gap_limit) is some(window) {
+    held = held_to_usual(window.span, window.run(timings))
+    if spare_minutes(window.span, held) >= 0 {
+      offsets_rise(window.span, held, earlier + 1 - window.first, later - window.first)
+      offsets_rise(window.span, held, later - window.first, later + 1 - window.first)
+      prove if timings[later].end is not none {
+        later == window.last
+          and exact_offset(window.span, held, held.size)
+            == if sharer_count(held) > 0 { window.span.length() } else { stated_minutes(held) }
+      }
+    }
   }
 }
 
@@ -154,6 +176,10 @@ fn share_of(gap: Span, run: [Timing], position: Int) -> Span? {
   require 0 <= position < run.size
   claim if result is some(share) { gap.from <= share.from < share.to <= gap.to }
   claim if result is some(share) { is_fair_share(share, gap, run, position) }
+  claim if result is some(share) and run[position].length is none {
+    share.length() == even_share(gap, run, position)
+  }
+
   claim if has_room(gap, run) and run[position].length != 0 { result is not none }
   claim if result is some(share) {
     spare_minutes(gap, run) >= 0

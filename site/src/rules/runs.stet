@@ -67,6 +67,24 @@ pub spec fn has_room(gap: Span, run: [Timing]) -> Bool {
   spare_minutes(gap, run) >= sharer_count(run)
 }
 
+// What an entry with no length gets of the spare minutes, of which the odd ones are spread along
+// the run.
+pub spec fn even_share(gap: Span, run: [Timing], position: Int) -> Int {
+  require 0 <= position < run.size
+
+  (spare, sharers) = (spare_minutes(gap, run), max(sharer_count(run), 1))
+  before = sharer_count(run[..position])
+  spare * (before + 1) / sharers - spare * before / sharers
+}
+
+pub spec fn is_over_usual(gap: Span, run: [Timing], position: Int) -> Bool {
+  require 0 <= position < run.size
+
+  run[position].length is none
+    and run[position].habit.usual is some(usual)
+    and usual < even_share(gap, run, position)
+}
+
 // An entry gets its stated length, or else an even part of the rest, to within a minute. The first
 // share opens the gap, and the last closes it unless every entry has a length.
 pub spec fn is_fair_share(share: Span, gap: Span, run: [Timing], position: Int) -> Bool {

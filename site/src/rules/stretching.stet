@@ -48,6 +48,13 @@ pub fn place_all(timings: [Timing], gap_limit: Int, stretches_ends: Bool) -> Lis
     }
   }
 
+  // Nor does it enter a window that's over its limit, which may be lower than the slider's.
+  claim every placed in result {
+    if placed is :stretched(_, gap) {
+      every minute in gap.from..gap.to { not is_written_over(timings, minute, gap_limit) }
+    }
+  }
+
   placements = List.filled_by(timings.size, entry => place(timings, entry, gap_limit))
   if not stretches_ends { return placements }
   List.filled_by(

@@ -1,17 +1,46 @@
 // Keeps the entries that share a window within their usual lengths.
 import ./day { Span }
+import ./runs { has_room, is_over_usual, sharer_count, spare_minutes }
 import ./timing { Timing, stated_minutes }
 import ./windows { Window }
 
 // The run as it's to be shared. An entry whose share would be over its usual length is held to
 // that, as if it had stated it, and so what it frees goes to the others.
 pub fn held_to_usual(gap: Span, run: [Timing]) -> List<Timing> {
+  claim result.size == run.size
+    and every at in 0..run.size { result[at] == run[at] or is_held(run[at], result[at]) }
+
+  // Nobody is left with more than their usual length, and a run in which nobody was is unchanged.
+  claim every at in 0..run.size { not is_over_usual(gap, result, at) }
+  claim if every at in 0..run.size { not is_over_usual(gap, run, at) } { result == run }
+
+  // Holding never lengthens: a held entry gets no more than those that still share.
+  claim every at in 0..run.size {
+    if result[at] != run[at] and result[at].length is some(usual) {
+      usual * sharer_count(result) <= spare_minutes(gap, result)
+    }
+  }
+
+  claim if has_room(gap, run) { has_room(gap, result) }
+
   var held = run.list()
   while first_over_usual(gap, held) is some(at) { held[at].length = held[at].habit.usual }
   held
 }
 
+pub spec fn is_held(timing: Timing, held: Timing) -> Bool {
+  timing.length is none
+    and timing.habit.usual is some(usual)
+    and held == Timing { ..timing, length: usual }
+}
+
 fn first_over_usual(gap: Span, run: [Timing]) -> Int? {
+  claim if result is some(at) {
+    0 <= at < run.size and is_over_usual(gap, run, at)
+  } else {
+    every at in 0..run.size { not is_over_usual(gap, run, at) }
+  }
+
   spare = gap.length() - stated_minutes(run)
   sharers = run.count(timing => timing.length is none)
   var before = 0

@@ -62,7 +62,16 @@ pub fn limit_of(run: [Timing], gap_limit: Int) -> Int {
 
   has_open_ended = run.any(timing => timing.is_open_ended())
   var lowest: Int? = none
-  for timing in run {
+  for at, timing in run {
+    invariant every done in run[..at] {
+      (has_open_ended and not done.is_open_ended())
+        or (lowest is some(limit) and limit <= done.habit.limit(gap_limit))
+    }
+
+    invariant lowest is none or any done in run[..at] {
+      (done.is_open_ended() or not has_open_ended) and lowest == done.habit.limit(gap_limit)
+    }
+
     if has_open_ended and not timing.is_open_ended() { continue }
     limit = timing.habit.limit(gap_limit)
     lowest = min(limit, lowest else limit)
@@ -87,7 +96,13 @@ pub fn limit_at(windows: [Window?], minute: Int, gap_limit: Int) -> Int {
   }
 
   var highest: Int? = none
-  for found in windows {
+  for at, found in windows {
+    invariant every done in windows[..at] {
+      if done is some(window) and window.span.has(minute) {
+        highest is some(limit) and window.limit <= limit
+      }
+    }
+
     if found is some(window) and window.span.has(minute) {
       highest = max(window.limit, highest else window.limit)
     }

@@ -48,7 +48,7 @@ proof fn offsets_are_fair(gap: Span, run: [Timing], position: Int) {
   claim if run[position].length is some(length) {
     minutes == length
   } else {
-    even <= minutes <= even + 1
+    even <= minutes <= even + 1 and minutes == even_share(gap, run, position)
   }
 
   claim if has_room(gap, run) and run[position].length is none { minutes > 0 }
