@@ -128,3 +128,21 @@ test "clicking and typing at random breaks nothing" {
   open_with("Ana: up at 7, juggled, work 9-5 while listening to music\nBo: swam 9:03-10")
     .run_random_steps(120)
 }
+
+test "typical timings give an ordinary day its meals and its night, until they're undone" {
+  tab = open_with(
+    "Got up at 9, breakfast at 9:30, shopping at 12, lunch at 1:30, walked the dog at 5, cooked at 6, dinner at 6:40, bed at 10:40"
+  )
+  tab.click("Use typical timings")
+  expect bands(tab, "slots") == [
+    "Sleep 04:00–09:00", "Washing & dressing 09:00–09:30", "Eating 09:30–10:00",
+    "Shopping & errands 12:00–13:30", "Eating 13:30–14:00", "Garden & pets 17:00–18:00",
+    "Cooking 18:00–18:40", "Eating 18:40–19:10", "Sleep 22:40–04:00",
+  ]
+  expect tab.is_visible("3 to check")
+  tab.click("Undo")
+  expect bands(tab, "slots") == [
+    "Washing & dressing 09:00–09:30", "Eating 09:30–12:00", "Shopping & errands 12:00–13:30",
+    "Eating 13:30–17:00", "Garden & pets 17:00–18:00", "Cooking 18:00–18:40", "Eating 18:40–22:40",
+  ]
+}

@@ -1,7 +1,9 @@
 import random
-import ./diary_helpers { day_of, done_between, exactly, loosely, phrasebook }
+import ./diary_helpers { day_of, done_between, exactly, loosely, phrasebook, typical_but }
+import ./figures/assumptions { assumptions }
 import ./figures/bands { as_written, with_ends }
 import ./figures/doubts { Doubt, doubts }
+import ./rules/habits { Habit }
 
 test "the brief's example, once a later time closes it" {
   expect day_of("up at seven, cooked while minding the baby, then bus to work. Worked 9 to 5.") == [
@@ -158,6 +160,28 @@ test "long jumbles can be coded and drawn too" {
       has_time = (coded.day.placements[at].span()?.length() else 0) > 0
       expect has_time or entry.is_bare_waking or doubts(coded).any(it => names(it, entry.written))
     }
+  }
+}
+
+test "with timings too, a jumble is coded, and without them nothing is assumed" (
+  seed: u32,
+  settings: Settings,
+  habit: Habit,
+) {
+  set_time_limit(2m)
+  var rng = random.new(seed)
+  phrases =
+    typical_but(["110", "120", "210"][rng.below(3)], usual: habit.usual, limit: habit.own_limit)
+  for _ in 0..10 {
+    text = List.filled_by(rng.below(40), _ => vocabulary[rng.below(vocabulary.size)]).join(" ")
+    (timed, plain) = (code_diary(text, phrases, settings), code_diary(text, phrasebook, settings))
+    expect not with_ends(timed).main.is_empty()
+    for at, entry in timed.entries {
+      has_time = (timed.day.placements[at].span()?.length() else 0) > 0
+      expect has_time or entry.is_bare_waking or doubts(timed).any(it => names(it, entry.written))
+    }
+
+    for at in 0..plain.entries.size { expect assumptions(plain, at) == [] }
   }
 }
 
