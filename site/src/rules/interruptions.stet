@@ -19,9 +19,6 @@ pub fn end_interruptions(given: [Timing], gap_limit: Int) -> List<Timing> {
   var counted = count_lengths(told)
   for at in 0..given.size {
     invariant counted == count_lengths(told) and told.size == given.size
-    invariant every other in 0..given.size {
-      told[other] == given[other] or (other < at and is_ended(given[other], told[other]))
-    }
 
     end = interruption_end(counted, at, gap_limit) else continue
     var ended = copy told

@@ -56,6 +56,18 @@ fn first_over_usual(gap: Span, run: [Timing]) -> Int? {
 
 // The part of a window that usual lengths leave to none of its entries.
 pub fn left_over(window: Window, timings: [Timing]) -> Span? {
+  require 0 <= window.first <= window.last < timings.size
+
+  // It's all that the held entries don't use, and lies just before any that keeps its own end.
+  spec as_held = held_to_usual(window.span, window.run(timings))
+  claim (result is none)
+    == (window.is_over_limit() or as_held == window.run(timings) or sharer_count(as_held) > 0)
+  claim if result is some(span) {
+    last = as_held[as_held.size - 1]
+    span.length() == spare_minutes(window.span, as_held)
+      and span.to == window.span.to - (if last.end is none { 0 } else { Int(last.length else 0) })
+  }
+
   if window.is_over_limit() { return none }
   (gap, run) = (window.span, window.run(timings))
   held = held_to_usual(gap, run)

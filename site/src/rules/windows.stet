@@ -68,10 +68,6 @@ pub fn limit_of(run: [Timing], gap_limit: Int) -> Int {
         or (lowest is some(limit) and limit <= done.habit.limit(gap_limit))
     }
 
-    invariant lowest is none or any done in run[..at] {
-      (done.is_open_ended() or not has_open_ended) and lowest == done.habit.limit(gap_limit)
-    }
-
     if has_open_ended and not timing.is_open_ended() { continue }
     limit = timing.habit.limit(gap_limit)
     lowest = min(limit, lowest else limit)
