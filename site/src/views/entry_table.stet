@@ -16,7 +16,7 @@ const columns: List<data_table.Column> = [
   data_table.column("written", "As written", sortable: false),
   data_table.column("main", "Main", sortable: false, width: 185, has_data: false),
   data_table.column("asides", "At the same time", sortable: false, width: 185, has_data: false),
-  data_table.column("time", "Time", sortable: false, width: 150, also_shows: ["basis"]),
+  data_table.column("time", "Time", sortable: false, width: 200, also_shows: ["basis"]),
 ]
 
 pub view EntryTable(coded: Coded) {
