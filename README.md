@@ -9,6 +9,10 @@ It's written in Stet, whose pages are experimental. It has been tried only in Ch
     stet prove          # proves the claims
     stet release        # writes the site to site/dist
 
+## One open question
+
+**Should a usual length also cut an entry that's carried on through its aside?** Today the carried part is an entry of its own. So with typical timings, "dinner at 6pm while watching TV 7pm-9pm" has Eating until 18:30, and again from 19:00 to 21:00, since an entry with both ends is never shortened. With "from 6:30pm" in place of the range, each part gets up to 30 minutes.
+
 ## Using it
 
 1. **Paste diaries,** or edit one of the six samples. Separate them by blank lines, `# Name` or `Name:`, or paste spreadsheet rows.
@@ -51,15 +55,18 @@ Some wordings could be read in two ways:
 
 An activity's dialog has two optional whole numbers of minutes, "Usual length" (1–720) and "Own gap limit" (0–720), which the priority list shows. The codebook's file has them as usual_minutes and gap_limit, where missing or empty means none. A bad value is refused with a reason. The starter has none. "Use typical timings" fills these where they're empty, as one Undo step: usual lengths of 30 for the codes of "ate" and "shower" and 60 for "cooked", and limits of 600 for "slept" and "worked".
 
-- **An entry goes by its main activity.** Its limit is that activity's own, higher or lower, or else the slider's. A [nap](#a-start-and-an-end-in-two-entries) uses the slider's, though it still has any usual length of Sleep. An aside without times lasts as long as its entry, and one with times of its own has neither setting.
+- **An entry goes by its main activity.** Its limit is that activity's own, higher or lower, or else the slider's. A [nap](#a-start-and-an-end-in-two-entries) uses the slider's, though it still has any usual length of Sleep. An aside without times lasts as long as its entry. One that's an entry of its own, with no main activity, has neither setting.
 - **A window** is the time that one entry lacking a start or an end would fill, or that several would share. Its limit is the lowest among its entries that have neither a stated nor a usual length, or among all if none is such. Over that, it gives no time, even for usual lengths.
-- **A gap's limit** is that of the window that it's in, or the highest where windows overlap. Other gaps use the slider's. Joining a start and an end uses the joined entry's limit. Stretching needs the gap within both the entry's limit and the slider's.
+- **A gap's limit** is that of the window that it's in, or the highest where windows overlap. Other gaps use the slider's. Joining a start and an end uses the joined entry's limit. If that parts them, their window still has its own, so with typical timings "at 7:30 had breakfast and worked until 1" is breakfast and then work. Stretching needs the gap within both the entry's limit and the slider's.
 - **No entry gets more of a window than its usual length.** What that frees is shared evenly among the others in the same way. If time is left over, an entry with its own end keeps that end, and the others follow one another from the window's start. The remainder goes to none of them. Entries with both ends or a stated length are never shortened, and an end that a usual length gave is never stretched.
 - **An interruption** is the exception. It has only a start and a usual length, begins inside an entry with both ends, and has a window that outlasts that entry or is over the limit. It takes its usual length, cut at the next time that the diary gives. What follows is placed as if that end were stated. So "worked 9-5, tea at 4, home at 5:40" has Travel from 17:00 if Eating has a usual length. Without one, the tea and the journey share their window, and Travel begins at 16:50.
+- **What it interrupts** may be any entry that has both ends once lengths are counted out, even an aside. "Inside" includes that entry's start, and not its end. An entry that's placed by a length alone doesn't count, if ending the interruption would move it away.
+
+Elsewhere in this file, "the limit" is the one that applies by these rules.
 
 ### What was assumed
 
-The second strip, "How it was read" and a slot's explanation say when a usual length or an own limit decided. A long gap's message names the limit that applied.
+The second strip, "How it was read" and a slot's explanation say when a usual length or an own limit decided. In the strip, such a band has a dotted edge, and its tip says why. A usual length is named only where it ended an interruption or shortened a share, and an own limit where it ruled a window out or the slider's would have done otherwise. A long gap's message names the limit that applied, and offers to raise the slider only if that's enough for the window.
 
 A slot's source is "stated" if at least half of its main activity's minutes there were stated for it, otherwise "inferred", and empty if it's unknown. A minute is stated if an entry with that main activity gave both ends, or one end and a length. Stretched time and interruptions are inferred, as is all that the [list to check](#whats-listed-to-check) counts so.
 
@@ -78,7 +85,7 @@ A slot's source is "stated" if at least half of its main activity's minutes ther
 - **Over the gap limit, a start and an end told of different things leave a long gap,** and both are listed to check. Things are different unless the same phrase of the codebook codes both. That covers "breakfast at 7:30, lunch until 1", and an end or a length after "while" or "and", as in "at 7:30 had breakfast and worked until 1". Any "and" between the two times counts, even in "from 9 worked with Tom and Ann until 5".
 - **They still go together** for sleep that isn't a nap, or where the one with the start says "started", "began", "arrived" or "got to". So does an end that's a waking, or is like "finished work at 5". A sleep is a nap if either half has a form of "nap" or "doze", other than "dozed off". What's joined from different things is listed to check when it's over the limit, unless it's sleep.
 - A bare "finished at 5" ends the entry just before it, but only if that one says "started" or "began" and has no end. Otherwise "finished" is a phrase to code.
-- A start and a length already make an end, which a waking or "finished work at 5" can bring forward but not put off. So "nap at 1pm for 20 minutes, up at 7pm" leaves a gap from 1:20. A length with no start is counted back from such an end, as in "slept for 8 hours, up at 7".
+- A start and a length already make an end, which a waking or "finished work at 5" can bring forward but not put off. So "nap at 1pm for 20 minutes, up at 7pm" leaves a gap from 1:20. The waking then ends another sleep, which isn't a nap, and so fills that gap if Sleep's own limit allows. A length with no start is counted back from such an end, as in "slept for 8 hours, up at 7".
 - An end that's told again up to two hours earlier, as in "worked 9-5, finished work at 4:50", leaves the first as it is and is listed to check. So is "finished work at 7" straight after something else that ended at 7.
 - "Home at 6" joins nothing, since "bus at 8, home at 6" wasn't one ride.
 
@@ -101,17 +108,20 @@ Besides phrases with no code, times that couldn't be read or have no words, entr
 
 ## The rules, and what's proved
 
-These proofs start from entries whose times and codes have been read, and hold for any such entries and any settings.
+These proofs start from entries whose times and codes have been read, and hold for any such entries and any settings. That each entry is given its main activity's usual length and own limit, and telling a nap, are only tested.
 
 - **Every diary covers exactly 1,440 minutes,** in 144 slots that each have one main activity or an unknown.
 - **An overlapped activity is kept as secondary.** In each minute the main activity is the highest in priority, leaving aside what came after "while", and every other coded activity is secondary. One that's secondary for even a minute is in that minute's slot, as secondary or as main. A slot lists its secondary activities once each, in order of priority.
-- **A gap longer than the limit is never filled in.** Its minutes have no activity, and every slot that it touches has an unknown main activity. A gap is a stretch that no entry with both a start and an end covers, and inside which the diary gives no time, either outright or by a length. This proof [stops at the reader](#where-the-proofs-stop).
-- **Counting out lengths makes up no time.** A time is added only to make an entry as long as it said, or to reach the day's edge. It's counted from the entry's own time, or else from a neighbor's, or from the end of whatever was still going on then. So it can shorten a gap from either end, but never splits one.
+- **A gap longer than the limit that applies to it is never filled in.** That's the highest limit of its windows, or else the slider's, and each window has the limit [given above](#usual-lengths-and-own-limits). Its minutes have no activity, and every slot that it touches has an unknown main activity. A gap is a stretch that no entry with both a start and an end covers, and inside which the diary gives no time, either outright or by a length. This proof [stops at the reader](#where-the-proofs-stop).
+- **Stretching aside, no entry in a window outlasts its usual length,** unless it stated a length. A window that's over its limit gives no time, unless an interruption has been ended first.
+- **An interruption fills no gap.** It had only a start, gets no more than its usual length, and is never stretched. It lies wholly inside an entry with both ends, which is checked on every call. The test for an interruption, and the end that it gives, are proved to follow the rule above. That every entry which passes that test is then given its end is only tested.
+- **With neither setting on any activity,** the slider's is the only limit, no share is shortened and nothing is an interruption.
+- **Counting out lengths makes up no time.** A time is added only to make an entry as long as it said, or to reach the day's edge. It's counted from the entry's own time, or else from a neighbor's, which may be an interruption's end, or from the end of whatever was still going on then. So it can shorten a gap from either end, but never splits one.
 - **Stated times stand.** An entry with both ends keeps them, apart from stretching, and its activity is main or secondary in every minute between them.
-- **Missing times are inferred whenever the limit allows.** An entry with only a start, and no entry without a start directly after it, runs to the following start. One with only an end runs from the end of the entry before it, if that has an earlier one, or from the day's start if it's the first. It then also waits for any earlier entry with both ends that finishes before it does, so in "worked 9-5, lunch 1-2, home at 5:40" the journey starts at 5. Otherwise either may overlap an entry that has both ends.
+- **Missing times are inferred whenever the limit allows.** An entry with only a start, and no entry without a start directly after it, runs to the following start. One with only an end runs from the end of the entry before it, if that has an earlier one, or from the day's start if it's the first. It then also waits for any earlier entry with both ends that finishes before it does, so in "worked 9-5, lunch 1-2, home at 5:40" the journey starts at 5. Otherwise either may overlap an entry that has both ends. With a usual length, either keeps its own time and runs for no longer than that.
 - **No entry's inferred time takes over an hour from stated activities without being listed** to check. Telling which time is inferred, and whether a given minute was taken, is only tested.
-- **Entries with no time between them share their gap.** If it's within the limit, and holds their stated lengths and a minute for each of the others, each gets its length or an even part of the rest, to within a minute. The shares keep the written order, never overlap, and leave nothing between neighbors.
-- **"Stretch stated ends" stretches an end over the whole gap after it,** if the entry has some time, the gap is within the limit, and no other entry was to be placed there. It moves only a stated end, by no more than the limit, and into no minute that an entry would have had without it. It leaves alone an end that the reader marked as not going on, as it does a sleep that a waking ends. That marking is only tested.
+- **Entries with no time between them share their gap.** If it's within the limit, and holds their stated lengths and a minute for each of the others, each gets its length or an even part of the rest, to within a minute. One whose part would be over its usual length gets just that length, which is never more than an even part then is. The shares keep the written order, never overlap, and leave nothing between neighbors, except for the remainder before an entry that keeps its own end.
+- **"Stretch stated ends" stretches an end over the whole gap after it,** if the entry has some time, the gap is within both its limit and the slider's, and no other entry was to be placed there. It moves only a stated end, by no more than either limit, and into no minute that an entry would have had without it. It leaves alone an end that the reader marked as not going on, as it does a sleep that a waking ends. That marking is only tested.
 - **A slot that touches no long gap goes to whatever holds the most of its minutes,** which may be unknown. A tie goes to what came first.
 - **The report's lines are right.** Each has its activity's minutes before rounding, gained, lost and in slots, and its secondary minutes before and after, summed over the diaries. Those before, plus those gained, less those lost, are those in its slots. No activity of the codebook is listed twice, or left out unless all its figures are zero.
 - **No two activities share a code,** and no change gives two diaries the same id. A saved project's codes are checked as it's loaded, and its ids aren't.
@@ -131,9 +141,10 @@ The proofs are about calls that return. That no text makes the page panic is onl
 ### What's only tested
 
 - **On drawn diaries, from the text on:** that told times stand and long gaps stay unknown, with starts, ends, lengths, wakings and joins mixed at random (`reading/entries.tests`), the rules on wakings, the 24-hour clock, ends that are told twice, asides with times of their own, lunches and distances. Also what's listed to check: each entry that gets no time, other than a bare waking, each time with no words, each long entry whose start and end were told of different things, starts in the small hours, ranges that end as they start, and secondary activities with no main one.
+- **On drawn diaries and timings, against a slow model** (`window_model.tests`): where each entry goes, with naps, interruptions and stretching, each long gap and its limit, and which remainders are listed. The model has no stated lengths, joins or asides.
 - **On drawn surveys, in each layout:** that pasting gives back the same diaries, also with headers to skip. With the first box ticked, two labeled respondents never share a diary.
-- **On drawn surveys, against a slow model** (`survey_model.tests`): all four exports, the tempogram's counts, the last two strips and their ticks. The model's entries all have both ends. Six such surveys are also pasted into the page, whose totals, tables and download are read back.
-- **On examples:** the rest of reading, including "while", finding phrases, the codebook's file, the browser's storage, Undo and the rest of what's drawn.
+- **On drawn surveys, against a slow model** (`survey_model.tests`): all four exports with each slot's source, the tempogram's counts, the last two strips and their ticks. The model's entries all have both ends. Six such surveys are also pasted into the page, whose totals, tables and download are read back.
+- **On examples:** the rest of reading, including "while", finding phrases, the codebook's file, typical timings, what's said to have been assumed, the source of time that's inferred other than by stretching, the browser's storage, Undo and the rest of what's drawn.
 
 ## Choices where the brief is silent
 
