@@ -11,13 +11,13 @@ It's written in Stet, whose pages are experimental. It has been tried only in Ch
 
 ## One open question
 
-**Should a usual length also cut an entry that's carried on through its aside?** Today the carried part is an entry of its own. So with typical timings, "dinner at 6pm while watching TV 7pm-9pm" has Eating until 18:30, and again from 19:00 to 21:00, since an entry with both ends is never shortened. With "from 6:30pm" in place of the range, each part gets up to 30 minutes.
+**Should a small hole be closed even where it's a gap over the limit?** The ticket on small holes makes no exception, but SPEC.md says that such a gap is never filled in, so today it isn't. With the slider at 10 minutes, "breakfast 7-7:30, bus 7:50-8:30" keeps its hole. The whole hole stays unknown, even if only one of its slots reaches into the gap. This can only happen where the slider or an own limit is under 40 minutes.
 
 ## Using it
 
 1. **Paste diaries,** or edit one of the six samples. Separate them by blank lines, `# Name` or `Name:`, or paste spreadsheet rows.
 2. **Map phrases to codes.** Whatever needs a look is listed beside the diary, with a button such as "2 more below" if some of it is out of sight. Any phrase under "How it was read" can be recoded. A mapping applies to every diary. The starter's codes are made up, and you can load your own scheme from CSV.
-3. **Watch the four strips:** as written, ends inferred, overlaps resolved and rounded to slots. Slide the gap limit, drag the priority list, or give activities [their own timings](#usual-lengths-and-own-limits), to see the effect. Click a strip to see why a slot was coded as it was.
+3. **Watch the four strips:** as written, ends inferred, overlaps resolved and rounded to slots. Slide the gap limit, drag the priority list, give activities [their own timings](#usual-lengths-and-own-limits) or [close small holes](#small-holes), to see the effect. Click a strip to see why a slot was coded as it was.
 4. **Report & export** shows the minutes that each activity gained or lost through rounding, and downloads sequences, slots, episodes or that report as CSV. An unknown slot is 999. The last column of Slots says whether each was [stated or inferred](#what-was-assumed).
 
 It reads English. A line break, a comma, a full stop or "then" ends an entry.
@@ -61,14 +61,24 @@ An activity's dialog has two optional whole numbers of minutes, "Usual length" (
 - **No entry gets more of a window than its usual length.** What that frees is shared evenly among the others in the same way. If time is left over, an entry with its own end keeps that end, and the others follow one another from the window's start. The remainder goes to none of them. Entries with both ends or a stated length are never shortened, and an end that a usual length gave is never stretched.
 - **An interruption** is the exception. It has only a start and a usual length, begins inside an entry with both ends, and has a window that outlasts that entry or is over the limit. It takes its usual length, cut at the next time that the diary gives. What follows is placed as if that end were stated. So "worked 9-5, tea at 4, home at 5:40" has Travel from 17:00 if Eating has a usual length. Without one, the tea and the journey share their window, and Travel begins at 16:50.
 - **What it interrupts** may be any entry that has both ends once lengths are counted out, even an aside. "Inside" includes that entry's start, and not its end. An entry that's placed by a length alone doesn't count, if ending the interruption would move it away.
+- **A usual length doesn't cut an entry that's carried on through its aside,** since the respondent said that the two went on together. The carried part is an entry of its own. So with typical timings, "dinner at 6pm while watching TV 7pm-9pm" has Eating until 18:30, and again from 19:00 to 21:00. With "from 6:30pm" in place of the range, each part gets up to 30 minutes.
 
 Elsewhere in this file, "the limit" is the one that applies by these rules.
+
+### Small holes
+
+"Close small holes", beside the fourth strip, is off at first and in projects saved before it. It applies to every diary, and is saved and undone like the other settings. A small hole is a run of one, two or three unknown slots with a coded slot on each side.
+
+- **Its slots take the main activity of the slot just before it,** even if a usual length ended that activity, and whatever that activity's own limit. That slot's secondary activities aren't copied. A closed slot has those of its own minutes, as any slot with that main activity would.
+- **These stay wholly unknown:** a longer run, one at either end of the day, a hole straight after sleep (the code of "slept"), a hole in which an entry with no code yet has any time, and one that [reaches into a gap over its limit](#one-open-question).
+- **An entry has no code yet** if its main phrase has none. One with no main phrase has none unless an aside is coded. So a time with no words keeps its hole open, and an uncoded aside of a coded entry doesn't.
+- **The fourth strip, the counts, the charts and the exports show the closed slots.** Their source is "inferred", and their explanation says that a small hole was closed. The report counts their minutes as gained and lost, like any other rounding. The first three strips, "How it was read" and the list to check don't change.
 
 ### What was assumed
 
 The second strip, "How it was read" and a slot's explanation say when a usual length or an own limit decided. In the strip, such a band has a dotted edge, and its tip says why. A usual length is named only where it ended an interruption or shortened a share, and an own limit where it ruled a window out or the slider's would have done otherwise. A long gap's message names the limit that applied, and offers to raise the slider only if that's enough for the window.
 
-A slot's source is "stated" if at least half of its main activity's minutes there were stated for it, otherwise "inferred", and empty if it's unknown. A minute is stated if an entry with that main activity gave both ends, or one end and a length. Stretched time and interruptions are inferred, as is all that the [list to check](#whats-listed-to-check) counts so.
+A slot's source is "stated" if at least half of its main activity's minutes there were stated for it, otherwise "inferred", and empty if it's unknown. A slot in a closed hole is always "inferred". A minute is stated if an entry with that main activity gave both ends, or one end and a length. Stretched time and interruptions are inferred, as is all that the [list to check](#whats-listed-to-check) counts so.
 
 ### Wakings
 
@@ -151,7 +161,7 @@ The proofs are about calls that return. That no text makes the page panic is onl
 - The day runs from 04:00 to 04:00, and can start at any hour from 00:00 to 06:00. A first entry such as "slept 11 to 7" is the night before.
 - The gap limit starts at four hours, and the night gets no exception until Sleep has its own. "Bed at 11" leaves five hours unknown, while "bed at 11 for the night" and "bed at 11, up at 7" state an end.
 - Entries with no time between them share their gap evenly, and the limit applies to the whole gap. So the example at the top needs one later time before its cooking and its bus are placed.
-- A gap after a stated end stays unknown unless you tick "Stretch stated ends", apart from the half hour of getting up.
+- A gap after a stated end stays unknown unless you tick "Stretch stated ends", apart from the half hour of getting up and any small hole that you close.
 - What follows "while" stays secondary, whatever its priority, because the respondent said so.
 - A slot that reaches even a minute into a long gap is unknown. The report counts that as a loss. The slot still keeps any secondary activity from its other minutes.
 - A tie in a slot goes to what came first. A slot can have several secondary activities, so rounding never loses secondary time, except to the same activity as main. Something that interrupts a slot's main activity too briefly to take the slot is secondary there too.
