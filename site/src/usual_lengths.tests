@@ -65,3 +65,8 @@ test "an entry with both ends or a stated length is never shortened" {
   expect timed_day("Shower at 7, ate for 50 minutes, cooked, bus 10-11")[1..5]
     == ["07:00 Washing & dressing", "07:30 Eating", "08:20 Cooking", "09:20 Unknown"]
 }
+
+test "an entry that's carried on through its aside lasts as long as the aside" {
+  expect timed_day("dinner at 6pm while watching TV 7pm-9pm")[1..]
+    == ["18:00 Eating", "18:30 Unknown", "19:00 Eating + TV & screens", "21:00 Unknown"]
+}
