@@ -11,7 +11,7 @@ It's written in Stet, whose pages are experimental. It has been tried only in Ch
 
 ## One open question
 
-**Should a small hole be closed even where it's a gap over the limit?** The ticket on small holes makes no exception, but SPEC.md says that such a gap is never filled in, so today it isn't. With the slider at 10 minutes, "breakfast 7-7:30, bus 7:50-8:30" keeps its hole. The whole hole stays unknown, even if only one of its slots reaches into the gap. This can only happen where the slider or an own limit is under 40 minutes.
+**Should a small hole be closed even where it's a gap over the limit?** The ticket on small holes makes no exception, but SPEC.md says that such a gap is never filled in, so today it isn't. With the slider at 10 minutes, "breakfast 7-7:30, bus 7:50-8:30" keeps its hole. The whole hole stays unknown, even if only one of its slots reaches into the gap. This can only happen where the slider or an own limit is under 30 minutes.
 
 ## Using it
 

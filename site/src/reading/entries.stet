@@ -45,6 +45,7 @@ pub fn Entry.activities(self) -> Activities {
   Activities {
     main: @main?.found?.activity,
     asides: @asides.filter_map(aside => aside.found?.activity),
+    has_main_words: @main is not none,
   }
 }
 

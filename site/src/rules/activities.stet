@@ -3,8 +3,13 @@ import ./day { Doing, Rank, Span, day_minutes }
 import ./ends { Placement }
 import ./overlaps { Piece, resolve }
 
-// What one entry says was done. Its `main` is none if those words have no code yet.
-pub data Activities { main: Rank? = none, asides: List<Rank> = [] }
+// What one entry says was done. Its `main` is none if those words have no code yet, or if it has no
+// such words, as an aside with times of its own doesn't.
+pub data Activities { main: Rank? = none, asides: List<Rank> = [], has_main_words: Bool = true }
+
+pub fn Activities.has_no_code(self) -> Bool {
+  @main is none and (@has_main_words or @asides.is_empty())
+}
 
 // Whether some entry has this as its main activity, or else as an aside, during this minute.
 pub spec fn is_going_on(

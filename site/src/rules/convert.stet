@@ -1,8 +1,9 @@
 // Runs a diary's entries through all the stages, and states the rules that hold of the outcome.
 import ./activities { Activities, empty_unless_covered, is_resolved, minutes_from }
-import ./day { Doing, Minute, Span, day_minutes, day_slots, slot_minutes }
+import ./day { Doing, Minute, Rank, Span, day_minutes, day_slots, slot_minutes }
 import ./ends { Placement, place }
 import ./habits { Habit }
+import ./holes { close_holes }
 import ./interruptions { end_interruptions }
 import ./rounding { minutes_of, round_slot }
 import ./stretching { place_all }
@@ -15,16 +16,22 @@ pub type Conversion {
   pub readonly windows: List<Window?>,
   pub readonly placements: List<Placement>,
   pub readonly minutes: List<Doing>,
+  // The slots before any small hole is closed.
+  pub readonly rounded: List<Doing>,
   pub readonly slots: List<Doing>,
 }
   // Every diary covers exactly 1,440 minutes, and a Doing has one main activity or an unknown.
   claim @minutes.size == 1440 and @slots.size * slot_minutes == 1440
+  claim @rounded.size == @slots.size
 
+// `sleep` is the activity that's never carried into a small hole.
 pub fn convert(
   timings: [Timing],
   activities: [Activities],
   gap_limit: Int,
   stretches_ends: Bool = false,
+  closes_holes: Bool = false,
+  sleep: Rank? = none,
 ) -> Conversion {
   require activities.size == timings.size
 
@@ -37,7 +44,7 @@ pub fn convert(
   }
 
   claim every slot in 0..day_slots {
-    result.slots[slot] == round_slot(
+    result.rounded[slot] == round_slot(
       minutes_of(result.minutes, slot),
       touches_long_gap(timings, result.windows, slot, gap_limit),
     )
@@ -87,7 +94,18 @@ pub fn convert(
   windows = windows_of(timings, gap_limit)
   placements = place_all(timings, gap_limit, stretches_ends)
   minutes = minutes_from(placements, activities)
-  slots = slots_from(minutes, timings, windows, gap_limit)
+  rounded = slots_from(minutes, timings, windows, gap_limit)
+  slots = if closes_holes {
+    stays_open = List.filled_by(day_slots, slot => {
+      rounded[slot].main is none
+        and (touches_long_gap(timings, windows, slot, gap_limit)
+          or has_uncoded_time(placements, activities, slot))
+    })
+
+    close_holes(rounded, minutes, stays_open, sleep)
+  } else {
+    copy rounded
+  }
 
   // A long gap is one that the code finds, and each one that it finds is left empty.
   prove every from in 0..day_minutes {
@@ -112,7 +130,7 @@ pub fn convert(
     empty_unless_covered(minutes[minute], placements, activities, minute)
   }
 
-  Conversion { windows, placements, minutes, slots }
+  Conversion { windows, placements, minutes, rounded, slots }
 }
 
 // A window that reaches into a gap holds all of it, and has no higher limit than the gap has.
@@ -205,4 +223,13 @@ fn touches_long_gap(timings: [Timing], windows: [Window?], slot: Int, gap_limit:
   }
 
   false
+}
+
+fn has_uncoded_time(placements: [Placement], activities: [Activities], slot: Int) -> Bool {
+  require activities.size == placements.size and 0 <= slot < day_slots
+
+  any entry, placement in placements {
+    activities[entry].has_no_code()
+      and any minute in slot * slot_minutes..(slot + 1) * slot_minutes { placement.covers(minute) }
+  }
 }

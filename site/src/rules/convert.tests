@@ -43,3 +43,41 @@ test "the tallies add up to the whole day" (entries: List<(Timing, u8)>, gap_lim
   for rank in 0..3 { total = total.plus(tally(day.minutes, day.slots, rank)) }
   expect total.exact == 1440 and total.gained == total.lost
 }
+
+// Each letter is a slot of its own entry: an activity's rank, or "?" if it has no code. A dot has
+// no entry. The day after them is travel.
+fn closed(written: Str, gap_limit: Int = 240, sleep: Rank? = none) -> Text {
+  var timings = List<Timing>(), activities = List<Activities>()
+  for slot, letter in (written + "2".repeat(144 - written.size)).bytes {
+    if letter == '.' { continue }
+    timings.push(Timing { start: slot * 10, end: slot * 10 + 10 })
+    activities.push(Activities { main: letter.to_digit(10).map(digit => Int(digit)) })
+  }
+
+  mains(
+    convert(timings, activities, gap_limit, closes_holes: true, sleep: sleep).slots[..written.size]
+  )
+}
+
+test "a hole of up to three slots goes to the activity before it" {
+  expect closed("0.1..0...1....0") == "0011100001....0"
+}
+
+test "a hole at either end of the day stays unknown" {
+  day = ".{"0".repeat(142)}."
+  expect closed(day) == day
+}
+
+test "a hole after sleep stays unknown, and one before it doesn't" {
+  expect closed("0.1.0", sleep: 1) == "001.0"
+}
+
+test "an entry with no code keeps all of its hole unknown, and no other" {
+  expect closed("0?..1.0..?1") == "0...110...1"
+}
+
+test "a hole stays unknown if it's a gap over the limit" {
+  expect closed("0.1..0...1", gap_limit: 20) == "001110...1"
+  expect closed("0.1..0...1", gap_limit: 19) == "001..0...1"
+  expect closed("0.1..0...1", gap_limit: 0) == "0.1..0...1"
+}

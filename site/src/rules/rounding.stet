@@ -107,7 +107,11 @@ pub fn round_slot(minutes: [Doing], touches_long_gap: Bool) -> Doing {
         and any doing in minutes { is_alongside(doing, activity, result.main) })
   }
 
-  main = if touches_long_gap { none } else { minutes[majority(minutes)].main }
+  slot_with(if touches_long_gap { none } else { minutes[majority(minutes)].main }, minutes)
+}
+
+// A slot's secondary activities come from its own minutes, however it got its main one.
+pub fn slot_with(main: Rank?, minutes: [Doing]) -> Doing {
   Doing { main, secondary: alongside(minutes, main) }
 }
 
