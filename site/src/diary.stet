@@ -17,6 +17,7 @@ pub data Settings is Json {
   gap_limit: GapLimit = 240,
   stretches_ends: Bool = false,
   start_hour: Hour = 4,
+  closes_holes: Bool = false,
 }
 
 pub fn Settings.day_start(self) -> Int { @start_hour * 60 }
@@ -34,6 +35,8 @@ pub fn code_diary(text: Str, phrases: Phrasebook, settings: Settings) -> Coded {
     result.entries.map(entry => entry.activities()),
     settings.gap_limit,
     settings.stretches_ends,
+    settings.closes_holes,
+    phrases.find("slept")?.activity,
   )
 
   entries = read_entries(text, phrases, settings.day_start(), settings.gap_limit)
@@ -44,6 +47,8 @@ pub fn code_diary(text: Str, phrases: Phrasebook, settings: Settings) -> Coded {
     entries.map(entry => entry.activities()),
     settings.gap_limit,
     settings.stretches_ends,
+    settings.closes_holes,
+    phrases.find("slept")?.activity,
   )
   Coded { entries, timings, day, settings }
 }

@@ -49,6 +49,11 @@ pub fn timed_day(
   runs_of(code_diary(text, phrases, Settings { stretches_ends }).day.slots)
 }
 
+// As `timed_day`, with small holes closed.
+pub fn closed_day(text: Str, phrases: Phrasebook = typical, gap_limit: GapLimit = 240) -> List<Text> {
+  runs_of(code_diary(text, phrases, Settings { gap_limit, closes_holes: true }).day.slots)
+}
+
 // What's listed to check, apart from the times for which nothing was written.
 pub fn to_check(
   text: Str,

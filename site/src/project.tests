@@ -15,3 +15,11 @@ test "a project that was saved before activities had timings opens with none" {
   expect json.decode<Project>(saved).codebook.activities
     == [Activity { code: "120", name: "Eating", color: :red, usual_minutes: none, gap_limit: none }]
 }
+
+test "small holes are left open in a new project, and in one saved before they could be closed" {
+  expect not sample_project().settings.closes_holes
+  settings = `{"gap_limit":60,"stretches_ends":true,"start_hour":5}`
+  saved = `{"codebook":{"activities":[]},"settings":` + settings + `}`
+  expect json.decode<Project>(saved).settings
+    == Settings { gap_limit: 60, stretches_ends: true, start_hour: 5, closes_holes: false }
+}

@@ -36,13 +36,36 @@ pub fn drawn_day(edit rng: random.Rng, name: Str, priority: [Text], settings: Se
   text = stints.map(stint => told(stint, settings.start_hour * 60)).join(". ")
   placed = stints.map(stint => stretched(stint, stints, settings))
   minutes = List.filled_by(1440, minute => time_at(minute, placed, priority))
-  slots = List.filled_by(144, slot => {
-    is_blanked = any at in 0..10 { gap_length(slot * 10 + at, stints) > settings.gap_limit }
-    rounded(minutes[slot * 10..slot * 10 + 10], is_blanked, priority)
+  is_blanked = List.filled_by(144, slot => {
+    any at in 0..10 { gap_length(slot * 10 + at, stints) > settings.gap_limit }
   })
 
-  sources = List.filled_by(144, slot => source(slot, slots[slot].main, minutes, stints))
+  voted = List.filled_by(144, slot => winner(minutes[slot * 10..slot * 10 + 10], is_blanked[slot]))
+  mains = if settings.closes_holes { with_holes_closed(voted, is_blanked, placed) } else { voted }
+  slots =
+    List.filled_by(144, slot => rounded(minutes[slot * 10..slot * 10 + 10], mains[slot], priority))
+  sources: List<Text> = List.filled_by(144, slot => {
+    if mains[slot] == voted[slot] { source(slot, mains[slot], minutes, stints) } else { "inferred" }
+  })
+
   Day { account: Account { name, text }, minutes, slots, sources }
+}
+
+// Tries every run of one, two or three slots that has a slot on each side.
+fn with_holes_closed(voted: [Text], is_blanked: [Bool], stints: [Stint]) -> List<Text> {
+  var mains = voted.list()
+  for size in 1..=3 {
+    for from in 1..144 - size {
+      (to, before) = (from + size, voted[from - 1])
+      if before == unknown or voted[to] == unknown { continue }
+      if voted[from..to].any(code => code != unknown) { continue }
+      if name_of(before) == "Sleep" or is_blanked[from..to].has(true) { continue }
+      if stints.any(it => it.main == uncoded and it.from < to * 10 and from * 10 < it.to) { continue }
+      mains[from..to].fill(before)
+    }
+  }
+
+  mains
 }
 
 // `stints` are as they were told, before any stretching.
@@ -103,10 +126,13 @@ fn time_at(minute: Int, stints: [Stint], priority: [Text]) -> Time {
   Time { main, secondary }
 }
 
-fn rounded(minutes: [Time], is_blanked: Bool, priority: [Text]) -> Time {
+fn winner(minutes: [Time], is_blanked: Bool) -> Text {
   held = minutes.map(time => minutes.count(other => other.main == time.main))
-  winner = held.find(held.max() else 0) else panic("a slot has minutes")
-  main: Text = if is_blanked { unknown } else { minutes[winner].main }
+  first = held.find(held.max() else 0) else panic("a slot has minutes")
+  if is_blanked { unknown } else { minutes[first].main }
+}
+
+fn rounded(minutes: [Time], main: Str, priority: [Text]) -> Time {
   secondary = priority.filter(code => {
     code != main and minutes.any(time => {
       time.secondary.has(code) or (time.main == code and time.secondary.has(main))

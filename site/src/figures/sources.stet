@@ -9,6 +9,7 @@ pub fn source_of(coded: Coded, slot: Int) -> Source? {
   require 0 <= slot < day_slots
 
   activity = try coded.day.slots[slot].main
+  if coded.day.is_closed(slot) { return :inferred }
   var held = 0, stated = 0
   for minute in slot * slot_minutes..(slot + 1) * slot_minutes {
     if coded.day.minutes[minute].main != activity { continue }

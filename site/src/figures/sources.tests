@@ -33,3 +33,8 @@ test "all that the list to check counts as inferred is inferred" {
 test "an unknown slot has no source, even if its time was stated" {
   expect at_one(each("bus 9-10", "juggled 1pm-2pm", "lunch 1:02pm-2pm")) is none
 }
+
+test "a closed slot is inferred, even if its activity has stated minutes in it" {
+  text = "lunch 12:30pm-{each("1pm", "1:04pm")}, bus 1:20pm-2pm"
+  expect source_of(code_diary(text, typical, Settings { closes_holes: true }), 54) == :inferred
+}

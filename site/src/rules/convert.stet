@@ -24,6 +24,9 @@ pub type Conversion {
   claim @minutes.size == 1440 and @slots.size * slot_minutes == 1440
   claim @rounded.size == @slots.size
 
+// Whether this slot is in a small hole that was closed.
+pub fn Conversion.is_closed(self, slot: Int) -> Bool { @slots[slot].main != @rounded[slot].main }
+
 // `sleep` is the activity that's never carried into a small hole.
 pub fn convert(
   timings: [Timing],
