@@ -42,6 +42,7 @@ pub type Change =
   | remove_all
   | set_gap_limit(GapLimit)
   | set_stretching(Bool)
+  | set_hole_closing(Bool)
   | set_start_hour(Hour)
   | save_activity(activity: Activity, replacing: Text?)
   | move_activity(code: Text, before: Text?)
@@ -74,6 +75,7 @@ pub fn Project.apply(edit self, change: Change) {
     :remove_all => @diaries.clear()
     :set_gap_limit(minutes) => @settings.gap_limit = minutes
     :set_stretching(is_on) => @settings.stretches_ends = is_on
+    :set_hole_closing(is_on) => @settings.closes_holes = is_on
     :set_start_hour(hour) => @settings.start_hour = hour
     :save_activity(activity, replacing) => _ = @codebook.save(activity, replacing)
     :move_activity(code, before) => @codebook.move(code, before)

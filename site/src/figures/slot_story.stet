@@ -53,6 +53,8 @@ fn main_story(coded: Coded, slot: Int, codebook: Codebook) -> Text {
   reason: Text = if long_gaps(coded).first_where(it => touches(it.span, slot)) is some(gap) {
     limit = limit_text(gap.limit, codebook)
     "The slot reaches into a gap that’s over {limit}, so it stays unknown."
+  } else if coded.day.is_closed(slot) {
+    "A small hole was closed, so {name} carries on and gains {slot_minutes - held} min."
   } else if shares.count((_, count) => count == held) > 1 {
     "{name} came first, so it wins the tie and gains {slot_minutes - held} min."
   } else {

@@ -86,6 +86,7 @@ test "the page's totals and its download agree with a slow model, on drawn surve
     gap_limit: 10 * rng.below(40),
     stretches_ends: seed % 2 == 1,
     start_hour: seed,
+    closes_holes: seed >= 3,
   }
 
   priority = known.map(it => it.code)
@@ -95,6 +96,7 @@ test "the page's totals and its download agree with a slow model, on drawn surve
   tab.type("Gap limit", "{settings.gap_limit}")
   tab.type("Days start at", time_of(0, settings))
   if settings.stretches_ends { tab.click("Stretch stated ends") }
+  if settings.closes_holes { tab.click("Close small holes") }
   expect tab.is_visible("{days[0].slots.count(it => it.main != unknown)} of 144 slots coded")
   expect rounding_rows(tab) == figures_of(days[..1], priority).map(table_row)
 

@@ -32,6 +32,17 @@ pub view Stretching() {
   </label>
 }
 
+pub view HoleClosing() {
+  <label class="setting" data-tip="Give up to three unknown slots to the activity just before them">
+    <input
+      type="checkbox"
+      checked={state.settings.closes_holes}
+      on.change={state.make(:set_hole_closing(checked))}
+    />
+    "Close small holes"
+  </label>
+}
+
 pub view DayStart() {
   <label class="setting">
     "Days start at"

@@ -8,7 +8,7 @@ import ../figures/bands {
 import ../figures/slot_story { rounded_slots }
 import ../wording { length_text }
 import ./magnifier { Magnifier, Scrubber }
-import ./settings { DayStart, GapSlider, Stretching }
+import ./settings { DayStart, GapSlider, HoleClosing, Stretching }
 import ./strips { DayStrip, HourAxis, fill_of, percent_of_day }
 
 pub view Stages(coded: Coded, codebook: Codebook) {
@@ -48,7 +48,9 @@ pub view Stages(coded: Coded, codebook: Codebook) {
       />
     </Scrubber>
 
-    <Heading number={4} title="Rounded to slots" effect={rounding_effect(@changes)}/>
+    <Heading number={4} title="Rounded to slots" effect={rounding_effect(@changes)}>
+      <HoleClosing/>
+    </Heading>
     <Scrubber slot={edit @slot}>
       <Ticks changes={@changes} codebook={codebook}/>
       <DayStrip
