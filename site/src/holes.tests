@@ -1,10 +1,13 @@
 // Closing small holes, from the text on.
+import random
 import ./coding/phrases { Phrasebook }
 import ./coding/starter { starter_codebook }
 import ./diary { Settings, code_diary }
-import ./diary_helpers { closed_day, timed_day, to_check, typical, typical_but }
+import ./diary_helpers { closed_day, phrasebook, timed_day, to_check, typical, typical_but }
 import ./figures/doubts { Doubt }
 import ./figures/report { rounding_report }
+import ./figures/sources { source_of }
+import ./survey_model { Time, drawn_day, known }
 
 const codebook = starter_codebook()
 const closing = Settings { closes_holes: true }
@@ -135,4 +138,27 @@ test "a gap over the limit that applies to it is never closed, however small it 
 test "a hole stays wholly unknown if only part of it is a gap over the limit" {
   expect closed_day("Breakfast 7-7:30, phoned Mum 7:40-7:42, bus 8-8:30", gap_limit: 10)[1..4]
     == ["07:00 Eating", "07:30 Unknown", "08:00 Travel"]
+}
+
+// The other drawn surveys have long gaps and high limits, and so few holes of each kind.
+test "crowded diaries under low limits agree with the slow model" (seed: u32) {
+  set_time_limit(2m)
+  var rng = random.new(seed)
+  for _ in 0..5 {
+    settings = Settings {
+      gap_limit: rng.below(60),
+      stretches_ends: rng.below(4) == 0,
+      closes_holes: true,
+    }
+
+    day = drawn_day(edit rng, "", known.map(it => it.code), settings, longest_step: 50)
+    coded = code_diary(day.account.text, phrasebook, settings)
+    slots = coded.day.slots.map(slot => Time {
+      main: codebook.code_of(slot.main),
+      secondary: slot.secondary.map(it => codebook.code_of(it)),
+    })
+
+    sources: List<Text> = List.filled_by(144, slot => source_of(coded, slot)?.name else "")
+    expect (day.account.text, slots, sources) == (day.account.text, day.slots, day.sources)
+  }
 }

@@ -30,9 +30,10 @@ pub data Time { main: Text, secondary: List<Text> }
 
 pub data Day { account: Account, minutes: List<Time>, slots: List<Time>, sources: List<Text> }
 
-// `priority` has the known codes, with the highest first.
-pub fn drawn_day(edit rng: random.Rng, name: Str, priority: [Text], settings: Settings) -> Day {
-  stints = drawn_stints(edit rng)
+// `priority` has the known codes, with the highest first. `longest_step` bounds the entries
+// and the gaps between them.
+pub fn drawn_day(edit rng: random.Rng, name: Str, priority: [Text], settings: Settings, longest_step: Int = 500) -> Day {
+  stints = drawn_stints(edit rng, longest_step)
   text = stints.map(stint => told(stint, settings.start_hour * 60)).join(". ")
   placed = stints.map(stint => stretched(stint, stints, settings))
   minutes = List.filled_by(1440, minute => time_at(minute, placed, priority))
@@ -77,23 +78,23 @@ fn source(slot: Int, code: Str, minutes: [Time], stints: [Stint]) -> Text {
 }
 
 // Half of the steps are a few minutes long, so that several entries meet in one slot.
-fn drawn_stints(edit rng: random.Rng) -> List<Stint> {
+fn drawn_stints(edit rng: random.Rng, longest_step: Int) -> List<Stint> {
   choices = known + [uncoded]
   var stints = List<Stint>(), from = rng.below(2) * rng.below(600)
   for _ in 0..rng.below(12) {
     main = copy choices[rng.below(choices.size)]
     asides = rng.sample(choices, rng.below(2) * rng.below(3))
-    to = min(from + 1 + drawn_step(edit rng), 1440)
+    to = min(from + 1 + drawn_step(edit rng, longest_step), 1440)
     stints.push(Stint { main, asides, from, to })
-    from = (if rng.below(3) == 0 { from } else { to }) + rng.below(2) * drawn_step(edit rng)
+    from = (if rng.below(3) == 0 { from } else { to }) + rng.below(2) * drawn_step(edit rng, longest_step)
     if from >= 1440 { break }
   }
 
   stints
 }
 
-fn drawn_step(edit rng: random.Rng) -> Int {
-  rng.below(if rng.below(2) == 0 { 12 } else { 500 })
+fn drawn_step(edit rng: random.Rng, longest: Int) -> Int {
+  rng.below(if rng.below(2) == 0 { 12 } else { longest })
 }
 
 fn told(stint: Stint, day_start: Int) -> Text {
