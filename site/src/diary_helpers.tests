@@ -50,7 +50,11 @@ pub fn timed_day(
 }
 
 // As `timed_day`, with small holes closed.
-pub fn closed_day(text: Str, phrases: Phrasebook = typical, gap_limit: GapLimit = 240) -> List<Text> {
+pub fn closed_day(
+  text: Str,
+  phrases: Phrasebook = typical,
+  gap_limit: GapLimit = 240,
+) -> List<Text> {
   runs_of(code_diary(text, phrases, Settings { gap_limit, closes_holes: true }).day.slots)
 }
 

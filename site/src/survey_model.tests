@@ -32,7 +32,13 @@ pub data Day { account: Account, minutes: List<Time>, slots: List<Time>, sources
 
 // `priority` has the known codes, with the highest first. `longest_step` bounds the entries
 // and the gaps between them.
-pub fn drawn_day(edit rng: random.Rng, name: Str, priority: [Text], settings: Settings, longest_step: Int = 500) -> Day {
+pub fn drawn_day(
+  edit rng: random.Rng,
+  name: Str,
+  priority: [Text],
+  settings: Settings,
+  longest_step: Int = 500,
+) -> Day {
   stints = drawn_stints(edit rng, longest_step)
   text = stints.map(stint => told(stint, settings.start_hour * 60)).join(". ")
   placed = stints.map(stint => stretched(stint, stints, settings))
@@ -61,7 +67,10 @@ fn with_holes_closed(voted: [Text], is_blanked: [Bool], stints: [Stint]) -> List
       if before == unknown or voted[to] == unknown { continue }
       if voted[from..to].any(code => code != unknown) { continue }
       if name_of(before) == "Sleep" or is_blanked[from..to].has(true) { continue }
-      if stints.any(it => it.main == uncoded and it.from < to * 10 and from * 10 < it.to) { continue }
+      if stints.any(it => it.main == uncoded and it.from < to * 10 and from * 10 < it.to) {
+        continue
+      }
+
       mains[from..to].fill(before)
     }
   }
@@ -86,7 +95,8 @@ fn drawn_stints(edit rng: random.Rng, longest_step: Int) -> List<Stint> {
     asides = rng.sample(choices, rng.below(2) * rng.below(3))
     to = min(from + 1 + drawn_step(edit rng, longest_step), 1440)
     stints.push(Stint { main, asides, from, to })
-    from = (if rng.below(3) == 0 { from } else { to }) + rng.below(2) * drawn_step(edit rng, longest_step)
+    from = (if rng.below(3) == 0 { from } else { to })
+      + rng.below(2) * drawn_step(edit rng, longest_step)
     if from >= 1440 { break }
   }
 

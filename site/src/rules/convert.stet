@@ -53,7 +53,34 @@ pub fn convert(
     )
   }
 
-  // No minute of a gap that's longer than its limit is filled in, not even by rounding.
+  spec stays_open =
+    kept_open(result.rounded, timings, result.windows, result.placements, activities, gap_limit)
+  claim result.slots
+    == if closes_holes {
+      close_holes(result.rounded, result.minutes, stays_open, sleep)
+    } else {
+      result.rounded
+    }
+
+  // Closing holes recodes no slot, adds no sleep, and hides nothing that's still to be coded.
+  claim every slot in 0..day_slots {
+    if result.rounded[slot].main is not none or result.slots[slot].main == sleep {
+      result.slots[slot] == result.rounded[slot]
+    }
+  }
+
+  claim every entry, placement in result.placements {
+    every minute in 0..day_minutes {
+      if placement.covers(minute)
+          and activities[entry].has_main_words
+          and activities[entry].main is none {
+        result.slots[minute / slot_minutes] == result.rounded[minute / slot_minutes]
+      }
+    }
+  }
+
+  // No minute of a gap that's longer than its limit is filled in, not even by rounding or by
+  // closing a small hole.
   claim every from in 0..day_minutes {
     every to in 0..=day_minutes {
       every minute in from..to {
@@ -99,13 +126,12 @@ pub fn convert(
   minutes = minutes_from(placements, activities)
   rounded = slots_from(minutes, timings, windows, gap_limit)
   slots = if closes_holes {
-    stays_open = List.filled_by(day_slots, slot => {
-      rounded[slot].main is none
-        and (touches_long_gap(timings, windows, slot, gap_limit)
-          or has_uncoded_time(placements, activities, slot))
-    })
-
-    close_holes(rounded, minutes, stays_open, sleep)
+    close_holes(
+      rounded,
+      minutes,
+      kept_open(rounded, timings, windows, placements, activities, gap_limit),
+      sleep,
+    )
   } else {
     copy rounded
   }
@@ -134,6 +160,24 @@ pub fn convert(
   }
 
   Conversion { windows, placements, minutes, rounded, slots }
+}
+
+// With the box ticked or not, all that comes before closing the holes is the same.
+pub proof fn closing_comes_last(
+  timings: [Timing],
+  activities: [Activities],
+  gap_limit: Int,
+  stretches_ends: Bool,
+  sleep: Rank?,
+) {
+  require activities.size == timings.size
+
+  spec open = convert(timings, activities, gap_limit, stretches_ends, false, sleep)
+  spec closed = convert(timings, activities, gap_limit, stretches_ends, true, sleep)
+  claim closed.placements == open.placements and closed.minutes == open.minutes
+  claim every slot in 0..day_slots {
+    if open.slots[slot].main is not none { closed.slots[slot] == open.slots[slot] }
+  }
 }
 
 // A window that reaches into a gap holds all of it, and has no higher limit than the gap has.
@@ -226,6 +270,32 @@ fn touches_long_gap(timings: [Timing], windows: [Window?], slot: Int, gap_limit:
   }
 
   false
+}
+
+// The unknown slots that keep a hole open: those that reach into a long gap, and those in which an
+// entry with no code has any time.
+fn kept_open(
+  slots: [Doing],
+  timings: [Timing],
+  windows: [Window?],
+  placements: [Placement],
+  activities: [Activities],
+  gap_limit: Int,
+) -> List<Bool> {
+  require slots.size == day_slots and activities.size == placements.size
+  claim result.size == day_slots
+  claim every slot in 0..day_slots {
+    result[slot]
+      == (slots[slot].main is none
+        and (touches_long_gap(timings, windows, slot, gap_limit)
+          or has_uncoded_time(placements, activities, slot)))
+  }
+
+  List.filled_by(day_slots, slot => {
+    slots[slot].main is none
+      and (touches_long_gap(timings, windows, slot, gap_limit)
+        or has_uncoded_time(placements, activities, slot))
+  })
 }
 
 fn has_uncoded_time(placements: [Placement], activities: [Activities], slot: Int) -> Bool {

@@ -112,6 +112,12 @@ pub fn round_slot(minutes: [Doing], touches_long_gap: Bool) -> Doing {
 
 // A slot's secondary activities come from its own minutes, however it got its main one.
 pub fn slot_with(main: Rank?, minutes: [Doing]) -> Doing {
+  claim result.main == main and is_in_priority_order(result.secondary)
+  claim every activity: Rank {
+    result.secondary.has(activity)
+      == (main != activity and any doing in minutes { is_alongside(doing, activity, main) })
+  }
+
   Doing { main, secondary: alongside(minutes, main) }
 }
 
