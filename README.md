@@ -67,7 +67,7 @@ Elsewhere in this file, "the limit" is the one that applies by these rules.
 
 ### Small holes
 
-"Close small holes", beside the fourth strip, is off at first and in projects saved before it. It applies to every diary, and is saved and undone like the other settings. A small hole is a run of one, two or three unknown slots with a coded slot on each side.
+"Close small holes", beside the fourth strip, is off at first and in projects saved before it. It applies to every diary, and is saved and undone like the other settings. A small hole is a run of one, two or three unknown slots with a coded slot on each side. Holes are closed last, after rounding, so what this file says of an entry's time doesn't count them.
 
 - **Its slots take the main activity of the slot just before it,** even if a usual length ended that activity, and whatever that activity's own limit. That slot's secondary activities aren't copied. A closed slot has those of its own minutes, as any slot with that main activity would.
 - **These stay wholly unknown:** a longer run, one at either end of the day, a hole straight after sleep (the code of "slept"), a hole in which an entry with no code yet has any time, and one that [reaches into a gap over its limit](#one-open-question).
@@ -122,7 +122,7 @@ These proofs start from entries whose times and codes have been read, and hold f
 
 - **Every diary covers exactly 1,440 minutes,** in 144 slots that each have one main activity or an unknown.
 - **An overlapped activity is kept as secondary.** In each minute the main activity is the highest in priority, leaving aside what came after "while", and every other coded activity is secondary. One that's secondary for even a minute is in that minute's slot, as secondary or as main. A slot lists its secondary activities once each, in order of priority.
-- **A gap longer than the limit that applies to it is never filled in.** That's the highest limit of its windows, or else the slider's, and each window has the limit [given above](#usual-lengths-and-own-limits). Its minutes have no activity, and every slot that it touches has an unknown main activity. A gap is a stretch that no entry with both a start and an end covers, and inside which the diary gives no time, either outright or by a length. This proof [stops at the reader](#where-the-proofs-stop).
+- **A gap longer than the limit that applies to it is never filled in.** That's the highest limit of its windows, or else the slider's, and each window has the limit [given above](#usual-lengths-and-own-limits). Its minutes have no activity, and every slot that it touches has an unknown main activity, even when small holes are closed. A gap is a stretch that no entry with both a start and an end covers, and inside which the diary gives no time, either outright or by a length. This proof [stops at the reader](#where-the-proofs-stop).
 - **Stretching aside, no entry in a window outlasts its usual length,** unless it stated a length. A window that's over its limit gives no time, unless an interruption has been ended first.
 - **An interruption fills no gap.** It had only a start, gets no more than its usual length, and is never stretched. It lies wholly inside an entry with both ends, which is checked on every call. The test for an interruption, and the end that it gives, are proved to follow the rule above. That every entry which passes that test is then given its end is only tested.
 - **With neither setting on any activity,** the slider's is the only limit, no share is shortened and nothing is an interruption.
@@ -132,8 +132,9 @@ These proofs start from entries whose times and codes have been read, and hold f
 - **No entry's inferred time takes over an hour from stated activities without being listed** to check. Telling which time is inferred, and whether a given minute was taken, is only tested.
 - **Entries with no time between them share their gap.** If it's within the limit, and holds their stated lengths and a minute for each of the others, each gets its length or an even part of the rest, to within a minute. One whose part would be over its usual length gets just that length, which is never more than an even part then is. The shares keep the written order, never overlap, and leave nothing between neighbors, except for the remainder before an entry that keeps its own end.
 - **"Stretch stated ends" stretches an end over the whole gap after it,** if the entry has some time, the gap is within both its limit and the slider's, and no other entry was to be placed there. It moves only a stated end, by no more than either limit, and into no minute that an entry would have had without it. It leaves alone an end that the reader marked as not going on, as it does a sleep that a waking ends. That marking is only tested.
-- **A slot that touches no long gap goes to whatever holds the most of its minutes,** which may be unknown. A tie goes to what came first.
-- **The report's lines are right.** Each has its activity's minutes before rounding, gained, lost and in slots, and its secondary minutes before and after, summed over the diaries. Those before, plus those gained, less those lost, are those in its slots. No activity of the codebook is listed twice, or left out unless all its figures are zero.
+- **A slot that touches no long gap goes to whatever holds the most of its minutes,** which may be unknown, unless it's in a hole that's closed. A tie goes to what came first.
+- **"Close small holes" closes every small hole but the [exceptions](#small-holes), and changes no other slot.** Each closed slot gets the main activity from just before the hole, and secondary activities from its own minutes alone. Unticked, it changes nothing. Ticked, it changes no minute and no slot that had a main activity, adds no sleep, and fills no slot in which an uncoded main phrase has time. Finding the code of "slept", and telling whether an entry has a main phrase, are only tested.
+- **The report's lines are right.** Each has its activity's minutes before rounding, gained, lost and in slots, and its secondary minutes before and after, summed over the diaries. Those before, plus those gained, less those lost, are those in its slots, with small holes closed or not. No activity of the codebook is listed twice, or left out unless all its figures are zero.
 - **No two activities share a code,** and no change gives two diaries the same id. A saved project's codes are checked as it's loaded, and its ids aren't.
 
 ### Where the proofs stop
@@ -153,8 +154,8 @@ The proofs are about calls that return. That no text makes the page panic is onl
 - **On drawn diaries, from the text on:** that told times stand and long gaps stay unknown, with starts, ends, lengths, wakings and joins mixed at random (`reading/entries.tests`), the rules on wakings, the 24-hour clock, ends that are told twice, asides with times of their own, lunches and distances. Also what's listed to check: each entry that gets no time, other than a bare waking, each time with no words, each long entry whose start and end were told of different things, starts in the small hours, ranges that end as they start, and secondary activities with no main one.
 - **On drawn diaries and timings, against a slow model** (`window_model.tests`): where each entry goes, with naps, interruptions and stretching, each long gap and its limit, and which remainders are listed. The model has no stated lengths, joins or asides.
 - **On drawn surveys, in each layout:** that pasting gives back the same diaries, also with headers to skip. With the first box ticked, two labeled respondents never share a diary.
-- **On drawn surveys, against a slow model** (`survey_model.tests`): all four exports with each slot's source, the tempogram's counts, the last two strips and their ticks. The model's entries all have both ends. Six such surveys are also pasted into the page, whose totals, tables and download are read back.
-- **On examples:** the rest of reading, including "while", finding phrases, the codebook's file, typical timings, what's said to have been assumed, the source of time that's inferred other than by stretching, the browser's storage, Undo and the rest of what's drawn.
+- **On drawn surveys, against a slow model** (`survey_model.tests`): all four exports with each slot's source, the tempogram's counts, the last two strips and their ticks. It closes small holes too, and `holes.tests` tries it on crowded diaries under low limits. The model's entries all have both ends. Six such surveys are also pasted into the page, whose totals, tables and download are read back.
+- **On examples:** the rest of reading, including "while", finding phrases, the codebook's file, typical timings, what's said to have been assumed or closed, the source of time that's inferred other than by stretching or closing a hole, the browser's storage, Undo and the rest of what's drawn.
 
 ## Choices where the brief is silent
 
