@@ -118,36 +118,42 @@ Besides phrases with no code, times that couldn't be read or have no words, entr
 
 ## The rules, and what's proved
 
-These proofs start from entries whose times and codes have been read, and hold for any such entries and any settings. That each entry is given its main activity's usual length and own limit, and telling a nap, are only tested.
+These proofs start from entries whose times and codes have been read, and hold for any such entries and any settings. **They don't say that the text was read rightly, or that the page and the exports show what was worked out.** A misread diary meets every rule here, and may have nothing listed to check, so look at "How it was read". [More is left out](#where-the-proofs-stop).
+
+An aside is what an entry says went on at the same time, as after "while". A gap is a stretch that no entry with both ends covers, and inside which the diary gives no time, outright or by a length. Windows, limits and interruptions are [explained above](#usual-lengths-and-own-limits).
 
 - **Every diary covers exactly 1,440 minutes,** in 144 slots that each have one main activity or an unknown.
-- **An overlapped activity is kept as secondary.** In each minute the main activity is the highest in priority, leaving aside what came after "while", and every other coded activity is secondary. One that's secondary for even a minute is in that minute's slot, as secondary or as main. A slot lists its secondary activities once each, in order of priority.
-- **A gap longer than the limit that applies to it is never filled in.** That's the highest limit of its windows, or else the slider's, and each window has the limit [given above](#usual-lengths-and-own-limits). Its minutes have no activity, and every slot that it touches has an unknown main activity, even when small holes are closed. A gap is a stretch that no entry with both a start and an end covers, and inside which the diary gives no time, either outright or by a length. This proof [stops at the reader](#where-the-proofs-stop).
-- **Stretching aside, no entry in a window outlasts its usual length,** unless it stated a length. A window that's over its limit gives no time, unless an interruption has been ended first.
-- **An interruption fills no gap.** It had only a start, gets no more than its usual length, and is never stretched. It lies wholly inside an entry with both ends, which is checked on every call. The test for an interruption, and the end that it gives, are proved to follow the rule above. That every entry which passes that test is then given its end is only tested.
-- **With neither setting on any activity,** the slider's is the only limit, no share is shortened and nothing is an interruption.
-- **Counting out lengths makes up no time.** A time is added only to make an entry as long as it said, or to reach the day's edge. It's counted from the entry's own time, or else from a neighbor's, which may be an interruption's end, or from the end of whatever was still going on then. So it can shorten a gap from either end, but never splits one.
-- **Stated times stand.** An entry with both ends keeps them, apart from stretching, and its activity is main or secondary in every minute between them.
-- **Missing times are inferred whenever the limit allows.** An entry with only a start, and no entry without a start directly after it, runs to the following start. One with only an end runs from the end of the entry before it, if that has an earlier one, or from the day's start if it's the first. It then also waits for any earlier entry with both ends that finishes before it does, so in "worked 9-5, lunch 1-2, home at 5:40" the journey starts at 5. Otherwise either may overlap an entry that has both ends. With a usual length, either keeps its own time and runs for no longer than that.
-- **No entry's inferred time takes over an hour from stated activities without being listed** to check. Telling which time is inferred, and whether a given minute was taken, is only tested.
-- **Entries with no time between them share their gap.** If it's within the limit, and holds their stated lengths and a minute for each of the others, each gets its length or an even part of the rest, to within a minute. One whose part would be over its usual length gets just that length, which is never more than an even part then is. The shares keep the written order, never overlap, and leave nothing between neighbors, except for the remainder before an entry that keeps its own end.
-- **"Stretch stated ends" stretches an end over the whole gap after it,** if the entry has some time, the gap is within both its limit and the slider's, and no other entry was to be placed there. It moves only a stated end, by no more than either limit, and into no minute that an entry would have had without it. It leaves alone an end that the reader marked as not going on, as it does a sleep that a waking ends. That marking is only tested.
-- **A slot that touches no long gap goes to whatever holds the most of its minutes,** which may be unknown, unless it's in a hole that's closed. A tie goes to what came first.
-- **"Close small holes" closes every small hole but the [exceptions](#small-holes), and changes no other slot.** Each closed slot gets the main activity from just before the hole, and secondary activities from its own minutes alone. Unticked, it changes nothing. Ticked, it changes no minute and no slot that had a main activity, adds no sleep, and fills no slot in which an uncoded main phrase has time. Finding the code of "slept", and telling whether an entry has a main phrase, are only tested.
-- **The report's lines are right.** Each has its activity's minutes before rounding, gained, lost and in slots, and its secondary minutes before and after, summed over the diaries. Those before, plus those gained, less those lost, are those in its slots, with small holes closed or not. No activity of the codebook is listed twice, or left out unless all its figures are zero.
+- **An overlapped activity is kept as secondary.** In each minute the main activity is the highest in priority that isn't an aside, and every other coded activity is secondary. One that's secondary for even a minute is in that minute's slot, as secondary or as main. A slot lists its secondary activities once each, in order of priority.
+- **A gap longer than its limit is never filled in.** Its minutes have no activity, and every slot that it touches has an unknown main activity, even when small holes are closed. This is proved only of the [gaps that reading leaves](#where-the-proofs-stop).
+- **Stated times stand, before rounding.** An entry with both ends keeps them, apart from stretching, and its activity is main or secondary in every minute between them. Rounding can still leave a short one out of the slots.
+- **An entry with only a start runs to the following start,** if the limit allows and it doesn't share its window. A usual length may end it sooner.
+- **An entry with only an end runs from the end of the entry before,** if that has an earlier one and the limit allows. The first entry runs from the day's start. It also waits for any earlier entry with both ends that finishes before it does, so in "worked 9-5, lunch 1-2, home at 5:40" the journey starts at 5. A usual length may start it later.
+- **Entries with no time between them share their window,** if it's within the limit and holds their stated lengths and a minute for each of the others. Each gets its stated length, or else an even part of the rest, to within a minute. One with a shorter usual length gets just that. The shares keep the written order and never overlap. They leave nothing between them, except what usual lengths leave before an entry that keeps its own end.
+- **A window that's over its limit gives its entries no time.** An interruption gets its end first, and so has no window.
+- **No entry in a window outlasts its usual length,** unless it stated a length or is stretched.
+- **An interruption fills no gap.** It had only a start, gets no more than its usual length, and is never stretched. That it lies wholly inside an entry with both ends is checked on every call. The test for an interruption, and the end that it gives, are proved to follow the rule above. That just the entries which pass it get that end is only tested.
+- **If no activity has a usual length or an own limit,** the slider's is the only limit, no share is shortened and nothing is an interruption.
+- **Counting out lengths makes up no time.** A start or an end is added only to make an entry as long as it said, or to reach the day's edge. It's counted from the entry's own time, a neighbor's, or the end of whatever was still going on then. So it can shorten a gap from either end, but never splits one.
+- **Inferred time may overlap an entry with both ends, but is listed to check if it takes over an hour from such entries as the main activity.** Telling which time is inferred, and whether a given minute was taken, is only tested.
+- **"Stretch stated ends" stretches an end over the whole gap after it,** if the entry has some time, the gap is within both its limit and the slider's, and no other entry was to be placed there. It moves only an end that was stated or follows from a stated length, by no more than either limit, and takes no minute that an entry would have had without it. That sleep isn't stretched past a waking is only tested.
+- **A slot goes to whatever holds the most of its minutes,** which may be unknown, unless it touches a long gap or is in a hole that's closed. A tie goes to what came first.
+- **"Close small holes" closes every small hole but the [exceptions](#small-holes), and changes no other slot.** A closed slot gets the main activity from just before the hole, and secondary activities from its own minutes alone. The day before rounding doesn't change, and nor does a slot that had a main activity. No slot becomes sleep, and none is filled where an uncoded main phrase has time. Unticked, it changes nothing. Which other entries keep a hole open, and finding the code of "slept", are only tested.
+- **The rounding report adds up.** Each line has its activity's minutes before rounding, gained, lost and in slots, and its secondary minutes before and after, summed over the diaries. Those before, plus those gained, less those lost, are those in its slots, with small holes closed or not. No activity is listed twice, or left out unless all its figures are zero.
 - **No two activities share a code,** and no change gives two diaries the same id. A saved project's codes are checked as it's loaded, and its ids aren't.
 
 ### Where the proofs stop
 
-**The gap rule is proved only after the reader has joined entries, added getting up and carried an entry on through its aside.** Whatever the reader takes for one entry's start and end is never seen as a gap, however long it is. That it parts a start and an end told of different things is only tested. It takes an end for the whole entry's if a comma sets it off, or with no "while" or "and", as in "worked from 9 with the radio on until 5".
+**Reading can hide a gap.** It joins entries, adds getting up and carries an entry on through its aside, all before the gap rule applies. Whatever it takes for one entry's start and end is never seen as a gap, however long it is. That it parts a start and an end told of different things is only tested. It takes an end for the whole entry's if a comma sets it off, or with no "while" or "and", as in "worked from 9 with the radio on until 5".
 
-Three of the reader's steps have proofs of their own. Finding the words and times that they're given, and putting their results together, is only tested.
+That each entry is given its main activity's usual length and own limit, and telling a nap, are only tested.
 
-- Choosing a.m. or p.m. makes up no time. Each is one that a clock in the entry shows, follows from its length, or is an edge of the day. An aside with no start of its own gets its entry's, and no other. That the right half of the day is chosen is only tested.
-- Once the text is cut into entries, one gets its end from the next only if it has no clock time for an end, and they have the same code or say "started" and "finished". A join never lengthens an entry with a start and a length, and never merges "finished work at 5" or "home at 5" into an entry with another code. That entries are joined whenever they should be is only tested.
-- Getting up is added only at a waking that some start follows within 30 minutes, and is given no end, so the gap rule applies to it. That it then takes no more than 30 minutes is only tested.
+Three steps of reading have proofs of their own. Finding the words and times that they're given, and putting their results together, is only tested.
 
-The proofs are about calls that return. That no text makes the page panic is only tested.
+- **Choosing a.m. or p.m. by the story's order makes up no time.** Each time is one that the entry gives, follows from its length, or is an edge of the day. An aside with no start of its own gets its entry's, and no other. That the right half of the day is chosen is only tested, as is all choosing by words such as "lunch" and "tonight", by a range's other end or by the 24-hour clock.
+- **An entry gets its end from the next one only if it has no clock time for an end,** and the two have the same code or say "started" and "finished". A join never lengthens an entry with a start and a length, and never merges "finished work at 5" or "home at 5" into an entry with another code. That entries are joined whenever they should be is only tested.
+- **Getting up is added only at a waking that some start follows within 30 minutes.** It's given no end, so the gap rule applies to it. That it then takes no more than 30 minutes is only tested.
+
+The proofs say nothing of a crash or a hang. That no text causes one is only tested.
 
 ### What's only tested
 
