@@ -66,3 +66,89 @@ README.md names or implies each of these. I tried them, and each can put wrong s
 - **Should a title need more than a lack of codes?** A pasted diary whose first line is `Woke up` or `Juggled` takes that as its name, and loses the entry.
 
 README.md's open question, on a small hole that's a gap over the limit, is still open.
+
+## 2027-01-09, a second look at the same code (f187e55)
+
+I looked where the first review didn't: other day starts, entries past the day's end, how sentences are linked, spreadsheets with more columns, opened files, two tabs and damaged storage. That took about 200 more diaries and 35 pasted layouts. For the samples, the four exports agree with each other and add up at every day start. Damaged work is kept in storage, and nothing panicked. With 418 activities and 1,000 diaries, the report takes 6 s and its download 10 s.
+
+### Bugs, worst first
+
+These are numbered on from the first review's. Each was seen on the released page in Chromium, with the starter's codes and first settings unless it says otherwise. "In the day" means between `Up at 7, breakfast 7:30-8, ` and `, bed at 10 for the night`. "No warning" is as above.
+
+8. **What starts after the day's end is put back into the day.**
+   - Input: set "Days start at" to 00:00, and write `Slept 11 to 7, breakfast 7:30-8, work 9-5, dinner 6-7, TV 7-11, bed at midnight for the night`.
+   - Right: Sleep 00:00–07:00 and no more. The bedtime comes after the TV, so it's outside the diary day.
+   - Got: Sleep for all 24 hours, as main in every gap and as secondary to everything else, with no warning. Ending with `bed at 12:30, up at 7` gives sleep from 12:30 to 19:00. At that setting, this is any respondent who goes to bed at midnight or later.
+   - It happens with the first settings too. `Up at 7, breakfast 7:30-8, work 9-5, dinner 6-7, pub 7-2, bed at 4am for the night` is also 24 hours of sleep, with no warning. With `bed at 5`, the sleep starts at 17:00.
+
+9. **"After work, I …" adds work that nobody did.**
+   - Input, in the day: `work 9-5. After work, I went to the gym until 8. Dinner 8-9, TV 9-10`
+   - Right: Paid work until 17:00 and Exercise 17:00–20:00, as without the comma. README.md says that such an opening doesn't count.
+   - Got: Paid work until 18:30, then Exercise, with no warning.
+   - After `work 9-5, dinner 6-7.`, the sentence `Before bed, I read until 10` gives Sleep 19:00–20:30. `When I finished dinner I watched TV until 10` gives Eating until 22:00, and no TV. Neither gets a warning.
+
+10. **"At the same time" is put at another time.**
+    - Input, in the day: `cooked 8-9 and minded the baby at the same time, work 12-6, TV 6-10`
+    - Right: Childcare as secondary 08:00–09:00, as when a full stop comes before "work". Keeping such activities apart is the point of SPEC.md.
+    - Got: Childcare as secondary to the work, 12:00–18:00, and none with the cooking. "And had the radio on in the background" moves the same way.
+    - `cooked 8-9 and at the same time minded the baby` gives Childcare as the main activity 09:00–12:00. `cooked 8-9. While cooking I listened to the radio.` gives Radio & music 09:00–12:00, with three more hours of Cooking as secondary. None gets a warning.
+
+11. **The time at which something ended is taken for its start.**
+    - Input: each of these, in the day.
+    - Right: as below, or else a place on the list. None gets a warning.
+
+    | Entries | Right | Got |
+    |-|-|-|
+    | `work 9-5, got home from work at 6, dinner 7-8, TV 8-10` | Travel 17:00–18:00, as with "got home at 6" | Paid work 18:00–19:00, and no Travel |
+    | `work at 9, but finished work at 12, lunch 2-3, TV 3-10` | Paid work until 12:00, as without "but" | Paid work until 14:00. So it is with "stopped work at 12" and "work finished at 12" |
+    | `worked until lunch at 12, gym 2-3, TV 3-10` | Paid work 08:00–12:00 | Paid work 12:00–14:00, and no Eating |
+    | `laundry before 9am, work 11-5, TV 5-10` | Housework that ends by 09:00 | Housework 09:00–11:00 |
+
+12. **A leading zero makes a time a.m., though the diary isn't on the 24-hour clock.**
+    - Input, in the day: `work 09:00-05:00, dinner 6-7, TV 7-10`
+    - Right: Paid work 09:00–17:00, as with `9:00-5:00`. README.md says that a time with no am or pm goes by the story's order, unless all are written like `09:00` and one is 13:00 or later.
+    - Got: Paid work from 09:00 to 04:00, with the TV and the night's sleep as secondary, and no warning. With every time written that way, dinner is at six in the morning and bed at ten in the morning.
+
+13. **What a respondent says they didn't do is coded as done.**
+    - Input: `Up at 7, no breakfast, work 9-5, TV 5-10, bed at 10 for the night`
+    - Right: no Eating, or else a place on the list.
+    - Got: Eating 07:00–09:00, with no warning. In the day, `didn't start work until 11, lunch 1-2, work 2-6, TV 6-10` gives Paid work 08:00–11:00 and none from 11:00, again with no warning.
+
+14. **An activity that follows "finished … and" is lost.**
+    - Input, in the day: `work 9-5, dinner at 6, at 7 finished dinner and watched TV`
+    - Right: TV & screens 19:00–22:00, as with "finished dinner at 7 and watched TV".
+    - Got: 19:00–22:00 unknown, no TV even as secondary, and no warning.
+
+15. **A spreadsheet's cells run together.**
+    - Input: paste `Ana⇥breakfast at 7⇥shower⇥bus at 8⇥work 9-12`.
+    - Right: Eating 07:00–07:30, Washing & dressing 07:30–08:00 and Travel 08:00–09:00, as with commas between the entries.
+    - Got: Eating 07:00–08:00, Washing & dressing 08:00–09:00 and no Travel. Only the empty rest of the day is listed.
+    - A column of episode numbers moves a day by twelve hours. The rows `Ana⇥1⇥7:00⇥7:30⇥breakfast`, `Ana⇥2⇥7:30⇥8:00⇥bus` and `Ana⇥3⇥8:00⇥12:00⇥work` give breakfast at 19:00. The list says that "1" doesn't say what was done.
+
+16. **A label under a `# Name` heading takes the diary from its respondent.**
+    - Input: paste the three lines `# Ana`, `Day: Tuesday` and `up at 7, work 9-5`, and then the like for Bo.
+    - Right: two diaries, Ana's and Bo's. README.md says that `Name:` begins none "in the middle of a day that began some other way".
+    - Got: four. Ana's and Bo's are empty, and their days are both named "Day". README.md's own `Note: felt ill` splits a `# Ana` diary too, if a blank line comes before it. The preview shows both.
+
+17. **A first night is put in the daytime, and the day moves by twelve hours.**
+    - Input: `Slept 8:30 to 6, breakfast 6:30-7, work 7-3, TV 3-9, bed at 9 for the night`
+    - Right: Sleep until 06:00 and Paid work 07:00–15:00, as with "Slept 9 to 6". README.md says that such a first entry is the night before.
+    - Got: Sleep 08:30–18:00 and Paid work 19:00–03:00. Three things are listed, but not the sleep. Opening with `Lights out at 11, up at 7` or `Bed at 3, up at 9` does the same.
+
+18. **"13.30 hrs" is a length of over thirteen hours.**
+    - Input, in the day: `work 9-12, lunch 12-1, 13.30 hrs gym, TV 3-10`
+    - Right: Exercise 13:30–15:00, as with "13:30 hrs". README.md gives `7.30` as a start.
+    - Got: Exercise 13:00–02:20. The TV and the bedtime are listed, but not the gym. "09.30 hrs" is a length too.
+
+### For the owner to decide
+
+I tried each of these. README.md names the first two.
+
+- **Should two entries with the same phrase be joined over any gap?** In the day, `drove to work at 8, drove home until 6, TV 6-10` is ten hours of Travel under a four-hour limit. It's exported as "stated", with no warning.
+- **Should a blank line end a `Name:` diary?** `Ana: up at 7, work 9-5`, a blank line and `breakfast 8-9, TV 9-12` are one diary, with the second breakfast at 20:00 and no warning.
+- **Should a second activity that isn't kept be listed?** These lose it with no warning: `cooked 8-9 as I listened to the radio`, and the uncoded half of `while minding the baby and juggling`. So does a spreadsheet's column of secondary activities, as in `Ana⇥7:00⇥8:00⇥cooking⇥radio`.
+- **Should a break's length be the whole entry's?** `work from 9 with a 20 minute break, lunch 12-1` is 20 minutes of work, with no warning.
+- **Should a range of nearly 24 hours be listed?** The slip `gym 10am-9:30am` is Exercise until 04:00, over the night's sleep, with no warning.
+- **Should one line with no tab stop a paste from being a spreadsheet?** A title above 3,000 rows makes them one diary, as the preview shows. Adding it froze the page for 54 s, and so did reloading.
+- **Should an activity's dialog overwrite another tab's change?** With Exercise open in one tab, a phrase that's added to it in another is lost when the first saves a new color.
+- **Should every file that can't be read be named?** Of a UTF-16 file and a Latin-1 file opened together, both are left out, and only the last is named.
