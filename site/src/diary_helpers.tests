@@ -1,6 +1,6 @@
 import ./coding/phrases { Phrasebook }
 import ./coding/starter { starter_codebook }
-import ./diary { Coded, Settings, code_diary }
+import ./diary { Coded, Hour, Settings, code_diary }
 import ./figures/doubts { Doubt, doubts }
 import ./rules/day { Doing }
 import ./rules/habits { GapLimit, UsualLength }
@@ -14,11 +14,16 @@ pub fn day_of(text: Str, gap_limit: GapLimit = 240, stretches_ends: Bool = false
   runs_of(code_diary(text, phrasebook, Settings { gap_limit, stretches_ends }).day.slots)
 }
 
-fn runs_of(slots: [Doing]) -> List<Text> {
+// As `day_of`, for days that start at this hour.
+pub fn day_from(start_hour: Hour, text: Str) -> List<Text> {
+  runs_of(code_diary(text, phrasebook, Settings { start_hour }).day.slots, start_hour * 60)
+}
+
+fn runs_of(slots: [Doing], day_start: Int = 240) -> List<Text> {
   var runs = List<Text>()
   for at, slot in slots {
     if slots.get(at - 1) == slot { continue }
-    runs.push("{clock_text(at * 10, 240)} {names_in(slot)}")
+    runs.push("{clock_text(at * 10, day_start)} {names_in(slot)}")
   }
 
   runs
