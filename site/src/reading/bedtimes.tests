@@ -1,5 +1,7 @@
-import ../diary { Settings }
-import ../diary_helpers { day_from, day_of, to_check }
+import ../diary { Hour, Settings, code_diary }
+import ../diary_helpers {
+  day_from, day_of, done_between, exactly, loosely, phrasebook, pick, to_check,
+}
 
 test "a bedtime at midnight is outside a day that starts at midnight" {
   bedtime = each("bed at midnight for the night", "bed at 12:30, up at 7")
@@ -22,4 +24,70 @@ test "a bedtime after a late night gets time only before the day's end" {
   expect day_of("{told}, {late}") == day and to_check("{told}, {late}") == [:outside_day(late)]
   expect day_of("{told}, bed at 3 for the night") == day + ["03:00 Sleep"]
   expect to_check("{told}, bed at 3 for the night") == []
+}
+
+// From midnight to 6 a.m.
+type Bedtime = Int where 1440 <= it <= 1800
+
+const daytime = "slept 11pm-7am, work 9am-5pm"
+
+// Something that's told of the evening, and is over by midnight.
+const evenings: List<Text> = [
+  "tv 7-11",
+  "dinner 6-7",
+  "read at 8 for 2 hours",
+  "gym 6pm-7pm, lunch 12-1",
+  "read 5pm-5:30 while listening to music until 8pm",
+]
+
+test "a bedtime in the coming night changes nothing before it, and is listed if it gets no time" (
+  drawn: Bedtime,
+  start_hour: Hour,
+  evening: u8,
+) {
+  set_time_limit(2m)
+  (settings, day_end) = (Settings { start_hour }, 1440 + 60 * start_hour)
+  bedtime = each(drawn, day_end)
+  time = each(exactly(bedtime), loosely(bedtime))
+  night = each(
+    "bed at {time} for the night",
+    "bed at {time}, up at 9",
+    "went to bed tonight at {time}, up at 9am",
+    "dozed off at {time}, slept until 9",
+    "slept {time}-9",
+    "asleep at {time} for 8 hours",
+  )
+
+  day = "{daytime}, {pick(evenings, evening)}"
+  (before, after) =
+    (code_diary(day, phrasebook, settings), code_diary("{day}, {night}", phrasebook, settings))
+  expect done_between(after, 0, bedtime) == done_between(before, 0, bedtime)
+  expect done_between(after, bedtime, day_end) == if bedtime < day_end { ["Sleep"] } else { [] }
+  expect to_check("{day}, {night}", settings).has(:outside_day(night)) == (bedtime >= day_end)
+}
+
+test "whatever is told with a bedtime in the coming night, there's no sleep between 7 and midnight" (
+  drawn: Bedtime,
+  settings: Settings,
+  is_exact: Bool,
+) {
+  time = if is_exact { exactly(drawn) } else { loosely(drawn) }
+  bed = each("bed at {time}", "brushed my teeth and went to bed at {time}")
+  between = each("", "read", "fed the baby at 6:30", "rang Mum 9pm-10pm", "slept")
+  text = "{daytime}, tv 7-9, {bed}, {between}, up at {each("8", "8am")}"
+  coded = code_diary(text, phrasebook, Settings { ..settings, gap_limit: 720 })
+  expect done_between(coded, 420, 1440).all(doing => not doing.contains("Sleep"))
+}
+
+test "a nap, or a sleep that follows no evening, goes by the story's order" {
+  expect day_from(0, "work 9-5, tv 7-11, {each("nap", "dozed")} 2-3")[2]
+    == "14:00 Paid work + Sleep"
+  expect day_from(0, "work 9-5, tv 7-11, slept 2-3pm")[2] == "14:00 Paid work + Sleep"
+  expect day_from(0, "work 9-12, slept 2-3")[3] == "14:00 Sleep"
+  expect day_from(0, "tv 10pm-12:30am, bed at 1, up at 7")[..3]
+    == ["00:00 TV & screens", "00:30 Unknown", "01:00 Sleep"]
+}
+
+test "a bare bedtime straight after six in the evening is still that evening" {
+  expect day_of("dinner 5-6, bed at {each("6", "5:58")} for the night").last() == "18:00 Sleep"
 }
