@@ -32,7 +32,7 @@ It reads English. A line break, a comma, a full stop or "then" ends an entry.
 A time with no am or pm is put in the half of the day that keeps the story in order. But a diary is on the 24-hour clock if all its times are written like `09:00` or `1030`, and one is 13:00 or later. Some words settle it too:
 
 - **"Lunch",** in an entry with the code of "ate", puts a bare hour from 11:00 to 3:59 in the daytime. That's its start, or else its end if no start says am or pm.
-- **"Dinner" and "supper"** put a bare start after noon, but only with the code of "ate" or "cooked". So "shopped for dinner 10-11" goes by the story's order. "Afternoon", "evening" and "tonight" do so with any code.
+- **"Dinner" and "supper"** put a bare start after noon, but only with the code of "ate" or "cooked". So "shopped for dinner 10-11" goes by the story's order. "Afternoon", "evening" and "tonight" do so with any code, except that "tonight" leaves a bedtime from 12 to 6 unsettled.
 
 Some wordings could be read in two ways:
 
@@ -80,8 +80,10 @@ The second strip, "How it was read" and a slot's explanation say when a usual le
 
 A slot's source is "stated" if at least half of its main activity's minutes there were stated for it, otherwise "inferred", and empty if it's unknown. A slot in a closed hole is always "inferred". A minute is stated if an entry with that main activity gave both ends, or one end and a length. Stretched time and interruptions are inferred, as is all that the [list to check](#whats-listed-to-check) counts so.
 
-### Wakings
+### Bedtimes and wakings
 
+- **A bedtime from midnight to 06:00 is in the coming night,** if any time from 18:00 on in that day is written before it. If it's at or past the day's end, neither it nor its waking gets time, and it's listed to check. A bedtime is the start of any sleep but a nap, even after "and", as in "brushed my teeth and went to bed at 1". A bare hour that fits the evening stays there, as in "dinner 5-6, bed at 6".
+- **With no such time before it,** a bedtime goes by the story's order, inside the diary day. So with days starting at 00:00, "work 9-5, bed at midnight for the night" is sleep from the day's start, and isn't listed.
 - **A waking** ends a sleep. Its forms are `up`, `got up`, `get up`, `woke`, `woke up`, `wake`, `wake up`, `awake`, `alarm`, `got out of bed`, `get out of bed` and `out of bed`, with or without "I" or "was". Any of `again`, `early`, `late`, `(the) next morning` and `(the) next day` may follow, and so may `and` with another activity, which starts at that time. With any other word it isn't a waking, so "woke the kids" is childcare, and "got up as usual at 7" starts Washing & dressing.
 - **A waking needs a time.** Without one, or with a range or a length of its own, as in "got up 7-7:45", it's an entry like any other, unless "and" gives those times to another activity. Where "got out of bed" isn't a waking, it's coded as "got up" is.
 - **"The next morning" and "next day"** put the waking after midnight, and a bare bedtime just before it between 6 p.m. and 6 a.m.

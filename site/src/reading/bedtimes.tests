@@ -29,7 +29,7 @@ test "a bedtime after a late night gets time only before the day's end" {
 // From midnight to 6 a.m.
 type Bedtime = Int where 1440 <= it <= 1800
 
-const daytime = "slept 11pm-7am, work 9am-5pm"
+const daytime = "bed at 11pm, up at 7am, work 9am-5pm"
 
 // Something that's told of the evening, and is over by midnight.
 const evenings: List<Text> = [

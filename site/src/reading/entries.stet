@@ -231,7 +231,7 @@ fn entry_for(clause: Clause, fitted: Fitted, diary: Str, phrases: Phrasebook) ->
   }
 }
 
-fn mentions_in(words: Str, phrases: Phrasebook) -> List<Mention> {
+pub fn mentions_in(words: Str, phrases: Phrasebook) -> List<Mention> {
   [Mention { words, found: phrases.find(words) }].list() + also_in(words, phrases)
 }
 

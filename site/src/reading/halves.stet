@@ -1,6 +1,7 @@
 // Decides whether a start and an end that were told of different things are really one entry's.
 import ../coding/phrases { Phrasebook, stems }
 import ./clauses { Clause }
+import ./entries { mentions_in }
 import ./milestones { is_sleep }
 import ./tokens { tokens }
 
@@ -20,10 +21,19 @@ pub fn separate_halves(clause: Clause, phrases: Phrasebook) -> (Clause, Clause)?
   if is_same_thing or is_night or tells_a_beginning(begun) { none } else { (opening, closing) }
 }
 
-// Whether the clause is of sleep, and either of its halves calls that a nap.
 pub fn tells_of_nap(clause: Clause, phrases: Phrasebook) -> Bool {
-  (is_nap(clause.main) or clause.halves.any(half => is_nap(half.words())))
-    and is_sleep(clause.main, phrases)
+  says_nap(clause) and is_sleep(clause.main, phrases)
+}
+
+// The sleep may be a second activity, as in "brushed my teeth and went to bed".
+pub fn tells_of_night(clause: Clause, phrases: Phrasebook) -> Bool {
+  sleep = phrases.find("slept") else return false
+  mentions_in(clause.main, phrases).any(it => it.found?.activity == sleep.activity)
+    and not says_nap(clause)
+}
+
+fn says_nap(clause: Clause) -> Bool {
+  is_nap(clause.main) or clause.halves.any(half => is_nap(half.words()))
 }
 
 // Dozing off may well begin a night's sleep.

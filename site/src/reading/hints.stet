@@ -2,15 +2,17 @@
 import ../coding/phrases { Phrasebook, stems }
 import ./clauses { Clause }
 import ./clock { Clock, half_day }
+import ./halves { tells_of_night }
 import ./milestones { have_same_code }
 import ./said { Said, sharing_half_of_day }
+import ./timeline { latest_bedtime }
 
 const earliest_lunch = 11 * 60
 const latest_lunch = 15 * 60 + 59
 
 // `sequel` has the words of an entry that gave this one its end.
 pub fn said_with_hints(clause: Clause, phrases: Phrasebook, sequel: Str = "") -> Said {
-  said = clause.said
+  said = Said { ..clause.said, is_night_sleep: tells_of_night(clause, phrases) }
   says_lunch = is_lunch(clause.main, phrases)
   if says_lunch and at_lunchtime(said.start) is some(start) { return Said { ..said, start } }
   if (says_lunch or is_lunch(sequel, phrases))
@@ -20,7 +22,7 @@ pub fn said_with_hints(clause: Clause, phrases: Phrasebook, sequel: Str = "") ->
     return Said { ..said, start, end, ends_lunch: true }
   }
 
-  if not is_after_noon(clause, phrases) { return said }
+  if not is_after_noon(clause, phrases) or is_late_tonight(clause, said) { return said }
   Said { ..said, start: said.start.map(clock => clock.settled_from(half_day)) }
 }
 
@@ -33,6 +35,14 @@ fn at_lunchtime(said: Clock?) -> Clock? {
   clock = try said
   settled = clock.settled_from(earliest_lunch)
   if not clock.is_exact and settled.minutes <= latest_lunch { settled } else { none }
+}
+
+// "Bed at 12:30 tonight" isn't in the afternoon, so it's left to the story's order.
+fn is_late_tonight(clause: Clause, said: Said) -> Bool {
+  said.is_night_sleep
+    and clause.has_word(["tonight"])
+    and said.start is some(clock)
+    and clock.minutes % half_day <= latest_bedtime
 }
 
 // "Dinner at 8" is in the evening, even if breakfast at 7:30 was the last thing mentioned. Shopping

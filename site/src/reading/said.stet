@@ -17,6 +17,8 @@ pub data Said {
   may_retell_end: Bool = false,
   // Its end was put in the daytime by "lunch", which may be before the last entry's end.
   ends_lunch: Bool = false,
+  // Its entry tells of a sleep that isn't a nap, so its start is a bedtime.
+  is_night_sleep: Bool = false,
   // These are an aside's own times, and its entry has both ends.
   aside: AsidePlace? = none,
 }

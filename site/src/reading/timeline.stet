@@ -18,6 +18,10 @@ const lookahead = 5
 // A waking this soon after the last one, with no sleep written between them, ends no sleep.
 const longest_time_awake = 120
 
+// A bedtime up to this long after midnight is in the coming night, once the evening has begun.
+pub const latest_bedtime = 6 * 60
+const evening_start = 18 * 60
+
 // `offsets` are the times before they were cut to the day.
 pub data Fitted { timing: Timing, is_clipped: Bool = false, offsets: Offsets = Offsets {} }
 
@@ -61,7 +65,7 @@ pub fn fit(saids: [Said], day_start: Int, opens_asleep: Bool) -> List<Fitted> {
       story.next(said, saids[at + 1..])
     }
 
-    if at == 0 and (offsets.start else 0) >= 0 { story.tomorrow = day_minutes - day_start }
+    if at == 0 and (offsets.start else 0) >= 0 { story.tomorrow = story.midnight() }
     story.advance(said, offsets)
     all.push(offsets)
   }
@@ -144,7 +148,11 @@ data Story {
   begun: Int = 0,
   reached: Int = 0,
   is_counted: Bool = false,
+  // The latest time that was mentioned, wherever the account went after it.
+  furthest: Int = 0,
   woke: Int? = none,
+  // A bedtime in the coming night that no waking has followed yet.
+  bedtime: Int? = none,
   // When "the next day" begins. That's left open if the account began on the night before.
   tomorrow: Int? = none,
   // The start and end of the last entry that wasn't an aside, and how long its asides outlast it.
@@ -152,7 +160,11 @@ data Story {
   overrun: Int = 0,
 }
 
+fn Story.midnight(self) -> Int { day_minutes - @day_start }
+
 fn Story.advance(edit self, said: Said, offsets: Offsets) {
+  time = offsets.end else offsets.start else (@reached + (offsets.length else 0))
+  @furthest = max(@furthest, time)
   if said.aside is none { (@entry, @overrun) = (offsets.both_ends(), 0) }
   if offsets.is_put_in_entry {
     @overrun = max(@overrun, (offsets.end else @reached) - @reached)
@@ -161,8 +173,14 @@ fn Story.advance(edit self, said: Said, offsets: Offsets) {
 
   waking = if said.waking is none { none } else { offsets.end }
   @woke = waking else @woke
+  if waking is not none {
+    @bedtime = none
+  } else if said.is_night_sleep and offsets.start is some(start) and start >= @midnight() {
+    @bedtime = start
+  }
+
   @begun = waking else offsets.start else offsets.end else @begun
-  @reached = offsets.end else offsets.start else (@reached + (offsets.length else 0))
+  @reached = time
   @is_counted = said.length is not none and said.end is none
 }
 
@@ -175,16 +193,31 @@ fn Story.after(self, time: Int, clock: Clock) -> Int {
 }
 
 // The offsets that a start could mean, earliest first.
-fn Story.readings(self, clock: Clock) -> List<Int> {
+fn Story.readings(self, clock: Clock, is_bedtime: Bool) -> List<Int> {
   claim not result.is_empty() and every offset in result { shows(clock, offset, @day_start) }
 
-  var readings = List<Int>(), offset = @after(min(@reached, 0) - 1, clock)
+  first = (if is_bedtime { @in_coming_night(clock) } else { none })
+    else @after(min(@reached, 0) - 1, clock)
+  var readings: List<Int> = [first], offset = @after(first, clock)
   while offset < max(day_minutes, @reached + 2 * slack) {
     readings.push(offset)
     offset = @after(offset, clock)
   }
 
   readings
+}
+
+// After "TV 7-11", a bedtime of 12:30 is in the coming night, even if the diary day is over by
+// then.
+fn Story.in_coming_night(self, clock: Clock) -> Int? {
+  claim if result is some(start) { shows(clock, start, @day_start) }
+
+  if @day_start + @furthest < evening_start { return none }
+  start = @after(@midnight() - 1, clock)
+
+  // "Dinner 5-6, bed at 6" is an early night.
+  is_this_evening = not clock.is_exact and start - half_day >= @furthest - slack
+  if start - @midnight() > latest_bedtime or is_this_evening { none } else { start }
 }
 
 fn Story.is_step_back(self, start: Int) -> Bool { start < @begun - slack }
@@ -196,7 +229,8 @@ fn Story.next(self, said: Said, later: [Said]) -> Offsets {
 
   clock = said.start else return @finish_in_entry(said, none)
   latest = @reached + @overrun
-  start = @readings(clock).min_by(it => (@steps_back(said, it, later), (it - latest).abs(), -it))
+  start = @readings(clock, said.is_night_sleep)
+    .min_by(it => (@steps_back(said, it, later), (it - latest).abs(), -it))
   @finish_in_entry(said, start)
 }
 
@@ -226,7 +260,7 @@ fn Story.steps_back(self, said: Said, start: Int, later: [Said]) -> Int {
   var story = copy self, count = if @is_step_back(start) { 1 } else { 0 }
   story.advance(said, story.finish(said, start))
   for following in later.first_items(lookahead) {
-    readings = following.start.map(clock => story.readings(clock)) else []
+    readings = following.start.map(clock => story.readings(clock, following.is_night_sleep)) else []
     in_order = readings.first_where(it => not story.is_step_back(it))
     if in_order is none and not readings.is_empty() { count += 1 }
     story.advance(following, story.finish_in_entry(following, in_order else readings.last()))
@@ -236,6 +270,10 @@ fn Story.steps_back(self, said: Said, start: Int, later: [Said]) -> Int {
 }
 
 fn Story.finish(self, said: Said, start: Int?) -> Offsets {
+  if start is none and @waking_after_bedtime(said) is some(time) {
+    return Offsets { start: time, end: time }
+  }
+
   repeat = @repeated_waking(said)
   if said.waking?.is_alone == true and (repeat else @end_of_length(said)) is some(time) {
     // It ends no sleep, and so takes no time.
@@ -281,6 +319,15 @@ fn Story.into_night(self, time: Int) -> Int {
 
 fn Story.not_before_its_day(self, said: Said, time: Int) -> Int {
   if said.waking?.is_next_day == true { max(time, @tomorrow else time) } else { time }
+}
+
+// The time of a waking that follows a bedtime in the coming night, if it has no sleep to add: the
+// day was over by then, or an afterthought has since taken the account back to before midnight.
+fn Story.waking_after_bedtime(self, said: Said) -> Int? {
+  bedtime = try @bedtime
+  if said.waking is none or not said.is_night_sleep { return none }
+  if bedtime < day_minutes and @reached >= @midnight() { return none }
+  @after(max(bedtime, @reached), try said.end)
 }
 
 // The time of a waking such as the second in "woke at 6, got up at 7".
