@@ -1,4 +1,4 @@
-import ../diary_helpers { day_of }
+import ../diary_helpers { day_of, pick, to_check }
 
 test "\"after work,\" and \"before bed,\" add no work and no sleep" {
   expect day_of(
@@ -22,4 +22,63 @@ test "\"when I finished dinner\" adds no dinner" {
 test "an opening with a time still gives a start" {
   expect day_of("Dinner 6-7. After 8, I watched TV until 10")[2..]
     == ["19:00 Unknown", "20:00 TV & screens", "22:00 Unknown"]
+}
+
+const things: List<Text> = [
+  "work", "my lunch", "the school run", "eating dinner", "putting the kids to bed", "juggling",
+  "a long day at the office", "dinner with friends", "that",
+]
+
+const events: List<Text> = ["I had showered", "the kids went to bed", "we got home"]
+
+test "an opening changes neither the day nor the list, wherever it stands" (
+  before: u8,
+  joint: u8,
+  word: u8,
+  thing: u8,
+) {
+  earlier = pick(["up at 7", "tea 7-8", "tea at 7", "tea 7-8 while minding the baby"], before)
+    + pick([". ", "\n", ", ", ", then ", ", and ", ". But "], joint)
+  opener = pick(["after", "Before", "when I finished"], word)
+  told_of = if opener == "when I finished" { things } else { things + events }
+  (opening, entry) = each(
+    (
+      "{opener} {pick(told_of, thing)}{each("", ",")}",
+      each("I swam", "we cooked until 9", "I read 9-10 while listening to music"),
+    ),
+    (
+      "{opener} {pick(things, thing)},",
+      each("swam", "gym until 9", "at 9, I swam", "while minding the baby I cooked"),
+    ),
+  )
+
+  (told, plain) =
+    ("{earlier}{opening} {entry}, bus 11-12", "{earlier.trim_suffix("But ")}{entry}, bus 11-12")
+  expect day_of(told) == day_of(plain) and to_check(told).size == to_check(plain).size
+}
+
+test "an opening needs no comma before an aside, and may follow \"and\" or stand alone" {
+  expect day_of(
+    each(
+      "tea 7-8. After work while minding the baby I cooked until 9",
+      "tea 7-8 and after work, I cooked while minding the baby until 9",
+      "tea 7-8\nAfter work:\ncooked while minding the baby until 9",
+      "tea 7-8. When I finished I cooked while minding the baby until 9",
+      "tea 7-8. When I finished work cooked while minding the baby until 9",
+    )
+  )[1..] == ["07:00 Eating", "08:00 Cooking + Childcare", "09:00 Unknown"]
+}
+
+test "an entry that follows its opening with no comma is kept" {
+  entry =
+    each("after tea I swam", "after tea swam", "after tea gym", "after the shopping went swimming")
+  expect day_of("tea 7-8, {entry}, bus 9-10")[2] == "08:00 Exercise"
+  expect day_of("tea 7-8, after tea I swam, I drove 9-10")[2] == "08:00 Exercise"
+}
+
+test "an opening doesn't move an aside to another entry" {
+  expect day_of("cooked 8-9, while minding the baby, after that, I swam 9-10")[1..3]
+    == ["08:00 Cooking + Childcare", "09:00 Exercise"]
+  expect day_of("cooked 8-9. While minding the baby, after tea, I swam 9-10")[1..3]
+    == ["08:00 Cooking", "09:00 Exercise + Childcare"]
 }
