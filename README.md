@@ -41,6 +41,12 @@ Some wordings could be read in two ways:
 - **"For the night"** ends only a sleep, so "put the kids to bed at 7pm for the night" has no end. "All night", "overnight" and "through the night" end anything.
 - **A title that looks like a time** is read as one, so "watched 1917" starts at 19:17, and isn't listed. Reword it.
 
+### Openings
+
+An opening that has no time and begins "after", "before" or "when I finished" is no entry and gives no code, with or without its comma. So "after work, I went to the gym" is just the gym. "After 8," still gives a start.
+
+An opening runs to the next "I" or "we". With neither, it runs to its comma, unless its first word seems to run on into an entry, as in "after lunch walked the dog," and "after dinner TV,". That's a guess, which misreads "after Sunday lunch, walked" and "after lunch walked the dog, I had tea", so write the "I" straight after the opening.
+
 ### Pasting
 
 - `# Name` always begins a diary, and a blank line ends one that has no heading. Each file that's opened keeps its own diaries.
@@ -174,7 +180,7 @@ The proofs say nothing of a crash or a hang. That no text causes one is only tes
 - What follows "while" stays secondary, whatever its priority, because the respondent said so.
 - A slot that reaches even a minute into a long gap is unknown. The report counts that as a loss. The slot still keeps any secondary activity from its other minutes.
 - A tie in a slot goes to what came first. A slot can have several secondary activities, so rounding never loses secondary time, except to the same activity as main. Something that interrupts a slot's main activity too briefly to take the slot is secondary there too.
-- The first phrase in an entry decides its code, so "bus to work" is travel. An opening such as "after my lunch I" doesn't count. An entry with no code holds its time as unknown, and gives way to any coded one that overlaps it.
+- The first phrase in an entry decides its code, so "bus to work" is travel. An [opening](#openings) doesn't count. An entry with no code holds its time as unknown, and gives way to any coded one that overlaps it.
 
 ## The code
 

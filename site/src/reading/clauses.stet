@@ -1,7 +1,7 @@
 // Groups a diary's words into clauses, each with one main thing, its asides and its times.
-import ../coding/phrases { is_little_word }
 import ./clock { Clock }
-import ./fragments { Break, Fragment, fragments, subject_in }
+import ./fragments { Break, Fragment, fragments }
+import ./openings { opening_size }
 import ./said { AsidePlace, Said, read_said }
 import ./tokens { Token, tokens }
 
@@ -185,18 +185,13 @@ fn without_filler(words: [Token]) -> List<Token> {
   var rest = words
   loop {
     rest = match rest.map(word => word.text)[..] {
-      ["after" | "before", _, _, ..] | ["after", "that"] => rest[1 + lead_in_size(rest[1..])..]
+      _ if opening_size(rest) is some(size) => rest[size..]
+      ["after", "that"] => return []
       ["and" | "i" | "we" | "also" | "so" | "later" | "next" | "-", ..] => rest[1..]
       [.., "and" | "i" | "we" | "-"] => rest[..rest.size - 1]
       else => return rest.list()
     }
   }
-}
-
-// How many of the words that follow "after" say what it was after. That's all those before an "I",
-// or else one word with its "the" or "my".
-fn lead_in_size(words: [Token]) -> Int {
-  subject_in(words) else if words.size > 2 and is_little_word(words[0].text) { 2 } else { 1 }
 }
 
 // Finds the asides that have no "while", as in "ironed with the radio on".

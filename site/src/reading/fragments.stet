@@ -1,4 +1,5 @@
 // Breaks a diary at its punctuation, and at words such as "then" and "while".
+import ./openings { without_openings }
 import ./said { read_said }
 import ./tokens { Token }
 
@@ -30,7 +31,7 @@ pub fn fragments(tokens: [Token]) -> List<Fragment> {
   }
 
   if not current.tokens.is_empty() { found.push(current) }
-  with_leading_asides(found)
+  with_leading_asides(without_openings(found))
 }
 
 // The fragment that this word begins, if it begins one.
@@ -107,9 +108,9 @@ fn lead_in_to(part: Fragment, previous: read Fragment?) -> LeadIn {
   if words.size < all.size { :pause } else { :other }
 }
 
-fn is_filler(word: Str) -> Bool { word is "and" | "but" | "so" | "also" | "later" | "-" }
+pub fn is_filler(word: Str) -> Bool { word is "and" | "but" | "so" | "also" | "later" | "-" }
 
-fn is_subject(token: Token) -> Bool { token.text is "i" | "we" }
+pub fn is_subject(token: Token) -> Bool { token.text is "i" | "we" }
 
 // Where an "I" or a "we" ends the words that lead up to it. It doesn't in "my wife and I" or "a
 // film that we rented".
