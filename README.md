@@ -27,7 +27,7 @@ It reads English. A line break, a comma, a full stop or "then" ends an entry.
 | A start | `at seven`, `7.30`, `0730`, `quarter to eight`, `around 6pm` |
 | An end | `until 9`, `up at 7`, `got out of bed at 7`, `home at 6`, `finished work at 5`, `for the night` |
 | Both, or a length | `9 to 5`, `between 7 and 8`, `9-12 and 1-5`, `for an hour and a half`, `for 1 1/2 hours` |
-| At the same time | `while …`, `meanwhile …`, `with the radio on`, `cooked and ate` |
+| At the same time | `while …`, `meanwhile …`, `with the radio on`, `cooked and ate`, `and … at the same time` |
 
 A time with no am or pm is put in the half of the day that keeps the story in order. But a diary is on the 24-hour clock if all its times are written like `09:00` or `1030`, and one is 13:00 or later. Some words settle it too:
 
@@ -107,9 +107,15 @@ A slot's source is "stated" if at least half of its main activity's minutes ther
 - An end that's told again up to two hours earlier, as in "worked 9-5, finished work at 4:50", leaves the first as it is and is listed to check. So is "finished work at 7" straight after something else that ended at 7.
 - "Home at 6" joins nothing, since "bus at 8, home at 6" wasn't one ride.
 
+### "At the same time"
+
+- What "and" adds with "at the same time" or "in the background", before or after it, is an aside of that entry. So "cooked 8-9 and minded the baby at the same time" is read as if it said "while". Those words also mean "meanwhile" at the start of a sentence or after a comma.
+- What follows "and" is still an entry if it has an aside of its own. That's so after "with", as in "and ate with the radio on in the background", or after a second "and" if it also has a time.
+
 ### "While X I did Y"
 
 - Y is the main activity and X is secondary, at the start of a sentence and after a comma, a time or "and". "Whilst", "during" and "we" work too, but what follows "during that time" or "during which" is an aside of the entry before. That doesn't extend to "during this time". "While X, I did Y" means the same, except straight after another entry's words and time: "cooked 8-9 while minding the baby, I ate at 9" keeps the baby with the cooking.
+- **If it has no time, and X has the code of the entry just before,** Y is that entry's aside. So "Cooked 8-9. While cooking I listened to the radio" is one entry.
 - If X has a later start of its own and Y has no end, Y goes on through X. So "worked at 9 while minding Tom from 10 to 11" is work until 11.
 - **Where the entry has both ends, X keeps any times of its own.** A bare start falls within the entry if it can, and otherwise goes by the story's order. With no start, X's end or length counts from the entry's start. So in "worked 9-5 while minding the kids", "for an hour", "from 9 to 10" and "until 10" all mean 09:00 to 10:00, and "until 6" outlasts the work. "With the radio on for an hour" is read the same way. But the times have to follow the words that they're for: in "worked 9-5 listening to the radio for an hour", or with a comma before "for", the radio lasts as long as the work. Where the entry lacks an end, X's end or length is the whole entry's, so "bed at 10 while reading for an hour" is an hour of sleep.
 - An "I" that follows a word such as "and" or "which" is part of X, so "cooked 8-9 while my wife and I chatted" is one entry. With no such word, "cooked 8-9 while watching a film I like" is misread as two, so write "that I like".

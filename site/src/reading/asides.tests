@@ -93,3 +93,9 @@ test "\"while X I did Y\" is still an entry if it has a time, or X isn't the las
     "cooked 7-8, swam 8-9. {each("While cooking I read", "Read while cooking")}. Work 10-6"
   )[3] == "09:00 Reading & hobbies + Cooking"
 }
+
+test "an aside that leads up to its entry stays with that" {
+  aside = each("Minding the baby at the same time", "With the baby in the background")
+  expect day_of("tea 7-8. {aside}, I cooked 8-9")[1..3]
+    == ["07:00 Eating", "08:00 Cooking + Childcare"]
+}

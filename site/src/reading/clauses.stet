@@ -16,6 +16,8 @@ pub data Clause {
   // The two parts that it comes apart into if they prove to have a long gap between them, in their
   // written order. Most clauses have none.
   halves: List<Clause> = [],
+  // Its first aside was told before its main words, as in "while cooking I read".
+  opens_with_aside: Bool = false,
   from: Int,
   to: Int,
 }
@@ -100,9 +102,22 @@ fn clauses_in(diary: Str, fragment: Fragment, leads_on: Bool) -> List<Clause> {
   while at < fragment.tokens.size {
     cut = cut_first(fragment.tokens[at..])
     told = fragment.tokens[at..at + cut.used]
-    var clause = clause_of(diary, told, cut, fragment.is_aside)
+    is_added = told[0].text == "and" and is_all_aside(cut)
+    var clause = clause_of(diary, told, cut, fragment.is_aside or is_added)
     if at == 0 { clause.after = fragment.after }
-    if clause.is_timed_aside() and found.last()?.is_whole_entry() == true { clause.after = :comma }
+
+    // An aside that looks back stays with the entry before it, whatever comes next. "Reading at the
+    // same time, I ate" looks forward.
+    looks_back = if clause.is_timed_aside() {
+      found.last()?.is_whole_entry() == true
+    } else if clause.main == "" and clause.has_words() {
+      (at > 0 and not (fragment.is_aside and fragment.after == :stop))
+        or (tail_of(cut.words) == :same_time and not (leads_on and told[0].text.ends_with("ing")))
+    } else {
+      false
+    }
+
+    if is_added or looks_back { clause.after = :comma }
     if cut.seam is some(seam) and seam > 0 {
       halves: List<Clause> = [told[..seam], told[seam..]].map(
         half => clause_of(diary, half, cut_first(half), fragment.is_aside)
@@ -144,6 +159,7 @@ fn cut_first(tokens: [Token]) -> Cut {
     time = read_said(texts[cut.used..]) else {
       if texts[cut.used] == "and" {
         if to_trailing_time?.used == cut.used { break }
+        if texts[0] == "and" and tail_of(cut.words) != :plain { break }
         last_and = cut.used
       }
 
@@ -194,16 +210,38 @@ fn without_filler(words: [Token]) -> List<Token> {
   }
 }
 
+// The words at the end of a clause that make some of it an aside.
+table Tail | size: Int {
+  plain      | 0
+  background | 3
+  same_time  | 4
+}
+
+fn tail_of(words: [Token]) -> Tail {
+  match words.last_items(5).map(word => word.text)[..] {
+    [_, .., "in", "the", "background"] => :background
+    [_, "at", "the", "same", "time"] => :same_time
+    else => :plain
+  }
+}
+
+// Whether all of a clause that "and" adds went on at the same time. It may instead be an entry with
+// an aside of its own: "and ate with the radio on in the background".
+fn is_all_aside(cut: Cut) -> Bool {
+  words = without_filler(cut.words)
+  tail = tail_of(words)
+  if tail == :plain { return false }
+  kept = words[..words.size - tail.size].map(word => word.text)
+  has_own_aside = (kept.has("with") and (tail == :background or kept.last() == "on"))
+    or (kept.has("and") and not cut.said.is_empty())
+  not has_own_aside
+}
+
 // Finds the asides that have no "while", as in "ironed with the radio on".
 fn split_aside(diary: Str, words: [Token], is_aside: Bool) -> (Text, List<Text>) {
   if words.is_empty() { return ("", []) }
   texts = words.map(word => word.text)
-  tail = match texts[..] {
-    [_, .., "in", "the", "background"] => 3
-    [_, .., "at", "the", "same", "time"] => 4
-    else => 0
-  }
-
+  tail = tail_of(words).size
   kept = words[..words.size - tail]
   link =
     texts[..kept.size - 1].find_last_where(word => word == "with" or (tail > 0 and word == "and"))
@@ -260,6 +298,7 @@ fn merged(last: Clause, part: Clause, is_lead_in: Bool) -> Clause? {
     } else {
       last.halves
     },
+    opens_with_aside: last.opens_with_aside or (last.has_words() and part.main != ""),
     from: last.from,
     to: part.to,
   }

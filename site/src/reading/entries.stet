@@ -245,7 +245,7 @@ fn also_in(words: Str, phrases: Phrasebook) -> List<Mention> {
     .filter(part => part.found is some(found) and found.activity != first.activity)
 }
 
-fn parts_of(words: Str) -> List<Text> {
+pub fn parts_of(words: Str) -> List<Text> {
   var parts = List<Text>(), from = 0
   for token in tokens(words) {
     if token.text is not "and" | "watching" | "listening" | "minding" | "chatting" { continue }

@@ -18,7 +18,8 @@ pub data Fragment {
 
 pub fn Fragment.goes_on_with_subject(self) -> Bool { @after == :comma and is_subject(@tokens[0]) }
 
-pub fn fragments(tokens: [Token]) -> List<Fragment> {
+pub fn fragments(written: [Token]) -> List<Fragment> {
+  tokens = with_meanwhiles(written)
   var found = List<Fragment>(), current = Fragment { after: :stop }
   for at, token in tokens {
     next = break_at(token.text, tokens[at + 1..], current) else {
@@ -34,12 +35,46 @@ pub fn fragments(tokens: [Token]) -> List<Fragment> {
   with_leading_asides(without_openings(found))
 }
 
+// "At the same time" and "in the background" mean "meanwhile" where they open what they tell of.
+fn with_meanwhiles(tokens: [Token]) -> List<Token> {
+  texts = tokens.map(token => token.text)
+  var found = List<Token>(), at = 0
+  while at < tokens.size {
+    size = meanwhile_size(texts[..at], texts[at..])
+    found.push(if size is none { tokens[at] } else { Token { ..tokens[at], text: "meanwhile" } })
+    at += size else 1
+  }
+
+  found
+}
+
+fn meanwhile_size(before: [Text], words: [Text]) -> Int? {
+  size = match words {
+    ["at", "the", "same", "time", ..] => 4
+    ["in", "the", "background", ..] => 3
+    else => return none
+  }
+
+  next = try words.get(size)
+  if next == "as" or is_stop(next) { return none }
+  is_opening = match before {
+    [] => true
+    // Between commas they may close it instead, as in "read, at the same time, then ate".
+    [.., word, ","] => is_filler(word) or next != ","
+    [.., word] => is_filler(word) or is_stop(word)
+  }
+
+  if is_opening { size } else { none }
+}
+
+fn is_stop(word: Str) -> Bool { word is "\n" | "." | ";" | "then" | "afterwards" }
+
 // The fragment that this word begins, if it begins one.
 fn break_at(word: Str, later: [Token], current: Fragment) -> Fragment? {
   is_fresh = current.tokens.is_empty()
   pause = if is_fresh { current.after } else { Break.comma }
   match word {
-    "\n" | "." | ";" | "then" | "afterwards" => Fragment { after: :stop }
+    _ if is_stop(word) => Fragment { after: :stop }
     "," => Fragment { after: pause, is_aside: is_fresh and current.is_aside }
     "meanwhile" => Fragment { after: :comma, is_aside: true }
     // "For a while" is only a vague length.

@@ -3,6 +3,7 @@
 import ../coding/phrases { Phrasebook }
 import ./clauses { Clause }
 import ./clock { Clock, half_day, is_same_time }
+import ./entries { parts_of }
 import ./halves { separate_halves }
 import ./hints { said_with_hints }
 import ./said { Said, Waking }
@@ -27,6 +28,10 @@ pub fn with_milestones_read(clauses: [Clause], phrases: Phrasebook) -> List<Part
     if clause.said.aside == :before_entry { continue }
     if edit parts.last() is some(last) and is_aside_to(clause, last, phrases) {
       last.timed_asides.push(clause.marked(:after_entry))
+    } else if edit parts.last_where(part => part.clause.main != "") is some(last)
+        and is_told_again(last.clause, clause, phrases) {
+      last.clause.asides.append(done_meanwhile(clause))
+      last.clause.to = clause.to
     } else if read_waking(clause.main) is some(words) {
       add_waking(edit parts, clause, words, phrases)
     } else if milestone_in(clause) is some((milestone, main)) {
@@ -70,6 +75,19 @@ fn is_aside_to(clause: Clause, last: Part, phrases: Phrasebook) -> Bool {
       and last.clause.is_whole_entry()
       and last.waking is none
       and separate_halves(last.clause, phrases) is none)
+}
+
+// In "cooked 8-9. While cooking I read", the second sentence says more about the first.
+fn is_told_again(entry: Clause, clause: Clause, phrases: Phrasebook) -> Bool {
+  clause.opens_with_aside
+    and clause.said.is_empty()
+    and have_same_code(entry.main, clause.asides[0], phrases)
+}
+
+// Its first aside is the entry itself, and is kept only if it may name something else as well.
+fn done_meanwhile(clause: Clause) -> List<Text> {
+  is_only_entry = parts_of(clause.asides[0]).size == 1
+  [clause.main].list() + clause.asides[if is_only_entry { 1 } else { 0 }..].list()
 }
 
 // An end alone may tell the last entry's end again, if it's of the same activity or is a milestone
