@@ -1,5 +1,5 @@
 import csv
-import test_tabs { BrowserTab, css }
+import test_tabs { BrowserTab, css, wait }
 import ../page_helpers { bands, open_with }
 
 with test_tabs
@@ -71,6 +71,26 @@ test "a loaded codebook takes over, and a bad one changes nothing" {
   tab.click("Download codebook")
   expect csv.rows(tab.downloads()[0].text(), ',')[1]
     == ["06", "Water sports", "midnight", "swam; rowed", "", ""]
+}
+
+fn load_rows(tab: BrowserTab, rows: Str) {
+  tab.add_file("ours.csv", "text/csv", "code,name,phrases\n{rows}".bytes)
+  tab.type(css(".file input"), "ours.csv")
+}
+
+test "a codebook keeps both \"car\" and \"care\"" {
+  tab = open_with("Car to work 8-9, took care of the baby 9-10, cared for Mum 10-11, baking 11-12")
+  load_rows(tab, "1,Driving,car\n2,Caring,care")
+  expect bands(tab, "slots") == ["Driving 08:00–09:00", "Caring 09:00–11:00"]
+  expect not tab.screen().contains("dropped")
+}
+
+test "a phrase that's dropped from a codebook as a double is named, until that's dismissed" {
+  tab = open_with("shopped 9-10")
+  load_rows(tab, "1,Errands,shop;bank\n2,Leisure,shopping")
+  expect bands(tab, "slots") == ["Leisure 09:00–10:00"]
+  wait(1m)
+  expect tab.screen().contains("“shop” was dropped from Errands, since Leisure has “shopping”.")
 }
 
 // The names and timings of the activities that have any.
