@@ -27,3 +27,43 @@ test "only whole words match" {
   expect found("the b") is none
   expect found("?") is none
 }
+
+// Words of one syllable that differ only by a last "e", as "plan" and "plane" do.
+test "each form of a short word finds its own phrase, and not the one that differs by an e" {
+  (start, vowel) = (each("c", "pl", "scr"), each("a", "e", "i", "o", "u"))
+  last = each("b", "d", "g", "k", "l", "m", "n", "p", "r", "t", "v", "z")
+  short = "{start}{vowel}{last}"
+  book = Phrasebook([[short], ["{short}e"]])
+  for ending in ["", "s", "'s", "{last}ed", "{last}ing", "{last}ings"] {
+    expect book.find("{short}{ending}")?.activity == 0
+  }
+
+  for ending in ["e", "es", "e's", "ed", "ing", "ings"] {
+    expect book.find("{short}{ending}")?.activity == 1
+  }
+}
+
+test "the forms of other words still find one another" {
+  forms = each(
+    "bus buses bused bussed",
+    "box boxes boxed boxing",
+    "mow mows mowed mowing",
+    "play plays played playing",
+    "iron irons ironed ironing",
+    "visit visits visited visiting",
+    "read reads reading",
+    "weed weeds weeded weeding",
+    "cycle cycles cycled cycling",
+    "revise revises revised revising",
+    "travel travels traveled travelled travelling",
+    "call calls called calling",
+    "dress dresses dressed dressing",
+    "type types typed typing",
+  )
+    .words()
+    .list()
+
+  for phrase in forms {
+    for form in forms { expect Phrasebook([[phrase]]).find(form) is not none }
+  }
+}

@@ -93,6 +93,25 @@ test "a phrase that's dropped from a codebook as a double is named, until that's
   expect tab.screen().contains("“shop” was dropped from Errands, since Leisure has “shopping”.")
 }
 
+test "each phrase of a codebook is either kept where it was, or named as dropped" {
+  set_time_limit(2m)
+  tab = open_with("swam 9-10")
+  listed: List<List<Text>> = each(
+    [["plan", "Shop", "shops"], ["plane", "the shop"], ["shopping", "planned"]],
+    [["walk the dog", "tea"], ["tea"], ["walked my dogs", "walk"]],
+  )
+
+  load_rows(tab, List.filled_by(3, at => "{at},A{at},{listed[at].join(";")}").join("\n"))
+  tab.click("Download codebook")
+  rows = csv.rows(tab.downloads()[0].text(), ',')
+  for at, phrases in listed {
+    for phrase in phrases {
+      is_kept = rows[at + 1][3].split_text("; ").has(phrase)
+      expect is_kept != tab.screen().contains("“{phrase}” was dropped from A{at}")
+    }
+  }
+}
+
 // The names and timings of the activities that have any.
 fn timings(tab: BrowserTab) -> List<Text> {
   tab.texts(css(".ranks .words:has(.timings) > *")).chunks(2).list().map(it => it.join(": "))
