@@ -41,6 +41,12 @@ Some wordings could be read in two ways:
 - **"For the night"** ends only a sleep, so "put the kids to bed at 7pm for the night" has no end. "All night", "overnight" and "through the night" end anything.
 - **A title that looks like a time** is read as one, so "watched 1917" starts at 19:17, and isn't listed. Reword it.
 
+### Finding phrases
+
+- **A word's endings don't matter,** so "bake" finds "bakes", "baked" and "baking". But a word with one vowel and one letter after it is kept apart from the same word with an "e". So "care", "cared" and "caring" aren't "car" or "cars", and "plane" isn't "plan" or "planned".
+- **That goes by spelling alone.** Other pairs are still one word, such as "past" and "paste", or "suit" and "suite". So are those whose letter after the vowel is s, w, x or y, such as "pos" and "pose", so that "buses" finds "bus". A misspelled "shoping" isn't "shop".
+- **A phrase has one activity.** If a codebook's file gives it to two, even as "shop" and "shopping", the later row keeps it. The page then names each phrase that it dropped, until you dismiss that.
+
 ### Openings
 
 An opening that has no time and begins "after", "before" or "when I finished" is no entry and gives no code, with or without its comma. So "after work, I went to the gym" is just the gym. "After 8," still gives a start.

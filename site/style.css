@@ -22,3 +22,6 @@ html, body { background: var(--paper) }
 
 .panel > h2 { margin: 0 0 0.5rem; font: 700 1.15rem var(--font-heading) }
 .panel tr, .panel th { --row-background: var(--card); --background: var(--card) }
+
+/* A codebook may have any number of doubles to name. */
+.toast[data-kind="warning"] { max-height: 60vh; align-items: start; overflow-y: auto }

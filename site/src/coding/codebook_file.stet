@@ -4,8 +4,14 @@ import ../exports { as_csv }
 import ./codebook { Activity, Code, Codebook, unknown_code }
 import ./colors { Color }
 import ./minutes { minutes_text, read_gap_limit, read_usual_length }
+import ./phrases { stems }
 
 pub data Unreadable { reason: Text }
+
+// A phrase that an activity lost because a later row has its double. `from` and `keeper` are names.
+pub data Dropped { phrase: Text, from: Text, keeper: Text, double: Text }
+
+pub data Loaded { codebook: Codebook, dropped: List<Dropped> = [] }
 
 // The rows are in order of priority.
 pub fn write_codebook(codebook: Codebook) -> Text {
@@ -25,7 +31,7 @@ pub fn write_codebook(codebook: Codebook) -> Text {
 }
 
 // Only the columns code and name are needed.
-pub fn read_codebook(text: Str) -> Codebook fails Unreadable {
+pub fn read_codebook(text: Str) -> Loaded fails Unreadable {
   rows = csv.rows(text, csv.guess_separator(text)) catch e {
     fail Unreadable { reason: "Line {e.line} isn’t valid CSV." }
   }
@@ -35,16 +41,36 @@ pub fn read_codebook(text: Str) -> Codebook fails Unreadable {
     fail Unreadable { reason: "It needs the columns code and name, and a row for each activity." }
   }
 
-  var codebook = Codebook()
+  var codebook = Codebook(), written = List<Activity>()
   for at, row in rows[1..] {
     if row.all(cell => cell.is_blank()) { continue }
     activity = activity_in(row, header, Color.all[at % Color.all.size])
     if not codebook.save(activity) {
       fail Unreadable { reason: "The code {activity.code} is used twice." }
     }
+
+    written.push(activity)
   }
 
-  codebook
+  dropped = dropped_from(written, codebook)
+  Loaded { codebook, dropped }
+}
+
+fn dropped_from(written: [Activity], codebook: Codebook) -> List<Dropped> {
+  var keepers = Map<List<Text>, (Text, Text)>(), dropped = List<Dropped>()
+  for activity in codebook.activities {
+    for phrase in activity.phrases { keepers[stems(phrase)] = (activity.name, phrase) }
+  }
+
+  for rank, activity in written {
+    for phrase in activity.phrases {
+      if codebook.activities[rank].phrases.has(phrase) { continue }
+      (keeper, double) = keepers.get(stems(phrase)) else panic("only a double displaces a phrase")
+      dropped.push(Dropped { phrase, from: activity.name, keeper, double })
+    }
+  }
+
+  dropped
 }
 
 fn activity_in(row: [Text], header: [Text], spare_color: Color) -> Activity {

@@ -4,11 +4,11 @@ test "a codebook reads back as it was written" {
   var codebook = starter_codebook()
   codebook.save(Activity { code: "007", name: "=Spying, \"mostly\"", color: :slate })
   codebook.save(Activity { code: "8", name: "A", color: :red, usual_minutes: 720, gap_limit: 0 })
-  expect read_codebook(write_codebook(codebook)) == codebook
+  expect read_codebook(write_codebook(codebook)) == Loaded { codebook }
 }
 
 test "a bare list of codes and names is enough" {
-  activities = read_codebook("Name;Code\nSleep;011\n;\nEating;021\n").activities
+  activities = read_codebook("Name;Code\nSleep;011\n;\nEating;021\n").codebook.activities
   expect activities.map(it => "{it.code} {it.name}") == ["011 Sleep", "021 Eating"]
 }
 
@@ -23,7 +23,7 @@ test "a file that isn't a codebook is refused" {
 
 test "a missing or empty usual length or gap limit means none" {
   text = each("code,name\n1,a", "code,name,usual_minutes,gap_limit\n1,a{each("", ",,", ", , ")}")
-  expect read_codebook(text).activities.map(it => (it.usual_minutes, it.gap_limit))
+  expect read_codebook(text).codebook.activities.map(it => (it.usual_minutes, it.gap_limit))
     == [(none, none)]
 }
 

@@ -19,16 +19,29 @@ pub fn stems(phrase: Str) -> List<Text> {
 }
 
 fn stem(word: Str) -> Text {
-  var root = without(without(word, "'s"), "s")
-  root = if root.ends_with("ing") { without(root, "ing") } else { without(root, "ed") }
-  root = without(root, "e")
+  singular = without(without(word, "'s"), "s")
+  root = without(without(singular, if singular.ends_with("ing") { "ing" } else { "ed" }), "e")
+
+  // "Care", "cared" and "caring" keep their "e", since "car" would have doubled its "r".
+  if root != singular and doubles_its_end(root) { return "{root}e" }
 
   // "Shopping" doubles the last letter of "shop", and "studied" changes that of "study".
   if root.bytes is [_, _, .., a, b] and a == b and a is 'a'..='z' {
-    return root.first_bytes(root.size - 1)
+    // "Shred" itself loses what looks like an ending, so "shredding" has to as well.
+    return without(root.first_bytes(root.size - 1), "ed")
   }
 
   if root.ends_with("y") { "{root.trim_suffix("y")}i" } else { root }
+}
+
+const vowels = ascii_set("aeiou")
+
+// A word with a single vowel and one letter after it does, but not "bus", "mow", "box" or "play".
+fn doubles_its_end(word: Str) -> Bool {
+  word.bytes.find_in(vowels) == word.size - 2
+    and word.bytes.last() is some(last)
+    and not vowels.has(last)
+    and last is not 's' | 'w' | 'x' | 'y'
 }
 
 // A short word such as "bed", "bus" or "sing" only looks as if it had an ending.

@@ -56,6 +56,7 @@ test "the forms of other words still find one another" {
     "cycle cycles cycled cycling",
     "revise revises revised revising",
     "travel travels traveled travelled travelling",
+    "shred shreds shredded shredding",
     "call calls called calling",
     "dress dresses dressed dressing",
     "type types typed typing",

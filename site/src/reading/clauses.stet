@@ -211,7 +211,7 @@ fn without_filler(words: [Token]) -> List<Token> {
 }
 
 // The words at the end of a clause that make some of it an aside.
-table Tail | size: Int {
+table Tail   | size: Int {
   plain      | 0
   background | 3
   same_time  | 4

@@ -39,7 +39,7 @@ fn says_nap(clause: Clause) -> Bool {
 // Dozing off may well begin a night's sleep.
 fn is_nap(words: Str) -> Bool {
   roots = stems(words)
-  roots.has("nap") or (roots.has("doz") and not roots.has("off"))
+  roots.has("nap") or (roots.has("doze") and not roots.has("off"))
 }
 
 fn tells_a_beginning(words: Str) -> Bool {

@@ -5,7 +5,7 @@ import uploads
 import extra/sortable { Sortable }
 import widgets/toasts
 import ../coding/codebook { Activity }
-import ../coding/codebook_file { read_codebook, write_codebook }
+import ../coding/codebook_file { Dropped, Loaded, read_codebook, write_codebook }
 import ../state
 import ../wording { length_text }
 import ./activity_dialog { ActivityDialog }
@@ -103,12 +103,19 @@ action load(file: File) {
   queue if running
 
   text = await Files.read_text(file) else return refuse("Save it as CSV in UTF-8.")
-  loaded = read_codebook(text) catch e { return refuse(e.reason) }
-  state.make(:load_codebook(loaded))
+  Loaded { codebook, dropped } = read_codebook(text) catch e { return refuse(e.reason) }
+  state.make(:load_codebook(codebook))
   toasts.show(
-    "Loaded {loaded.activities.size.with_noun("activity", "activities")}.",
+    "Loaded {codebook.activities.size.with_noun("activity", "activities")}.",
     kind: :success,
   )
+  if not dropped.is_empty() {
+    toasts.show(dropped.map(dropped_text).join(" "), kind: :warning, duration: 0s)
+  }
+}
+
+fn dropped_text(it: Dropped) -> Text {
+  "“{it.phrase}” was dropped from {it.from}, since {it.keeper} has “{it.double}”."
 }
 
 fn refuse(reason: Str) {
