@@ -25,7 +25,7 @@ It reads English. A line break, a comma, a full stop or "then" ends an entry.
 | To say | Write |
 |-|-|
 | A start | `at seven`, `7.30`, `0730`, `quarter to eight`, `around 6pm` |
-| An end | `until 9`, `up at 7`, `got out of bed at 7`, `home at 6`, `finished work at 5`, `for the night` |
+| An end | `until 9`, `before 9am`, `up at 7`, `got out of bed at 7`, `home at 6`, `finished work at 5`, `for the night` |
 | Both, or a length | `9 to 5`, `between 7 and 8`, `9-12 and 1-5`, `for an hour and a half`, `for 1 1/2 hours` |
 | At the same time | `while …`, `meanwhile …`, `with the radio on`, `cooked and ate`, `and … at the same time` |
 
@@ -102,6 +102,13 @@ A slot's source is "stated" if at least half of its main activity's minutes ther
 - **A second waking** up to two hours after the last one, with no sleep written between them, ends no sleep. The time between them goes to whatever was written there, or is unknown. Getting up follows only the last. An entry counts as sleep if its main activity has the code of "slept". After more than two hours, a waking ends another sleep. So does one that follows only a stated end of sleep, as in "slept until 6, got up at 7".
 - **Getting up** fills the time from a waking to the next start only if that's 30 minutes or less, and within the gap limit. It's coded as "got up" is. A longer time stays a gap, so "up at 7, lunch 11-12" leaves four hours unknown. If the next entry has no start of its own, it begins at the waking, and no getting up is added.
 - **Sleep is never stretched past a waking.** With "Stretch stated ends", "up at 7, breakfast 8-9" leaves an hour unknown. "Slept until 7" is no waking, so that's stretched to 8.
+
+### Ends that look like starts
+
+- **"Got home from work at 6"** reads as "got home at 6", and likewise from anywhere else, and after "home", "back home", "arrived home", "got back" or "got in". "Back from work at 6" is still a start of work.
+- **"But finished work at 12", "stopped work at 12" and "work finished at 12"** read as "finished work at 12", and likewise for other activities. "Stopped at the shop at 12" and "swam after work finished at 5" are starts.
+- **"Before 9am"** is an end, like "until 9am", so "bed before 11" is a sleep that ends at 11. With a waking, getting home or finishing, as in "up before 7", it reads as "at".
+- **"Worked until lunch at 12"** ends the work and starts the lunch, and likewise for other activities. The time has to follow "at", or begin a range.
 
 ### A start and an end in two entries
 

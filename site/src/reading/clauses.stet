@@ -1,5 +1,6 @@
 // Groups a diary's words into clauses, each with one main thing, its asides and its times.
 import ./clock { Clock }
+import ./endings { handover_in }
 import ./fragments { Break, Fragment, fragments }
 import ./openings { opening_size }
 import ./said { AsidePlace, Said, read_said }
@@ -18,6 +19,8 @@ pub data Clause {
   halves: List<Clause> = [],
   // Its first aside was told before its main words, as in "while cooking I read".
   opens_with_aside: Bool = false,
+  // Its start is the last clause's end, as in "worked until lunch at 12".
+  ends_last: Bool = false,
   from: Int,
   to: Int,
 }
@@ -98,12 +101,12 @@ fn opens_with_hour(fragment: Fragment) -> Bool {
 
 // A fragment `leads_on` if its last time may be the next one's, as in "and from 1 to 5, I read".
 fn clauses_in(diary: Str, fragment: Fragment, leads_on: Bool) -> List<Clause> {
-  var found = List<Clause>(), at = 0
+  var found = List<Clause>(), at = 0, is_aside = fragment.is_aside, ends_last = false
   while at < fragment.tokens.size {
-    cut = cut_first(fragment.tokens[at..])
-    told = fragment.tokens[at..at + cut.used]
+    (told, cut, handed_to) = first_clause(fragment.tokens[at..])
     is_added = told[0].text == "and" and is_all_aside(cut)
-    var clause = clause_of(diary, told, cut, fragment.is_aside or is_added)
+    var clause = clause_of(diary, told, cut, is_aside or is_added)
+    clause.ends_last = ends_last
     if at == 0 { clause.after = fragment.after }
 
     // An aside that looks back stays with the entry before it, whatever comes next. "Reading at the
@@ -120,13 +123,15 @@ fn clauses_in(diary: Str, fragment: Fragment, leads_on: Bool) -> List<Clause> {
     if is_added or looks_back { clause.after = :comma }
     if cut.seam is some(seam) and seam > 0 {
       halves: List<Clause> = [told[..seam], told[seam..]].map(
-        half => clause_of(diary, half, cut_first(half), fragment.is_aside)
+        half => clause_of(diary, half, cut_first(half), is_aside)
       )
       clause.is_pieced = cut.said.is_range()
       if halves.all(half => half.has_words()) { clause.halves = halves }
     }
 
-    at += cut.used
+    at += handed_to else cut.used
+    ends_last = handed_to is not none
+    if ends_last { is_aside = false }
 
     // In "worked 9-12 and 1-5", the second range is more of the same.
     is_only_range = cut.words.size == 1 and told[0].text == "and" and cut.said.is_range()
@@ -140,6 +145,17 @@ fn clauses_in(diary: Str, fragment: Fragment, leads_on: Bool) -> List<Clause> {
   }
 
   found
+}
+
+// The first clause's tokens and their cut, and where the next begins if this one lasts until it.
+fn first_clause(tokens: [Token]) -> (List<Token>, Cut, Int?) {
+  if handover_in(tokens) is some(handover) {
+    cut = cut_first(handover.ended)
+    if cut.used == handover.ended.size { return (handover.ended, cut, handover.next) }
+  }
+
+  cut = cut_first(tokens)
+  (tokens[..cut.used].list(), cut, none)
 }
 
 fn clause_of(diary: Str, told: [Token], cut: Cut, is_aside: Bool) -> Clause {
@@ -299,6 +315,7 @@ fn merged(last: Clause, part: Clause, is_lead_in: Bool) -> Clause? {
       last.halves
     },
     opens_with_aside: last.opens_with_aside or (last.has_words() and part.main != ""),
+    ends_last: last.ends_last,
     from: last.from,
     to: part.to,
   }

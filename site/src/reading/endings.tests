@@ -32,7 +32,7 @@ const beginnings: List<Text> = [
   "worked 9-10",
   "worked at 9 for 3 hours",
   "up at 7",
-  "worked at 9 while listening to music",
+  "while listening to music I worked at 9",
 ]
 
 test "each way to tell an end reads as its plainest form does" (

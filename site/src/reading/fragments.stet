@@ -153,6 +153,7 @@ pub fn subject_in(words: [Token], opens_sentence: Bool = false) -> Int? {
   for at in 1..words.size {
     is_linked = match words[at - 1].text {
       "and" | "or" | "but" | "which" | "where" | "when" | "as" | "because" => true
+      "until" | "till" | "til" => true
       // A sentence may well open with "while doing that I".
       "that" => not opens_sentence
       else => false

@@ -3,13 +3,14 @@
 import ../coding/phrases { Phrasebook }
 import ./clauses { Clause }
 import ./clock { Clock, half_day, is_same_time }
+import ./endings { with_end_handed_over, with_plain_ending }
 import ./entries { parts_of }
 import ./halves { separate_halves }
 import ./hints { said_with_hints }
 import ./said { Said, Waking }
 import ./waking_words { Day, WakingWords, read_waking }
 
-type Milestone = waking | homecoming | finishing
+pub type Milestone = waking | homecoming | finishing
 
 // A clause as it was rewritten. If it ends in a waking, `waking` is the clause that told of that.
 // `sequel` has the words of an entry that was joined to it, which may name a second activity.
@@ -24,7 +25,8 @@ pub data Part {
 pub fn with_milestones_read(clauses: [Clause], phrases: Phrasebook) -> List<Part> {
   var parts = List<Part>()
   for at, written in clauses {
-    clause = with_night_checked(written, phrases)
+    ended = with_end_handed_over(written, clauses.get(at + 1), phrases)
+    clause = with_plain_ending(with_night_checked(ended, phrases), phrases)
     if clause.said.aside == :before_entry { continue }
     if edit parts.last() is some(last) and is_aside_to(clause, last, phrases) {
       last.timed_asides.push(clause.marked(:after_entry))
@@ -34,7 +36,7 @@ pub fn with_milestones_read(clauses: [Clause], phrases: Phrasebook) -> List<Part
       last.clause.to = clause.to
     } else if read_waking(clause.main) is some(words) {
       add_waking(edit parts, clause, words, phrases)
-    } else if milestone_in(clause) is some((milestone, main)) {
+    } else if is_moment(clause.said) and milestone_of(clause.main) is some((milestone, main)) {
       ending = Clause { ..copy clause, main, said: Said { end: clause.said.start } }
       if not end_last(edit parts, ending, milestone, phrases) {
         add(edit parts, ending, phrases, is_milestone: true)
@@ -107,18 +109,17 @@ fn add(
 }
 
 // Any milestone but a waking, with words for what it ended.
-fn milestone_in(clause: Clause) -> (Milestone, Text)? {
-  if not is_moment(clause.said) { return none }
-  match clause.main.lower_ascii().trim_prefix("was ") {
+pub fn milestone_of(main: Str) -> (Milestone, Text)? {
+  match main.lower_ascii().trim_prefix("was ") {
     "home" | "got home" | "back home" | "arrived home" | "got back" | "got in" =>
       (:homecoming, "went home")
     words if words is "left work" | "left school" or words.starts_with("finished ") =>
-      (:finishing, clause.main.cut(' ').1 else "")
+      (:finishing, main.cut(' ').1 else "")
     else => none
   }
 }
 
-fn is_moment(said: Said) -> Bool {
+pub fn is_moment(said: Said) -> Bool {
   said.start is not none and said.end is none and said.length is none
 }
 

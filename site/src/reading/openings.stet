@@ -2,7 +2,7 @@
 // entry itself, and its words give no code.
 import ../coding/phrases { is_little_word }
 import ./fragments { Fragment, is_filler, is_subject, subject_in }
-import ./said { read_said }
+import ./said { first_time_in }
 import ./tokens { Token }
 
 // How many of an entry's words its opening takes up, as in "after lunch I walked".
@@ -101,7 +101,4 @@ fn is_past(word: Token) -> Bool {
       | "ran" | "swam" | "sat" | "slept"
 }
 
-fn has_time(words: [Token]) -> Bool {
-  texts = words.map(word => word.text)
-  any from in 0..texts.size { read_said(texts[from..]) is not none }
-}
+fn has_time(words: [Token]) -> Bool { first_time_in(words.map(word => word.text)) is not none }

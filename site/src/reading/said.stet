@@ -12,6 +12,8 @@ pub data Said {
   passes_midnight: Bool = false,
   // Only "for the night" made it overnight, which holds of nothing but a sleep.
   needs_sleep: Bool = false,
+  // Its end was told as in "before 9".
+  says_before: Bool = false,
   waking: Waking? = none,
   // It may only be telling the last entry's end again, as in "worked 9-5, finished work at 4:50".
   may_retell_end: Bool = false,
@@ -67,6 +69,7 @@ pub fn Said.joined(self, other: Said) -> Said? {
     } else {
       @needs_sleep or other.needs_sleep
     },
+    says_before: @says_before or other.says_before,
   }
 }
 
@@ -82,9 +85,13 @@ pub fn read_said(words: [Text]) -> Read<Said>? {
     }
   }
 
+  if words is ["just", "before", ..] {
+    return read_said(words[1..]).map(found => Read { ..found, used: found.used + 1 })
+  }
+
   lead = try words.first()
   is_lead = lead is "for" | "spent" | "took" | "until" | "till" | "til" | "to" | "from" | "between"
-    | "at" | "by" | "since" | "after"
+    | "at" | "by" | "since" | "after" | "before"
   var at = if is_lead { 1 } else { 0 }
   while words.get(at)
       is some("about" | "around" | "roughly" | "approx" | "maybe" | "just" | "after") {
@@ -96,6 +103,7 @@ pub fn read_said(words: [Text]) -> Read<Said>? {
     "for" => read_duration(rest, follows_for: true)
     "spent" | "took" => read_duration(rest)
     "until" | "till" | "til" => read_end(rest, follows_until: true)
+    "before" => read_before(rest)
     "to" => read_end(rest, follows_until: false)
     "from" => read_start(rest, may_be_range: true, allows_plain: true)
     "between" => read_between(rest)
@@ -105,6 +113,15 @@ pub fn read_said(words: [Text]) -> Read<Said>? {
   }
 
   Read { value: found.value, used: at + found.used }
+}
+
+// Where the first time or length among these words begins.
+pub fn first_time_in(words: [Text]) -> Int? {
+  for at in 0..words.size {
+    if read_said(words[at..]) is not none { return at }
+  }
+
+  none
 }
 
 fn overnight_size(words: [Text]) -> Int? {
@@ -126,6 +143,13 @@ fn read_end(words: [Text], follows_until: Bool) -> Read<Said>? {
   end = try read_time(words, may_be_range: false, is_one_time: follows_until)
   if end.value.is_plain and not follows_until { return none }
   Read { value: Said { end: end.value }, used: end.used }
+}
+
+// "Before 9" is read as "until 9" is, but "worked as before 9-5" has a range.
+fn read_before(words: [Text]) -> Read<Said>? {
+  end = try read_end(words, follows_until: true)
+  if words.get(end.used) == "-" and read_said(words)?.value.is_range() == true { return none }
+  Read { ..end, value: Said { ..end.value, says_before: true } }
 }
 
 // A start, or a range that begins with one.

@@ -1,0 +1,100 @@
+// Some ways to tell an end look like a start. These put them in the forms that the reader knows.
+import ../coding/phrases { Phrasebook }
+import ./clauses { Clause }
+import ./clock { is_same_time }
+import ./hints { said_with_hints }
+import ./milestones { is_moment, milestone_of }
+import ./said { Said, first_time_in, read_said }
+import ./tokens { Token, tokens }
+import ./waking_words { read_waking }
+
+// "Worked until lunch at 12" is `ended`, which is "worked until 12", and then an entry that begins
+// at the word `next`.
+pub data Handover { ended: List<Token>, next: Int }
+
+pub fn handover_in(words: [Token]) -> Handover? {
+  texts = words.map(word => word.text)
+  for until in 1..texts.size {
+    if texts[until] is not "until" | "till" | "til" { continue }
+    at = until + try first_time_in(texts[until..])
+    said = try read_said(texts[at..])?.value
+    if at <= until + 1 or not (texts[at] == "at" or said.is_range()) { continue }
+
+    from = if texts[at] is "at" | "from" | "between" { at + 1 } else { at }
+    end = read_said(texts[until..=until].list() + texts[from..].list()) else continue
+    if not is_same_time(end.value.end, said.start) { continue }
+    return Handover {
+      ended: words[..=until].list() + words[from..from + end.used - 1].list(),
+      next: until + 1,
+    }
+  }
+
+  none
+}
+
+// Its end is the next entry's start, so it's in whichever half of the day that one's words say.
+pub fn with_end_handed_over(
+  take clause: Clause,
+  next: read Clause?,
+  phrases: Phrasebook,
+) -> Clause {
+  if next is some(it) and it.ends_last and is_same_time(clause.said.end, it.said.start) {
+    clause.said.end = said_with_hints(it, phrases).start
+  }
+
+  clause
+}
+
+// "But work finished at 12" becomes "finished work at 12", and "up before 7" becomes "up at 7".
+pub fn with_plain_ending(take clause: Clause, phrases: Phrasebook) -> Clause {
+  is_before = clause.said.says_before and clause.said.start is none and clause.said.length is none
+  if not is_before and not is_moment(clause.said) { return clause }
+
+  main = plain_words(clause.main, phrases) else clause.main
+  if not is_before { return Clause { ..clause, main } }
+  is_waking = read_waking(main) is some(waking) and waking.activity is none
+  if not is_waking and milestone_of(main) is none { return clause }
+  Clause { ..clause, main, said: Said { start: clause.said.end } }
+}
+
+fn plain_words(main: Str, phrases: Phrasebook) -> Text? {
+  all = tokens(main)
+  words = all[try all.find_where(word => word.text is not "but" | "when" | "i" | "we")..]
+  texts = words.map(word => word.text)
+  match texts[..] {
+    ["finished", ..] => written(main, words)
+    ["stopped", ..] if names_activity(main, words[1..], phrases) =>
+      "finished {written(main, words[1..])}"
+    [_, .., "finished"] if not texts.any(word => is_link(word)) =>
+      "finished {written(main, words[..words.size - 1])}"
+    else => {
+      from = try texts.find("from")
+      if milestone_of(texts[..from].join(" ")) is not some((:homecoming, _)) { return none }
+      sequel = words[from + (texts[from..].find("and") else texts.size - from)..]
+      "{written(main, words[..from])} {written(main, sequel)}".trim()
+    }
+  }
+}
+
+// "Stopped work for the day" does, but "stopped at the shop" and "stopped briefly for tea" don't.
+fn names_activity(main: Str, words: [Token], phrases: Phrasebook) -> Bool {
+  place = words.find_where(word => {
+    word.text is "at" | "by" | "for" | "in" | "off" | "on" | "over" | "to" | "with" | "and"
+  })
+
+  if place is some(at) {
+    phrases.find(written(main, words[..at])) is not none
+  } else {
+    not words.is_empty()
+  }
+}
+
+// In "swam after work finished at 5", the time is the swim's start.
+fn is_link(word: Str) -> Bool {
+  word is "and" | "but" | "after" | "before" | "when" | "once" | "as" | "until" | "till" | "til"
+}
+
+fn written(main: Str, words: [Token]) -> Text {
+  (some(first), some(last)) = (words.first(), words.last()) else return ""
+  main.slice(first.from, last.to) else panic("tokens end between characters")
+}
