@@ -23,6 +23,16 @@ test "a phrase that's coded once is coded in every diary" {
   expect bands(tab, "slots") == ["Housework 04:00–04:00"]
 }
 
+test "what wasn't done can be coded, by a phrase that includes the word that says so" {
+  tab = open_with("Breakfast 7-8, didn't go to work, lunch 12-1")
+  tab.click("Code didn't go to work")
+  tab.type(css("dialog input"), "go to work")
+  expect tab.is_disabled("Resting") and tab.has_text(css("dialog small"), "include “didn't”")
+  tab.type(css("dialog input"), "didn't go to work")
+  tab.click("Resting")
+  expect bands(tab, "slots") == ["Eating 07:00–08:00", "Resting 08:00–12:00", "Eating 12:00–13:00"]
+}
+
 test "a gap that's too long is explained, and the limit can be raised to fit it" {
   tab = open_with("slept 4am-9, swam at 9, showered, read 1:35pm-4am")
   expect listed(tab) == [
