@@ -45,6 +45,8 @@ Some wordings could be read in two ways:
 
 - **A word's endings don't matter,** so "bake" finds "bakes", "baked" and "baking". But a word with one vowel and one letter after it is kept apart from the same word with an "e". So "care", "cared" and "caring" aren't "car" or "cars", and "plane" isn't "plan" or "planned".
 - **That goes by spelling alone.** Other pairs are still one word, such as "past" and "paste", or "suit" and "suite". So are those whose letter after the vowel is s, w, x or y, such as "pos" and "pose", so that "buses" finds "bus". A misspelled "shoping" isn't "shop".
+- **What wasn't done gives no code.** After "no", "not", "never", "skipped" or a word ending in "n't", no phrase gives one, up to the next "and", "but" or "while", or the entry's end. An entry that's left with no code is listed as usual, and can be mapped by a phrase that includes that word, such as "didn't go to work".
+- **That goes by those words alone.** It also drops what was done, in "didn't finish work until 7", "couldn't sleep so read" and "the no 7 bus", and lists that only if the entry or aside has no other code. It misses "didnt", "cannot", "without" and "missed", a word that comes afterward, as in "work didn't happen", and whatever follows "and" or a second time, as in "no tea and toast".
 - **A phrase has one activity.** If a codebook's file gives it to two, even as "shop" and "shopping", the later row keeps it. The page then names each phrase that it dropped, until you dismiss that.
 
 ### Openings

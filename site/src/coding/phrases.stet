@@ -1,5 +1,5 @@
 // Finds the codebook's phrases in a respondent's words.
-import ../reading/tokens { tokens }
+import ../reading/tokens { Token, tokens }
 import ../rules/day { Rank }
 import ../rules/habits { Habit }
 
@@ -10,12 +10,29 @@ const little_words: List<Text> = [
 pub fn is_little_word(word: Str) -> Bool { little_words.has(word) }
 
 // The parts of a phrase that are compared, so that "walked the dogs" matches "walking dog".
-pub fn stems(phrase: Str) -> List<Text> {
-  tokens(phrase)
-    .filter(
-      token => (token.kind != :mark or token.text == "and") and not is_little_word(token.text)
-    )
-    .map(token => stem(token.text))
+pub fn stems(phrase: Str) -> List<Text> { compared(phrase).map(token => stem(token.text)) }
+
+fn compared(phrase: Str) -> List<Token> {
+  tokens(phrase).filter(
+    token => (token.kind != :mark or token.text == "and") and not is_little_word(token.text)
+  )
+}
+
+pub fn is_denial(word: Str) -> Bool {
+  word is "no" | "not" | "never" | "skipped" or word.ends_with("n't")
+}
+
+// Whether each word tells of what wasn't done, as those after "didn't" do. That word itself doesn't,
+// so that a phrase can begin with it.
+pub fn denied(words: [Token]) -> List<Bool> {
+  var found = List<Bool>(), follows_denial = false
+  for word in words {
+    if word.text is "and" | "but" | "while" { follows_denial = false }
+    found.push(follows_denial and not is_denial(word.text))
+    if is_denial(word.text) { follows_denial = true }
+  }
+
+  found
 }
 
 fn stem(word: Str) -> Text {
@@ -72,11 +89,24 @@ pub fn Phrasebook.habit_of(self, activity: Rank) -> Habit { @habits.get(activity
 // The first phrase decides, so "bus to work" is travel. Of two that begin at the same word the
 // longer one does, so "walked the dog" isn't just a walk.
 pub fn Phrasebook.find(self, text: Str) -> Match? {
-  words = stems(text)
-  for from in 0..words.size {
-    for to in reverse from + 1..=min(from + @most_words, words.size) {
-      if @matches.get(words[from..to].join(" ")) is some(found) { return found }
-    }
+  words = compared(text)
+  roots = words.map(word => stem(word.text))
+  for from, is_denied in denied(words) {
+    if not is_denied and @phrase_at(roots[from..]) is some(found) { return found }
+  }
+
+  none
+}
+
+// Whether these words hold any phrase, even of something that wasn't done.
+pub fn Phrasebook.has_phrase_in(self, text: Str) -> Bool {
+  roots = stems(text)
+  any from in 0..roots.size { @phrase_at(roots[from..]) is not none }
+}
+
+fn Phrasebook.phrase_at(self, roots: [Text]) -> Match? {
+  for size in reverse 1..=min(@most_words, roots.size) {
+    if @matches.get(roots[..size].join(" ")) is some(found) { return found }
   }
 
   none

@@ -1,4 +1,5 @@
 // Groups a diary's words into clauses, each with one main thing, its asides and its times.
+import ../coding/phrases { denied }
 import ./clock { Clock }
 import ./endings { handover_in }
 import ./fragments { Break, Fragment, fragments }
@@ -179,8 +180,11 @@ fn cut_first(tokens: [Token]) -> Cut {
         last_and = cut.used
       }
 
-      if texts[cut.used] == "with" and cut.said.has_both_ends() { last_with = cut.used }
       cut.words.push(tokens[cut.used])
+      if texts[cut.used] == "with" and cut.said.has_both_ends() and not ends_denied(cut.words) {
+        last_with = cut.used
+      }
+
       cut.used += 1
       continue
     }
@@ -261,12 +265,15 @@ fn split_aside(diary: Str, words: [Token], is_aside: Bool) -> (Text, List<Text>)
   kept = words[..words.size - tail]
   link =
     texts[..kept.size - 1].find_last_where(word => word == "with" or (tail > 0 and word == "and"))
-  if link is some(at) and not is_aside and (tail > 0 or texts.last() == "on") {
+  if link is some(at) and not is_aside and (tail > 0 or texts.last() == "on") and not ends_denied(words[..=at]) {
     return (spelled(diary, kept[..at]), [spelled(diary, kept[at + 1..])])
   }
 
   if is_aside or tail > 0 { ("", [spelled(diary, kept)]) } else { (spelled(diary, kept), []) }
 }
+
+// The radio in "didn't cook with the radio on" is part of what wasn't done.
+fn ends_denied(words: [Token]) -> Bool { denied(words).last() == true }
 
 fn spelled(diary: Str, words: [Token]) -> Text {
   words

@@ -1,5 +1,5 @@
 // Some ways to tell an end look like a start. These put them in the forms that the reader knows.
-import ../coding/phrases { Phrasebook }
+import ../coding/phrases { Phrasebook, is_denial }
 import ./clauses { Clause }
 import ./clock { is_same_time }
 import ./hints { said_with_hints }
@@ -65,7 +65,7 @@ fn plain_words(main: Str, phrases: Phrasebook) -> Text? {
     ["finished", ..] => written(main, words)
     ["stopped", ..] if names_activity(main, words[1..], phrases) =>
       "finished {written(main, words[1..])}"
-    [_, .., "finished"] if not texts.any(word => is_link(word)) =>
+    [_, .., "finished"] if not texts.any(word => is_link(word) or is_denial(word)) =>
       "finished {written(main, words[..words.size - 1])}"
     else => {
       from = try texts.find("from")

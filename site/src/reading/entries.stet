@@ -1,5 +1,5 @@
 // Turns a diary's text into entries, each with its times and its coded phrases.
-import ../coding/phrases { Match, Phrasebook }
+import ../coding/phrases { Match, Phrasebook, denied }
 import ../rules/activities { Activities }
 import ../rules/habits { Habit, Limit }
 import ../rules/timing { Timing }
@@ -246,8 +246,11 @@ fn also_in(words: Str, phrases: Phrasebook) -> List<Mention> {
 }
 
 pub fn parts_of(words: Str) -> List<Text> {
+  all = tokens(words)
   var parts = List<Text>(), from = 0
-  for token in tokens(words) {
+  for at, is_denied in denied(all) {
+    token = all[at]
+    if is_denied { continue }
     if token.text is not "and" | "watching" | "listening" | "minding" | "chatting" { continue }
     parts.push(words.slice(from, token.from)?.trim() else "")
     from = if token.text == "and" { token.to } else { token.from }

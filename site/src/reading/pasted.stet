@@ -155,7 +155,7 @@ fn label_in(line: Str, choices: Choices) -> Account? {
 }
 
 fn is_name(text: Str, phrases: Phrasebook) -> Bool {
-  if not (1 <= text.words().list().size <= 4) or phrases.find(text) is not none { return false }
+  if not (1 <= text.words().list().size <= 4) or phrases.has_phrase_in(text) { return false }
   if text.trim().lower_ascii() is "morning" | "afternoon" | "evening" | "night" | "later" {
     return false
   }

@@ -1,5 +1,7 @@
 // Maps a phrase to an activity, for every diary that uses it.
 import widgets/dialog
+import ../coding/phrases { is_denial }
+import ../reading/tokens { tokens }
 import ../state
 import ./strips { Swatch }
 
@@ -19,6 +21,7 @@ view PhraseForm(words: Str) {
   var phrase: Text = words
   live current = state.phrasebook.find(words)
   live is_usable = state.phrasebook.would_find(@phrase, words)
+  live denial = tokens(words).first_where(token => is_denial(token.text))?.text
 
   fn choose(code: Str) {
     state.make(:map_phrase(@phrase.trim(), code))
@@ -33,6 +36,8 @@ view PhraseForm(words: Str) {
       <small>
         if not @is_usable and @current is some(found) {
           "That wouldn’t change this entry. Use its words, and include “{found.phrase}”."
+        } else if not @is_usable and @denial is some(word) {
+          "Use some or all of the words “{words}”, in order, and include “{word}”."
         } else if not @is_usable {
           "Use some or all of the words “{words}”, in order."
         } else if @current is some(found) {
