@@ -88,3 +88,9 @@ test "a diary has something to check just when a secondary activity is left with
   expect (to_check(text, settings) != [])
     == minutes.any(doing => doing.main is none and not doing.secondary.is_empty())
 }
+
+test "a waking in the daytime is listed, unless it's joined to a sleep's start" {
+  text = "Breakfast 7-8, nap 1-1:20, got up at 4, dinner 6-7"
+  expect day_of(text)[3..5] == ["13:00 Sleep", "16:00 Unknown"] and to_check(text).size == 1
+  expect to_check("Breakfast 7-8, nap at 1pm, up at 2, dinner 6-7") == []
+}

@@ -102,6 +102,17 @@ test "a doubtful half of the day is listed, until it's given" {
   expect listed(tab) == []
 }
 
+test "getting up from a chair keeps its sleep, and is listed" {
+  tab = open_with(
+    "Up at 7, breakfast 7:30-8, sat down at 9, got up at 10 and cleaned, lunch 12-1, read 1pm-4am"
+  )
+  expect bands(tab, "slots")[3..6]
+    == ["Resting 09:00–09:30", "Sleep 09:30–10:00", "Housework 10:00–12:00"]
+  expect listed(tab) == [
+    "“got up at 10” is read as the end of a sleep in the daytime (09:30–10:00). Add when the sleep began, or reword it if there was none.",
+  ]
+}
+
 test "a secondary activity with no main one is listed" {
   tab = open_with("worked 4am-5pm while minding the kids until 6pm, read 6pm-4am")
   expect bands(tab, "slots", "secondary") == ["Childcare 04:00–18:00"]
