@@ -1,5 +1,5 @@
 import ../diary { Hour, Settings, code_diary }
-import ../diary_helpers { day_of, exactly, loosely, phrasebook, to_check }
+import ../diary_helpers { day_of, done_between, exactly, loosely, phrasebook, to_check }
 
 test "a lunch with no end that takes the afternoon from work is listed" {
   expect day_of("Work 9-5, lunch at 1, bus 5-6")[2..4]
@@ -93,4 +93,37 @@ test "a waking in the daytime is listed, unless it's joined to a sleep's start" 
   text = "Breakfast 7-8, nap 1-1:20, got up at 4, dinner 6-7"
   expect day_of(text)[3..5] == ["13:00 Sleep", "16:00 Unknown"] and to_check(text).size == 1
   expect to_check("Breakfast 7-8, nap at 1pm, up at 2, dinner 6-7") == []
+}
+
+// From 8 a.m. to 11 p.m.
+type Waking = Int where 480 <= it <= 1380
+
+test "a waking is listed just when it gives sleep with no start between 09:00 and 21:00" (
+  drawn: Waking,
+  minutes: Minutes,
+  start_hour: Hour,
+) {
+  set_time_limit(2m)
+  woke = each(drawn, 540, 541, 1259 + minutes, 1260 + minutes)
+  from = max(woke - minutes, 420)
+  (before, is_joined) = each(
+    ("read 6am-{exactly(from)}", false),
+    ("napped 6am-{exactly(from)}", false),
+    ("read 6am-{exactly(from)}, dozed", false),
+    ("read 6am-{exactly(from)}, nap at {exactly(from)}", true),
+    ("read 6am-{exactly(from)}, slept until {exactly(woke)}", true),
+  )
+
+  text = "{before}, {each("got up", "woke and swam")} at {exactly(woke)}, tea 1am-2am"
+  settings = Settings { gap_limit: 720, start_hour: max(start_hour, 3) }
+  expect done_between(code_diary(text, phrasebook, settings), from, woke) == ["Sleep"]
+  listed = to_check(text, settings).filter(doubt => doubt is not :unplaced(_, _))
+  expect listed.size == if not is_joined and woke > 540 and from < 1260 { 1 } else { 0 }
+}
+
+test "a waking isn't listed if it's the first entry, or ends no sleep" {
+  expect to_check(
+    each("up at 11, tea 11-12", "slept, up at 11", "woke at 10, got up at 11", "up at 7, tea 7-8"),
+    Settings { gap_limit: 720 },
+  ) == []
 }
