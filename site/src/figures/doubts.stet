@@ -12,6 +12,10 @@ import ./limits { entry_limit, window_limit }
 const most_taken_unlisted = 60
 const most_left_unlisted = 60
 
+// These count from midnight.
+const daytime_start = 9 * 60
+const daytime_end = 21 * 60
+
 // A window that's over its limit. The slider can't help if that, or the next lowest, is an own one.
 pub data Overrun { gap: Span, limit: Limit, slider_helps: Bool }
 
@@ -22,6 +26,7 @@ pub type Doubt =
   | unread_time(Text)
   | small_hours(Text)
   | ends_as_it_starts(Text)
+  | daytime_sleep(span: Span, written: Text)
   | unplaced(overrun: Overrun, written: List<Text>)
   | pieced(span: Span, limit: Limit, written: Text)
   | takes_stated_time(minutes: Int, written: Text)
@@ -45,6 +50,7 @@ pub fn doubts(coded: Coded) -> List<Doubt> {
     if entry.has_unread_time() { found.push(:unread_time(entry.written)) }
     if entry.is_put_in_small_hours { found.push(:small_hours(entry.written)) }
     if entry.ends_as_it_starts { found.push(:ends_as_it_starts(entry.written)) }
+    if daytime_sleep(coded, at) is some(span) { found.push(:daytime_sleep(span, entry.written)) }
     if entry.is_pieced
         and coded.timings[at].span() is some(span)
         and span.length() > entry_limit(coded, at).minutes {
@@ -76,6 +82,14 @@ pub fn doubts(coded: Coded) -> List<Doubt> {
   }
 
   found
+}
+
+// The sleep that a waking gives, if any of it is in the daytime.
+fn daytime_sleep(coded: Coded, entry: Int) -> Span? {
+  if not coded.entries[entry].is_timed_by_waking { return none }
+  (span, day_start) = (try coded.day.placements[entry].span(), coded.settings.day_start())
+  from = max(day_start + span.from, daytime_start)
+  if from < min(day_start + span.to, daytime_end) { span } else { none }
 }
 
 fn overrun_of(coded: Coded, entry: Int) -> Overrun {

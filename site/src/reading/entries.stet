@@ -35,6 +35,8 @@ pub data Entry {
   ends_as_it_starts: Bool,
   // It's a waking that ends no sleep. It takes no time, and only parts the entries on either side.
   is_bare_waking: Bool = false,
+  // It's a sleep whose only clock time is a waking, which may have been from a chair.
+  is_timed_by_waking: Bool = false,
 }
 
 pub fn Entry.mentions(self) -> List<Mention> {
@@ -96,6 +98,9 @@ pub fn read_entries(
       entry.is_bridged = true
     }
 
+    entry.is_timed_by_waking = at > 0
+      and part.clause.said.start is none
+      and part.clause.said.waking?.is_only_end == true
     if is_repeated(parts, fitted, at) { entry.timing.may_stretch = false }
     getting_up = getting_up_after(parts, fitted, at)
       .map(((clause, time)) => entry_for(clause, time, diary, phrases))

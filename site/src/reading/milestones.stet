@@ -203,6 +203,7 @@ fn on_day(said: Said, day: Day) -> Said {
 
 fn end_sleep(edit parts: List<Part>, waking: Clause, day: Day, phrases: Phrasebook) {
   sleep = Clause { ..copy waking, main: "slept", said: Said { end: waking.said.start } }
+  had_end = parts.last()?.clause.said.has_end() == true
   is_alone = not end_last(edit parts, sleep, :waking, phrases)
   follows_waking = is_awake(parts, phrases)
   if is_alone { add(edit parts, sleep, phrases) }
@@ -210,7 +211,7 @@ fn end_sleep(edit parts: List<Part>, waking: Clause, day: Day, phrases: Phrasebo
   edit ended = parts[parts.size - 1]
   ended.waking = waking
   edit said = ended.clause.said
-  said.waking = said.waking else Waking { is_alone, follows_waking, is_next_day: day != :unsaid }
+  said.waking = said.waking else Waking { is_alone, is_only_end: is_alone or not had_end, follows_waking, is_next_day: day != :unsaid }
 
   // A sleep that lasts until the next day began at night, even if breakfast was the last entry.
   if day != :unsaid and is_sleep(ended.clause.main, phrases) {

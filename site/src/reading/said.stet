@@ -31,6 +31,8 @@ pub type AsidePlace = before_entry | after_entry
 pub data Waking {
   // No entry leads up to it, so the sleep that it would end is only implied.
   is_alone: Bool,
+  // The sleep has no end but this, unlike that in "slept until 7, up at 7".
+  is_only_end: Bool,
   // There was an earlier waking, and no sleep has been written since.
   follows_waking: Bool,
   is_next_day: Bool,

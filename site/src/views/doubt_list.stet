@@ -114,6 +114,10 @@ view DoubtText(doubt: Doubt, settings: Settings) {
     :ends_as_it_starts(written) => <p>
       "“{written}” ends at the time that it starts. Check both times, and am or pm."
     </p>
+    :daytime_sleep(span, written) => <p>
+      "“{written}” is read as the end of a sleep in the daytime ({span_text(span, day_start)}). "
+      "Add when the sleep began, or reword it if there was none."
+    </p>
     :no_room(written) => <p>"The entries around “{written}” leave it no time."</p>
     :outside_day(written) => <p>"“{written}” is outside the diary day. Try adding am or pm."</p>
   }
