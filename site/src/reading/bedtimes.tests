@@ -73,7 +73,15 @@ test "whatever is told with a bedtime in the coming night, there's no sleep betw
 ) {
   time = if is_exact { exactly(drawn) } else { loosely(drawn) }
   bed = each("bed at {time}", "brushed my teeth and went to bed at {time}")
-  between = each("", "read", "fed the baby at 6:30", "rang Mum 9pm-10pm", "slept")
+  between = each(
+    "",
+    "read",
+    "fed the baby at 6:30",
+    "rang Mum 9pm-10pm",
+    "slept",
+    "asleep by {each("7:30", "7:30am")}",
+    "woke at 6:10, back to sleep at 7:30",
+  )
   text = "{daytime}, tv 7-9, {bed}, {between}, up at {each("8", "8am")}"
   coded = code_diary(text, phrasebook, Settings { ..settings, gap_limit: 720 })
   expect done_between(coded, 420, 1440).all(doing => not doing.contains("Sleep"))

@@ -151,7 +151,7 @@ data Story {
   // The latest time that was mentioned, wherever the account went after it.
   furthest: Int = 0,
   woke: Int? = none,
-  // A bedtime in the coming night that no waking has followed yet.
+  // The last bedtime in the coming night.
   bedtime: Int? = none,
   // When "the next day" begins. That's left open if the account began on the night before.
   tomorrow: Int? = none,
@@ -173,9 +173,7 @@ fn Story.advance(edit self, said: Said, offsets: Offsets) {
 
   waking = if said.waking is none { none } else { offsets.end }
   @woke = waking else @woke
-  if waking is not none {
-    @bedtime = none
-  } else if said.is_night_sleep and offsets.start is some(start) and start >= @midnight() {
+  if said.is_night_sleep and offsets.start is some(start) and start >= @midnight() {
     @bedtime = start
   }
 
@@ -217,7 +215,10 @@ fn Story.in_coming_night(self, clock: Clock) -> Int? {
 
   // "Dinner 5-6, bed at 6" is an early night.
   is_this_evening = not clock.is_exact and start - half_day >= @furthest - slack
-  if start - @midnight() > latest_bedtime or is_this_evening { none } else { start }
+
+  // After "bed at 5", "asleep by 6:30" is the same night's.
+  latest = if @bedtime is none { latest_bedtime } else { half_day - 1 }
+  if start - @midnight() > latest or is_this_evening { none } else { start }
 }
 
 fn Story.is_step_back(self, start: Int) -> Bool { start < @begun - slack }
@@ -321,11 +322,11 @@ fn Story.not_before_its_day(self, said: Said, time: Int) -> Int {
   if said.waking?.is_next_day == true { max(time, @tomorrow else time) } else { time }
 }
 
-// The time of a waking that follows a bedtime in the coming night, if it has no sleep to add: the
+// The time of the first waking after a bedtime in the coming night, if it has no sleep to add: the
 // day was over by then, or an afterthought has since taken the account back to before midnight.
 fn Story.waking_after_bedtime(self, said: Said) -> Int? {
   bedtime = try @bedtime
-  if said.waking is none or not said.is_night_sleep { return none }
+  if said.waking is none or not said.is_night_sleep or (@woke else 0) > bedtime { return none }
   if bedtime < day_minutes and @reached >= @midnight() { return none }
   @after(max(bedtime, @reached), try said.end)
 }
