@@ -18,9 +18,10 @@ pub fn handover_in(words: [Token]) -> Handover? {
     if texts[until] is not "until" | "till" | "til" { continue }
     at = until + try first_time_in(texts[until..])
     said = try read_said(texts[at..])?.value
-    if at <= until + 1 or not (texts[at] == "at" or said.is_range()) { continue }
+    is_start = texts[at] is "at" | "by" | "around" | "about" or said.is_range()
+    if at <= until + 1 or not is_start { continue }
 
-    from = if texts[at] is "at" | "from" | "between" { at + 1 } else { at }
+    from = at + try texts[at..].find_where(word => word is not "at" | "by" | "around" | "about" | "from" | "between")
     end = read_said(texts[until..=until].list() + texts[from..].list()) else continue
     if not is_same_time(end.value.end, said.start) { continue }
     return Handover {

@@ -80,7 +80,7 @@ test "\"until Y at a time\" reads as \"until that time, Y at that time\"" (
   )
   time = if is_exact { exactly(end) } else { loosely(end) }
   next =
-    each("the gym at {time}", "I swam at {time} for an hour", "bus {time}-7:30", "I woke at {time}")
+    each("the gym {each("at", "around", "by")} {time}", "I swam at {time} for an hour", "bus {time}-7:30", "I woke at {time}")
   text = "tea 7-8, {doing} until {next}, tv 8pm-10pm"
   expected = "tea 7-8, {doing} until {time}, {next}, tv 8pm-10pm"
   expect code_diary(text, phrasebook, settings).day.minutes
