@@ -198,6 +198,9 @@ fn Story.readings(self, clock: Clock, is_bedtime: Bool) -> List<Int> {
     else @after(min(@reached, 0) - 1, clock)
   var readings: List<Int> = [first], offset = @after(first, clock)
   while offset < max(day_minutes, @reached + 2 * slack) {
+    invariant shows(clock, offset, @day_start)
+    invariant not readings.is_empty() and every it in readings { shows(clock, it, @day_start) }
+
     readings.push(offset)
     offset = @after(offset, clock)
   }
