@@ -22,8 +22,8 @@ pub fn is_denial(word: Str) -> Bool {
   word is "no" | "not" | "never" | "skipped" or word.ends_with("n't")
 }
 
-// Whether each word tells of what wasn't done, as those after "didn't" do. That word itself doesn't,
-// so that a phrase can begin with it.
+// Whether each word tells of what wasn't done, as those after "didn't" do. That word itself
+// doesn't, so that a phrase can begin with it.
 pub fn denied(words: [Token]) -> List<Bool> {
   var found = List<Bool>(), follows_denial = false
   for word in words {

@@ -123,9 +123,8 @@ fn clauses_in(diary: Str, fragment: Fragment, leads_on: Bool) -> List<Clause> {
 
     if is_added or looks_back { clause.after = :comma }
     if cut.seam is some(seam) and seam > 0 {
-      halves: List<Clause> = [told[..seam], told[seam..]].map(
-        half => clause_of(diary, half, cut_first(half), is_aside)
-      )
+      halves: List<Clause> =
+        [told[..seam], told[seam..]].map(half => clause_of(diary, half, cut_first(half), is_aside))
       clause.is_pieced = cut.said.is_range()
       if halves.all(half => half.has_words()) { clause.halves = halves }
     }
@@ -265,7 +264,10 @@ fn split_aside(diary: Str, words: [Token], is_aside: Bool) -> (Text, List<Text>)
   kept = words[..words.size - tail]
   link =
     texts[..kept.size - 1].find_last_where(word => word == "with" or (tail > 0 and word == "and"))
-  if link is some(at) and not is_aside and (tail > 0 or texts.last() == "on") and not ends_denied(words[..=at]) {
+  if link is some(at)
+      and not is_aside
+      and (tail > 0 or texts.last() == "on")
+      and not ends_denied(words[..=at]) {
     return (spelled(diary, kept[..at]), [spelled(diary, kept[at + 1..])])
   }
 

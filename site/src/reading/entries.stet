@@ -98,9 +98,8 @@ pub fn read_entries(
       entry.is_bridged = true
     }
 
-    entry.is_timed_by_waking = at > 0
-      and part.clause.said.start is none
-      and part.clause.said.waking?.is_only_end == true
+    entry.is_timed_by_waking =
+      at > 0 and part.clause.said.start is none and part.clause.said.waking?.is_only_end == true
     if is_repeated(parts, fitted, at) { entry.timing.may_stretch = false }
     getting_up = getting_up_after(parts, fitted, at)
       .map(((clause, time)) => entry_for(clause, time, diary, phrases))

@@ -211,7 +211,12 @@ fn end_sleep(edit parts: List<Part>, waking: Clause, day: Day, phrases: Phrasebo
   edit ended = parts[parts.size - 1]
   ended.waking = waking
   edit said = ended.clause.said
-  said.waking = said.waking else Waking { is_alone, is_only_end: is_alone or not had_end, follows_waking, is_next_day: day != :unsaid }
+  said.waking = said.waking else Waking {
+    is_alone,
+    is_only_end: is_alone or not had_end,
+    follows_waking,
+    is_next_day: day != :unsaid,
+  }
 
   // A sleep that lasts until the next day began at night, even if breakfast was the last entry.
   if day != :unsaid and is_sleep(ended.clause.main, phrases) {
