@@ -110,7 +110,7 @@ A slot's source is "stated" if at least half of its main activity's minutes ther
 - **"Got home from work at 6"** reads as "got home at 6", and likewise from anywhere else, and after "home", "back home", "arrived home", "got back" or "got in". "Back from work at 6" is still a start of work.
 - **"But finished work at 12", "stopped work at 12" and "work finished at 12"** read as "finished work at 12", and likewise for other activities. "Stopped at the shop at 12" and "swam after work finished at 5" are starts.
 - **"Before 9am"** is an end, like "until 9am", so "bed before 11" is a sleep that ends at 11. With a waking, getting home or finishing, as in "up before 7", it reads as "at".
-- **"Worked until lunch at 12"** ends the work and starts the lunch, and likewise for other activities. The time has to follow "at", "by", "around" or "about", or begin a range.
+- **"Worked until lunch at 12"** ends the work and starts the lunch, and likewise for other activities. The time has to follow "at", "by", "around" or "about", or begin a range, with no comma or "and" before it.
 
 ### A start and an end in two entries
 

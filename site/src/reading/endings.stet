@@ -19,9 +19,15 @@ pub fn handover_in(words: [Token]) -> Handover? {
     at = until + try first_time_in(texts[until..])
     said = try read_said(texts[at..])?.value
     is_start = texts[at] is "at" | "by" | "around" | "about" or said.is_range()
-    if at <= until + 1 or not is_start { continue }
 
-    from = at + try texts[at..].find_where(word => word is not "at" | "by" | "around" | "about" | "from" | "between")
+    // The time in "worked until lunch and swam at 2" isn't the lunch's.
+    if at <= until + 1 or not is_start or texts[until..at].any(word => word is "and" | "but") {
+      continue
+    }
+
+    from = at + try texts[at..].find_where(
+      word => word is not "at" | "by" | "around" | "about" | "from" | "between"
+    )
     end = read_said(texts[until..=until].list() + texts[from..].list()) else continue
     if not is_same_time(end.value.end, said.start) { continue }
     return Handover {

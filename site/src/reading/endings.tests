@@ -79,8 +79,12 @@ test "\"until Y at a time\" reads as \"until that time, Y at that time\"" (
     "slept",
   )
   time = if is_exact { exactly(end) } else { loosely(end) }
-  next =
-    each("the gym {each("at", "around", "by")} {time}", "I swam at {time} for an hour", "bus {time}-7:30", "I woke at {time}")
+  next = each(
+    "the gym {each("at", "around", "by")} {time}",
+    "I swam at {time} for an hour",
+    "bus {time}-7:30",
+    "I woke at {time}",
+  )
   text = "tea 7-8, {doing} until {next}, tv 8pm-10pm"
   expected = "tea 7-8, {doing} until {time}, {next}, tv 8pm-10pm"
   expect code_diary(text, phrasebook, settings).day.minutes
@@ -113,4 +117,9 @@ test "stopping somewhere, or starting once something finished, is still a start"
   )
   expect day_of("tea 7-8, {entry} at 10, bus 11-12")[2..4]
     == ["08:00 Unknown", "10:00 Shopping & errands"]
+}
+
+test "a time after \"and\" isn't when the thing before it began" {
+  expect not day_of("tea 7-8, worked until lunch and swam 2-3")
+    .any(run => run.starts_with("14:00 Eating"))
 }
