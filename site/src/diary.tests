@@ -126,6 +126,8 @@ const vocabulary: List<Text> = [
   "hours", "min", "all night", "while", "and", "with", "on", "in the background", "after", "then",
   ",", ".", "\n", ", woke at 6,", ", up at 7,", "again", "next day", "out of bed", "started", "I",
   "lunch", "nap", "during", "for the night", "10", "m", "worked 9-5 while", "for an hour",
+  "before", "just", "but", "when I finished", "stopped", "no", "didn't", "at the same time",
+  "until lunch at 12", "got home from", ", tv 7pm-11pm,", ". While working I",
 ]
 
 test "any jumble of a diary's words makes a whole day" (picks: List<u8>, settings: Settings) {
