@@ -109,19 +109,15 @@ fn clauses_in(diary: Str, fragment: Fragment, leads_on: Bool) -> List<Clause> {
     var clause = clause_of(diary, told, cut, is_aside or is_added)
     clause.ends_last = ends_last
     if at == 0 { clause.after = fragment.after }
+    if clause.is_timed_aside() and found.last()?.is_whole_entry() == true { clause.after = :comma }
 
-    // An aside that looks back stays with the entry before it, whatever comes next. "Reading at the
-    // same time, I ate" looks forward.
-    looks_back = if clause.is_timed_aside() {
-      found.last()?.is_whole_entry() == true
-    } else if clause.main == "" and clause.has_words() {
-      (at > 0 and not (fragment.is_aside and fragment.after == :stop))
-        or (tail_of(cut.words) == :same_time and not (leads_on and told[0].text.ends_with("ing")))
-    } else {
-      false
+    // An aside with no times stays with the entry that it follows, whatever comes next.
+    is_bare_aside = clause.main == "" and clause.has_words() and not clause.is_timed_aside()
+    follows_entry = at > 0 and not (fragment.is_aside and fragment.after == :stop)
+    if is_added or (is_bare_aside and (follows_entry or points_back(cut.words, leads_on))) {
+      clause.after = :comma
     }
 
-    if is_added or looks_back { clause.after = :comma }
     if cut.seam is some(seam) and seam > 0 {
       halves: List<Clause> =
         [told[..seam], told[seam..]].map(half => clause_of(diary, half, cut_first(half), is_aside))
@@ -242,6 +238,11 @@ fn tail_of(words: [Token]) -> Tail {
     [_, "at", "the", "same", "time"] => :same_time
     else => :plain
   }
+}
+
+// "Read at the same time" does, but "reading at the same time, I ate" leads up to its entry.
+fn points_back(words: [Token], leads_on: Bool) -> Bool {
+  tail_of(words) == :same_time and not (leads_on and words[0].text.ends_with("ing"))
 }
 
 // Whether all of a clause that "and" adds went on at the same time. It may instead be an entry with

@@ -4,7 +4,7 @@ import ./clauses { Clause }
 import ./clock { is_same_time }
 import ./hints { said_with_hints }
 import ./milestones { is_moment, milestone_of }
-import ./said { Said, first_time_in, read_said }
+import ./said { Said, read_said }
 import ./tokens { Token, tokens }
 import ./waking_words { read_waking }
 
@@ -13,30 +13,35 @@ import ./waking_words { read_waking }
 pub data Handover { ended: List<Token>, next: Int }
 
 pub fn handover_in(words: [Token]) -> Handover? {
+  if not words.any(word => is_until(word.text)) { return none }
   texts = words.map(word => word.text)
-  for until in 1..texts.size {
-    if texts[until] is not "until" | "till" | "til" { continue }
-    at = until + try first_time_in(texts[until..])
-    said = try read_said(texts[at..])?.value
-    is_start = texts[at] is "at" | "by" | "around" | "about" or said.is_range()
+  var last_until: Int? = none
+  for at in 1..texts.size {
+    if is_until(texts[at]) { last_until = at }
+    until = last_until else continue
 
     // The time in "worked until lunch and swam at 2" isn't the lunch's.
-    if at <= until + 1 or not is_start or texts[until..at].any(word => word is "and" | "but") {
-      continue
-    }
-
-    from = at + try texts[at..].find_where(
-      word => word is not "at" | "by" | "around" | "about" | "from" | "between"
-    )
-    end = read_said(texts[until..=until].list() + texts[from..].list()) else continue
-    if not is_same_time(end.value.end, said.start) { continue }
-    return Handover {
-      ended: words[..=until].list() + words[from..from + end.used - 1].list(),
-      next: until + 1,
+    if texts[at] is "and" | "but" { last_until = none }
+    said = read_said(texts[at..])?.value else continue
+    last_until = none
+    if at > until + 1 and start_in(texts[at..], said) is some((from, to)) {
+      ended = words[..=until].list() + words[at + from..at + to].list()
+      return Handover { ended, next: until + 1 }
     }
   }
 
   none
+}
+
+fn is_until(word: Str) -> Bool { word is "until" | "till" | "til" }
+
+// Which of these words are just the start that they tell of: the "12" of "at about 12" or "12-1".
+fn start_in(words: [Text], said: Said) -> (Int, Int)? {
+  from = try words.find_where(word => word is not "at" | "by" | "around" | "about" | "from")
+  if from == 0 and not said.is_range() { return none }
+  until: List<Text> = ["until"]
+  end = try read_said(until + words[from..].list())
+  if is_same_time(end.value.end, said.start) { (from, from + end.used - 1) } else { none }
 }
 
 // Its end is the next entry's start, so it's in whichever half of the day that one's words say.
@@ -98,7 +103,7 @@ fn names_activity(main: Str, words: [Token], phrases: Phrasebook) -> Bool {
 
 // In "swam after work finished at 5", the time is the swim's start.
 fn is_link(word: Str) -> Bool {
-  word is "and" | "but" | "after" | "before" | "when" | "once" | "as" | "until" | "till" | "til"
+  word is "and" | "but" | "after" | "before" | "when" | "once" | "as" or is_until(word)
 }
 
 fn written(main: Str, words: [Token]) -> Text {

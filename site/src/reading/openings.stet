@@ -2,7 +2,7 @@
 // entry itself, and its words give no code.
 import ../coding/phrases { is_little_word }
 import ./fragments { Fragment, is_filler, is_subject, subject_in }
-import ./said { first_time_in }
+import ./said { read_said }
 import ./tokens { Token }
 
 // How many of an entry's words its opening takes up, as in "after lunch I walked".
@@ -53,8 +53,9 @@ fn opening_in(words: [Token], next: read Fragment?) -> Int? {
     if from > first and words[from - 1].text is not "and" | "but" { continue }
     opener = opener_size(words[from..]) else continue
     told = words[from..]
-    if subject_in(told[1..], opens_sentence: true) is not none or has_time(told) { continue }
-    if is_all_opening(told[opener..], next) {
+    if is_all_opening(told[opener..], next)
+        and subject_in(told[1..], opens_sentence: true) is none
+        and not has_time(told) {
       return if from == first { 0 } else { from }
     }
   }
@@ -101,4 +102,7 @@ fn is_past(word: Token) -> Bool {
       | "ran" | "swam" | "sat" | "slept"
 }
 
-fn has_time(words: [Token]) -> Bool { first_time_in(words.map(word => word.text)) is not none }
+fn has_time(words: [Token]) -> Bool {
+  texts = words.map(word => word.text)
+  any from in 0..texts.size { read_said(texts[from..]) is not none }
+}

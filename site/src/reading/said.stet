@@ -117,15 +117,6 @@ pub fn read_said(words: [Text]) -> Read<Said>? {
   Read { value: found.value, used: at + found.used }
 }
 
-// Where the first time or length among these words begins.
-pub fn first_time_in(words: [Text]) -> Int? {
-  for at in 0..words.size {
-    if read_said(words[at..]) is not none { return at }
-  }
-
-  none
-}
-
 fn overnight_size(words: [Text]) -> Int? {
   match words {
     ["overnight", ..] => 1
