@@ -9,10 +9,6 @@ It's written in Stet, whose pages are experimental. It has been tried only in Ch
     stet prove          # proves the claims
     stet release        # writes the site to site/dist
 
-## One open question
-
-**Should a small hole be closed even where it's a gap over the limit?** The ticket on small holes makes no exception, but SPEC.md says that such a gap is never filled in, so today it isn't. With the slider at 10 minutes, "breakfast 7-7:30, bus 7:50-8:30" keeps its hole. The whole hole stays unknown, even if only one of its slots reaches into the gap. This can only happen where the slider or an own limit is under 30 minutes.
-
 ## Using it
 
 1. **Paste diaries,** or edit one of the six samples. Separate them by blank lines, `# Name` or `Name:`, or paste spreadsheet rows.
@@ -84,7 +80,8 @@ Elsewhere in this file, "the limit" is the one that applies by these rules.
 "Close small holes", beside the fourth strip, is off at first and in projects saved before it. It applies to every diary, and is saved and undone like the other settings. A small hole is a run of one, two or three unknown slots with a coded slot on each side. Holes are closed last, after rounding, so what this file says of an entry's time doesn't count them.
 
 - **Its slots take the main activity of the slot just before it,** even if a usual length ended that activity, and whatever that activity's own limit. That slot's secondary activities aren't copied. A closed slot has those of its own minutes, as any slot with that main activity would.
-- **These stay wholly unknown:** a longer run, one at either end of the day, a hole straight after sleep (the code of "slept"), a hole in which an entry with no code yet has any time, and one that [reaches into a gap over its limit](#one-open-question).
+- **These stay wholly unknown:** a longer run, one at either end of the day, a hole straight after sleep (the code of "slept"), a hole in which an entry with no code yet has any time, and one that reaches into a gap over its limit.
+- **A gap over its limit is never filled in,** so the whole hole stays unknown, even if only one of its slots reaches into the gap. With the slider at 10 minutes, "breakfast 7-7:30, bus 7:50-8:30" keeps its hole. This can only happen where the slider or an own limit is under 30 minutes.
 - **An entry has no code yet** if its main phrase has none. One with no main phrase has none unless an aside is coded. So a time with no words keeps its hole open, and an uncoded aside of a coded entry doesn't.
 - **The fourth strip, the counts, the charts and the exports show the closed slots.** Their source is "inferred", and their explanation says that a small hole was closed. The report counts their minutes as gained and lost, like any other rounding. The first three strips, "How it was read" and the list to check don't change.
 
