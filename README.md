@@ -130,7 +130,7 @@ A slot's source is "stated" if at least half of its main activity's minutes ther
 - **If it has no time, and X has the code of the entry just before,** Y is that entry's aside. So "Cooked 8-9. While cooking I listened to the radio" is one entry.
 - If X has a later start of its own and Y has no end, Y goes on through X. So "worked at 9 while minding Tom from 10 to 11" is work until 11.
 - **Where the entry has both ends, X keeps any times of its own.** A bare start falls within the entry if it can, and otherwise goes by the story's order. With no start, X's end or length counts from the entry's start. So in "worked 9-5 while minding the kids", "for an hour", "from 9 to 10" and "until 10" all mean 09:00 to 10:00, and "until 6" outlasts the work. "With the radio on for an hour" is read the same way. But the times have to follow the words that they're for: in "worked 9-5 listening to the radio for an hour", or with a comma before "for", the radio lasts as long as the work. Where the entry lacks an end, X's end or length is the whole entry's, so "bed at 10 while reading for an hour" is an hour of sleep.
-- An "I" that follows a word such as "and" or "which" is part of X, so "cooked 8-9 while my wife and I chatted" is one entry. With no such word, "cooked 8-9 while watching a film I like" is misread as two, so write "that I like".
+- An "I" that follows a word such as "and", "until" or "which" is part of X, so "cooked 8-9 while my wife and I chatted" is one entry. With no such word, "cooked 8-9 while watching a film I like" is misread as two, so write "that I like".
 
 ### What's listed to check
 
@@ -176,7 +176,7 @@ That each entry is given its main activity's usual length and own limit, and tel
 
 Three steps of reading have proofs of their own. Finding the words and times that they're given, and putting their results together, is only tested.
 
-- **Choosing a.m. or p.m. by the story's order makes up no time.** Each time is one that the entry gives, follows from its length, or is an edge of the day. An aside with no start of its own gets its entry's, and no other. That the right half of the day is chosen is only tested, as is all choosing by words such as "lunch" and "tonight", by a range's other end or by the 24-hour clock.
+- **Choosing a.m. or p.m. by the story's order makes up no time.** Each time is one that the entry gives, follows from its length, or is an edge of the day. An aside with no start of its own gets its entry's, and no other. That the right half of the day is chosen, or the right night for a bedtime, is only tested, as is all choosing by words such as "lunch" and "tonight", by a range's other end or by the 24-hour clock.
 - **An entry gets its end from the next one only if it has no clock time for an end,** and the two have the same code or say "started" and "finished". A join never lengthens an entry with a start and a length, and never merges "finished work at 5" or "home at 5" into an entry with another code. That entries are joined whenever they should be is only tested.
 - **Getting up is added only at a waking that some start follows within 30 minutes.** It's given no end, so the gap rule applies to it. That it then takes no more than 30 minutes is only tested.
 
@@ -185,6 +185,7 @@ The proofs say nothing of a crash or a hang. That no text causes one is only tes
 ### What's only tested
 
 - **On drawn diaries, from the text on:** that told times stand and long gaps stay unknown, with starts, ends, lengths, wakings and joins mixed at random (`reading/entries.tests`), the rules on wakings, the 24-hour clock, ends that are told twice, asides with times of their own, lunches and distances. Also what's listed to check: each entry that gets no time, other than a bare waking, each time with no words, each long entry whose start and end were told of different things, starts in the small hours, ranges that end as they start, and secondary activities with no main one.
+- **On drawn wordings:** that a bedtime in the coming night gives no sleep earlier in the day (`reading/bedtimes.tests`), that an opening changes nothing (`openings.tests`), that an aside with no times has just its own entry's minutes (`asides.tests`), that each way to tell an end reads as its plainest form (`endings.tests`), that what wasn't done gives no code (`coding/denials.tests`), and which wakings are listed. Keeping "care" apart from "car" is tried on made-up words of that shape.
 - **On drawn diaries and timings, against a slow model** (`window_model.tests`): where each entry goes, with naps, interruptions and stretching, each long gap and its limit, and which remainders are listed. The model has no stated lengths, joins or asides.
 - **On drawn surveys, in each layout:** that pasting gives back the same diaries, also with headers to skip. With the first box ticked, two labeled respondents never share a diary.
 - **On drawn surveys, against a slow model** (`survey_model.tests`): all four exports with each slot's source, the tempogram's counts, the last two strips and their ticks. It closes small holes too, and `holes.tests` tries it on crowded diaries under low limits. The model's entries all have both ends. Six such surveys are also pasted into the page, whose totals, tables and download are read back.

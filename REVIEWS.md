@@ -1,5 +1,7 @@
 # Reviews
 
+Of the bugs below, 2, 9, 10, 11 and 13 are fixed, and so are 4 and 8 for a bedtime that follows the evening. The owner has kept today's answer to every question.
+
 ## 2027-01-09, after "Close small holes" (1f57acc)
 
 I tried about 200 hand-written diaries, 29 pasted layouts, codebook files, Undo, reloading, full storage, and a survey of 1,000 diaries (7 s, with a download). I also ran 15,000 jumbled diaries under mixed settings against the rules on 144 slots, long gaps, secondary activities, closed holes and the report's sums. None panicked or broke a rule, and I found nothing wrong with closing holes. The bugs are all in reading text.
