@@ -99,3 +99,62 @@ test "a nap, or a sleep that follows no evening, goes by the story's order" {
 test "a bare bedtime straight after six in the evening is still that evening" {
   expect day_of("dinner 5-6, bed at {each("6", "5:58")} for the night").last() == "18:00 Sleep"
 }
+
+test "a bedtime that follows the working day is in the evening" {
+  (bedtime, from) = each(
+    ("bed at 10:30 for the night", "22:30"),
+    ("bed at 11, up at 7", "23:00"),
+    ("slept 11-7", "23:00"),
+  )
+
+  text = "Work 8-4, {bedtime}"
+  expect day_of(text) == ["04:00 Unknown", "08:00 Paid work", "16:00 Unknown", "{from} Sleep"]
+  expect to_check(text) == []
+}
+
+test "a bedtime at 12 that follows the working day is at midnight" {
+  expect day_of("Work 9-5, dinner, TV, bed at 12 for the night", gap_limit: 480)
+    == ["04:00 Unknown", "09:00 Paid work", "17:00 Eating", "20:30 TV & screens", "00:00 Sleep"]
+}
+
+test "a bedtime that follows the working day is outside a day that starts at midnight" {
+  bedtime = each("bed at midnight for the night", "bed at 12:30, up at 7")
+  text = "Slept 11 to 7, work 9-5, {bedtime}"
+  expect day_from(0, text) == ["00:00 Sleep", "07:00 Unknown", "09:00 Paid work", "17:00 Unknown"]
+  expect to_check(text, Settings { start_hour: 0 }) == [:outside_day(bedtime)]
+}
+
+test "a bedtime at 4am that follows the working day is outside a day that starts then" {
+  text = "Breakfast 7:30-8, work 9-5, bed at 4am for the night"
+  expect day_of(text)
+    == ["04:00 Unknown", "07:30 Eating", "08:00 Unknown", "09:00 Paid work", "17:00 Unknown"]
+  expect to_check(text) == [:outside_day("bed at 4am for the night")]
+}
+
+test "a nap at work, a sleep after a night shift and a bedtime during the TV stay where they are" {
+  (text, day): (Text, List<Text>) = each(
+    (
+      "Work 9-5, nap 12:30-1",
+      [
+        "04:00 Unknown",
+        "09:00 Paid work",
+        "12:30 Paid work + Sleep",
+        "13:00 Paid work",
+        "17:00 Unknown",
+      ],
+    ),
+    (
+      "Worked until 6am, bed at 7, up at 2pm",
+      ["04:00 Paid work", "06:00 Unknown", "07:00 Sleep", "14:00 Unknown"],
+    ),
+    (
+      "Work 9-5, TV 7-12, bed at 11 for the night",
+      [
+        "04:00 Unknown", "09:00 Paid work", "17:00 Unknown", "19:00 TV & screens",
+        "23:00 TV & screens + Sleep", "00:00 Sleep",
+      ],
+    ),
+  )
+
+  expect day_of(text) == day and to_check(text) == []
+}
