@@ -158,3 +158,48 @@ test "a nap at work, a sleep after a night shift and a bedtime during the TV sta
 
   expect day_of(text) == day and to_check(text) == []
 }
+
+// From noon to 5:59 p.m.
+type Afternoon = Int where 720 <= it < 1080
+
+// What a clock shows, in minutes past twelve.
+type Face = Int where 0 <= it < 720
+
+test "once the afternoon has begun, a bare bedtime is the next such time, and nothing before it moves" (
+  drawn: Afternoon,
+  shown: Face,
+  start_hour: Hour,
+  telling: u8,
+) {
+  set_time_limit(2m)
+  (latest, face) = each((drawn, shown), (720, shown), (drawn, drawn - 750), (drawn, drawn - 751))
+  afternoon = pick(
+    [
+      "work 8-{loosely(latest)}",
+      "work 8am-{exactly(latest)}, coffee 9am-9:15am",
+      "worked at 8 for {latest - 480} minutes",
+      "work 8-11 while listening to music until {exactly(latest)}",
+      "work 8-11, tea at {exactly(latest)} for 0 minutes",
+    ],
+    telling,
+  )
+
+  // A bedtime may be told up to half an hour out of order, but not so as to be in the morning.
+  in_afternoon = 720 + face.floor_mod(720)
+  bedtime = if in_afternoon >= latest - 30 { in_afternoon } else { in_afternoon + 720 }
+  (time, woke) = (loosely(bedtime), loosely(bedtime + 90))
+  night = each(
+    "bed at {time} for the night",
+    "bed at {time}, up at {woke}",
+    "slept {time}-{woke}",
+    "dozed off at {time} for 2 hours",
+  )
+
+  (settings, day_end) = (Settings { start_hour }, 1440 + 60 * start_hour)
+  day = "bed at 11pm, up at 7am, {afternoon}"
+  (before, after) =
+    (code_diary(day, phrasebook, settings), code_diary("{day}, {night}", phrasebook, settings))
+  expect done_between(after, 0, bedtime) == done_between(before, 0, bedtime)
+  expect done_between(after, bedtime, bedtime + 90).all(doing => doing.contains("Sleep"))
+  expect to_check("{day}, {night}", settings).has(:outside_day(night)) == (bedtime >= day_end)
+}

@@ -50,6 +50,11 @@ pub fn fit(saids: [Said], day_start: Int, opens_asleep: Bool) -> List<Fitted> {
   }
 
   claim every fitted in result { is_cut_from(fitted.timing, fitted.offsets) }
+  claim every at, said in saids {
+    every before in 0..at {
+      spares_morning(said, result[at].offsets, result[before].offsets, day_start)
+    }
+  }
 
   var story = Story { day_start }, all = List<Offsets>()
   for at, said in saids {
@@ -116,6 +121,20 @@ pub spec fn is_as_said(offsets: Offsets, said: Said, day_start: Int, entry: (Int
   }
 
   is_start_said and is_end_said and (offsets.length is none or offsets.length == said.length)
+}
+
+// Whether a bedtime with no a.m. or p.m. starts at noon or later, if an entry that was written
+// `before` it lasted until then.
+spec fn spares_morning(said: Said, offsets: Offsets, before: Offsets, day_start: Int) -> Bool {
+  if said.is_night_sleep
+      and said.aside is none
+      and said.start?.is_exact == false
+      and (before.end else before.start) is some(time)
+      and day_start + time >= 12 * 60 {
+    offsets.start is some(start) and day_start + start >= 12 * 60
+  } else {
+    true
+  }
 }
 
 // Whether a timing has these offsets, cut to the day. It may gain a start by its length, or its
