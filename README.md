@@ -93,8 +93,11 @@ A slot's source is "stated" if at least half of its main activity's minutes ther
 
 ### Bedtimes and wakings
 
-- **A bedtime from midnight to 06:00 is in the coming night,** if any time from 18:00 on in that day is written before it. If it's at or past the day's end, neither it nor its waking gets time, and it's listed to check. A bedtime is the start of any sleep but a nap, even after "and", as in "brushed my teeth and went to bed at 1". A bare hour that fits the evening stays there, as in "dinner 5-6, bed at 6". After such a bedtime, any other before noon is in the same night, as in "bed at 5, asleep by 6:30".
-- **With no such time before it,** a bedtime goes by the story's order, inside the diary day. So with days starting at 00:00, "work 9-5, bed at midnight for the night" is sleep from the day's start, and isn't listed.
+A bedtime is the start of any sleep but a nap, even after "and", as in "brushed my teeth and went to bed at 1". A sleep that's told as an aside has none. The afternoon has begun once any time from noon on in that day has been written, outright or by a length.
+
+- **Once the afternoon has begun, a bare bedtime is never put before that noon.** So "work 8-4, bed at 10:30" is at 22:30. A bare bedtime has no am or pm, and isn't settled by [a word](#using-it), by its range's other end, as in "slept 10-11am", or by the 24-hour clock, which a leading zero counts as.
+- **From then too, a bedtime from midnight to 06:00 is in the coming night,** even with "am". If it's at or past the day's end, neither it nor its waking gets time, and it's listed to check. A bare hour stays in the afternoon or evening if that's at most 30 minutes before the latest time written, as in "lunch 12-1, slept 2-4" and "dinner 5-6, bed at 6". After a bedtime in the coming night, any other before noon is in the same night, as in "bed at 5, asleep by 6:30".
+- **Until then,** a bedtime goes by the story's order, inside the diary day. So with days starting at 00:00, "breakfast 7-8, bed at midnight for the night" is sleep from the day's start, and isn't listed.
 - **A waking** ends a sleep. Its forms are `up`, `got up`, `get up`, `woke`, `woke up`, `wake`, `wake up`, `awake`, `alarm`, `got out of bed`, `get out of bed` and `out of bed`, with or without "I" or "was". Any of `again`, `early`, `late`, `(the) next morning` and `(the) next day` may follow, and so may `and` with another activity, which starts at that time. With any other word it isn't a waking, so "woke the kids" is childcare, and "got up as usual at 7" starts Washing & dressing.
 - **A waking needs a time.** Without one, or with a range or a length of its own, as in "got up 7-7:45", it's an entry like any other, unless "and" gives those times to another activity. Where "got out of bed" isn't a waking, it's coded as "got up" is.
 - **"The next morning" and "next day"** put the waking after midnight, and a bare bedtime just before it between 6 p.m. and 6 a.m.

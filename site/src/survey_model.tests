@@ -39,8 +39,11 @@ pub fn drawn_day(
   settings: Settings,
   longest_step: Int = 500,
 ) -> Day {
-  stints = drawn_stints(edit rng, longest_step)
-  text = stints.map(stint => told(stint, settings.start_hour * 60)).join(". ")
+  (drawn, day_start) = (drawn_stints(edit rng, longest_step), settings.start_hour * 60)
+
+  // A diary ends with any bedtime in the coming night, which is past the day's end.
+  stints = drawn[..first_in_coming_night(drawn, day_start) else drawn.size]
+  text = drawn.first_items(stints.size + 1).map(stint => told(stint, day_start)).join(". ")
   placed = stints.map(stint => stretched(stint, stints, settings))
   minutes = List.filled_by(1440, minute => time_at(minute, placed, priority))
   is_blanked = List.filled_by(144, slot => {
@@ -56,6 +59,16 @@ pub fn drawn_day(
   })
 
   Day { account: Account { name, text }, minutes, slots, sources }
+}
+
+// A sleep that starts by 06:00, but is written after a time from noon on.
+fn first_in_coming_night(stints: [Stint], day_start: Int) -> Int? {
+  for at, stint in stints {
+    follows_noon = stints[..at].any(earlier => day_start + earlier.to >= 720)
+    if stint.main.words == "slept" and day_start + stint.from <= 360 and follows_noon { return at }
+  }
+
+  none
 }
 
 // Tries every run of one, two or three slots that has a slot on each side.

@@ -87,7 +87,7 @@ test "whatever is told with a bedtime in the coming night, there's no sleep betw
   expect done_between(coded, 420, 1440).all(doing => not doing.contains("Sleep"))
 }
 
-test "a nap, or a sleep that follows no evening, goes by the story's order" {
+test "a nap, or a sleep that fits where it's told, goes by the story's order" {
   expect day_from(0, "work 9-5, tv 7-11, {each("nap", "dozed")} 2-3")[2]
     == "14:00 Paid work + Sleep"
   expect day_from(0, "work 9-5, tv 7-11, slept 2-3pm")[2] == "14:00 Paid work + Sleep"

@@ -18,9 +18,8 @@ const lookahead = 5
 // A waking this soon after the last one, with no sleep written between them, ends no sleep.
 const longest_time_awake = 120
 
-// A bedtime up to this long after midnight is in the coming night, once the evening has begun.
+// A bedtime up to this long after midnight is in the coming night, once the afternoon has begun.
 pub const latest_bedtime = 6 * 60
-const evening_start = 18 * 60
 
 // `offsets` are the times before they were cut to the day.
 pub data Fitted { timing: Timing, is_clipped: Bool = false, offsets: Offsets = Offsets {} }
@@ -179,6 +178,8 @@ data Story {
   overrun: Int = 0,
 }
 
+fn Story.noon(self) -> Int { half_day - @day_start }
+
 fn Story.midnight(self) -> Int { day_minutes - @day_start }
 
 fn Story.advance(edit self, said: Said, offsets: Offsets) {
@@ -213,7 +214,7 @@ fn Story.after(self, time: Int, clock: Clock) -> Int {
 fn Story.readings(self, clock: Clock, is_bedtime: Bool) -> List<Int> {
   claim not result.is_empty() and every offset in result { shows(clock, offset, @day_start) }
 
-  first = (if is_bedtime { @in_coming_night(clock) } else { none })
+  first = (if is_bedtime { @earliest_bedtime(clock) } else { none })
     else @after(min(@reached, 0) - 1, clock)
   var readings: List<Int> = [first], offset = @after(first, clock)
   while offset < max(day_minutes, @reached + 2 * slack) {
@@ -227,20 +228,26 @@ fn Story.readings(self, clock: Clock, is_bedtime: Bool) -> List<Int> {
   readings
 }
 
-// After "TV 7-11", a bedtime of 12:30 is in the coming night, even if the diary day is over by
-// then.
+// After "work 8-4", a bedtime of 10:30 isn't in the morning, and one of 12:30 is in the coming
+// night, even if the diary day is over by then.
+fn Story.earliest_bedtime(self, clock: Clock) -> Int? {
+  claim if result is some(start) { shows(clock, start, @day_start) }
+
+  if @furthest < @noon() { return none }
+  @in_coming_night(clock) else if clock.is_exact { none } else { @after(@noon() - 1, clock) }
+}
+
 fn Story.in_coming_night(self, clock: Clock) -> Int? {
   claim if result is some(start) { shows(clock, start, @day_start) }
 
-  if @day_start + @furthest < evening_start { return none }
   start = @after(@midnight() - 1, clock)
 
-  // "Dinner 5-6, bed at 6" is an early night.
-  is_this_evening = not clock.is_exact and start - half_day >= @furthest - slack
+  // "Dinner 5-6, bed at 6" is an early night, and "lunch 12-1, slept 2-4" an afternoon's sleep.
+  keeps_order = not clock.is_exact and start - half_day >= @furthest - slack
 
   // After "bed at 5", "asleep by 6:30" is the same night's.
   latest = if @bedtime is none { latest_bedtime } else { half_day - 1 }
-  if start - @midnight() > latest or is_this_evening { none } else { start }
+  if start - @midnight() > latest or keeps_order { none } else { start }
 }
 
 fn Story.is_step_back(self, start: Int) -> Bool { start < @begun - slack }
