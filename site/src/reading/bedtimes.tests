@@ -203,3 +203,9 @@ test "once the afternoon has begun, a bare bedtime is the next such time, and no
   expect done_between(after, bedtime, bedtime + 90).all(doing => doing.contains("Sleep"))
   expect to_check("{day}, {night}", settings).has(:outside_day(night)) == (bedtime >= day_end)
 }
+
+test "a bedtime at 10 for the night is in the evening, even straight after breakfast" {
+  text = "Breakfast 7:30-8, bed at 10 for the night"
+  expect day_of(text) == ["04:00 Unknown", "07:30 Eating", "08:00 Unknown", "22:00 Sleep"]
+  expect to_check(text) == []
+}
