@@ -209,3 +209,53 @@ test "a bedtime at 10 for the night is in the evening, even straight after break
   expect day_of(text) == ["04:00 Unknown", "07:30 Eating", "08:00 Unknown", "22:00 Sleep"]
   expect to_check(text) == []
 }
+
+// From 6 p.m. to 11:59 p.m.
+type Evening = Int where 1080 <= it < 1440
+
+test "a bare bedtime from 6 to 11:59 for the night reads as it does with pm, whatever came before" (
+  drawn: Evening,
+  settings: Settings,
+  beginning: u8,
+) {
+  set_time_limit(2m)
+  bedtime = each(drawn, 1080, 1439)
+  day = pick(
+    [
+      "up at 7",
+      "tea 6am-6:05am",
+      "worked until 6am",
+      "work 9-5",
+      "tea 7-8, tv 7pm-11pm",
+      "tea 7-8, pub 7pm-2am, bed at 3",
+      "juggled",
+    ],
+    beginning,
+  )
+  night = each(
+    "bed at # for the night",
+    "for the night I slept from #",
+    "bed at #, slept for the night",
+    "bed at # for the night, up at 7",
+    "bed at # for the night while listening to music all night",
+    "brushed my teeth and went to bed at # for the night",
+    "read until bed at # for the night",
+  )
+
+  (bare, exact) = (night.replace("#", loosely(bedtime)), night.replace("#", exactly(bedtime)))
+  expect code_diary("{day}, {bare}", phrasebook, settings).day
+    == code_diary("{day}, {exact}", phrasebook, settings).day
+}
+
+test "\"for the night\" doesn't move a first entry, a nap or a time on the 24-hour clock" {
+  text = each(
+    "Bed at 8 for the night",
+    "Bed at 8, slept for the night",
+    "At 8 woke and went back to sleep for the night",
+    "Tea 7-8, nap at 8 for the night",
+    "Work 09:00-17:00, bed at 10:00 for the night",
+    "Tea 7-8, bed at 08:00 for the night",
+    "Tea 7-8, bed at 8am for the night",
+  )
+  expect done_between(code_diary(text, phrasebook, Settings {}), 1020, 1080) == ["Sleep"]
+}
