@@ -93,9 +93,10 @@ A slot's source is "stated" if at least half of its main activity's minutes ther
 
 ### Bedtimes and wakings
 
-A bedtime is the start of any sleep but a nap, even after "and", as in "brushed my teeth and went to bed at 1". A sleep that's told as an aside has none. The afternoon has begun once any time from noon on in that day has been written, outright or by a length.
+A bedtime is the start of any sleep but a nap, even after "and", as in "brushed my teeth and went to bed at 1". A sleep that's told as an aside has none. A bare bedtime has no am or pm, and isn't settled by [a word](#using-it), by its range's other end, as in "slept 10-11am", or by the 24-hour clock, which a leading zero counts as. The afternoon has begun once any time from noon on in that day has been written, outright or by a length.
 
-- **Once the afternoon has begun, a bare bedtime is never put before that noon.** So "work 8-4, bed at 10:30" is at 22:30. A bare bedtime has no am or pm, and isn't settled by [a word](#using-it), by its range's other end, as in "slept 10-11am", or by the 24-hour clock, which a leading zero counts as.
+- **A bare bedtime from 6:00 to 11:59 that says "for the night" is in the evening,** whatever came before it, unless it's the diary's first entry. That outranks the rules below, so "TV 7-11, bed at 6 for the night" is at 18:00. "All night" and "overnight" don't settle a bedtime.
+- **Once the afternoon has begun, a bare bedtime is never put before that noon.** So "work 8-4, bed at 10:30" is at 22:30.
 - **From then too, a bedtime from midnight to 06:00 is in the coming night,** even with "am". If it's at or past the day's end, neither it nor its waking gets time, and it's listed to check. A bare hour stays in the afternoon or evening if that's at most 30 minutes before the latest time written, as in "lunch 12-1, slept 2-4" and "dinner 5-6, bed at 6". After a bedtime in the coming night, any other before noon is in the same night, as in "bed at 5, asleep by 6:30".
 - **Until then,** a bedtime goes by the story's order, inside the diary day. So with days starting at 00:00, "breakfast 7-8, bed at midnight for the night" is sleep from the day's start, and isn't listed.
 - **A waking** ends a sleep. Its forms are `up`, `got up`, `get up`, `woke`, `woke up`, `wake`, `wake up`, `awake`, `alarm`, `got out of bed`, `get out of bed` and `out of bed`, with or without "I" or "was". Any of `again`, `early`, `late`, `(the) next morning` and `(the) next day` may follow, and so may `and` with another activity, which starts at that time. With any other word it isn't a waking, so "woke the kids" is childcare, and "got up as usual at 7" starts Washing & dressing.

@@ -50,7 +50,8 @@ test "a bedtime in the coming night changes nothing before it, and is listed if 
   bedtime = each(drawn, day_end)
   time = each(exactly(bedtime), loosely(bedtime))
   night = each(
-    "bed at {time} for the night",
+    // A bare 6:00 for the night is in the evening.
+    "bed at {if bedtime == 1800 { exactly(bedtime) } else { time }} for the night",
     "bed at {time}, up at 9",
     "went to bed tonight at {time}, up at 9am",
     "dozed off at {time}, slept until 9",
@@ -208,6 +209,11 @@ test "a bedtime at 10 for the night is in the evening, even straight after break
   text = "Breakfast 7:30-8, bed at 10 for the night"
   expect day_of(text) == ["04:00 Unknown", "07:30 Eating", "08:00 Unknown", "22:00 Sleep"]
   expect to_check(text) == []
+}
+
+test "a bare 6 for the night is in the evening, though 6 alone may be in the coming night" {
+  expect day_of("Work 9-5, TV 7-11, bed at 6 for the night")[3] == "18:00 Sleep"
+  expect to_check("Work 9-5, TV 7-11, bed at 6, up at 9") == [:outside_day("bed at 6, up at 9")]
 }
 
 // From 6 p.m. to 11:59 p.m.

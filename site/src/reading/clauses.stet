@@ -22,6 +22,7 @@ pub data Clause {
   opens_with_aside: Bool = false,
   // Its start is the last clause's end, as in "worked until lunch at 12".
   ends_last: Bool = false,
+  is_first_entry: Bool = false,
   from: Int,
   to: Int,
 }
@@ -58,7 +59,12 @@ pub fn clauses(diary: Str) -> List<Clause> {
   }
 
   told = parts.filter(part => part.has_words() or not part.said.is_empty())
-  with_24_hours_settled(joined(told))
+  var all = with_24_hours_settled(joined(told))
+  if edit all.first_where(it => it.said.aside is none) is some(first) {
+    first.is_first_entry = true
+  }
+
+  all
 }
 
 // Where every time is written like 09:00 or 17:30, the hours from ten to twelve are exact too.

@@ -9,10 +9,12 @@ import ./timeline { latest_bedtime }
 
 const earliest_lunch = 11 * 60
 const latest_lunch = 15 * 60 + 59
+const evening_start = 18 * 60
 
 // `sequel` has the words of an entry that gave this one its end.
 pub fn said_with_hints(clause: Clause, phrases: Phrasebook, sequel: Str = "") -> Said {
   said = Said { ..clause.said, is_night_sleep: tells_of_night(clause, phrases) }
+  if evening_bedtime(clause, said) is some(start) { return Said { ..said, start } }
   says_lunch = is_lunch(clause.main, phrases)
   if says_lunch and at_lunchtime(said.start) is some(start) { return Said { ..said, start } }
   if (says_lunch or is_lunch(sequel, phrases))
@@ -24,6 +26,13 @@ pub fn said_with_hints(clause: Clause, phrases: Phrasebook, sequel: Str = "") ->
 
   if not is_after_noon(clause, phrases) or is_late_tonight(clause, said) { return said }
   Said { ..said, start: said.start.map(clock => clock.settled_from(half_day)) }
+}
+
+// "Bed at 10 for the night" is in the evening, even if breakfast was the last thing mentioned.
+fn evening_bedtime(clause: Clause, said: Said) -> Clock? {
+  if not said.is_night_sleep or not said.says_for_the_night or clause.is_first_entry { return none }
+  bedtime = (try said.start).settled_from(half_day)
+  if bedtime.minutes >= evening_start { bedtime } else { none }
 }
 
 fn is_lunch(words: Str, phrases: Phrasebook) -> Bool {

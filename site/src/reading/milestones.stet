@@ -5,7 +5,7 @@ import ./clauses { Clause }
 import ./clock { Clock, half_day, is_same_time }
 import ./endings { with_end_handed_over, with_plain_ending }
 import ./entries { parts_of }
-import ./halves { separate_halves }
+import ./halves { separate_halves, tells_of_night }
 import ./hints { said_with_hints }
 import ./said { Said, Waking }
 import ./waking_words { Day, WakingWords, read_waking }
@@ -64,6 +64,7 @@ fn with_night_checked(take clause: Clause, phrases: Phrasebook) -> Clause {
     is_overnight: false,
     passes_midnight: false,
     needs_sleep: false,
+    says_for_the_night: tells_of_night(clause, phrases),
   }
 
   if clause.said.has_end() { clause } else { Clause { ..clause, is_pieced: false, halves: [] } }

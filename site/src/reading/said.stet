@@ -12,6 +12,7 @@ pub data Said {
   passes_midnight: Bool = false,
   // Only "for the night" made it overnight, which holds of nothing but a sleep.
   needs_sleep: Bool = false,
+  says_for_the_night: Bool = false,
   // Its end was told as in "before 9".
   says_before: Bool = false,
   waking: Waking? = none,
@@ -71,17 +72,20 @@ pub fn Said.joined(self, other: Said) -> Said? {
     } else {
       @needs_sleep or other.needs_sleep
     },
+    says_for_the_night: @says_for_the_night or other.says_for_the_night,
     says_before: @says_before or other.says_before,
   }
 }
 
 pub fn read_said(words: [Text]) -> Read<Said>? {
   if overnight_size(words) is some(used) {
+    says_for_the_night = words is ["for", "the", "night", ..]
     return Read {
       value: Said {
         is_overnight: true,
         passes_midnight: words[used - 1] != "day",
-        needs_sleep: words is ["for", "the", "night", ..],
+        needs_sleep: says_for_the_night,
+        says_for_the_night,
       },
       used,
     }
