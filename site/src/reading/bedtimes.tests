@@ -265,3 +265,22 @@ test "\"for the night\" doesn't move a first entry, a nap or a time on the 24-ho
   )
   expect done_between(code_diary(text, phrasebook, Settings {}), 1020, 1080) == ["Sleep"]
 }
+
+test "a bare bedtime in the morning keeps its slots, and is listed until it says am" {
+  day: List<Text> = [
+    "04:00 Unknown", "07:30 Eating", "08:00 Unknown", "10:00 Sleep", "13:00 Unknown",
+  ]
+  (time, listed) = each(("10", 1), ("10am", 0))
+  text = "Breakfast 7:30-8, bed at {time}, up at 1"
+  expect day_of(text) == day and to_check(text).size == listed
+}
+
+test "a bare sleep in the afternoon keeps its slots, and is listed unless it says pm or is a nap" {
+  (sleep, listed) = each(("slept 2-4", 1), ("slept 2-4pm", 0), ("napped 2-4", 0))
+  text = "Lunch 12-1, {sleep}, dinner 6-7"
+  expect day_of(text) == [
+    "04:00 Unknown", "12:00 Eating", "13:00 Unknown", "14:00 Sleep", "16:00 Unknown",
+    "18:00 Eating", "19:00 Unknown",
+  ]
+  expect to_check(text).size == listed
+}
