@@ -284,3 +284,41 @@ test "a bare sleep in the afternoon keeps its slots, and is listed unless it say
   ]
   expect to_check(text).size == listed
 }
+
+// From 7 a.m. to 8 p.m.
+type Daytime = Int where 420 <= it <= 1200
+
+test "a sleep is listed just when it's no nap, and only the order puts it from 09:00 to 17:59" (
+  drawn: Daytime,
+  start_hour: Hour,
+) {
+  set_time_limit(2m)
+  from = each(drawn, 539, 540, 1079, 1080)
+  (time, to) = (loosely(from), from + 40)
+  (told, is_in_doubt) = each(
+    ("slept {time}-{loosely(to)}", true),
+    ("bed at {time}, up at {exactly(to)}", true),
+    ("dozed off at {time} for 40 minutes", true),
+    ("brushed my teeth and went to bed at {time} for 40 minutes", true),
+    ("slept at {exactly(from)} for 40 minutes", false),
+    ("slept {time}-{exactly(to)}", false),
+    (
+      "slept {if from < 720 { "at {time} in the morning" } else { "this afternoon at {time}" }}",
+      false,
+    ),
+    ("napped {time}-{loosely(to)}", false),
+    ("read {time}-{loosely(to)}", false),
+  )
+
+  text = "tea 6:30am-{exactly(from)}, {told}, tv {exactly(to)}-11pm"
+  settings = Settings { start_hour }
+  expect done_between(code_diary(text, phrasebook, settings), from, to) != ["Unknown"]
+  expect to_check(text, settings).size == if is_in_doubt and 540 <= from < 1080 { 1 } else { 0 }
+}
+
+test "a first entry in the daytime is listed too, unless it's on the 24-hour clock" {
+  expect to_check(
+    each("Bed at 3, up at 9", "Lights out at 11, up at 7", "Slept 4:30pm-5pm, bed 5-6")
+  ).size == 1
+  expect to_check(each("10:00-12:00 sleep, 13:00-14:00 lunch", "Slept 11 to 7")) == []
+}
