@@ -143,6 +143,7 @@ Besides phrases with no code, times that couldn't be read or have no words, entr
 - **An entry whose inferred time takes over 60 minutes, as main, from entries with both ends.** "Work 9-5, lunch at 1, bus 5-6" keeps its four-hour lunch, and lists it. An entry takes nothing from an aside, or in a minute that was stated to have its own code. Time also counts as inferred if it's placed by a length alone, lies between a start and an end told of different things that go together only within the limit, or is carried on through an aside.
 - **What usual lengths leave of a window,** if over 60 minutes of it is unknown.
 - **Any entry but sleep whose bare start is put between midnight and 04:00,** as in "TV 8pm-11pm, read 12-1". A waking is an end, so it isn't listed for that.
+- **Any [bare bedtime](#bedtimes-and-wakings) that's put from 09:00 to 17:59,** even a first entry's. The words can't settle these, so "breakfast 7:30-8, bed at 10, up at 1" keeps its Sleep from 10:00 to 13:00, and "lunch 12-1, slept 2-4" its afternoon. One that's wrongly put before 09:00 isn't listed, as in "up at 6, bed at 8, up at 6".
 - **Any waking that gives Sleep time between 09:00 and 21:00,** unless it's the first entry or is joined to a sleep's start. "Sat down at 9, got up at 10" keeps its half hour of Sleep, since the words can't settle it. "Nap, up at 2" is listed too, and "nap at 1, up at 2" isn't.
 - **Any range that ends as it starts.** "08:00-08:00" is still read as 24 hours, and "8-8" as twelve. That includes one that's joined from two entries.
 - **Any entry that leaves a secondary activity with no main one,** as "worked 9-5 while minding the kids until 6" does from 5. It isn't listed for minutes whose main phrase is already listed as having no code.

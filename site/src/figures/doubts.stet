@@ -25,6 +25,7 @@ pub type Doubt =
   | wordless(Text)
   | unread_time(Text)
   | small_hours(Text)
+  | daytime_bedtime(Text)
   | ends_as_it_starts(Text)
   | daytime_sleep(span: Span, written: Text)
   | unplaced(overrun: Overrun, written: List<Text>)
@@ -49,6 +50,7 @@ pub fn doubts(coded: Coded) -> List<Doubt> {
     if is_wordless(entry) { found.push(:wordless(entry.written)) }
     if entry.has_unread_time() { found.push(:unread_time(entry.written)) }
     if entry.is_put_in_small_hours { found.push(:small_hours(entry.written)) }
+    if entry.is_daytime_bedtime { found.push(:daytime_bedtime(entry.written)) }
     if entry.ends_as_it_starts { found.push(:ends_as_it_starts(entry.written)) }
     if daytime_sleep(coded, at) is some(span) { found.push(:daytime_sleep(span, entry.written)) }
     if entry.is_pieced

@@ -68,7 +68,8 @@ test "a range is listed just when it ends as it starts" (minutes: Minutes, start
   to = from + each(0, 1, 719)
   range = each("{exactly(from)}-{exactly(to)}", "from {loosely(from)} to {loosely(to)}")
   text = "tea 6am-{exactly(from)}, {each("worked", "slept")} {range}"
-  expect (to_check(text, Settings { start_hour }) != []) == (from == to)
+  listed = to_check(text, Settings { start_hour }).filter(doubt => doubt is not :daytime_bedtime(_))
+  expect (listed != []) == (from == to)
 }
 
 test "an aside that outlasts its entry is listed" {

@@ -4,7 +4,7 @@ import ../rules/activities { Activities }
 import ../rules/habits { Habit, Limit }
 import ../rules/timing { Timing }
 import ./clauses { Clause, clauses }
-import ./halves { separate_halves, tells_of_nap }
+import ./halves { separate_halves, tells_of_nap, tells_of_night }
 import ./hints { said_with_hints }
 import ./milestones { Part, is_sleep, with_milestones_read }
 import ./timeline { Fitted, fit }
@@ -32,6 +32,8 @@ pub data Entry {
   joining_limit: Limit? = none,
   // Only the story's order says which half of the day it starts in, and that put it in the night.
   is_put_in_small_hours: Bool,
+  // Its start is a bedtime that only the story's order put in the daytime.
+  is_daytime_bedtime: Bool,
   ends_as_it_starts: Bool,
   // It's a waking that ends no sleep. It takes no time, and only parts the entries on either side.
   is_bare_waking: Bool = false,
@@ -190,6 +192,7 @@ fn parted_at_long_gap(
     Entry {
       ..entry_for(opening, Fitted { timing: Timing { start: span.from } }, diary, phrases),
       is_put_in_small_hours: entry.is_put_in_small_hours,
+      is_daytime_bedtime: entry.is_daytime_bedtime and tells_of_night(opening, phrases),
       joining_limit,
     },
     Entry {
@@ -231,6 +234,7 @@ fn entry_for(clause: Clause, fitted: Fitted, diary: Str, phrases: Phrasebook) ->
     is_pieced: clause.is_pieced and not is_sleep(clause.main, phrases),
     is_put_in_small_hours: fitted.offsets.is_put_in_small_hours
       and not is_sleep(clause.words(), phrases),
+    is_daytime_bedtime: fitted.offsets.is_daytime_bedtime,
     ends_as_it_starts: clause.said.ends_as_it_starts(),
   }
 }

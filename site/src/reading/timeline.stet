@@ -31,6 +31,8 @@ pub data Offsets {
   repeats_waking: Bool = false,
   // Its start said neither a.m. nor p.m., and is between midnight and four.
   is_put_in_small_hours: Bool = false,
+  // It's a bedtime that said neither a.m. nor p.m., and is from 09:00 to 17:59.
+  is_daytime_bedtime: Bool = false,
   // It's an aside whose start was found from its entry, and not from the story's order.
   is_put_in_entry: Bool = false,
 }
@@ -324,14 +326,15 @@ fn Story.finish(self, said: Said, start: Int?) -> Offsets {
     none
   }
 
+  bare_start = if said.start?.is_exact == false { start } else { none }
+  hour = bare_start.map(offset => (@day_start + offset).floor_mod(day_minutes) / 60)
   Offsets {
     start,
     end,
     length: said.length,
     repeats_waking: repeat is not none and end == repeat,
-    is_put_in_small_hours: said.start?.is_exact == false
-      and start is some(offset)
-      and (@day_start + offset).floor_mod(day_minutes) < 4 * 60,
+    is_put_in_small_hours: hour is some(0..=3),
+    is_daytime_bedtime: said.is_night_sleep and hour is some(9..=17),
   }
 }
 

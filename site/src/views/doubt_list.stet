@@ -111,6 +111,9 @@ view DoubtText(doubt: Doubt, settings: Settings) {
     :small_hours(written) => <p>
       "“{written}” is read as starting between midnight and 04:00. Add am or pm."
     </p>
+    :daytime_bedtime(written) => <p>
+      "“{written}” is read as a sleep that starts between 09:00 and 18:00. Add am or pm."
+    </p>
     :ends_as_it_starts(written) => <p>
       "“{written}” ends at the time that it starts. Check both times, and am or pm."
     </p>

@@ -102,6 +102,16 @@ test "a doubtful half of the day is listed, until it's given" {
   expect listed(tab) == []
 }
 
+test "a bedtime that's put in the daytime is listed, until it says am or pm" {
+  tab = open_with("swam 4am-10am, bed at 10, up at 1, read 1pm-4am")
+  expect bands(tab, "slots")[1] == "Sleep 10:00–13:00"
+  expect listed(tab) == [
+    "“bed at 10, up at 1” is read as a sleep that starts between 09:00 and 18:00. Add am or pm.",
+  ]
+  tab.type("Diary", "swam 4am-10am, bed at 10am, up at 1, read 1pm-4am")
+  expect bands(tab, "slots")[1] == "Sleep 10:00–13:00" and listed(tab) == []
+}
+
 test "getting up from a chair keeps its sleep, and is listed" {
   tab = open_with(
     "Up at 7, breakfast 7:30-8, sat down at 9, got up at 10 and cleaned, lunch 12-1, read 1pm-4am"
