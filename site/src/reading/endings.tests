@@ -123,3 +123,10 @@ test "a time after \"and\" isn't when the thing before it began" {
   expect not day_of("tea 7-8, worked until lunch and swam 2-3")
     .any(run => run.starts_with("14:00 Eating"))
 }
+
+test "being back from work at 6 is when the journey ended" {
+  expect day_of("Work 9-5, back from work at 6, dinner 7-8") == [
+    "04:00 Unknown", "09:00 Paid work", "17:00 Travel", "18:00 Unknown", "19:00 Eating",
+    "20:00 Unknown",
+  ]
+}
