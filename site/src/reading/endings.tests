@@ -130,3 +130,37 @@ test "being back from work at 6 is when the journey ended" {
     "20:00 Unknown",
   ]
 }
+
+test "\"back from\" reads as \"got back from\" does, wherever from" (
+  end: Daytime,
+  is_exact: Bool,
+  beginning: u8,
+  place: u8,
+  settings: Settings,
+) {
+  set_time_limit(2m)
+  time = if is_exact { exactly(end) } else { loosely(end) }
+  from = pick(["work", "the gym", "school", "Leeds", "walking the dog", "a nap"], place)
+  entry = each(
+    "# from {from} {each("at", "before")} {time}",
+    "{time} # from {from}",
+    "at {time} # from {from} and cooked",
+    "# from {from}",
+  )
+
+  back = each("back", "Back", "I was back", "but back", "we came back")
+  day = "{pick(beginnings, beginning)}, {entry}, tv 8pm-10pm"
+  (text, expected) = (day.replace("#", back), day.replace("#", "got back"))
+  expect code_diary(text, phrasebook, settings).day
+    == code_diary(expected, phrasebook, settings).day
+}
+
+test "going back, or being back at something, is still a start" {
+  (entry, activity) = each(
+    ("drove back from work", "Travel"),
+    ("walked back from work", "Travel"),
+    ("back to work", "Paid work"),
+    ("back at work from the bank", "Paid work"),
+  )
+  expect day_of("tea 7-8, {entry} at 10, tea 11-12")[2..4] == ["08:00 Unknown", "10:00 {activity}"]
+}
