@@ -108,7 +108,7 @@ A bedtime is the start of any sleep but a nap, even after "and", as in "brushed 
 
 ### Ends that look like starts
 
-- **"Got home from work at 6"** reads as "got home at 6", and likewise from anywhere else, and after "home", "back home", "arrived home", "got back" or "got in". "Back from work at 6" is still a start of work.
+- **"Got home from work at 6"** reads as "got home at 6", and likewise from anywhere else, and after "home", "back home", "arrived home", "got back" or "got in". "Back from" and "came back from" read as "got back from". "Drove back from work at 6" starts a journey, and "back from work" with no time is coded as work.
 - **"But finished work at 12", "stopped work at 12" and "work finished at 12"** read as "finished work at 12", and likewise for other activities. "Stopped at the shop at 12" and "swam after work finished at 5" are starts.
 - **"Before 9am"** is an end, like "until 9am", so "bed before 11" is a sleep that ends at 11. With a waking, getting home or finishing, as in "up before 7", it reads as "at".
 - **"Worked until lunch at 12"** ends the work and starts the lunch, and likewise for other activities. The time has to follow "at", "by", "around" or "about", or begin a range, with no comma or "and" before it.

@@ -81,9 +81,11 @@ fn plain_words(main: Str, phrases: Phrasebook) -> Text? {
       "finished {written(main, words[..words.size - 1])}"
     else => {
       from = try texts.find("from")
-      if milestone_of(texts[..from].join(" ")) is not some((:homecoming, _)) { return none }
+      is_back = texts[..from] is ["back"] | ["was" | "came", "back"]
+      arrival: Text = if is_back { "got back" } else { written(main, words[..from]) }
+      if milestone_of(arrival) is not some((:homecoming, _)) { return none }
       sequel = words[from + (texts[from..].find("and") else texts.size - from)..]
-      "{written(main, words[..from])} {written(main, sequel)}".trim()
+      "{arrival} {written(main, sequel)}".trim()
     }
   }
 }
