@@ -82,3 +82,16 @@ test "an opening doesn't move an aside to another entry" {
   expect day_of("cooked 8-9. While minding the baby, after tea, I swam 9-10")[1..3]
     == ["08:00 Cooking", "09:00 Exercise + Childcare"]
 }
+
+test "\"straight after work\" adds no work, and \"just before bed\" no sleep" {
+  opening = each("Straight after work", "Just after work,")
+  expect day_of("Work 9-5. {opening} I went to the gym until 8")
+    == ["04:00 Unknown", "09:00 Paid work", "17:00 Exercise", "20:00 Unknown"]
+  expect day_of("Dinner 6-7. Just before bed I read until 10")
+    == ["04:00 Unknown", "18:00 Eating", "19:00 Reading & hobbies", "22:00 Unknown"]
+}
+
+test "\"just after 8\" still gives a start" {
+  expect day_of("Dinner 6-7. Just after 8, I watched TV until 10")
+    == ["04:00 Unknown", "18:00 Eating", "19:00 Unknown", "20:00 TV & screens", "22:00 Unknown"]
+}
