@@ -1,4 +1,5 @@
-import ../diary_helpers { day_of, pick, to_check }
+import ../diary { Settings, code_diary }
+import ../diary_helpers { day_of, phrasebook, pick, to_check }
 
 test "\"after work,\" and \"before bed,\" add no work and no sleep" {
   expect day_of(
@@ -94,4 +95,40 @@ test "\"straight after work\" adds no work, and \"just before bed\" no sleep" {
 test "\"just after 8\" still gives a start" {
   expect day_of("Dinner 6-7. Just after 8, I watched TV until 10")
     == ["04:00 Unknown", "18:00 Eating", "19:00 Unknown", "20:00 TV & screens", "22:00 Unknown"]
+}
+
+const adverbs: List<Text> = ["just", "Straight", "right", "soon", "Shortly"]
+
+test "an opening is read as it would be without \"just\" or the like in front" (
+  adverb: u8,
+  joint: u8,
+  thing: u8,
+  entry: u8,
+) {
+  set_time_limit(2m)
+  earlier = "tea 7-8" + pick([". ", "\n", ", ", ", then ", " and ", ". But ", " "], joint)
+  told_of = pick(things + events + [""], thing)
+  opening = each(
+    "#after {told_of}",
+    "#before {told_of}",
+    "at 9 #after {told_of}",
+    "#after work and #before {told_of}",
+    "#{each("after", "before")} 9",
+  )
+  rest = pick(["I swam", "we cooked until 10", "gym", "while minding the baby I cooked"], entry)
+  day = "{earlier}{opening}{each("", ",")} {rest}, bus 11-12"
+  (told, plain) = (day.replace("#", "{pick(adverbs, adverb)} "), day.replace("#", ""))
+  expect day_of(told) == day_of(plain) and to_check(told).size == to_check(plain).size
+}
+
+test "those words stay in what's shown of an entry, and in a phrase that's no opening" {
+  (written, words) = each(
+    ("Straight after work I swam 9-10", "swam"),
+    ("Shortly after 9, I swam", "swam"),
+    ("turned right after the bank 9-10", "turned right after the bank"),
+    ("juggled right before 10", "juggled right"),
+  )
+
+  entry = code_diary("tea 7-8. {written}", phrasebook, Settings {}).entries[1]
+  expect entry.written == written and entry.main?.words == words
 }
