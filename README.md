@@ -49,6 +49,8 @@ Some wordings could be read in two ways:
 
 An opening that has no time and begins "after", "before" or "when I finished" is no entry and gives no code, with or without its comma. So "after work, I went to the gym" is just the gym. "After 8," still gives a start.
 
+"Just", "straight", "right", "soon" or "shortly" may come before an opening's "after" or "before", and changes nothing. Other words don't, so "immediately after work I swam" is coded as work.
+
 An opening runs to the next "I" or "we". With neither, it runs to its comma, unless its first word seems to run on into an entry, as in "after lunch walked the dog," and "after dinner TV,". That's a guess, which misreads "after Sunday lunch, walked" and "after lunch walked the dog, I had tea", so write the "I" straight after the opening.
 
 ### Pasting

@@ -22,7 +22,7 @@ pub fn opening_size(words: [Token]) -> Int? {
 pub fn without_openings(take parts: List<Fragment>) -> List<Fragment> {
   var kept = List<Fragment>()
   for at in 0..parts.size {
-    var part = copy parts[at]
+    var part = Fragment { ..copy parts[at], tokens: with_plain_openers(parts[at].tokens) }
     from = opening_in(part.tokens, parts.get(at + 1)) else {
       kept.push(part)
       continue
@@ -43,6 +43,31 @@ pub fn without_openings(take parts: List<Fragment>) -> List<Fragment> {
   }
 
   kept
+}
+
+// Makes "straight after" one token, which reads as "after" and is still spelled as it was written.
+fn with_plain_openers(words: [Token]) -> List<Token> {
+  var found = List<Token>()
+  for at, word in words {
+    if edit found.last() is some(adverb) and follows_adverb(words, at) {
+      adverb = Token { ..word, from: adverb.from }
+    } else {
+      found.push(word)
+    }
+  }
+
+  found
+}
+
+fn follows_adverb(words: [Token], at: Int) -> Bool {
+  if words[at].text is not "after" | "before" { return false }
+  if words.get(at - 1)?.text is not some("just" | "straight" | "right" | "soon" | "shortly") {
+    return false
+  }
+
+  // A time isn't spelled out again, and "turned right before 10" mustn't lose a word to it.
+  is_inside = words.get(at - 2) is some(word) and word.kind == :word and not is_filler(word.text)
+  not is_inside or read_said(words[at..].map(word => word.text)) is none
 }
 
 // Where an opening with no time begins, if a fragment ends in one. It's all of the fragment, or
