@@ -65,6 +65,16 @@ pub fn fit(saids: [Said], day_start: Int, opens_asleep: Bool) -> List<Fitted> {
       is_as_said(all[done], saids[done], day_start, last_entry(saids[..done], all))
     }
 
+    invariant every done in all {
+      (done.end else done.start else story.furthest) <= story.furthest
+    }
+
+    invariant every done in 0..at {
+      every before in 0..done {
+        spares_morning(saids[done], all[done], all[before], day_start)
+      }
+    }
+
     offsets = if at == 0 {
       story.opening(said, opens_asleep, saids[1..].any(later => later.aside is none))
     } else {
@@ -125,10 +135,11 @@ pub spec fn is_as_said(offsets: Offsets, said: Said, day_start: Int, entry: (Int
 }
 
 // Whether a bedtime with no a.m. or p.m. starts at noon or later, if an entry that was written
-// `before` it lasted until then.
+// `before` it lasted until then. An aside, or a waking that no entry leads up to, has no bedtime.
 spec fn spares_morning(said: Said, offsets: Offsets, before: Offsets, day_start: Int) -> Bool {
   if said.is_night_sleep
       and said.aside is none
+      and said.waking?.is_alone != true
       and said.start?.is_exact == false
       and (before.end else before.start) is some(time)
       and day_start + time >= 12 * 60 {
@@ -215,13 +226,18 @@ fn Story.after(self, time: Int, clock: Clock) -> Int {
 // The offsets that a start could mean, earliest first.
 fn Story.readings(self, clock: Clock, is_bedtime: Bool) -> List<Int> {
   claim not result.is_empty() and every offset in result { shows(clock, offset, @day_start) }
+  spec is_after_noon = is_bedtime and not clock.is_exact and @furthest >= @noon()
+  claim if is_after_noon {
+    every offset in result { offset >= @noon() }
+  }
 
   first = (if is_bedtime { @earliest_bedtime(clock) } else { none })
     else @after(min(@reached, 0) - 1, clock)
   var readings: List<Int> = [first], offset = @after(first, clock)
   while offset < max(day_minutes, @reached + 2 * slack) {
-    invariant shows(clock, offset, @day_start)
-    invariant not readings.is_empty() and every it in readings { shows(clock, it, @day_start) }
+    invariant shows(clock, offset, @day_start) and offset >= first
+    invariant not readings.is_empty()
+    invariant every it in readings { shows(clock, it, @day_start) and it >= first }
 
     readings.push(offset)
     offset = @after(offset, clock)
@@ -258,6 +274,7 @@ fn Story.is_step_back(self, start: Int) -> Bool { start < @begun - slack }
 // got. So after "work 9 to 5", a start at 12:30 is lunchtime, and one at 8 is in the evening.
 fn Story.next(self, said: Said, later: [Said]) -> Offsets {
   claim is_as_said(result, said, @day_start, @entry)
+  claim spares_morning(said, result, Offsets { end: @furthest }, @day_start)
 
   clock = said.start else return @finish_in_entry(said, none)
   latest = @reached + @overrun
