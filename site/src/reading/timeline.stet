@@ -59,7 +59,6 @@ pub fn fit(saids: [Said], day_start: Int, opens_asleep: Bool) -> List<Fitted> {
 
   var story = Story { day_start }, all = List<Offsets>()
   for at, said in saids {
-    invariant story.day_start == day_start and all.size == at
     invariant story.entry == last_entry(saids[..at], all)
     invariant every done in 0..at {
       is_as_said(all[done], saids[done], day_start, last_entry(saids[..done], all))
@@ -236,7 +235,6 @@ fn Story.readings(self, clock: Clock, is_bedtime: Bool) -> List<Int> {
   var readings: List<Int> = [first], offset = @after(first, clock)
   while offset < max(day_minutes, @reached + 2 * slack) {
     invariant shows(clock, offset, @day_start) and offset >= first
-    invariant not readings.is_empty()
     invariant every it in readings { shows(clock, it, @day_start) and it >= first }
 
     readings.push(offset)
