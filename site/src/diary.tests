@@ -128,6 +128,7 @@ const vocabulary: List<Text> = [
   "lunch", "nap", "during", "for the night", "10", "m", "worked 9-5 while", "for an hour",
   "before", "just", "but", "when I finished", "stopped", "no", "didn't", "at the same time",
   "until lunch at 12", "got home from", ", tv 7pm-11pm,", ". While working I",
+  "back from", "straight", "shortly after", ", work 8-4,", ", bed at 10",
 ]
 
 test "any jumble of a diary's words makes a whole day" (picks: List<u8>, settings: Settings) {
