@@ -29,6 +29,7 @@ A time with no am or pm is put in the half of the day that keeps the story in or
 
 - **"Lunch",** in an entry with the code of "ate", puts a bare hour from 11:00 to 3:59 in the daytime. That's its start, or else its end if no start says am or pm.
 - **"Dinner" and "supper"** put a bare start after noon, but only with the code of "ate" or "cooked". So "shopped for dinner 10-11" goes by the story's order. "Afternoon", "evening" and "tonight" do so with any code, except that "tonight" leaves a bedtime from 12 to 6 unsettled.
+- **A bedtime** has [rules of its own](#bedtimes-and-wakings).
 
 Some wordings could be read in two ways:
 
@@ -183,7 +184,7 @@ That each entry is given its main activity's usual length and own limit, and tel
 
 Three steps of reading have proofs of their own. Finding the words and times that they're given, and putting their results together, is only tested.
 
-- **Choosing a.m. or p.m. by the story's order makes up no time.** Each time is one that the entry gives, follows from its length, or is an edge of the day. An aside with no start of its own gets its entry's, and no other. That the right half of the day is chosen, or the right night for a bedtime, is only tested, as is all choosing by words such as "lunch" and "tonight", by a range's other end or by the 24-hour clock.
+- **Choosing a.m. or p.m. by the story's order makes up no time.** Each time is one that the entry gives, follows from its length, or is an edge of the day. An aside with no start of its own gets its entry's, and no other. A bare bedtime never starts before noon if an earlier entry's end, or its start if it has no end, was put at noon or later. Telling a bedtime is only tested. So is the rest of choosing the right half of the day or the right night, and all choosing by words such as "lunch", "tonight" and "for the night", by a range's other end or by the 24-hour clock.
 - **An entry gets its end from the next one only if it has no clock time for an end,** and the two have the same code or say "started" and "finished". A join never lengthens an entry with a start and a length, and never merges "finished work at 5" or "home at 5" into an entry with another code. That entries are joined whenever they should be is only tested.
 - **Getting up is added only at a waking that some start follows within 30 minutes.** It's given no end, so the gap rule applies to it. That it then takes no more than 30 minutes is only tested.
 
@@ -192,7 +193,7 @@ The proofs say nothing of a crash or a hang. That no text causes one is only tes
 ### What's only tested
 
 - **On drawn diaries, from the text on:** that told times stand and long gaps stay unknown, with starts, ends, lengths, wakings and joins mixed at random (`reading/entries.tests`), the rules on wakings, the 24-hour clock, ends that are told twice, asides with times of their own, lunches and distances. Also what's listed to check: each entry that gets no time, other than a bare waking, each time with no words, each long entry whose start and end were told of different things, starts in the small hours, ranges that end as they start, and secondary activities with no main one.
-- **On drawn wordings:** that a bedtime in the coming night gives no sleep earlier in the day (`reading/bedtimes.tests`), that an opening changes nothing (`openings.tests`), that an aside with no times has just its own entry's minutes (`asides.tests`), that each way to tell an end reads as its plainest form (`endings.tests`), that what wasn't done gives no code (`coding/denials.tests`), and which wakings are listed. Keeping "care" apart from "car" is tried on made-up words of that shape.
+- **On drawn wordings:** that a bedtime in the coming night gives no sleep earlier in the day, where a bare one goes once the afternoon has begun or with "for the night", and which bedtimes are listed (`reading/bedtimes.tests`), that an opening changes nothing, and nor does "just" or the like before it (`openings.tests`), that an aside with no times has just its own entry's minutes (`asides.tests`), that each way to tell an end reads as its plainest form (`endings.tests`), that what wasn't done gives no code (`coding/denials.tests`), and which wakings are listed. Keeping "care" apart from "car" is tried on made-up words of that shape.
 - **On drawn diaries and timings, against a slow model** (`window_model.tests`): where each entry goes, with naps, interruptions and stretching, each long gap and its limit, and which remainders are listed. The model has no stated lengths, joins or asides.
 - **On drawn surveys, in each layout:** that pasting gives back the same diaries, also with headers to skip. With the first box ticked, two labeled respondents never share a diary.
 - **On drawn surveys, against a slow model** (`survey_model.tests`): all four exports with each slot's source, the tempogram's counts, the last two strips and their ticks. It closes small holes too, and `holes.tests` tries it on crowded diaries under low limits. The model's entries all have both ends. Six such surveys are also pasted into the page, whose totals, tables and download are read back.

@@ -1,6 +1,6 @@
 # Reviews
 
-Of the bugs below, 2, 9, 10, 11 and 13 are fixed, and so are 4 and 8 for a bedtime that follows the evening. The owner has kept today's answer to every question.
+Of the bugs below, 2, 9, 10, 11 and 13 are fixed, and so are 4 and 8 for a bedtime that follows a time from noon on. Of 17, the sleep is now listed if it's put from 09:00 to 17:59. The owner has kept today's answer to every question.
 
 ## 2027-01-09, after "Close small holes" (1f57acc)
 
