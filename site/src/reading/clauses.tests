@@ -1,4 +1,4 @@
-import ../diary_helpers { day_of }
+import ../diary_helpers { day_of, to_check }
 
 // Each clause as "main + aside @ start-end", with its times in whole hours.
 fn outline(diary: Str) -> List<Text> {
@@ -82,4 +82,17 @@ test "saying what an entry came after, or before, doesn't change how it's coded"
   entry = each("worked 1-5", "cooked at 1 while minding the baby, bus 2-3")
   expect day_of("tea 7-8, {each("after", "and then before")} {lead_in} {entry}")
     == day_of("tea 7-8, {entry}")
+}
+
+test "an arrow, \"!\", \"@\" and \"+\" read as a dash, a full stop, \"at\" and \"and\"" {
+  expect day_of("Gym 9→10! Coffee @ 10 + chatted, bus 11-11:30") == [
+    "04:00 Unknown", "09:00 Exercise", "10:00 Eating", "10:30 Social life", "11:00 Travel",
+    "11:30 Unknown",
+  ]
+}
+
+test "a phrase loses \"next I\" from its front, but keeps \"but\"" {
+  text = "Breakfast 7-8. Next I juggled 8-9. But hopped 9-10"
+  expect day_of(text) == ["04:00 Unknown", "07:00 Eating", "08:00 Unknown"]
+  expect to_check(text) == [:uncoded("juggled"), :uncoded("But hopped")]
 }

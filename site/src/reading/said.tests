@@ -91,3 +91,33 @@ test "a distance leaves the day as it is without one" (drawn: Meters) {
 test "a bare m is minutes after \"for\" or after hours" {
   expect said_in(each("for 90m", "for about 90 m", "1h30m", "took 1 hour and 30m"))?.length == 90
 }
+
+test "\"spent\", \"three quarters of an hour\" and \"til midday\" give times" {
+  expect day_of(
+    "Breakfast 7-8, spent three quarters of an hour ironing, afterwards read til midday"
+  )
+    == [
+      "04:00 Unknown",
+      "07:00 Eating",
+      "08:00 Housework",
+      "08:50 Reading & hobbies",
+      "12:00 Unknown",
+    ]
+}
+
+test "\"left school\" and \"got in\" give ends, and \"since\" and \"roughly\" give starts" {
+  expect day_of(
+    "School at 9, left school at 3, got in at 3:40, TV since 4, dinner roughly 6, dishes 7-7:30"
+  )
+    == [
+      "04:00 Unknown", "09:00 Study", "15:00 Travel", "15:40 Unknown", "16:00 TV & screens",
+      "18:00 Eating", "19:00 Housework", "19:30 Unknown",
+    ]
+}
+
+test "\"until morning\" and \"through the night\" last to the day's end" {
+  expect day_of("Dinner 6-7, bed at 10pm, slept until morning")
+    == ["04:00 Unknown", "18:00 Eating", "19:00 Unknown", "22:00 Sleep"]
+  expect day_of("Dinner 6-7, worked from 8pm through the night")
+    == ["04:00 Unknown", "18:00 Eating", "19:00 Unknown", "20:00 Paid work"]
+}

@@ -221,3 +221,12 @@ test "entries that wait on the same gap are listed apart if their limits differ"
   ]
   expect bands(tab, "ends")[0].ends_with("over Paid work’s own limit of 10 h")
 }
+
+test "a first waking that's over the limit is explained, and raising the limit adds its sleep" {
+  tab = open_with("Up at 9, breakfast 9-10")
+  expect bands(tab, "slots") == ["Eating 09:00–10:00"]
+  expect listed(tab).first()
+    == "“Up at 9” is in a gap of 5 h (04:00–09:00), which is over the limit of 4 h. Add when it began, as in “slept 11 to 7”."
+  tab.click("Raise the limit to 5 h")
+  expect bands(tab, "slots") == ["Sleep 04:00–09:00", "Eating 09:00–10:00"]
+}

@@ -73,6 +73,14 @@ test "a loaded codebook takes over, and a bad one changes nothing" {
     == ["06", "Water sports", "midnight", "swam; rowed", "", ""]
 }
 
+test "a codebook that isn't in UTF-8 is refused, and changes nothing" {
+  tab = open_with("swam 9-10")
+  tab.add_file("utf16.csv", "text/csv", [0xFF, 0xFE, 0x63, 0x00])
+  tab.type(css(".file input"), "utf16.csv")
+  expect tab.is_visible("The codebook wasn’t loaded. Save it as CSV in UTF-8.")
+  expect bands(tab, "slots") == ["Exercise 09:00–10:00"]
+}
+
 fn load_rows(tab: BrowserTab, rows: Str) {
   tab.add_file("ours.csv", "text/csv", "code,name,phrases\n{rows}".bytes)
   tab.type(css(".file input"), "ours.csv")
