@@ -21,8 +21,8 @@ test "the brief's example alone leaves a gap that's too long to fill" {
 }
 
 test "the night is a gap like any other, unless both of its ends are given" {
-  expect day_of("up at 7", gap_limit: 170) == ["04:00 Unknown"]
-  expect day_of("bed at 11, up at 7", gap_limit: 0) == ["04:00 Sleep", "07:00 Unknown"]
+  expect day_of("up at 7", Settings { gap_limit: 170 }) == ["04:00 Unknown"]
+  expect day_of("bed at 11, up at 7", Settings { gap_limit: 0 }) == ["04:00 Sleep", "07:00 Unknown"]
   expect day_of("tv 9-11pm, bed") == ["04:00 Unknown", "21:00 TV & screens", "23:00 Unknown"]
   expect day_of("tv 9-11pm, bed, up at 7").last() == "23:00 Unknown"
   expect day_of("tv 9-11pm, bed at 11, up at 7").last() == "23:00 Sleep"
@@ -65,7 +65,7 @@ test "a lunch that's said to be at night stays there" {
 }
 
 test "a lunch that ends before the last entry did isn't run on into the night" {
-  expect day_of("work 9-5, lunch until 1, tv 8-10", gap_limit: 720)[2..]
+  expect day_of("work 9-5, lunch until 1, tv 8-10", Settings { gap_limit: 720 })[2..]
     == ["17:00 Unknown", "20:00 TV & screens", "22:00 Unknown"]
 }
 

@@ -1,66 +1,48 @@
+import ./coding/codebook { Activity, Codebook }
 import ./coding/phrases { Phrasebook }
 import ./coding/starter { starter_codebook }
-import ./diary { Coded, Hour, Settings, code_diary }
+import ./diary { Coded, Settings, code_diary }
 import ./figures/doubts { Doubt, doubts }
 import ./rules/day { Doing }
 import ./rules/habits { GapLimit, UsualLength }
 import ./wording { clock_text }
 
-const codebook = starter_codebook()
-pub const phrasebook = codebook.phrasebook()
-
-// The slots, with each run of equal ones written once at its start.
-pub fn day_of(text: Str, gap_limit: GapLimit = 240, stretches_ends: Bool = false) -> List<Text> {
-  runs_of(code_diary(text, phrasebook, Settings { gap_limit, stretches_ends }).day.slots)
-}
-
-// As `day_of`, for days that start at this hour.
-pub fn day_from(start_hour: Hour, text: Str) -> List<Text> {
-  runs_of(code_diary(text, phrasebook, Settings { start_hour }).day.slots, start_hour * 60)
-}
-
-fn runs_of(slots: [Doing], day_start: Int = 240) -> List<Text> {
-  var runs = List<Text>()
-  for at, slot in slots {
-    if slots.get(at - 1) == slot { continue }
-    runs.push("{clock_text(at * 10, day_start)} {names_in(slot)}")
-  }
-
-  runs
-}
+// The codebook that a new project starts with, and its phrases.
+pub const first_codebook = starter_codebook()
+pub const phrasebook = first_codebook.phrasebook()
 
 // The starter's phrases after "Use typical timings".
-pub const typical = typical_but("")
+pub const typical = typical_codebook().phrasebook()
 
-// The same, except that the activity with this code has just these timings.
+// As `typical`, except that the activity with this code has just these timings.
 pub fn typical_but(code: Str, usual: UsualLength? = none, limit: GapLimit? = none) -> Phrasebook {
-  var changed = copy codebook
-  changed.use_typical_timings()
-  if changed.rank_of(code) is some(rank) {
-    var activity = copy changed.activities[rank]
-    (activity.usual_minutes, activity.gap_limit) = (usual, limit)
-    changed.save(activity, replacing: code)
-  }
-
+  var changed = typical_codebook()
+  rank = changed.rank_of(code) else panic("the starter has no such code")
+  activity = Activity { ..copy changed.activities[rank], usual_minutes: usual, gap_limit: limit }
+  changed.save(activity, replacing: code)
   changed.phrasebook()
 }
 
-// As `day_of`, with timings.
-pub fn timed_day(
-  text: Str,
-  phrases: Phrasebook = typical,
-  stretches_ends: Bool = false,
-) -> List<Text> {
-  runs_of(code_diary(text, phrases, Settings { stretches_ends }).day.slots)
+fn typical_codebook() -> Codebook {
+  var changed = copy first_codebook
+  changed.use_typical_timings()
+  changed
 }
 
-// As `timed_day`, with small holes closed.
-pub fn closed_day(
+// The slots, with each run of equal ones written once at its start.
+pub fn day_of(
   text: Str,
-  phrases: Phrasebook = typical,
-  gap_limit: GapLimit = 240,
+  settings: Settings = Settings {},
+  phrases: Phrasebook = phrasebook,
 ) -> List<Text> {
-  runs_of(code_diary(text, phrases, Settings { gap_limit, closes_holes: true }).day.slots)
+  slots = code_diary(text, phrases, settings).day.slots
+  var runs = List<Text>()
+  for at, slot in slots {
+    if slots.get(at - 1) == slot { continue }
+    runs.push("{clock_text(at * 10, settings.day_start())} {names_in(slot)}")
+  }
+
+  runs
 }
 
 // What's listed to check, apart from the times for which nothing was written.
@@ -94,9 +76,10 @@ pub fn done_between(coded: Coded, from: Int, to: Int) -> List<Text> {
 }
 
 fn names_in(doing: Doing) -> Text {
-  ([codebook.name_of(doing.main)].list() + doing.secondary.map(it => codebook.name_of(it))).join(
-    " + "
-  )
+  (
+    [first_codebook.name_of(doing.main)].list()
+      + doing.secondary.map(it => first_codebook.name_of(it))
+  ).join(" + ")
 }
 
 pub fn pick(choices: [Text], number: u8) -> Text { choices[Int(number) % choices.size] }

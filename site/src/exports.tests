@@ -1,10 +1,9 @@
 import random
-import ./coding/starter { starter_codebook }
 import ./diary { Settings, code_diary }
+import ./diary_helpers { first_codebook }
 import ./project { Project }
 import ./survey_model { Day, Figures, Time, drawn_day, figures_of, known, name_of, time_of }
 
-const first_codebook = starter_codebook()
 const names: List<Text> = [`Ana, "Tue"`, "=1+1", "@Bo", "-Cy", "Zoë", "two\nlines", "all", " "]
 
 // `labels` has the id and the name that each day's rows should begin with.

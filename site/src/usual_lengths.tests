@@ -1,5 +1,6 @@
 // Activities' usual lengths, from the text on.
-import ./diary_helpers { timed_day, to_check, typical }
+import ./diary { Settings }
+import ./diary_helpers { day_of, to_check, typical }
 import ./figures/doubts { Doubt }
 import ./rules/day { Span }
 
@@ -8,7 +9,7 @@ const ordinary_day = "Got up at 9, breakfast at 9:30, shopping at 12, lunch at 1
 fn listed(text: Str) -> List<Doubt> { to_check(text, phrases: typical) }
 
 test "an ordinary day has short meals and a night, and what the meals leave is listed" {
-  expect timed_day(ordinary_day) == [
+  expect day_of(ordinary_day, phrases: typical) == [
     "04:00 Sleep", "09:00 Washing & dressing", "09:30 Eating", "10:00 Unknown",
     "12:00 Shopping & errands", "13:30 Eating", "14:00 Unknown", "17:00 Garden & pets",
     "18:00 Cooking", "18:40 Eating", "19:10 Unknown", "22:40 Sleep",
@@ -21,19 +22,19 @@ test "an ordinary day has short meals and a night, and what the meals leave is l
 }
 
 test "what usual lengths free goes to the others, and a tight window is still shared evenly" {
-  expect timed_day("Shower at 7, breakfast, bus, work 9-5")[1..5]
+  expect day_of("Shower at 7, breakfast, bus, work 9-5", phrases: typical)[1..5]
     == ["07:00 Washing & dressing", "07:30 Eating", "08:00 Travel", "09:00 Paid work"]
-  expect timed_day("Shower at 7, breakfast, bus, work 7:30-5")[1..5]
+  expect day_of("Shower at 7, breakfast, bus, work 7:30-5", phrases: typical)[1..5]
     == ["07:00 Washing & dressing", "07:10 Eating", "07:20 Travel", "07:30 Paid work"]
 }
 
 test "freed time can bring another entry up to its usual length" {
-  expect timed_day("Cooked at 7am, breakfast, bus, work 9:50-5")[1..5]
+  expect day_of("Cooked at 7am, breakfast, bus, work 9:50-5", phrases: typical)[1..5]
     == ["07:00 Cooking", "08:00 Eating", "08:30 Travel", "09:50 Paid work"]
 }
 
 test "an entry keeps its own end, and an hour that's left over isn't listed" {
-  expect timed_day("Shower at 7, breakfast until 9")[1..]
+  expect day_of("Shower at 7, breakfast until 9", phrases: typical)[1..]
     == ["07:00 Washing & dressing", "07:30 Unknown", "08:30 Eating", "09:00 Unknown"]
   expect listed("Shower at 7, breakfast until 9") == []
   expect listed("Shower at 7, breakfast until 9:01")
@@ -49,24 +50,27 @@ test "only the unknown part of what's left over counts" {
 
 test "an aside lasts as long as its entry, and a usual length's end isn't stretched" {
   text = "Breakfast 7-8, dinner at 6pm while watching TV, read 9pm-10pm"
-  expect timed_day(text, stretches_ends: each(false, true))[3..]
+  expect day_of(text, Settings { stretches_ends: each(false, true) }, typical)[3..]
     == ["18:00 Eating + TV & screens", "18:30 Unknown", "21:00 Reading & hobbies", "22:00 Unknown"]
 }
 
 test "nothing else is stretched over what's left either" {
-  expect timed_day("Bus 5pm-6pm, dinner, read 9pm-4am", stretches_ends: true)[1..]
-    == ["17:00 Travel", "18:00 Eating", "18:30 Unknown", "21:00 Reading & hobbies"]
+  expect day_of(
+    "Bus 5pm-6pm, dinner, read 9pm-4am",
+    Settings { stretches_ends: true },
+    typical,
+  )[1..] == ["17:00 Travel", "18:00 Eating", "18:30 Unknown", "21:00 Reading & hobbies"]
 }
 
 test "an entry with both ends or a stated length is never shortened" {
   text = "Breakfast 7-8:30, lunch at 1 for 50 minutes"
-  expect timed_day(text, stretches_ends: each(false, true))[1..]
+  expect day_of(text, Settings { stretches_ends: each(false, true) }, typical)[1..]
     == ["07:00 Eating", "08:30 Unknown", "13:00 Eating", "13:50 Unknown"]
-  expect timed_day("Shower at 7, ate for 50 minutes, cooked, bus 10-11")[1..5]
+  expect day_of("Shower at 7, ate for 50 minutes, cooked, bus 10-11", phrases: typical)[1..5]
     == ["07:00 Washing & dressing", "07:30 Eating", "08:20 Cooking", "09:20 Unknown"]
 }
 
 test "an entry that's carried on through its aside lasts as long as the aside" {
-  expect timed_day("dinner at 6pm while watching TV 7pm-9pm")[1..]
+  expect day_of("dinner at 6pm while watching TV 7pm-9pm", phrases: typical)[1..]
     == ["18:00 Eating", "18:30 Unknown", "19:00 Eating + TV & screens", "21:00 Unknown"]
 }

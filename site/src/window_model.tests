@@ -3,14 +3,12 @@
 // share a window, so no share has an odd minute.
 import random
 import ./coding/phrases { Phrasebook }
-import ./coding/starter { starter_codebook }
 import ./diary { Settings, code_diary }
-import ./diary_helpers { exactly }
+import ./diary_helpers { exactly, first_codebook }
 import ./figures/bands { long_gaps }
 import ./figures/doubts { doubts }
 
 const step = 12
-const first_codebook = starter_codebook()
 
 const doings: List<(Text, Text)> = [
   ("ate", "120"), ("showered", "130"), ("worked", "210"), ("slept", "110"), ("napped", "110"),

@@ -1,7 +1,7 @@
-import ./starter { starter_codebook }
+import ../diary_helpers { first_codebook }
 
 test "a codebook reads back as it was written" {
-  var codebook = starter_codebook()
+  var codebook = copy first_codebook
   codebook.save(Activity { code: "007", name: "=Spying, \"mostly\"", color: :slate })
   codebook.save(Activity { code: "8", name: "A", color: :red, usual_minutes: 720, gap_limit: 0 })
   expect read_codebook(write_codebook(codebook)) == Loaded { codebook }

@@ -1,8 +1,7 @@
 import ../diary { Settings, code_diary }
-import ../diary_helpers { day_of, done_between, phrasebook, pick, to_check }
+import ../diary_helpers { day_of, done_between, first_codebook, phrasebook, pick, to_check }
 import ../reading/pasted { split_diaries }
 import ./phrases { Phrasebook }
-import ./starter { starter_codebook }
 
 test "work that wasn't gone to has no code, and is listed" {
   text = "Breakfast 7-8, didn't go to work, lunch 12-1"
@@ -24,7 +23,7 @@ test "what was done instead is coded" {
 
 const denials: List<Text> = ["no", "Not", "never", "skipped", "didn't", "couldn’t", "wasn't really"]
 
-const every_phrase = starter_codebook().activities.flat_map(it => it.phrases)
+const every_phrase = first_codebook.activities.flat_map(it => it.phrases)
 
 test "no phrase gives a code after a word that denies it, wherever that stands" (
   denial: u8,

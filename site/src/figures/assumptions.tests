@@ -1,15 +1,12 @@
 import ../coding/phrases { Phrasebook }
-import ../coding/starter { starter_codebook }
 import ../diary { Settings, code_diary }
-import ../diary_helpers { typical, typical_but }
-
-const names = starter_codebook()
+import ../diary_helpers { first_codebook, typical, typical_but }
 
 // What's said of each entry.
 fn said(text: Str, phrases: Phrasebook = typical, stretches_ends: Bool = false) -> List<Text> {
   coded = code_diary(text, phrases, Settings { stretches_ends })
   List.filled_by(coded.entries.size, entry => {
-    assumptions(coded, entry).map(it => it.reason.words(names)).join("; ")
+    assumptions(coded, entry).map(it => it.reason.words(first_codebook)).join("; ")
   })
 }
 

@@ -1,15 +1,12 @@
 import random
-import ../coding/starter { starter_codebook }
 import ../diary { Settings, code_diary }
-import ../diary_helpers { phrasebook }
+import ../diary_helpers { first_codebook, phrasebook }
 import ../survey_model { Time, drawn_day, known, unknown }
-
-const codebook = starter_codebook()
 
 // The codes of the bands that lie over this minute, in any lane.
 fn codes_at(lanes: [List<Band>], minute: Int) -> List<Text> {
   bands = lanes.flat_map(lane => lane.filter(band => band.span.from <= minute < band.span.to))
-  bands.map(band => codebook.code_of(band.activity)).sorted()
+  bands.map(band => first_codebook.code_of(band.activity)).sorted()
 }
 
 fn shows(strip: Strip, minute: Int, time: Time) -> Bool {

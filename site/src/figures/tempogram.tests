@@ -1,10 +1,7 @@
 import random
-import ../coding/starter { starter_codebook }
 import ../diary { Settings, code_diary }
-import ../diary_helpers { phrasebook }
+import ../diary_helpers { first_codebook, phrasebook }
 import ../survey_model { drawn_day, known, unknown }
-
-const codebook = starter_codebook()
 
 test "the tempogram and the census of any survey count every diary once in each slot" (
   seed: u32,
@@ -14,7 +11,7 @@ test "the tempogram and the census of any survey count every diary once in each 
   drawn =
     List.filled_by(rng.below(5), _ => drawn_day(edit rng, "", known.map(it => it.code), settings))
   days = drawn.map(day => code_diary(day.account.text, phrasebook, settings).day)
-  stack = layers(days, codebook.activities.size)
+  stack = layers(days, first_codebook.activities.size)
   sizes = stack.map(layer => layer.counts.sum())
   expect sizes == sizes.sorted().reversed() and not sizes.has(0)
 
@@ -23,7 +20,8 @@ test "the tempogram and the census of any survey count every diary once in each 
     var floor = 0
     for layer in stack {
       expect layer.floors[slot] == floor
-      expect layer.counts[slot] == codes.count(code => code == codebook.code_of(layer.activity))
+      expect layer.counts[slot]
+        == codes.count(code => code == first_codebook.code_of(layer.activity))
       floor += layer.counts[slot]
     }
 
@@ -33,7 +31,7 @@ test "the tempogram and the census of any survey count every diary once in each 
     counts = counted.map(((_, count)) => count)
     expect counts == counts.sorted().reversed()
     expect counted
-        .flat_map(((activity, count)) => List.filled(count, codebook.code_of(activity)))
+        .flat_map(((activity, count)) => List.filled(count, first_codebook.code_of(activity)))
         .sorted()
       == codes.sorted()
   }

@@ -1,12 +1,10 @@
 import ../diary { Hour, Settings, code_diary }
-import ../diary_helpers {
-  day_from, day_of, done_between, exactly, loosely, phrasebook, pick, to_check,
-}
+import ../diary_helpers { day_of, done_between, exactly, loosely, phrasebook, pick, to_check }
 
 test "a bedtime at midnight is outside a day that starts at midnight" {
   bedtime = each("bed at midnight for the night", "bed at 12:30, up at 7")
   text = "Slept 11 to 7, breakfast 7:30-8, work 9-5, dinner 6-7, TV 7-11, {bedtime}"
-  expect day_from(0, text) == [
+  expect day_of(text, Settings { start_hour: 0 }) == [
     "00:00 Sleep", "07:00 Unknown", "07:30 Eating", "08:00 Unknown", "09:00 Paid work",
     "17:00 Unknown", "18:00 Eating", "19:00 TV & screens", "23:00 Unknown",
   ]
@@ -89,11 +87,12 @@ test "whatever is told with a bedtime in the coming night, there's no sleep betw
 }
 
 test "a nap, or a sleep that fits where it's told, goes by the story's order" {
-  expect day_from(0, "work 9-5, tv 7-11, {each("nap", "dozed")} 2-3")[2]
+  expect day_of("work 9-5, tv 7-11, {each("nap", "dozed")} 2-3", Settings { start_hour: 0 })[2]
     == "14:00 Paid work + Sleep"
-  expect day_from(0, "work 9-5, tv 7-11, slept 2-3pm")[2] == "14:00 Paid work + Sleep"
-  expect day_from(0, "work 9-12, slept 2-3")[3] == "14:00 Sleep"
-  expect day_from(0, "tv 10pm-12:30am, bed at 1, up at 7")[..3]
+  expect day_of("work 9-5, tv 7-11, slept 2-3pm", Settings { start_hour: 0 })[2]
+    == "14:00 Paid work + Sleep"
+  expect day_of("work 9-12, slept 2-3", Settings { start_hour: 0 })[3] == "14:00 Sleep"
+  expect day_of("tv 10pm-12:30am, bed at 1, up at 7", Settings { start_hour: 0 })[..3]
     == ["00:00 TV & screens", "00:30 Unknown", "01:00 Sleep"]
 }
 
@@ -114,14 +113,15 @@ test "a bedtime that follows the working day is in the evening" {
 }
 
 test "a bedtime at 12 that follows the working day is at midnight" {
-  expect day_of("Work 9-5, dinner, TV, bed at 12 for the night", gap_limit: 480)
+  expect day_of("Work 9-5, dinner, TV, bed at 12 for the night", Settings { gap_limit: 480 })
     == ["04:00 Unknown", "09:00 Paid work", "17:00 Eating", "20:30 TV & screens", "00:00 Sleep"]
 }
 
 test "a bedtime that follows the working day is outside a day that starts at midnight" {
   bedtime = each("bed at midnight for the night", "bed at 12:30, up at 7")
   text = "Slept 11 to 7, work 9-5, {bedtime}"
-  expect day_from(0, text) == ["00:00 Sleep", "07:00 Unknown", "09:00 Paid work", "17:00 Unknown"]
+  expect day_of(text, Settings { start_hour: 0 })
+    == ["00:00 Sleep", "07:00 Unknown", "09:00 Paid work", "17:00 Unknown"]
   expect to_check(text, Settings { start_hour: 0 }) == [:outside_day(bedtime)]
 }
 

@@ -171,7 +171,7 @@ test "a start and an end that were told of different things leave a long gap bet
 }
 
 test "they still go together within the limit, on arriving, and for a night's sleep" {
-  expect day_of("Breakfast at 7:30, lunch until 1", gap_limit: 360)
+  expect day_of("Breakfast at 7:30, lunch until 1", Settings { gap_limit: 360 })
     == ["04:00 Unknown", "07:30 Eating", "13:00 Unknown"]
   expect day_of("Breakfast 7-8, arrived at the office at 8:40, worked until 5")[3..]
     == ["08:40 Paid work", "17:00 Unknown"]

@@ -153,7 +153,7 @@ test "a start and an end that are told in two entries make one" {
   ) == day_with_night
 
   text = "Breakfast 7-8, started work at 9{each(", worked until 5", " and finished at 5")}"
-  expect day_of(text, gap_limit: each(240, 0))
+  expect day_of(text, Settings { gap_limit: each(240, 0) })
     == ["04:00 Unknown", "07:00 Eating", "08:00 Unknown", "09:00 Paid work", "17:00 Unknown"]
   expect uncoded_phrases(code_diary(text, phrasebook, Settings {}).entries) == []
 }
@@ -216,7 +216,7 @@ test "no other two entries are joined over a long gap" (start: Morning, length: 
   )
 
   text = "{first}{pick([",", " and", "."], link)} {second}"
-  expect day_of(text, gap_limit: 0) == ["04:00 Unknown"]
+  expect day_of(text, Settings { gap_limit: 0 }) == ["04:00 Unknown"]
 }
 
 test "an entry that already has an end isn't given another" {
@@ -228,22 +228,24 @@ test "an entry that already has an end isn't given another" {
 test "a waking doesn't lengthen a sleep whose start and length were told" {
   expect day_of("tea 7-8, nap at 1pm for 20 minutes, got up at 7pm")[3..]
     == ["13:00 Sleep", "13:20 Unknown"]
-  expect day_of("bus at 5:06pm for 191 minutes, finished bus at 8:18pm", gap_limit: 0)
+  expect day_of("bus at 5:06pm for 191 minutes, finished bus at 8:18pm", Settings { gap_limit: 0 })
     == ["04:00 Unknown", "17:10 Travel", "20:10 Unknown"]
 }
 
 test "an end that comes by the time that a stated length runs out is that entry's end" {
   (start, pm) = (each("9", "9am"), each("", "pm"))
   (end, expected) = each(("5", "17:00"), ("4:50", "16:50"), ("5:10", "17:10"))
-  expect day_of("worked at {start} for 8 hours, finished work at {end}{pm}", gap_limit: 720)[1..]
-    == ["09:00 Paid work", "{expected} Unknown"]
+  expect day_of("worked at {start} for 8 hours, finished work at {end}{pm}", Settings {
+    gap_limit: 720,
+  })[1..] == ["09:00 Paid work", "{expected} Unknown"]
+
   expect day_of("slept at 11pm for {each(7, 8, 9)} hours, up at 7, tea 7:20-8")[..2]
     == ["04:00 Sleep", "07:00 Washing & dressing"]
   expect day_of("slept at 9 for 13 hours, up at 10am")[..2] == ["04:00 Sleep", "10:00 Unknown"]
 }
 
 test "a length with no start is counted back from the end that follows it" {
-  expect day_of("tea 7-8, worked for 2 hours, finished work at 5", gap_limit: 0)[2..]
+  expect day_of("tea 7-8, worked for 2 hours, finished work at 5", Settings { gap_limit: 0 })[2..]
     == ["08:00 Unknown", "15:00 Paid work", "17:00 Unknown"]
 }
 
@@ -265,7 +267,7 @@ test "getting out of bed never starts a sleep, even in words that aren't a wakin
 }
 
 test "an end that's told again, a little earlier, isn't half a day later" {
-  expect day_of("worked 9-5, finished work at 4:50", gap_limit: 720)
+  expect day_of("worked 9-5, finished work at 4:50", Settings { gap_limit: 720 })
     == ["04:00 Unknown", "09:00 Paid work", "17:00 Unknown"]
   expect day_of("slept 11-7, woke at 6:50, breakfast 7:30-8, work 9-5")[1..]
     == ["07:00 Unknown", "07:30 Eating", "08:00 Unknown", "09:00 Paid work", "17:00 Unknown"]
@@ -309,7 +311,8 @@ test "telling an end again, up to two hours earlier, moves nothing that comes af
 
 test "a sleep that lasts all night doesn't end the same evening" {
   expect day_of("dinner 5-6, bed at 6:30 for the night, up at 7").last() == "18:30 Sleep"
-  expect day_of("work 9-5, slept all night, up at 7", gap_limit: 720).last() == "17:00 Sleep"
+  expect day_of("work 9-5, slept all night, up at 7", Settings { gap_limit: 720 }).last()
+    == "17:00 Sleep"
   expect day_of("bed at 6:30pm for the night, up at 7") == ["04:00 Sleep", "07:00 Unknown"]
 }
 

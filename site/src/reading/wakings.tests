@@ -140,7 +140,7 @@ test "a second waking parts what came before it from what came after" {
 }
 
 test "what was written between two wakings is still held to the gap limit" {
-  expect day_of("slept 4-6, woke at 6, read, got up at 7", gap_limit: 50)
+  expect day_of("slept 4-6, woke at 6, read, got up at 7", Settings { gap_limit: 50 })
     == ["04:00 Sleep", "06:00 Unknown"]
 }
 
@@ -166,9 +166,9 @@ test "a waking just as a stated length runs out isn't half a day later" {
 }
 
 test "sleep is stretched past a stated end, but not past a waking" {
-  expect day_of("Up at 7, breakfast 8-9", stretches_ends: true)
+  expect day_of("Up at 7, breakfast 8-9", Settings { stretches_ends: true })
     == ["04:00 Sleep", "07:00 Unknown", "08:00 Eating", "09:00 Unknown"]
-  expect day_of("Slept until 7, breakfast 8-9", stretches_ends: true)
+  expect day_of("Slept until 7, breakfast 8-9", Settings { stretches_ends: true })
     == ["04:00 Sleep", "08:00 Eating", "09:00 Unknown"]
 }
 
@@ -197,10 +197,10 @@ test "stretching adds nothing to a sleep once the respondent woke, however that'
 }
 
 test "a waking doesn't stop a later sleep from being stretched, or anything else" {
-  expect day_of(
-    "woke at 5, slept until 7, tea 8-9, bed at 11pm, up at 7",
+  expect day_of("woke at 5, slept until 7, tea 8-9, bed at 11pm, up at 7", Settings {
     stretches_ends: true,
-  )[..2] == ["04:00 Sleep", "08:00 Eating"]
-  expect day_of("read 6-7, up at 7, tea 8-9", stretches_ends: true)[1..3]
+  })[..2] == ["04:00 Sleep", "08:00 Eating"]
+
+  expect day_of("read 6-7, up at 7, tea 8-9", Settings { stretches_ends: true })[1..3]
     == ["06:00 Reading & hobbies", "08:00 Eating"]
 }
