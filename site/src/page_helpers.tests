@@ -1,3 +1,4 @@
+import csv
 import test_tabs { BrowserTab, css, open_tab }
 
 // What the bands of one strip say when they're pointed at. `lane` is "main" or "secondary".
@@ -22,6 +23,20 @@ pub fn open_with(pasted: Str) -> BrowserTab {
   tab.paste("Diaries to add", pasted)
   tab.click(css("dialog .primary"))
   tab
+}
+
+// Presses "Download {title}", and returns the text of the one file that this gives.
+pub fn download_text(tab: BrowserTab, title: Str) -> Text {
+  earlier = tab.downloads().size
+  tab.click("Download {title}")
+  files = tab.downloads()
+  expect files.size == earlier + 1
+  files[earlier].text()
+}
+
+// As `download_text`, in rows and cells. The first row is the header.
+pub fn download_rows(tab: BrowserTab, title: Str) -> List<List<Text>> {
+  csv.rows(download_text(tab, title), ',')
 }
 
 // The rounding table's rows, with a bar between cells.

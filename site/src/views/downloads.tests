@@ -1,6 +1,5 @@
-import csv
 import test_tabs
-import ../page_helpers { open_with }
+import ../page_helpers { download_rows, open_with }
 
 with test_tabs
 
@@ -12,11 +11,10 @@ fn exported(title: Str) -> List<List<Text>> {
     swam 3:40am-4am
     """)
   tab.click("Report & export")
-  tab.click("Download {title}")
-  csv.rows(tab.downloads()[0].text(), ',')
+  download_rows(tab, title)
 }
 
-fn joined(rows: [List<Text>]) -> List<Text> { rows.map(row => row.join(";")) }
+fn as_lines(rows: [List<Text>]) -> List<Text> { rows.map(row => row.join(";")) }
 
 test "a sequence has 144 main codes and 144 secondary ones" {
   rows = exported("Sequences")
@@ -30,14 +28,14 @@ test "a sequence has 144 main codes and 144 secondary ones" {
 }
 
 test "there's a row for each slot" {
-  rows = joined(exported("Slots"))
+  rows = as_lines(exported("Slots"))
   expect rows.size == 1 + 288 and rows[0] == "diary;name;slot;start;main;main_name;secondary;source"
   expect rows[19] == `7;Ana, "Tue";19;07:00;310;Cooking;380|830;stated`
   expect rows[288] == "8;'=Bo;144;03:50;610;Exercise;;stated"
 }
 
 test "an episode ends when the main or the secondary activity changes" {
-  expect joined(exported("Episodes")) == [
+  expect as_lines(exported("Episodes")) == [
     "diary;name;start;end;minutes;main;main_name;secondary",
     `7;Ana, "Tue";04:00;07:00;180;110;Sleep;`,
     `7;Ana, "Tue";07:00;07:20;20;310;Cooking;380|830`,
@@ -49,7 +47,7 @@ test "an episode ends when the main or the secondary activity changes" {
 }
 
 test "the rounding report has the totals, and then each diary" {
-  rows = joined(exported("Rounding report"))
+  rows = as_lines(exported("Rounding report"))
   expect rows.size == 1 + 7 + 5 + 2
   expect rows[..4] == [
     "diary;name;code;activity;before;gained;lost;in_slots;net_change;secondary_before;secondary_in_slots",
@@ -64,8 +62,7 @@ test "an export's times follow the day's start" {
   tab = open_with("swam 9-10")
   tab.type("Days start at", "00:00")
   tab.click("Report & export")
-  tab.click("Download Slots")
-  rows = joined(csv.rows(tab.downloads()[0].text(), ','))
+  rows = as_lines(download_rows(tab, "Slots"))
   expect rows[55] == "7;Diary 7;55;09:00;610;Exercise;;stated"
 }
 
@@ -75,8 +72,7 @@ test "a slot is stated if at least half of its main activity's minutes were" {
   tab.click("Use typical timings")
   tab.click("Stretch stated ends")
   tab.click("Report & export")
-  tab.click("Download Slots")
-  sources = csv.rows(tab.downloads()[0].text(), ',')[1..].map(row => row[7])
+  sources = download_rows(tab, "Slots")[1..].map(row => row[7])
   expect sources.chunks_by(it => it).list().map(run => "{run.size} {run[0]}")
     == ["18 ", "{stated} stated", "{12 - stated} inferred", "48 stated", "66 "]
 }

@@ -1,6 +1,6 @@
 import csv
 import test_tabs { BrowserTab, css, wait }
-import ../page_helpers { bands, open_with }
+import ../page_helpers { bands, download_rows, download_text, open_with }
 
 with test_tabs
 
@@ -68,8 +68,7 @@ test "a loaded codebook takes over, and a bad one changes nothing" {
   tab.add_file("ours.csv", "text/csv", "code,name,phrases\n06,Water sports,swam;rowed".bytes)
   tab.type(css(".file input"), "ours.csv")
   expect bands(tab, "slots") == ["Water sports 09:00–10:00"]
-  tab.click("Download codebook")
-  expect csv.rows(tab.downloads()[0].text(), ',')[1]
+  expect download_rows(tab, "codebook")[1]
     == ["06", "Water sports", "midnight", "swam; rowed", "", ""]
 }
 
@@ -110,8 +109,7 @@ test "each phrase of a codebook is either kept where it was, or named as dropped
   )
 
   load_rows(tab, List.filled_by(3, at => "{at},A{at},{listed[at].join(";")}").join("\n"))
-  tab.click("Download codebook")
-  rows = csv.rows(tab.downloads()[0].text(), ',')
+  rows = download_rows(tab, "codebook")
   for at, phrases in listed {
     for phrase in phrases {
       is_kept = rows[at + 1][3].split_text("; ").has(phrase)
@@ -184,8 +182,7 @@ test "the dialog refuses a bad timing with its reason, and an empty one is none"
 test "the codebook's file carries the timings, and one with a bad timing changes nothing" {
   tab = open_with("swam 9-10")
   tab.click("Use typical timings")
-  tab.click("Download codebook")
-  text = tab.downloads()[0].text()
+  text = download_text(tab, "codebook")
   rows = csv.rows(text, ',').map(row => "{row[0]}|{row[4]}|{row[5]}")
   expect rows[0] == "code|usual_minutes|gap_limit" and rows.has("120|30|") and rows.has("110||600")
 

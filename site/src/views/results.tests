@@ -1,8 +1,7 @@
-import csv
 import random
 import test_tabs { BrowserTab, css }
 import ../diary { Settings }
-import ../page_helpers { open_with, rounding_rows }
+import ../page_helpers { download_rows, open_with, rounding_rows }
 import ../survey_model { Figures, drawn_day, figures_of, known, name_of, time_of, unknown }
 
 with test_tabs
@@ -118,8 +117,6 @@ test "the page's totals and its download agree with a slow model, on drawn surve
   expect tab.texts(css(".census li")).sorted()
     == Set.of(halfway.map(name => "{halfway.count(it => it == name)} {name}")).keys().sorted()
 
-  tab.click("Download Sequences")
-  rows = csv.rows(tab.downloads()[0].text(), ',')
-  expect rows[1..].map(row => row[1..146].list())
+  expect download_rows(tab, "Sequences")[1..].map(row => row[1..146].list())
     == days.map(day => [day.account.name].list() + day.slots.map(it => it.main))
 }

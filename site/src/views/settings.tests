@@ -1,6 +1,5 @@
-import csv
 import test_tabs { BrowserTab, css }
-import ../page_helpers { bands, open_with, rounding_rows }
+import ../page_helpers { bands, download_rows, open_with, rounding_rows }
 
 with test_tabs
 
@@ -21,10 +20,8 @@ fn before_rounding(tab: BrowserTab) -> List<Text> {
 }
 
 // A file's rows, without the diary's id and name.
-fn download(tab: BrowserTab, title: Str) -> List<Text> {
-  tab.click("Download {title}")
-  file = tab.downloads().last() else panic("nothing was downloaded")
-  csv.rows(file.text(), ',')[1..].map(row => row[2..].join(";"))
+fn unlabeled_rows(tab: BrowserTab, title: Str) -> List<Text> {
+  download_rows(tab, title)[1..].map(row => row[2..].join(";"))
 }
 
 test "closing small holes changes the fourth strip and the counts, and nothing before them" {
@@ -50,11 +47,11 @@ test "the report's totals, its charts and all four exports have the closed slots
   expect tab.texts(css(".stats dd")) == ["1", "144", "66", "20"]
   expect tab.attribute(css(`.tempogram path[fill="#f2993a"]`), "d") == "M18 1H23v-1H18z"
   expect tab.attribute(css(".day .band:nth-child(3)"), "data-tip") == "Eating 07:00–07:50"
-  expect download(tab, "Sequences")[0].contains(";130;{"120;".repeat(5)}900;")
-  expect download(tab, "Slots")[22] == "23;07:40;120;Eating;;inferred"
-  expect download(tab, "Episodes").filter(row => row.contains("Eating"))
+  expect unlabeled_rows(tab, "Sequences")[0].contains(";130;{"120;".repeat(5)}900;")
+  expect unlabeled_rows(tab, "Slots")[22] == "23;07:40;120;Eating;;inferred"
+  expect unlabeled_rows(tab, "Episodes").filter(row => row.contains("Eating"))
     == ["07:00;07:50;50;120;Eating;"]
-  expect download(tab, "Rounding report")[0] == "120;Eating;30;20;0;50;20;0;0"
+  expect unlabeled_rows(tab, "Rounding report")[0] == "120;Eating;30;20;0;50;20;0;0"
 }
 
 test "a closed slot is inferred, and its explanation says that a small hole was closed" {
@@ -66,7 +63,7 @@ test "a closed slot is inferred, and its explanation says that a small hole was 
     == ["Unknown 10 min. A small hole was closed, so Eating carries on and gains 10 min."]
 
   tab.click("Report & export")
-  sources = download(tab, "Slots")[18..31].map(row => "{row.cut_last(';').1 else ""}")
+  sources = unlabeled_rows(tab, "Slots")[18..31].map(row => "{row.cut_last(';').1 else ""}")
   expect sources.chunks_by(it => it).list().map(run => "{run.size} {run[0]}")
     == ["3 stated", "3 inferred", "3 stated", "4 "]
 }
