@@ -6,6 +6,7 @@ import ./fragments { Break, Fragment, fragments }
 import ./openings { opening_size }
 import ./said { AsidePlace, Said, read_said }
 import ./tokens { Token, tokens }
+import ./words { Meanwhile, is_dropped_from_back, is_dropped_from_front, meanwhile_at_front }
 
 // `from` and `to` are the clause's place in the diary, in bytes.
 pub data Clause {
@@ -59,7 +60,7 @@ pub fn clauses(diary: Str) -> List<Clause> {
   }
 
   told = parts.filter(part => part.has_words() or not part.said.is_empty())
-  var all = with_24_hours_settled(joined(told))
+  var all = with_24_hours_settled(with_neighbors_merged(told))
   if edit all.first_where(it => it.said.aside is none) is some(first) {
     first.is_first_entry = true
   }
@@ -120,7 +121,8 @@ fn clauses_in(diary: Str, fragment: Fragment, leads_on: Bool) -> List<Clause> {
     // An aside with no times stays with the entry that it follows, whatever comes next.
     is_bare_aside = clause.main == "" and clause.has_words() and not clause.is_timed_aside()
     follows_entry = at > 0 and not (fragment.is_aside and fragment.after == :stop)
-    if is_added or (is_bare_aside and (follows_entry or points_back(cut.words, leads_on))) {
+    if is_added
+        or (is_bare_aside and (follows_entry or refers_to_last_entry(cut.words, leads_on))) {
       clause.after = :comma
     }
 
@@ -161,7 +163,7 @@ fn first_clause(tokens: [Token]) -> (List<Token>, Cut, Int?) {
 }
 
 fn clause_of(diary: Str, told: [Token], cut: Cut, is_aside: Bool) -> Clause {
-  (main, asides) = split_aside(diary, without_filler(cut.words), is_aside)
+  (main, asides) = split_aside(diary, trimmed(cut.words), is_aside)
   Clause { main, asides, said: cut.said, from: told[0].from, to: told[told.size - 1].to }
 }
 
@@ -177,7 +179,7 @@ fn cut_first(tokens: [Token]) -> Cut {
     time = read_said(texts[cut.used..]) else {
       if texts[cut.used] == "and" {
         if to_trailing_time?.used == cut.used { break }
-        if texts[0] == "and" and tail_of(cut.words) != :plain { break }
+        if texts[0] == "and" and tail_of(cut.words) is not none { break }
         last_and = cut.used
       }
 
@@ -197,7 +199,7 @@ fn cut_first(tokens: [Token]) -> Cut {
       return cut_first(tokens[..at])
     }
 
-    said = cut.said.joined(time.value) else {
+    said = cut.said.combined_with(time.value) else {
       // In "at 9 started work and finished at 5", the last time has no words but those after "and".
       is_last = texts[cut.used] is "at" | "by" and cut.used + time.used == tokens.size
       if is_last and to_trailing_time is none and last_and is some(at) {
@@ -218,45 +220,37 @@ fn cut_first(tokens: [Token]) -> Cut {
 }
 
 // Drops the words that only link one entry to the last, as in "and after lunch I walked".
-fn without_filler(words: [Token]) -> List<Token> {
+fn trimmed(words: [Token]) -> List<Token> {
   var rest = words
   loop {
     rest = match rest.map(word => word.text)[..] {
       _ if opening_size(rest) is some(size) => rest[size..]
       ["after", "that"] => return []
-      ["and" | "i" | "we" | "also" | "so" | "later" | "next" | "-", ..] => rest[1..]
-      [.., "and" | "i" | "we" | "-"] => rest[..rest.size - 1]
+      [first, ..] if is_dropped_from_front(first) => rest[1..]
+      [.., last] if is_dropped_from_back(last) => rest[..rest.size - 1]
       else => return rest.list()
     }
   }
 }
 
-// The words at the end of a clause that make some of it an aside.
-table Tail   | size: Int {
-  plain      | 0
-  background | 3
-  same_time  | 4
-}
-
-fn tail_of(words: [Token]) -> Tail {
-  match words.last_items(5).map(word => word.text)[..] {
-    [_, .., "in", "the", "background"] => :background
-    [_, "at", "the", "same", "time"] => :same_time
-    else => :plain
-  }
+// The phrase that ends a clause's other words, and makes some of them an aside.
+fn tail_of(words: [Token]) -> Meanwhile? {
+  texts = words.last_items(5).map(word => word.text)
+  Meanwhile.all.first_where(
+    it => texts.size > it.size and meanwhile_at_front(texts.last_items(it.size)) == it
+  )
 }
 
 // "Read at the same time" does, but "reading at the same time, I ate" leads up to its entry.
-fn points_back(words: [Token], leads_on: Bool) -> Bool {
+fn refers_to_last_entry(words: [Token], leads_on: Bool) -> Bool {
   tail_of(words) == :same_time and not (leads_on and words[0].text.ends_with("ing"))
 }
 
 // Whether all of a clause that "and" adds went on at the same time. It may instead be an entry with
 // an aside of its own: "and ate with the radio on in the background".
 fn is_all_aside(cut: Cut) -> Bool {
-  words = without_filler(cut.words)
-  tail = tail_of(words)
-  if tail == :plain { return false }
+  words = trimmed(cut.words)
+  tail = tail_of(words) else return false
   kept = words[..words.size - tail.size].map(word => word.text)
   has_own_aside = (kept.has("with") and (tail == :background or kept.last() == "on"))
     or (kept.has("and") and not cut.said.is_empty())
@@ -267,7 +261,7 @@ fn is_all_aside(cut: Cut) -> Bool {
 fn split_aside(diary: Str, words: [Token], is_aside: Bool) -> (Text, List<Text>) {
   if words.is_empty() { return ("", []) }
   texts = words.map(word => word.text)
-  tail = tail_of(words).size
+  tail = tail_of(words)?.size else 0
   kept = words[..words.size - tail]
   link =
     texts[..kept.size - 1].find_last_where(word => word == "with" or (tail > 0 and word == "and"))
@@ -293,7 +287,7 @@ fn spelled(diary: Str, words: [Token]) -> Text {
 
 // A clause with no main words, such as "while minding the baby" or "at seven,", joins a neighbor
 // if their times agree. It prefers the neighbor in its own sentence.
-fn joined(parts: [Clause]) -> List<Clause> {
+fn with_neighbors_merged(parts: [Clause]) -> List<Clause> {
   var whole = List<Clause>()
   for at, part in parts {
     next: read Clause? = parts.get(at + 1)
@@ -315,7 +309,7 @@ fn joined(parts: [Clause]) -> List<Clause> {
 }
 
 fn merged(last: Clause, part: Clause, is_lead_in: Bool) -> Clause? {
-  said = try last.said.joined(part.said)
+  said = try last.said.combined_with(part.said)
   is_pieced = said.is_range() and [last, part].all(it => it.has_words() and not it.said.is_range())
   Clause {
     main: last.main + part.main,

@@ -7,6 +7,7 @@ import ./milestones { is_moment, milestone_of }
 import ./said { Said, read_said }
 import ./tokens { Token, tokens }
 import ./waking_words { read_waking }
+import ./words { is_subject, is_until }
 
 // "Worked until lunch at 12" is `ended`, which is "worked until 12", and then an entry that begins
 // at the word `next`.
@@ -32,8 +33,6 @@ pub fn handover_in(words: [Token]) -> Handover? {
 
   none
 }
-
-fn is_until(word: Str) -> Bool { word is "until" | "till" | "til" }
 
 // Which of these words are just the start that they tell of: the "12" of "at about 12" or "12-1".
 fn start_in(words: [Text], said: Said) -> (Int, Int)? {
@@ -71,7 +70,8 @@ pub fn with_plain_ending(take clause: Clause, phrases: Phrasebook) -> Clause {
 
 fn plain_words(main: Str, phrases: Phrasebook) -> Text? {
   all = tokens(main)
-  words = all[try all.find_where(word => word.text is not "but" | "when" | "i" | "we")..]
+  words =
+    all[try all.find_where(word => word.text is not "but" | "when" and not is_subject(word.text))..]
   texts = words.map(word => word.text)
   match texts[..] {
     ["finished", ..] => written(main, words)

@@ -10,6 +10,7 @@ import ./milestones { Part, is_sleep, with_milestones_read }
 import ./timeline { Fitted, fit }
 import ./tokens { tokens }
 import ./wakings { ends_no_sleep, getting_up_after, has_waking_in, is_repeated }
+import ./words { promises_time }
 
 // Some of the respondent's words, and what the codebook makes of them.
 pub data Mention { words: Text, found: Match? }
@@ -74,7 +75,7 @@ pub fn Entry.has_unread_time(self) -> Bool {
   @mentions().any(mention => {
     words = tokens(mention.words)
     for at, word in words {
-      is_led = words.get(at - 1)?.text is some("at" | "until" | "till" | "from")
+      is_led = words.get(at - 1)?.text is some(lead) and promises_time(lead)
       if word.kind == :number and (is_led or word.text.has(':')) { return true }
     }
 
@@ -140,14 +141,14 @@ fn fit_parts(
   phrases: Phrasebook,
   day_start: Int,
 ) -> (List<Fitted>, List<List<Fitted>>) {
-  opens_asleep = parts.first() is some(first)
+  begins_asleep = parts.first() is some(first)
     and first.clause.has_word(["slept", "sleep", "sleeping", "asleep", "bed"])
   saids = parts.flat_map(part => {
     [said_with_hints(part.clause, phrases, part.sequel)].list()
       + part.timed_asides.map(it => it.said)
   })
 
-  all = fit(saids, day_start, opens_asleep)
+  all = fit(saids, day_start, begins_asleep)
 
   var own = List<Fitted>(), asides = List<List<Fitted>>(), at = 0
   for part in parts {
@@ -178,7 +179,7 @@ fn parted_at_long_gap(
 ) -> List<Entry> {
   span = entry.timing.span() else return [entry]
   if not clause.said.is_range() { return [entry] }
-  (opening, closing) = separate_halves(clause, phrases) else return [entry]
+  (with_start, with_end) = separate_halves(clause, phrases) else return [entry]
   limit = entry.habit(phrases).limit(gap_limit)
   is_joined = span.length() <= limit
   joining_limit: Limit? = if is_joined == (span.length() <= gap_limit) {
@@ -190,13 +191,13 @@ fn parted_at_long_gap(
   if is_joined { return [Entry { ..entry, is_bridged: true, joining_limit }] }
   [
     Entry {
-      ..entry_for(opening, Fitted { timing: Timing { start: span.from } }, diary, phrases),
+      ..entry_for(with_start, Fitted { timing: Timing { start: span.from } }, diary, phrases),
       is_put_in_small_hours: entry.is_put_in_small_hours,
-      is_daytime_bedtime: entry.is_daytime_bedtime and tells_of_night(opening, phrases),
+      is_daytime_bedtime: entry.is_daytime_bedtime and tells_of_night(with_start, phrases),
       joining_limit,
     },
     Entry {
-      ..entry_for(closing, Fitted { timing: Timing { end: span.to } }, diary, phrases),
+      ..entry_for(with_end, Fitted { timing: Timing { end: span.to } }, diary, phrases),
       joining_limit,
     },
   ]

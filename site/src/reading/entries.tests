@@ -81,11 +81,11 @@ fn code_of(words: Str) -> Int? { phrasebook.find(words)?.activity }
 // In "slept for 8 hours, up at 7", the length is counted back from the end that follows it.
 fn with_lengths_moved(take day: List<Telling>) -> List<Telling> {
   for at in 1..day.size {
-    closing = copy day[at]
+    with_end = copy day[at]
     edit it = day[at - 1]
-    is_same = code_of(closing.words) == code_of(it.words)
-    if it.form == :length and closing.form is :finished_it | :waking and is_same {
-      (it.from, it.to) = (closing.to - (it.to - it.from), closing.to)
+    is_same = code_of(with_end.words) == code_of(it.words)
+    if it.form == :length and with_end.form is :finished_it | :waking and is_same {
+      (it.from, it.to) = (with_end.to - (it.to - it.from), with_end.to)
     }
   }
 
@@ -96,15 +96,15 @@ fn with_lengths_moved(take day: List<Telling>) -> List<Telling> {
 fn spanned(day: [Telling], gap_limit: Int) -> List<Telling> {
   var spans = day.filter(it => it.form is :range | :start_and_length | :length)
   for at in 1..day.size {
-    (opening, closing) = (day[at - 1], day[at])
+    (with_start, with_end) = (day[at - 1], day[at])
     are_different =
-      opening.form == :start and closing.form == :until and opening.words != closing.words
-    if are_different and closing.to - opening.from > gap_limit { continue }
+      with_start.form == :start and with_end.form == :until and with_start.words != with_end.words
+    if are_different and with_end.to - with_start.from > gap_limit { continue }
 
-    is_same = closing.form is :until | :finished_it | :waking
-      and code_of(closing.words) == code_of(opening.words)
-    if opening.form is :start | :started and (is_same or closing.form == :finished) {
-      spans.push(Telling { ..opening, to: closing.to })
+    is_same = with_end.form is :until | :finished_it | :waking
+      and code_of(with_end.words) == code_of(with_start.words)
+    if with_start.form is :start | :started and (is_same or with_end.form == :finished) {
+      spans.push(Telling { ..with_start, to: with_end.to })
     }
   }
 

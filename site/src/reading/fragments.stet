@@ -2,6 +2,7 @@
 import ./openings { without_openings }
 import ./said { read_said }
 import ./tokens { Token }
+import ./words { is_filler, is_subject, is_until, meanwhile_at_front }
 
 // What came before a fragment. A `stop` is the end of a sentence or a line, or a word like "then".
 pub type Break = stop | comma
@@ -16,7 +17,9 @@ pub data Fragment {
   tokens: List<Token> = [],
 }
 
-pub fn Fragment.goes_on_with_subject(self) -> Bool { @after == :comma and is_subject(@tokens[0]) }
+pub fn Fragment.goes_on_with_subject(self) -> Bool {
+  @after == :comma and is_subject(@tokens[0].text)
+}
 
 pub fn fragments(written: [Token]) -> List<Fragment> {
   tokens = with_meanwhiles(written)
@@ -49,22 +52,17 @@ fn with_meanwhiles(tokens: [Token]) -> List<Token> {
 }
 
 fn meanwhile_size(before: [Text], words: [Text]) -> Int? {
-  size = match words {
-    ["at", "the", "same", "time", ..] => 4
-    ["in", "the", "background", ..] => 3
-    else => return none
-  }
-
+  size = (try meanwhile_at_front(words)).size
   next = try words.get(size)
   if next == "as" or is_stop(next) { return none }
-  is_opening = match before {
+  comes_first = match before {
     [] => true
     // Between commas they may close it instead, as in "read, at the same time, then ate".
     [.., word, ","] => is_filler(word) or next != ","
     [.., word] => is_filler(word) or is_stop(word)
   }
 
-  if is_opening { size } else { none }
+  if comes_first { size } else { none }
 }
 
 fn is_stop(word: Str) -> Bool { word is "\n" | "." | ";" | "then" | "afterwards" }
@@ -79,7 +77,7 @@ fn break_at(word: Str, later: [Token], current: Fragment) -> Fragment? {
     "meanwhile" => Fragment { after: :comma, is_aside: true }
     // "For a while" is only a vague length.
     "while" if current.tokens.last()?.text == "a" => none
-    "during" if points_back(later) => Fragment { after: pause, is_aside: true }
+    "during" if names_earlier_time(later) => Fragment { after: pause, is_aside: true }
     "while" | "whilst" | "during" => Fragment {
       after: pause,
       is_aside: true,
@@ -90,7 +88,7 @@ fn break_at(word: Str, later: [Token], current: Fragment) -> Fragment? {
 }
 
 // In "during that time I read" and "during which I read", the reading is the aside.
-fn points_back(words: [Token]) -> Bool {
+fn names_earlier_time(words: [Token]) -> Bool {
   words.first_items(2).map(word => word.text)[..] is ["that", "time"] | ["which", ..]
 }
 
@@ -143,23 +141,18 @@ fn lead_in_to(part: Fragment, previous: read Fragment?) -> LeadIn {
   if words.size < all.size { :pause } else { :other }
 }
 
-pub fn is_filler(word: Str) -> Bool { word is "and" | "but" | "so" | "also" | "later" | "-" }
-
-pub fn is_subject(token: Token) -> Bool { token.text is "i" | "we" }
-
 // Where an "I" or a "we" ends the words that lead up to it. It doesn't in "my wife and I" or "a
 // film that we rented".
 pub fn subject_in(words: [Token], opens_sentence: Bool = false) -> Int? {
   for at in 1..words.size {
     is_linked = match words[at - 1].text {
       "and" | "or" | "but" | "which" | "where" | "when" | "as" | "because" => true
-      "until" | "till" | "til" => true
       // A sentence may well open with "while doing that I".
       "that" => not opens_sentence
-      else => false
+      else => is_until(words[at - 1].text)
     }
 
-    if is_subject(words[at]) and not is_linked { return at }
+    if is_subject(words[at].text) and not is_linked { return at }
   }
 
   none

@@ -14,11 +14,11 @@ pub fn separate_halves(clause: Clause, phrases: Phrasebook) -> (Clause, Clause)?
   asides = clause.asides.filter(aside => not first.asides.has(aside))
   second = Clause { ..copy later, asides, to: clause.to }
 
-  (opening, closing) = if second.said.start is none { (first, second) } else { (second, first) }
-  (begun, ended) = (opening.words(), closing.words())
+  (with_start, with_end) = if second.said.start is none { (first, second) } else { (second, first) }
+  (begun, ended) = (with_start.words(), with_end.words())
   is_same_thing = phrases.find(begun) is some(found) and phrases.find(ended) == found
   is_night = is_sleep(clause.main, phrases) and not is_nap(begun) and not is_nap(ended)
-  if is_same_thing or is_night or tells_a_beginning(begun) { none } else { (opening, closing) }
+  if is_same_thing or is_night or tells_a_beginning(begun) { none } else { (with_start, with_end) }
 }
 
 pub fn tells_of_nap(clause: Clause, phrases: Phrasebook) -> Bool {

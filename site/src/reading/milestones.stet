@@ -155,7 +155,7 @@ fn joined(last: Clause, next: Clause, phrases: Phrasebook) -> Clause? {
   }
 
   is_pieced = not have_same_phrase(last.main, next.main, phrases)
-  Clause { ..whole, said: try last.said.joined(next.said), is_pieced, halves: [last, next] }
+  Clause { ..whole, said: try last.said.combined_with(next.said), is_pieced, halves: [last, next] }
 }
 
 fn add_waking(edit parts: List<Part>, clause: Clause, words: WakingWords, phrases: Phrasebook) {

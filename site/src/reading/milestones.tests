@@ -184,9 +184,9 @@ test "an activity keeps a start and an end that were told apart, whatever the ga
   )
 
   (from, to) = (start + 120, start + 120 + min(length, 1320 - start))
-  opening = each("{begun} at {exactly(from)}", "at {exactly(from)} {begun}")
+  first_half = each("{begun} at {exactly(from)}", "at {exactly(from)} {begun}")
   joint = pick([",", " and", ".", "\n", ", then"], link)
-  text = "tea 6am-6:05am, {opening}{joint} {ended} {exactly(to)}"
+  text = "tea 6am-6:05am, {first_half}{joint} {ended} {exactly(to)}"
   coded = code_diary(text, phrasebook, Settings { ..settings, stretches_ends: false })
   expect done_between(coded, 365, from) == ["Unknown"] and done_between(coded, from, to) == [name]
   expect done_between(coded, to, 2880).all(it => it == "Unknown")

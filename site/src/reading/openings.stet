@@ -1,9 +1,10 @@
 // An opening such as "after work" or "when I finished dinner" only says when its entry was. It's no
 // entry itself, and its words give no code.
 import ../coding/phrases { is_little_word }
-import ./fragments { Fragment, is_filler, is_subject, subject_in }
+import ./fragments { Fragment, subject_in }
 import ./said { read_said }
 import ./tokens { Token }
+import ./words { is_filler, is_subject }
 
 // How many of an entry's words its opening takes up, as in "after lunch I walked".
 pub fn opening_size(words: [Token]) -> Int? {
@@ -80,7 +81,7 @@ fn opening_in(words: [Token], next: read Fragment?) -> Int? {
     told = words[from..]
     if is_all_opening(told[opener..], next)
         and subject_in(told[1..], opens_sentence: true) is none
-        and not has_time(told) {
+        and not has_time_phrase(told) {
       return if from == first { 0 } else { from }
     }
   }
@@ -106,7 +107,7 @@ fn is_all_opening(thing: [Token], next: read Fragment?) -> Bool {
   word = thing.get(name) else return true
   following = next else return false
   if following.after != :comma { return false }
-  if is_subject(first) or (following.goes_on_with_subject() and not following.is_aside) {
+  if is_subject(first.text) or (following.goes_on_with_subject() and not following.is_aside) {
     return true
   }
 
@@ -127,7 +128,7 @@ fn is_past(word: Token) -> Bool {
       | "ran" | "swam" | "sat" | "slept"
 }
 
-fn has_time(words: [Token]) -> Bool {
+fn has_time_phrase(words: [Token]) -> Bool {
   texts = words.map(word => word.text)
   any from in 0..texts.size { read_said(texts[from..]) is not none }
 }

@@ -71,7 +71,7 @@ fn rows_in(pasted: Str, quotes: csv.QuoteMode) -> List<List<Text>>? {
 
 // A plain number is more likely a respondent's id than a time.
 fn is_time_column(cell: Str) -> Bool {
-  cell.trim().to_int() is none and has_time(without_ids(cell))
+  cell.trim().to_int() is none and tells_any_time(without_ids(cell))
 }
 
 // A start and an end in columns of their own become a range.
@@ -99,12 +99,12 @@ fn is_clock(cell: Str) -> Bool {
 }
 
 // What began the diary that's being read, which decides what ends it.
-type Opening = hash | colon | no_heading
+type Heading = hash | colon | no_heading
 
 // A blank line ends a diary that has no heading. "Name:" begins one, unless it's in the middle of a
 // day that didn't begin that way itself, as "Note: felt ill" may be.
 fn from_lines(lines: [Str], phrases: Phrasebook, choices: Choices) -> List<Account> {
-  var accounts = List<Account>(), opening = Opening.no_heading, follows_blank = true
+  var accounts = List<Account>(), heading = Heading.no_heading, follows_blank = true
   for at, line in lines {
     if line.is_blank() {
       follows_blank = true
@@ -113,15 +113,17 @@ fn from_lines(lines: [Str], phrases: Phrasebook, choices: Choices) -> List<Accou
 
     if line.trim().starts_with("#") {
       accounts.push(Account { name: line.trim().trim_start_chars(ascii_set("#")), text: "" })
-      opening = :hash
+      heading = :hash
     } else if label_in(line, choices) is some(account) {
       accounts.push(account)
-      opening = :colon
+      heading = :colon
     } else if colon_heading_in(line, phrases) is some(account)
-        and (follows_blank or opening == :colon or not has_time(accounts[accounts.size - 1].text)) {
+        and (follows_blank
+          or heading == :colon
+          or not tells_any_time(accounts[accounts.size - 1].text)) {
       accounts.push(account)
-      opening = :colon
-    } else if follows_blank and opening == :no_heading {
+      heading = :colon
+    } else if follows_blank and heading == :no_heading {
       is_title = lines.get(at + 1) is some(next) and not next.is_blank() and is_name(line, phrases)
       accounts.push(
         if is_title { Account { name: line, text: "" } } else { Account { name: "", text: line } }
@@ -150,7 +152,7 @@ fn label_in(line: Str, choices: Choices) -> Account? {
   spaced = "{line} ".replace(":\t", ": ").replace(":\u{a0}", ": ")
   (name, some(text)) = spaced.cut_text(": ") else return none
   words = name.words().list().filter(word => tokens(word).any(token => token.kind != :mark))
-  has_clock = words.any(word => word.has(':') and has_time(without_ids(word)))
+  has_clock = words.any(word => word.has(':') and tells_any_time(without_ids(word)))
   if 1 <= words.size <= 4 and not has_clock { Account { name, text: text.trim() } } else { none }
 }
 
@@ -160,7 +162,7 @@ fn is_name(text: Str, phrases: Phrasebook) -> Bool {
     return false
   }
 
-  not has_time(without_ids(text))
+  not tells_any_time(without_ids(text))
 }
 
 // The digits in "R1001", "Respondent 1042" and "Ana 8/1/2027" aren't times.
@@ -176,6 +178,6 @@ fn without_ids(label: Str) -> Text {
   kept.join(" ")
 }
 
-fn has_time(text: Str) -> Bool { clauses(text).any(clause => not clause.said.is_empty()) }
+fn tells_any_time(text: Str) -> Bool { clauses(text).any(clause => not clause.said.is_empty()) }
 
 fn is_only_time(text: Str) -> Bool { clauses(text)[..] is [only] and not only.has_words() }

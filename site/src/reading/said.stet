@@ -1,6 +1,7 @@
 // Reads the phrases that say when something happened, such as "from 9 to 5" or "for an hour".
 import ./clock { Clock, Read, half_day, is_same_time, read_clock, read_figures_to_hour }
 import ./lengths { read_length, unit_minutes }
+import ./words { is_until }
 
 // The times as the respondent put them, before they're fitted to the diary day.
 pub data Said {
@@ -57,7 +58,7 @@ pub fn Said.ends_as_it_starts(self) -> Bool {
 }
 
 // Both sets of times together, or none if they can't belong to one entry.
-pub fn Said.joined(self, other: Said) -> Said? {
+pub fn Said.combined_with(self, other: Said) -> Said? {
   if @start is not none and other.start is not none { return none }
   if @end is not none and other.end is not none { return none }
   if @length is not none and other.length is not none { return none }
@@ -96,8 +97,9 @@ pub fn read_said(words: [Text]) -> Read<Said>? {
   }
 
   lead = try words.first()
-  is_lead = lead is "for" | "spent" | "took" | "until" | "till" | "til" | "to" | "from" | "between"
-    | "at" | "by" | "since" | "after" | "before"
+  is_lead = is_until(lead)
+    or lead is "for" | "spent" | "took" | "to" | "from" | "between" | "at" | "by" | "since"
+      | "after" | "before"
   var at = if is_lead { 1 } else { 0 }
   while words.get(at)
       is some("about" | "around" | "roughly" | "approx" | "maybe" | "just" | "after") {
@@ -108,7 +110,7 @@ pub fn read_said(words: [Text]) -> Read<Said>? {
   found = try match lead {
     "for" => read_duration(rest, follows_for: true)
     "spent" | "took" => read_duration(rest)
-    "until" | "till" | "til" => read_end(rest, follows_until: true)
+    _ if is_until(lead) => read_end(rest, follows_until: true)
     "before" => read_before(rest)
     "to" => read_end(rest, follows_until: false)
     "from" => read_start(rest, may_be_range: true, allows_plain: true)
@@ -124,8 +126,10 @@ pub fn read_said(words: [Text]) -> Read<Said>? {
 fn overnight_size(words: [Text]) -> Int? {
   match words {
     ["overnight", ..] => 1
-    ["all", "night", ..] | ["until" | "till" | "til", "morning", ..] => 2
-    ["for" | "through", "the", "night", ..] | ["until" | "till" | "til", "the", "morning", ..] => 3
+    ["all", "night", ..] => 2
+    ["for" | "through", "the", "night", ..] => 3
+    [lead, "morning", ..] if is_until(lead) => 2
+    [lead, "the", "morning", ..] if is_until(lead) => 3
     ["for", "the", "rest", "of", "the", "night" | "day", ..] => 6
     else => none
   }
@@ -157,10 +161,9 @@ fn read_start(
   is_one_time: Bool = false,
 ) -> Read<Said>? {
   start = try read_time(words, may_be_range, is_one_time)
-  if words.get(start.used) is some("-" | "to" | "until" | "till" | "til") {
+  if words.get(start.used) is some(link) and (link is "-" | "to" or is_until(link)) {
     after_link = start.used + 1
-    follows_until = words[start.used] is not "-" | "to"
-    if read_time(words[after_link..], may_be_range: false, is_one_time: follows_until)
+    if read_time(words[after_link..], may_be_range: false, is_one_time: is_until(link))
         is some(end) {
       said = Said { start: sharing_half_of_day(start.value, end.value), end: end.value }
       return Read { value: said, used: after_link + end.used }

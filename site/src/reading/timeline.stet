@@ -42,8 +42,8 @@ fn Offsets.both_ends(self) -> (Int, Int)? {
   (@start else (end - try @length), end)
 }
 
-// `day_start` counts from midnight. A diary that `opens_asleep` may begin on the night before.
-pub fn fit(saids: [Said], day_start: Int, opens_asleep: Bool) -> List<Fitted> {
+// `day_start` counts from midnight. A diary that `begins_asleep` may begin on the night before.
+pub fn fit(saids: [Said], day_start: Int, begins_asleep: Bool) -> List<Fitted> {
   claim result.size == saids.size
   spec fitted_offsets = result.map(fitted => fitted.offsets)
   claim every at, said in saids {
@@ -75,7 +75,7 @@ pub fn fit(saids: [Said], day_start: Int, opens_asleep: Bool) -> List<Fitted> {
     }
 
     offsets = if at == 0 {
-      story.opening(said, opens_asleep, saids[1..].any(later => later.aside is none))
+      story.first(said, begins_asleep, saids[1..].any(later => later.aside is none))
     } else {
       story.next(said, saids[at + 1..])
     }
@@ -392,10 +392,10 @@ fn Story.end_of_length(self, said: Said) -> Int? {
 }
 
 // A first entry such as "slept 11pm to 7am" is about the night that ends as the diary day begins.
-fn Story.opening(self, said: Said, is_asleep: Bool, has_more: Bool) -> Offsets {
+fn Story.first(self, said: Said, is_asleep: Bool, has_more: Bool) -> Offsets {
   claim is_as_said(result, said, @day_start, none)
 
-  clock = said.start else return @opening_without_start(said, is_asleep)
+  clock = said.start else return @first_without_start(said, is_asleep)
   is_bedtime = is_asleep and not clock.is_exact and (clock.minutes + 3 * 60) % half_day < 6 * 60
   start = if is_bedtime { @after(20 * 60 - @day_start, clock) } else { @after(-1, clock) }
   offsets = @finish(said, start)
@@ -406,7 +406,7 @@ fn Story.opening(self, said: Said, is_asleep: Bool, has_more: Bool) -> Offsets {
   @finish(Said { ..said, is_overnight: false }, start - day_minutes)
 }
 
-fn Story.opening_without_start(self, said: Said, is_asleep: Bool) -> Offsets {
+fn Story.first_without_start(self, said: Said, is_asleep: Bool) -> Offsets {
   if said.is_overnight {
     return @finish(Said { ..said, is_overnight: false, passes_midnight: false }, 0)
   }

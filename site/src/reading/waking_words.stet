@@ -1,5 +1,6 @@
 // Reads the ways in which respondents say that they woke, such as "got out of bed again".
 import ./tokens { tokens }
+import ./words { is_subject }
 
 pub type Day = unsaid | next_morning | next_day
 
@@ -11,7 +12,7 @@ pub fn read_waking(main: Str) -> WakingWords? {
   texts = words.map(word => word.text)
   var at = try waking_size(texts)
   while at < texts.size {
-    from = at + if texts[at + 1..] is ["i" | "we", _, ..] { 2 } else { 1 }
+    from = at + if texts[at + 1..] is [next, _, ..] and is_subject(next) { 2 } else { 1 }
 
     // "Woke and got up" is just one waking.
     size = waking_size(texts[from..]) else {
