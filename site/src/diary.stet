@@ -2,6 +2,7 @@
 import json { Json }
 import ./coding/phrases { Phrasebook }
 import ./reading/entries { Entry, read_entries }
+import ./reading/sleep { sleep_code }
 import ./rules/convert { Conversion, convert }
 import ./rules/habits { GapLimit }
 import ./rules/interruptions { end_interruptions }
@@ -26,7 +27,8 @@ pub fn Settings.day_start(self) -> Int { @start_hour * 60 }
 pub data Coded { entries: List<Entry>, timings: List<Timing>, day: Conversion, settings: Settings }
 
 pub fn code_diary(text: Str, phrases: Phrasebook, settings: Settings) -> Coded {
-  // The stages get the entries as they were read, and the coder's own settings.
+  // The stages get the entries as they were read, and the coder's own settings. The code of sleep
+  // is spelled out here, so that the claim doesn't share a slip in `sleep_code`.
   spec read_timings = result.entries.map(entry => entry.timing_with_habit(phrases))
   claim result.settings == settings
   claim result.timings == count_lengths(end_interruptions(read_timings, settings.gap_limit))
@@ -48,7 +50,7 @@ pub fn code_diary(text: Str, phrases: Phrasebook, settings: Settings) -> Coded {
     settings.gap_limit,
     settings.stretches_ends,
     settings.closes_holes,
-    phrases.find("slept")?.activity,
+    sleep_code(phrases),
   )
   Coded { entries, timings, day, settings }
 }

@@ -1,19 +1,18 @@
 // Turns a diary's text into entries, each with its times and its coded phrases.
-import ../coding/phrases { Match, Phrasebook, denied }
+import ../coding/phrases { Phrasebook }
 import ../rules/activities { Activities }
 import ../rules/habits { Habit, Limit }
 import ../rules/timing { Timing }
 import ./clauses { Clause, clauses }
-import ./halves { separate_halves, tells_of_nap, tells_of_night }
+import ./halves { separate_halves }
 import ./hints { said_with_hints }
-import ./milestones { Part, is_sleep, with_milestones_read }
+import ./mentions { Mention, also_in, mentions_in }
+import ./milestones { Part, with_milestones_read }
+import ./sleep { has_sleep_word, is_sleep, tells_of_nap, tells_of_night }
 import ./timeline { Fitted, fit }
 import ./tokens { tokens }
 import ./wakings { ends_no_sleep, getting_up_after, has_waking_in, is_repeated }
 import ./words { promises_time }
-
-// Some of the respondent's words, and what the codebook makes of them.
-pub data Mention { words: Text, found: Match? }
 
 pub data Entry {
   written: Text,
@@ -141,8 +140,7 @@ fn fit_parts(
   phrases: Phrasebook,
   day_start: Int,
 ) -> (List<Fitted>, List<List<Fitted>>) {
-  begins_asleep = parts.first() is some(first)
-    and first.clause.has_word(["slept", "sleep", "sleeping", "asleep", "bed"])
+  begins_asleep = parts.first() is some(first) and has_sleep_word(first.clause)
   saids = parts.flat_map(part => {
     [said_with_hints(part.clause, phrases, part.sequel)].list()
       + part.timed_asides.map(it => it.said)
@@ -238,33 +236,4 @@ fn entry_for(clause: Clause, fitted: Fitted, diary: Str, phrases: Phrasebook) ->
     is_daytime_bedtime: fitted.offsets.is_daytime_bedtime,
     ends_as_it_starts: clause.said.ends_as_it_starts(),
   }
-}
-
-pub fn mentions_in(words: Str, phrases: Phrasebook) -> List<Mention> {
-  [Mention { words, found: phrases.find(words) }].list() + also_in(words, phrases)
-}
-
-// "Cooked and ate" and "ate watching TV" name a second activity, which is kept as an aside. "Fish
-// and chips" doesn't.
-fn also_in(words: Str, phrases: Phrasebook) -> List<Mention> {
-  first = phrases.find(words) else return []
-  if parts_of(first.phrase).size > 1 { return [] }
-  parts_of(words)
-    .map(part => Mention { words: part, found: phrases.find(part) })
-    .filter(part => part.found is some(found) and found.activity != first.activity)
-}
-
-pub fn parts_of(words: Str) -> List<Text> {
-  all = tokens(words)
-  var parts = List<Text>(), from = 0
-  for at, is_denied in denied(all) {
-    token = all[at]
-    if is_denied { continue }
-    if token.text is not "and" | "watching" | "listening" | "minding" | "chatting" { continue }
-    parts.push(words.slice(from, token.from)?.trim() else "")
-    from = if token.text == "and" { token.to } else { token.from }
-  }
-
-  parts.push(words.slice(from, words.size)?.trim() else "")
-  parts.filter(part => part != "")
 }

@@ -2,9 +2,9 @@
 import ../coding/phrases { Phrasebook, stems }
 import ./clauses { Clause }
 import ./clock { Clock, half_day }
-import ./halves { tells_of_night }
-import ./milestones { have_same_code }
+import ./mentions { have_same_code }
 import ./said { Said, sharing_half_of_day }
+import ./sleep { tells_of_night }
 import ./timeline { latest_bedtime }
 
 const earliest_lunch = 11 * 60

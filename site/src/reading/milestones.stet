@@ -4,10 +4,11 @@ import ../coding/phrases { Phrasebook }
 import ./clauses { Clause }
 import ./clock { Clock, half_day, is_same_time }
 import ./endings { with_end_handed_over, with_plain_ending }
-import ./entries { parts_of }
-import ./halves { separate_halves, tells_of_night }
+import ./halves { separate_halves }
 import ./hints { said_with_hints }
+import ./mentions { have_same_code, have_same_phrase, split_activities }
 import ./said { Said, Waking }
+import ./sleep { is_sleep, sleep_until, with_night_checked }
 import ./waking_words { Day, WakingWords, read_waking }
 
 pub type Milestone = waking | homecoming | finishing
@@ -56,20 +57,6 @@ pub fn with_milestones_read(clauses: [Clause], phrases: Phrasebook) -> List<Part
   parts
 }
 
-// "Put the kids to bed for the night" doesn't say when that ended.
-fn with_night_checked(take clause: Clause, phrases: Phrasebook) -> Clause {
-  if not clause.said.needs_sleep or is_sleep(clause.words(), phrases) { return clause }
-  clause.said = Said {
-    ..clause.said,
-    is_overnight: false,
-    passes_midnight: false,
-    needs_sleep: false,
-    says_for_the_night: tells_of_night(clause, phrases),
-  }
-
-  if clause.said.has_end() { clause } else { Clause { ..clause, is_pieced: false, halves: [] } }
-}
-
 // An aside is marked already, unless its entry only got both ends by being joined.
 fn is_aside_to(clause: Clause, last: Part, phrases: Phrasebook) -> Bool {
   clause.said.aside == :after_entry
@@ -89,7 +76,7 @@ fn is_told_again(entry: Clause, clause: Clause, phrases: Phrasebook) -> Bool {
 
 // Its first aside is the entry itself, and is kept only if it may name something else as well.
 fn done_meanwhile(clause: Clause) -> List<Text> {
-  is_only_entry = parts_of(clause.asides[0]).size == 1
+  is_only_entry = split_activities(clause.asides[0]).size == 1
   [clause.main].list() + clause.asides[if is_only_entry { 1 } else { 0 }..].list()
 }
 
@@ -203,7 +190,7 @@ fn on_day(said: Said, day: Day) -> Said {
 }
 
 fn end_sleep(edit parts: List<Part>, waking: Clause, day: Day, phrases: Phrasebook) {
-  sleep = Clause { ..copy waking, main: "slept", said: Said { end: waking.said.start } }
+  sleep = sleep_until(waking)
   had_end = parts.last()?.clause.said.has_end() == true
   is_alone = not end_last(edit parts, sleep, :waking, phrases)
   follows_waking = is_awake(parts, phrases)
@@ -233,21 +220,6 @@ fn is_awake(parts: [Part], phrases: Phrasebook) -> Bool {
   }
 
   false
-}
-
-pub fn is_sleep(words: Str, phrases: Phrasebook) -> Bool { have_same_code(words, "slept", phrases) }
-
-fn have_same_phrase(one: Str, other: Str, phrases: Phrasebook) -> Bool {
-  phrases.find(one) == phrases.find(other)
-}
-
-pub fn have_same_code(one: Str, other: Str, phrases: Phrasebook) -> Bool {
-  claim result
-    == (phrases.find(one) is some(first)
-      and phrases.find(other) is some(second)
-      and first.activity == second.activity)
-
-  phrases.find(one) is some(found) and phrases.find(other)?.activity == found.activity
 }
 
 // "Bed at 11, up at 7" is one night's sleep with both of its ends stated. A journey isn't joined

@@ -3,7 +3,7 @@ import fields
 import extra/data_table
 import ../diary { Coded }
 import ../figures/assumptions { assumptions }
-import ../reading/entries { Mention }
+import ../reading/mentions { Mention }
 import ../state
 import ../wording { clock_text, length_text, span_text }
 import ./phrase_dialog { ask_about_phrase }
