@@ -1,7 +1,8 @@
 // One diary, from its text to its slots.
 import json { Json }
 import ./coding/phrases { Phrasebook }
-import ./reading/entries { Entry, read_entries }
+import ./reading/entries { Entry }
+import ./reading/reader { read_entries }
 import ./reading/sleep { sleep_code }
 import ./rules/convert { Conversion, convert }
 import ./rules/habits { GapLimit }

@@ -1,8 +1,9 @@
 import ../diary_helpers { day_of, to_check }
+import ./reader { read_clauses }
 
 // Each clause as "main + aside @ start-end", with its times in whole hours.
 fn outline(diary: Str) -> List<Text> {
-  clauses(diary).map(clause => {
+  read_clauses(diary).map(clause => {
     words = ([clause.main] + clause.asides).join(" + ")
     start = clause.said.start.map(clock => "{clock.minutes / 60}") else ""
     end = clause.said.end.map(clock => "-{clock.minutes / 60}") else ""

@@ -1,13 +1,13 @@
-// Turns a diary's text into entries, each with its times and its coded phrases.
+// Makes the entries that the stages get, each with its times and its coded phrases.
 import ../coding/phrases { Phrasebook }
 import ../rules/activities { Activities }
 import ../rules/habits { Habit, Limit }
 import ../rules/timing { Timing }
-import ./clauses { Clause, clauses }
+import ./clauses { Clause }
 import ./halves { separate_halves }
 import ./hints { said_with_hints }
 import ./mentions { Mention, also_in, mentions_in }
-import ./milestones { Part, with_milestones_read }
+import ./milestones { Part }
 import ./sleep { has_sleep_word, is_sleep, tells_of_nap, tells_of_night }
 import ./timeline { Fitted, fit }
 import ./tokens { tokens }
@@ -82,13 +82,13 @@ pub fn Entry.has_unread_time(self) -> Bool {
   })
 }
 
-pub fn read_entries(
+pub fn entries_from(
   diary: Str,
+  parts: [Part],
   phrases: Phrasebook,
   day_start: Int,
   gap_limit: Int,
 ) -> List<Entry> {
-  parts = with_milestones_read(clauses(diary), phrases)
   (fitted, fitted_asides) = fit_parts(parts, phrases, day_start)
 
   var entries = List<Entry>()

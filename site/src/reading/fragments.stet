@@ -1,5 +1,4 @@
 // Breaks a diary at its punctuation, and at words such as "then" and "while".
-import ./openings { without_openings }
 import ./said { read_said }
 import ./tokens { Token }
 import ./words { is_filler, is_subject, is_until, meanwhile_at_front }
@@ -21,7 +20,7 @@ pub fn Fragment.goes_on_with_subject(self) -> Bool {
   @after == :comma and is_subject(@tokens[0].text)
 }
 
-pub fn fragments(written: [Token]) -> List<Fragment> {
+pub fn fragments_from(written: [Token]) -> List<Fragment> {
   tokens = with_meanwhiles(written)
   var found = List<Fragment>(), current = Fragment { after: :stop }
   for at, token in tokens {
@@ -35,7 +34,7 @@ pub fn fragments(written: [Token]) -> List<Fragment> {
   }
 
   if not current.tokens.is_empty() { found.push(current) }
-  with_leading_asides(without_openings(found))
+  found
 }
 
 // "At the same time" and "in the background" mean "meanwhile" where they open what they tell of.
@@ -94,7 +93,7 @@ fn names_earlier_time(words: [Token]) -> Bool {
 
 // In "while the kettle boiled I read", the aside comes before its main activity. Wherever that can
 // begin an entry, it's made a sentence of its own, with a comma between its halves.
-fn with_leading_asides(parts: [Fragment]) -> List<Fragment> {
+pub fn with_leading_asides(parts: [Fragment]) -> List<Fragment> {
   var found = List<Fragment>()
   for at, part in parts {
     lead_in = lead_in_to(part, parts.get(at - 1))

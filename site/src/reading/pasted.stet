@@ -3,8 +3,8 @@ import csv
 import unicode
 import ../coding/phrases { Phrasebook }
 import ../diary { Account }
-import ./clauses { clauses }
 import ./clock { read_clock }
+import ./reader { read_clauses }
 import ./tokens { tokens }
 
 // What the coder has said about the text, so that it needn't be guessed.
@@ -178,6 +178,8 @@ fn without_ids(label: Str) -> Text {
   kept.join(" ")
 }
 
-fn tells_any_time(text: Str) -> Bool { clauses(text).any(clause => not clause.said.is_empty()) }
+fn tells_any_time(text: Str) -> Bool {
+  read_clauses(text).any(clause => not clause.said.is_empty())
+}
 
-fn is_only_time(text: Str) -> Bool { clauses(text)[..] is [only] and not only.has_words() }
+fn is_only_time(text: Str) -> Bool { read_clauses(text)[..] is [only] and not only.has_words() }

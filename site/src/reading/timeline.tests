@@ -1,9 +1,9 @@
 import random
 import ../wording { clock_text }
-import ./clauses { clauses }
+import ./reader { read_clauses }
 
 fn times(diary: Str, day_start: Int = 240) -> List<Text> {
-  saids = clauses(diary).map(clause => clause.said)
+  saids = read_clauses(diary).map(clause => clause.said)
   fit(saids, day_start, diary.starts_with("slept")).map(fitted => {
     start = fitted.timing.start.map(minute => clock_text(minute, day_start)) else ""
     end = fitted.timing.end.map(minute => "-" + clock_text(minute, day_start)) else ""

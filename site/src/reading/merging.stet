@@ -1,0 +1,90 @@
+// Merges the clauses that can't stand alone, such as a bare time or an aside, with a neighbor.
+import ./clauses { Clause }
+import ./fragments { Break }
+import ./said { Said }
+
+// A clause with no main words, such as "while minding the baby" or "at seven,", joins a neighbor
+// if their times agree. It prefers the neighbor in its own sentence.
+pub fn with_neighbors_merged(parts: [Clause]) -> List<Clause> {
+  var whole = List<Clause>()
+  for at, part in parts {
+    next: read Clause? = parts.get(at + 1)
+    if whole.last() is some(last) and belongs_with(last, part, next?.after) {
+      // In "at 9 while it rained I worked until 5", the start is the main activity's too.
+      is_lead_in = last.main == "" and part.main != "" and parts[at - 1].said.is_empty()
+      both = merged(last, part, is_lead_in)
+      if add_apart(edit whole, part, next) { continue }
+      if both is some(clause) {
+        whole[whole.size - 1] = clause
+        continue
+      }
+    }
+
+    whole.push(part)
+  }
+
+  whole
+}
+
+fn merged(last: Clause, part: Clause, is_lead_in: Bool) -> Clause? {
+  said = try last.said.combined_with(part.said)
+  is_pieced = said.is_range() and [last, part].all(it => it.has_words() and not it.said.is_range())
+  Clause {
+    main: last.main + part.main,
+    asides: last.asides + part.asides,
+    said: Said { ..said, aside: if part.main == "" { last.said.aside } else { none } },
+    after: if part.after == :stop { :stop } else { last.after },
+    is_pieced: is_pieced or last.is_pieced or part.is_pieced,
+    halves: if is_pieced and not is_lead_in {
+      [last, part]
+    } else if last.halves.is_empty() or part.said.start is not none {
+      part.halves
+    } else {
+      last.halves
+    },
+    opens_with_aside: last.opens_with_aside or (last.has_words() and part.main != ""),
+    ends_last: last.ends_last,
+    from: last.from,
+    to: part.to,
+  }
+}
+
+// An aside with times of its own stays apart from an entry with both ends, and is marked as going
+// with it. Returns whether that has dealt with this part, which belongs with the last clause.
+fn add_apart(edit whole: List<Clause>, part: Clause, next: read Clause?) -> Bool {
+  at = whole.size - 1
+  last = copy whole[at]
+  leads_on = next is some(it) and it.main != "" and it.after == :comma
+  if part.is_timed_aside() and (last.is_whole_entry() or last.said.aside is not none) {
+    whole.push(part.marked(:after_entry))
+  } else if last.is_timed_aside() and part.is_whole_entry() {
+    whole[at] = last.marked(:before_entry)
+    whole.push(part)
+  } else if part.is_timed_aside()
+      and leads_on
+      and not last.has_words()
+      and last.said.has_both_ends() {
+    // The range in "9-5 while it rained for an hour I worked" is left for the work to join.
+    whole.insert(at, part.marked(:before_entry))
+  } else if part.main == ""
+      and part.said.is_empty()
+      and last.said.aside is not none
+      and last.said.start is none {
+    // One aside's end or length says nothing about the next aside, which lasts as the entry does.
+    edit entry = whole.last_where(it => it.said.aside is none) else panic("it follows its entry")
+    entry.asides.extend(part.asides)
+  } else {
+    return false
+  }
+
+  true
+}
+
+fn belongs_with(last: Clause, part: Clause, next_break: Break?) -> Bool {
+  is_only_time = not last.has_words()
+  if part.main != "" {
+    return is_only_time or (last.main == "" and last.after == :stop and part.after == :comma)
+  }
+
+  part.after == :comma or (not part.asides.is_empty() and (is_only_time or next_break != :comma))
+}
