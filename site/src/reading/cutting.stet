@@ -1,6 +1,7 @@
 // Cuts fragments into clauses, and separates each clause's times from its words.
 import ../coding/phrases { denied }
 import ./clauses { Clause }
+import ./clock { Read }
 import ./fragments { Fragment }
 import ./handovers { handover_in }
 import ./openings { opening_size }
@@ -21,39 +22,27 @@ pub fn clauses_from(diary: Str, fragments: [Fragment]) -> List<Clause> {
 
 // A fragment `leads_on` if its last time may be the next one's, as in "and from 1 to 5, I read".
 fn clauses_in(diary: Str, fragment: Fragment, leads_on: Bool) -> List<Clause> {
-  var found = List<Clause>(), at = 0, is_aside = fragment.is_aside, ends_last = false
-  while at < fragment.tokens.size {
-    (told, cut, handed_to) = first_clause(fragment.tokens[at..])
-    is_added = told[0].text == "and" and is_all_aside(cut)
-    var clause = clause_of(diary, told, cut, is_aside or is_added)
-    clause.ends_last = ends_last
-    if at == 0 { clause.after = fragment.after }
-    if clause.is_timed_aside() and found.last()?.is_whole_entry() == true { clause.after = :comma }
-
-    // An aside with no times stays with the entry that it follows, whatever comes next.
-    is_bare_aside = clause.main == "" and clause.has_words() and not clause.is_timed_aside()
-    follows_entry = at > 0 and not (fragment.is_aside and fragment.after == :stop)
-    if is_added
-        or (is_bare_aside and (follows_entry or refers_to_last_entry(cut.words, leads_on))) {
-      clause.after = :comma
+  runs = runs_in(fragment)
+  var found = List<Clause>()
+  for at, run in runs {
+    is_added = run.is_added_aside()
+    var clause = clause_of(diary, run.told, run.cut, run.is_aside or is_added)
+    clause.ends_last = run.ends_last
+    clause.after = if is_added or stays_with_last(clause, run, found.last(), fragment, leads_on) {
+      :comma
+    } else if at == 0 {
+      fragment.after
+    } else {
+      :stop
     }
 
-    if cut.seam is some(seam) and seam > 0 {
-      halves: List<Clause> =
-        [told[..seam], told[seam..]].map(half => clause_of(diary, half, cut_first(half), is_aside))
-      clause.is_pieced = cut.said.is_range()
-      if halves.all(half => half.has_words()) { clause.halves = halves }
+    if run.cut.seam is some(seam) and seam > 0 {
+      clause.is_pieced = run.cut.said.is_range()
+      clause.halves = run.halves_at(diary, seam)
     }
 
-    at += handed_to else cut.used
-    ends_last = handed_to is not none
-    if ends_last { is_aside = false }
-
-    // In "worked 9-12 and 1-5", the second range is more of the same.
-    is_only_range = cut.words.size == 1 and told[0].text == "and" and cut.said.is_range()
-    if is_only_range
-        and not (leads_on and at == fragment.tokens.size)
-        and found.last() is some(before) {
+    may_be_next_ones = leads_on and at + 1 == runs.size
+    if run.is_only_range() and not may_be_next_ones and found.last() is some(before) {
       (clause.main, clause.asides) = (before.main, before.asides)
     }
 
@@ -63,8 +52,24 @@ fn clauses_in(diary: Str, fragment: Fragment, leads_on: Bool) -> List<Clause> {
   found
 }
 
+// The tokens that make one clause. It `ends_last` if the one before it lasts until its start.
+data Run { told: List<Token>, cut: Cut, is_aside: Bool, ends_last: Bool }
+
+fn runs_in(fragment: Fragment) -> List<Run> {
+  var runs = List<Run>(), at = 0, is_aside = fragment.is_aside, ends_last = false
+  while at < fragment.tokens.size {
+    (told, cut, handed_to) = first_run(fragment.tokens[at..])
+    at += handed_to else cut.used
+    runs.push(Run { told, cut, is_aside, ends_last })
+    ends_last = handed_to is not none
+    if ends_last { is_aside = false }
+  }
+
+  runs
+}
+
 // The first clause's tokens and their cut, and where the next begins if this one lasts until it.
-fn first_clause(tokens: [Token]) -> (List<Token>, Cut, Int?) {
+fn first_run(tokens: [Token]) -> (List<Token>, Cut, Int?) {
   if handover_in(tokens) is some(handover) {
     cut = cut_first(handover.ended)
     if cut.used == handover.ended.size { return (handover.ended, cut, handover.next) }
@@ -72,6 +77,35 @@ fn first_clause(tokens: [Token]) -> (List<Token>, Cut, Int?) {
 
   cut = cut_first(tokens)
   (tokens[..cut.used].list(), cut, none)
+}
+
+fn Run.is_added_aside(self) -> Bool { @told[0].text == "and" and is_all_aside(@cut) }
+
+// In "worked 9-12 and 1-5", the second range is more of the same.
+fn Run.is_only_range(self) -> Bool {
+  @cut.words.size == 1 and @told[0].text == "and" and @cut.said.is_range()
+}
+
+// The clauses on either side of an "and", or none unless both have words.
+fn Run.halves_at(self, diary: Str, seam: Int) -> List<Clause> {
+  halves: List<Clause> =
+    [@told[..seam], @told[seam..]].map(half => clause_of(diary, half, cut_first(half), @is_aside))
+  if halves.all(half => half.has_words()) { halves } else { [] }
+}
+
+// Whether this is an aside of what was told just before it, whatever comes next. `last` is the
+// clause before it in its own fragment.
+fn stays_with_last(
+  clause: Clause,
+  run: Run,
+  last: read Clause?,
+  fragment: Fragment,
+  leads_on: Bool,
+) -> Bool {
+  if clause.is_timed_aside() { return last?.is_whole_entry() == true }
+  if clause.main != "" or not clause.has_words() { return false }
+  follows_entry = last is not none and not (fragment.is_aside and fragment.after == :stop)
+  follows_entry or refers_to_last_entry(run.cut.words, leads_on)
 }
 
 fn clause_of(diary: Str, told: [Token], cut: Cut, is_aside: Bool) -> Clause {
@@ -86,49 +120,74 @@ data Cut { words: List<Token> = [], said: Said = Said {}, used: Int = 0, seam: I
 // times that clash, as in "7:00 tea 8:00 bus", or goes on with "and" after a time.
 fn cut_first(tokens: [Token]) -> Cut {
   texts = tokens.map(token => token.text)
-  var cut = Cut {}, to_trailing_time: Cut? = none, last_and: Int? = none, last_with: Int? = none
-  while cut.used < tokens.size {
-    time = read_said(texts[cut.used..]) else {
-      if texts[cut.used] == "and" {
-        if to_trailing_time?.used == cut.used { break }
-        if texts[0] == "and" and tail_of(cut.words) is not none { break }
-        last_and = cut.used
-      }
-
-      cut.words.push(tokens[cut.used])
-      if texts[cut.used] == "with" and cut.said.has_both_ends() and not ends_denied(cut.words) {
-        last_with = cut.used
-      }
-
-      cut.used += 1
+  var scan = Scan {}
+  while scan.cut.used < tokens.size {
+    time = read_said(texts[scan.cut.used..]) else {
+      if scan.stops_at_and(texts) { break }
+      scan.add_word(tokens[scan.cut.used])
       continue
     }
 
-    // In "worked 9-5 with the radio on for an hour", the hour is the radio's.
-    if last_with is some(at)
-        and texts[cut.used - 1] is "on" | "background"
-        and time.value.start is none {
-      return cut_first(tokens[..at])
-    }
-
-    said = cut.said.combined_with(time.value) else {
-      // In "at 9 started work and finished at 5", the last time has no words but those after "and".
-      is_last = texts[cut.used] is "at" | "by" and cut.used + time.used == tokens.size
-      if is_last and to_trailing_time is none and last_and is some(at) {
-        return cut_first(tokens[..at])
-      }
-
-      return to_trailing_time else cut
-    }
-
-    if time.value.start is not none { last_and = none }
-    if not cut.said.is_range() { cut.seam = last_and }
-    cut.said = said
-    cut.used += time.used
-    if not cut.words.is_empty() { to_trailing_time = cut }
+    if scan.aside_timed_by(time.value, texts) is some(at) { return cut_first(tokens[..at]) }
+    if not scan.add_time(time) { return scan.cut_before_clash(time, tokens) }
   }
 
-  cut
+  scan.cut
+}
+
+// The cut so far, and the places that it may have to go back to.
+data Scan {
+  cut: Cut = Cut {},
+  // The cut as it stood after the last time that followed some words.
+  to_trailing_time: Cut? = none,
+  last_and: Int? = none,
+  last_with: Int? = none,
+}
+
+// An "and" begins another clause straight after a time that follows words, or after "and read at
+// the same time".
+fn Scan.stops_at_and(self, texts: [Text]) -> Bool {
+  texts[@cut.used] == "and"
+    and (@to_trailing_time?.used == @cut.used
+      or (texts[0] == "and" and tail_of(@cut.words) is not none))
+}
+
+fn Scan.add_word(edit self, word: Token) {
+  @cut.words.push(word)
+  if word.text == "and" { @last_and = @cut.used }
+  if word.text == "with" and @cut.said.has_both_ends() and not ends_denied(@cut.words) {
+    @last_with = @cut.used
+  }
+
+  @cut.used += 1
+}
+
+// Where an aside begins, if this time is its own. In "worked 9-5 with the radio on for an hour",
+// the hour is the radio's.
+fn Scan.aside_timed_by(self, time: Said, texts: [Text]) -> Int? {
+  at = try @last_with
+  if texts[@cut.used - 1] is "on" | "background" and time.start is none { at } else { none }
+}
+
+// Returns false, and changes nothing, if the time clashes with one that the clause has.
+fn Scan.add_time(edit self, time: Read<Said>) -> Bool {
+  said = @cut.said.combined_with(time.value) else return false
+  if time.value.start is not none { @last_and = none }
+  if not @cut.said.is_range() { @cut.seam = @last_and }
+  @cut.said = said
+  @cut.used += time.used
+  if not @cut.words.is_empty() { @to_trailing_time = @cut }
+  true
+}
+
+fn Scan.cut_before_clash(take self, time: Read<Said>, tokens: [Token]) -> Cut {
+  // In "at 9 started work and finished at 5", the last time has no words but those after "and".
+  is_last = tokens[@cut.used].text is "at" | "by" and @cut.used + time.used == tokens.size
+  if is_last and @to_trailing_time is none and @last_and is some(at) {
+    return cut_first(tokens[..at])
+  }
+
+  @to_trailing_time else @cut
 }
 
 // Drops the words that only link one entry to the last, as in "and after lunch I walked".
