@@ -8,11 +8,8 @@ pub data Said {
   start: Clock? = none,
   end: Clock? = none,
   length: Int? = none,
-  is_overnight: Bool = false,
-  // "All night" says this, but "for the rest of the day" may still be given an end before midnight.
-  passes_midnight: Bool = false,
-  // Only "for the night" made it overnight, which holds of nothing but a sleep.
-  needs_sleep: Bool = false,
+  overnight: Overnight? = none,
+  // These words may settle a bedtime even where they give no end, or other words give it too.
   says_for_the_night: Bool = false,
   // Its end was told as in "before 9".
   says_before: Bool = false,
@@ -25,6 +22,14 @@ pub data Said {
   is_night_sleep: Bool = false,
   // These are an aside's own times, and its entry has both ends.
   aside: AsidePlace? = none,
+}
+
+// The ways to say that something lasted until the diary day's end. "For the night" holds of nothing
+// but a sleep. One that `passes_midnight` puts a bare hour that ends it after midnight.
+pub table Overnight | passes_midnight: Bool {
+  all_night         | true
+  for_the_night     | true
+  rest_of_day       | false
 }
 
 pub type AsidePlace = before_entry | after_entry
@@ -43,7 +48,7 @@ pub data Waking {
 pub fn Said.is_empty(self) -> Bool { self == Said {} }
 
 pub fn Said.has_end(self) -> Bool {
-  @end is not none or @is_overnight or (@start is not none and @length is not none)
+  @end is not none or @overnight is not none or (@start is not none and @length is not none)
 }
 
 pub fn Said.is_range(self) -> Bool { @start is not none and @has_end() }
@@ -66,30 +71,21 @@ pub fn Said.combined_with(self, other: Said) -> Said? {
     start: @start else other.start,
     end: @end else other.end,
     length: @length else other.length,
-    is_overnight: @is_overnight or other.is_overnight,
-    passes_midnight: @passes_midnight or other.passes_midnight,
-    needs_sleep: if @is_overnight and other.is_overnight {
-      @needs_sleep and other.needs_sleep
-    } else {
-      @needs_sleep or other.needs_sleep
-    },
+    overnight: overnight_of_both(@overnight, other.overnight),
     says_for_the_night: @says_for_the_night or other.says_for_the_night,
     says_before: @says_before or other.says_before,
   }
 }
 
+// Of two different ways, one passes midnight and one holds of any activity, as "all night" does.
+fn overnight_of_both(one: Overnight?, other: Overnight?) -> Overnight? {
+  if one is none or one == other { other } else if other is none { one } else { :all_night }
+}
+
 pub fn read_said(words: [Text]) -> Read<Said>? {
-  if overnight_size(words) is some(used) {
-    says_for_the_night = words is ["for", "the", "night", ..]
-    return Read {
-      value: Said {
-        is_overnight: true,
-        passes_midnight: words[used - 1] != "day",
-        needs_sleep: says_for_the_night,
-        says_for_the_night,
-      },
-      used,
-    }
+  if read_overnight(words) is some(night) {
+    said = Said { overnight: night.value, says_for_the_night: night.value == :for_the_night }
+    return Read { value: said, used: night.used }
   }
 
   if words is ["just", "before", ..] {
@@ -123,16 +119,20 @@ pub fn read_said(words: [Text]) -> Read<Said>? {
   Read { value: found.value, used: at + found.used }
 }
 
-fn overnight_size(words: [Text]) -> Int? {
-  match words {
-    ["overnight", ..] => 1
-    ["all", "night", ..] => 2
-    ["for" | "through", "the", "night", ..] => 3
-    [lead, "morning", ..] if is_until(lead) => 2
-    [lead, "the", "morning", ..] if is_until(lead) => 3
-    ["for", "the", "rest", "of", "the", "night" | "day", ..] => 6
-    else => none
+fn read_overnight(words: [Text]) -> Read<Overnight>? {
+  (value, used): (Overnight, Int) = match words {
+    ["overnight", ..] => (:all_night, 1)
+    ["all", "night", ..] => (:all_night, 2)
+    ["through", "the", "night", ..] => (:all_night, 3)
+    [lead, "morning", ..] if is_until(lead) => (:all_night, 2)
+    [lead, "the", "morning", ..] if is_until(lead) => (:all_night, 3)
+    ["for", "the", "rest", "of", "the", "night", ..] => (:all_night, 6)
+    ["for", "the", "rest", "of", "the", "day", ..] => (:rest_of_day, 6)
+    ["for", "the", "night", ..] => (:for_the_night, 3)
+    else => return none
   }
+
+  Read { value, used }
 }
 
 fn read_duration(words: [Text], follows_for: Bool = false) -> Read<Said>? {

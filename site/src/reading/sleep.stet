@@ -46,16 +46,11 @@ pub fn is_nap(words: Str) -> Bool {
   roots.has("nap") or (roots.has("doze") and not roots.has("off"))
 }
 
-// "Put the kids to bed for the night" doesn't say when that ended.
+// "Put the kids to bed for the night" doesn't say when that ended. Nor does "brushed my teeth and
+// went to bed for the night", though there the words still tell of a bedtime.
 pub fn with_night_checked(take clause: Clause, phrases: Phrasebook) -> Clause {
-  if not clause.said.needs_sleep or is_sleep(clause.words(), phrases) { return clause }
-  clause.said = Said {
-    ..clause.said,
-    is_overnight: false,
-    passes_midnight: false,
-    needs_sleep: false,
-    says_for_the_night: tells_of_night(clause, phrases),
-  }
-
+  if clause.said.overnight != :for_the_night or is_sleep(clause.words(), phrases) { return clause }
+  clause.said.overnight = none
+  clause.said.says_for_the_night = tells_of_night(clause, phrases)
   if clause.said.has_end() { clause } else { Clause { ..clause, is_pieced: false, halves: [] } }
 }

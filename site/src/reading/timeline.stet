@@ -112,7 +112,7 @@ pub spec fn is_as_said(offsets: Offsets, said: Said, day_start: Int, entry: (Int
   } else if offsets.start is some(start) {
     (said.start is some(clock) and shows(clock, start, day_start))
       or (said.waking is not none and offsets.end == start)
-      or (said.is_overnight and start == 0)
+      or (said.overnight is not none and start == 0)
       or (said.aside is not none
         and said.start is none
         and entry is some((from, _))
@@ -125,7 +125,7 @@ pub spec fn is_as_said(offsets: Offsets, said: Said, day_start: Int, entry: (Int
     offsets.end is some(end) and shows(clock, end, day_start)
   } else if offsets.end is some(end) {
     (offsets.start is some(start) and said.length == end - start)
-      or (said.is_overnight and end >= 1440)
+      or (said.overnight is not none and end >= 1440)
   } else {
     true
   }
@@ -330,12 +330,16 @@ fn Story.finish(self, said: Said, start: Int?) -> Offsets {
   end = if said.end is some(clock) {
     from = start else @not_before_its_day(said, @before_end_of(said))
     @after(
-      if said.passes_midnight and not clock.is_exact { @into_night(from) } else { from },
+      if said.overnight?.passes_midnight == true and not clock.is_exact {
+        @into_night(from)
+      } else {
+        from
+      },
       clock,
     )
   } else if said.length is some(length) {
     start.map(offset => offset + length)
-  } else if said.is_overnight {
+  } else if said.overnight is not none {
     max(day_minutes, start else 0)
   } else {
     none
@@ -403,13 +407,17 @@ fn Story.first(self, said: Said, is_asleep: Bool, has_more: Bool) -> Offsets {
   evening = (if is_asleep { 20 * 60 } else { 24 * 60 }) - @day_start
   is_night_before = (offsets.end else 0) > day_minutes or (has_more and start >= evening)
   if not is_night_before { return offsets }
-  @finish(Said { ..said, is_overnight: false }, start - day_minutes)
+
+  // That night doesn't last to this day's end, but a bare hour that ends it is still after
+  // midnight.
+  @finish(
+    if said.end is none { Said { ..said, overnight: none } } else { said },
+    start - day_minutes,
+  )
 }
 
 fn Story.first_without_start(self, said: Said, is_asleep: Bool) -> Offsets {
-  if said.is_overnight {
-    return @finish(Said { ..said, is_overnight: false, passes_midnight: false }, 0)
-  }
+  if said.overnight is not none { return @finish(Said { ..said, overnight: none }, 0) }
 
   // "Up at 3:30" is before a day that starts at four, though "up at 1" is in the afternoon.
   earliest = if said.end?.is_exact == true { 0 } else { 2 * 60 + 30 }
