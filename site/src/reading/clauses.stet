@@ -1,6 +1,6 @@
 // A clause is one main thing, with its asides and its times.
 import ./fragments { Break }
-import ./said { AsidePlace, Said }
+import ./said { Said }
 import ./tokens { tokens }
 
 // `from` and `to` are the clause's place in the diary, in bytes.
@@ -19,9 +19,13 @@ pub data Clause {
   // Its start is the last clause's end, as in "worked until lunch at 12".
   ends_last: Bool = false,
   is_first_entry: Bool = false,
+  // It's an aside with times of its own, and goes with an entry that has both ends.
+  aside_place: AsidePlace? = none,
   from: Int,
   to: Int,
 }
+
+pub type AsidePlace = before_entry | after_entry
 
 pub fn Clause.has_words(self) -> Bool { @main != "" or not @asides.is_empty() }
 
@@ -38,16 +42,14 @@ pub fn Clause.is_timed_aside(self) -> Bool {
 
 pub fn Clause.is_whole_entry(self) -> Bool { @main != "" and @said.has_both_ends() }
 
-pub fn Clause.marked(self, aside: AsidePlace) -> Clause {
-  Clause { ..self, said: Said { ..@said, aside } }
-}
+pub fn Clause.marked(self, aside_place: AsidePlace) -> Clause { Clause { ..self, aside_place } }
 
 pub fn Clause.has_word(self, words: [Str]) -> Bool {
   tokens(@main).any(token => words.has(token.text))
 }
 
 pub fn with_first_entry_marked(take clauses: List<Clause>) -> List<Clause> {
-  if edit clauses.first_where(it => it.said.aside is none) is some(first) {
+  if edit clauses.first_where(it => it.aside_place is none) is some(first) {
     first.is_first_entry = true
   }
 

@@ -4,10 +4,11 @@ import ../rules/activities { Activities }
 import ../rules/habits { Habit, Limit }
 import ../rules/timing { Timing }
 import ./clauses { Clause }
+import ./events { Event }
 import ./halves { separate_halves }
-import ./hints { said_with_hints }
+import ./hints { event_for }
 import ./mentions { Mention, also_in, mentions_in }
-import ./milestones { Part }
+import ./parts { Part }
 import ./sleep { has_sleep_word, is_sleep, tells_of_nap, tells_of_night }
 import ./timeline { Fitted, fit }
 import ./tokens { tokens }
@@ -101,7 +102,7 @@ pub fn entries_from(
     }
 
     entry.is_timed_by_waking =
-      at > 0 and part.clause.said.start is none and part.clause.said.waking?.is_only_end == true
+      at > 0 and part.clause.said.start is none and part.waking?.context.is_only_end == true
     if is_repeated(parts, fitted, at) { entry.timing.may_stretch = false }
     getting_up = getting_up_after(parts, fitted, at)
       .map(((clause, time)) => entry_for(clause, time, diary, phrases))
@@ -141,12 +142,12 @@ fn fit_parts(
   day_start: Int,
 ) -> (List<Fitted>, List<List<Fitted>>) {
   begins_asleep = parts.first() is some(first) and has_sleep_word(first.clause)
-  saids = parts.flat_map(part => {
-    [said_with_hints(part.clause, phrases, part.sequel)].list()
-      + part.timed_asides.map(it => it.said)
+  events = parts.flat_map(part => {
+    [event_for(part, phrases)].list()
+      + part.timed_asides.map(it => Event { said: it.said, aside_place: it.aside_place })
   })
 
-  all = fit(saids, day_start, begins_asleep)
+  all = fit(events, day_start, begins_asleep)
 
   var own = List<Fitted>(), asides = List<List<Fitted>>(), at = 0
   for part in parts {
@@ -163,7 +164,8 @@ fn fit_parts(
 // later start of its own keeps its written place, or what came before would be counted back from
 // it.
 fn goes_first(aside: Clause, fitted: Fitted) -> Bool {
-  fitted.offsets.is_put_in_entry and (aside.said.start is none or aside.said.aside == :before_entry)
+  fitted.offsets.is_put_in_entry
+    and (aside.said.start is none or aside.aside_place == :before_entry)
 }
 
 // "Breakfast at 7:30, lunch until 1" is one meal only within its limit. Over it, one entry gets the

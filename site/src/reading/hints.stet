@@ -2,7 +2,9 @@
 import ../coding/phrases { Phrasebook, stems }
 import ./clauses { Clause }
 import ./clock { Clock, half_day }
+import ./events { EndOrder, Event }
 import ./mentions { have_same_code }
+import ./parts { Part }
 import ./said { Said, sharing_half_of_day }
 import ./sleep { tells_of_night }
 import ./timeline { latest_bedtime }
@@ -11,27 +13,46 @@ const earliest_lunch = 11 * 60
 const latest_lunch = 15 * 60 + 59
 const evening_start = 18 * 60
 
-// `sequel` has the words of an entry that gave this one its end.
-pub fn said_with_hints(clause: Clause, phrases: Phrasebook, sequel: Str = "") -> Said {
-  said = Said { ..clause.said, is_night_sleep: tells_of_night(clause, phrases) }
-  if evening_bedtime(clause, said) is some(start) { return Said { ..said, start } }
+pub fn event_for(part: Part, phrases: Phrasebook) -> Event {
+  is_night_sleep = tells_of_night(part.clause, phrases)
+  (said, end_order) = hinted(part, is_night_sleep, phrases)
+  Event { said, is_night_sleep, end_order, waking: part.waking?.context }
+}
+
+pub fn said_with_hints(clause: Clause, phrases: Phrasebook) -> Said {
+  event_for(Part { clause }, phrases).said
+}
+
+// The first hint that applies is the only one.
+fn hinted(part: Part, is_night_sleep: Bool, phrases: Phrasebook) -> (Said, EndOrder) {
+  (clause, said) = (part.clause, part.clause.said)
+  if is_night_sleep and evening_bedtime(clause) is some(start) {
+    return (Said { ..said, start }, part.end_order)
+  }
+
   says_lunch = is_lunch(clause.main, phrases)
-  if says_lunch and at_lunchtime(said.start) is some(start) { return Said { ..said, start } }
-  if (says_lunch or is_lunch(sequel, phrases))
+  if says_lunch and at_lunchtime(said.start) is some(start) {
+    return (Said { ..said, start }, part.end_order)
+  }
+
+  if (says_lunch or is_lunch(part.sequel, phrases))
       and said.start?.is_exact != true
       and at_lunchtime(said.end) is some(end) {
     start = said.start.map(clock => sharing_half_of_day(clock, end))
-    return Said { ..said, start, end, ends_lunch: true }
+    return (Said { ..said, start, end }, :lunchtime)
   }
 
-  if not is_after_noon(clause, phrases) or is_late_tonight(clause, said) { return said }
-  Said { ..said, start: said.start.map(clock => clock.settled_from(half_day)) }
+  if not is_after_noon(clause, phrases) or (is_night_sleep and is_late_tonight(clause)) {
+    return (said, part.end_order)
+  }
+
+  (Said { ..said, start: said.start.map(clock => clock.settled_from(half_day)) }, part.end_order)
 }
 
 // "Bed at 10 for the night" is in the evening, even if breakfast was the last thing mentioned.
-fn evening_bedtime(clause: Clause, said: Said) -> Clock? {
-  if not said.is_night_sleep or not said.says_for_the_night or clause.is_first_entry { return none }
-  bedtime = (try said.start).settled_from(half_day)
+fn evening_bedtime(clause: Clause) -> Clock? {
+  if not clause.said.says_for_the_night or clause.is_first_entry { return none }
+  bedtime = (try clause.said.start).settled_from(half_day)
   if bedtime.minutes >= evening_start { bedtime } else { none }
 }
 
@@ -47,10 +68,9 @@ fn at_lunchtime(said: Clock?) -> Clock? {
 }
 
 // "Bed at 12:30 tonight" isn't in the afternoon, so it's left to the story's order.
-fn is_late_tonight(clause: Clause, said: Said) -> Bool {
-  said.is_night_sleep
-    and clause.has_word(["tonight"])
-    and said.start is some(clock)
+fn is_late_tonight(clause: Clause) -> Bool {
+  clause.has_word(["tonight"])
+    and clause.said.start is some(clock)
     and clock.minutes % half_day <= latest_bedtime
 }
 

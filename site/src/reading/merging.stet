@@ -1,7 +1,6 @@
 // Merges the clauses that can't stand alone, such as a bare time or an aside, with a neighbor.
 import ./clauses { Clause }
 import ./fragments { Break }
-import ./said { Said }
 
 // A clause with no main words, such as "while minding the baby" or "at seven,", joins a neighbor
 // if their times agree. It prefers the neighbor in its own sentence.
@@ -32,7 +31,7 @@ fn merged(last: Clause, part: Clause, is_lead_in: Bool) -> Clause? {
   Clause {
     main: last.main + part.main,
     asides: last.asides + part.asides,
-    said: Said { ..said, aside: if part.main == "" { last.said.aside } else { none } },
+    said,
     after: if part.after == :stop { :stop } else { last.after },
     is_pieced: is_pieced or last.is_pieced or part.is_pieced,
     halves: if is_pieced and not is_lead_in {
@@ -44,6 +43,7 @@ fn merged(last: Clause, part: Clause, is_lead_in: Bool) -> Clause? {
     },
     opens_with_aside: last.opens_with_aside or (last.has_words() and part.main != ""),
     ends_last: last.ends_last,
+    aside_place: if part.main == "" { last.aside_place } else { none },
     from: last.from,
     to: part.to,
   }
@@ -55,7 +55,7 @@ fn add_apart(edit whole: List<Clause>, part: Clause, next: read Clause?) -> Bool
   at = whole.size - 1
   last = copy whole[at]
   leads_on = next is some(it) and it.main != "" and it.after == :comma
-  if part.is_timed_aside() and (last.is_whole_entry() or last.said.aside is not none) {
+  if part.is_timed_aside() and (last.is_whole_entry() or last.aside_place is not none) {
     whole.push(part.marked(:after_entry))
   } else if last.is_timed_aside() and part.is_whole_entry() {
     whole[at] = last.marked(:before_entry)
@@ -68,10 +68,10 @@ fn add_apart(edit whole: List<Clause>, part: Clause, next: read Clause?) -> Bool
     whole.insert(at, part.marked(:before_entry))
   } else if part.main == ""
       and part.said.is_empty()
-      and last.said.aside is not none
+      and last.aside_place is not none
       and last.said.start is none {
     // One aside's end or length says nothing about the next aside, which lasts as the entry does.
-    edit entry = whole.last_where(it => it.said.aside is none) else panic("it follows its entry")
+    edit entry = whole.last_where(it => it.aside_place is none) else panic("it follows its entry")
     entry.asides.extend(part.asides)
   } else {
     return false

@@ -4,31 +4,23 @@ import ../coding/phrases { Phrasebook }
 import ./clauses { Clause }
 import ./clock { Clock, half_day, is_same_time }
 import ./endings { with_end_handed_over, with_plain_ending }
+import ./events { WakingContext }
 import ./halves { separate_halves }
 import ./hints { said_with_hints }
 import ./mentions { have_same_code, have_same_phrase, split_activities }
-import ./said { Said, Waking }
+import ./parts { Part, Waking }
+import ./said { Said }
 import ./sleep { is_sleep, sleep_until, with_night_checked }
 import ./waking_words { Day, WakingWords, read_waking }
 
 pub type Milestone = waking | homecoming | finishing
-
-// A clause as it was rewritten. If it ends in a waking, `waking` is the clause that told of that.
-// `sequel` has the words of an entry that was joined to it, which may name a second activity.
-pub data Part {
-  clause: Clause,
-  waking: Clause? = none,
-  sequel: Text = "",
-  // Its asides that have times of their own, if it has both ends.
-  timed_asides: List<Clause> = [],
-}
 
 pub fn with_milestones_read(clauses: [Clause], phrases: Phrasebook) -> List<Part> {
   var parts = List<Part>()
   for at, written in clauses {
     ended = with_end_handed_over(written, clauses.get(at + 1), phrases)
     clause = with_plain_ending(with_night_checked(ended, phrases), phrases)
-    if clause.said.aside == :before_entry { continue }
+    if clause.aside_place == :before_entry { continue }
     if edit parts.last() is some(last) and is_aside_to(clause, last, phrases) {
       last.timed_asides.push(clause.marked(:after_entry))
     } else if edit parts.last_where(part => part.clause.main != "") is some(last)
@@ -44,12 +36,12 @@ pub fn with_milestones_read(clauses: [Clause], phrases: Phrasebook) -> List<Part
       }
     } else if edit parts.last() is some(last)
         and joined(last.clause, clause, phrases) is some(whole) {
-      last = Part { clause: whole, sequel: clause.main }
+      last = Part { clause: whole, end_order: last.end_order, sequel: clause.main }
     } else {
       add(edit parts, with_bed_left(clause), phrases)
     }
 
-    if clauses.get(at - 1) is some(aside) and aside.said.aside == :before_entry {
+    if clauses.get(at - 1) is some(aside) and aside.aside_place == :before_entry {
       parts[parts.size - 1].timed_asides.push(aside)
     }
   }
@@ -59,7 +51,7 @@ pub fn with_milestones_read(clauses: [Clause], phrases: Phrasebook) -> List<Part
 
 // An aside is marked already, unless its entry only got both ends by being joined.
 fn is_aside_to(clause: Clause, last: Part, phrases: Phrasebook) -> Bool {
-  clause.said.aside == :after_entry
+  clause.aside_place == :after_entry
     or (clause.is_timed_aside()
       and clause.after == :comma
       and last.clause.is_whole_entry()
@@ -88,12 +80,12 @@ fn add(
   phrases: Phrasebook,
   is_milestone: Bool = false,
 ) {
-  if parts.last() is some(last) and last.clause.said.has_end() and clause.said.start is none {
-    clause.said.may_retell_end = have_same_code(last.clause.main, clause.main, phrases)
-      or (is_milestone and is_same_time(last.clause.said.end, clause.said.end))
-  }
-
-  parts.push(Part { clause })
+  may_be_retold = parts.last() is some(last)
+    and last.clause.said.has_end()
+    and clause.said.start is none
+    and (have_same_code(last.clause.main, clause.main, phrases)
+      or (is_milestone and is_same_time(last.clause.said.end, clause.said.end)))
+  parts.push(Part { clause, end_order: if may_be_retold { :retold } else { :later } })
 }
 
 // Any milestone but a waking, with words for what it ended.
@@ -197,18 +189,18 @@ fn end_sleep(edit parts: List<Part>, waking: Clause, day: Day, phrases: Phrasebo
   if is_alone { add(edit parts, sleep, phrases) }
 
   edit ended = parts[parts.size - 1]
-  ended.waking = waking
-  edit said = ended.clause.said
-  said.waking = said.waking else Waking {
+  context = ended.waking?.context else WakingContext {
     is_alone,
     is_only_end: is_alone or not had_end,
     follows_waking,
     is_next_day: day != :unsaid,
   }
 
+  ended.waking = Waking { told: waking, context }
+
   // A sleep that lasts until the next day began at night, even if breakfast was the last entry.
   if day != :unsaid and is_sleep(ended.clause.main, phrases) {
-    said.start = said.start.map(clock => clock.settled_from(18 * 60))
+    ended.clause.said.start = ended.clause.said.start.map(clock => clock.settled_from(18 * 60))
   }
 }
 
@@ -242,6 +234,12 @@ fn end_last(
         and before.clause.said.end is none
         and ending.said.end is some(end)
         and is_ended_at(before.clause.said, parts[at].clause.said, end))
+  }
+
+  claim every at, before in old parts {
+    parts[at].waking == before.waking
+      and parts[at].end_order == before.end_order
+      and parts[at].clause.aside_place == before.clause.aside_place
   }
 
   // The caller drops an ending that was taken, so only the same activity may take one. A waking is

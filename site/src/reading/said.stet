@@ -13,15 +13,6 @@ pub data Said {
   says_for_the_night: Bool = false,
   // Its end was told as in "before 9".
   says_before: Bool = false,
-  waking: Waking? = none,
-  // It may only be telling the last entry's end again, as in "worked 9-5, finished work at 4:50".
-  may_retell_end: Bool = false,
-  // Its end was put in the daytime by "lunch", which may be before the last entry's end.
-  ends_lunch: Bool = false,
-  // Its entry tells of a sleep that isn't a nap, so its start is a bedtime.
-  is_night_sleep: Bool = false,
-  // These are an aside's own times, and its entry has both ends.
-  aside: AsidePlace? = none,
 }
 
 // The ways to say that something lasted until the diary day's end. "For the night" holds of nothing
@@ -30,19 +21,6 @@ pub table Overnight | passes_midnight: Bool {
   all_night         | true
   for_the_night     | true
   rest_of_day       | false
-}
-
-pub type AsidePlace = before_entry | after_entry
-
-// What's known of an end that is a waking.
-pub data Waking {
-  // No entry leads up to it, so the sleep that it would end is only implied.
-  is_alone: Bool,
-  // The sleep has no end but this, unlike that in "slept until 7, up at 7".
-  is_only_end: Bool,
-  // There was an earlier waking, and no sleep has been written since.
-  follows_waking: Bool,
-  is_next_day: Bool,
 }
 
 pub fn Said.is_empty(self) -> Bool { self == Said {} }

@@ -3,7 +3,7 @@
 import ../rules/day { Minute, day_minutes }
 import ../rules/timing { Timing }
 import ./clock { Clock, half_day }
-import ./said { Said }
+import ./events { Event }
 
 // People recall things a little out of order, so a step back this small isn't read as a leap
 // of twelve hours.
@@ -43,25 +43,25 @@ fn Offsets.both_ends(self) -> (Int, Int)? {
 }
 
 // `day_start` counts from midnight. A diary that `begins_asleep` may begin on the night before.
-pub fn fit(saids: [Said], day_start: Int, begins_asleep: Bool) -> List<Fitted> {
-  claim result.size == saids.size
+pub fn fit(events: [Event], day_start: Int, begins_asleep: Bool) -> List<Fitted> {
+  claim result.size == events.size
   spec fitted_offsets = result.map(fitted => fitted.offsets)
-  claim every at, said in saids {
-    is_as_said(result[at].offsets, said, day_start, last_entry(saids[..at], fitted_offsets))
+  claim every at, event in events {
+    is_as_said(result[at].offsets, event, day_start, last_entry(events[..at], fitted_offsets))
   }
 
   claim every fitted in result { is_cut_from(fitted.timing, fitted.offsets) }
-  claim every at, said in saids {
+  claim every at, event in events {
     every before in 0..at {
-      spares_morning(said, result[at].offsets, result[before].offsets, day_start)
+      spares_morning(event, result[at].offsets, result[before].offsets, day_start)
     }
   }
 
   var story = Story { day_start }, all = List<Offsets>()
-  for at, said in saids {
-    invariant story.entry == last_entry(saids[..at], all)
+  for at, event in events {
+    invariant story.entry == last_entry(events[..at], all)
     invariant every done in 0..at {
-      is_as_said(all[done], saids[done], day_start, last_entry(saids[..done], all))
+      is_as_said(all[done], events[done], day_start, last_entry(events[..done], all))
     }
 
     invariant every done in all {
@@ -70,18 +70,18 @@ pub fn fit(saids: [Said], day_start: Int, begins_asleep: Bool) -> List<Fitted> {
 
     invariant every done in 0..at {
       every before in 0..done {
-        spares_morning(saids[done], all[done], all[before], day_start)
+        spares_morning(events[done], all[done], all[before], day_start)
       }
     }
 
     offsets = if at == 0 {
-      story.first(said, begins_asleep, saids[1..].any(later => later.aside is none))
+      story.first(event, begins_asleep, events[1..].any(later => later.aside_place is none))
     } else {
-      story.next(said, saids[at + 1..])
+      story.next(event, events[at + 1..])
     }
 
     if at == 0 and (offsets.start else 0) >= 0 { story.tomorrow = story.midnight() }
-    story.advance(said, offsets)
+    story.advance(event, offsets)
     all.push(offsets)
   }
 
@@ -95,51 +95,51 @@ pub spec fn shows(clock: Clock, offset: Int, day_start: Int) -> Bool {
 }
 
 // The start and end of the last of these that isn't an aside, if it has both.
-spec fn last_entry(saids: [Said], all: [Offsets]) -> (Int, Int)? {
-  at = try saids.find_last_where(said => said.aside is none)
+spec fn last_entry(events: [Event], all: [Offsets]) -> (Int, Int)? {
+  at = try events.find_last_where(event => event.aside_place is none)
   (try all.get(at)).both_ends()
 }
 
 // Whether these times are all ones that were said, whichever half of the day they were put in. A
 // waking that ends no sleep starts as it ends, and a first entry "all night" starts with the day.
 // An aside with no start takes its entry's.
-pub spec fn is_as_said(offsets: Offsets, said: Said, day_start: Int, entry: (Int, Int)?) -> Bool {
-  is_start_said = if said.aside is not none
-      and said.start is none
-      and said.waking is none
+pub spec fn is_as_said(offsets: Offsets, event: Event, day_start: Int, entry: (Int, Int)?) -> Bool {
+  is_start_said = if event.aside_place is not none
+      and event.said.start is none
+      and event.waking is none
       and entry is some((from, _)) {
     offsets.start == from
   } else if offsets.start is some(start) {
-    (said.start is some(clock) and shows(clock, start, day_start))
-      or (said.waking is not none and offsets.end == start)
-      or (said.overnight is not none and start == 0)
-      or (said.aside is not none
-        and said.start is none
+    (event.said.start is some(clock) and shows(clock, start, day_start))
+      or (event.waking is not none and offsets.end == start)
+      or (event.said.overnight is not none and start == 0)
+      or (event.aside_place is not none
+        and event.said.start is none
         and entry is some((from, _))
         and start == from)
   } else {
-    said.start is none
+    event.said.start is none
   }
 
-  is_end_said = if said.end is some(clock) {
+  is_end_said = if event.said.end is some(clock) {
     offsets.end is some(end) and shows(clock, end, day_start)
   } else if offsets.end is some(end) {
-    (offsets.start is some(start) and said.length == end - start)
-      or (said.overnight is not none and end >= 1440)
+    (offsets.start is some(start) and event.said.length == end - start)
+      or (event.said.overnight is not none and end >= 1440)
   } else {
     true
   }
 
-  is_start_said and is_end_said and (offsets.length is none or offsets.length == said.length)
+  is_start_said and is_end_said and (offsets.length is none or offsets.length == event.said.length)
 }
 
 // Whether a bedtime with no a.m. or p.m. starts at noon or later, if an entry that was written
 // `before` it lasted until then. An aside, or a waking that no entry leads up to, has no bedtime.
-spec fn spares_morning(said: Said, offsets: Offsets, before: Offsets, day_start: Int) -> Bool {
-  if said.is_night_sleep
-      and said.aside is none
-      and said.waking?.is_alone != true
-      and said.start?.is_exact == false
+spec fn spares_morning(event: Event, offsets: Offsets, before: Offsets, day_start: Int) -> Bool {
+  if event.is_night_sleep
+      and event.aside_place is none
+      and event.waking?.is_alone != true
+      and event.said.start?.is_exact == false
       and (before.end else before.start) is some(time)
       and day_start + time >= 12 * 60 {
     offsets.start is some(start) and day_start + start >= 12 * 60
@@ -194,24 +194,24 @@ fn Story.noon(self) -> Int { half_day - @day_start }
 
 fn Story.midnight(self) -> Int { day_minutes - @day_start }
 
-fn Story.advance(edit self, said: Said, offsets: Offsets) {
+fn Story.advance(edit self, event: Event, offsets: Offsets) {
   time = offsets.end else offsets.start else (@reached + (offsets.length else 0))
   @furthest = max(@furthest, time)
-  if said.aside is none { (@entry, @overrun) = (offsets.both_ends(), 0) }
+  if event.aside_place is none { (@entry, @overrun) = (offsets.both_ends(), 0) }
   if offsets.is_put_in_entry {
     @overrun = max(@overrun, (offsets.end else @reached) - @reached)
     return
   }
 
-  waking = if said.waking is none { none } else { offsets.end }
+  waking = if event.waking is none { none } else { offsets.end }
   @woke = waking else @woke
-  if said.is_night_sleep and offsets.start is some(start) and start >= @midnight() {
+  if event.is_night_sleep and offsets.start is some(start) and start >= @midnight() {
     @bedtime = start
   }
 
   @begun = waking else offsets.start else offsets.end else @begun
   @reached = time
-  @is_counted = said.length is not none and said.end is none
+  @is_counted = event.said.length is not none and event.said.end is none
 }
 
 // The first offset after `time` at which a clock shows this.
@@ -270,27 +270,27 @@ fn Story.is_step_back(self, start: Int) -> Bool { start < @begun - slack }
 
 // Takes the reading that keeps the story in order, and of two that do, the nearer to where it has
 // got. So after "work 9 to 5", a start at 12:30 is lunchtime, and one at 8 is in the evening.
-fn Story.next(self, said: Said, later: [Said]) -> Offsets {
-  claim is_as_said(result, said, @day_start, @entry)
-  claim spares_morning(said, result, Offsets { end: @furthest }, @day_start)
+fn Story.next(self, event: Event, later: [Event]) -> Offsets {
+  claim is_as_said(result, event, @day_start, @entry)
+  claim spares_morning(event, result, Offsets { end: @furthest }, @day_start)
 
-  clock = said.start else return @finish_in_entry(said, none)
+  clock = event.said.start else return @finish_in_entry(event, none)
   latest = @reached + @overrun
-  start = @readings(clock, said.is_night_sleep)
-    .min_by(it => (@steps_back(said, it, later), (it - latest).abs(), -it))
-  @finish_in_entry(said, start)
+  start = @readings(clock, event.is_night_sleep)
+    .min_by(it => (@steps_back(event, it, later), (it - latest).abs(), -it))
+  @finish_in_entry(event, start)
 }
 
 // `by_order` is the start that the story's order gives, which an aside's entry may overrule.
-fn Story.finish_in_entry(self, said: Said, by_order: Int?) -> Offsets {
-  start = @start_in_entry(said, by_order) else return @finish(said, by_order)
-  Offsets { ..@finish(said, start), is_put_in_entry: true }
+fn Story.finish_in_entry(self, event: Event, by_order: Int?) -> Offsets {
+  start = @start_in_entry(event, by_order) else return @finish(event, by_order)
+  Offsets { ..@finish(event, start), is_put_in_entry: true }
 }
 
-fn Story.start_in_entry(self, said: Said, by_order: Int?) -> Int? {
-  place = try said.aside
+fn Story.start_in_entry(self, event: Event, by_order: Int?) -> Int? {
+  place = try event.aside_place
   (from, to) = try @entry
-  clock = said.start else return from
+  clock = event.said.start else return from
   first = @after(from - 1, clock)
 
   // One that was told before its entry has no place in the order, and may have begun a bit sooner.
@@ -303,11 +303,12 @@ fn Story.start_in_entry(self, said: Said, by_order: Int?) -> Int? {
 }
 
 // How often the story would have to go back in time, if this entry began at `start`.
-fn Story.steps_back(self, said: Said, start: Int, later: [Said]) -> Int {
+fn Story.steps_back(self, event: Event, start: Int, later: [Event]) -> Int {
   var story = copy self, count = if @is_step_back(start) { 1 } else { 0 }
-  story.advance(said, story.finish(said, start))
+  story.advance(event, story.finish(event, start))
   for following in later.first_items(lookahead) {
-    readings = following.start.map(clock => story.readings(clock, following.is_night_sleep)) else []
+    readings =
+      following.said.start.map(clock => story.readings(clock, following.is_night_sleep)) else []
     in_order = readings.first_where(it => not story.is_step_back(it))
     if in_order is none and not readings.is_empty() { count += 1 }
     story.advance(following, story.finish_in_entry(following, in_order else readings.last()))
@@ -316,51 +317,54 @@ fn Story.steps_back(self, said: Said, start: Int, later: [Said]) -> Int {
   count
 }
 
-fn Story.finish(self, said: Said, start: Int?) -> Offsets {
-  if start is none and @waking_after_bedtime(said) is some(time) {
+fn Story.finish(self, event: Event, start: Int?) -> Offsets {
+  if start is none and @waking_after_bedtime(event) is some(time) {
     return Offsets { start: time, end: time }
   }
 
-  repeat = @repeated_waking(said)
-  if said.waking?.is_alone == true and (repeat else @end_of_length(said)) is some(time) {
+  repeat = @repeated_waking(event)
+  if event.waking?.is_alone == true and (repeat else @end_of_length(event)) is some(time) {
     // It ends no sleep, and so takes no time.
     return Offsets { start: time, end: time, repeats_waking: repeat is not none }
   }
 
-  end = if said.end is some(clock) {
-    from = start else @not_before_its_day(said, @before_end_of(said))
+  end = if event.said.end is some(clock) {
+    from = start else @not_before_its_day(event, @before_end_of(event))
     @after(
-      if said.overnight?.passes_midnight == true and not clock.is_exact {
+      if event.said.overnight?.passes_midnight == true and not clock.is_exact {
         @into_night(from)
       } else {
         from
       },
       clock,
     )
-  } else if said.length is some(length) {
+  } else if event.said.length is some(length) {
     start.map(offset => offset + length)
-  } else if said.overnight is not none {
+  } else if event.said.overnight is not none {
     max(day_minutes, start else 0)
   } else {
     none
   }
 
-  bare_start = if said.start?.is_exact == false { start } else { none }
+  bare_start = if event.said.start?.is_exact == false { start } else { none }
   hour = bare_start.map(offset => (@day_start + offset).floor_mod(day_minutes) / 60)
   Offsets {
     start,
     end,
-    length: said.length,
+    length: event.said.length,
     repeats_waking: repeat is not none and end == repeat,
     is_put_in_small_hours: hour is some(0..=3),
-    is_daytime_bedtime: said.is_night_sleep and hour is some(9..=17),
+    is_daytime_bedtime: event.is_night_sleep and hour is some(9..=17),
   }
 }
 
 // The time after which an end with no start is looked for.
-fn Story.before_end_of(self, said: Said) -> Int {
-  if said.ends_lunch { return max(@reached - half_day, 0) }
-  if said.may_retell_end { @reached - retelling_slack - 1 } else { @reached }
+fn Story.before_end_of(self, event: Event) -> Int {
+  match event.end_order {
+    :later => @reached
+    :retold => @reached - retelling_slack - 1
+    :lunchtime => max(@reached - half_day, 0)
+  }
 }
 
 // The last minute before the next midnight, unless this time is in the small hours already.
@@ -369,40 +373,40 @@ fn Story.into_night(self, time: Int) -> Int {
   if of_day < 6 * 60 { time } else { time + day_minutes - of_day - 1 }
 }
 
-fn Story.not_before_its_day(self, said: Said, time: Int) -> Int {
-  if said.waking?.is_next_day == true { max(time, @tomorrow else time) } else { time }
+fn Story.not_before_its_day(self, event: Event, time: Int) -> Int {
+  if event.waking?.is_next_day == true { max(time, @tomorrow else time) } else { time }
 }
 
 // The time of the first waking after a bedtime in the coming night, if it has no sleep to add: the
 // day was over by then, or an afterthought has since taken the account back to before midnight.
-fn Story.waking_after_bedtime(self, said: Said) -> Int? {
+fn Story.waking_after_bedtime(self, event: Event) -> Int? {
   bedtime = try @bedtime
-  if said.waking is none or not said.is_night_sleep or (@woke else 0) > bedtime { return none }
+  if event.waking is none or not event.is_night_sleep or (@woke else 0) > bedtime { return none }
   if bedtime < day_minutes and @reached >= @midnight() { return none }
-  @after(max(bedtime, @reached), try said.end)
+  @after(max(bedtime, @reached), try event.said.end)
 }
 
 // The time of a waking such as the second in "woke at 6, got up at 7".
-fn Story.repeated_waking(self, said: Said) -> Int? {
-  if said.waking?.follows_waking != true { return none }
+fn Story.repeated_waking(self, event: Event) -> Int? {
+  if event.waking?.follows_waking != true { return none }
   last = try @woke
-  time = @after(@not_before_its_day(said, last - 1), try said.end)
+  time = @after(@not_before_its_day(event, last - 1), try event.said.end)
   if time - last <= longest_time_awake and time >= @reached - slack { time } else { none }
 }
 
 // In "read at 5 for 3 hours, got up at 8", the waking comes as the reading ends.
-fn Story.end_of_length(self, said: Said) -> Int? {
-  if @is_counted and @after(@reached - 1, try said.end) == @reached { @reached } else { none }
+fn Story.end_of_length(self, event: Event) -> Int? {
+  if @is_counted and @after(@reached - 1, try event.said.end) == @reached { @reached } else { none }
 }
 
 // A first entry such as "slept 11pm to 7am" is about the night that ends as the diary day begins.
-fn Story.first(self, said: Said, is_asleep: Bool, has_more: Bool) -> Offsets {
-  claim is_as_said(result, said, @day_start, none)
+fn Story.first(self, event: Event, is_asleep: Bool, has_more: Bool) -> Offsets {
+  claim is_as_said(result, event, @day_start, none)
 
-  clock = said.start else return @first_without_start(said, is_asleep)
+  clock = event.said.start else return @first_without_start(event, is_asleep)
   is_bedtime = is_asleep and not clock.is_exact and (clock.minutes + 3 * 60) % half_day < 6 * 60
   start = if is_bedtime { @after(20 * 60 - @day_start, clock) } else { @after(-1, clock) }
-  offsets = @finish(said, start)
+  offsets = @finish(event, start)
 
   evening = (if is_asleep { 20 * 60 } else { 24 * 60 }) - @day_start
   is_night_before = (offsets.end else 0) > day_minutes or (has_more and start >= evening)
@@ -411,18 +415,18 @@ fn Story.first(self, said: Said, is_asleep: Bool, has_more: Bool) -> Offsets {
   // That night doesn't last to this day's end, but a bare hour that ends it is still after
   // midnight.
   @finish(
-    if said.end is none { Said { ..said, overnight: none } } else { said },
+    if event.said.end is none { event.without_overnight() } else { event },
     start - day_minutes,
   )
 }
 
-fn Story.first_without_start(self, said: Said, is_asleep: Bool) -> Offsets {
-  if said.overnight is not none { return @finish(Said { ..said, overnight: none }, 0) }
+fn Story.first_without_start(self, event: Event, is_asleep: Bool) -> Offsets {
+  if event.said.overnight is not none { return @finish(event.without_overnight(), 0) }
 
   // "Up at 3:30" is before a day that starts at four, though "up at 1" is in the afternoon.
-  earliest = if said.end?.is_exact == true { 0 } else { 2 * 60 + 30 }
+  earliest = if event.said.end?.is_exact == true { 0 } else { 2 * 60 + 30 }
   reached = if is_asleep { min(earliest - @day_start, 0) } else { 0 }
-  Story { ..self, reached }.finish(said, none)
+  Story { ..self, reached }.finish(event, none)
 }
 
 fn clipped(offsets: Offsets, next_start: Int?) -> Fitted {

@@ -3,8 +3,8 @@ import ../wording { clock_text }
 import ./reader { read_clauses }
 
 fn times(diary: Str, day_start: Int = 240) -> List<Text> {
-  saids = read_clauses(diary).map(clause => clause.said)
-  fit(saids, day_start, diary.starts_with("slept")).map(fitted => {
+  events = read_clauses(diary).map(it => Event { said: it.said, aside_place: it.aside_place })
+  fit(events, day_start, diary.starts_with("slept")).map(fitted => {
     start = fitted.timing.start.map(minute => clock_text(minute, day_start)) else ""
     end = fitted.timing.end.map(minute => "-" + clock_text(minute, day_start)) else ""
     "{start}{end}{if fitted.is_clipped { " clipped" } else { "" }}"

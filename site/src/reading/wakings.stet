@@ -2,7 +2,7 @@
 import ../rules/day { day_minutes }
 import ../rules/timing { Timing }
 import ./clauses { Clause }
-import ./milestones { Part }
+import ./parts { Part }
 import ./timeline { Fitted, Offsets }
 
 const longest_getting_up = 30
@@ -28,7 +28,7 @@ pub fn has_waking_in(timing: Timing, parts: [Part], fitted: [Fitted], at: Int) -
 
 // The sleep that a waking implies has no start, unless it was found to take no time.
 pub fn ends_no_sleep(part: Part, fitted: Fitted) -> Bool {
-  part.clause.said.waking?.is_alone == true and fitted.offsets.start is not none
+  part.waking?.context.is_alone == true and fitted.offsets.start is not none
 }
 
 // In "up at 7, breakfast at 7:30", the half hour between is spent getting up. That's only a guess,
@@ -64,5 +64,5 @@ pub fn getting_up_after(parts: [Part], fitted: [Fitted], at: Int) -> (Clause, Fi
     offsets: Offsets { start: woke },
   }
 
-  (Clause { ..waking, main: "got up", asides: [] }, time)
+  (Clause { ..waking.told, main: "got up", asides: [] }, time)
 }
