@@ -3,18 +3,24 @@ import ../coding/phrases { Phrasebook, is_denial }
 import ./clauses { Clause }
 import ./clock { is_same_time }
 import ./hints { said_with_hints }
-import ./milestones { is_moment, milestone_of }
+import ./milestones { milestone_of }
 import ./said { Said }
+import ./sleep { with_night_checked }
 import ./tokens { Token, tokens }
 import ./waking_words { read_waking }
 import ./words { is_subject, is_until }
 
+// An aside that's told before its entry stays as it is.
+pub fn with_ends_reworded(clauses: [Clause], phrases: Phrasebook) -> List<Clause> {
+  List.filled_by(clauses.size, at => {
+    if clauses[at].aside_place == :before_entry { return clauses[at] }
+    ended = with_end_handed_over(clauses[at], clauses.get(at + 1), phrases)
+    with_plain_ending(with_night_checked(ended, phrases), phrases)
+  })
+}
+
 // Its end is the next entry's start, so it's in whichever half of the day that one's words say.
-pub fn with_end_handed_over(
-  take clause: Clause,
-  next: read Clause?,
-  phrases: Phrasebook,
-) -> Clause {
+fn with_end_handed_over(take clause: Clause, next: read Clause?, phrases: Phrasebook) -> Clause {
   if next is some(it) and it.ends_last and is_same_time(clause.said.end, it.said.start) {
     clause.said.end = said_with_hints(it, phrases).start
   }
@@ -23,9 +29,9 @@ pub fn with_end_handed_over(
 }
 
 // "But work finished at 12" becomes "finished work at 12", and "up before 7" becomes "up at 7".
-pub fn with_plain_ending(take clause: Clause, phrases: Phrasebook) -> Clause {
+fn with_plain_ending(take clause: Clause, phrases: Phrasebook) -> Clause {
   is_before = clause.said.says_before and clause.said.start is none and clause.said.length is none
-  if not is_before and not is_moment(clause.said) { return clause }
+  if not is_before and not clause.said.is_moment() { return clause }
 
   main = plain_words(clause.main, phrases) else clause.main
   if not is_before { return Clause { ..clause, main } }

@@ -5,6 +5,7 @@ import ../rules/habits { Habit, Limit }
 import ../rules/timing { Timing }
 import ./clauses { Clause }
 import ./events { Event }
+import ./getting_up { ends_no_sleep, getting_up_after, has_waking_in, is_repeated }
 import ./halves { separate_halves }
 import ./hints { event_for }
 import ./mentions { Mention, also_in, mentions_in }
@@ -12,7 +13,6 @@ import ./parts { Part }
 import ./sleep { has_sleep_word, is_sleep, tells_of_nap, tells_of_night }
 import ./timeline { Fitted, fit }
 import ./tokens { tokens }
-import ./wakings { ends_no_sleep, getting_up_after, has_waking_in, is_repeated }
 import ./words { promises_time }
 
 pub data Entry {

@@ -3,10 +3,11 @@
 import ../coding/phrases { Phrasebook }
 import ./clauses { Clause, with_first_entry_marked }
 import ./cutting { clauses_from }
+import ./endings { with_ends_reworded }
 import ./entries { Entry, entries_from }
 import ./fragments { fragments_from, with_leading_asides }
+import ./gathering { parts_from }
 import ./merging { with_neighbors_merged }
-import ./milestones { with_milestones_read }
 import ./notation { with_24_hours_settled, with_hours_marked }
 import ./openings { without_openings }
 import ./tokens { tokens }
@@ -17,7 +18,8 @@ pub fn read_entries(
   day_start: Int,
   gap_limit: Int,
 ) -> List<Entry> {
-  parts = with_milestones_read(read_clauses(diary), phrases)
+  clauses = with_ends_reworded(read_clauses(diary), phrases)
+  parts = parts_from(clauses, phrases)
   entries_from(diary, parts, phrases, day_start, gap_limit)
 }
 

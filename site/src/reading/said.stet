@@ -29,6 +29,9 @@ pub fn Said.has_end(self) -> Bool {
   @end is not none or @overnight is not none or (@start is not none and @length is not none)
 }
 
+// It gives one clock time, as a start. Its words may yet show that to be an end, as in "up at 7".
+pub fn Said.is_moment(self) -> Bool { @start is not none and @end is none and @length is none }
+
 pub fn Said.is_range(self) -> Bool { @start is not none and @has_end() }
 
 pub fn Said.has_both_ends(self) -> Bool {

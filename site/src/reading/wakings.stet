@@ -1,68 +1,90 @@
-// Works out what follows a waking, once the diary's times have been fitted to the day.
-import ../rules/day { day_minutes }
-import ../rules/timing { Timing }
+// "Up at seven" says when a sleep ended. This gives that end to the sleep, or adds one for it.
+import ../coding/phrases { Phrasebook }
 import ./clauses { Clause }
-import ./parts { Part }
-import ./timeline { Fitted, Offsets }
+import ./events { WakingContext }
+import ./hints { said_with_hints }
+import ./milestones { end_last }
+import ./parts { Part, Waking, add_part }
+import ./said { Said }
+import ./sleep { is_sleep, sleep_until }
+import ./waking_words { Day, read_waking }
 
-const longest_getting_up = 30
+// Returns whether the clause has the words of a waking, and so was taken.
+pub fn add_waking(edit parts: List<Part>, clause: Clause, phrases: Phrasebook) -> Bool {
+  words = read_waking(clause.main) else return false
+  if words.activity is some(main) and clause.said.start is not none {
+    said = on_day(said_with_hints(Clause { ..copy clause, main }, phrases), words.day)
+    end_sleep(edit parts, Clause { ..copy clause, asides: [], said }, words.day, phrases)
+    parts.push(Part { clause: begun_at_waking(clause, main, said) })
+  } else if clause.said.is_moment() {
+    said = on_day(clause.said, words.day)
+    end_sleep(edit parts, Clause { ..clause, said }, words.day, phrases)
+  } else {
+    parts.push(Part { clause: with_bed_left(clause) })
+  }
 
-// Whether this part ends in a waking that the next one repeats, as in "woke at 6, got up at 7".
-pub fn is_repeated(parts: [Part], fitted: [Fitted], at: Int) -> Bool {
-  if parts[at].waking is none { return false }
-  between = parts[at + 1..].find_where(part => part.waking is not none) else return false
-  fitted[at + 1 + between].offsets.repeats_waking
+  true
 }
 
-// Whether a waking comes during this time or as it ends. If the time has no start, only a waking
-// that's told with or after the part `at` is known to be later than that.
-pub fn has_waking_in(timing: Timing, parts: [Part], fitted: [Fitted], at: Int) -> Bool {
-  end = timing.end else return false
-  any other, part in parts {
-    part.waking is not none
-      and fitted[other].offsets.end is some(woke)
-      and woke <= end
-      and if timing.start is some(start) { start < woke } else { at <= other }
+// What a waking goes on with. The start in "at 7 woke and worked until 1" is the work's own.
+fn begun_at_waking(clause: Clause, main: Str, said: Said) -> Clause {
+  is_one_thing = clause.halves.first() is some(first)
+    and read_waking(first.main) is some(waking)
+    and waking.activity is none
+  halves: List<Clause> = if is_one_thing { [] } else { clause.halves }
+  Clause { ..clause, main, said, is_pieced: false, halves }
+}
+
+// Where getting out of bed isn't a waking, it's read as getting up, so that "bed" doesn't make it
+// sleep.
+pub fn with_bed_left(clause: Clause) -> Clause {
+  words = clause.main.lower_ascii()
+  is_left = words.starts_with("out of bed")
+    or words.contains("got out of bed")
+    or words.contains("get out of bed")
+  if is_left { Clause { ..clause, main: words.replace("out of bed", "up") } } else { clause }
+}
+
+// A bare hour on the next morning is from 1 a.m. to noon. On the next day, "up at 1" is 1 p.m.
+fn on_day(said: Said, day: Day) -> Said {
+  earliest = match day {
+    :unsaid => return said
+    :next_morning => 60
+    :next_day => 2 * 60 + 30
+  }
+
+  Said { ..said, start: said.start.map(clock => clock.settled_from(earliest)) }
+}
+
+fn end_sleep(edit parts: List<Part>, waking: Clause, day: Day, phrases: Phrasebook) {
+  sleep = sleep_until(waking)
+  had_end = parts.last()?.clause.said.has_end() == true
+  is_alone = not end_last(edit parts, sleep, :waking, phrases)
+  follows_waking = is_awake(parts, phrases)
+  if is_alone { add_part(edit parts, sleep, phrases) }
+
+  edit ended = parts[parts.size - 1]
+  context = ended.waking?.context else WakingContext {
+    is_alone,
+    is_only_end: is_alone or not had_end,
+    follows_waking,
+    is_next_day: day != :unsaid,
+  }
+
+  ended.waking = Waking { told: waking, context }
+
+  // A sleep that lasts until the next day began at night, even if breakfast was the last entry.
+  if day != :unsaid and is_sleep(ended.clause.main, phrases) {
+    ended.clause.said.start = ended.clause.said.start.map(clock => clock.settled_from(18 * 60))
   }
 }
 
-// The sleep that a waking implies has no start, unless it was found to take no time.
-pub fn ends_no_sleep(part: Part, fitted: Fitted) -> Bool {
-  part.waking?.context.is_alone == true and fitted.offsets.start is not none
-}
-
-// In "up at 7, breakfast at 7:30", the half hour between is spent getting up. That's only a guess,
-// so it's given no end, and the gap limit applies to it.
-pub fn getting_up_after(parts: [Part], fitted: [Fitted], at: Int) -> (Clause, Fitted)? {
-  // It starts at a waking and has no end, so it can't hide a long gap from the gap rule.
-  claim if result is some((_, time)) {
-    parts[at].waking is not none
-      and fitted[at].offsets.end is some(woke)
-      and time.timing.start == max(woke, 0)
-      and time.timing.end is none
-      and time.timing.length is none
+// Whether there's been a waking, and no sleep has been written since.
+fn is_awake(parts: [Part], phrases: Phrasebook) -> Bool {
+  for part in reverse parts {
+    if part.waking is not none { return true }
+    if is_sleep(part.clause.main, phrases) { return false }
   }
 
-  // The entry after it has a start of its own, and something starts within 30 minutes.
-  claim if result is not none and fitted[at].offsets.end is some(woke) {
-    at + 1 < fitted.size and fitted[at + 1].offsets.start is not none and any other in fitted {
-      other.offsets.start is some(start) and woke < start <= woke + 30
-    }
-  }
-
-  (waking, woke) = (try parts[at].waking, try fitted[at].offsets.end)
-  if (try fitted.get(at + 1)?.offsets.start) == woke or is_repeated(parts, fitted, at) {
-    return none
-  }
-
-  next_start = try fitted.filter_map(it => it.offsets.start).filter(start => start > woke).min()
-  is_in_day = next_start > 0 and woke < day_minutes
-  if next_start - woke > longest_getting_up or not is_in_day { return none }
-  time = Fitted {
-    timing: Timing { start: max(woke, 0) },
-    is_clipped: woke < 0,
-    offsets: Offsets { start: woke },
-  }
-
-  (Clause { ..waking.told, main: "got up", asides: [] }, time)
+  false
 }
