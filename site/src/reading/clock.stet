@@ -16,6 +16,27 @@ pub data Read<T> { value: T, used: Int }
 
 pub const half_day = 720
 
+// People recall things a little out of order, so a step back this small isn't read as a leap
+// of twelve hours.
+pub const slack = 30
+
+// The small hours last until 06:00, so "3 at night" is a.m. and "9 at night" is p.m.
+pub const small_hours_end = 6 * 60
+
+// Whether a clock shows this time at an offset, or may do if it doesn't say a.m. or p.m.
+pub spec fn shows(clock: Clock, offset: Int, day_start: Int) -> Bool {
+  apart = day_start + offset - clock.minutes
+  if clock.is_exact { apart % 1440 == 0 } else { apart % 720 == 0 }
+}
+
+// The first time after this one at which the clock shows. Both count from the same midnight.
+pub fn Clock.first_after(self, time: Int) -> Int {
+  claim shows(self, result, 0) and time < result <= time + 2 * half_day
+
+  period = if @is_exact { 2 * half_day } else { half_day }
+  time + 1 + (@minutes - time - 1).floor_mod(period)
+}
+
 // The exact time, taking a bare hour to be in the twelve hours that begin at `earliest`.
 pub fn Clock.settled_from(self, earliest: Int) -> Clock {
   if @is_exact { return self }
@@ -187,7 +208,7 @@ fn read_suffix(words: [Text], minutes: Int) -> Read<Int?>? {
     ["in", "the", "morning", ..] => Read { value: morning, used: 3 }
     ["in", "the", "afternoon" | "evening", ..] => Read { value: afternoon, used: 3 }
     ["at", "night", ..] => Read {
-      value: if morning < 6 * 60 { morning } else { afternoon },
+      value: if morning < small_hours_end { morning } else { afternoon },
       used: 2,
     }
     ["o'clock" | "oclock" | "ish", ..] => Read { value: none, used: 1 }

@@ -1,5 +1,7 @@
-// Settles the half of the day by an entry's words, such as "lunch" or "tonight".
+// Settles the half of the day by an entry's words, such as "lunch" or "tonight". bedtimes.stet
+// says how these rank among the rules for a bedtime.
 import ../coding/phrases { Phrasebook, stems }
+import ./bedtimes { for_the_night, is_late_tonight }
 import ./clauses { Clause }
 import ./clock { Clock, half_day }
 import ./events { EndOrder, Event }
@@ -7,11 +9,9 @@ import ./mentions { have_same_code }
 import ./parts { Part }
 import ./said { Said, sharing_half_of_day }
 import ./sleep { tells_of_night }
-import ./timeline { latest_bedtime }
 
 const earliest_lunch = 11 * 60
 const latest_lunch = 15 * 60 + 59
-const evening_start = 18 * 60
 
 pub fn event_for(part: Part, phrases: Phrasebook) -> Event {
   is_night_sleep = tells_of_night(part.clause, phrases)
@@ -26,7 +26,7 @@ pub fn said_with_hints(clause: Clause, phrases: Phrasebook) -> Said {
 // The first hint that applies is the only one.
 fn hinted(part: Part, is_night_sleep: Bool, phrases: Phrasebook) -> (Said, EndOrder) {
   (clause, said) = (part.clause, part.clause.said)
-  if is_night_sleep and evening_bedtime(clause) is some(start) {
+  if is_night_sleep and for_the_night(clause) is some(start) {
     return (Said { ..said, start }, part.end_order)
   }
 
@@ -49,13 +49,6 @@ fn hinted(part: Part, is_night_sleep: Bool, phrases: Phrasebook) -> (Said, EndOr
   (Said { ..said, start: said.start.map(clock => clock.settled_from(half_day)) }, part.end_order)
 }
 
-// "Bed at 10 for the night" is in the evening, even if breakfast was the last thing mentioned.
-fn evening_bedtime(clause: Clause) -> Clock? {
-  if not clause.said.says_for_the_night or clause.is_first_entry { return none }
-  bedtime = (try clause.said.start).settled_from(half_day)
-  if bedtime.minutes >= evening_start { bedtime } else { none }
-}
-
 fn is_lunch(words: Str, phrases: Phrasebook) -> Bool {
   stems(words).has("lunch") and have_same_code(words, "ate", phrases)
 }
@@ -65,13 +58,6 @@ fn at_lunchtime(said: Clock?) -> Clock? {
   clock = try said
   settled = clock.settled_from(earliest_lunch)
   if not clock.is_exact and settled.minutes <= latest_lunch { settled } else { none }
-}
-
-// "Bed at 12:30 tonight" isn't in the afternoon, so it's left to the story's order.
-fn is_late_tonight(clause: Clause) -> Bool {
-  clause.has_word(["tonight"])
-    and clause.said.start is some(clock)
-    and clock.minutes % half_day <= latest_bedtime
 }
 
 // "Dinner at 8" is in the evening, even if breakfast at 7:30 was the last thing mentioned. Shopping

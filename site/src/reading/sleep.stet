@@ -1,4 +1,5 @@
-// Tells a sleep from other activities, and a nap from a night's sleep.
+// Tells a sleep from other activities, and a nap from a night's sleep. bedtimes.stet says when
+// a night's sleep begins.
 import ../coding/phrases { Phrasebook, stems }
 import ../rules/day { Rank }
 import ./clauses { Clause }

@@ -2,12 +2,9 @@
 // An offset counts minutes from the day's start. Unlike a Minute, it can be outside the day.
 import ../rules/day { Minute, day_minutes }
 import ../rules/timing { Timing }
-import ./clock { Clock, half_day }
+import ./bedtimes { earliest_bedtime, earliest_night_before, earliest_waking, first_bedtime }
+import ./clock { Clock, half_day, shows, slack, small_hours_end }
 import ./events { Event }
-
-// People recall things a little out of order, so a step back this small isn't read as a leap
-// of twelve hours.
-const slack = 30
 
 // An end that's told again may be this much earlier than it was the first time.
 const retelling_slack = 120
@@ -18,8 +15,8 @@ const lookahead = 5
 // A waking this soon after the last one, with no sleep written between them, ends no sleep.
 const longest_time_awake = 120
 
-// A bedtime up to this long after midnight is in the coming night, once the afternoon has begun.
-pub const latest_bedtime = 6 * 60
+// An aside that's told before its entry may have begun up to this long before it.
+const longest_head_start = 6 * 60
 
 // `offsets` are the times before they were cut to the day.
 pub data Fitted { timing: Timing, is_clipped: Bool = false, offsets: Offsets = Offsets {} }
@@ -86,12 +83,6 @@ pub fn fit(events: [Event], day_start: Int, begins_asleep: Bool) -> List<Fitted>
   }
 
   List.filled_by(all.size, at => clipped(all[at], all.get(at + 1)?.start))
-}
-
-// Whether a clock shows this time at an offset, or may do if it doesn't say a.m. or p.m.
-pub spec fn shows(clock: Clock, offset: Int, day_start: Int) -> Bool {
-  apart = day_start + offset - clock.minutes
-  if clock.is_exact { apart % 1440 == 0 } else { apart % 720 == 0 }
 }
 
 // The start and end of the last of these that isn't an aside, if it has both.
@@ -218,19 +209,18 @@ fn Story.advance(edit self, event: Event, offsets: Offsets) {
 fn Story.after(self, time: Int, clock: Clock) -> Int {
   claim shows(clock, result, @day_start) and time < result <= time + day_minutes
 
-  period = if clock.is_exact { day_minutes } else { half_day }
-  time + 1 + (clock.minutes - @day_start - time - 1).floor_mod(period)
+  clock.first_after(@day_start + time) - @day_start
 }
 
 // The offsets that a start could mean, earliest first.
-fn Story.readings(self, clock: Clock, is_bedtime: Bool) -> List<Int> {
+fn Story.readings(self, clock: Clock, is_night_sleep: Bool) -> List<Int> {
   claim not result.is_empty() and every offset in result { shows(clock, offset, @day_start) }
-  spec is_after_noon = is_bedtime and not clock.is_exact and @furthest >= @noon()
+  spec is_after_noon = is_night_sleep and not clock.is_exact and @furthest >= @noon()
   claim if is_after_noon {
     every offset in result { offset >= @noon() }
   }
 
-  first = (if is_bedtime { @earliest_bedtime(clock) } else { none })
+  first = (if is_night_sleep { @bedtime_floor(clock) } else { none })
     else @after(min(@reached, 0) - 1, clock)
   var readings: List<Int> = [first], offset = @after(first, clock)
   while offset < max(day_minutes, @reached + 2 * slack) {
@@ -244,26 +234,9 @@ fn Story.readings(self, clock: Clock, is_bedtime: Bool) -> List<Int> {
   readings
 }
 
-// After "work 8-4", a bedtime of 10:30 isn't in the morning, and one of 12:30 is in the coming
-// night, even if the diary day is over by then.
-fn Story.earliest_bedtime(self, clock: Clock) -> Int? {
-  claim if result is some(start) { shows(clock, start, @day_start) }
-
-  if @furthest < @noon() { return none }
-  @in_coming_night(clock) else if clock.is_exact { none } else { @after(@noon() - 1, clock) }
-}
-
-fn Story.in_coming_night(self, clock: Clock) -> Int? {
-  claim if result is some(start) { shows(clock, start, @day_start) }
-
-  start = @after(@midnight() - 1, clock)
-
-  // "Dinner 5-6, bed at 6" is an early night, and "lunch 12-1, slept 2-4" an afternoon's sleep.
-  keeps_order = not clock.is_exact and start - half_day >= @furthest - slack
-
-  // After "bed at 5", "asleep by 6:30" is the same night's.
-  latest = if @bedtime is none { latest_bedtime } else { half_day - 1 }
-  if start - @midnight() > latest or keeps_order { none } else { start }
+// The earliest offset that the rules for a bedtime allow, if they have a say.
+fn Story.bedtime_floor(self, clock: Clock) -> Int? {
+  (try earliest_bedtime(clock, @day_start + @furthest, @bedtime is not none)) - @day_start
 }
 
 fn Story.is_step_back(self, start: Int) -> Bool { start < @begun - slack }
@@ -295,7 +268,7 @@ fn Story.start_in_entry(self, event: Event, by_order: Int?) -> Int? {
 
   // One that was told before its entry has no place in the order, and may have begun a bit sooner.
   if place == :before_entry {
-    return if first < to { first } else { @after(from - 6 * 60, clock) }
+    return if first < to { first } else { @after(from - longest_head_start, clock) }
   }
 
   is_inside = by_order is some(start) and from <= start < to
@@ -370,7 +343,7 @@ fn Story.before_end_of(self, event: Event) -> Int {
 // The last minute before the next midnight, unless this time is in the small hours already.
 fn Story.into_night(self, time: Int) -> Int {
   of_day = (@day_start + time).floor_mod(day_minutes)
-  if of_day < 6 * 60 { time } else { time + day_minutes - of_day - 1 }
+  if of_day < small_hours_end { time } else { time + day_minutes - of_day - 1 }
 }
 
 fn Story.not_before_its_day(self, event: Event, time: Int) -> Int {
@@ -404,11 +377,11 @@ fn Story.first(self, event: Event, is_asleep: Bool, has_more: Bool) -> Offsets {
   claim is_as_said(result, event, @day_start, none)
 
   clock = event.said.start else return @first_without_start(event, is_asleep)
-  is_bedtime = is_asleep and not clock.is_exact and (clock.minutes + 3 * 60) % half_day < 6 * 60
-  start = if is_bedtime { @after(20 * 60 - @day_start, clock) } else { @after(-1, clock) }
+  bedtime = if is_asleep { first_bedtime(clock) } else { none }
+  start = if bedtime is some(time) { time - @day_start } else { @after(-1, clock) }
   offsets = @finish(event, start)
 
-  evening = (if is_asleep { 20 * 60 } else { 24 * 60 }) - @day_start
+  evening = if is_asleep { earliest_night_before - @day_start } else { @midnight() }
   is_night_before = (offsets.end else 0) > day_minutes or (has_more and start >= evening)
   if not is_night_before { return offsets }
 
@@ -424,7 +397,7 @@ fn Story.first_without_start(self, event: Event, is_asleep: Bool) -> Offsets {
   if event.said.overnight is not none { return @finish(event.without_overnight(), 0) }
 
   // "Up at 3:30" is before a day that starts at four, though "up at 1" is in the afternoon.
-  earliest = if event.said.end?.is_exact == true { 0 } else { 2 * 60 + 30 }
+  earliest = if event.said.end?.is_exact == true { 0 } else { earliest_waking }
   reached = if is_asleep { min(earliest - @day_start, 0) } else { 0 }
   Story { ..self, reached }.finish(event, none)
 }

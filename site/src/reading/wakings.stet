@@ -1,5 +1,6 @@
 // "Up at seven" says when a sleep ended. This gives that end to the sleep, or adds one for it.
 import ../coding/phrases { Phrasebook }
+import ./bedtimes { before_next_day, earliest_waking }
 import ./clauses { Clause }
 import ./events { WakingContext }
 import ./hints { said_with_hints }
@@ -50,7 +51,7 @@ fn on_day(said: Said, day: Day) -> Said {
   earliest = match day {
     :unsaid => return said
     :next_morning => 60
-    :next_day => 2 * 60 + 30
+    :next_day => earliest_waking
   }
 
   Said { ..said, start: said.start.map(clock => clock.settled_from(earliest)) }
@@ -73,9 +74,8 @@ fn end_sleep(edit parts: List<Part>, waking: Clause, day: Day, phrases: Phrasebo
 
   ended.waking = Waking { told: waking, context }
 
-  // A sleep that lasts until the next day began at night, even if breakfast was the last entry.
   if day != :unsaid and is_sleep(ended.clause.main, phrases) {
-    ended.clause.said.start = ended.clause.said.start.map(clock => clock.settled_from(18 * 60))
+    ended.clause.said.start = ended.clause.said.start.map(before_next_day)
   }
 }
 
