@@ -64,8 +64,11 @@ fn window_reason(coded: Coded, window: Window) -> Reason? {
 }
 
 fn joining_reason(coded: Coded, entry: Int) -> Reason? {
-  limit = try coded.entries[entry].joining_limit
-  if coded.entries[entry].is_bridged { :allowed(limit) } else { :parted(limit) }
+  match try coded.entries[entry].joining {
+    :at_any_length => none
+    :within_limit(own) => :allowed(try own)
+    :parted(own) => :parted(try own)
+  }
 }
 
 fn usual_reason(coded: Coded, entry: Int) -> Reason? {

@@ -53,7 +53,7 @@ pub fn doubts(coded: Coded) -> List<Doubt> {
     if entry.is_daytime_bedtime { found.push(:daytime_bedtime(entry.written)) }
     if entry.ends_as_it_starts { found.push(:ends_as_it_starts(entry.written)) }
     if daytime_sleep(coded, at) is some(span) { found.push(:daytime_sleep(span, entry.written)) }
-    if entry.is_pieced
+    if entry.joining is some(:at_any_length)
         and coded.timings[at].span() is some(span)
         and span.length() > entry_limit(coded, at).minutes {
       found.push(:pieced(span, entry_limit(coded, at), entry.written))

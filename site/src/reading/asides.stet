@@ -2,9 +2,9 @@
 // clause.
 import ../coding/phrases { Phrasebook }
 import ./clauses { Clause }
-import ./halves { separate_halves }
 import ./mentions { have_same_code, split_activities }
 import ./parts { Part }
+import ./seams { unrelated_sides }
 
 pub fn add_timed_aside(edit parts: List<Part>, clause: Clause, phrases: Phrasebook) -> Bool {
   edit last = parts.last() else return false
@@ -20,7 +20,7 @@ fn is_aside_to(clause: Clause, last: Part, phrases: Phrasebook) -> Bool {
       and clause.after == :comma
       and last.clause.is_whole_entry()
       and last.waking is none
-      and separate_halves(last.clause, phrases) is none)
+      and unrelated_sides(last.clause, phrases) is none)
 }
 
 pub fn add_to_entry_told_again(

@@ -9,11 +9,7 @@ pub data Clause {
   asides: List<Text> = [],
   said: Said = Said {},
   after: Break = :stop,
-  // Its start and its end were told of different things, as in "tea at 7 while reading until 1".
-  is_pieced: Bool = false,
-  // The two parts that it comes apart into if they prove to have a long gap between them, in their
-  // written order. Most clauses have none.
-  halves: List<Clause> = [],
+  seam: Seam = Seam {},
   // Its first aside was told before its main words, as in "while cooking I read".
   opens_with_aside: Bool = false,
   // Its start is the last clause's end, as in "worked until lunch at 12".
@@ -23,6 +19,15 @@ pub data Clause {
   aside_place: AsidePlace? = none,
   from: Int,
   to: Int,
+}
+
+// Where a clause was put together from two things, as in "tea at 7 while reading until 1". Most
+// have an empty one. seams.stet says what comes of each field.
+pub data Seam {
+  // The clauses on either side of it, in their written order, if it could come apart there.
+  sides: List<Clause> = [],
+  // The clause has both ends, and different words told of each.
+  has_different_words: Bool = false,
 }
 
 pub type AsidePlace = before_entry | after_entry

@@ -1,6 +1,6 @@
 // Cuts fragments into clauses, and separates each clause's times from its words.
 import ../coding/phrases { denied }
-import ./clauses { Clause }
+import ./clauses { Clause, Seam }
 import ./clock { Read }
 import ./fragments { Fragment }
 import ./handovers { handover_in }
@@ -36,10 +36,7 @@ fn clauses_in(diary: Str, fragment: Fragment, leads_on: Bool) -> List<Clause> {
       :stop
     }
 
-    if run.cut.seam is some(seam) and seam > 0 {
-      clause.is_pieced = run.cut.said.is_range()
-      clause.halves = run.halves_at(diary, seam)
-    }
+    if run.cut.seam is some(seam) and seam > 0 { clause.seam = run.seam_at(diary, seam) }
 
     may_be_next_ones = leads_on and at + 1 == runs.size
     if run.is_only_range() and not may_be_next_ones and found.last() is some(before) {
@@ -86,11 +83,14 @@ fn Run.is_only_range(self) -> Bool {
   @cut.words.size == 1 and @told[0].text == "and" and @cut.said.is_range()
 }
 
-// The clauses on either side of an "and", or none unless both have words.
-fn Run.halves_at(self, diary: Str, seam: Int) -> List<Clause> {
-  halves: List<Clause> =
-    [@told[..seam], @told[seam..]].map(half => clause_of(diary, half, cut_first(half), @is_aside))
-  if halves.all(half => half.has_words()) { halves } else { [] }
+// A clause can come apart at an "and" only if there are words on both sides.
+fn Run.seam_at(self, diary: Str, at: Int) -> Seam {
+  sides: List<Clause> =
+    [@told[..at], @told[at..]].map(side => clause_of(diary, side, cut_first(side), @is_aside))
+  Seam {
+    sides: if sides.all(side => side.has_words()) { sides } else { [] },
+    has_different_words: @cut.said.is_range(),
+  }
 }
 
 // Whether this is an aside of what was told just before it, whatever comes next. `last` is the

@@ -6,10 +6,10 @@ import ../rules/timing { Timing }
 import ./clauses { Clause }
 import ./events { Event }
 import ./getting_up { ends_no_sleep, getting_up_after, has_waking_in, is_repeated }
-import ./halves { separate_halves }
 import ./hints { event_for }
 import ./mentions { Mention, also_in, mentions_in }
 import ./parts { Part }
+import ./seams { Joining, joining_if_whole, unrelated_sides }
 import ./sleep { has_sleep_word, is_sleep, tells_of_nap, tells_of_night }
 import ./timeline { Fitted, fit }
 import ./tokens { tokens }
@@ -25,12 +25,10 @@ pub data Entry {
   is_nap: Bool,
   // It reaches outside the diary day, and was cut to fit.
   is_clipped: Bool,
-  // Its start and its end were told of different things, so the time between may really be a gap.
-  is_pieced: Bool,
-  // It has both ends, but the respondent didn't say that its main activity filled the time between.
-  is_bridged: Bool = false,
-  // The own limit that joined or parted its start and an end, where the slider's wouldn't have.
-  joining_limit: Limit? = none,
+  // It's none unless its start and its end were told of different things.
+  joining: Joining?,
+  // It's an aside that the entry before it goes on through, so its main activity is inferred.
+  is_carried_on: Bool = false,
   // Only the story's order says which half of the day it starts in, and that put it in the night.
   is_put_in_small_hours: Bool,
   // Its start is a bedtime that only the story's order put in the daytime.
@@ -64,7 +62,9 @@ pub fn Entry.timing_with_habit(self, phrases: Phrasebook) -> Timing {
   Timing { ..@timing, habit: @habit(phrases) }
 }
 
-pub fn Entry.has_inferred_time(self) -> Bool { @timing.span() is none or @is_bridged }
+pub fn Entry.has_inferred_time(self) -> Bool {
+  @timing.span() is none or @is_carried_on or @joining is some(:within_limit(_))
+}
 
 fn Entry.tells_of_sleep(self, phrases: Phrasebook) -> Bool {
   @mentions().any(mention => is_sleep(mention.words, phrases))
@@ -98,7 +98,7 @@ pub fn entries_from(
     entry.asides.append(also_in(part.sequel, phrases))
     if entries.last() is some(last) and is_aside_during(entry, part.clause, last) {
       (entry.main, entry.is_nap) = (last.main, last.is_nap)
-      entry.is_bridged = true
+      entry.is_carried_on = true
     }
 
     entry.is_timed_by_waking =
@@ -179,26 +179,26 @@ fn parted_at_long_gap(
 ) -> List<Entry> {
   span = entry.timing.span() else return [entry]
   if not clause.said.is_range() { return [entry] }
-  (with_start, with_end) = separate_halves(clause, phrases) else return [entry]
+  (with_start, with_end) = unrelated_sides(clause, phrases) else return [entry]
   limit = entry.habit(phrases).limit(gap_limit)
   is_joined = span.length() <= limit
-  joining_limit: Limit? = if is_joined == (span.length() <= gap_limit) {
+  own: Limit? = if is_joined == (span.length() <= gap_limit) {
     none
   } else {
     Limit { minutes: limit, owner: entry.main?.found?.activity }
   }
 
-  if is_joined { return [Entry { ..entry, is_bridged: true, joining_limit }] }
+  if is_joined { return [Entry { ..entry, joining: :within_limit(own) }] }
   [
     Entry {
       ..entry_for(with_start, Fitted { timing: Timing { start: span.from } }, diary, phrases),
       is_put_in_small_hours: entry.is_put_in_small_hours,
       is_daytime_bedtime: entry.is_daytime_bedtime and tells_of_night(with_start, phrases),
-      joining_limit,
+      joining: :parted(own),
     },
     Entry {
       ..entry_for(with_end, Fitted { timing: Timing { end: span.to } }, diary, phrases),
-      joining_limit,
+      joining: :parted(own),
     },
   ]
 }
@@ -231,8 +231,7 @@ fn entry_for(clause: Clause, fitted: Fitted, diary: Str, phrases: Phrasebook) ->
     timing: fitted.timing,
     is_nap: tells_of_nap(clause, phrases),
     is_clipped: fitted.is_clipped,
-    // A night is nearly always told in different words, as in "bed at 10, up at 7".
-    is_pieced: clause.is_pieced and not is_sleep(clause.main, phrases),
+    joining: joining_if_whole(clause, phrases),
     is_put_in_small_hours: fitted.offsets.is_put_in_small_hours
       and not is_sleep(clause.words(), phrases),
     is_daytime_bedtime: fitted.offsets.is_daytime_bedtime,

@@ -1,6 +1,6 @@
 // Joins an entry that has only a start to the next, if that has only its end.
 import ../coding/phrases { Phrasebook }
-import ./clauses { Clause }
+import ./clauses { Clause, Seam }
 import ./mentions { have_same_code, have_same_phrase }
 import ./parts { Part }
 import ./said { Said }
@@ -43,6 +43,10 @@ fn joined(last: Clause, next: Clause, phrases: Phrasebook) -> Clause? {
     return none
   }
 
-  is_pieced = not have_same_phrase(last.main, next.main, phrases)
-  Clause { ..whole, said: try last.said.combined_with(next.said), is_pieced, halves: [last, next] }
+  has_different_words = not have_same_phrase(last.main, next.main, phrases)
+  Clause {
+    ..whole,
+    said: try last.said.combined_with(next.said),
+    seam: Seam { sides: [last, next], has_different_words },
+  }
 }

@@ -1,6 +1,7 @@
 // Merges the clauses that can't stand alone, such as a bare time or an aside, with a neighbor.
-import ./clauses { Clause }
+import ./clauses { Clause, Seam }
 import ./fragments { Break }
+import ./said { Said }
 
 // A clause with no main words, such as "while minding the baby" or "at seven,", joins a neighbor
 // if their times agree. It prefers the neighbor in its own sentence.
@@ -27,25 +28,33 @@ pub fn with_neighbors_merged(parts: [Clause]) -> List<Clause> {
 
 fn merged(last: Clause, part: Clause, is_lead_in: Bool) -> Clause? {
   said = try last.said.combined_with(part.said)
-  is_pieced = said.is_range() and [last, part].all(it => it.has_words() and not it.said.is_range())
   Clause {
     main: last.main + part.main,
     asides: last.asides + part.asides,
     said,
     after: if part.after == :stop { :stop } else { last.after },
-    is_pieced: is_pieced or last.is_pieced or part.is_pieced,
-    halves: if is_pieced and not is_lead_in {
-      [last, part]
-    } else if last.halves.is_empty() or part.said.start is not none {
-      part.halves
-    } else {
-      last.halves
-    },
+    seam: seam_between(last, part, said, is_lead_in),
     opens_with_aside: last.opens_with_aside or (last.has_words() and part.main != ""),
     ends_last: last.ends_last,
     aside_place: if part.main == "" { last.aside_place } else { none },
     from: last.from,
     to: part.to,
+  }
+}
+
+// The seam is here if each clause has words and just one of the ends. Otherwise it's any that they
+// had.
+fn seam_between(last: Clause, part: Clause, said: Said, is_lead_in: Bool) -> Seam {
+  is_here = said.is_range() and [last, part].all(it => it.has_words() and not it.said.is_range())
+  Seam {
+    sides: if is_here and not is_lead_in {
+      [last, part]
+    } else if last.seam.sides.is_empty() or part.said.start is not none {
+      part.seam.sides
+    } else {
+      last.seam.sides
+    },
+    has_different_words: is_here or last.seam.has_different_words or part.seam.has_different_words,
   }
 }
 

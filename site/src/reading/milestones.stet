@@ -70,27 +70,30 @@ pub fn end_last(
   edit last = part.clause
   is_same_code = have_same_code(last.main, ending.main, phrases)
   if is_same_time(last.said.end, ending.said.end) {
-    if is_same_code and milestone != :homecoming { keep_whole(edit last.halves, ending, phrases) }
+    if is_same_code and milestone != :homecoming {
+      keep_whole(edit last.seam.sides, ending, phrases)
+    }
+
     return is_same_code or milestone == :waking
   }
 
   if last.said.end is not none or milestone == :homecoming or not is_same_code { return false }
 
   if last.said.is_moment() {
-    last.is_pieced = not have_same_phrase(last.main, ending.main, phrases)
+    last.seam.has_different_words = not have_same_phrase(last.main, ending.main, phrases)
   }
 
   last.said = ended_at(last.said, ending.said.end else return false) else return false
   last.asides.extend(ending.asides)
   last.to = ending.to
-  keep_whole(edit last.halves, ending, phrases)
+  keep_whole(edit last.seam.sides, ending, phrases)
   true
 }
 
 // In "worked at 9 while it rained until 5, finished work at 5", the end is now the work's own.
-// After "nap at 2, slept all night", a waking only ends the second half.
-fn keep_whole(edit halves: List<Clause>, ending: Clause, phrases: Phrasebook) {
-  if not halves.all(half => have_same_code(half.main, ending.main, phrases)) { halves.clear() }
+// After "nap at 2, slept all night", a waking only ends the second side.
+fn keep_whole(edit sides: List<Clause>, ending: Clause, phrases: Phrasebook) {
+  if not sides.all(side => have_same_code(side.main, ending.main, phrases)) { sides.clear() }
 }
 
 // Whether an entry got this end, or else had a start and a length and is no longer than it was.

@@ -2,7 +2,7 @@
 // a night's sleep begins.
 import ../coding/phrases { Phrasebook, stems }
 import ../rules/day { Rank }
-import ./clauses { Clause }
+import ./clauses { Clause, Seam }
 import ./mentions { mentions_in }
 import ./said { Said }
 
@@ -38,7 +38,7 @@ pub fn tells_of_night(clause: Clause, phrases: Phrasebook) -> Bool {
 }
 
 fn says_nap(clause: Clause) -> Bool {
-  is_nap(clause.main) or clause.halves.any(half => is_nap(half.words()))
+  is_nap(clause.main) or clause.seam.sides.any(side => is_nap(side.words()))
 }
 
 // Dozing off may well begin a night's sleep.
@@ -53,5 +53,5 @@ pub fn with_night_checked(take clause: Clause, phrases: Phrasebook) -> Clause {
   if clause.said.overnight != :for_the_night or is_sleep(clause.words(), phrases) { return clause }
   clause.said.overnight = none
   clause.said.says_for_the_night = tells_of_night(clause, phrases)
-  if clause.said.has_end() { clause } else { Clause { ..clause, is_pieced: false, halves: [] } }
+  if clause.said.has_end() { clause } else { Clause { ..clause, seam: Seam {} } }
 }

@@ -1,7 +1,7 @@
 // "Up at seven" says when a sleep ended. This gives that end to the sleep, or adds one for it.
 import ../coding/phrases { Phrasebook }
 import ./bedtimes { before_next_day, earliest_waking }
-import ./clauses { Clause }
+import ./clauses { Clause, Seam }
 import ./events { WakingContext }
 import ./hints { said_with_hints }
 import ./milestones { end_last }
@@ -29,11 +29,11 @@ pub fn add_waking(edit parts: List<Part>, clause: Clause, phrases: Phrasebook) -
 
 // What a waking goes on with. The start in "at 7 woke and worked until 1" is the work's own.
 fn begun_at_waking(clause: Clause, main: Str, said: Said) -> Clause {
-  is_one_thing = clause.halves.first() is some(first)
+  is_one_thing = clause.seam.sides.first() is some(first)
     and read_waking(first.main) is some(waking)
     and waking.activity is none
-  halves: List<Clause> = if is_one_thing { [] } else { clause.halves }
-  Clause { ..clause, main, said, is_pieced: false, halves }
+  sides: List<Clause> = if is_one_thing { [] } else { clause.seam.sides }
+  Clause { ..clause, main, said, seam: Seam { sides } }
 }
 
 // Where getting out of bed isn't a waking, it's read as getting up, so that "bed" doesn't make it
