@@ -1,7 +1,7 @@
 // What a coder should look at in a diary before trusting its slots.
 import ../coding/phrases { stems }
 import ../diary { Coded }
-import ../reading/entries { Entry }
+import ../reading/entries { DoubtfulStart, Entry }
 import ../rules/day { Span, day_minutes }
 import ../rules/habits { Limit }
 import ../rules/usual { left_over }
@@ -24,8 +24,7 @@ pub type Doubt =
   | uncoded(Text)
   | wordless(Text)
   | unread_time(Text)
-  | small_hours(Text)
-  | daytime_bedtime(Text)
+  | doubtful_start(kind: DoubtfulStart, written: Text)
   | ends_as_it_starts(Text)
   | daytime_sleep(span: Span, written: Text)
   | unplaced(overrun: Overrun, written: List<Text>)
@@ -49,8 +48,7 @@ pub fn doubts(coded: Coded) -> List<Doubt> {
   for at, entry in coded.entries {
     if is_wordless(entry) { found.push(:wordless(entry.written)) }
     if entry.has_unread_time() { found.push(:unread_time(entry.written)) }
-    if entry.is_put_in_small_hours { found.push(:small_hours(entry.written)) }
-    if entry.is_daytime_bedtime { found.push(:daytime_bedtime(entry.written)) }
+    if entry.doubtful_start is some(kind) { found.push(:doubtful_start(kind, entry.written)) }
     if entry.ends_as_it_starts { found.push(:ends_as_it_starts(entry.written)) }
     if daytime_sleep(coded, at) is some(span) { found.push(:daytime_sleep(span, entry.written)) }
     if entry.joining is some(:at_any_length)

@@ -41,7 +41,8 @@ test "inferred time is listed just when it takes over an hour from what was stat
 test "a bare start that's put in the small hours is listed, and so is a range that ends as it starts" {
   expect day_of("Breakfast 7-8, TV 8pm-11pm, read 12-1")[5..]
     == ["00:00 Reading & hobbies", "01:00 Unknown"]
-  expect to_check("Breakfast 7-8, TV 8pm-11pm, read 12-1") == [:small_hours("read 12-1")]
+  expect to_check("Breakfast 7-8, TV 8pm-11pm, read 12-1")
+    == [:doubtful_start(:small_hours, "read 12-1")]
   expect to_check("Breakfast 7-8, TV 8pm-11pm, read 12am-1am") == []
   expect to_check("tea 07:00-08:00, work 08:00-08:00") == [:ends_as_it_starts("work 08:00-08:00")]
   expect to_check("tea 7-8, work {each("8am-8pm", "8-8pm", "10:00-22:00", "22:00-10:00")}") == []
@@ -68,7 +69,8 @@ test "a range is listed just when it ends as it starts" (minutes: Minutes, start
   to = from + each(0, 1, 719)
   range = each("{exactly(from)}-{exactly(to)}", "from {loosely(from)} to {loosely(to)}")
   text = "tea 6am-{exactly(from)}, {each("worked", "slept")} {range}"
-  listed = to_check(text, Settings { start_hour }).filter(doubt => doubt is not :daytime_bedtime(_))
+  listed = to_check(text, Settings { start_hour })
+    .filter(doubt => doubt is not :doubtful_start(:daytime_bedtime, _))
   expect (listed != []) == (from == to)
 }
 

@@ -325,6 +325,6 @@ test "a first entry in the daytime is listed too, unless it's on the 24-hour clo
 
 test "a bedtime is still listed when a long gap parts it from an end" {
   told = "at 10 brushed my teeth and went to bed"
-  expect to_check("tea 7-8, {told}, shower until 5").has(:daytime_bedtime(told))
+  expect to_check("tea 7-8, {told}, shower until 5").has(:doubtful_start(:daytime_bedtime, told))
   expect to_check("tea 7-8, at 10 had breakfast and slept until 5").all(it => it is :unplaced(_, _))
 }

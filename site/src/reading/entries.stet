@@ -29,16 +29,16 @@ pub data Entry {
   joining: Joining?,
   // It's an aside that the entry before it goes on through, so its main activity is inferred.
   is_carried_on: Bool = false,
-  // Only the story's order says which half of the day it starts in, and that put it in the night.
-  is_put_in_small_hours: Bool,
-  // Its start is a bedtime that only the story's order put in the daytime.
-  is_daytime_bedtime: Bool,
+  doubtful_start: DoubtfulStart?,
   ends_as_it_starts: Bool,
   // It's a waking that ends no sleep. It takes no time, and only parts the entries on either side.
   is_bare_waking: Bool = false,
   // It's a sleep whose only clock time is a waking, which may have been from a chair.
   is_timed_by_waking: Bool = false,
 }
+
+// A start that said neither a.m. nor p.m., and was put at an unlikely hour.
+pub type DoubtfulStart = small_hours | daytime_bedtime
 
 pub fn Entry.mentions(self) -> List<Mention> {
   if @main is some(main) { [main].list() + @asides } else { @asides }
@@ -189,11 +189,14 @@ fn parted_at_long_gap(
   }
 
   if is_joined { return [Entry { ..entry, joining: :within_limit(own) }] }
+
+  // In "at 10 had breakfast and slept until 5", the start is no longer a bedtime.
+  lost_bedtime =
+    entry.doubtful_start == :daytime_bedtime and not tells_of_night(with_start, phrases)
   [
     Entry {
       ..entry_for(with_start, Fitted { timing: Timing { start: span.from } }, diary, phrases),
-      is_put_in_small_hours: entry.is_put_in_small_hours,
-      is_daytime_bedtime: entry.is_daytime_bedtime and tells_of_night(with_start, phrases),
+      doubtful_start: if lost_bedtime { none } else { entry.doubtful_start },
       joining: :parted(own),
     },
     Entry {
@@ -232,9 +235,15 @@ fn entry_for(clause: Clause, fitted: Fitted, diary: Str, phrases: Phrasebook) ->
     is_nap: tells_of_nap(clause, phrases),
     is_clipped: fitted.is_clipped,
     joining: joining_if_whole(clause, phrases),
-    is_put_in_small_hours: fitted.offsets.is_put_in_small_hours
-      and not is_sleep(clause.words(), phrases),
-    is_daytime_bedtime: fitted.offsets.is_daytime_bedtime,
+    doubtful_start: doubtful_start(clause, fitted, phrases),
     ends_as_it_starts: clause.said.ends_as_it_starts(),
+  }
+}
+
+fn doubtful_start(clause: Clause, fitted: Fitted, phrases: Phrasebook) -> DoubtfulStart? {
+  match try fitted.guessed_hour {
+    0..=3 if not is_sleep(clause.words(), phrases) => :small_hours
+    9..=17 if tells_of_night(clause, phrases) => :daytime_bedtime
+    else => none
   }
 }

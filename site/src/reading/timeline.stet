@@ -5,6 +5,7 @@ import ../rules/timing { Timing }
 import ./bedtimes { earliest_bedtime, earliest_night_before, earliest_waking, first_bedtime }
 import ./clock { Clock, half_day, shows, slack, small_hours_end }
 import ./events { Event }
+import ./said { Said }
 
 // An end that's told again may be this much earlier than it was the first time.
 const retelling_slack = 120
@@ -18,18 +19,20 @@ const longest_time_awake = 120
 // An aside that's told before its entry may have begun up to this long before it.
 const longest_head_start = 6 * 60
 
-// `offsets` are the times before they were cut to the day.
-pub data Fitted { timing: Timing, is_clipped: Bool = false, offsets: Offsets = Offsets {} }
+pub data Fitted {
+  timing: Timing,
+  is_clipped: Bool = false,
+  // The times before they were cut to the day.
+  offsets: Offsets = Offsets {},
+  // The hour of the day that it starts in, if no words said a.m. or p.m.
+  guessed_hour: Int? = none,
+}
 
 pub data Offsets {
   start: Int? = none,
   end: Int? = none,
   length: Int? = none,
   repeats_waking: Bool = false,
-  // Its start said neither a.m. nor p.m., and is between midnight and four.
-  is_put_in_small_hours: Bool = false,
-  // It's a bedtime that said neither a.m. nor p.m., and is from 09:00 to 17:59.
-  is_daytime_bedtime: Bool = false,
   // It's an aside whose start was found from its entry, and not from the story's order.
   is_put_in_entry: Bool = false,
 }
@@ -82,7 +85,15 @@ pub fn fit(events: [Event], day_start: Int, begins_asleep: Bool) -> List<Fitted>
     all.push(offsets)
   }
 
-  List.filled_by(all.size, at => clipped(all[at], all.get(at + 1)?.start))
+  List.filled_by(all.size, at => Fitted {
+    ..clipped(all[at], all.get(at + 1)?.start),
+    guessed_hour: guessed_hour(events[at].said, all[at], day_start),
+  })
+}
+
+fn guessed_hour(said: Said, offsets: Offsets, day_start: Int) -> Int? {
+  if (try said.start).is_exact { return none }
+  (day_start + try offsets.start).floor_mod(day_minutes) / 60
 }
 
 // The start and end of the last of these that isn't an aside, if it has both.
@@ -319,15 +330,11 @@ fn Story.finish(self, event: Event, start: Int?) -> Offsets {
     none
   }
 
-  bare_start = if event.said.start?.is_exact == false { start } else { none }
-  hour = bare_start.map(offset => (@day_start + offset).floor_mod(day_minutes) / 60)
   Offsets {
     start,
     end,
     length: event.said.length,
     repeats_waking: repeat is not none and end == repeat,
-    is_put_in_small_hours: hour is some(0..=3),
-    is_daytime_bedtime: event.is_night_sleep and hour is some(9..=17),
   }
 }
 

@@ -108,10 +108,10 @@ view DoubtText(doubt: Doubt, settings: Settings) {
     </p>
     :wordless(written) => <p>"“{written}” doesn’t say what was done."</p>
     :unread_time(written) => <p>"The time in “{written}” couldn’t be read."</p>
-    :small_hours(written) => <p>
+    :doubtful_start(:small_hours, written) => <p>
       "“{written}” is read as starting between midnight and 04:00. Add am or pm."
     </p>
-    :daytime_bedtime(written) => <p>
+    :doubtful_start(:daytime_bedtime, written) => <p>
       "“{written}” is read as a sleep that starts between 09:00 and 18:00. Add am or pm."
     </p>
     :ends_as_it_starts(written) => <p>
