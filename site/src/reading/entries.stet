@@ -1,17 +1,13 @@
-// Makes the entries that the stages get, each with its times and its coded phrases.
+// An entry is what the reader gives the stages: some times, and coded phrases for what was done.
 import ../coding/phrases { Phrasebook }
 import ../rules/activities { Activities }
-import ../rules/habits { Habit, Limit }
+import ../rules/habits { Habit }
 import ../rules/timing { Timing }
 import ./clauses { Clause }
-import ./events { Event }
-import ./getting_up { ends_no_sleep, getting_up_after, has_waking_in, is_repeated }
-import ./hints { event_for }
 import ./mentions { Mention, also_in, mentions_in }
-import ./parts { Part }
-import ./seams { Joining, joining_if_whole, unrelated_sides }
-import ./sleep { has_sleep_word, is_sleep, tells_of_nap, tells_of_night }
-import ./timeline { Fitted, fit }
+import ./seams { Joining, joining_if_whole }
+import ./sleep { is_sleep, tells_of_nap, tells_of_night }
+import ./timeline { Fitted }
 import ./tokens { tokens }
 import ./words { promises_time }
 
@@ -66,10 +62,6 @@ pub fn Entry.has_inferred_time(self) -> Bool {
   @timing.span() is none or @is_carried_on or @joining is some(:within_limit(_))
 }
 
-fn Entry.tells_of_sleep(self, phrases: Phrasebook) -> Bool {
-  @mentions().any(mention => is_sleep(mention.words, phrases))
-}
-
 // Whether something that looks like a time, such as "7:75" or "at 25", was left among the words.
 pub fn Entry.has_unread_time(self) -> Bool {
   @mentions().any(mention => {
@@ -83,142 +75,7 @@ pub fn Entry.has_unread_time(self) -> Bool {
   })
 }
 
-pub fn entries_from(
-  diary: Str,
-  parts: [Part],
-  phrases: Phrasebook,
-  day_start: Int,
-  gap_limit: Int,
-) -> List<Entry> {
-  (fitted, fitted_asides) = fit_parts(parts, phrases, day_start)
-
-  var entries = List<Entry>()
-  for at, part in parts {
-    var entry = entry_for(part.clause, fitted[at], diary, phrases)
-    entry.asides.append(also_in(part.sequel, phrases))
-    if entries.last() is some(last) and is_aside_during(entry, part.clause, last) {
-      (entry.main, entry.is_nap) = (last.main, last.is_nap)
-      entry.is_carried_on = true
-    }
-
-    entry.is_timed_by_waking =
-      at > 0 and part.clause.said.start is none and part.waking?.context.is_only_end == true
-    if is_repeated(parts, fitted, at) { entry.timing.may_stretch = false }
-    getting_up = getting_up_after(parts, fitted, at)
-      .map(((clause, time)) => entry_for(clause, time, diary, phrases))
-
-    if not ends_no_sleep(part, fitted[at]) {
-      own_place = entries.size
-      entries.append(parted_at_long_gap(entry, part.clause, diary, phrases, gap_limit))
-      for position, aside in part.timed_asides {
-        time = fitted_asides[at][position]
-        place = if goes_first(aside, time) { own_place } else { entries.size }
-        entries.insert(place, entry_for(aside, time, diary, phrases))
-      }
-
-      // Sleep is never stretched past a waking, and nor is what went on with it.
-      for edit told in entries[own_place..] {
-        if has_waking_in(told.timing, parts, fitted, at)
-            and (is_sleep(part.clause.main, phrases) or told.tells_of_sleep(phrases)) {
-          told.timing.may_stretch = false
-        }
-      }
-
-      if getting_up is some(added) { entries.push(added) }
-    } else if getting_up is some(added) {
-      entries.push(Entry { ..added, asides: entry.asides })
-    } else {
-      entries.push(Entry { ..copy entry, main: none, is_bare_waking: entry.asides.is_empty() })
-    }
-  }
-
-  entries
-}
-
-// The times of each part, and those of its timed asides.
-fn fit_parts(
-  parts: [Part],
-  phrases: Phrasebook,
-  day_start: Int,
-) -> (List<Fitted>, List<List<Fitted>>) {
-  begins_asleep = parts.first() is some(first) and has_sleep_word(first.clause)
-  events = parts.flat_map(part => {
-    [event_for(part, phrases)].list()
-      + part.timed_asides.map(it => Event { said: it.said, aside_place: it.aside_place })
-  })
-
-  all = fit(events, day_start, begins_asleep)
-
-  var own = List<Fitted>(), asides = List<List<Fitted>>(), at = 0
-  for part in parts {
-    next = at + 1 + part.timed_asides.size
-    own.push(all[at])
-    asides.push(all[at + 1..next].list())
-    at = next
-  }
-
-  (own, asides)
-}
-
-// What comes next should follow on from the entry, and not from its aside. But an aside with a
-// later start of its own keeps its written place, or what came before would be counted back from
-// it.
-fn goes_first(aside: Clause, fitted: Fitted) -> Bool {
-  fitted.offsets.is_put_in_entry
-    and (aside.said.start is none or aside.aside_place == :before_entry)
-}
-
-// "Breakfast at 7:30, lunch until 1" is one meal only within its limit. Over it, one entry gets the
-// start and another the end, so that the gap rule sees the time between them.
-fn parted_at_long_gap(
-  take entry: Entry,
-  clause: Clause,
-  diary: Str,
-  phrases: Phrasebook,
-  gap_limit: Int,
-) -> List<Entry> {
-  span = entry.timing.span() else return [entry]
-  if not clause.said.is_range() { return [entry] }
-  (with_start, with_end) = unrelated_sides(clause, phrases) else return [entry]
-  limit = entry.habit(phrases).limit(gap_limit)
-  is_joined = span.length() <= limit
-  own: Limit? = if is_joined == (span.length() <= gap_limit) {
-    none
-  } else {
-    Limit { minutes: limit, owner: entry.main?.found?.activity }
-  }
-
-  if is_joined { return [Entry { ..entry, joining: :within_limit(own) }] }
-
-  // In "at 10 had breakfast and slept until 5", the start is no longer a bedtime.
-  lost_bedtime =
-    entry.doubtful_start == :daytime_bedtime and not tells_of_night(with_start, phrases)
-  [
-    Entry {
-      ..entry_for(with_start, Fitted { timing: Timing { start: span.from } }, diary, phrases),
-      doubtful_start: if lost_bedtime { none } else { entry.doubtful_start },
-      joining: :parted(own),
-    },
-    Entry {
-      ..entry_for(with_end, Fitted { timing: Timing { end: span.to } }, diary, phrases),
-      joining: :parted(own),
-    },
-  ]
-}
-
-// In "worked at 9 while minding Tom from 10 to 11", the work has no end, so it would stop at the
-// aside's start. But "while" says that it went on.
-fn is_aside_during(entry: Entry, clause: Clause, last: Entry) -> Bool {
-  entry.main is none
-    and not entry.asides.is_empty()
-    and clause.after == :comma
-    and last.timing.end is none
-    and last.timing.start is some(begun)
-    and entry.timing.start is some(start)
-    and begun < start
-}
-
-fn entry_for(clause: Clause, fitted: Fitted, diary: Str, phrases: Phrasebook) -> Entry {
+pub fn entry_for(clause: Clause, fitted: Fitted, diary: Str, phrases: Phrasebook) -> Entry {
   main = if clause.main == "" {
     none
   } else {
