@@ -6,7 +6,7 @@ import ./clauses { Clause }
 import ./entries { Entry, entry_for }
 import ./fitting { PartTimes }
 import ./getting_up { ends_no_sleep, getting_up_after, has_waking_in, is_repeated }
-import ./mentions { also_in }
+import ./mentions { also_in, mention_of }
 import ./parts { Part }
 import ./seams { unrelated_sides }
 import ./sleep { is_sleep, tells_of_night }
@@ -37,7 +37,7 @@ fn Assembly.entry(self, clause: Clause, fitted: Fitted) -> Entry {
 fn Assembly.own_entry(self, at: Int, last: read Entry?) -> Entry {
   part = @parts[at]
   var entry = @entry(part.clause, @times.own[at])
-  entry.asides.append(also_in(part.sequel, @phrases))
+  entry.asides.append(also_in(mention_of(part.sequel, @phrases), @phrases))
   if last is some(before) and is_aside_during(entry, part.clause, before) {
     (entry.main, entry.is_nap) = (before.main, before.is_nap)
     entry.is_carried_on = true

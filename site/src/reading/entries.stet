@@ -4,7 +4,7 @@ import ../rules/activities { Activities }
 import ../rules/habits { Habit }
 import ../rules/timing { Timing }
 import ./clauses { Clause }
-import ./mentions { Mention, also_in, mentions_in }
+import ./mentions { Mention, also_in, mention_of, mentions_in }
 import ./seams { Joining, joining_if_whole }
 import ./sleep { is_sleep, tells_of_nap, tells_of_night }
 import ./timeline { Fitted }
@@ -76,18 +76,13 @@ pub fn Entry.has_unread_time(self) -> Bool {
 }
 
 pub fn entry_for(clause: Clause, fitted: Fitted, diary: Str, phrases: Phrasebook) -> Entry {
-  main = if clause.main == "" {
-    none
-  } else {
-    Mention { words: clause.main, found: phrases.find(clause.main) }
-  }
-
+  main = mention_of(clause.main, phrases)
+  asides = also_in(main, phrases) + clause.asides.flat_map(words => mentions_in(words, phrases))
   Entry {
     written: diary.slice(clause.from, clause.to) else panic("tokens end between characters"),
     from: clause.from,
-    main,
-    asides: also_in(clause.main, phrases)
-      + clause.asides.flat_map(words => mentions_in(words, phrases)),
+    main: if clause.main == "" { none } else { main },
+    asides,
     timing: fitted.timing,
     is_nap: tells_of_nap(clause, phrases),
     is_clipped: fitted.is_clipped,

@@ -5,17 +5,22 @@ import ./tokens { tokens }
 // Some of the respondent's words, and what the codebook makes of them.
 pub data Mention { words: Text, found: Match? }
 
+pub fn mention_of(words: Str, phrases: Phrasebook) -> Mention {
+  Mention { words, found: phrases.find(words) }
+}
+
 pub fn mentions_in(words: Str, phrases: Phrasebook) -> List<Mention> {
-  [Mention { words, found: phrases.find(words) }].list() + also_in(words, phrases)
+  whole = mention_of(words, phrases)
+  [whole].list() + also_in(whole, phrases)
 }
 
 // "Cooked and ate" and "ate watching TV" name a second activity, which is kept as an aside. "Fish
 // and chips" doesn't.
-pub fn also_in(words: Str, phrases: Phrasebook) -> List<Mention> {
-  first = phrases.find(words) else return []
+pub fn also_in(whole: Mention, phrases: Phrasebook) -> List<Mention> {
+  first = whole.found else return []
   if split_activities(first.phrase).size > 1 { return [] }
-  split_activities(words)
-    .map(part => Mention { words: part, found: phrases.find(part) })
+  split_activities(whole.words)
+    .map(part => mention_of(part, phrases))
     .filter(part => part.found is some(found) and found.activity != first.activity)
 }
 
