@@ -54,6 +54,9 @@ pub fn to_check(
   doubts(code_diary(text, phrases, settings)).filter(doubt => doubt is not :silence(_))
 }
 
+// From 4:10 a.m. to 11:50 a.m.
+pub type Morning = Int where 250 <= it <= 710
+
 // A time that can only be read one way. `time` counts from midnight, and may pass the next one.
 pub fn exactly(time: Int) -> Text {
   hour = time / 60 % 24

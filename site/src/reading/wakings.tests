@@ -1,10 +1,159 @@
 import random
 import ../diary { Settings, code_diary }
-import ../diary_helpers { day_of, done_between, exactly, phrasebook }
+import ../diary_helpers { Morning, day_of, done_between, exactly, loosely, phrasebook, pick }
 
 // From 6 a.m., the latest that a day can start, to 10 a.m.
-type Morning = Int where 360 <= it <= 600
+type EarlyMorning = Int where 360 <= it <= 600
 type Pause = Int where 1 <= it <= 300
+
+const wakings: List<Text> = [
+  "up", "was up", "got up", "Get up", "woke", "I woke up", "wake", "wake up", "was awake", "alarm",
+  "got out of bed", "Out of bed", "get out of bed",
+]
+
+const riders: List<Text> = [
+  "", "again", "early", "late", "the next morning", "next day", "early the next day",
+  "again next morning",
+]
+
+// The waking, with its time in one of the places where people put it.
+fn told(form: u8, rider: u8, order: u8, time: Str, activity: Str = "") -> Text {
+  (waking, more) = (pick(wakings, form), pick(riders, rider))
+  match order % 3 {
+    0 => "{waking} {more} {activity} at {time}"
+    1 => "{waking} at {time} {more} {activity}"
+    else => "{time} {waking} {more} {activity}"
+  }
+}
+
+test "getting out of bed is a waking, and so is one that goes on with an activity" {
+  expect day_of("Got out of bed at 7, breakfast 7:30-8")
+    == ["04:00 Sleep", "07:00 Washing & dressing", "07:30 Eating", "08:00 Unknown"]
+  expect day_of("7am woke up and cooked, breakfast 7:30-8")
+    == ["04:00 Sleep", "07:00 Cooking", "07:30 Eating", "08:00 Unknown"]
+}
+
+test "a waking on the next morning ends the night" {
+  expect day_of("Breakfast 7-8, TV 8pm-10pm, went to bed at 10, got up at 7 the next morning")
+    == ["04:00 Unknown", "07:00 Eating", "08:00 Unknown", "20:00 TV & screens", "22:00 Sleep"]
+}
+
+test "waking someone else isn't a waking" {
+  expect day_of("Woke the kids at 7, breakfast 7:30-8")
+    == ["04:00 Unknown", "07:00 Childcare", "07:30 Eating", "08:00 Unknown"]
+}
+
+test "every form of waking ends the morning's sleep, and what it goes on with starts then" (
+  form: u8,
+  rider: u8,
+  order: u8,
+  woke: Morning,
+) {
+  (activity, expected) = each(
+    ("", "Washing & dressing"),
+    ("and cooked", "Cooking"),
+    ("& I read while listening to music", "Reading & hobbies + Radio & music"),
+    ("and juggled", "Unknown"),
+  )
+
+  night = each("", "bed at 10,")
+  waking = told(form, rider, order, each(exactly(woke), loosely(woke)), activity)
+  text = "{night} {waking}, bus {exactly(woke + 20)}-1pm"
+  coded = code_diary(text, phrasebook, Settings { gap_limit: 720 })
+
+  // Only "next" can tell that 10:30 isn't half an hour after going to bed.
+  if night != "" and woke > 600 and not waking.contains("next") and not waking.contains("am") {
+    return
+  }
+
+  expect done_between(coded, 0, woke) == ["Sleep"]
+  expect done_between(coded, woke, woke + 20) == [expected]
+}
+
+test "every form of waking ends the last night, whatever the gap limit" (
+  form: u8,
+  rider: u8,
+  order: u8,
+  woke: Morning,
+  settings: Settings,
+) {
+  waking = told(form, rider, order, exactly(woke + 110))
+  coded = code_diary("tv 8pm-10pm, went to bed at 10, {waking}", phrasebook, Settings {
+    ..settings,
+    stretches_ends: false,
+  })
+
+  expect done_between(coded, 0, 2880) == ["Unknown", "TV & screens", "Sleep"]
+}
+
+test "no form of waking someone else puts the respondent to sleep" (rider: u8, order: u8) {
+  form = each(
+    "woke the kids",
+    "woke up the kids",
+    "got the kids up",
+    "got the kids out of bed",
+    "the baby woke",
+  )
+  text = "{form} {pick(riders, rider)} {pick(["", "and cooked"], order)} at 7, bus 8-9"
+  expect day_of(text)[0] == "04:00 Unknown" and day_of(text)[1].starts_with("07:00 Childcare")
+}
+
+test "the next morning settles which half of the day the night's ends are in" {
+  expect day_of("breakfast 7-8, went to bed at 10, got up at 11 the next morning").last()
+    == "22:00 Sleep"
+  expect day_of("went to bed at 10, got up at 7 the next morning")
+    == ["04:00 Sleep", "07:00 Unknown"]
+  expect day_of("bed at 3, got up at 1 next day") == ["04:00 Sleep", "13:00 Unknown"]
+  expect day_of("bed at 9, got up at 12 the next morning") == ["04:00 Sleep", "12:00 Unknown"]
+}
+
+test "the next morning isn't this one, unless the diary opened on the night before" {
+  expect day_of(
+    each("up at 7, worked, got up at 8 the next morning", "up at 7, worked, bed, up at 8 next day")
+  ) == ["04:00 Sleep", "07:00 Unknown"]
+  expect day_of("bed at 10, woke at 6, read, got up at 7 the next morning")
+    == ["04:00 Sleep", "06:00 Reading & hobbies", "07:00 Unknown"]
+}
+
+test "what a waking goes on with keeps its own end" {
+  expect day_of(
+    each(
+      "woke up and cooked 7-8",
+      "7am woke up and cooked for an hour",
+      "woke and got up and cooked 7-8",
+    )
+  ) == ["04:00 Sleep", "07:00 Cooking", "08:00 Unknown"]
+}
+
+test "what a waking goes on with starts at the waking, whatever its words" {
+  expect day_of("7am woke up and finished my essay, bus 8-9")[1] == "07:00 Study"
+  expect day_of("7am woke up and woke the kids, bus 8-9")[..2] == ["04:00 Sleep", "07:00 Childcare"]
+  expect day_of("slept at 9am, woke up and made dinner at 5, bus 6-7")[1..3]
+    == ["09:00 Sleep", "17:00 Cooking"]
+}
+
+test "waking and getting out of bed together are one waking" {
+  expect day_of("7am woke up and got out of bed, lunch 11-12")[..2]
+    == ["04:00 Sleep", "07:00 Unknown"]
+}
+
+test "getting up that the respondent described is an entry like any other" {
+  expect day_of(each("got up 7-8", "got out of bed 7-8", "Got out of bed at 7 for an hour"))
+    == ["04:00 Unknown", "07:00 Washing & dressing", "08:00 Unknown"]
+  expect day_of("woke at 6, got out of bed, bus 7-8")[1] == "06:00 Washing & dressing"
+}
+
+test "getting out of bed never starts a sleep, even in words that aren't a waking" {
+  expect day_of("{each("Finally got out of bed", "got out of bed as usual")} at 7, bus 7:20-8")[..2]
+    == ["04:00 Unknown", "07:00 Washing & dressing"]
+}
+
+test "a waking doesn't lengthen a sleep whose start and length were told" {
+  expect day_of("tea 7-8, nap at 1pm for 20 minutes, got up at 7pm")[3..]
+    == ["13:00 Sleep", "13:20 Unknown"]
+  expect day_of("bus at 5:06pm for 191 minutes, finished bus at 8:18pm", Settings { gap_limit: 0 })
+    == ["04:00 Unknown", "17:10 Travel", "20:10 Unknown"]
+}
 
 test "getting up fills the time to the next start only if that's 30 minutes or less" {
   expect day_of("Up at 7, lunch 11-12")
@@ -16,7 +165,7 @@ test "getting up fills the time to the next start only if that's 30 minutes or l
 }
 
 test "the time after a waking is getting up if it's short, and else a gap like any other" (
-  woke: Morning,
+  woke: EarlyMorning,
   drawn: Pause,
   settings: Settings,
 ) {
@@ -85,7 +234,7 @@ test "a second waking soon after the first ends no sleep" {
 }
 
 test "the time between two wakings goes to what was written there, and is sleep only if it's long" (
-  woke: Morning,
+  woke: EarlyMorning,
   drawn: Pause,
   stretches_ends: Bool,
 ) {
@@ -110,7 +259,7 @@ test "the time between two wakings goes to what was written there, and is sleep 
 }
 
 test "only the last of several wakings is followed by getting up" (
-  woke: Morning,
+  woke: EarlyMorning,
   drawn: Pause,
   stretches_ends: Bool,
 ) {
@@ -173,7 +322,7 @@ test "sleep is stretched past a stated end, but not past a waking" {
 }
 
 test "stretching adds nothing to a sleep once the respondent woke, however that's told" (
-  woke: Morning,
+  woke: EarlyMorning,
   pause: Pause,
 ) {
   (time, earlier) = (exactly(woke), exactly(woke - 10))
