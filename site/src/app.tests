@@ -1,5 +1,5 @@
 import test_tabs { css, open_tab }
-import ./page_helpers { bands, open_with, titles }
+import ./page_helpers { bands, download_rows, open_with, rounding_rows, titles }
 
 with test_tabs
 
@@ -145,4 +145,33 @@ test "typical timings give an ordinary day its meals and its night, until they'r
     "Washing & dressing 09:00–09:30", "Eating 09:30–12:00", "Shopping & errands 12:00–13:30",
     "Eating 13:30–17:00", "Garden & pets 17:00–18:00", "Cooking 18:00–18:40", "Eating 18:40–22:40",
   ]
+}
+
+test "README.md's example runs as shown" {
+  tab = open_with("""
+    # Gus
+    Up at seven, cooked while minding the baby, then bus to work.
+    Worked 9 to 5, lunch 12:33-1:08, home at 5:40.
+    Pottered, dinner at 6:30, TV 7-10:30. Bed at 10:30 for the night.
+    """)
+  expect titles(tab) == ["Gus"] and tab.texts(css(".doubts li p")) == ["“Pottered” has no code."]
+  tab.click("Code Pottered")
+  tab.click("Housework")
+  tab.click("Report & export")
+  expect rounding_rows(tab).filter(row => not row.contains("|0|0|"))
+    == ["Eating|65|5|0|70|+5|", "Paid work|445|0|5|440|−5|40 (+5)"]
+  expect download_rows(tab, "Episodes").map(row => row.join(",")).join("\n") == """
+    diary,name,start,end,minutes,main,main_name,secondary
+    7,Gus,04:00,07:00,180,110,Sleep,
+    7,Gus,07:00,08:00,60,310,Cooking,380
+    7,Gus,08:00,09:00,60,900,Travel,
+    7,Gus,09:00,12:30,210,210,Paid work,
+    7,Gus,12:30,13:10,40,120,Eating,210
+    7,Gus,13:10,17:00,230,210,Paid work,
+    7,Gus,17:00,17:40,40,900,Travel,
+    7,Gus,17:40,18:30,50,320,Housework,
+    7,Gus,18:30,19:00,30,120,Eating,
+    7,Gus,19:00,22:30,210,820,TV & screens,
+    7,Gus,22:30,04:00,330,110,Sleep,
+    """
 }
